@@ -45,7 +45,12 @@ pub fn architect(tx: Tx) -> Viewer {
 // By id, oldest first.
 pub fn State.all_cases(self, _viewer: Viewer) -> Map<Text, Case> { @cases.all().to_map() }
 
+pub fn State.case(self, _viewer: Viewer, id: Str) -> Case {
+  @cases.get(id) else fail calls.not_found("There's no such reference case.")
+}
+
 // ## Writing
 // rules.stet says who may make each of these changes.
 
 pub fn State.add_case(edit self, id: Str, take added: Case) { @cases.insert(id, added) }
+pub fn State.put_case(edit self, id: Str, take changed: Case) { @cases.put(id, changed) }

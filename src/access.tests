@@ -4,8 +4,7 @@ import server/two_worlds
 import ./account { joined, signed_in }
 import ./main { play }
 import ./people { invited }
-import ./reference_case { Details }
-import ./cases
+import ./cases { adding_case }
 
 // Everyone who is let in shares one log, so this tests the roles. It finds each export by itself.
 test "each role is refused whatever isn't its to do" with scenarios {
@@ -35,7 +34,7 @@ test "someone who hasn't been let in can't tell what's in the log" with scenario
     _ = worlds.secretly(
       owner: ann,
       outsiders: [stranger, anonymous()],
-      () => ann.post_call(Server.cases.add(Details { name: "Displacement" })),
+      () => ann.post_call(adding_case("Displacement", "8000", "10")),
     )
   })
 }
@@ -43,7 +42,7 @@ test "someone who hasn't been let in can't tell what's in the log" with scenario
 // Each role is refused every route but those after `except`, so a route that's added later is
 // tested too.
 const own_account = "/_calls/account/* /_calls/reset/* /_calls/session /_calls/sign_out"
-const reading = "/_calls/cases/list"
+const reading = "/_calls/cases/list /_calls/cases/one"
 
 fn all_except(allowed: Str) -> Text { "/_calls/* except {own_account} {allowed}" }
 
@@ -55,7 +54,7 @@ fn set_up_users(name: Str) -> Customer {
   (leaver, leaver_id) = invited("left-{name}", :architect)
   (waiting, admin) = (joined("waiting-{name}"), signed_in("admin"))
   admin.send(Server.people.set_disabled(leaver_id, true))
-  _ = architect.send(Server.cases.add(Details { name }))
+  _ = architect.send(adding_case(name, "8000", "10"))
   Customer {
     people: [copy architect, copy developer, copy reader],
     staff: [copy admin],

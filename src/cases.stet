@@ -1,24 +1,100 @@
 // What architects do to reference cases.
-import calls
+import calls { Edit, Seen }
 import unicode
 import server/backend { Tx, User }
-import ./reference_case { Case, Details }
+import ../share/target { Target }
+import ./reference_case { Answer, Case, Details, Reason, Retirement }
+import ./stamp { Byline, Stamp }
 import ./state { State, Viewer }
 
 pub data CaseRow { key id: Text, name: Text, area: Text }
+
+// Answers are numbered from 1.
+pub data ShownAnswer { key number: Int, target: Target, basis: Text, byline: Byline }
+pub data ShownRetirement { reason: Text, byline: Byline }
+
+// `target` is today's answer, and `answers` has them all, newest first.
+pub data ShownCase {
+  id: Text,
+  details: Details,
+  target: Target,
+  answers: List<ShownAnswer>,
+  retirement: ShownRetirement?,
+}
 
 export query list(user: User, db: State) -> List<CaseRow> {
   db.all_cases(state.viewer(user))
     .map((id, saved) => CaseRow { id, name: saved.details.name, area: saved.details.area })
 }
 
+export query one(user: User, db: State, id: Text) -> ShownCase {
+  saved = db.case(state.viewer(user), id)
+  var answers = List<ShownAnswer>()
+  for i, Answer { target, basis, stamp } in reverse saved.answers {
+    answers.push(ShownAnswer { number: i + 1, target, basis, byline: stamp.byline(db) })
+  }
+
+  retirement =
+    saved.retirement.map(it => ShownRetirement { reason: it.reason, byline: it.stamp.byline(db) })
+  ShownCase { id, details: saved.details, target: saved.target(), answers, retirement }
+}
+
 // Returns the new case's id.
-export mutation add(edit db: State, edit tx: Tx, details: Details) -> Text {
+export mutation add(
+  edit db: State,
+  edit tx: Tx,
+  details: Details,
+  target: Target,
+  basis: Reason,
+) -> Text {
   viewer = state.architect(tx)
   id = tx.new_id()
   check_name_is_free(db, viewer, id, details.name)
-  db.add_case(id, Case { details })
+  db.add_case(id, Case { details, answers: [Answer { target, basis, stamp: Stamp(tx) }] })
   id
+}
+
+export mutation describe(edit db: State, edit tx: Tx, id: Text, details: Edit<Details>) -> Details {
+  viewer = state.architect(tx)
+  var saved = db.case(viewer, id)
+  saved.details = details.over(saved.details)
+  check_name_is_free(db, viewer, id, saved.details.name)
+  db.put_case(id, saved)
+  saved.details
+}
+
+export mutation revise_answer(
+  edit db: State,
+  edit tx: Tx,
+  id: Text,
+  target: Edit<Target>,
+  basis: Reason,
+) -> Target {
+  var saved = db.case(state.architect(tx), id)
+  revised = target.over(saved.target())
+  if revised == saved.target() {
+    fail calls.invalid("The answer and the tolerance are the same as before.")
+  }
+
+  saved.answers.push(Answer { target: revised, basis, stamp: Stamp(tx) })
+  db.put_case(id, saved)
+  revised
+}
+
+export mutation retire(edit db: State, edit tx: Tx, id: Text, reason: Reason) {
+  var saved = db.case(state.architect(tx), id)
+  if not saved.is_in_use() { fail calls.invalid("This case has already been retired.") }
+  saved.retirement = Retirement { reason, stamp: Stamp(tx) }
+  db.put_case(id, saved)
+}
+
+// `retired_at` is when the retirement that they saw was made, so that this can't undo a later one.
+export mutation restore(edit db: State, edit tx: Tx, id: Text, retired_at: Seen<Moment>) {
+  var saved = db.case(state.architect(tx), id)
+  retirement = saved.retirement else return
+  retired_at.check_unchanged(retirement.stamp.at)
+  saved.retirement = none
+  db.put_case(id, saved)
 }
 
 // Two cases with one name would get each other's results.

@@ -1,14 +1,28 @@
+import calls { ExportCall }
 import test_tabs { css }
-import server/scenarios
+import server/scenarios { TestClient, anonymous }
+import ../share/target { target }
 import ./main { play }
 import ./people { invited }
 
 with scenarios
 
+pub fn adding_case(name: Str, answer: Str, tolerance: Str, unit: Str = "t") -> ExportCall<Text> {
+  Server.cases.add(Details { name, unit }, target(answer, tolerance), "By hand")
+}
+
+pub fn revise(architect: TestClient, id: Str, answer: Str, tolerance: Str) {
+  change = Edit.of(architect.send(Server.cases.one(id)).target, target(answer, tolerance))
+  _ = architect.send(Server.cases.revise_answer(id, change, "Checked again"))
+}
+
 test "an architect adds a case, and a reader sees it" with test_tabs {
   play(() => {
     tab = invited("ann", :architect).0.open_tab("/")
     tab.type("Name", "Displacement")
+    tab.type("Checked answer", "8000")
+    tab.type("Tolerance", "0.1%")
+    tab.type("How it was checked", "By hand")
     tab.click("Add case")
     reader = invited("bo").0.open_tab("/")
     expect reader.texts(css("main li")) == ["Displacement"]
@@ -19,8 +33,65 @@ test "an architect adds a case, and a reader sees it" with test_tabs {
 test "two cases can't have one name, however it's spelled" {
   play(() => {
     (ann, _) = invited("ann", :architect)
-    _ = ann.send(Server.cases.add(Details { name: "Displacement" }))
-    expect ann.send(Server.cases.add(Details { name: " displacement" })) fails e
+    _ = ann.send(adding_case("Displacement", "8000", "10"))
+    expect ann.send(adding_case(" displacement", "1", "1")) fails e
       and e.message == "Another case already has that name."
+
+    id = ann.send(adding_case("Trim", "1", "1"))
+    renaming = Edit.of(Details { name: "Trim", unit: "t" }, Details { name: "Displacement" })
+    expect ann.send(Server.cases.describe(id, renaming)) fails e and e.field == "name"
+  })
+}
+
+test "a new answer goes on top of the old one, with who set it and why" {
+  play(() => {
+    ((ann, _), (bo, _)) = (invited("ann", :architect), invited("bo", :architect))
+    id = ann.send(adding_case("Displacement", "8000", "10"))
+    revise(bo, id, "8100", "1%")
+    shown = ann.send(Server.cases.one(id))
+    expect shown.target == target("8100", "1%")
+    expect shown.answers.map(it => "{it.number} {it.target.answer} {it.byline.name} {it.basis}")
+      == ["2 8100 bo Checked again", "1 8000 ann By hand"]
+    expect revise(bo, id, "8100.0", "1%") fails e and e.message.contains("the same as before")
+  })
+}
+
+test "an answer isn't revised from a screen that's out of date" {
+  play(() => {
+    (ann, _) = invited("ann", :architect)
+    id = ann.send(adding_case("Displacement", "8000", "10"))
+    revise(ann, id, "8100", "10")
+    late = Edit.of(target("8000", "10"), target("8000", "20"))
+    expect ann.send(Server.cases.revise_answer(id, late, "Looser")) fails e
+      and e.code == "changed_elsewhere"
+  })
+}
+
+test "nobody but an architect can touch a case, not even an admin" {
+  play(() => {
+    (ann, _) = invited("ann", :architect)
+    id = ann.send(adding_case("Displacement", "8000", "10"))
+    (other, _) = invited("bo", each(:reader, :developer, :admin))
+    refusal = "Only a naval architect can change a reference case or its answer."
+    expect revise(other, id, "8100", "10") fails e and e.message == refusal
+    expect other.send(adding_case("Trim", "1", "1")) fails e and e.message == refusal
+    expect other.send(Server.cases.retire(id, "It fails")) fails e and e.message == refusal
+    expect anonymous().send(Server.cases.one(id)) fails e and e.kind is :signed_out
+  })
+}
+
+test "a late request to restore a case doesn't undo a newer retirement" {
+  play(() => {
+    (ann, _) = invited("ann", :architect)
+    id = ann.send(adding_case("Displacement", "8000", "10"))
+    ann.send(Server.cases.retire(id, "The hull was sold"))
+    retired_at = ann.send(Server.cases.one(id)).retirement?.byline.at else panic("it's retired")
+    ann.send(Server.cases.restore(id, Seen.of(retired_at)))
+    expect ann.send(Server.cases.one(id)).retirement is none
+
+    scenarios.wait(1m)
+    ann.send(Server.cases.retire(id, "It really was"))
+    expect ann.send(Server.cases.restore(id, Seen.of(retired_at))) fails e
+      and e.code == "changed_elsewhere"
   })
 }

@@ -1,4 +1,6 @@
 // A reference case: one calculation whose answer an architect has checked by hand.
+import ../share/target { Target }
+import ./stamp { Stamp }
 
 pub type CaseName = Text
   where not it.is_blank() and it.char_count() <= 80, "Enter a name of up to 80 characters."
@@ -7,7 +9,23 @@ pub type Area = Text where it.char_count() <= 40, "Keep the area to 40 character
 pub type Unit = Text where it.char_count() <= 12, "Keep the unit to 12 characters."
 pub type Note = Text where it.char_count() <= 2_000, "Keep this to 2,000 characters."
 
+pub type Reason = Text
+  where not it.is_blank() and it.char_count() <= 500, "Explain in up to 500 characters."
+
 // `area` groups cases, as in "Stability". `unit` is empty for a plain ratio.
 pub data Details { name: CaseName, area: Area = "", unit: Unit = "", description: Note = "" }
 
-pub data Case { details: Details }
+// `basis` says how the answer was checked, or why it was changed.
+pub data Answer { target: Target, basis: Reason, stamp: Stamp }
+
+pub data Retirement { reason: Reason, stamp: Stamp }
+
+// `answers` has every answer that the case has had, oldest first. A case is never deleted, since
+// verdicts refer to it. A retired one is left out of new verdicts.
+pub data Case { details: Details, answers: List<Answer>, retirement: Retirement? = none }
+  where answers.size >= 1
+
+// Today's checked answer.
+pub fn Case.target(self) -> Target { @answers[@answers.size - 1].target }
+
+pub fn Case.is_in_use(self) -> Bool { @retirement is none }

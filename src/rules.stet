@@ -23,5 +23,19 @@ pub State is saved_state.Stored {
       cases.all_changes(before.cases, (_, _, _) => is_architect),
     )
     proved require kept_architects_cases
+
+    kept_answers = tx.keeps_rule(
+      "no checked answer is ever lost, or set in someone else's name",
+      cases.all_changes(before.cases, (_, was, now) => keeps_answers(was, now, tx.user_id)),
+    )
+    proved require kept_answers
   }
+}
+
+// A change may only add one answer, after the others and in its own user's name.
+fn keeps_answers(was: Case?, now: Case?, user_id: Str) -> Bool {
+  answers = now?.answers else return false
+  earlier = was?.answers else []
+  newest = answers.size - 1
+  answers == earlier or (answers[..newest] == earlier and answers[newest].stamp.user_id == user_id)
 }

@@ -1,8 +1,20 @@
 // These tests break each rule in rules.stet on purpose. The mutations never do, so nothing else
 // would notice if a rule were weakened or removed.
-import ./reference_case { Details }
+import ../share/target { target }
+import ./reference_case { Answer, Details }
+import ./stamp { Stamp }
 
-fn sample_case() -> Case { Case { details: Details { name: "Displacement" } } }
+fn stamp_of(user_id: Str) -> Stamp { Stamp { user_id, at: Moment.epoch() } }
+
+fn answer_of(value: Str, user_id: Str = "ann") -> Answer {
+  Answer { target: target(value, "10"), basis: "By hand", stamp: stamp_of(user_id) }
+}
+
+fn case_with(answers: List<Answer>) -> Case {
+  Case { details: Details { name: "Displacement" }, answers }
+}
+
+fn sample_case() -> Case { case_with([answer_of("8000")]) }
 
 fn sample_state() -> State {
   var sample = State {}
@@ -32,4 +44,16 @@ test "only an architect can change a case or its answer" {
     each(:waiting, :reader, :developer, :admin),
     db => db.cases.put("tank", sample_case()),
   ) == "only an architect can change a case or its answer"
+}
+
+test "no checked answer is ever lost, or set in someone else's name" {
+  rule = "no checked answer is ever lost, or set in someone else's name"
+  (first, second) = (answer_of("8000"), answer_of("8100"))
+  expect broken_rule(:architect, db => db.cases.put("hull", case_with([first, second]))) is none
+  expect broken_rule(:architect, db => db.cases.remove("hull")) == rule
+
+  forged = answer_of("8100", user_id: "bo")
+  for changed in [case_with([second]), case_with([second, first]), case_with([first, forged])] {
+    expect broken_rule(:architect, db => db.cases.put("hull", changed)) == rule
+  }
 }

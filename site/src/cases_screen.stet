@@ -20,6 +20,9 @@ view CasesScreen() at "/" in Shell {
       }
     >
       <Field label="Name" name="name" required/>
+      <Field label="Checked answer" name="answer" required/>
+      <Field label="Tolerance" name="tolerance" required/>
+      <Field label="How it was checked" name="basis" required/>
       <button class="primary">"Add case"</button>
     </form>
   }
