@@ -40,6 +40,17 @@ pub fn architect(tx: Tx) -> Viewer {
   Viewer {}
 }
 
+// Begins a mutation that's only for developers.
+pub fn developer(tx: Tx) -> Viewer {
+  claim succeeds == (tx.role == Role.developer.rank())
+
+  if not has_duty(roles.with_rank(tx.role), :log_releases) {
+    fail calls.forbidden("Only a developer can log a release or its results.")
+  }
+
+  Viewer {}
+}
+
 // ## Reading
 
 // By id, oldest first.
@@ -49,8 +60,56 @@ pub fn State.case(self, _viewer: Viewer, id: Str) -> Case {
   @cases.get(id) else fail calls.not_found("There's no such reference case.")
 }
 
+// By id, oldest first.
+pub fn State.all_releases(self, _viewer: Viewer) -> Map<Text, Release> { @releases.all().to_map() }
+
+pub fn State.release(self, _viewer: Viewer, id: Str) -> Release {
+  @releases.get(id)
+    else fail calls.not_found("There's no such release. It may have been discarded.")
+}
+
+pub fn State.is_judged(self, _viewer: Viewer, release_id: Str) -> Bool {
+  @verdicts.has((release_id, 1))
+}
+
+pub fn State.unjudged_release(self, viewer: Viewer, id: Str) -> Release {
+  if @is_judged(viewer, id) {
+    fail calls.invalid(
+      "This release has already been judged. Its results can only be corrected now."
+    )
+  }
+
+  @release(viewer, id)
+}
+
+// Only the newest release can be open.
+pub fn State.open_release(self, viewer: Viewer) -> (Text, Release)? {
+  (id, newest) = try @releases.all().reversed().limit(1).to_list().first()
+  if @is_judged(viewer, id) { none } else { (id, newest) }
+}
+
+// Oldest first.
+pub fn State.verdicts_on(self, _viewer: Viewer, release_id: Str) -> List<Verdict> {
+  @verdicts.all().under(release_id).values()
+}
+
+// These results, set against today's cases and answers.
+pub fn State.todays_sheet(self, _viewer: Viewer, results: Map<Text, Number>) -> Sheet {
+  Sheet { standards: @standards(), results }
+}
+
+fn State.standards(self) -> List<verdict.Standard> { verdict.standards_of(@cases.all().to_list()) }
+
 // ## Writing
 // rules.stet says who may make each of these changes.
 
 pub fn State.add_case(edit self, id: Str, take added: Case) { @cases.insert(id, added) }
 pub fn State.put_case(edit self, id: Str, take changed: Case) { @cases.put(id, changed) }
+
+pub fn State.add_release(edit self, id: Str, take added: Release) { @releases.insert(id, added) }
+pub fn State.put_release(edit self, id: Str, take changed: Release) { @releases.put(id, changed) }
+pub fn State.remove_release(edit self, id: Str) { @releases.remove(id) }
+
+pub fn State.add_verdict(edit self, release_id: Str, number: Int, take added: Verdict) {
+  @verdicts.insert((release_id, number), added)
+}

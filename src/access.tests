@@ -4,12 +4,13 @@ import server/two_worlds
 import ./account { joined, signed_in }
 import ./main { play }
 import ./people { invited }
+import ./releases { log_release, open_release, small_yard }
 import ./cases { adding_case }
 
 // Everyone who is let in shares one log, so this tests the roles. It finds each export by itself.
 test "each role is refused whatever isn't its to do" with scenarios {
   set_time_limit(5m)
-  access_test.run(play, set_up_users, [:shared("/*")])
+  access_test.run(play_with_releases, set_up_users, [:shared("/*")])
 }
 
 // These two play a scene twice, changing only a secret, and fail if any route then sends an
@@ -42,9 +43,18 @@ test "someone who hasn't been let in can't tell what's in the log" with scenario
 // Each role is refused every route but those after `except`, so a route that's added later is
 // tested too.
 const own_account = "/_calls/account/* /_calls/reset/* /_calls/session /_calls/sign_out"
-const reading = "/_calls/cases/list /_calls/cases/one"
+const reading = "/_calls/cases/list /_calls/cases/one /_calls/release_reports/*"
 
 fn all_except(allowed: Str) -> Text { "/_calls/* except {own_account} {allowed}" }
+
+fn play_with_releases(scene: fn()) {
+  play(() => {
+    yard = small_yard()
+    _ = log_release(yard.dev, "1.0", [(yard.hull, "8001")])
+    _ = open_release(yard.dev, "1.1", [(yard.hull, "8002")])
+    scene()
+  })
+}
 
 // This is called twice, with different names, on one server.
 fn set_up_users(name: Str) -> Customer {
@@ -63,7 +73,7 @@ fn set_up_users(name: Str) -> Customer {
       (leaver, all_except("")),
       (waiting, all_except("")),
       (reader, all_except(reading)),
-      (developer, all_except(reading)),
+      (developer, all_except("{reading} /_calls/releases/* /_calls/judging/*")),
       (architect, all_except("{reading} /_calls/cases/*")),
       (admin, all_except("{reading} /_calls/people/*")),
     ],

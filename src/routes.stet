@@ -4,7 +4,10 @@ import server/http
 import ./account
 import ./account_mail
 import ./cases
+import ./judging
 import ./people
+import ./release_reports
+import ./releases
 import ./reset
 import ./state { database }
 
@@ -19,7 +22,10 @@ pub fn config() -> http.Config {
 pub fn add(edit router: backend.Router) {
   account.add_routes(edit router)
   cases.add_routes(edit router)
+  judging.add_routes(edit router)
   people.add_routes(edit router)
+  release_reports.add_routes(edit router)
+  releases.add_routes(edit router)
   reset.add_routes(edit router)
   backend.add_sign_out(edit router, database)
   router.background(() => account_mail.send_codes(database))

@@ -9,7 +9,7 @@ pub State is saved_state.Stored {
 
   fn rules(before: State, after: State, edit tx: Tx) {
     // A new table won't compile until it's listed here.
-    State { names, cases } = after
+    State { names, cases, releases, verdicts } = after
 
     only_own_name = names.all_changes(before.names, (member_id, _, _) => member_id == tx.user_id)
     tx.guard_rule(
@@ -29,6 +29,53 @@ pub State is saved_state.Stored {
       cases.all_changes(before.cases, (_, was, now) => keeps_answers(was, now, tx.user_id)),
     )
     proved require kept_answers
+
+    is_developer = tx.role == Role.developer.rank()
+    kept_developers_releases = tx.keeps_rule(
+      "only a developer can log a release, its results or its verdict",
+      releases.all_changes(before.releases, (_, _, _) => is_developer)
+        and verdicts.all_changes(before.verdicts, (_, _, _) => is_developer),
+    )
+    proved require kept_developers_releases
+
+    kept_own_stamps = tx.keeps_rule(
+      "no release or verdict is recorded in someone else's name",
+      releases.all_new_values(before.releases, it => it.started.user_id, id => id == tx.user_id)
+        and verdicts.all_new_values(
+          before.verdicts,
+          it => it.stamp.user_id,
+          id => id == tx.user_id,
+        ),
+    )
+    proved require kept_own_stamps
+
+    kept_judged_releases = tx.keeps_rule(
+      "a judged release keeps its name, and can't be discarded",
+      releases.all_changes(before.releases, (id, was, now) => {
+        was is none or not before.verdicts.has((id, 1)) or was?.label.name == now?.label.name
+      }),
+    )
+    proved require kept_judged_releases
+
+    kept_verdicts = tx.keeps_rule(
+      "a verdict is never changed or removed",
+      verdicts.all_old_rows(before.verdicts, _ => false),
+    )
+    proved require kept_verdicts
+
+    kept_true_verdicts = tx.keeps_rule(
+      "a release passes only if every case is within tolerance",
+      verdicts.all_changes(before.verdicts, (_, _, now) => now?.passed == now?.sheet.passes()),
+    )
+    proved require kept_true_verdicts
+
+    kept_right_sheets = tx.keeps_rule(
+      "a verdict is given on the release's results and the right answers",
+      verdicts.all_changes(before.verdicts, (key, _, now) => {
+        if now is some(added) { before.is_right_sheet(key.0, key.1, added) } else { true }
+      }),
+    )
+    proved require kept_right_sheets
   }
 }
 
@@ -38,4 +85,10 @@ fn keeps_answers(was: Case?, now: Case?, user_id: Str) -> Bool {
   earlier = was?.answers else []
   newest = answers.size - 1
   answers == earlier or (answers[..newest] == earlier and answers[newest].stamp.user_id == user_id)
+}
+
+// Whether this is the sheet that the release's verdict with this number has to be given on.
+fn State.is_right_sheet(self, release_id: Str, number: Int, added: Verdict) -> Bool {
+  Sheet { standards, results } = added.sheet
+  number == 1 and standards == @standards() and @releases.get(release_id)?.results == results
 }

@@ -9,8 +9,11 @@ import server/backend { User }
 import server/members
 import server/saved_state { Tx }
 import server/store
+import ../share/number { Number }
 import ./reference_case { Case }
+import ./release { Release }
 import ./roles { Role }
+import ./verdict { Sheet, Verdict }
 
 // A form shows the message that follows each `where`.
 pub type UserName = Text
@@ -20,7 +23,11 @@ pub type UserName = Text
 pub type State {
   // By user id. Show these to others, and not email addresses.
   pub names: store.Table<Text, UserName> = store.Table(),
-  cases: store.Table<Text, Case> = store.Table(),  // by id, oldest first
+  cases: store.Table<Text, Case> = store.Table(),        // by id, oldest first
+  releases: store.Table<Text, Release> = store.Table(),  // by id, oldest first
+
+  // By the release's id and a number that counts from 1. The last one is the one that stands.
+  verdicts: store.Table<(Text, Int), Verdict> = store.Table(),
 }
 
 pub State is store.Tables

@@ -1,7 +1,9 @@
 // These tests break each rule in rules.stet on purpose. The mutations never do, so nothing else
 // would notice if a rule were weakened or removed.
+import ../share/number { number }
 import ../share/target { target }
 import ./reference_case { Answer, Details }
+import ./release { Label }
 import ./stamp { Stamp }
 
 fn stamp_of(user_id: Str) -> Stamp { Stamp { user_id, at: Moment.epoch() } }
@@ -16,9 +18,26 @@ fn case_with(answers: List<Answer>) -> Case {
 
 fn sample_case() -> Case { case_with([answer_of("8000")]) }
 
+fn release_of(name: Str, result: Str, user_id: Str = "ann") -> Release {
+  var made = Release { label: Label { name }, started: stamp_of(user_id) }
+  made.results["hull"] = number(result)
+  made
+}
+
+// The verdict that a release would rightly get now.
+fn verdict_on(db: State, release_id: Str) -> Verdict {
+  results = db.releases.get(release_id)?.results else panic("there's no such release")
+  Verdict(Sheet { standards: db.standards(), results }, :first, stamp_of("ann"))
+}
+
+// The hull's answer is 8000 ± 10. Release 1.0 has passed, and 1.1 is open, with a result that
+// fails.
 fn sample_state() -> State {
   var sample = State {}
   sample.cases.insert("hull", sample_case())
+  sample.releases.insert("1.0", release_of("1.0", "8005"))
+  sample.verdicts.insert(("1.0", 1), verdict_on(sample, "1.0"))
+  sample.releases.insert("1.1", release_of("1.1", "8011"))
   sample
 }
 
@@ -56,4 +75,52 @@ test "no checked answer is ever lost, or set in someone else's name" {
   for changed in [case_with([second]), case_with([second, first]), case_with([first, forged])] {
     expect broken_rule(:architect, db => db.cases.put("hull", changed)) == rule
   }
+}
+
+test "only a developer can log a release, its results or its verdict" {
+  rule = "only a developer can log a release, its results or its verdict"
+  (role, judged) =
+    (each(Role.reader, :developer, :architect, :admin), verdict_on(sample_state(), "1.1"))
+  expected = if role == Role.developer { none } else { some(rule) }
+  expect broken_rule(role, db => db.releases.put("1.1", release_of("1.1", "8000"))) == expected
+  expect broken_rule(role, db => db.verdicts.put(("1.1", 1), judged)) == expected
+}
+
+test "no release or verdict is recorded in someone else's name" {
+  rule = "no release or verdict is recorded in someone else's name"
+  forged = Verdict { ..verdict_on(sample_state(), "1.1"), stamp: stamp_of("bo") }
+  expect broken_rule(:developer, db => db.verdicts.put(("1.1", 1), forged)) == rule
+  expect broken_rule(:developer, db => db.releases.put("2", release_of("2", "1", "bo"))) == rule
+}
+
+test "a judged release keeps its name, and can't be discarded" {
+  rule = "a judged release keeps its name, and can't be discarded"
+  expect broken_rule(:developer, db => db.releases.remove("1.1")) is none
+  expect broken_rule(:developer, db => db.releases.remove("1.0")) == rule
+  expect broken_rule(:developer, db => db.releases.put("1.0", release_of("2.0", "8005"))) == rule
+}
+
+test "a verdict is never changed or removed" {
+  rule = "a verdict is never changed or removed"
+  expect broken_rule(:developer, db => db.verdicts.remove(("1.0", 1))) == rule
+  expect broken_rule(:developer, db => db.verdicts.put(("1.0", 1), verdict_on(db, "1.1"))) == rule
+}
+
+test "a release passes only if every case is within tolerance" {
+  waved_through = Verdict { ..verdict_on(sample_state(), "1.1"), passed: true }
+  expect broken_rule(:developer, db => db.verdicts.put(("1.1", 1), waved_through))
+    == "a release passes only if every case is within tolerance"
+}
+
+test "a verdict is given on the release's results and the right answers" {
+  var sheet = verdict_on(sample_state(), "1.1").sheet
+  match each(1, 2, 3) {
+    1 => sheet.standards[0].target = target("8005", "10")
+    2 => sheet.standards.clear()
+    else => sheet.results["hull"] = number("8000")
+  }
+
+  rigged = Verdict(sheet, :first, stamp_of("ann"))
+  expect broken_rule(:developer, db => db.verdicts.put(("1.1", 1), rigged))
+    == "a verdict is given on the release's results and the right answers"
 }

@@ -1,0 +1,13 @@
+// A release of the calculation software. It's open until its first verdict.
+import ../share/number { Number }
+import ./reference_case { Note }
+import ./stamp { Stamp }
+
+pub type ReleaseName = Text
+  where not it.is_blank() and it.char_count() <= 24, "Enter a version of up to 24 characters."
+
+// `notes` says what changed in the software, which helps whoever looks into a drift.
+pub data Label { name: ReleaseName, notes: Note = "" }
+
+// `results` is by case id. The first verdict takes a copy, and corrections are made in later ones.
+pub data Release { label: Label, started: Stamp, results: Map<Text, Number> = Map() }

@@ -1,0 +1,178 @@
+import calls { ExportCall }
+import tasks
+import server/scenarios { TestClient, kill, start }
+import ../share/number { number }
+import ./cases { adding_case, revise }
+import ./judging
+import ./main { play }
+import ./people { invited }
+import ./release_reports { ShownRelease }
+
+with scenarios
+
+// Ann is an architect and Dev is a developer. The hull's answer is 8000 ± 10, and the tank's is
+// 300 ± 1%.
+pub data Yard { ann: TestClient, dev: TestClient, hull: Text, tank: Text }
+
+pub fn small_yard() -> Yard {
+  ((ann, _), (dev, _)) = (invited("ann", :architect), invited("dev", :developer))
+  hull = ann.send(adding_case("Hull", "8000", "10"))
+  tank = ann.send(adding_case("Tank", "300", "1%", unit: "m³"))
+  Yard { ann, dev, hull, tank }
+}
+
+pub fn shown(reader: TestClient, id: Str) -> ShownRelease {
+  reader.send(Server.release_reports.one(id))
+}
+
+// Starts a release and enters these results, by case id. It returns the release's id.
+pub fn open_release(developer: TestClient, name: Str, results: [(Str, Str)]) -> Text {
+  id = developer.send(Server.releases.start(Label { name }))
+  entries = results.map(((case_id, value)) => Entry { case_id, was: none, now: number(value) })
+  developer.send(Server.releases.enter_results(id, entries))
+  id
+}
+
+// The same, and then has it judged.
+pub fn log_release(developer: TestClient, name: Str, results: [(Str, Str)]) -> Text {
+  id = open_release(developer, name, results)
+  developer.send(judging_as_shown(developer, id))
+  id
+}
+
+fn judging_as_shown(developer: TestClient, id: Str) -> ExportCall<()> {
+  Server.judging.judge(id, Seen.of(shown(developer, id).sheet))
+}
+
+fn entering(id: Str, case_id: Str, value: Str) -> ExportCall<()> {
+  Server.releases.enter_results(id, [Entry { case_id, was: none, now: number(value) }])
+}
+
+test "small steps pass until they add up to more than the tolerance" {
+  play(() => {
+    Yard { dev, hull, tank, .. } = small_yard()
+    verdicts = ["8000", "8005", "8010", "8010.001"].map(value => {
+      shown(dev, log_release(dev, value, [(hull, value), (tank, "300")])).passed
+    })
+
+    expect verdicts == [true, true, true, false]
+  })
+}
+
+test "a release with a result missing fails" {
+  play(() => {
+    Yard { dev, hull, .. } = small_yard()
+    expect shown(dev, log_release(dev, "1.0", [(hull, "8000")])).passed == false
+  })
+}
+
+test "a verdict keeps its answers, through a revision, a new case and a restart" {
+  play(() => {
+    Yard { ann, dev, hull, tank } = small_yard()
+    id = log_release(dev, "1.0", [(hull, "8000"), (tank, "300")])
+    as_judged = shown(dev, id).sheet
+    revise(ann, hull, "9000", "1")
+    _ = ann.send(adding_case("Trim", "1", "0.1"))
+    ann.send(Server.cases.retire(tank, "Scrapped"))
+    kill()
+    start([])
+    expect shown(dev, id).passed == true and shown(dev, id).sheet == as_judged
+    expect shown(dev, log_release(dev, "1.1", [(hull, "8000")])).passed == false
+  })
+}
+
+test "no verdict is given on answers or results that the developer hasn't seen" {
+  play(() => {
+    Yard { ann, dev, hull, tank } = small_yard()
+    id = open_release(dev, "1.0", [(hull, "8000")])
+    (judging_late, seen) = (judging_as_shown(dev, id), Seen.of(shown(dev, id).sheet))
+    match each(1, 2, 3) {
+      1 => revise(ann, hull, "9000", "10")
+      2 => _ = ann.send(adding_case("Trim", "1", "0.1"))
+      else => dev.send(entering(id, tank, "300"))
+    }
+
+    expect dev.send(judging_late) fails e and e.message.contains("has just changed")
+    expect dev.send(Server.releases.discard(id, seen)) fails e and e.code == "changed_elsewhere"
+  })
+}
+
+test "a judged release can't be filled in, judged afresh, renamed or discarded" {
+  play(() => {
+    Yard { dev, hull, tank, .. } = small_yard()
+    id = log_release(dev, "1.0", [(hull, "8000")])
+    discarding = Server.releases.discard(id, Seen.of(shown(dev, id).sheet))
+    for call in [entering(id, tank, "300"), judging_as_shown(dev, id), discarding] {
+      expect dev.send(call) fails e and e.message.contains("already been judged")
+    }
+
+    label = Label { name: "1.0" }
+    expect dev.send(Server.releases.relabel(id, Edit.of(label, Label { name: "2.0" }))) fails e
+      and e.message.contains("keeps its name")
+    _ = dev.send(Server.releases.relabel(id, Edit.of(label, Label { ..label, notes: "New mesh" })))
+  })
+}
+
+test "one release is open at a time, and each has a name of its own" {
+  play(() => {
+    dev = small_yard().dev
+    _ = log_release(dev, "1.0 RC", [])
+    expect open_release(dev, "1.0 rc", []) fails e and e.message == "1.0 RC is already in the log."
+    id = open_release(dev, "1.1", [])
+    expect open_release(dev, "1.2", []) fails e and e.message.starts_with("1.1 is still open.")
+    judging_late = judging_as_shown(dev, id)
+    dev.send(Server.releases.discard(id, Seen.of(shown(dev, id).sheet)))
+    _ = open_release(dev, "1.1", [])
+    expect dev.send(judging_late) fails e and e.kind is :not_found
+  })
+}
+
+test "a release isn't judged while there are no cases, and a retired case takes no result" {
+  play(() => {
+    Yard { ann, dev, hull, tank } = small_yard()
+    for id in [hull, tank] { ann.send(Server.cases.retire(id, "Scrapped")) }
+    id = open_release(dev, "1.0", [])
+    expect dev.send(entering(id, hull, "8000")) fails e and e.message.contains("has been retired")
+    expect dev.send(judging_as_shown(dev, id)) fails e and e.message.contains("no reference cases")
+  })
+}
+
+test "only a developer can log a release" {
+  play(() => {
+    Yard { dev, hull, .. } = small_yard()
+    id = open_release(dev, "1.0", [])
+    (other, _) = invited("bo", each(:reader, :architect, :admin))
+    for call in [entering(id, hull, "8000"), judging_as_shown(other, id)] {
+      expect other.send(call) fails e and e.kind is :forbidden
+    }
+  })
+}
+
+test "of developers who type at once, each case takes one result and none is lost" {
+  play(() => {
+    simulate(only: [], () => {
+      Yard { dev, hull, tank, .. } = small_yard()
+      (id, (bo, _)) = (open_release(dev, "1.0", []), invited("bo", :developer))
+      sent = [(dev, hull, "8001"), (bo, hull, "8002"), (bo, tank, "301")]
+      saved = tasks.map_index(sent.size, i => {
+        sent[i].0.post_call(entering(id, sent[i].1, sent[i].2)).status() == 200
+      })
+
+      results = shown(dev, id).sheet.results
+      expect saved[0] != saved[1] and saved[2]
+      expect results.get(hull) == number(if saved[0] { "8001" } else { "8002" })
+      expect results.get(tank) == number("301")
+    })
+  })
+}
+
+test "a verdict is recorded once, even if the server crashes or its disk fails" {
+  play(() => {
+    Yard { dev, hull, tank, .. } = small_yard()
+    id = open_release(dev, "1.0", [(hull, "8000"), (tank, "300")])
+    (same_call, call) = (dev.with_header("idempotency-key", "verdict"), judging_as_shown(dev, id))
+    _ = simulate(() => same_call.post_call(call))
+    same_call.send(call)
+    expect shown(dev, id).passed == true
+  })
+}
