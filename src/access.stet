@@ -93,6 +93,14 @@ pub fn State.verdicts_on(self, _viewer: Viewer, release_id: Str) -> List<Verdict
   @verdicts.all().under(release_id).values()
 }
 
+// A release's last verdict, and its number.
+pub fn State.standing_verdict(self, viewer: Viewer, release_id: Str) -> (Int, Verdict) {
+  number = @verdicts_on(viewer, release_id).size
+  standing = @verdicts.get((release_id, number))
+    else fail calls.invalid("This release hasn't been judged yet.")
+  (number, standing)
+}
+
 // These results, set against today's cases and answers.
 pub fn State.todays_sheet(self, _viewer: Viewer, results: Map<Text, Number>) -> Sheet {
   Sheet { standards: @standards(), results }

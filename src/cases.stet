@@ -57,8 +57,16 @@ export mutation add(
 export mutation describe(edit db: State, edit tx: Tx, id: Text, details: Edit<Details>) -> Details {
   viewer = state.architect(tx)
   var saved = db.case(viewer, id)
-  saved.details = details.over(saved.details)
-  check_name_is_free(db, viewer, id, saved.details.name)
+  changed = details.over(saved.details)
+  check_name_is_free(db, viewer, id, changed.name)
+  if changed.unit != saved.details.unit and is_in_a_release(db, viewer, id) {
+    fail calls.invalid(
+      "Releases have been logged in this unit. For another unit, add a new case.",
+      field: "unit",
+    )
+  }
+
+  saved.details = changed
   db.put_case(id, saved)
   saved.details
 }
@@ -95,6 +103,13 @@ export mutation restore(edit db: State, edit tx: Tx, id: Text, retired_at: Seen<
   retired_at.check_unchanged(retirement.stamp.at)
   saved.retirement = none
   db.put_case(id, saved)
+}
+
+fn is_in_a_release(db: State, viewer: Viewer, id: Str) -> Bool {
+  db.all_releases(viewer).any((release_id, release) => {
+    release.results.has(id)
+      or db.verdicts_on(viewer, release_id).any(it => it.sheet.standard_for(id) is not none)
+  })
 }
 
 // Two cases with one name would get each other's results.

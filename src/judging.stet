@@ -1,8 +1,11 @@
 // Asking for a verdict. A developer chooses when, and verdict.stet decides what it is.
 import calls { Seen }
 import server/backend { Tx }
+import ../share/number { Number }
+import ./history
+import ./reference_case { Reason }
 import ./stamp { Stamp }
-import ./state { State }
+import ./state { State, Viewer }
 import ./verdict { Sheet, Verdict }
 
 const sheet_has_changed =
@@ -15,6 +18,62 @@ export mutation judge(edit db: State, edit tx: Tx, id: Text, seen: Seen<Sheet>) 
   seen.check_unchanged(sheet, message: sheet_has_changed)
   check_has_cases(sheet)
   db.add_verdict(id, 1, Verdict(sheet, :first, Stamp(tx)))
+}
+
+// Puts right a result that was mistyped or left out. The new verdict has the same answers as the
+// one that it follows, whose number is `seen`.
+export mutation correct(
+  edit db: State,
+  edit tx: Tx,
+  id: Text,
+  seen: Seen<Int>,
+  case_id: Text,
+  value: Number,
+  reason: Reason,
+) {
+  (number, standing) = db.standing_verdict(state.developer(tx), id)
+  seen.check_unchanged(
+    number,
+    message: "This release has just had a new verdict. Look at that first.",
+  )
+  var sheet = standing.sheet
+  if sheet.standard_for(case_id) is none {
+    fail calls.invalid("This release wasn't judged on that case.")
+  }
+
+  if sheet.results.get(case_id) == value {
+    fail calls.invalid("That's the result that's recorded already.", field: "value")
+  }
+
+  sheet.results[case_id] = value
+  db.add_verdict(id, number + 1, Verdict(sheet, :corrected(case_id, reason), Stamp(tx)))
+}
+
+// Judges the same results against today's answers, as when an architect has found one to be wrong.
+export mutation judge_again(edit db: State, edit tx: Tx, id: Text, seen: Seen<Sheet>) {
+  viewer = state.developer(tx)
+  (number, standing) = db.standing_verdict(viewer, id)
+  if why_not_judged_again(db, viewer, id, standing.sheet) is some(reason) {
+    fail calls.invalid(reason)
+  }
+
+  sheet = db.todays_sheet(viewer, standing.sheet.results)
+  seen.check_unchanged(sheet, message: sheet_has_changed)
+  check_has_cases(sheet)
+  db.add_verdict(id, number + 1, Verdict(sheet, :judged_again, Stamp(tx)))
+}
+
+// The page asks this too, so that it offers only what would work.
+pub fn why_not_judged_again(db: State, viewer: Viewer, id: Str, standing: Sheet) -> Literal? {
+  if history.judged_releases(db, viewer).last()?.id != id {
+    return "A newer release has been judged, so this one keeps the answers that it was judged against."
+  }
+
+  if db.todays_sheet(viewer, standing.results).has_same_answers(standing) {
+    return "This release has already been judged against today's answers."
+  }
+
+  none
 }
 
 fn check_has_cases(sheet: Sheet) {

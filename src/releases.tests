@@ -6,6 +6,7 @@ import ./cases { adding_case, revise }
 import ./judging
 import ./main { play }
 import ./people { invited }
+import ./reference_case { Details }
 import ./release_reports { ShownRelease }
 
 with scenarios
@@ -174,5 +175,22 @@ test "a verdict is recorded once, even if the server crashes or its disk fails" 
     _ = simulate(() => same_call.post_call(call))
     same_call.send(call)
     expect shown(dev, id).passed == true
+  })
+}
+
+test "a case's unit can be put right until a release has used it" {
+  play(() => {
+    Yard { ann, dev, hull, .. } = small_yard()
+    (tonnes, kilograms) =
+      (Details { name: "Hull", unit: "t" }, Details { name: "Hull", unit: "kg" })
+    _ = ann.send(Server.cases.describe(hull, Edit.of(tonnes, kilograms)))
+    _ = if each(true, false) {
+      open_release(dev, "1.0", [(hull, "8000")])
+    } else {
+      log_release(dev, "1.0", [])
+    }
+
+    expect ann.send(Server.cases.describe(hull, Edit.of(kilograms, tonnes))) fails e
+      and e.field == "unit"
   })
 }

@@ -90,5 +90,17 @@ fn keeps_answers(was: Case?, now: Case?, user_id: Str) -> Bool {
 // Whether this is the sheet that the release's verdict with this number has to be given on.
 fn State.is_right_sheet(self, release_id: Str, number: Int, added: Verdict) -> Bool {
   Sheet { standards, results } = added.sheet
-  number == 1 and standards == @standards() and @releases.get(release_id)?.results == results
+  if added.occasion is :first {
+    return number == 1
+      and standards == @standards()
+      and @releases.get(release_id)?.results == results
+  }
+
+  if number < 1 { return false }
+  previous = @verdicts.get((release_id, number - 1)) else return false
+  if added.occasion is :judged_again {
+    standards == @standards() and results == previous.sheet.results
+  } else {
+    standards == previous.sheet.standards
+  }
 }

@@ -124,3 +124,23 @@ test "a verdict is given on the release's results and the right answers" {
   expect broken_rule(:developer, db => db.verdicts.put(("1.1", 1), rigged))
     == "a verdict is given on the release's results and the right answers"
 }
+
+test "a correction keeps the answers that it follows, and judging again keeps the results" {
+  rule = "a verdict is given on the release's results and the right answers"
+  standing = verdict_on(sample_state(), "1.0").sheet
+  var new_results = copy standing, new_answers = copy standing
+  new_results.results["hull"] = number("8000")
+  new_answers.standards[0].target = target("8005", "10")
+  correction = verdict.Occasion.corrected("hull", "A typo")
+  expect second_verdict_breaks(new_results, correction) is none
+  expect second_verdict_breaks(new_answers, correction) == rule
+  expect second_verdict_breaks(standing, :judged_again) is none
+  expect second_verdict_breaks(new_results, :judged_again) == rule
+  expect second_verdict_breaks(new_answers, :judged_again) == rule
+  expect second_verdict_breaks(standing, :first) == rule
+}
+
+fn second_verdict_breaks(sheet: Sheet, occasion: verdict.Occasion) -> Text? {
+  added = Verdict(sheet, occasion, stamp_of("ann"))
+  broken_rule(:developer, db => db.verdicts.put(("1.0", 2), added))
+}

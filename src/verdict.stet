@@ -37,6 +37,12 @@ pub fn Sheet.standard_for(self, case_id: Str) -> Standard? {
   copy @standards.first_where(standard => standard.case_id == case_id)
 }
 
+// Renaming a case doesn't count as a difference.
+pub fn Sheet.has_same_answers(self, other: Sheet) -> Bool {
+  @standards.map(it => (it.case_id, it.target))
+    == other.standards.map(it => (it.case_id, it.target))
+}
+
 // How many cases are within tolerance, outside it, and without a result.
 pub data Tally { within: Int, outside: Int, missing: Int }
 
