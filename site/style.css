@@ -3,6 +3,16 @@
 /* The build works out the page's colors from this one, a drawing office's blue. */
 @palette { color: #175d9c; gray: cool }
 
+:root {
+  --band: color-mix(in oklab, var(--success-mark) 11%, transparent);
+  --band-edge: color-mix(in oklab, var(--success-mark) 38%, transparent);
+}
+
+.form-dialog { width: 34rem }
+.form-dialog footer { justify-content: end }
+.pair { display: grid; grid-template-columns: 1fr 1fr; gap: 1rem; align-items: start }
+.range-preview { padding: .5rem .75rem; border-radius: var(--radius); background: var(--muted); font-size: .875rem }
+
 .account-link { display: flex; align-items: center; gap: .5rem; color: inherit; text-decoration: none }
 .account-link span:has(small) { line-height: 1.15; font-size: .875rem }
 .account-link small { display: block; color: var(--muted-foreground); text-transform: capitalize }

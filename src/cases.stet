@@ -1,43 +1,11 @@
 // What architects do to reference cases.
 import calls { Edit, Seen }
 import unicode
-import server/backend { Tx, User }
+import server/backend { Tx }
 import ../share/target { Target }
 import ./reference_case { Answer, Case, Details, Reason, Retirement }
-import ./stamp { Byline, Stamp }
+import ./stamp { Stamp }
 import ./state { State, Viewer }
-
-pub data CaseRow { key id: Text, name: Text, area: Text }
-
-// Answers are numbered from 1.
-pub data ShownAnswer { key number: Int, target: Target, basis: Text, byline: Byline }
-pub data ShownRetirement { reason: Text, byline: Byline }
-
-// `target` is today's answer, and `answers` has them all, newest first.
-pub data ShownCase {
-  id: Text,
-  details: Details,
-  target: Target,
-  answers: List<ShownAnswer>,
-  retirement: ShownRetirement?,
-}
-
-export query list(user: User, db: State) -> List<CaseRow> {
-  db.all_cases(state.viewer(user))
-    .map((id, saved) => CaseRow { id, name: saved.details.name, area: saved.details.area })
-}
-
-export query one(user: User, db: State, id: Text) -> ShownCase {
-  saved = db.case(state.viewer(user), id)
-  var answers = List<ShownAnswer>()
-  for i, Answer { target, basis, stamp } in reverse saved.answers {
-    answers.push(ShownAnswer { number: i + 1, target, basis, byline: stamp.byline(db) })
-  }
-
-  retirement =
-    saved.retirement.map(it => ShownRetirement { reason: it.reason, byline: it.stamp.byline(db) })
-  ShownCase { id, details: saved.details, target: saved.target(), answers, retirement }
-}
 
 // Returns the new case's id.
 export mutation add(

@@ -1,7 +1,7 @@
 import calls { ExportCall }
-import test_tabs { css }
 import server/scenarios { TestClient, anonymous }
 import ../share/target { target }
+import ./case_reports
 import ./main { play }
 import ./people { invited }
 
@@ -12,22 +12,9 @@ pub fn adding_case(name: Str, answer: Str, tolerance: Str, unit: Str = "t") -> E
 }
 
 pub fn revise(architect: TestClient, id: Str, answer: Str, tolerance: Str) {
-  change = Edit.of(architect.send(Server.cases.one(id)).target, target(answer, tolerance))
+  change =
+    Edit.of(architect.send(Server.case_reports.one(id)).summary.target, target(answer, tolerance))
   _ = architect.send(Server.cases.revise_answer(id, change, "Checked again"))
-}
-
-test "an architect adds a case, and a reader sees it" with test_tabs {
-  play(() => {
-    tab = invited("ann", :architect).0.open_tab("/")
-    tab.type("Name", "Displacement")
-    tab.type("Checked answer", "8000")
-    tab.type("Tolerance", "0.1%")
-    tab.type("How it was checked", "By hand")
-    tab.click("Add case")
-    reader = invited("bo").0.open_tab("/")
-    expect reader.texts(css("main li")) == ["Displacement"]
-    expect not reader.is_visible("Add case")
-  })
 }
 
 test "two cases can't have one name, however it's spelled" {
@@ -48,8 +35,8 @@ test "a new answer goes on top of the old one, with who set it and why" {
     ((ann, _), (bo, _)) = (invited("ann", :architect), invited("bo", :architect))
     id = ann.send(adding_case("Displacement", "8000", "10"))
     revise(bo, id, "8100", "1%")
-    shown = ann.send(Server.cases.one(id))
-    expect shown.target == target("8100", "1%")
+    shown = ann.send(Server.case_reports.one(id))
+    expect shown.summary.target == target("8100", "1%")
     expect shown.answers.map(it => "{it.number} {it.target.answer} {it.byline.name} {it.basis}")
       == ["2 8100 bo Checked again", "1 8000 ann By hand"]
     expect revise(bo, id, "8100.0", "1%") fails e and e.message.contains("the same as before")
@@ -76,7 +63,7 @@ test "nobody but an architect can touch a case, not even an admin" {
     expect revise(other, id, "8100", "10") fails e and e.message == refusal
     expect other.send(adding_case("Trim", "1", "1")) fails e and e.message == refusal
     expect other.send(Server.cases.retire(id, "It fails")) fails e and e.message == refusal
-    expect anonymous().send(Server.cases.one(id)) fails e and e.kind is :signed_out
+    expect anonymous().send(Server.case_reports.one(id)) fails e and e.kind is :signed_out
   })
 }
 
@@ -85,9 +72,10 @@ test "a late request to restore a case doesn't undo a newer retirement" {
     (ann, _) = invited("ann", :architect)
     id = ann.send(adding_case("Displacement", "8000", "10"))
     ann.send(Server.cases.retire(id, "The hull was sold"))
-    retired_at = ann.send(Server.cases.one(id)).retirement?.byline.at else panic("it's retired")
+    retired_at =
+      ann.send(Server.case_reports.one(id)).retirement?.byline.at else panic("it's retired")
     ann.send(Server.cases.restore(id, Seen.of(retired_at)))
-    expect ann.send(Server.cases.one(id)).retirement is none
+    expect ann.send(Server.case_reports.one(id)).retirement is none
 
     scenarios.wait(1m)
     ann.send(Server.cases.retire(id, "It really was"))

@@ -79,3 +79,11 @@ pub view Field(label: Str, hint: Str = "", ...input) {
     </label>
   </div>
 }
+
+// These go inside the form, so that it can't be closed while it's being saved.
+pub view DialogButtons(save: Str, on.cancel) {
+  <footer>
+    <button type="button" on.click={on.cancel()}>"Cancel"</button>
+    <button class="primary">{save}</button>
+  </footer>
+}

@@ -1,0 +1,72 @@
+// The dialogs in which an architect defines a case and changes it.
+import editing { Draft }
+import router
+import widgets/dialog
+import ../../share/target { Target }
+import ../../src/cases
+import ../../src/reference_case { Details, Reason }
+import ./figures { with_unit }
+import ./layout { DialogButtons, Field }
+
+data NewCase { details: Details, target: Target, basis: Reason }
+
+pub view NewCaseDialog(on.close) {
+  var draft = Draft<NewCase>.blank()
+
+  fn add(new: NewCase) {
+    id = await Server.cases.add(new.details, new.target, new.basis)
+    router.push("/cases/{id}")
+  }
+
+  <dialog.AlertDialog aria-label="New reference case" class="form-dialog" on.close={on.close()}>
+    <h2>"New reference case"</h2>
+    <form edits={edit @draft} key={1} on.submit={await add(form)}>
+      <DetailFields details={edit @draft.details}/>
+      <TargetFields target={edit @draft.target} unit={@draft.details.unit.text()}/>
+      <Field
+        label="How it was checked"
+        value={edit @draft.basis}
+        placeholder="Simpson's rule over 21 stations, sheet HC-104"
+        required
+      />
+      <DialogButtons save="Add case" on.cancel={on.close()}/>
+    </form>
+  </dialog.AlertDialog>
+}
+
+view DetailFields(edit details: Draft<Details>) {
+  <Field
+    label="Name"
+    value={edit @details.name}
+    placeholder="Displacement at design draft"
+    required
+    autofocus
+  />
+  <div class="pair">
+    <Field label="Area" value={edit @details.area} placeholder="Hydrostatics"/>
+    <Field label="Unit" value={edit @details.unit} placeholder="t"/>
+  </div>
+  <div>
+    <label>
+      "What to calculate"
+      <textarea
+        value={edit @details.description}
+        placeholder="The model and the inputs that a developer should run"
+      ></textarea>
+    </label>
+  </div>
+}
+
+view TargetFields(edit target: Draft<Target>, unit: Str) {
+  <div class="pair">
+    <Field label="Checked answer" value={edit @target.answer} autocomplete="off" required/>
+    <Field label="Tolerance" value={edit @target.tolerance} autocomplete="off" required/>
+  </div>
+  <p class="range-preview" role="status">
+    if @target.value() is some(typed) {
+      "Results from {with_unit(typed.range_text(), unit)} will pass."
+    } else {
+      "Give the tolerance as an amount, such as 2.5, or as a percentage, such as 0.1%."
+    }
+  </p>
+}

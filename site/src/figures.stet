@@ -1,0 +1,75 @@
+// How numbers and conditions are shown on every screen.
+import locale
+import ../../share/number { Difference }
+import ../../share/target { Target }
+import ../../src/drift { Condition }
+import ../../src/stamp { Byline }
+
+pub fn with_unit(amount: Str, unit: Str) -> Text {
+  if unit.is_blank() { amount } else { "{amount} {unit}" }
+}
+
+// As in "8412 t ± 0.1%" or "8412 ± 8 t".
+pub fn target_text(target: Target, unit: Str) -> Text {
+  match target.tolerance {
+    :absolute(_) => with_unit("{target.answer} ± {target.tolerance}", unit)
+    :relative(_) => "{with_unit("{target.answer}", unit)} ± {target.tolerance}"
+  }
+}
+
+// `part` as a percentage of `whole`. Rounding never makes something look like none of it, or too
+// much look like just enough.
+pub fn percent_text(part: Difference, whole: Difference) -> Text {
+  (size, limit) = (i128(part.size()), i128(whole.size()))
+  if size == 0 { return "0%" }
+  if limit == 0 { return ">100%" }
+  rounded = (size * 200 + limit) / (limit * 2)
+  if rounded == 0 {
+    "<1%"
+  } else if rounded == 100 and size > limit {
+    ">100%"
+  } else if rounded > 9_999 {
+    ">9999%"
+  } else {
+    "{rounded}%"
+  }
+}
+
+pub fn byline_text(byline: Byline) -> Text { "{byline.name}, {locale.moment_date(byline.at)}" }
+
+pub table condition_label(condition: Condition) -> Literal {
+  :outside    => "Out of tolerance"
+  :missing    => "Result missing"
+  :near_limit => "Near the limit"
+  :creeping   => "Creeping"
+  :steady     => "Steady"
+  :untested   => "No results yet"
+}
+
+table condition_tone(condition: Condition) -> Literal {
+  :outside or :missing     => "danger"
+  :near_limit or :creeping => "warning"
+  :steady                  => "success"
+  :untested                => ""
+}
+
+pub view ConditionBadge(condition: Condition, is_in_use: Bool = true) {
+  if is_in_use {
+    <span class="badge {condition_tone(condition)}">{condition_label(condition)}</span>
+  } else {
+    <span class="badge">"Retired"</span>
+  }
+}
+
+// Shows where a result lies in its tolerance, which is the middle two thirds of the track.
+pub view Gauge(target: Target, offset: Difference) {
+  live reach = min(target.tolerances_in(offset) else 1.5, 1.5)
+  live position = 50.0 + (if offset < 0 { -@reach } else { @reach }) * 100.0 / 3.0
+
+  <span class="gauge" class.outside={offset.size() > target.allowance()}>
+    <span class="gauge-track" aria-hidden="true">
+      <span class="gauge-mark" style.left="{@position.round_to(1)}%"></span>
+    </span>
+    <span class="gauge-figure">{percent_text(offset, target.allowance())}</span>
+  </span>
+}

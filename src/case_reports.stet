@@ -1,0 +1,72 @@
+// What the page shows of reference cases.
+import server/backend { User }
+import ../share/target { Target }
+import ./drift { Drift, drift_of, points_by_case }
+import ./history
+import ./reference_case { Answer, Case, Details }
+import ./stamp { Byline }
+import ./state { State, Viewer }
+
+// `target` is today's answer.
+pub data CaseSummary {
+  key id: Text,
+  details: Details,
+  target: Target,
+  is_in_use: Bool,
+  drift: Drift,
+}
+
+// Answers are numbered from 1.
+pub data ShownAnswer { key number: Int, target: Target, basis: Text, byline: Byline }
+pub data ShownRetirement { reason: Text, byline: Byline }
+
+// `answers` has the newest first.
+pub data ShownCase {
+  summary: CaseSummary,
+  answers: List<ShownAnswer>,
+  retirement: ShownRetirement?,
+}
+
+export query list(user: User, db: State) -> List<CaseSummary> {
+  summaries(db, state.viewer(user)).map(summary => summary.shortened())
+}
+
+export query one(user: User, db: State, id: Text) -> ShownCase {
+  viewer = state.viewer(user)
+  saved = db.case(viewer, id)
+  var answers = List<ShownAnswer>()
+  for i, Answer { target, basis, stamp } in reverse saved.answers {
+    answers.push(ShownAnswer { number: i + 1, target, basis, byline: stamp.byline(db) })
+  }
+
+  retirement =
+    saved.retirement.map(it => ShownRetirement { reason: it.reason, byline: it.stamp.byline(db) })
+  points = points_by_case(history.judged_releases(db, viewer))
+  ShownCase { summary: summary_of(id, saved, points), answers, retirement }
+}
+
+// Every case, oldest first.
+pub fn summaries(db: State, viewer: Viewer) -> List<CaseSummary> {
+  points = points_by_case(history.judged_releases(db, viewer))
+  db.all_cases(viewer).map((id, saved) => summary_of(id, saved, points))
+}
+
+fn summary_of(id: Str, saved: Case, points: Map<Text, List<drift.Point>>) -> CaseSummary {
+  CaseSummary {
+    id,
+    details: saved.details,
+    target: saved.target(),
+    is_in_use: saved.is_in_use(),
+    drift: drift_of(points.get(id) else [], saved.target()),
+  }
+}
+
+const listed_points = 12
+
+// A list has room for a case's newest points and its main shares. Its figures still cover them all.
+pub fn CaseSummary.shortened(self) -> CaseSummary {
+  var short = copy self
+  short.drift.points.remove_range(0, max(0, @drift.points.size - listed_points))
+  short.drift.shares.truncate(@drift.main_count)
+  short
+}
