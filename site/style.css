@@ -8,6 +8,10 @@
   --band-edge: color-mix(in oklab, var(--success-mark) 38%, transparent);
 }
 
+h1 .badge { margin-inline-start: .75rem; vertical-align: middle; font-size: .8125rem; letter-spacing: 0 }
+.prose { max-width: 46rem; white-space: pre-line; overflow-wrap: anywhere }
+.notice { display: flex; flex-wrap: wrap; align-items: center; justify-content: space-between; gap: .75rem }
+
 .form-dialog { width: 34rem }
 .form-dialog footer { justify-content: end }
 .pair { display: grid; grid-template-columns: 1fr 1fr; gap: 1rem; align-items: start }

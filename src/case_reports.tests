@@ -1,7 +1,7 @@
 // The screens about cases, read back against figures that were worked out by hand.
 import test_tabs { BrowserTab, css }
-import server/scenarios
-import ./cases { adding_case }
+import server/scenarios { wait }
+import ./cases { adding_case, revise }
 import ./main { play }
 import ./people { invited }
 import ./releases { Yard, log_release, open_release, small_yard }
@@ -64,7 +64,74 @@ test "an architect defines a case, and is told of their mistakes" {
 
     tab.type("Name", "Displacement")
     tab.click("Add case")
+    expect tab.texts(css("h1")) == ["DisplacementNo results yet"]
     tab.visit("/")
     expect rows_of(tab)[1] == "Displacement |  | 8000 t ± 0.25% |  |  | No results yet"
+  })
+}
+
+test "a case's figures set its last step beside its whole drift" {
+  play(() => {
+    Yard { dev, hull, .. } = drifting_yard()
+    tab = dev.open_tab("/cases/{hull}")
+    expect tab.texts(css(".stats dd")) == [
+      "8000 t",
+      "Passes from 7990 to 8010",
+      "8011 t",
+      "In release 1.3",
+      "+3 t",
+      "30% of the tolerance",
+      "+11 t",
+      "110% of the tolerance",
+    ]
+    for button in ["Edit", "Retire", "Revise answer"] { expect not tab.is_visible(button) }
+  })
+}
+
+test "an architect revises an answer once, though the reply is lost, and the old one stays listed" {
+  play(() => {
+    Yard { ann, hull, .. } = drifting_yard()
+    tab = ann.open_tab("/cases/{hull}")
+    tab.click("Revise answer")
+    tab.type("Checked answer", "8006")
+    tab.type("Why it changed, and how it was checked", "Added the rudder")
+    tab.set_network(:lost_reply(1))
+    tab.click("Save answer")
+    wait(45s)
+    expect tab.texts(css(".answers strong")) == ["8006 ± 10 t", "8000 ± 10 t"]
+    expect tab.texts(css(".answers small"))
+      == ["Added the rudder", "ann, Mar 1, 2027", "By hand", "ann, Mar 1, 2027"]
+    expect tab.texts(css(".answers .badge")) == ["Current", "Replaced"]
+    expect tab.is_visible("+5 t") and tab.is_visible("50% of the tolerance")
+  })
+}
+
+test "an architect is stopped if another has revised the answer while they typed" {
+  play(() => {
+    Yard { ann, hull, .. } = small_yard()
+    tab = ann.open_tab("/cases/{hull}")
+    tab.click("Revise answer")
+    tab.type("Checked answer", "8006")
+    tab.type("Why it changed, and how it was checked", "Added the rudder")
+    revise(invited("bo", :architect).0, hull, "8100", "10")
+    tab.click("Save answer")
+    expect tab.has_text(css("dialog"), "8100")
+    expect ann.send(Server.case_reports.one(hull)).answers.size == 2
+  })
+}
+
+test "an architect renames a case, retires it and brings it back" {
+  play(() => {
+    Yard { ann, hull, .. } = small_yard()
+    tab = ann.open_tab("/cases/{hull}")
+    tab.click("Edit")
+    tab.type("Name", "Displacement")
+    tab.click("Save")
+    tab.click("Retire")
+    tab.type("Why it's no longer needed", "Sold")
+    tab.click("Retire case")
+    expect tab.title() == "Displacement" and tab.is_visible("Retired by ann, Mar 1, 2027: Sold")
+    tab.click("Bring it back")
+    expect tab.is_visible("No results yet")
   })
 }

@@ -3,6 +3,7 @@ import editing { Draft }
 import router
 import widgets/dialog
 import ../../share/target { Target }
+import ../../src/case_reports { CaseSummary }
 import ../../src/cases
 import ../../src/reference_case { Details, Reason }
 import ./figures { with_unit }
@@ -69,4 +70,68 @@ view TargetFields(edit target: Draft<Target>, unit: Str) {
       "Give the tolerance as an amount, such as 2.5, or as a percentage, such as 0.1%."
     }
   </p>
+}
+
+pub view EditCaseDialog(case: CaseSummary, on.close) {
+  var draft = Draft.of(case.details)
+
+  <dialog.AlertDialog aria-label="Edit this case" class="form-dialog" on.close={on.close()}>
+    <h2>"Edit this case"</h2>
+    <form
+      edits={edit @draft}
+      key={case.id}
+      on.submit={
+        await Server.cases.describe(case.id, form)
+        on.close()
+      }
+    >
+      <DetailFields details={edit @draft}/>
+      <DialogButtons save="Save" on.cancel={on.close()}/>
+    </form>
+  </dialog.AlertDialog>
+}
+
+pub view ReviseAnswerDialog(case: CaseSummary, on.close) {
+  var draft = Draft.of(case.target)
+
+  <dialog.AlertDialog
+    aria-label="Revise the checked answer"
+    class="form-dialog"
+    on.close={on.close()}
+  >
+    <h2>"Revise the checked answer"</h2>
+    <p class="muted">
+      "New verdicts will use this. Earlier ones keep the answer that they were judged against."
+    </p>
+    <form
+      edits={edit @draft}
+      key={case.id}
+      on.submit={
+        await Server.cases.revise_answer(case.id, form)
+        on.close()
+      }
+    >
+      <TargetFields target={edit @draft} unit={case.details.unit}/>
+      <Field label="Why it changed, and how it was checked" name="basis" required/>
+      <DialogButtons save="Save answer" on.cancel={on.close()}/>
+    </form>
+  </dialog.AlertDialog>
+}
+
+pub view RetireDialog(case: CaseSummary, on.close) {
+  <dialog.AlertDialog aria-label="Retire this case" class="form-dialog" on.close={on.close()}>
+    <h2>"Retire this case"</h2>
+    <p class="muted">
+      "New releases won't be judged on “{case.details.name}”. Its history stays, and you can bring it back."
+    </p>
+    <form
+      on.submit={
+        await Server.cases.retire(case.id, form)
+        on.close()
+      }
+    >
+      <Field label="Why it's no longer needed" name="reason" required autofocus/>
+      <DialogButtons save="Retire case" on.cancel={on.close()}/>
+    </form>
+  </dialog.AlertDialog>
 }

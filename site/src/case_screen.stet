@@ -1,0 +1,126 @@
+// One reference case: how far it has drifted, and every answer that it has had.
+import calls
+import icons { Icon }
+import ../../src/account
+import ../../src/case_reports { CaseSummary, ShownAnswer, ShownRetirement }
+import ../../src/cases
+import ./case_forms { EditCaseDialog, RetireDialog, ReviseAnswerDialog }
+import ./figures { ConditionBadge, byline_text, percent_text, target_text, with_unit }
+import ./layout { Shell }
+
+view CaseScreen(id: Text) at "/cases/{id}" in Shell {
+  live me = await Server.account.me()
+  live shown = await Server.case_reports.one(id)
+  live case = @shown.summary
+
+  <title>{@case.details.name}</title>
+  <header>
+    <hgroup>
+      <h1>
+        {@case.details.name}
+        <ConditionBadge condition={@case.drift.condition} is_in_use={@case.is_in_use}/>
+      </h1>
+      <p class="prose">
+        {[@case.details.area, @case.details.description]
+          .filter(it => not it.is_blank())
+          .join(" · ")}
+      </p>
+    </hgroup>
+    if @me.may_define_cases { <ArchitectButtons case={@case}/> }
+  </header>
+  if @shown.retirement is some(retirement) {
+    <RetiredNotice id={id} retirement={retirement} may_restore={@me.may_define_cases}/>
+  }
+  <CaseFigures case={@case}/>
+  <AnswerHistory answers={@shown.answers} unit={@case.details.unit}/>
+}
+
+type Change = edit_details | retire | revise
+
+view ArchitectButtons(case: CaseSummary) {
+  var open: Change? = none
+
+  <div class="row">
+    <button class="ghost" on.click={@open = :edit_details}>
+      <Icon name={icons.pencil}/>"Edit"
+    </button>
+    if case.is_in_use {
+      <button class="ghost" on.click={@open = :retire}><Icon name={icons.archive}/>"Retire"</button>
+    }
+    <button class="primary" on.click={@open = :revise}>"Revise answer"</button>
+  </div>
+  match @open {
+    some(:edit_details) => <EditCaseDialog case={case} on.close={@open = none}/>
+    some(:retire) => <RetireDialog case={case} on.close={@open = none}/>
+    some(:revise) => <ReviseAnswerDialog case={case} on.close={@open = none}/>
+    none => {}
+  }
+}
+
+view RetiredNotice(id: Str, retirement: ShownRetirement, may_restore: Bool) {
+  live decision = calls.deciding_on(retirement.byline.at)
+
+  <div class="alert notice">
+    <p>"Retired by {byline_text(retirement.byline)}: {retirement.reason}"</p>
+    if may_restore {
+      <button on.click={await Server.cases.restore(id, @decision.seen)}>"Bring it back"</button>
+    }
+  </div>
+}
+
+view CaseFigures(case: CaseSummary) {
+  live unit = case.details.unit
+  live allowance = case.target.allowance()
+
+  <dl class="stats">
+    <div>
+      <dt>"Checked answer"</dt>
+      <dd>{with_unit("{case.target.answer}", @unit)}</dd>
+      <dd>"Passes from {case.target.range_text()}"</dd>
+    </div>
+    if case.drift.points.last_where(point => point.value is not none) is some(point)
+        and point.value is some(latest) {
+      <div>
+        <dt>"Latest result"</dt>
+        <dd>{with_unit("{latest}", @unit)}</dd>
+        <dd>"In release {point.release}"</dd>
+      </div>
+      if point.step is some(step) {
+        <div>
+          <dt>"From the previous release"</dt>
+          <dd>{with_unit(step.signed(), @unit)}</dd>
+          <dd>"{percent_text(step, @allowance)} of the tolerance"</dd>
+        </div>
+      }
+      <div>
+        <dt>"From the checked answer"</dt>
+        <dd>{with_unit(case.drift.offset.signed(), @unit)}</dd>
+        <dd class.danger={not case.target.accepts(latest)}>
+          "{percent_text(case.drift.offset, @allowance)} of the tolerance"
+        </dd>
+      </div>
+    }
+  </dl>
+}
+
+view AnswerHistory(answers: List<ShownAnswer>, unit: Str) {
+  <section>
+    <h2>"Checked answers"</h2>
+    <ul class="list answers">
+      for answer in answers {
+        <li>
+          <div>
+            <strong>{target_text(answer.target, unit)}</strong>
+            <small class="prose">{answer.basis}</small>
+            <small>{byline_text(answer.byline)}</small>
+          </div>
+          if answer.number == answers.size {
+            <span class="badge primary">"Current"</span>
+          } else {
+            <span class="badge">"Replaced"</span>
+          }
+        </li>
+      }
+    </ul>
+  </section>
+}
