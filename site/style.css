@@ -6,9 +6,11 @@
 :root {
   --band: color-mix(in oklab, var(--success-mark) 11%, transparent);
   --band-edge: color-mix(in oklab, var(--success-mark) 38%, transparent);
+  --step: color-mix(in oklab, var(--muted-foreground) 48%, transparent);
 }
 
 h1 .badge { margin-inline-start: .75rem; vertical-align: middle; font-size: .8125rem; letter-spacing: 0 }
+figure { margin-inline: 0 }
 .prose { max-width: 46rem; white-space: pre-line; overflow-wrap: anywhere }
 .notice { display: flex; flex-wrap: wrap; align-items: center; justify-content: space-between; gap: .75rem }
 

@@ -135,3 +135,33 @@ test "an architect renames a case, retires it and brings it back" {
     expect tab.is_visible("No results yet")
   })
 }
+
+// One attribute of each element of a kind in a chart, from left to right.
+fn drawn(tab: BrowserTab, kind: Str, name: Str) -> List<Text> {
+  List.filled_by(tab.count(css(kind)), i => {
+    tab.attribute(css("svg > :nth-child({i + 1} of {kind})"), name) else "none"
+  })
+}
+
+test "the chart draws each release against both the answer and the release before" {
+  play(() => {
+    Yard { ann, hull, .. } = drifting_yard()
+    tab = ann.open_tab("/cases/{hull}")
+
+    // The furthest result is 11 t out, so a tonne is 4% of the height.
+    expect drawn(tab, ".mark", "cy") == ["46%", "30%", "18%", "6%"]
+    expect drawn(tab, ".mark", "class") == ["mark", "mark", "mark", "mark outside"]
+    expect drawn(tab, ".step", "height") == ["16%", "12%", "12%"]
+    expect drawn(tab, ".step", "y") == ["34%", "38%", "38%"]
+    expect drawn(tab, ".band", "y") == List.filled(4, "10%")
+    expect tab.texts(css("svg text")) == ["+10", "0", "−10", "1.0", "1.1", "1.2", "1.3"]
+    expect drawn(tab, ".hover", "data-tip")[1]
+      == "1.1: 8005 t. +4 from the previous release, +5 from the answer (50% of the tolerance)."
+
+    revise(ann, hull, "8012", "11")
+    tab.reload()
+    expect drawn(tab, ".mark", "cy") == ["46%", "30%", "18%", "6%", "54%"]
+    tab.click("Today's answer")
+    expect drawn(tab, ".mark", "cy") == ["94%", "78%", "66%", "54%"]
+  })
+}

@@ -5,8 +5,10 @@ import ../../src/account
 import ../../src/case_reports { CaseSummary, ShownAnswer, ShownRetirement }
 import ../../src/cases
 import ./case_forms { EditCaseDialog, RetireDialog, ReviseAnswerDialog }
+import ./drift_chart { ChartLegend, DriftChart }
 import ./figures { ConditionBadge, byline_text, percent_text, target_text, with_unit }
 import ./layout { Shell }
+import ./plot { Baseline, plot_of }
 
 view CaseScreen(id: Text) at "/cases/{id}" in Shell {
   live me = await Server.account.me()
@@ -32,6 +34,11 @@ view CaseScreen(id: Text) at "/cases/{id}" in Shell {
     <RetiredNotice id={id} retirement={retirement} may_restore={@me.may_define_cases}/>
   }
   <CaseFigures case={@case}/>
+  if @case.drift.points.is_empty() {
+    <p class="empty">"The chart will start once a release has been judged on this case."</p>
+  } else {
+    <CaseChart case={@case}/>
+  }
   <AnswerHistory answers={@shown.answers} unit={@case.details.unit}/>
 }
 
@@ -101,6 +108,31 @@ view CaseFigures(case: CaseSummary) {
       </div>
     }
   </dl>
+}
+
+view CaseChart(case: CaseSummary) {
+  var baseline = Baseline.as_judged
+
+  <figure class="card">
+    <figcaption class="notice">
+      <ChartLegend/>
+      if case.drift.points.any(point => point.target != case.target) {
+        <div class="segmented" role="group" aria-label="Which answer to draw against">
+          <button aria-pressed={@baseline is :as_judged} on.click={@baseline = :as_judged}>
+            "As judged"
+          </button>
+          <button aria-pressed={@baseline is :today} on.click={@baseline = :today}>
+            "Today's answer"
+          </button>
+        </div>
+      }
+    </figcaption>
+    <DriftChart
+      plot={plot_of(case.drift, case.target, @baseline)}
+      unit={case.details.unit}
+      label="Each release against the checked answer and the previous release"
+    />
+  </figure>
 }
 
 view AnswerHistory(answers: List<ShownAnswer>, unit: Str) {

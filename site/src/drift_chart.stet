@@ -1,0 +1,131 @@
+// A case against both the checked answer and the previous release, on one scale. Short bars under a
+// climbing line are the picture of drift.
+import ../../share/number { Difference }
+import ./figures { percent_text, with_unit }
+import ./plot { Column, Plot }
+
+pub view DriftChart(plot: Plot, unit: Str, label: Str, is_small: Bool = false) {
+  live margin = (plot.ticks().map(tick => tick.signed().char_count()).max() else 0) + 2
+
+  <div class="chart" class.small-chart={is_small} style.padding-left="{@margin}ch">
+    <svg role="img" aria-label={label}>
+      for i, _ in plot.columns key i { <Band plot={plot} index={i}/> }
+      <line class="answer" x1="0" x2="100%" y1="50%" y2="50%"/>
+      for i, tick in plot.ticks() key i {
+        <text class="tick" x="-8" y="{plot.y(tick)}%" dy="0.35em">{tick.signed()}</text>
+      }
+      for i, column in plot.columns key i {
+        if column.step is some(step) { <StepBar plot={plot} index={i} step={step}/> }
+      }
+      for i, _ in plot.columns key i { <Trail plot={plot} index={i}/> }
+      for i, column in plot.columns key i {
+        <Mark plot={plot} index={i}/>
+        <ReleaseName plot={plot} index={i} room={if is_small { 40 } else { 100 }}/>
+        <rect
+          class="hover"
+          x="{plot.x(i, across: 0.0)}%"
+          width="{plot.width()}%"
+          height="100%"
+          data-tip={tip_for(column, unit)}
+        />
+      }
+    </svg>
+  </div>
+}
+
+view Band(plot: Plot, index: Int) {
+  column = plot.columns[index]
+  (top, bottom) = (plot.y(column.target.allowance()), plot.y(-column.target.allowance()))
+  (left, right) = (plot.x(index, across: 0.0), plot.x(index, across: 1.0))
+
+  <rect class="band" x="{left}%" width="{right - left}%" y="{top}%" height="{bottom - top}%"/>
+  <line class="limit" x1="{left}%" x2="{right}%" y1="{top}%" y2="{top}%"/>
+  <line class="limit" x1="{left}%" x2="{right}%" y1="{bottom}%" y2="{bottom}%"/>
+  if column.is_revised {
+    <line class="revision" x1="{left}%" x2="{left}%" y1="0" y2="100%"/>
+    <text class="revision-name" x="{left}%" y="-4">"New answer"</text>
+  }
+}
+
+view StepBar(plot: Plot, index: Int, step: Difference) {
+  thickness = min(0.4, 4.0 / plot.width())
+
+  <rect
+    class="step"
+    x="{plot.x(index, across: 0.5 - thickness / 2.0)}%"
+    width="{(plot.width() * thickness).round_to(2)}%"
+    y="{min(50.0, plot.y(step))}%"
+    height="{(plot.y(step) - 50.0).abs().round_to(2)}%"
+  />
+}
+
+// Joins a result to the one before. It's dashed across a gap or a new answer.
+view Trail(plot: Plot, index: Int) {
+  offset = plot.columns[index].offset() else return
+  from = plot.columns[..index].find_last_where(column => column.value is not none) else return
+  earlier = plot.columns[from].offset() else return
+
+  <line
+    class="trail"
+    class.broken={from < index - 1 or plot.columns[index].is_revised}
+    x1="{plot.x(from)}%"
+    y1="{plot.y(earlier)}%"
+    x2="{plot.x(index)}%"
+    y2="{plot.y(offset)}%"
+  />
+}
+
+view Mark(plot: Plot, index: Int) {
+  column = plot.columns[index]
+  x = plot.x(index)
+
+  match column.offset() {
+    none => <text class="symbol" x="{x}%" y="50%" dy="0.35em">"✕"</text>
+    some(offset) if plot.is_off_scale(offset) => {
+      <text class="symbol" x="{x}%" y="{plot.y(offset)}%" dy="0.35em">
+        if offset > 0 { "▲" } else { "▼" }
+      </text>
+    }
+    some(offset) => <circle
+      class="mark"
+      class.outside={column.is_outside()}
+      cx="{x}%"
+      cy="{plot.y(offset)}%"
+      r="4"
+    />
+  }
+}
+
+// Names are counted back from the newest, which always has one. A phone shows every third of them.
+view ReleaseName(plot: Plot, index: Int, room: Int) {
+  (from_end, spacing) = (plot.columns.size - 1 - index, plot.label_spacing(room))
+
+  if from_end % spacing == 0 {
+    <text
+      class="release"
+      class.minor={from_end / spacing % 3 != 0}
+      x="{plot.x(index)}%"
+      y="100%"
+      dy="1.3em"
+    >
+      {plot.columns[index].label}
+    </text>
+  }
+}
+
+fn tip_for(column: Column, unit: Str) -> Text {
+  value = column.value else return "{column.label}: no result"
+  offset = value.minus(column.target.answer)
+  var tip = "{column.label}: {with_unit("{value}", unit)}. "
+  if column.step is some(step) { tip.add("{step.signed()} from the previous release, ") }
+  used = percent_text(offset, column.target.allowance())
+  "{tip}{offset.signed()} from the answer ({used} of the tolerance)."
+}
+
+pub view ChartLegend() {
+  <ul class="legend">
+    <li><span class="key-trail"></span>"From the checked answer"</li>
+    <li><span class="key-step"></span>"From the previous release"</li>
+    <li><span class="key-band"></span>"Tolerance"</li>
+  </ul>
+}

@@ -1,0 +1,89 @@
+// What a drift chart shows, and where. Heights and widths are percentages of the chart, so it fits
+// any screen and its text stays one size.
+import ../../share/number { Difference, Number }
+import ../../share/target { Target }
+import ../../src/drift { Drift }
+
+// Which answer each result is drawn against.
+pub type Baseline = as_judged | today
+
+// One release. `is_revised` says that its answer or tolerance isn't that of the column before.
+pub data Column { label: Text, value: Number?, step: Difference?, target: Target, is_revised: Bool }
+
+pub fn Column.offset(self) -> Difference? { @value?.minus(@target.answer) }
+
+pub fn Column.is_outside(self) -> Bool { @value is some(value) and not @target.accepts(value) }
+
+// `reach` is the largest difference that's drawn to scale, on either side of the answer.
+pub data Plot { columns: List<Column>, reach: Difference }
+
+pub fn plot_of(drift: Drift, today: Target, baseline: Baseline) -> Plot {
+  var columns = List<Column>()
+  for point in drift.points {
+    target = if baseline is :today { today } else { point.target }
+    is_revised = columns.last() is some(previous) and previous.target != target
+    columns.push(Column {
+      label: point.release,
+      value: point.value,
+      step: point.step,
+      target,
+      is_revised,
+    })
+  }
+
+  // If the answer has changed since the last verdict, the chart ends with where the case stands
+  // now.
+  if columns.last() is some(last) and last.target != today {
+    columns.push(Column {
+      label: "Now",
+      value: drift.latest,
+      step: none,
+      target: today,
+      is_revised: true,
+    })
+  }
+
+  Plot { reach: reach_of(columns), columns }
+}
+
+// One wild result long ago mustn't flatten the creep since, so the scale stops at three tolerances,
+// or at the newest result if that's further out.
+fn reach_of(columns: [Column]) -> Difference {
+  offsets = columns.filter_map(column => column.offset()?.size())
+  steps = columns.filter_map(column => column.step?.size())
+  widest = columns.map(column => column.target.allowance()).max() else 0
+  largest = max(widest, (offsets + steps).max() else 0)
+  cap = max(widest * 3, offsets.last() else 0)
+  max(1, if cap == 0 { largest } else { min(largest, cap) })
+}
+
+const half_height = 44.0
+
+pub fn Plot.is_off_scale(self, difference: Difference) -> Bool { difference.size() > @reach }
+
+// From the top. What's off the scale goes just beyond its end.
+pub fn Plot.y(self, difference: Difference) -> F64 {
+  (50.0 - half_height * difference.to_float() / @reach.to_float()).clamp(2.0, 98.0).round_to(2)
+}
+
+pub fn Plot.width(self) -> F64 { 100.0 / F64(max(1, @columns.size)) }
+
+// `across` goes from 0 at a column's left edge to 1 at its right.
+pub fn Plot.x(self, index: Int, across: F64 = 0.5) -> F64 {
+  ((F64(index) + across) * @width()).round_to(2)
+}
+
+// The differences that are named on the axis, top first. Any that would overlap are left out.
+pub fn Plot.ticks(self) -> List<Difference> {
+  allowance = @columns.last()?.target.allowance() else 0
+  var above = List<Difference>()
+  if @reach > 1 and allowance * 4 <= @reach * 3 { above.push(@reach) }
+  if allowance * 4 >= @reach { above.push(allowance) }
+  above + [Difference(0)] + above.reversed().map(tick => -tick)
+}
+
+// How many columns apart the releases' names have to be, to fit in `room` characters.
+pub fn Plot.label_spacing(self, room: Int) -> Int {
+  longest = @columns.map(column => column.label.char_count()).max() else 0
+  max(1, (@columns.size * (longest + 2)).ceil_div(room))
+}
