@@ -10,9 +10,19 @@
 }
 
 h1 .badge { margin-inline-start: .75rem; vertical-align: middle; font-size: .8125rem; letter-spacing: 0 }
-figure { margin-inline: 0 }
+figure.card { margin: 1.75rem 0 0 }
 .prose { max-width: 46rem; white-space: pre-line; overflow-wrap: anywhere }
 .notice { display: flex; flex-wrap: wrap; align-items: center; justify-content: space-between; gap: .75rem }
+
+.footnote { font-size: .8125rem }
+
+.shares { display: grid; gap: .85rem; padding: 0; list-style: none }
+.share { display: grid; grid-template-columns: auto 1fr auto; gap: .25rem .6rem; align-items: baseline; margin: 0 }
+.share a { font-weight: 600; text-decoration: none }
+.share small { overflow: hidden; text-overflow: ellipsis; white-space: nowrap }
+.share-figure { font-size: .875rem; font-variant-numeric: tabular-nums }
+.share-bar { grid-column: 1 / -1; min-width: 3px; height: .4rem; border-radius: 2px; background: var(--step) }
+.share.main .share-bar { background: var(--chart-1) }
 
 .form-dialog { width: 34rem }
 .form-dialog footer { justify-content: end }

@@ -20,11 +20,12 @@ pub data CaseSummary {
 pub data ShownAnswer { key number: Int, target: Target, basis: Text, byline: Byline }
 pub data ShownRetirement { reason: Text, byline: Byline }
 
-// `answers` has the newest first.
+// `answers` has the newest first, and `release_notes` is by release id.
 pub data ShownCase {
   summary: CaseSummary,
   answers: List<ShownAnswer>,
   retirement: ShownRetirement?,
+  release_notes: Map<Text, Text>,
 }
 
 export query list(user: User, db: State) -> List<CaseSummary> {
@@ -41,8 +42,13 @@ export query one(user: User, db: State, id: Text) -> ShownCase {
 
   retirement =
     saved.retirement.map(it => ShownRetirement { reason: it.reason, byline: it.stamp.byline(db) })
-  points = points_by_case(history.judged_releases(db, viewer))
-  ShownCase { summary: summary_of(id, saved, points), answers, retirement }
+  releases = history.judged_releases(db, viewer)
+  ShownCase {
+    summary: summary_of(id, saved, points_by_case(releases)),
+    answers,
+    retirement,
+    release_notes: Map.of(releases, release => (release.id, release.notes)),
+  }
 }
 
 // Every case, oldest first.

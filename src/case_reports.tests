@@ -103,6 +103,7 @@ test "an architect revises an answer once, though the reply is lost, and the old
       == ["Added the rudder", "ann, Mar 1, 2027", "By hand", "ann, Mar 1, 2027"]
     expect tab.texts(css(".answers .badge")) == ["Current", "Replaced"]
     expect tab.is_visible("+5 t") and tab.is_visible("50% of the tolerance")
+    expect rows_of(tab)[0] == "1.3 | 8000 ± 10 t | 8011 | +3 | +11 | 110%"
   })
 }
 
@@ -163,5 +164,28 @@ test "the chart draws each release against both the answer and the release befor
     expect drawn(tab, ".mark", "cy") == ["46%", "30%", "18%", "6%", "54%"]
     tab.click("Today's answer")
     expect drawn(tab, ".mark", "cy") == ["94%", "78%", "66%", "54%"]
+  })
+}
+
+test "a case lists the releases that its drift came from, and every result" {
+  play(() => {
+    Yard { dev, hull, tank, .. } = drifting_yard()
+    tab = dev.open_tab("/cases/{hull}")
+    expect tab.is_visible("1.1 and 1.3 account for 64% of the drift.")
+    expect tab.texts(css(".share a")) == ["1.1", "1.3", "1.2", "1.0"]
+    expect tab.texts(css(".share.main a")) == ["1.1", "1.3"]
+    expect tab.texts(css(".share-figure"))
+      == ["+4 t · 36%", "+3 t · 27%", "+3 t · 27%", "+1 t · 9%"]
+    expect rows_of(tab) == [
+      "1.3 | 8000 ± 10 t | 8011 | +3 | +11 | 110%",
+      "1.2 | 8000 ± 10 t | 8008 | +3 | +8 | 80%",
+      "1.1 | 8000 ± 10 t | 8005 | +4 | +5 | 50%",
+      "1.0 | 8000 ± 10 t | 8001 |  | +1 | 10%",
+    ]
+
+    // The tank's jump in 1.1 was undone, so only 1.3 is left.
+    tab.visit("/cases/{tank}")
+    expect tab.is_visible("1.3 accounts for 100% of the drift.")
+    expect tab.texts(css(".share-figure")) == ["−0.6 m³ · 100%"]
   })
 }

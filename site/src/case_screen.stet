@@ -5,7 +5,9 @@ import ../../src/account
 import ../../src/case_reports { CaseSummary, ShownAnswer, ShownRetirement }
 import ../../src/cases
 import ./case_forms { EditCaseDialog, RetireDialog, ReviseAnswerDialog }
+import ./case_results { CaseResults }
 import ./drift_chart { ChartLegend, DriftChart }
+import ./drift_shares { CaseShares }
 import ./figures { ConditionBadge, byline_text, percent_text, target_text, with_unit }
 import ./layout { Shell }
 import ./plot { Baseline, plot_of }
@@ -39,7 +41,15 @@ view CaseScreen(id: Text) at "/cases/{id}" in Shell {
   } else {
     <CaseChart case={@case}/>
   }
-  <AnswerHistory answers={@shown.answers} unit={@case.details.unit}/>
+  <div class="columns">
+    if @case.drift.latest is not none {
+      <CaseShares drift={@case.drift} unit={@case.details.unit} notes={@shown.release_notes}/>
+    }
+    <AnswerHistory answers={@shown.answers} unit={@case.details.unit}/>
+  </div>
+  if not @case.drift.points.is_empty() {
+    <CaseResults points={@case.drift.points} unit={@case.details.unit}/>
+  }
 }
 
 type Change = edit_details | retire | revise

@@ -1,0 +1,75 @@
+// Which releases a drift came from.
+import locale
+import ../../share/number { Difference }
+import ../../src/drift { Drift, Share }
+import ./figures { percent_text, with_unit }
+
+// As in "4.2 and 4.5 account for 68% of the drift."
+pub fn main_shares_text(drift: Drift) -> Text {
+  main = drift.shares[..drift.main_count]
+  part = percent_text(Difference(main.sum(share => i128(share.amount))), drift.offset)
+  match main {
+    [] => "The latest result is exactly the checked answer."
+    [only] if only.is_first => "{part} of the drift was already there in {only.release}."
+    [only] => "{only.release} accounts for {part} of the drift."
+    else => "{locale.list(main.map(share => share.release))} account for {part} of the drift."
+  }
+}
+
+// `notes` is by release id.
+pub view CaseShares(drift: Drift, unit: Str, notes: Map<Text, Text>) {
+  var is_showing_all = false
+  live listed = if @is_showing_all { drift.shares.size } else { max(drift.main_count, 5) }
+
+  <section>
+    <h2>"Where the drift came from"</h2>
+    <p>{main_shares_text(drift)}</p>
+    <ol class="shares">
+      for i, share in drift.shares if i < @listed {
+        <ShareRow
+          release_id={share.release_id}
+          release={share.release}
+          figure="{with_unit(toward(share.amount, drift.offset).signed(), unit)} · {percent_text(share.amount, drift.offset)}"
+          length={share.amount.to_float() / drift.shares[0].amount.to_float()}
+          is_main={i < drift.main_count}
+          note={note_on(share, notes)}
+        />
+      }
+    </ol>
+    <p class="notice muted footnote">
+      "A change that a later release undid isn't counted."
+      if drift.shares.size > @listed {
+        <button class="link" on.click={@is_showing_all = true}>"Show all {drift.shares.size}"</button>
+      }
+    </p>
+  </section>
+}
+
+fn toward(amount: Difference, drift: Difference) -> Difference {
+  if drift < 0 { -amount } else { amount }
+}
+
+fn note_on(share: Share, notes: Map<Text, Text>) -> Text {
+  if share.is_first {
+    "Already there in the first result"
+  } else {
+    notes.get(share.release_id) else ""
+  }
+}
+
+// `length` is that of the bar, from 0 to 1.
+pub view ShareRow(
+  release_id: Str,
+  release: Str,
+  figure: Str,
+  length: F64,
+  is_main: Bool,
+  note: Str,
+) {
+  <li class="share" class.main={is_main}>
+    <a href="/releases/{release_id}">{release}</a>
+    <small class="muted">{note}</small>
+    <span class="share-figure">{figure}</span>
+    <span class="share-bar" style.width="{(length * 100.0).round_to(1)}%"></span>
+  </li>
+}
