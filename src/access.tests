@@ -4,7 +4,8 @@ import server/two_worlds
 import ./account { joined, signed_in }
 import ./main { play }
 import ./people { invited }
-import ./releases { log_release, open_release, small_yard }
+import ./release_reports
+import ./releases { entering, log_release, open_release, small_yard }
 import ./cases { adding_case }
 
 // Everyone who is let in shares one log, so this tests the roles. It finds each export by itself.
@@ -64,7 +65,8 @@ fn set_up_users(name: Str) -> Customer {
   (leaver, leaver_id) = invited("left-{name}", :architect)
   (waiting, admin) = (joined("waiting-{name}"), signed_in("admin"))
   admin.send(Server.people.set_disabled(leaver_id, true))
-  _ = architect.send(adding_case(name, "8000", "10"))
+  case_id = architect.send(adding_case(name, "8000", "10"))
+  developer.send(entering(developer.send(Server.release_reports.list())[0].id, case_id, "8001"))
   Customer {
     people: [copy architect, copy developer, copy reader],
     staff: [copy admin],

@@ -45,7 +45,7 @@ fn judging_as_shown(developer: TestClient, id: Str) -> ExportCall<()> {
   Server.judging.judge(id, Seen.of(shown(developer, id).sheet))
 }
 
-fn entering(id: Str, case_id: Str, value: Str) -> ExportCall<()> {
+pub fn entering(id: Str, case_id: Str, value: Str) -> ExportCall<()> {
   Server.releases.enter_results(id, [Entry { case_id, was: none, now: number(value) }])
 }
 

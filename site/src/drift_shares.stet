@@ -39,7 +39,9 @@ pub view CaseShares(drift: Drift, unit: Str, notes: Map<Text, Text>) {
     <p class="notice muted footnote">
       "A change that a later release undid isn't counted."
       if drift.shares.size > @listed {
-        <button class="link" on.click={@is_showing_all = true}>"Show all {drift.shares.size}"</button>
+        <button class="link" on.click={@is_showing_all = true}>
+          "Show all {drift.shares.size}"
+        </button>
       }
     </p>
   </section>

@@ -4,6 +4,7 @@ import ../../share/number { Difference }
 import ../../share/target { Target }
 import ../../src/drift { Condition }
 import ../../src/stamp { Byline }
+import ../../src/verdict { Tally }
 
 pub fn with_unit(amount: Str, unit: Str) -> Text {
   if unit.is_blank() { amount } else { "{amount} {unit}" }
@@ -59,6 +60,34 @@ pub view ConditionBadge(condition: Condition, is_in_use: Bool = true) {
   } else {
     <span class="badge">"Retired"</span>
   }
+}
+
+// As in "4 within tolerance, 1 outside, 1 missing".
+pub fn tally_text(tally: Tally) -> Text {
+  parts = [
+    (tally.within, "within tolerance"),
+    (tally.outside, "outside"),
+    (tally.missing, "missing"),
+  ]
+  counted = parts.filter(((count, _)) => count > 0).map(((count, words)) => "{count} {words}")
+  if counted.is_empty() { "No cases" } else { counted.join(", ") }
+}
+
+// `passed` is none for a release that's open.
+pub table outcome_label(passed: Bool?) -> Literal {
+  some(true)  => "Passed"
+  some(false) => "Failed"
+  none        => "Open"
+}
+
+pub table outcome_tone(passed: Bool?) -> Literal {
+  some(true)  => "success"
+  some(false) => "danger"
+  none        => "primary"
+}
+
+pub view OutcomeBadge(passed: Bool?) {
+  <span class="badge {outcome_tone(passed)}">{outcome_label(passed)}</span>
 }
 
 // Shows where a result lies in its tolerance, which is the middle two thirds of the track.

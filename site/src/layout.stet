@@ -40,6 +40,9 @@ pub view Shell(children: view()) in Layout {
       <a class="brand" href="/"><Icon name={icons.ship}/>{app_name}</a>
       <nav>
         <a href="/" aria-current={current("")}><Icon name={icons.ruler}/>"Cases"</a>
+        <a href="/releases" aria-current={current("releases")}>
+          <Icon name={icons.tag}/>"Releases"
+        </a>
         if @me.may_manage_people {
           <a href="/people" aria-current={current("people")}><Icon name={icons.users}/>"People"</a>
         }

@@ -1,0 +1,62 @@
+// The dialogs in which a developer starts a release and changes it.
+import editing { Draft }
+import icons { Icon }
+import router
+import widgets/dialog
+import ../../src/release { Label }
+import ../../src/release_reports { ReleaseSummary }
+import ../../src/releases
+import ./layout { DialogButtons, Field }
+
+// One release is open at a time, so this leads to that if there is one.
+pub view LogReleaseButton(newest: ReleaseSummary?) {
+  var is_starting = false
+
+  if newest is some(open) and open.passed is none {
+    <a class="button primary" href="/releases/{open.id}">"Continue {open.label.name}"</a>
+  } else {
+    <button class="primary" on.click={@is_starting = true}>
+      <Icon name={icons.plus}/>"Log a release"
+    </button>
+  }
+  if @is_starting { <StartReleaseDialog on.close={@is_starting = false}/> }
+}
+
+view StartReleaseDialog(on.close) {
+  var draft = Draft<Label>.blank()
+
+  <dialog.AlertDialog aria-label="Log a release" class="form-dialog" on.close={on.close()}>
+    <h2>"Log a release"</h2>
+    <form
+      edits={edit @draft}
+      key={1}
+      on.submit={
+        id = await Server.releases.start(form)
+        router.push("/releases/{id}")
+      }
+    >
+      <LabelFields label={edit @draft} is_name_fixed={false}/>
+      <DialogButtons save="Enter results" on.cancel={on.close()}/>
+    </form>
+  </dialog.AlertDialog>
+}
+
+view LabelFields(edit label: Draft<Label>, is_name_fixed: Bool) {
+  <Field
+    label="Version"
+    value={edit @label.name}
+    readonly={is_name_fixed}
+    autocomplete="off"
+    required
+    autofocus
+  />
+  <div>
+    <label>
+      "What changed"
+      <textarea
+        value={edit @label.notes}
+        placeholder="This is shown beside any drift that the release causes"
+      ></textarea>
+    </label>
+  </div>
+}
