@@ -106,7 +106,7 @@ pub fn State.todays_sheet(self, _viewer: Viewer, results: Map<Text, Number>) -> 
   Sheet { standards: @standards(), results }
 }
 
-fn State.standards(self) -> List<verdict.Standard> { verdict.standards_of(@cases.all().to_list()) }
+fn State.standards(self) -> List<Standard> { verdict.standards_of(@cases.all().to_list()) }
 
 // ## Writing
 // rules.stet says who may make each of these changes.

@@ -1,10 +1,10 @@
 // How one case's results have moved from release to release. Drift is always measured from today's
 // checked answer, while each point also keeps the answer that its release was judged against.
 import ../share/number { Difference, Number }
+import ../share/sheet { Standard }
 import ../share/target { Target }
 import ./blame
 import ./history { JudgedRelease }
-import ./verdict { Standard }
 
 // One judged release that had the case. `step` is from the last earlier release with a result.
 pub data Point {

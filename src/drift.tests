@@ -1,7 +1,8 @@
 import ../share/number { number }
+import ../share/sheet { Sheet }
 import ../share/target { target }
 import ./stamp { Stamp }
-import ./verdict { Sheet, Verdict }
+import ./verdict { Verdict }
 
 // Releases "1", "2" and so on, each judged against 100 ± 10. A blank is a missing result.
 fn releases_with(values: [Str]) -> List<JudgedRelease> {

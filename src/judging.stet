@@ -1,12 +1,13 @@
-// Asking for a verdict. A developer chooses when, and verdict.stet decides what it is.
+// Asking for a verdict. A developer chooses when, and share/sheet.stet decides what it is.
 import calls { Seen }
 import server/backend { Tx }
 import ../share/number { Number }
+import ../share/sheet { Sheet }
 import ./history
 import ./reference_case { Reason }
 import ./stamp { Stamp }
 import ./state { State, Viewer }
-import ./verdict { Sheet, Verdict }
+import ./verdict { Verdict }
 
 const sheet_has_changed =
   "A result or a checked answer has just changed. Look again, and then ask for the verdict."

@@ -1,9 +1,10 @@
 // What the page shows of releases.
 import server/backend { User }
+import ../share/sheet { Sheet, Tally }
 import ./release { Label, Release }
 import ./stamp { Byline }
 import ./state { State, Viewer }
-import ./verdict { Sheet, Tally }
+import ./verdict
 
 // `passed` is none while the release is open.
 pub data ReleaseSummary {

@@ -3,10 +3,10 @@ import calls { Edit, Seen }
 import unicode
 import server/backend { Tx }
 import ../share/number { Number }
+import ../share/sheet { Sheet }
 import ./release { Label, Release }
 import ./stamp { Stamp }
 import ./state { State, Viewer }
-import ./verdict { Sheet }
 
 // Returns the new release's id. Only one is open at a time, so that "the previous release" never
 // changes under someone who is comparing with it.

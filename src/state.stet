@@ -10,10 +10,11 @@ import server/members
 import server/saved_state { Tx }
 import server/store
 import ../share/number { Number }
+import ../share/sheet { Sheet, Standard }
 import ./reference_case { Case }
 import ./release { Release }
 import ./roles { Role }
-import ./verdict { Sheet, Verdict }
+import ./verdict { Verdict }
 
 // A form shows the message that follows each `where`.
 pub type UserName = Text

@@ -1,15 +1,9 @@
-// Whether a release passes. Nothing here is given the previous release, so being close to it can't
-// count for anything.
+// A verdict keeps a copy of all that it was given on, so nothing that changes later can alter it.
 import ../share/number { Number }
-import ../share/target { Target, is_within_tolerance }
+import ../share/sheet { Sheet, Standard }
+import ../share/target { is_within_tolerance }
 import ./reference_case { Case, Reason }
 import ./stamp { Stamp }
-
-// A copy of what one case asked for when a release was judged. `answer_number` counts from 1.
-pub data Standard { case_id: Text, name: Text, unit: Text, answer_number: Int, target: Target }
-
-// All that a verdict depends on. `results` is by case id.
-pub data Sheet { standards: List<Standard>, results: Map<Text, Number> }
 
 pub type Occasion = first | corrected(case_id: Text, reason: Reason) | judged_again
 
@@ -17,39 +11,6 @@ pub data Verdict { sheet: Sheet, passed: Bool, occasion: Occasion, stamp: Stamp 
 
 pub fn Verdict.new(take sheet: Sheet, take occasion: Occasion, take stamp: Stamp) -> Verdict {
   Verdict { passed: sheet.passes(), sheet, occasion, stamp }
-}
-
-// With no cases nothing has been checked, so that isn't a pass.
-pub fn Sheet.passes(self) -> Bool {
-  claim result
-    == (@standards.size > 0 and every standard in @standards {
-      @results.get(standard.case_id) is some(value) and is_within_tolerance(value, standard.target)
-    })
-
-  not @standards.is_empty() and @standards.all(standard => @meets(standard))
-}
-
-fn Sheet.meets(self, standard: Standard) -> Bool {
-  @results.get(standard.case_id) is some(value) and standard.target.accepts(value)
-}
-
-pub fn Sheet.standard_for(self, case_id: Str) -> Standard? {
-  copy @standards.first_where(standard => standard.case_id == case_id)
-}
-
-// Renaming a case doesn't count as a difference.
-pub fn Sheet.has_same_answers(self, other: Sheet) -> Bool {
-  @standards.map(it => (it.case_id, it.target))
-    == other.standards.map(it => (it.case_id, it.target))
-}
-
-// How many cases are within tolerance, outside it, and without a result.
-pub data Tally { within: Int, outside: Int, missing: Int }
-
-pub fn Sheet.tally(self) -> Tally {
-  within = @standards.count(standard => @meets(standard))
-  missing = @standards.count(standard => not @results.has(standard.case_id))
-  Tally { within, missing, outside: @standards.size - within - missing }
 }
 
 // What the cases ask for today. Retired ones are left out.

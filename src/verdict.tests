@@ -1,4 +1,5 @@
 import ../share/number { number }
+import ../share/sheet { Tally }
 import ../share/target { target }
 import ./reference_case { Answer, Details, Retirement }
 

@@ -1,10 +1,10 @@
 // How numbers and conditions are shown on every screen.
 import locale
 import ../../share/number { Difference }
+import ../../share/sheet { Tally }
 import ../../share/target { Target }
 import ../../src/drift { Condition }
 import ../../src/stamp { Byline }
-import ../../src/verdict { Tally }
 
 pub fn with_unit(amount: Str, unit: Str) -> Text {
   if unit.is_blank() { amount } else { "{amount} {unit}" }
