@@ -23,6 +23,11 @@ fn Sheet.meets(self, standard: Standard) -> Bool {
   @results.get(standard.case_id) is some(value) and standard.target.accepts(value)
 }
 
+// None clears it.
+pub fn Sheet.set_result(edit self, case_id: Str, value: Number?) {
+  if value is some(typed) { @results[case_id] = typed } else { _ = @results.swap_remove(case_id) }
+}
+
 pub fn Sheet.standard_for(self, case_id: Str) -> Standard? {
   copy @standards.first_where(standard => standard.case_id == case_id)
 }

@@ -14,6 +14,9 @@ figure.card { margin: 1.75rem 0 0 }
 .prose { max-width: 46rem; white-space: pre-line; overflow-wrap: anywhere }
 .notice { display: flex; flex-wrap: wrap; align-items: center; justify-content: space-between; gap: .75rem }
 
+.quiet-link { color: inherit; text-decoration: none }
+.quiet-link:hover { text-decoration: underline }
+.result-grid { max-height: 70vh }
 .footnote { font-size: .8125rem }
 
 .shares { display: grid; gap: .85rem; padding: 0; list-style: none }

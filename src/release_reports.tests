@@ -1,10 +1,12 @@
 // The screens about releases, read back against figures that were worked out by hand.
-import test_tabs { css }
-import server/scenarios
+import test_tabs { BrowserTab, css }
+import server/scenarios { becomes_true, wait }
 import ./case_reports { drifting_yard, rows_of }
+import ./cases { revise }
 import ./judging { correcting }
 import ./main { play }
-import ./releases { Yard, log_release, small_yard }
+import ./people { invited }
+import ./releases { Yard, entering, log_release, open_release, shown, small_yard }
 
 with scenarios, test_tabs
 
@@ -39,5 +41,121 @@ test "a developer starts a release, but not under a name that's taken" {
     tab.click("Enter results")
     tab.visit("/releases")
     expect rows_of(tab)[0] == "1.1 | Open | 2 missing | A finer mesh | dev, Mar 1, 2027"
+  })
+}
+
+// The cell for a case's result in an open release, where the first case is 1.
+fn result_cell(row: Int) -> Text {
+  css("tbody tr:nth-child({row} of :has(.result-cell)) .result-cell")
+}
+
+fn enter(tab: BrowserTab, row: Int, text: Str) {
+  tab.double_click(result_cell(row))
+  tab.type(css("tbody input"), text)
+  tab.press("enter")
+}
+
+test "a developer types results, sees them against both marks, and records a pass" {
+  play(() => {
+    Yard { dev, hull, tank, .. } = small_yard()
+    _ = log_release(dev, "1.0", [(hull, "8008"), (tank, "301")])
+    _ = log_release(dev, "1.1", [(hull, "8009")])
+    id = open_release(dev, "1.2", [])
+    tab = dev.open_tab("/releases/{id}")
+    expect tab.is_visible("Waiting for results. 2 missing.")
+
+    enter(tab, 1, "8010.5")
+    enter(tab, 2, "2.985e2")
+    expect rows_of(tab) == [
+      "Hull | 8000 ± 10 t | 8009 | 8010.5 | +1.5 | +10.5 | 105%",
+      "Tank | 300 m³ ± 1% | 301 | 298.5 | −2.5 | −1.5 | 50%",
+    ]
+    expect tab.is_visible("This would fail. 1 within tolerance, 1 outside.")
+
+    enter(tab, 1, "8010")
+    tab.click("Record verdict")
+    expect tab.is_visible("Record that 1.2 passes?")
+    tab.click("Record a pass")
+    expect shown(dev, id).passed == true and tab.texts(css("h1 .badge")) == ["Passed"]
+  })
+}
+
+test "a column of results can be pasted, and what isn't a number is refused" {
+  play(() => {
+    dev = small_yard().dev
+    id = open_release(dev, "1.0", [])
+    tab = dev.open_tab("/releases/{id}")
+    enter(tab, 1, "8,000")
+    expect tab.screen().contains("with no commas") and shown(dev, id).sheet.results.is_empty()
+    tab.press("escape")
+    tab.click(result_cell(1))
+    tab.paste(css("[role=grid]"), "8001\n299\n")
+    expect shown(dev, id).sheet.results.values().map(value => "{value}") == ["8001", "299"]
+    tab.click(result_cell(2))
+    tab.press("delete")
+    expect tab.is_visible("Waiting for results. 1 within tolerance, 1 missing.")
+  })
+}
+
+test "a result doesn't overwrite one that another developer has just typed" {
+  play(() => {
+    Yard { dev, hull, .. } = small_yard()
+    (id, (bo, _)) = (open_release(dev, "1.0", []), invited("bo", :developer))
+    tab = dev.open_tab("/releases/{id}")
+    tab.set_network(:late_request(2s))
+    enter(tab, 1, "8001")
+    bo.send(entering(id, hull, "8002"))
+    wait(15s)
+    expect tab.has_text(css("body"), "changed by someone else, so yours wasn't saved")
+    expect tab.texts(css("td.result-cell")) == ["8002", ""]
+  })
+}
+
+test "results that are typed quickly on a bad network are saved in order" {
+  play(() => {
+    dev = small_yard().dev
+    id = open_release(dev, "1.0", [])
+    tab = dev.open_tab("/releases/{id}")
+    tab.set_network(each(:late_request(3s), :lost_reply(1), :lost_request(1)))
+    enter(tab, 1, "8100")
+    enter(tab, 1, "8001")
+    enter(tab, 2, "300")
+    tab.click("Record verdict")
+    tab.click("Record a pass")
+    wait(1m)
+    expect shown(dev, id).passed == true
+  })
+}
+
+test "a pass isn't recorded if the answer changed while the question was open" {
+  play(() => {
+    Yard { ann, dev, hull, tank } = small_yard()
+    id = open_release(dev, "1.0", [(hull, "8000"), (tank, "300")])
+    tab = dev.open_tab("/releases/{id}")
+    tab.click("Record verdict")
+    revise(ann, hull, "9000", "10")
+    wait(15s)
+    tab.click("Record a pass")
+    expect tab.has_text(css("body"), "has just changed") and shown(dev, id).passed is none
+    expect tab.is_visible("This would fail. 1 within tolerance, 1 outside.")
+  })
+}
+
+test "a developer renames an open release and discards it, while an architect can only watch" {
+  play(() => {
+    Yard { ann, dev, .. } = small_yard()
+    address = "/releases/{open_release(dev, "1.0", [])}"
+    (tab, watcher) = (dev.open_tab(address), ann.open_tab(address))
+    watcher.double_click(result_cell(1))
+    expect watcher.count(css("main input, main button")) == 0
+
+    tab.click("Edit")
+    tab.type("Version", "2.0")
+    tab.click("Save")
+    tab.click("Discard")
+    expect tab.is_visible("Discard 2.0?")
+    tab.click("Discard release")
+    expect tab.address() == "/releases" and tab.is_visible("No developer has logged a release yet.")
+    expect becomes_true(15s, () => watcher.has_text(css("h1"), "It may have been discarded."))
   })
 }

@@ -6,6 +6,7 @@ import ./account_screen
 import ./case_screen
 import ./cases_screen
 import ./people_screen
+import ./release_screen
 import ./releases_screen
 import ./reset_screens
 import ./sign_in { SignInForm }

@@ -4,7 +4,7 @@ import icons { Icon }
 import router
 import widgets/dialog
 import ../../src/release { Label }
-import ../../src/release_reports { ReleaseSummary }
+import ../../src/release_reports { ReleaseSummary, ShownRelease }
 import ../../src/releases
 import ./layout { DialogButtons, Field }
 
@@ -37,6 +37,25 @@ view StartReleaseDialog(on.close) {
     >
       <LabelFields label={edit @draft} is_name_fixed={false}/>
       <DialogButtons save="Enter results" on.cancel={on.close()}/>
+    </form>
+  </dialog.AlertDialog>
+}
+
+pub view EditReleaseDialog(release: ShownRelease, on.close) {
+  var draft = Draft.of(release.label)
+
+  <dialog.AlertDialog aria-label="Edit this release" class="form-dialog" on.close={on.close()}>
+    <h2>"Edit this release"</h2>
+    <form
+      edits={edit @draft}
+      key={release.id}
+      on.submit={
+        await Server.releases.relabel(release.id, form)
+        on.close()
+      }
+    >
+      <LabelFields label={edit @draft} is_name_fixed={release.passed is not none}/>
+      <DialogButtons save="Save" on.cancel={on.close()}/>
     </form>
   </dialog.AlertDialog>
 }

@@ -1,0 +1,102 @@
+// A release that hasn't been judged yet. Each result is saved as it's typed.
+import calls { Seen }
+import router
+import extra/data_table
+import extra/data_table/grid
+import widgets/dialog
+import ../../share/sheet { Sheet }
+import ../../src/judging
+import ../../src/release_reports { ShownRelease }
+import ../../src/releases { Entry }
+import ./figures { tally_text }
+import ./result_rows { ResultCell, ResultRow, result_columns, result_rows }
+
+pub view OpenRelease(release: ShownRelease, may_edit: Bool) {
+  // Results show at once, and go back by themselves if the server refuses them.
+  live unsaved = Server.releases.enter_results.pending
+    .filter(call => call.args.id == release.id)
+    .flat_map(call => call.args.entries)
+  live sheet = with_entries(release.sheet, @unsaved)
+  live columns = result_columns("Checked answer")
+  live table = data_table.table(
+    result_rows(@sheet, release.previous),
+    row => row.case_id,
+    @columns,
+    is_paged: false,
+  )
+  live cursor = grid.cursor(
+    @table,
+    can_edit: (_, field) => may_edit and field == "value",
+    on.edit: Server.releases.enter_results(release.id, value.map(entry_of)),
+  )
+
+  <div class="alert notice">
+    <p role="status"><strong>{forecast(@sheet)}</strong>" {tally_text(@sheet.tally())}."</p>
+    if may_edit {
+      <div class="row">
+        <button class="ghost" on.click={await discard(release, @sheet)}>"Discard"</button>
+        <button class="primary" on.click={await judge(release, @sheet)}>"Record verdict"</button>
+      </div>
+    }
+  </div>
+  <grid.Grid
+    table={@table}
+    cursor={@cursor}
+    label="Results"
+    empty="No architect has defined a case yet."
+    class="result-grid"
+    class.editable={may_edit}
+  >
+    view cell(row, field) { <ResultCell row={row} field={field}/> }
+  </grid.Grid>
+  if may_edit {
+    <p class="muted footnote">
+      "Click a result and type. Enter saves it and moves down. You can also paste a column of numbers."
+    </p>
+  }
+}
+
+fn entry_of(change: grid.Edit<ResultRow>) -> Entry {
+  Entry { case_id: change.after.case_id, was: change.before.value, now: change.after.value }
+}
+
+fn with_entries(take sheet: Sheet, entries: [Entry]) -> Sheet {
+  for entry in entries { sheet.set_result(entry.case_id, entry.now) }
+  sheet
+}
+
+fn forecast(sheet: Sheet) -> Literal {
+  if sheet.passes() {
+    "Ready to pass."
+  } else if sheet.tally().outside > 0 {
+    "This would fail."
+  } else {
+    "Waiting for results."
+  }
+}
+
+// The server is sent the very sheet that the question describes, and refuses if it has another.
+fn judge(release: ShownRelease, sheet: Sheet) {
+  outcome = if sheet.passes() { "pass" } else { "fail" }
+  is_sure = await dialog.confirm(
+    "Record that {release.label.name} {if sheet.passes() { "passes" } else { "fails" }}?",
+    detail: "{tally_text(sheet.tally())}. A verdict stays in the log for good.",
+    accept: "Record a {outcome}",
+    is_destructive: not sheet.passes(),
+  )
+
+  if is_sure { await Server.judging.judge(release.id, Seen.of(sheet)) }
+}
+
+fn discard(release: ShownRelease, sheet: Sheet) {
+  is_sure = await dialog.confirm(
+    "Discard {release.label.name}?",
+    detail: "It has {sheet.results.size.with_noun("result", "results")}, which will be lost.",
+    accept: "Discard release",
+    is_destructive: true,
+  )
+
+  if not is_sure { return }
+  await Server.releases.discard(release.id, Seen.of(sheet))
+  router.replace("/releases")
+}

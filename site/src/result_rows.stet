@@ -1,0 +1,68 @@
+// A release's results, a row for each case. An open release and a verdict draw them alike.
+import fields
+import extra/data_table { Column, column }
+import ../../share/number { Number }
+import ../../share/sheet { Sheet, Standard }
+import ../../share/target { Target }
+import ../../src/release_reports { PreviousResult }
+import ./figures { Gauge, target_text }
+
+pub data ResultRow {
+  case_id: Text,
+  name: Text,
+  unit: Text,
+  target: Target,
+  value: Number?,
+  previous: Number?,
+  previous_release: Text,
+}
+
+pub ResultRow is fields.Fields
+
+// `previous` is by case id.
+pub fn result_rows(sheet: Sheet, previous: Map<Text, PreviousResult>) -> List<ResultRow> {
+  sheet.standards.map(standard => {
+    Standard { case_id, name, unit, target, .. } = standard
+    ResultRow {
+      case_id,
+      name,
+      unit,
+      target,
+      value: sheet.results.get(case_id),
+      previous: previous.get(case_id)?.value,
+      previous_release: previous.get(case_id)?.release else "",
+    }
+  })
+}
+
+// Sorting is off, since a column of numbers that's pasted in has to meet the cases in their order.
+pub fn result_columns(answer_label: Str) -> List<Column> {
+  [
+    column("name", "Case", sortable: false),
+    column("answer", answer_label, numeric: true, has_data: false),
+    column("previous", "Previous", sortable: false, numeric: true),
+    column("value", "Result", sortable: false, numeric: true, cell_class: "result-cell"),
+    column("step", "From previous", numeric: true, has_data: false),
+    column("offset", "From answer", numeric: true, has_data: false),
+    column("used", "Tolerance used", numeric: true, has_data: false),
+  ]
+}
+
+pub view ResultCell(row: ResultRow, field: Str) {
+  match (field, row.value, row.previous) {
+    ("name", _, _) => <a class="quiet-link" href="/cases/{row.case_id}">{row.name}</a>
+    ("answer", _, _) => "{target_text(row.target, row.unit)}"
+    ("previous", _, some(previous)) => <span
+      class="muted"
+      data-tip="In release {row.previous_release}"
+    >
+      "{previous}"
+    </span>
+    ("value", some(value), _) => <strong>"{value}"</strong>
+    ("step", some(value), some(previous)) => "{value.minus(previous).signed()}"
+    ("offset", some(value), _) => "{value.minus(row.target.answer).signed()}"
+    ("used", some(value), _) => <Gauge target={row.target} offset={value.minus(row.target.answer)}/>
+    ("used", none, _) => <span class="badge warning">"No result"</span>
+    else => {}
+  }
+}
