@@ -16,6 +16,7 @@ figure.card { margin: 1.75rem 0 0 }
 
 .quiet-link { color: inherit; text-decoration: none }
 .quiet-link:hover { text-decoration: underline }
+.revised { display: block }
 .result-grid { max-height: 70vh }
 .footnote { font-size: .8125rem }
 

@@ -5,7 +5,7 @@ import ../share/number { number }
 import ../share/target { target }
 import ./cases { adding_case, revise }
 import ./main { play }
-import ./releases { Yard, log_release, open_release, shown, small_yard }
+import ./releases { Yard, log_release, open_release, sheet_of, shown, small_yard }
 
 with scenarios
 
@@ -51,7 +51,7 @@ test "the newest release can be judged again, once, after an answer has changed"
   play(() => {
     Yard { ann, dev, hull, tank } = small_yard()
     id = log_release(dev, "1.0", [(hull, "8100"), (tank, "300")])
-    judging_again = Server.judging.judge_again(id, with_revised_hull(shown(dev, id).sheet))
+    judging_again = Server.judging.judge_again(id, with_revised_hull(sheet_of(dev, id)))
     expect dev.send(judging_again) fails e and e.message.contains("already been judged")
     revise(ann, hull, "8100", "10")
     expect shown(dev, id).passed == false
@@ -66,7 +66,7 @@ test "an older release can't be judged again, and nor can any on answers that we
   play(() => {
     Yard { ann, dev, hull, tank } = small_yard()
     ids = ["1.0", "1.1"].map(name => log_release(dev, name, [(hull, "8100"), (tank, "300")]))
-    seen = with_revised_hull(shown(dev, ids[0]).sheet)
+    seen = with_revised_hull(sheet_of(dev, ids[0]))
     revise(ann, hull, "8100", "10")
     expect dev.send(Server.judging.judge_again(ids[0], seen)) fails e
       and e.message.contains("A newer release")

@@ -3,9 +3,11 @@ import server/backend { User }
 import ../share/number { Number }
 import ../share/sheet { Sheet, Tally }
 import ./history { JudgedRelease }
+import ./judging
 import ./release { Label, Release }
 import ./stamp { Byline }
 import ./state { State, Viewer }
+import ./verdict { Occasion, Verdict }
 
 // `passed` is none while the release is open.
 pub data ReleaseSummary {
@@ -40,28 +42,45 @@ fn summary_of(db: State, viewer: Viewer, id: Str, saved: Release) -> ReleaseSumm
 
 pub data PreviousResult { release: Text, value: Number }
 
-// `passed` is none while the release is open, and `sheet` then has today's answers. `previous` is
-// by case id.
+pub data ShownVerdict {
+  key number: Int,
+  passed: Bool,
+  sheet: Sheet,
+  occasion: Occasion,
+  byline: Byline,
+}
+
+// `verdicts` has the oldest first, and `passed` is what the last one says. `todays_sheet` sets the
+// release's results against today's answers. `previous` is by case id.
 pub data ShownRelease {
   id: Text,
   label: Label,
   started: Byline,
-  sheet: Sheet,
+  verdicts: List<ShownVerdict>,
   passed: Bool?,
+  todays_sheet: Sheet,
+  may_be_judged_again: Bool,
   previous: Map<Text, PreviousResult>,
 }
 
 export query one(user: User, db: State, id: Text) -> ShownRelease {
   viewer = state.viewer(user)
   saved = db.release(viewer, id)
-  verdicts = db.verdicts_on(viewer, id)
+  var verdicts = List<ShownVerdict>()
+  for i, Verdict { passed, sheet, occasion, stamp } in db.verdicts_on(viewer, id) {
+    verdicts.push(ShownVerdict { number: i + 1, passed, sheet, occasion, byline: stamp.byline(db) })
+  }
+
   ShownRelease {
     id,
     label: saved.label,
     started: saved.started.byline(db),
-    sheet: verdicts.last()?.sheet else db.todays_sheet(viewer, saved.results),
     passed: verdicts.last()?.passed,
+    todays_sheet: db.todays_sheet(viewer, verdicts.last()?.sheet.results else saved.results),
+    may_be_judged_again: verdicts.last() is some(standing)
+      and judging.why_not_judged_again(db, viewer, id, standing.sheet) is none,
     previous: results_before(history.judged_releases(db, viewer), id),
+    verdicts,
   }
 }
 

@@ -2,11 +2,11 @@
 import test_tabs { BrowserTab, css }
 import server/scenarios { becomes_true, wait }
 import ./case_reports { drifting_yard, rows_of }
-import ./cases { revise }
+import ./cases { adding_case, revise }
 import ./judging { correcting }
 import ./main { play }
 import ./people { invited }
-import ./releases { Yard, entering, log_release, open_release, shown, small_yard }
+import ./releases { Yard, entering, log_release, open_release, sheet_of, shown, small_yard }
 
 with scenarios, test_tabs
 
@@ -86,11 +86,11 @@ test "a column of results can be pasted, and what isn't a number is refused" {
     id = open_release(dev, "1.0", [])
     tab = dev.open_tab("/releases/{id}")
     enter(tab, 1, "8,000")
-    expect tab.screen().contains("with no commas") and shown(dev, id).sheet.results.is_empty()
+    expect tab.screen().contains("with no commas") and sheet_of(dev, id).results.is_empty()
     tab.press("escape")
     tab.click(result_cell(1))
     tab.paste(css("[role=grid]"), "8001\n299\n")
-    expect shown(dev, id).sheet.results.values().map(value => "{value}") == ["8001", "299"]
+    expect sheet_of(dev, id).results.values().map(value => "{value}") == ["8001", "299"]
     tab.click(result_cell(2))
     tab.press("delete")
     expect tab.is_visible("Waiting for results. 1 within tolerance, 1 missing.")
@@ -157,5 +157,56 @@ test "a developer renames an open release and discards it, while an architect ca
     tab.click("Discard release")
     expect tab.address() == "/releases" and tab.is_visible("No developer has logged a release yet.")
     expect becomes_true(15s, () => watcher.has_text(css("h1"), "It may have been discarded."))
+  })
+}
+
+test "a verdict shows the answers that it was judged against, beside any that have changed" {
+  play(() => {
+    Yard { ann, hull, .. } = drifting_yard()
+    revise(ann, hull, "8100", "1")
+    _ = ann.send(adding_case("Trim", "1", "0.1"))
+    tab = ann.open_tab("/releases")
+    tab.click("1.2")
+    expect tab.is_visible("Passed. 2 within tolerance. Recorded by dev, Mar 1, 2027.")
+    expect rows_of(tab) == [
+      "Hull | 8000 ± 10 t now 8100 ± 1 t | 8005 | 8008 | +3 | +8 | 80%",
+      "Tank | 300 m³ ± 1% | 330 | 300 | −30 | 0 | 0%",
+    ]
+    expect tab.count(css("main button")) == 0
+  })
+}
+
+test "a developer corrects a typo, and the first verdict can still be read" {
+  play(() => {
+    Yard { dev, hull, tank, .. } = small_yard()
+    tab = dev.open_tab("/releases/{log_release(dev, "1.0", [(hull, "80010"), (tank, "300")])}")
+    tab.click("Correct Hull")
+    tab.type("What this release calculated", "8001")
+    tab.type("What went wrong", "An extra zero")
+    tab.click("Record correction")
+    expect tab.texts(css(".verdicts .prose"))
+      == ["Corrected Hull from 80010 to 8001: An extra zero", "First verdict"]
+    expect tab.texts(css(".verdicts .badge")) == ["Passed", "Failed"]
+    expect tab.texts(css("td.result-cell")) == ["8001", "300"]
+
+    tab.click("Show verdict 1")
+    expect tab.texts(css("td.result-cell")) == ["80010", "300"]
+    expect tab.has_text(css(".alert"), "Failed.") and not tab.is_visible("Correct Hull")
+  })
+}
+
+test "a developer has the newest release judged again once its answer is revised" {
+  play(() => {
+    Yard { ann, dev, hull, .. } = drifting_yard()
+    tab = dev.open_tab("/releases")
+    tab.click("1.3")
+    expect not tab.is_visible("Judge against today's answers")
+    revise(ann, hull, "8006", "10")
+    expect becomes_true(15s, () => tab.is_visible("Judge against today's answers"))
+    tab.click("Judge against today's answers")
+    tab.click("Record a pass")
+    expect tab.texts(css(".verdicts .badge")) == ["Passed", "Failed"]
+    tab.click("Show verdict 1")
+    expect rows_of(tab)[0] == "Hull | 8000 ± 10 t now 8006 ± 10 t | 8008 | 8011 | +3 | +11 | 110%"
   })
 }

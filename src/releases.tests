@@ -26,6 +26,12 @@ pub fn shown(reader: TestClient, id: Str) -> ShownRelease {
   reader.send(Server.release_reports.one(id))
 }
 
+// The sheet that a release's screen shows.
+pub fn sheet_of(reader: TestClient, id: Str) -> Sheet {
+  found = shown(reader, id)
+  found.verdicts.last()?.sheet else found.todays_sheet
+}
+
 // Starts a release and enters these results, by case id. It returns the release's id.
 pub fn open_release(developer: TestClient, name: Str, results: [(Str, Str)]) -> Text {
   id = developer.send(Server.releases.start(Label { name }))
@@ -42,7 +48,7 @@ pub fn log_release(developer: TestClient, name: Str, results: [(Str, Str)]) -> T
 }
 
 fn judging_as_shown(developer: TestClient, id: Str) -> ExportCall<()> {
-  Server.judging.judge(id, Seen.of(shown(developer, id).sheet))
+  Server.judging.judge(id, Seen.of(sheet_of(developer, id)))
 }
 
 pub fn entering(id: Str, case_id: Str, value: Str) -> ExportCall<()> {
@@ -71,13 +77,13 @@ test "a verdict keeps its answers, through a revision, a new case and a restart"
   play(() => {
     Yard { ann, dev, hull, tank } = small_yard()
     id = log_release(dev, "1.0", [(hull, "8000"), (tank, "300")])
-    as_judged = shown(dev, id).sheet
+    as_judged = sheet_of(dev, id)
     revise(ann, hull, "9000", "1")
     _ = ann.send(adding_case("Trim", "1", "0.1"))
     ann.send(Server.cases.retire(tank, "Scrapped"))
     kill()
     start([])
-    expect shown(dev, id).passed == true and shown(dev, id).sheet == as_judged
+    expect shown(dev, id).passed == true and sheet_of(dev, id) == as_judged
     expect shown(dev, log_release(dev, "1.1", [(hull, "8000")])).passed == false
   })
 }
@@ -86,7 +92,7 @@ test "no verdict is given on answers or results that the developer hasn't seen" 
   play(() => {
     Yard { ann, dev, hull, tank } = small_yard()
     id = open_release(dev, "1.0", [(hull, "8000")])
-    (judging_late, seen) = (judging_as_shown(dev, id), Seen.of(shown(dev, id).sheet))
+    (judging_late, seen) = (judging_as_shown(dev, id), Seen.of(sheet_of(dev, id)))
     match each(1, 2, 3) {
       1 => revise(ann, hull, "9000", "10")
       2 => _ = ann.send(adding_case("Trim", "1", "0.1"))
@@ -102,7 +108,7 @@ test "a judged release can't be filled in, judged afresh, renamed or discarded" 
   play(() => {
     Yard { dev, hull, tank, .. } = small_yard()
     id = log_release(dev, "1.0", [(hull, "8000")])
-    discarding = Server.releases.discard(id, Seen.of(shown(dev, id).sheet))
+    discarding = Server.releases.discard(id, Seen.of(sheet_of(dev, id)))
     for call in [entering(id, tank, "300"), judging_as_shown(dev, id), discarding] {
       expect dev.send(call) fails e and e.message.contains("already been judged")
     }
@@ -122,7 +128,7 @@ test "one release is open at a time, and each has a name of its own" {
     id = open_release(dev, "1.1", [])
     expect open_release(dev, "1.2", []) fails e and e.message.starts_with("1.1 is still open.")
     judging_late = judging_as_shown(dev, id)
-    dev.send(Server.releases.discard(id, Seen.of(shown(dev, id).sheet)))
+    dev.send(Server.releases.discard(id, Seen.of(sheet_of(dev, id))))
     _ = open_release(dev, "1.1", [])
     expect dev.send(judging_late) fails e and e.kind is :not_found
   })
@@ -159,7 +165,7 @@ test "of developers who type at once, each case takes one result and none is los
         sent[i].0.post_call(entering(id, sent[i].1, sent[i].2)).status() == 200
       })
 
-      results = shown(dev, id).sheet.results
+      results = sheet_of(dev, id).results
       expect saved[0] != saved[1] and saved[2]
       expect results.get(hull) == number(if saved[0] { "8001" } else { "8002" })
       expect results.get(tank) == number("301")

@@ -16,7 +16,7 @@ pub view OpenRelease(release: ShownRelease, may_edit: Bool) {
   live unsaved = Server.releases.enter_results.pending
     .filter(call => call.args.id == release.id)
     .flat_map(call => call.args.entries)
-  live sheet = with_entries(release.sheet, @unsaved)
+  live sheet = with_entries(release.todays_sheet, @unsaved)
   live columns = result_columns("Checked answer")
   live table = data_table.table(
     result_rows(@sheet, release.previous),

@@ -1,11 +1,15 @@
 // The dialogs in which a developer starts a release and changes it.
+import calls
 import editing { Draft }
 import icons { Icon }
 import router
 import widgets/dialog
+import ../../share/sheet { Standard }
+import ../../src/judging
 import ../../src/release { Label }
-import ../../src/release_reports { ReleaseSummary, ShownRelease }
+import ../../src/release_reports { ReleaseSummary, ShownRelease, ShownVerdict }
 import ../../src/releases
+import ./figures { target_text }
 import ./layout { DialogButtons, Field }
 
 // One release is open at a time, so this leads to that if there is one.
@@ -78,4 +82,37 @@ view LabelFields(edit label: Draft<Label>, is_name_fixed: Bool) {
       ></textarea>
     </label>
   </div>
+}
+
+pub view CorrectResultDialog(release_id: Str, verdict: ShownVerdict, standard: Standard, on.close) {
+  live decision = calls.deciding_on(verdict.number)
+
+  <dialog.AlertDialog aria-label="Correct a result" class="form-dialog" on.close={on.close()}>
+    <h2>"Correct “{standard.name}”"</h2>
+    <p class="muted">
+      if verdict.sheet.results.get(standard.case_id) is some(value) {
+        "It's recorded as {value}. "
+      } else {
+        "It has no result. "
+      }
+      "A correction adds a verdict against the same answer, {target_text(standard.target, standard.unit)}. "
+      "The earlier verdict stays in the log."
+    </p>
+    <form
+      on.submit={
+        await Server.judging.correct(release_id, @decision.seen, standard.case_id, form)
+        on.close()
+      }
+    >
+      <Field
+        label="What this release calculated"
+        name="value"
+        autocomplete="off"
+        required
+        autofocus
+      />
+      <Field label="What went wrong" name="reason" required/>
+      <DialogButtons save="Record correction" on.cancel={on.close()}/>
+    </form>
+  </dialog.AlertDialog>
 }

@@ -3,11 +3,12 @@ import icons { Icon }
 import ../../src/account
 import ../../src/release_reports
 import ./figures { OutcomeBadge, byline_text }
+import ./judged_release { JudgedRelease }
 import ./layout { Shell }
 import ./open_release { OpenRelease }
 import ./release_forms { EditReleaseDialog }
 
-view ReleaseScreen(id: Text) at "/releases/{id}" in Shell {
+view ReleaseScreen(id: Text, verdict: Int? = none) at "/releases/{id}" in Shell {
   live me = await Server.account.me()
   live release = await Server.release_reports.one(id)
   var is_editing = false
@@ -25,6 +26,8 @@ view ReleaseScreen(id: Text) at "/releases/{id}" in Shell {
   </header>
   if @release.passed is none {
     <OpenRelease release={@release} may_edit={@me.may_log_releases}/>
+  } else {
+    <JudgedRelease release={@release} wanted={verdict} may_edit={@me.may_log_releases}/>
   }
   if @is_editing {
     <EditReleaseDialog release={@release} on.close={@is_editing = false}/>

@@ -1,0 +1,135 @@
+// A release that has been judged: one of its verdicts, and the list of them all.
+import calls { Seen }
+import icons { Icon }
+import extra/data_table
+import widgets/dialog
+import ../../share/sheet { Sheet }
+import ../../src/judging
+import ../../src/release_reports { ShownRelease, ShownVerdict }
+import ./figures { OutcomeBadge, byline_text, outcome_tone, tally_text, target_text }
+import ./release_forms { CorrectResultDialog }
+import ./result_rows { ResultCell, ResultRow, result_columns, result_rows }
+
+// `wanted` is the number of the verdict to show. Without it, that's the one that stands.
+pub view JudgedRelease(release: ShownRelease, wanted: Int?, may_edit: Bool) {
+  standing = release.verdicts.last() else return
+  verdict = release.verdicts.first_where(it => it.number == wanted) else standing
+  is_standing = verdict.number == standing.number
+
+  <div class="alert notice {outcome_tone(verdict.passed)}">
+    <p role="status">
+      <strong>
+        if verdict.passed { "Passed." } else { "Failed." }
+      </strong>
+      " {tally_text(verdict.sheet.tally())}. Recorded by {byline_text(verdict.byline)}."
+    </p>
+    if not is_standing {
+      <a href="/releases/{release.id}">
+        "This verdict has been replaced. See the one that stands."
+      </a>
+    } else if may_edit and release.may_be_judged_again {
+      <button on.click={await judge_again(release.id, release.todays_sheet)}>
+        "Judge against today's answers"
+      </button>
+    }
+  </div>
+  <VerdictTable release={release} verdict={verdict} may_correct={may_edit and is_standing}/>
+  if release.verdicts.size > 1 {
+    <VerdictList release={release} shown_number={verdict.number}/>
+  }
+}
+
+fn judge_again(id: Text, sheet: Sheet) {
+  is_sure = await dialog.confirm(
+    "Judge these results against today's answers?",
+    detail: "{tally_text(sheet.tally())}. The earlier verdict stays in the log.",
+    accept: if sheet.passes() { "Record a pass" } else { "Record a fail" },
+    is_destructive: not sheet.passes(),
+  )
+
+  if is_sure { await Server.judging.judge_again(id, Seen.of(sheet)) }
+}
+
+view VerdictTable(release: ShownRelease, verdict: ShownVerdict, may_correct: Bool) {
+  live columns = result_columns("Judged against")
+    + (if may_correct { [data_table.actions_column("Correct")] } else { [] })
+  live table = data_table.table(
+    result_rows(verdict.sheet, release.previous),
+    row => row.case_id,
+    @columns,
+    is_paged: false,
+  )
+  var correcting: Text? = none
+
+  <data_table.Table table={@table} label="Results">
+    view cell(row, field) {
+      if field == "actions" {
+        <button
+          class="ghost icon small"
+          aria-label="Correct {row.name}"
+          data-tip="Correct this result"
+          on.click={@correcting = row.case_id}
+        >
+          <Icon name={icons.pencil}/>
+        </button>
+      } else {
+        <ResultCell row={row} field={field}/>
+        if field == "answer" { <RevisedSince row={row} today={release.todays_sheet}/> }
+      }
+    }
+  </data_table.Table>
+  if @correcting is some(case_id) and verdict.sheet.standard_for(case_id) is some(standard) {
+    <CorrectResultDialog
+      release_id={release.id}
+      verdict={verdict}
+      standard={standard}
+      on.close={@correcting = none}
+    />
+  }
+}
+
+view RevisedSince(row: ResultRow, today: Sheet) {
+  if today.standard_for(row.case_id) is some(standard) and standard.target != row.target {
+    <small class="revised muted">" now {target_text(standard.target, row.unit)}"</small>
+  }
+}
+
+view VerdictList(release: ShownRelease, shown_number: Int) {
+  <section>
+    <h2>"Every verdict on this release"</h2>
+    <ul class="list verdicts">
+      for verdict in release.verdicts.reversed() {
+        <li>
+          <div>
+            <span class="prose">{occasion_text(release.verdicts, verdict)}</span>
+            <small>{byline_text(verdict.byline)}</small>
+          </div>
+          if verdict.number == shown_number {
+            <span class="muted">"Shown above"</span>
+          } else {
+            <a href="/releases/{release.id}?verdict={verdict.number}">
+              "Show verdict {verdict.number}"
+            </a>
+          }
+          <OutcomeBadge passed={verdict.passed}/>
+        </li>
+      }
+    </ul>
+  </section>
+}
+
+fn occasion_text(verdicts: [ShownVerdict], verdict: ShownVerdict) -> Text {
+  match verdict.occasion {
+    :first => "First verdict"
+    :judged_again => "Judged again after the reference cases changed"
+    :corrected(case_id, reason) => {
+      name = verdict.sheet.standard_for(case_id)?.name else "a result"
+      earlier = verdicts[verdict.number - 2].sheet
+      "Corrected {name} from {result_text(earlier, case_id)} to {result_text(verdict.sheet, case_id)}: {reason}"
+    }
+  }
+}
+
+fn result_text(sheet: Sheet, case_id: Str) -> Text {
+  if sheet.results.get(case_id) is some(value) { "{value}" } else { "no result" }
+}
