@@ -16,9 +16,18 @@ figure.card { margin: 1.75rem 0 0 }
 
 .quiet-link { color: inherit; text-decoration: none }
 .quiet-link:hover { text-decoration: underline }
-.revised { display: block }
-.result-grid { max-height: 70vh }
 .footnote { font-size: .8125rem }
+
+/* A long table's columns are equally wide, which would cut numbers short. */
+.results table { table-layout: auto }
+.result { font-weight: 600 }
+.result-grid { max-height: 70vh }
+.result-grid td:first-child, .result-grid th:first-child { padding-block: .3rem; padding-inline-start: .5rem }
+.editable .result-cell { width: 10rem; min-width: 8rem; cursor: text }
+.editable .result {
+  display: block; min-height: 1.75rem; padding-inline: .5rem; line-height: 1.65rem;
+  border: 1px solid var(--input); border-radius: .3rem; background: var(--card);
+}
 
 .shares { display: grid; gap: .85rem; padding: 0; list-style: none }
 .share { display: grid; grid-template-columns: auto 1fr auto; gap: .25rem .6rem; align-items: baseline; margin: 0 }

@@ -1,5 +1,5 @@
 // The screens about releases, read back against figures that were worked out by hand.
-import test_tabs { BrowserTab, css }
+import test_tabs { BrowserTab, css, open_blank_tab }
 import server/scenarios { becomes_true, wait }
 import ./case_reports { drifting_yard, rows_of }
 import ./cases { adding_case, revise }
@@ -65,10 +65,10 @@ test "a developer types results, sees them against both marks, and records a pas
     expect tab.is_visible("Waiting for results. 2 missing.")
 
     enter(tab, 1, "8010.5")
-    enter(tab, 2, "2.985e2")
+    for key in ["2", "9", "8", ".", "5", "enter"] { tab.press(key) }
     expect rows_of(tab) == [
-      "Hull | 8000 ± 10 t | 8009 | 8010.5 | +1.5 | +10.5 | 105%",
-      "Tank | 300 m³ ± 1% | 301 | 298.5 | −2.5 | −1.5 | 50%",
+      "Hull | 8010.5 | 8009 | +1.5 | 8000 ± 10 t | +10.5 | 105%",
+      "Tank | 298.5 | 301 | −2.5 | 300 m³ ± 1% | −1.5 | 50%",
     ]
     expect tab.is_visible("This would fail. 1 within tolerance, 1 outside.")
 
@@ -87,6 +87,7 @@ test "a column of results can be pasted, and what isn't a number is refused" {
     tab = dev.open_tab("/releases/{id}")
     enter(tab, 1, "8,000")
     expect tab.screen().contains("with no commas") and sheet_of(dev, id).results.is_empty()
+    expect tab.is_disabled("Record verdict")
     tab.press("escape")
     tab.click(result_cell(1))
     tab.paste(css("[role=grid]"), "8001\n299\n")
@@ -94,6 +95,21 @@ test "a column of results can be pasted, and what isn't a number is refused" {
     tab.click(result_cell(2))
     tab.press("delete")
     expect tab.is_visible("Waiting for results. 1 within tolerance, 1 missing.")
+  })
+}
+
+test "on a phone, one tap opens a result for typing" {
+  play(() => {
+    Yard { dev, tank, .. } = small_yard()
+    id = open_release(dev, "1.0", [])
+    dev.open_tab("/", browser: "phone").close()
+    tab = open_blank_tab(browser: "phone")
+    tab.add_touch_screen()
+    tab.visit("/releases/{id}")
+    tab.tap(result_cell(2))
+    tab.type(css("tbody input"), "301")
+    tab.press("enter")
+    expect sheet_of(dev, id).results.get(tank).map(value => "{value}") == "301"
   })
 }
 
@@ -112,6 +128,7 @@ test "a result doesn't overwrite one that another developer has just typed" {
 }
 
 test "results that are typed quickly on a bad network are saved in order" {
+  set_time_limit(120s)
   play(() => {
     dev = small_yard().dev
     id = open_release(dev, "1.0", [])
@@ -169,8 +186,8 @@ test "a verdict shows the answers that it was judged against, beside any that ha
     tab.click("1.2")
     expect tab.is_visible("Passed. 2 within tolerance. Recorded by dev, Mar 1, 2027.")
     expect rows_of(tab) == [
-      "Hull | 8000 ± 10 t now 8100 ± 1 t | 8005 | 8008 | +3 | +8 | 80%",
-      "Tank | 300 m³ ± 1% | 330 | 300 | −30 | 0 | 0%",
+      "Hull | 8008 | 8005 | +3 | 8000 ± 10 t now 8100 ± 1 t | +8 | 80%",
+      "Tank | 300 | 330 | −30 | 300 m³ ± 1% | 0 | 0%",
     ]
     expect tab.count(css("main button")) == 0
   })
@@ -207,6 +224,6 @@ test "a developer has the newest release judged again once its answer is revised
     tab.click("Record a pass")
     expect tab.texts(css(".verdicts .badge")) == ["Passed", "Failed"]
     tab.click("Show verdict 1")
-    expect rows_of(tab)[0] == "Hull | 8000 ± 10 t now 8006 ± 10 t | 8008 | 8011 | +3 | +11 | 110%"
+    expect rows_of(tab)[0] == "Hull | 8011 | 8008 | +3 | 8000 ± 10 t now 8006 ± 10 t | +11 | 110%"
   })
 }

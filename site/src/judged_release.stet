@@ -61,7 +61,7 @@ view VerdictTable(release: ShownRelease, verdict: ShownVerdict, may_correct: Boo
   )
   var correcting: Text? = none
 
-  <data_table.Table table={@table} label="Results">
+  <data_table.Table table={@table} label="Results" class="results">
     view cell(row, field) {
       if field == "actions" {
         <button
@@ -90,7 +90,7 @@ view VerdictTable(release: ShownRelease, verdict: ShownVerdict, may_correct: Boo
 
 view RevisedSince(row: ResultRow, today: Sheet) {
   if today.standard_for(row.case_id) is some(standard) and standard.target != row.target {
-    <small class="revised muted">" now {target_text(standard.target, row.unit)}"</small>
+    <small class="muted">" now {target_text(standard.target, row.unit)}"</small>
   }
 }
 

@@ -2,6 +2,7 @@
 import calls { Seen }
 import router
 import extra/data_table
+import extra/data_table/cells { Cell }
 import extra/data_table/grid
 import widgets/dialog
 import ../../share/sheet { Sheet }
@@ -28,14 +29,28 @@ pub view OpenRelease(release: ShownRelease, may_edit: Bool) {
     @table,
     can_edit: (_, field) => may_edit and field == "value",
     on.edit: Server.releases.enter_results(release.id, value.map(entry_of)),
+    on.open: follow_link(value),
   )
+
+  fn follow_link(row: ResultRow) {
+    if @cursor.cell?.column == 0 { router.push("/cases/{row.case_id}") }
+  }
+
+  // The cursor starts on the first result, and not on its case's name.
+  task begin_at_results { @cursor.go_to(Cell { line: 0, column: 1 }) }
 
   <div class="alert notice">
     <p role="status"><strong>{forecast(@sheet)}</strong>" {tally_text(@sheet.tally())}."</p>
     if may_edit {
       <div class="row">
         <button class="ghost" on.click={await discard(release, @sheet)}>"Discard"</button>
-        <button class="primary" on.click={await judge(release, @sheet)}>"Record verdict"</button>
+        <button
+          class="primary"
+          disabled={@cursor.editing?.problem is not none}
+          on.click={await judge(release, @sheet)}
+        >
+          "Record verdict"
+        </button>
       </div>
     }
   </div>
@@ -44,10 +59,13 @@ pub view OpenRelease(release: ShownRelease, may_edit: Bool) {
     cursor={@cursor}
     label="Results"
     empty="No architect has defined a case yet."
-    class="result-grid"
+    class="results result-grid"
     class.editable={may_edit}
+    on.click={if event.touch and @cursor.editing is none { _ = @cursor.begin() }}
   >
-    view cell(row, field) { <ResultCell row={row} field={field}/> }
+    view cell(row, field) {
+      <ResultCell row={row} field={field} is_in_grid={true}/>
+    }
   </grid.Grid>
   if may_edit {
     <p class="muted footnote">

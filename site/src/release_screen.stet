@@ -21,7 +21,11 @@ view ReleaseScreen(id: Text, verdict: Int? = none) at "/releases/{id}" in Shell 
       <p class="footnote">"Logged by {byline_text(@release.started)}"</p>
     </hgroup>
     if @me.may_log_releases {
-      <button class="ghost" on.click={@is_editing = true}><Icon name={icons.pencil}/>"Edit"</button>
+      <div class="row">
+        <button class="ghost" on.click={@is_editing = true}>
+          <Icon name={icons.pencil}/>"Edit"
+        </button>
+      </div>
     }
   </header>
   if @release.passed is none {

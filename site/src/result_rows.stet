@@ -38,19 +38,26 @@ pub fn result_rows(sheet: Sheet, previous: Map<Text, PreviousResult>) -> List<Re
 // Sorting is off, since a column of numbers that's pasted in has to meet the cases in their order.
 pub fn result_columns(answer_label: Str) -> List<Column> {
   [
-    column("name", "Case", sortable: false),
-    column("answer", answer_label, numeric: true, has_data: false),
-    column("previous", "Previous", sortable: false, numeric: true),
+    column("name", "Case", sortable: false, cell_class: "wrap"),
     column("value", "Result", sortable: false, numeric: true, cell_class: "result-cell"),
+    column("previous", "Previous", sortable: false, numeric: true),
     column("step", "From previous", numeric: true, has_data: false),
+    column("answer", answer_label, numeric: true, has_data: false),
     column("offset", "From answer", numeric: true, has_data: false),
     column("used", "Tolerance used", numeric: true, has_data: false),
   ]
 }
 
-pub view ResultCell(row: ResultRow, field: Str) {
+// A grid is one stop for the Tab key, so the links in it aren't.
+pub view ResultCell(row: ResultRow, field: Str, is_in_grid: Bool = false) {
   match (field, row.value, row.previous) {
-    ("name", _, _) => <a class="quiet-link" href="/cases/{row.case_id}">{row.name}</a>
+    ("name", _, _) => <a
+      class="quiet-link"
+      href="/cases/{row.case_id}"
+      tabindex={if is_in_grid { -1 } else { 0 }}
+    >
+      {row.name}
+    </a>
     ("answer", _, _) => "{target_text(row.target, row.unit)}"
     ("previous", _, some(previous)) => <span
       class="muted"
@@ -58,7 +65,10 @@ pub view ResultCell(row: ResultRow, field: Str) {
     >
       "{previous}"
     </span>
-    ("value", some(value), _) => <strong>"{value}"</strong>
+    ("value", none, _) => <span class="result"></span>
+    ("value", some(value), _) => <span class="result" class.danger={not row.target.accepts(value)}>
+      "{value}"
+    </span>
     ("step", some(value), some(previous)) => "{value.minus(previous).signed()}"
     ("offset", some(value), _) => "{value.minus(row.target.answer).signed()}"
     ("used", some(value), _) => <Gauge target={row.target} offset={value.minus(row.target.answer)}/>
