@@ -32,7 +32,7 @@ test "the table has each case's answer, latest result and status" {
     Yard { ann, dev, .. } = drifting_yard()
     _ = ann.send(adding_case("Trim", "-0.4", "0.01", unit: "m"))
     ann.send(Server.cases.retire(ann.send(adding_case("Barge", "50", "1")), "Sold"))
-    tab = dev.open_tab("/")
+    tab = dev.open_tab("/cases")
     expect rows_of(tab) == [
       "Hull |  | 8000 ± 10 t | 8011 t | 110% | Out of tolerance",
       "Tank |  | 300 m³ ± 1% | 299.4 m³ | 20% | Steady",
@@ -47,7 +47,7 @@ test "an architect defines a case, and is told of their mistakes" {
   play(() => {
     (ann, _) = invited("ann", :architect)
     _ = ann.send(adding_case("Trim", "1", "1"))
-    tab = ann.open_tab("/")
+    tab = ann.open_tab("/cases")
     tab.click("New case")
     tab.type("Name", "trim")
     tab.type("Unit", "t")
@@ -65,7 +65,7 @@ test "an architect defines a case, and is told of their mistakes" {
     tab.type("Name", "Displacement")
     tab.click("Add case")
     expect tab.texts(css("h1")) == ["DisplacementNo results yet"]
-    tab.visit("/")
+    tab.visit("/cases")
     expect rows_of(tab)[1] == "Displacement |  | 8000 t ± 0.25% |  |  | No results yet"
   })
 }

@@ -6,6 +6,7 @@ import ./account_mail
 import ./case_reports
 import ./cases
 import ./judging
+import ./overview
 import ./people
 import ./release_reports
 import ./releases
@@ -25,6 +26,7 @@ pub fn add(edit router: backend.Router) {
   case_reports.add_routes(edit router)
   cases.add_routes(edit router)
   judging.add_routes(edit router)
+  overview.add_routes(edit router)
   people.add_routes(edit router)
   release_reports.add_routes(edit router)
   releases.add_routes(edit router)

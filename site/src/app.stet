@@ -5,6 +5,7 @@ import ./layout { Layout }
 import ./account_screen
 import ./case_screen
 import ./cases_screen
+import ./overview_screen
 import ./people_screen
 import ./release_screen
 import ./releases_screen

@@ -43,7 +43,7 @@ fn row_of(case: CaseSummary) -> CaseRow {
   }
 }
 
-view CasesScreen() at "/" in Shell {
+view CasesScreen() at "/cases" in Shell {
   live me = await Server.account.me()
   live summaries = await Server.case_reports.list()
   live columns = [

@@ -2,6 +2,8 @@
 import locale
 import ../../share/number { Difference }
 import ../../src/drift { Drift, Share }
+import ../../src/overview { Overview }
+import ../../src/release { Label }
 import ./figures { percent_text, with_unit }
 
 // As in "4.2 and 4.5 account for 68% of the drift."
@@ -11,9 +13,54 @@ pub fn main_shares_text(drift: Drift) -> Text {
   match main {
     [] => "The latest result is exactly the checked answer."
     [only] if only.is_first => "{part} of the drift was already there in {only.release}."
-    [only] => "{only.release} accounts for {part} of the drift."
-    else => "{locale.list(main.map(share => share.release))} account for {part} of the drift."
+    else => "{accounting_for(main.map(share => share.release))} {part} of the drift."
   }
+}
+
+fn accounting_for(releases: [Text]) -> Text {
+  match releases.size {
+    1 => "{releases[0]} accounts for"
+    2..=4 => "{locale.list(releases)} account for"
+    else => "{releases.size} releases account for"
+  }
+}
+
+pub view OverallShares(log: Overview) {
+  live main = log.contributions[..log.main_count]
+  live names = @main.map(it => label_of(log, it.release_id).name)
+
+  <section>
+    <h2>"Releases behind the drift"</h2>
+    if @main.is_empty() {
+      <p class="empty">"Nothing has drifted from its checked answer."</p>
+    } else {
+      <p>
+        "{accounting_for(@names)} {part_text(@main.sum(it => it.part))} of the drift in all cases."
+      </p>
+      <ol class="shares">
+        for i, contribution in log.contributions if i < max(log.main_count, 4) {
+          label = label_of(log, contribution.release_id)
+          <ShareRow
+            release_id={contribution.release_id}
+            release={label.name}
+            figure="{contribution.case_count.with_noun("case", "cases")} · {part_text(contribution.part)}"
+            length={contribution.part / log.contributions[0].part}
+            is_main={i < log.main_count}
+            note={label.notes}
+          />
+        }
+      </ol>
+      <p class="muted footnote">"Each case's drift is weighed against its own tolerance."</p>
+    }
+  </section>
+}
+
+fn label_of(log: Overview, release_id: Str) -> Label {
+  log.releases.first_where(it => it.id == release_id)?.label else panic("every release is listed")
+}
+
+fn part_text(part: F64) -> Text {
+  if part < 0.005 { "<1%" } else { locale.percent(part) }
 }
 
 // `notes` is by release id.
@@ -60,14 +107,7 @@ fn note_on(share: Share, notes: Map<Text, Text>) -> Text {
 }
 
 // `length` is that of the bar, from 0 to 1.
-pub view ShareRow(
-  release_id: Str,
-  release: Str,
-  figure: Str,
-  length: F64,
-  is_main: Bool,
-  note: Str,
-) {
+view ShareRow(release_id: Str, release: Str, figure: Str, length: F64, is_main: Bool, note: Str) {
   <li class="share" class.main={is_main}>
     <a href="/releases/{release_id}">{release}</a>
     <small class="muted">{note}</small>

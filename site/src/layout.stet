@@ -39,7 +39,8 @@ pub view Shell(children: view()) in Layout {
     <header>
       <a class="brand" href="/"><Icon name={icons.ship}/>{app_name}</a>
       <nav>
-        <a href="/" aria-current={current("")}><Icon name={icons.ruler}/>"Cases"</a>
+        <a href="/" aria-current={current("")}><Icon name={icons.chart_line}/>"Overview"</a>
+        <a href="/cases" aria-current={current("cases")}><Icon name={icons.ruler}/>"Cases"</a>
         <a href="/releases" aria-current={current("releases")}>
           <Icon name={icons.tag}/>"Releases"
         </a>

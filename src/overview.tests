@@ -1,0 +1,74 @@
+// The first screen, read back against figures that were worked out by hand.
+import test_tabs { css }
+import server/scenarios { becomes_true }
+import ./case_reports { drifting_yard }
+import ./cases { adding_case, revise }
+import ./main { play }
+import ./releases { Yard, log_release, small_yard }
+
+with scenarios, test_tabs
+
+test "the overview has the newest verdict, and each case's drift and chart" {
+  play(() => {
+    tab = drifting_yard().ann.open_tab("/")
+    expect tab.texts(css("hgroup > *")) == ["Release 1.3 failed", "1 within tolerance, 1 outside."]
+    expect tab.texts(css(".conditions dd")) == ["1", "0", "1"]
+    expect tab.texts(css(".recent .success")) == ["1.0", "1.2"]
+    expect tab.texts(css(".recent .danger")) == ["1.1", "1.3"]
+    expect tab.texts(css(".case-card p")) == [
+      "+11 t from the answer, 110% of the tolerance",
+      "1.1 and 1.3 account for 64% of the drift.",
+      "−0.6 m³ from the answer, 20% of the tolerance",
+      "1.3 accounts for 100% of the drift.",
+    ]
+
+    // The tank's jump in 1.1 is off the scale, so it's an arrow and not a dot.
+    expect tab.count(css(".step")) == 6 and tab.count(css(".mark")) == 7
+    expect tab.texts(css(".symbol")) == ["▲"]
+  })
+}
+
+test "releases are ranked by the tolerances that they used up, over the cases in use" {
+  play(() => {
+    Yard { ann, hull, .. } = drifting_yard()
+    tab = ann.open_tab("/")
+
+    // The hull's shares are 0.1, 0.4, 0.3 and 0.3 tolerances, and 1.3 has 0.2 more from the tank.
+    expect tab.texts(css(".share a")) == ["1.3", "1.1", "1.2", "1.0"]
+    expect tab.texts(css(".share-figure"))
+      == ["2 cases · 38%", "1 case · 31%", "1 case · 23%", "1 case · 8%"]
+    expect tab.is_visible("1.3 and 1.1 account for 69% of the drift in all cases.")
+
+    ann.send(Server.cases.retire(hull, "Sold"))
+    expect becomes_true(15s, () => tab.texts(css(".share-figure")) == ["1 case · 100%"])
+    expect tab.texts(css(".case-card h3")) == ["Tank"]
+  })
+}
+
+test "a revised answer changes today's drift, but not the verdict" {
+  play(() => {
+    Yard { ann, dev, hull, tank } = small_yard()
+    _ = log_release(dev, "1.0", [(hull, "8009"), (tank, "300")])
+    revise(ann, tank, "301", "0")
+    _ = ann.send(adding_case("Trim", "1", "0.1"))
+    tab = dev.open_tab("/")
+    expect tab.is_visible("Release 1.0 passed")
+    expect tab.texts(css(".case-card h3")) == ["Tank", "Hull", "Trim"]
+    expect tab.texts(css(".case-card .badge"))
+      == ["Out of tolerance", "Near the limit", "No results yet"]
+    expect tab.texts(css(".conditions dd")) == ["1", "1", "0"]
+  })
+}
+
+test "a long history is cut short in a card's chart, but not in its figures" {
+  play(() => {
+    Yard { ann, dev, hull, tank } = small_yard()
+    ann.send(Server.cases.retire(tank, "Scrapped"))
+    for n in 1..=14 {
+      _ = log_release(dev, "v{n}", [(hull, if n == 1 { "8000" } else { "8004" })])
+    }
+
+    tab = dev.open_tab("/")
+    expect tab.count(css(".mark")) == 12 and tab.is_visible("v2 accounts for 100% of the drift.")
+  })
+}
