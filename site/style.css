@@ -45,6 +45,7 @@ figure.card { margin: 1.75rem 0 0 }
 .account-link { display: flex; align-items: center; gap: .5rem; color: inherit; text-decoration: none }
 .account-link span:has(small) { line-height: 1.15; font-size: .875rem }
 .account-link small { display: block; color: var(--muted-foreground); text-transform: capitalize }
+.person { display: inline-flex; align-items: center; gap: .6rem }
 .short-form { max-width: 26rem }
 .refusal { margin-top: 12vh }
 .refusal h1 { font-size: 1.25rem }

@@ -1,5 +1,5 @@
 import test_tabs { css, open_tab }
-import server/scenarios { TestClient, anonymous, checkpoint }
+import server/scenarios { TestClient, anonymous, becomes_true, checkpoint }
 import ./account { joined, mailed_code, signed_in }
 import ./main { play }
 import ./people
@@ -24,6 +24,7 @@ test "an admin invites someone as an admin, demotes them, and disables them"
   play(() => {
     (office, since) = (signed_in("admin").open_tab("/"), checkpoint())
     office.click("People")
+    office.click("Invite someone")
     office.type("Their name", "ann")
     office.type("Their email", "ann@example.com")
     office.type("Their role", "admin")
@@ -32,9 +33,11 @@ test "an admin invites someone as an admin, demotes them, and disables them"
 
     ann = signed_in("ann")
     expect ann.send(Server.people.list()).size == 2
-    office.click("Make ann@example.com reader")
+    office.click("Role of ann@example.com")
+    office.click("Make reader")
     expect ann.send(Server.people.list()) fails e and e.kind is :forbidden
-    office.click("Disable ann@example.com")
+    office.click("Account of ann@example.com")
+    office.click("Disable account")
     expect ann.send(Server.people.list()) fails e and e.kind is :signed_out
   })
 }
@@ -61,9 +64,13 @@ test "someone who joins sees the log only once an admin has let them in" with sc
   play(() => {
     (tab, admin) = (joined("ann").open_tab("/"), signed_in("admin"))
     expect tab.has_text(css("main"), "An admin has to give you a role")
-    admin.send(Server.people.set_role(id_of(admin, "ann"), :reader))
-    tab.reload()
-    expect not tab.has_text(css("main"), "An admin has to give you a role")
+    office = admin.open_tab("/people")
+    expect office.texts(css("header nav .badge")) == ["1 waiting"]
+    expect office.texts(css("tbody .badge")) == ["Needs a role", "Active"]
+    office.click("Role of ann@example.com")
+    office.click("Make developer")
+    expect office.count(css("header nav .badge")) == 0
+    expect becomes_true(30s, () => tab.is_visible("No release has been judged yet"))
   })
 }
 

@@ -6,6 +6,7 @@ import widgets/dialog
 import widgets/toasts
 import widgets/tooltips
 import ../../src/account
+import ../../src/people
 import ./sign_in { SignInAgain }
 
 pub const app_name = "Creeping Numbers"
@@ -45,7 +46,9 @@ pub view Shell(children: view()) in Layout {
           <Icon name={icons.tag}/>"Releases"
         </a>
         if @me.may_manage_people {
-          <a href="/people" aria-current={current("people")}><Icon name={icons.users}/>"People"</a>
+          <a href="/people" aria-current={current("people")}>
+            <Icon name={icons.users}/>"People"<WaitingCount/>
+          </a>
         }
       </nav>
       <div class="row">
@@ -65,6 +68,17 @@ pub view Shell(children: view()) in Layout {
     </header>
     <main class="flow">children()</main>
   </div>
+}
+
+// Tells an admin that someone who has joined is waiting for a role.
+view WaitingCount() {
+  live everyone = Server.people.list()
+  live waiting =
+    @everyone?.count(person => person.role is :waiting and not person.is_disabled) else 0
+
+  if @waiting > 0 {
+    <span class="badge warning">{@waiting}<span class="sr-only">" waiting"</span></span>
+  }
 }
 
 // Marks the link to the part of the app that's open.
