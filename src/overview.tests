@@ -1,10 +1,13 @@
 // The first screen, read back against figures that were worked out by hand.
-import test_tabs { css }
+import test_tabs { css, open_tab }
 import server/scenarios { becomes_true }
+import ./account { sign_in_by_form }
 import ./case_reports { drifting_yard }
 import ./cases { adding_case, revise }
 import ./main { play }
+import ./people { invited }
 import ./releases { Yard, log_release, small_yard }
+import ./roles { Role }
 
 with scenarios, test_tabs
 
@@ -70,5 +73,27 @@ test "a long history is cut short in a card's chart, but not in its figures" {
 
     tab = dev.open_tab("/")
     expect tab.count(css(".mark")) == 12 and tab.is_visible("v2 accounts for 100% of the drift.")
+  })
+}
+
+test "a new log offers each person their own first step" {
+  play(() => {
+    (role, offered) = each(
+      (Role.admin, "Add people"),
+      (Role.architect, "New case"),
+      (Role.developer, "Log a release"),
+    )
+    tab = invited("ann", role).0.open_tab("/")
+    expect tab.texts(css("main .primary")) == [offered]
+  })
+}
+
+test "a visitor who follows a link signs in, and is then shown what it led to" {
+  play(() => {
+    hull = small_yard().hull
+    tab = open_tab("/cases/{hull}")
+    expect not tab.screen().contains("Hull")
+    sign_in_by_form(tab, "dev", "a-password")
+    expect tab.title() == "Hull"
   })
 }

@@ -10,18 +10,18 @@ import ./people_screen
 import ./release_screen
 import ./releases_screen
 import ./reset_screens
-import ./sign_in { SignInForm }
+import ./welcome { Welcome }
 
 const config = site.Config {}
 
 // This takes a screen's place if there's no such address, or if a query that the screen awaits is
 // refused.
 view ErrorPage(error: CallError) at else in Layout {
-  <main class="flow narrow">
-    // If a session has just ended, the layout is already offering a sign-in.
-    if error.kind is :signed_out and not Server.session_ended {
-      <SignInForm/>
-    } else {
+  // If a session has just ended, the layout is already offering a sign-in.
+  if error.kind is :signed_out and not Server.session_ended {
+    <Welcome/>
+  } else {
+    <main class="flow narrow">
       <div class="card stack refusal">
         <h1>{error.message}</h1>
         <div class="row">
@@ -30,6 +30,6 @@ view ErrorPage(error: CallError) at else in Layout {
           <button class="ghost" on.click={Server.sign_out("/")}>"Sign out"</button>
         </div>
       </div>
-    }
-  </main>
+    </main>
+  }
 }

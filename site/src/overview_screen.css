@@ -1,5 +1,5 @@
 .conditions { display: flex; gap: 1rem 2.25rem; margin-block: .75rem 1.5rem }
-.conditions div { display: flex; flex-direction: column-reverse; justify-content: end }
+.conditions div { display: flex; flex-direction: column-reverse; justify-content: flex-end }
 .conditions dt { margin: 0; font-size: .8125rem; font-weight: 400; color: var(--muted-foreground) }
 .conditions dd { margin: 0; font-size: 2.25rem; font-weight: 700; line-height: 1.15 }
 

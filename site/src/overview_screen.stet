@@ -12,6 +12,7 @@ import ./figures {
 import ./layout { Shell }
 import ./plot { plot_of }
 import ./release_forms { LogReleaseButton }
+import ./welcome { FirstSteps }
 
 view OverviewScreen() at "/" in Shell {
   live me = await Server.account.me()
@@ -32,7 +33,9 @@ view OverviewScreen() at "/" in Shell {
     </hgroup>
     if @me.may_log_releases { <LogReleaseButton newest={@log.releases.first()}/> }
   </header>
-  if @judged is not none {
+  if @judged is none {
+    <FirstSteps me={@me} case_count={@log.cases.size}/>
+  } else {
     <div class="columns">
       <section>
         <h2>"Where things stand"</h2>
