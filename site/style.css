@@ -11,6 +11,8 @@
 
 h1 .badge { margin-inline-start: .75rem; vertical-align: middle; font-size: .8125rem; letter-spacing: 0 }
 figure.card { margin: 1.75rem 0 0 }
+.stats dt + dd { font-size: clamp(1.25rem, 2.3vw, 1.875rem) }
+.stats dd { overflow-wrap: anywhere }
 .prose { max-width: 46rem; white-space: pre-line; overflow-wrap: anywhere }
 .notice { display: flex; flex-wrap: wrap; align-items: center; justify-content: space-between; gap: .75rem }
 

@@ -193,6 +193,16 @@ test "a verdict shows the answers that it was judged against, beside any that ha
   })
 }
 
+test "a verdict lists the cases that failed it first" {
+  play(() => {
+    Yard { ann, dev, hull, tank } = small_yard()
+    _ = ann.send(adding_case("Trim", "1", "0.1"))
+    tab = ann.open_tab("/releases/{log_release(dev, "1.0", [(hull, "8000"), (tank, "400")])}")
+    expect tab.texts(css("tbody a")) == ["Tank", "Trim", "Hull"]
+    expect tab.has_text(css(".alert"), "Failed. 1 within tolerance, 1 outside, 1 missing.")
+  })
+}
+
 test "a developer corrects a typo, and the first verdict can still be read" {
   play(() => {
     Yard { dev, hull, tank, .. } = small_yard()

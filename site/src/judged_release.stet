@@ -54,7 +54,7 @@ view VerdictTable(release: ShownRelease, verdict: ShownVerdict, may_correct: Boo
   live columns = result_columns("Judged against")
     + (if may_correct { [data_table.actions_column("Correct")] } else { [] })
   live table = data_table.table(
-    result_rows(verdict.sheet, release.previous),
+    failures_first(result_rows(verdict.sheet, release.previous)),
     row => row.case_id,
     @columns,
     is_paged: false,
@@ -86,6 +86,10 @@ view VerdictTable(release: ShownRelease, verdict: ShownVerdict, may_correct: Boo
       on.close={@correcting = none}
     />
   }
+}
+
+fn failures_first(rows: [ResultRow]) -> List<ResultRow> {
+  rows.sorted_by(row => row.value is some(value) and row.target.accepts(value))
 }
 
 view RevisedSince(row: ResultRow, today: Sheet) {
