@@ -44,7 +44,9 @@ test "someone who hasn't been let in can't tell what's in the log" with scenario
 // Each role is refused every route but those after `except`, so a route that's added later is
 // tested too.
 const own_account = "/_calls/account/* /_calls/reset/* /_calls/session /_calls/sign_out"
-const reading = "/_calls/overview/* /_calls/case_reports/* /_calls/release_reports/*"
+
+const reading =
+  "/_calls/overview/* /_calls/spreadsheet/* /_calls/case_reports/* /_calls/release_reports/*"
 
 fn all_except(allowed: Str) -> Text { "/_calls/* except {own_account} {allowed}" }
 

@@ -1,8 +1,10 @@
 // The table of releases, newest first.
 import fields
+import icons { Icon }
 import extra/data_table { DataTable, column }
 import ../../src/account
 import ../../src/release_reports { ReleaseSummary }
+import ../../src/spreadsheet
 import ./figures { OutcomeBadge, byline_text, outcome_label, tally_text }
 import ./layout { Shell }
 import ./release_forms { LogReleaseButton }
@@ -54,7 +56,14 @@ view ReleasesScreen() at "/releases" in Shell {
         "A release passes only if every case has a result within tolerance of its checked answer."
       </p>
     </hgroup>
-    if @me.may_log_releases { <LogReleaseButton newest={@summaries.first()}/> }
+    <div class="row">
+      if @summaries.any(release => release.passed is not none) {
+        <button class="ghost" on.click={await download_log()}>
+          <Icon name={icons.download}/>"Download CSV"
+        </button>
+      }
+      if @me.may_log_releases { <LogReleaseButton newest={@summaries.first()}/> }
+    </div>
   </header>
   <DataTable table={@table} label="Releases" empty="No developer has logged a release yet.">
     view cell(row, field) {
@@ -68,4 +77,9 @@ view ReleasesScreen() at "/releases" in Shell {
       }
     }
   </DataTable>
+}
+
+fn download_log() {
+  text = await Server.spreadsheet.csv_text()
+  Files.download(Files.from_bytes("creeping-numbers.csv", "text/csv", text.bytes))
 }
