@@ -106,7 +106,19 @@ pub fn State.todays_sheet(self, _viewer: Viewer, results: Map<Text, Number>) -> 
   Sheet { standards: @standards(), results }
 }
 
-fn State.standards(self) -> List<Standard> { verdict.standards_of(@cases.all().to_list()) }
+fn State.standards(self) -> List<Standard> {
+  // A verdict and the rule that checks it both use this, so only this claim would notice a case
+  // being left out.
+  claim every id: Text {
+    if @cases.row(id) is some(case) and case.retirement is none {
+      any standard in result {
+        standard.case_id == id and standard.target == case.answers[case.answers.size - 1].target
+      }
+    }
+  }
+
+  verdict.standards_of(@cases.all().to_list())
+}
 
 // ## Writing
 // rules.stet says who may make each of these changes.

@@ -1,11 +1,13 @@
+import calls { Seen }
 import server/access_test { Customer }
 import server/scenarios { anonymous }
 import server/two_worlds
 import ./account { joined, signed_in }
+import ./judging { correcting }
 import ./main { play }
 import ./people { invited }
 import ./release_reports
-import ./releases { entering, log_release, open_release, small_yard }
+import ./releases { entering, log_release, open_release, sheet_of, small_yard }
 import ./cases { adding_case }
 
 // Everyone who is let in shares one log, so this tests the roles. It finds each export by itself.
@@ -26,18 +28,29 @@ test "only an admin can tell what a member's email address is" with scenarios {
       () => admin.post_call(Server.people.invite("Ann", "ann@example.com", :reader)),
       () => admin.post_call(Server.people.invite("Ann", "amy@example.com", :reader)),
     )
+
+    for outsider in [bo, anonymous()] {
+      _ = outsider.post_call(entering("a-release", "a-case", "1"))
+    }
   })
 }
 
 test "someone who hasn't been let in can't tell what's in the log" with scenarios {
   set_time_limit(5m)
   two_worlds.run(play, worlds => {
-    ((ann, _), stranger) = (invited("ann", :architect), joined("mal"))
-    _ = worlds.secretly(
-      owner: ann,
-      outsiders: [stranger, anonymous()],
-      () => ann.post_call(adding_case("Displacement", "8000", "10")),
-    )
+    (yard, stranger) = (small_yard(), joined("mal"))
+    id = open_release(yard.dev, "1.0", [])
+    seen = Seen.of(sheet_of(yard.dev, id))
+    _ = worlds.secretly(owner: yard.dev, outsiders: [stranger, anonymous()], () => {
+      _ = yard.ann.post_call(adding_case("Trim", "1", "0.1"))
+      yard.dev.post_call(entering(id, yard.hull, "8001"))
+    })
+
+    for outsider in [stranger, anonymous()] {
+      _ = outsider.post_call(entering(id, yard.hull, "8002"))
+      _ = outsider.post_call(correcting(id, 1, yard.hull, "8002"))
+      _ = outsider.post_call(Server.judging.judge_again(id, seen))
+    }
   })
 }
 

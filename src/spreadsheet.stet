@@ -23,7 +23,7 @@ export query csv_text(user: User, db: State) -> Text {
       byline = verdict.stamp.byline(db)
       about: List<Text> = [release.label.name, "{i + 1}", outcome, "{byline.at}", byline.name]
       for standard in verdict.sheet.standards {
-        file.write_row(about + cells_of(verdict, standard))
+        file.write_row(copy about + cells_of(verdict, standard))
       }
     }
   }
