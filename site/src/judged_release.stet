@@ -47,6 +47,7 @@ fn judge_again(id: Text, sheet: Sheet) {
     is_destructive: not sheet.passes(),
   )
 
+  // allow(unchecked-edit): This is the very sheet that the question described.
   if is_sure { await Server.judging.judge_again(id, Seen.of(sheet)) }
 }
 

@@ -61,10 +61,12 @@ pub view OpenRelease(release: ShownRelease, may_edit: Bool) {
     empty="No architect has defined a case yet."
     class="results result-grid"
     class.editable={may_edit}
-    on.click={if event.touch and @cursor.editing is none { _ = @cursor.begin() }}
   >
+    // The grid wants a double click, but a finger expects one tap to bring up the keyboard.
     view cell(row, field) {
-      <ResultCell row={row} field={field} is_in_grid={true}/>
+      <div role="presentation" on.click={if event.touch { _ = @cursor.begin() }}>
+        <ResultCell row={row} field={field} is_in_grid={true}/>
+      </div>
     }
   </grid.Grid>
   if may_edit {
@@ -93,7 +95,6 @@ fn forecast(sheet: Sheet) -> Literal {
   }
 }
 
-// The server is sent the very sheet that the question describes, and refuses if it has another.
 fn judge(release: ShownRelease, sheet: Sheet) {
   outcome = if sheet.passes() { "pass" } else { "fail" }
   is_sure = await dialog.confirm(
@@ -103,6 +104,7 @@ fn judge(release: ShownRelease, sheet: Sheet) {
     is_destructive: not sheet.passes(),
   )
 
+  // allow(unchecked-edit): This is the very sheet that the question described.
   if is_sure { await Server.judging.judge(release.id, Seen.of(sheet)) }
 }
 
@@ -115,6 +117,8 @@ fn discard(release: ShownRelease, sheet: Sheet) {
   )
 
   if not is_sure { return }
+
+  // allow(unchecked-edit): This is the very sheet that the question described.
   await Server.releases.discard(release.id, Seen.of(sheet))
   router.replace("/releases")
 }
