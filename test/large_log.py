@@ -1,0 +1,105 @@
+#!/usr/bin/env python3
+"""Fills the built server with 150 cases and 200 releases, and checks its figures after a restart."""
+import http.client
+import json
+import os
+import re
+import subprocess
+import time
+from decimal import Decimal
+
+CASES, RELEASES = 150, 200
+PASSWORD = "a-long-password"
+
+
+def wait_for(find):
+    for _ in range(600):
+        if found := find():
+            return found
+        time.sleep(0.1)
+    raise TimeoutError
+
+
+class Client:
+    cookie = ""
+
+    def call(self, export, **arguments):
+        connection = http.client.HTTPConnection("127.0.0.1", int(os.environ["PORT"]), timeout=60)
+        headers = {"content-type": "application/json", "origin": os.environ["URL"], "cookie": self.cookie}
+        connection.request("POST", f"/_calls/{export}", json.dumps(arguments), headers)
+        reply = connection.getresponse()
+        body = reply.read()
+        assert reply.status == 200, (export, reply.status, body)
+        self.cookie = (reply.getheader("set-cookie") or self.cookie).split(";")[0]
+        return json.loads(body)
+
+
+def signed_in(name):
+    client = Client()
+    client.call("account/sign_in", email=f"{name}@example.com", password=PASSWORD)
+    return client
+
+
+def is_up():
+    try:
+        return signed_in("admin")
+    except ConnectionError:
+        return None
+
+
+def start():
+    settings = {"ADMIN_EMAIL": "admin@example.com", "ADMIN_PASSWORD": PASSWORD, "SMTP": "log"}
+    with open("server.log", "a") as log:
+        return subprocess.Popen(os.environ["PROGRAM"], env=os.environ | settings, stdout=log, stderr=log)
+
+
+def mailed_codes():
+    with open("server.log") as log:
+        return re.findall(r"/reset#([\w.-]+)", log.read())
+
+
+def invited(admin, role):
+    earlier = len(mailed_codes())
+    admin.call("people/invite", name=role, email=f"{role}@example.com", role=role)
+    code = wait_for(lambda: mailed_codes()[earlier:])[0]
+    Client().call("reset/set_password", code=code, password=PASSWORD)
+    return signed_in(role)
+
+
+def fill(architect, developer):
+    """Every case creeps up by 0.01 a release, and so reaches its limit of 1 in release 100."""
+    target = {"answer": "8000", "tolerance": "1"}
+    cases = [
+        architect.call("cases/add", details={"name": f"Case {n}"}, target=target, basis="By hand")
+        for n in range(CASES)
+    ]
+    for n in range(RELEASES):
+        release = developer.call("releases/start", label={"name": f"v{n}"})
+        entries = [{"case_id": case, "now": str(8000 + Decimal(n) / 100)} for case in cases]
+        developer.call("releases/enter_results", id=release, entries=entries)
+        sheet = developer.call("release_reports/one", id=release)["todays_sheet"]
+        developer.call("judging/judge", id=release, seen=sheet)
+
+
+def check(reader):
+    began = time.monotonic()
+    overview = reader.call("overview/get")
+    print(f"The overview took {time.monotonic() - began:.2f} s.")
+    verdicts = [release["passed"] for release in reversed(overview["releases"])]
+    assert verdicts == [n <= 100 for n in range(RELEASES)]
+    assert [case["drift"]["latest"] for case in overview["cases"]] == ["8001.99"] * CASES
+    assert len(overview["contributions"]) == RELEASES - 1 and overview["main_count"] == 100
+    assert len(reader.call("spreadsheet/csv_text").splitlines()) == 1 + CASES * RELEASES
+
+
+server = start()
+try:
+    admin = wait_for(is_up)
+    fill(invited(admin, "architect"), invited(admin, "developer"))
+    server.kill()
+    server.wait()
+    server = start()
+    check(wait_for(is_up))
+finally:
+    server.kill()
+    server.wait()
