@@ -32,6 +32,17 @@ export query list(user: User, db: State) -> List<CaseSummary> {
   summaries(db, state.viewer(user)).map(summary => summary.shortened())
 }
 
+// The areas that cases are in, each once.
+export query areas(user: User, db: State) -> List<Text> {
+  var found = List<Text>()
+  for _, saved in db.all_cases(state.viewer(user)) {
+    area = saved.details.area
+    if not area.is_blank() and not found.has(area) { found.push(area) }
+  }
+
+  found.sorted()
+}
+
 export query one(user: User, db: State, id: Text) -> ShownCase {
   viewer = state.viewer(user)
   saved = db.case(viewer, id)

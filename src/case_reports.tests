@@ -189,3 +189,19 @@ test "a case lists the releases that its drift came from, and every result" {
     expect tab.texts(css(".share-figure")) == ["−0.6 m³ · 100%"]
   })
 }
+
+test "an area that one case has is offered for the next" {
+  play(() => {
+    Yard { ann, hull, tank, .. } = small_yard()
+    tab = ann.open_tab("/cases/{hull}")
+    tab.click("Edit")
+    tab.type("Area", "Hydrostatics")
+    tab.click("Save")
+    tab.visit("/cases/{tank}")
+    tab.click("Edit")
+    tab.type("Area", "hydro")
+    tab.click(css("[role=option]", text: "Hydrostatics"))
+    tab.click("Save")
+    expect ann.send(Server.case_reports.list()).all(case => case.details.area == "Hydrostatics")
+  })
+}

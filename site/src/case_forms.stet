@@ -1,11 +1,13 @@
 // The dialogs in which an architect defines a case and changes it.
 import editing { Draft }
 import router
+import text_search
+import widgets/combobox
 import widgets/dialog
 import ../../share/target { Target }
 import ../../src/case_reports { CaseSummary }
 import ../../src/cases
-import ../../src/reference_case { Details, Reason }
+import ../../src/reference_case { Area, Details, Reason }
 import ./figures { with_unit }
 import ./layout { DialogButtons, Field }
 
@@ -44,7 +46,7 @@ view DetailFields(edit details: Draft<Details>) {
     autofocus
   />
   <div class="pair">
-    <Field label="Area" value={edit @details.area} placeholder="Hydrostatics"/>
+    <AreaField area={edit @details.area}/>
     <Field label="Unit" value={edit @details.unit} placeholder="t"/>
   </div>
   <div>
@@ -54,6 +56,29 @@ view DetailFields(edit details: Draft<Details>) {
         value={edit @details.description}
         placeholder="The model and the inputs that a developer should run"
       ></textarea>
+    </label>
+  </div>
+}
+
+// Offers the areas that other cases have, so that one isn't split by two spellings.
+view AreaField(edit area: Draft<Area>) {
+  live areas = Server.case_reports.areas()
+  live matches =
+    @areas?.filter(it => it != @area.text() and text_search.contains(it, @area.text())) else []
+
+  <div>
+    <label>
+      "Area"
+      <combobox.Combobox
+        text={@area.text()}
+        options={@matches}
+        placeholder="Hydrostatics"
+        form-part={edit @area}
+        on.input={editing.enter(edit @area, value)}
+        on.pick={editing.enter(edit @area, value)}
+      >
+        view row(name) { {name} }
+      </combobox.Combobox>
     </label>
   </div>
 }
