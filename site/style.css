@@ -49,7 +49,8 @@ figure.card { margin: 1.75rem 0 0 }
 .account-link small { display: block; color: var(--muted-foreground); text-transform: capitalize }
 .person { display: inline-flex; align-items: center; gap: .6rem }
 .short-form { max-width: 26rem }
-.refusal { margin-top: 12vh }
+.refusal { max-width: 30rem; margin: 16vh auto 0; padding-inline: 1rem; justify-items: center; align-items: center; text-align: center }
+.refusal svg { width: 2.25rem; height: 2.25rem; color: var(--primary-text) }
 .refusal h1 { font-size: 1.25rem }
 
 .sign-in { width: 100%; max-width: 24rem; margin-inline: auto }

@@ -222,6 +222,18 @@ test "a developer corrects a typo, and the first verdict can still be read" {
   })
 }
 
+test "a correction that was canceled doesn't turn up in another case's" {
+  play(() => {
+    Yard { dev, hull, tank, .. } = small_yard()
+    tab = dev.open_tab("/releases/{log_release(dev, "1.0", [(hull, "8000"), (tank, "300")])}")
+    tab.click("Correct Hull")
+    tab.type("What this release calculated", "8001")
+    tab.click("Cancel")
+    tab.click("Correct Tank")
+    expect tab.value("What this release calculated") == ""
+  })
+}
+
 test "a developer has the newest release judged again once its answer is revised" {
   play(() => {
     Yard { ann, dev, hull, .. } = drifting_yard()

@@ -1,5 +1,7 @@
 // The page. Each screen is a view with an address, in one of the files that are imported here.
 import calls { CallError }
+import icons { Icon }
+import router
 import site
 import ./layout { Layout }
 import ./account_screen
@@ -21,15 +23,10 @@ view ErrorPage(error: CallError) at else in Layout {
   if error.kind is :signed_out and not Server.session_ended {
     <Welcome/>
   } else {
-    <main class="flow narrow">
-      <div class="card stack refusal">
-        <h1>{error.message}</h1>
-        <div class="row">
-          <a class="button primary" href="/" rel="external">"Go to the log"</a>
-          <a class="button ghost" href="/account">"Your account"</a>
-          <button class="ghost" on.click={Server.sign_out("/")}>"Sign out"</button>
-        </div>
-      </div>
-    </main>
+    <div class="stack refusal">
+      <Icon name={if error.kind is :forbidden { icons.lock } else { icons.anchor }}/>
+      <h1>{error.message}</h1>
+      if not router.segments().is_empty() { <a href="/">"Go to the overview"</a> }
+    </div>
   }
 }

@@ -7,7 +7,12 @@ import ./plot { Column, Plot }
 pub view DriftChart(plot: Plot, unit: Str, label: Str, is_small: Bool = false) {
   live margin = (plot.ticks().map(tick => tick.signed().char_count()).max() else 0) + 2
 
-  <div class="chart" class.small-chart={is_small} style.padding-left="{@margin}ch">
+  <div
+    class="chart"
+    class.small-chart={is_small}
+    class.crowded={plot.columns.size > 40}
+    style.padding-left="{@margin}ch"
+  >
     <svg role="img" aria-label={label}>
       for i, _ in plot.columns key i { <Band plot={plot} index={i}/> }
       <line class="answer" x1="0" x2="100%" y1="50%" y2="50%"/>

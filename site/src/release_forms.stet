@@ -99,6 +99,7 @@ pub view CorrectResultDialog(release_id: Str, verdict: ShownVerdict, standard: S
       "The earlier verdict stays in the log."
     </p>
     <form
+      key={standard.case_id}
       on.submit={
         await Server.judging.correct(release_id, @decision.seen, standard.case_id, form)
         on.close()
