@@ -152,6 +152,9 @@ test "the chart draws each release against both the answer and the release befor
     // The furthest result is 11 t out, so a tonne is 4% of the height.
     expect drawn(tab, ".mark", "cy") == ["46%", "30%", "18%", "6%"]
     expect drawn(tab, ".mark", "class") == ["mark", "mark", "mark", "mark outside"]
+    expect drawn(tab, ".trail", "y1") == ["46%", "30%", "18%"]
+    expect drawn(tab, ".trail", "y2") == ["30%", "18%", "6%"]
+    expect drawn(tab, ".mark", "cx") == ["12.5%", "37.5%", "62.5%", "87.5%"]
     expect drawn(tab, ".step", "height") == ["16%", "12%", "12%"]
     expect drawn(tab, ".step", "y") == ["34%", "38%", "38%"]
     expect drawn(tab, ".band", "y") == List.filled(4, "10%")
@@ -203,5 +206,40 @@ test "an area that one case has is offered for the next" {
     tab.click(css("[role=option]", text: "Hydrostatics"))
     tab.click("Save")
     expect ann.send(Server.case_reports.list()).all(case => case.details.area == "Hydrostatics")
+  })
+}
+
+test "a result below the answer is drawn below it, and a missing one leaves a gap" {
+  play(() => {
+    Yard { dev, hull, .. } = small_yard()
+    _ = log_release(dev, "1.0", [(hull, "7998")])
+    _ = log_release(dev, "1.1", [])
+    _ = log_release(dev, "1.2", [(hull, "7992.5")])
+    tab = dev.open_tab("/cases/{hull}")
+
+    // The tolerance of 10 t sets the scale, so a tonne is 4.4% of the height.
+    expect drawn(tab, ".mark", "cy") == ["58.8%", "83%"] and tab.texts(css(".symbol")) == ["✕"]
+    expect drawn(tab, ".step", "y") == ["50%"] and drawn(tab, ".step", "height") == ["24.2%"]
+    expect drawn(tab, ".trail", "class") == ["trail broken"]
+    expect rows_of(tab)[1] == "1.1 | 8000 ± 10 t | Missing |  |  | "
+
+    // A tolerance is a third of a gauge, and 2 t of share is 36.4% of 5.5 t.
+    expect style_of(tab, "tbody tr:first-child .gauge-mark").contains("left: 25%")
+    expect style_of(tab, ".share:last-child .share-bar").contains("width: 36.4%")
+  })
+}
+
+fn style_of(tab: BrowserTab, selector: Str) -> Text {
+  tab.attribute(css(selector), "style") else ""
+}
+
+test "cases sort by how much of their tolerance is used, whatever their unit or side" {
+  play(() => {
+    Yard { ann, dev, hull, tank } = small_yard()
+    trim = ann.send(adding_case("Trim", "1", "0.1", unit: "m"))
+    _ = log_release(dev, "1.0", [(hull, "8005"), (tank, "297.3"), (trim, "1.01")])
+    tab = dev.open_tab("/cases")
+    tab.click("Tolerance used")
+    expect tab.texts(css("tbody a")) == ["Trim", "Hull", "Tank"]
   })
 }
