@@ -144,6 +144,19 @@ test "results that are typed quickly on a bad network are saved in order" {
   })
 }
 
+test "a result that's still being typed counts when the verdict is asked for" {
+  play(() => {
+    Yard { dev, hull, tank, .. } = small_yard()
+    id = open_release(dev, "1.0", [(hull, "8000"), (tank, "300")])
+    tab = dev.open_tab("/releases/{id}")
+    tab.double_click(result_cell(2))
+    tab.type(css("tbody input"), "400")
+    tab.click("Record verdict")
+    tab.click("Record a fail")
+    expect shown(dev, id).passed == false
+  })
+}
+
 test "a pass isn't recorded if the answer changed while the question was open" {
   play(() => {
     Yard { ann, dev, hull, tank } = small_yard()
