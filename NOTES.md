@@ -6,6 +6,7 @@ The brief is silent on these. Each says what the app does for now.
 - **Can a mistyped result be put right after its release is judged?** Yes. A developer corrects it and says why. That adds a verdict against the same answers, and the first one stays on record.
 - **If an architect changes an answer, can a release that failed pass after all?** Only the newest judged release, and only when a developer asks for it to be judged again. That adds a verdict too.
 - **Is the admin an architect?** No. Each person has one role, so that whoever types the results can't move the answer. An admin could still invite a second account of their own.
+- **Which releases "contributed" a drift that has partly been undone?** Each part of today's distance from today's answer goes to the release that last carried the result across it. So a mistake that was reverted isn't blamed.
 - **Are there branches of releases?** No. Releases form one line, in the order that they were started.
 
 ## Rules that always hold
@@ -24,5 +25,20 @@ The brief is silent on these. Each says what the app does for now.
 5. A verdict is never changed or removed, and keeps the answers that it was judged against.
 6. Only a developer can log a release, its results or its verdict.
 7. A release that has been judged keeps its name and can't be discarded.
-8. Nothing is recorded in someone else's name.
-9. The releases' shares of a case's drift add up to that drift exactly, and a release that didn't move the result away from the answer gets no share.
+8. No answer, release or verdict is recorded in someone else's name.
+9. The releases' shares of a case's drift add up to that drift exactly, and a release that didn't move the result away from the answer gets no share. Whatever was there in the first result is the first release's.
+
+## Other rules
+- A number has up to 15 digits on each side of its point, and may be written as 1.2e-3. A comma, or a number that would need rounding, is refused.
+- A tolerance is an amount in the case's unit, or up to 100% of the answer with up to 6 decimals. It may be zero. A result that's exactly on the limit passes.
+- No two cases have the same name, and no two releases do.
+- A case is never deleted. A retired one is left out of new verdicts and the overview, and can be brought back.
+- A case's unit is fixed once a release has used the case.
+- One release is open at a time. Its results don't count as drift until it's judged, and it can't be judged while no case is in use.
+- A release can be judged with results missing, and then fails.
+- A result that someone else has just changed isn't overwritten, and a verdict is only given on the results and answers that the developer was shown.
+- Charts and lists follow each release's last verdict. The CSV file has all of them.
+- "The previous release" is the last earlier one that has a result for that case.
+- A case's status is measured against today's answer. It's "near the limit" from 80% of its tolerance. It's "creeping" from 25%, if its last three changes all went away from the answer.
+- "Most of the drift" is the fewest releases whose shares make more than half. Across cases, a share is weighed against its case's tolerance, or against its whole drift if the tolerance is zero.
+- A chart's scale stops at three tolerances, or at the newest result if that's further out. An arrow marks a result beyond it. The overview draws each case's last 12 releases.
