@@ -6,7 +6,7 @@ The brief is silent on these. Each says what the app does for now.
 - **Can a mistyped result be put right after its release is judged?** Yes. A developer corrects it and says why. That adds a verdict against the same answers, and the first one stays on record.
 - **If an architect changes an answer, can a release that failed pass after all?** Only the newest judged release, and only when a developer asks for it to be judged again. That adds a verdict too.
 - **Is the admin an architect?** No. Each person has one role, so that whoever types the results can't move the answer. An admin could still invite a second account of their own.
-- **Which releases "contributed" a drift that has partly been undone?** Each part of today's distance from today's answer goes to the release that last carried the result across it. So a mistake that was reverted isn't blamed.
+- **Which releases "contributed" a drift that has partly been undone?** Each part of today's distance from today's answer goes to the release that last carried the result across it. So a mistake that was reverted isn't blamed, and a release that overshot the answer is blamed for the part beyond it, even if it ended up closer.
 - **Are there branches of releases?** No. Releases form one line, in the order that they were started.
 
 ## Rules that always hold
@@ -26,7 +26,7 @@ The brief is silent on these. Each says what the app does for now.
 6. Only a developer can log a release, its results or its verdict.
 7. A release that has been judged keeps its name and can't be discarded.
 8. No answer, release or verdict is recorded in someone else's name.
-9. The releases' shares of a case's drift add up to that drift exactly, and a release that didn't move the result away from the answer gets no share. Whatever was there in the first result is the first release's.
+9. The releases' shares of a case's drift add up to that drift exactly, and a release that didn't move the result away from the answer gets no share. Whatever has been there since the first result is the first release's, and no more.
 
 ## Other rules
 - A number has up to 15 digits on each side of its point, and may be written as 1.2e-3. A comma, or a number that would need rounding, is refused.

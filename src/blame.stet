@@ -19,6 +19,19 @@ pub fn shares(offsets: [Difference]) -> List<Difference> {
     result[i] <= max(0, outward(offsets[i], drift) - outward(offsets[i - 1], drift))
   }
 
+  // Nor is the first release blamed for more than was there in its result.
+  claim result[0] <= outward(offsets[0], drift)
+
+  // A step that was undone isn't blamed, even if the result has moved out again since.
+  claim every i in 1..offsets.size {
+    every later in i..offsets.size {
+      if outward(offsets[later], drift) <= outward(offsets[i - 1], drift) { result[i] == 0 }
+    }
+  }
+
+  // Each release gets just what it added to the part of the drift that has lasted.
+  claim every i in 0..offsets.size { i128(result[i]) == share_of(offsets, i) }
+
   last = offsets[offsets.size - 1]
   var found = List.filled(offsets.size, Difference(0)), unexplained = last.size()
   for i in reverse 1..offsets.size {
@@ -27,6 +40,9 @@ pub fn shares(offsets: [Difference]) -> List<Difference> {
       found[j] <= max(0, outward(offsets[j], last) - outward(offsets[j - 1], last))
     }
 
+    invariant i128(unexplained) == lasting(offsets, i - 1)
+    invariant every j in i..offsets.size { i128(found[j]) == share_of(offsets, j) }
+
     there_before = min(unexplained, outward(offsets[i - 1], last))
     found[i] = unexplained - there_before
     unexplained = there_before
@@ -34,6 +50,30 @@ pub fn shares(offsets: [Difference]) -> List<Difference> {
 
   found[0] = unexplained
   found
+}
+
+// The rule as NOTES.md gives it, for one release.
+pub spec fn share_of(offsets: [Difference], at: Int) -> Int {
+  require 0 <= at < offsets.size
+
+  lasting(offsets, at) - if at == 0 { 0 } else { lasting(offsets, at - 1) }
+}
+
+// How much of the drift has been there without a break since this release, which is the closest
+// that the result has been to the answer from then on.
+spec fn lasting(offsets: [Difference], since: Int) -> Int {
+  require 0 <= since < offsets.size
+  claim every later in since..offsets.size { 0 <= result <= distance(offsets, later) }
+
+  here = distance(offsets, since)
+  if since == offsets.size - 1 { here } else { min(here, lasting(offsets, since + 1)) }
+}
+
+// How far this release's result is from the answer, or 0 if it isn't on the side of the last one.
+spec fn distance(offsets: [Difference], at: Int) -> Int {
+  require 0 <= at < offsets.size
+
+  max(0, if offsets[offsets.size - 1] < 0 { -i128(offsets[at]) } else { i128(offsets[at]) })
 }
 
 // How far out an offset is on the side that the drift is on. On the other side, that's 0.
