@@ -90,17 +90,23 @@ fn keeps_answers(was: Case?, now: Case?, user_id: Str) -> Bool {
 // Whether this is the sheet that the release's verdict with this number has to be given on.
 fn State.is_right_sheet(self, release_id: Str, number: Int, added: Verdict) -> Bool {
   Sheet { standards, results } = added.sheet
-  if added.occasion is :first {
-    return number == 1
-      and standards == @standards()
-      and @releases.get(release_id)?.results == results
+  previous = if number > 1 { @verdicts.get((release_id, number - 1))?.sheet } else { none }
+  match (added.occasion, previous) {
+    (:first, _) =>
+      number == 1 and standards == @standards() and @releases.get(release_id)?.results == results
+    (:judged_again, some(earlier)) => standards == @standards() and results == earlier.results
+    (:corrected(case_id, _), some(earlier)) => corrects_only(earlier, added.sheet, case_id)
+    (_, none) => false
   }
+}
 
-  if number < 1 { return false }
-  previous = @verdicts.get((release_id, number - 1)) else return false
-  if added.occasion is :judged_again {
-    standards == @standards() and results == previous.sheet.results
-  } else {
-    standards == previous.sheet.standards
-  }
+// A correction gives a new result for the case that it names, and leaves all else as it was. The
+// list of verdicts only tells of that case, so any other change would go unseen.
+fn corrects_only(was: Sheet, now: Sheet, case_id: Str) -> Bool {
+  now.standards == was.standards
+    and was.standards.any(standard => standard.case_id == case_id)
+    and now.results.has(case_id)
+    and now.results.get(case_id) != was.results.get(case_id)
+    and was.results.all((id, value) => id == case_id or now.results.get(id) == value)
+    and now.results.all((id, _) => id == case_id or was.results.has(id))
 }

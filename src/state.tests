@@ -43,7 +43,10 @@ fn sample_state() -> State {
 
 // Returns the name of the rule that stops Ann from making this edit, if one does.
 fn broken_rule(role: Role, make_edit: fn(edit State)) -> Text? {
-  before = sample_state()
+  broken_rule_from(sample_state(), role, make_edit)
+}
+
+fn broken_rule_from(before: State, role: Role, make_edit: fn(edit State)) -> Text? {
   var after = copy before, tx = saved_state.fake_tx("ann", Moment.epoch(), role.rank())
   make_edit(edit after)
   saved_state.run_rules(before, after, edit tx)
@@ -131,13 +134,59 @@ test "a correction keeps the answers that it follows, and judging again keeps th
   var new_results = copy standing, new_answers = copy standing
   new_results.results["hull"] = number("8000")
   new_answers.standards[0].target = target("8005", "10")
+  both = Sheet { standards: new_answers.standards, results: new_results.results }
   correction = verdict.Occasion.corrected("hull", "A typo")
   expect second_verdict_breaks(new_results, correction) is none
   expect second_verdict_breaks(new_answers, correction) == rule
+  expect second_verdict_breaks(both, correction) == rule
   expect second_verdict_breaks(standing, :judged_again) is none
   expect second_verdict_breaks(new_results, :judged_again) == rule
   expect second_verdict_breaks(new_answers, :judged_again) == rule
   expect second_verdict_breaks(standing, :first) == rule
+}
+
+test "a correction changes the result of the case that it names, and no other" {
+  var before = sample_state()
+  for id in ["tank", "trim"] { before.cases.insert(id, sample_case()) }
+  _ = before.releases.update("1.1", release => { release.results["tank"] = number("1") })
+  before.verdicts.insert(("1.1", 1), verdict_on(before, "1.1"))
+
+  // The hull's result was 8011 and the tank's 1. The trim had none, and the barge isn't a case.
+  (named, results, is_allowed) = each(
+    ("hull", "hull=8000 tank=1", true),
+    ("trim", "hull=8011 tank=1 trim=8000", true),
+    ("hull", "hull=8000 tank=8000", false),
+    ("hull", "hull=8000", false),
+    ("hull", "hull=8000 tank=1 trim=8000", false),
+    ("hull", "hull=8011 tank=8000", false),
+    ("hull", "hull=8011 tank=1", false),
+    ("hull", "tank=1", false),
+    ("barge", "hull=8011 tank=1 barge=1", false),
+  )
+
+  sheet = Sheet { standards: before.standards(), results: results_in(results) }
+  correction = Verdict(sheet, :corrected(named, "A typo"), stamp_of("ann"))
+  broken = broken_rule_from(before, :developer, db => db.verdicts.put(("1.1", 2), correction))
+  expect broken
+    == if is_allowed {
+      none
+    } else {
+      some("a verdict is given on the release's results and the right answers")
+    }
+}
+
+fn results_in(text: Str) -> Map<Text, Number> {
+  Map.of(text.words().list(), word => (Text(word.cut('=').0), number(word.cut('=').1 else "")))
+}
+
+test "a release's verdicts are numbered from 1, with no gaps" {
+  var sheet = verdict_on(sample_state(), "1.0").sheet
+  occasion = each(verdict.Occasion.first, :judged_again, :corrected("hull", "A typo"))
+  if occasion is :corrected(_, _) { sheet.results["hull"] = number("8000") }
+  (added, key) =
+    (Verdict(sheet, occasion, stamp_of("ann")), each(("1.0", 0), ("1.0", 3), ("1.1", 2)))
+  expect broken_rule(:developer, db => db.verdicts.put(key, added))
+    == "a verdict is given on the release's results and the right answers"
 }
 
 fn second_verdict_breaks(sheet: Sheet, occasion: verdict.Occasion) -> Text? {
