@@ -19,7 +19,7 @@ The brief is silent on these. Each says what the app does for now.
 | Admin | The whole log, and people's email addresses | Lets people in, gives roles and disables accounts |
 
 1. A release passes only if every case has a result within tolerance of its checked answer. Being close to the previous release counts for nothing.
-2. A release is judged against every case that's in use, with the answers as they stand at that moment. A correction changes the result of the one case that it names, and keeps the other results and all the answers of the verdict that it corrects.
+2. A release is judged against every case that's in use, once each, and no other, with the answers as they stand at that moment. A correction changes the result of the one case that it names, and keeps the other results and all the answers of the verdict that it corrects.
 3. Only an architect can change a case, its answer or its tolerance.
 4. No checked answer is ever lost. A new one goes on top of the old, with who set it and why.
 5. A verdict is never changed or removed, and keeps the answers that it was judged against.

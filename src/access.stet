@@ -107,14 +107,28 @@ pub fn State.todays_sheet(self, _viewer: Viewer, results: Map<Text, Number>) -> 
 }
 
 fn State.standards(self) -> List<Standard> {
-  // A verdict and the rule that checks it both use this, so only this claim would notice a case
-  // being left out.
+  // A verdict and the rule that checks it both use this, so only these claims would notice a wrong
+  // sheet. Every case in use is on it.
   claim every id: Text {
     if @cases.row(id) is some(case) and case.retirement is none {
       any standard in result {
         standard.case_id == id and standard.target == case.answers[case.answers.size - 1].target
       }
     }
+  }
+
+  // Nothing else is on it, so a retired case or an old answer can't fail a release.
+  claim every standard in result {
+    @cases.row(standard.case_id) is some(case)
+      and case.retirement is none
+      and (standard.name, standard.unit) == (case.details.name, case.details.unit)
+      and standard.answer_number == case.answers.size
+      and standard.target == case.answers[case.answers.size - 1].target
+  }
+
+  // No case is there twice. They're in the order of their ids, which a pasted column relies on.
+  claim every i in 0..result.size {
+    every j in i + 1..result.size { result[i].case_id < result[j].case_id }
   }
 
   verdict.standards_of(@cases.all().to_list())

@@ -31,6 +31,11 @@ fn sheet_with(results: [(Str, Str)]) -> Sheet {
   }
 }
 
+test "a sheet has each case in use once, with its newest answer" {
+  expect sheet_with([]).standards.map(it => "{it.case_id} {it.answer_number} {it.target.answer}")
+    == ["hull 2 8000", "tank 1 300"]
+}
+
 test "a release passes if every case in use is within tolerance" {
   expect sheet_with([("hull", "8010"), ("tank", "290")]).passes()
   expect sheet_with([("hull", "8000"), ("tank", "300"), ("barge", "999")]).passes()
