@@ -24,8 +24,8 @@ The brief is silent on these. Each says what the app does for now.
 4. No checked answer is ever lost. A new one goes on top of the old, with who set it and why.
 5. A verdict is never changed or removed, and keeps the answers that it was judged against.
 6. Only a developer can log a release, its results or its verdict.
-7. A release that has been judged keeps its name and can't be discarded.
-8. No answer, release or verdict is recorded in someone else's name.
+7. A release that has been judged keeps its name and the results that were entered for it, and can't be discarded.
+8. No answer, retirement, release or verdict is recorded in someone else's name, and who started a release never changes.
 9. The releases' shares of a case's drift add up to that drift exactly, and a release that didn't move the result away from the answer gets no share. Whatever has been there since the first result is the first release's, and no more.
 
 ## Other rules

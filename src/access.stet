@@ -101,6 +101,18 @@ pub fn State.standing_verdict(self, viewer: Viewer, release_id: Str) -> (Int, Ve
   (number, standing)
 }
 
+pub fn State.is_newest_judged(self, _viewer: Viewer, release_id: Str) -> Bool {
+  @is_newest_with_verdict(release_id)
+}
+
+fn State.is_newest_with_verdict(self, release_id: Str) -> Bool {
+  // Judging again and the rule that checks it both use this. A later release has a greater id.
+  spec is_judged = any key, _ in @verdicts.contents() { key.0 == release_id }
+  claim result == (is_judged and every key, _ in @verdicts.contents() { key.0 <= release_id })
+
+  @verdicts.all().keys().last()?.0 == release_id
+}
+
 // These results, set against today's cases and answers.
 pub fn State.todays_sheet(self, _viewer: Viewer, results: Map<Text, Number>) -> Sheet {
   Sheet { standards: @standards(), results }

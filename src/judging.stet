@@ -3,7 +3,6 @@ import calls { Seen }
 import server/backend { Tx }
 import ../share/number { Number }
 import ../share/sheet { Sheet }
-import ./history
 import ./reference_case { Reason }
 import ./stamp { Stamp }
 import ./state { State, Viewer }
@@ -66,7 +65,7 @@ export mutation judge_again(edit db: State, edit tx: Tx, id: Text, seen: Seen<Sh
 
 // The page asks this too, so that it offers only what would work.
 pub fn why_not_judged_again(db: State, viewer: Viewer, id: Str, standing: Sheet) -> Literal? {
-  if history.judged_releases(db, viewer).last()?.id != id {
+  if not db.is_newest_judged(viewer, id) {
     return "A newer release has been judged, so this one keeps the answers that it was judged against."
   }
 

@@ -30,6 +30,16 @@ pub State is saved_state.Stored {
     )
     proved require kept_answers
 
+    kept_own_retirements = tx.keeps_rule(
+      "no case is retired in someone else's name",
+      cases.all_new_values(
+        before.cases,
+        it => it.retirement?.stamp,
+        stamp => { stamp is none or stamp?.user_id == tx.user_id },
+      ),
+    )
+    proved require kept_own_retirements
+
     is_developer = tx.role == Role.developer.rank()
     kept_developers_releases = tx.keeps_rule(
       "only a developer can log a release, its results or its verdict",
@@ -49,10 +59,21 @@ pub State is saved_state.Stored {
     )
     proved require kept_own_stamps
 
+    kept_starts = tx.keeps_rule(
+      "who started a release, and when, is never changed",
+      releases.all_changes(before.releases, (_, was, now) => {
+        was is none or now is none or was?.started == now?.started
+      }),
+    )
+    proved require kept_starts
+
+    // This asks about the verdicts as they are after the change, which may have added the first.
     kept_judged_releases = tx.keeps_rule(
-      "a judged release keeps its name, and can't be discarded",
+      "a judged release keeps its name and results, and can't be discarded",
       releases.all_changes(before.releases, (id, was, now) => {
-        was is none or not before.verdicts.has((id, 1)) or was?.label.name == now?.label.name
+        was is none
+          or not verdicts.has((id, 1))
+          or (was?.label.name == now?.label.name and was?.results == now?.results)
       }),
     )
     proved require kept_judged_releases
@@ -76,6 +97,20 @@ pub State is saved_state.Stored {
       }),
     )
     proved require kept_right_sheets
+
+    kept_some_cases = tx.keeps_rule(
+      "no verdict is given while no case is in use",
+      verdicts.all_new_values(before.verdicts, it => it.sheet.standards.size, size => size > 0),
+    )
+    proved require kept_some_cases
+
+    kept_older_answers = tx.keeps_rule(
+      "only the newest judged release can be judged again",
+      verdicts.all_changes(before.verdicts, (key, _, now) => {
+        now?.occasion is not some(:judged_again) or before.is_newest_with_verdict(key.0)
+      }),
+    )
+    proved require kept_older_answers
   }
 }
 

@@ -2,7 +2,7 @@
 // would notice if a rule were weakened or removed.
 import ../share/number { number }
 import ../share/target { target }
-import ./reference_case { Answer, Details }
+import ./reference_case { Answer, Details, Retirement }
 import ./release { Label }
 import ./stamp { Stamp }
 
@@ -80,6 +80,16 @@ test "no checked answer is ever lost, or set in someone else's name" {
   }
 }
 
+fn retired_by(user_id: Str) -> Case {
+  Case { ..sample_case(), retirement: Retirement { reason: "Sold", stamp: stamp_of(user_id) } }
+}
+
+test "no case is retired in someone else's name" {
+  expect broken_rule(:architect, db => db.cases.put("hull", retired_by("ann"))) is none
+  expect broken_rule(:architect, db => db.cases.put("hull", retired_by("bo")))
+    == "no case is retired in someone else's name"
+}
+
 test "only a developer can log a release, its results or its verdict" {
   rule = "only a developer can log a release, its results or its verdict"
   (role, judged) =
@@ -96,11 +106,28 @@ test "no release or verdict is recorded in someone else's name" {
   expect broken_rule(:developer, db => db.releases.put("2", release_of("2", "1", "bo"))) == rule
 }
 
-test "a judged release keeps its name, and can't be discarded" {
-  rule = "a judged release keeps its name, and can't be discarded"
+test "a judged release keeps its name and results, and can't be discarded" {
+  rule = "a judged release keeps its name and results, and can't be discarded"
   expect broken_rule(:developer, db => db.releases.remove("1.1")) is none
   expect broken_rule(:developer, db => db.releases.remove("1.0")) == rule
   expect broken_rule(:developer, db => db.releases.put("1.0", release_of("2.0", "8005"))) == rule
+  expect broken_rule(:developer, db => db.releases.put("1.0", release_of("1.0", "8000"))) == rule
+
+  judged_and_discarded = broken_rule(:developer, db => {
+    db.verdicts.put(("1.1", 1), verdict_on(db, "1.1"))
+    db.releases.remove("1.1")
+  })
+
+  expect judged_and_discarded == rule
+}
+
+test "who started a release, and when, is never changed" {
+  var before = sample_state()
+  before.releases.put("1.1", release_of("1.1", "8011", "bo"))
+  (bos, anns) = (release_of("1.1", "8000", "bo"), release_of("1.1", "8000"))
+  expect broken_rule_from(before, :developer, db => db.releases.put("1.1", bos)) is none
+  expect broken_rule_from(before, :developer, db => db.releases.put("1.1", anns))
+    == "who started a release, and when, is never changed"
 }
 
 test "a verdict is never changed or removed" {
@@ -187,6 +214,23 @@ test "a release's verdicts are numbered from 1, with no gaps" {
     (Verdict(sheet, occasion, stamp_of("ann")), each(("1.0", 0), ("1.0", 3), ("1.1", 2)))
   expect broken_rule(:developer, db => db.verdicts.put(key, added))
     == "a verdict is given on the release's results and the right answers"
+}
+
+test "no verdict is given while no case is in use" {
+  var before = sample_state()
+  before.cases.put("hull", retired_by("ann"))
+  empty = verdict_on(before, "1.1")
+  expect broken_rule_from(before, :developer, db => db.verdicts.put(("1.1", 1), empty))
+    == "no verdict is given while no case is in use"
+}
+
+test "only the newest judged release can be judged again" {
+  var before = sample_state()
+  again = Verdict { ..verdict_on(before, "1.0"), occasion: :judged_again }
+  expect broken_rule_from(before, :developer, db => db.verdicts.put(("1.0", 2), again)) is none
+  before.verdicts.insert(("1.1", 1), verdict_on(before, "1.1"))
+  expect broken_rule_from(before, :developer, db => db.verdicts.put(("1.0", 2), again))
+    == "only the newest judged release can be judged again"
 }
 
 fn second_verdict_breaks(sheet: Sheet, occasion: verdict.Occasion) -> Text? {
