@@ -1,7 +1,8 @@
-import calls { Seen }
+import calls { Edit, Seen }
 import server/access_test { Customer }
 import server/scenarios { anonymous }
 import server/two_worlds
+import ../share/target { target }
 import ./account { joined, signed_in }
 import ./judging { correcting }
 import ./main { play }
@@ -9,6 +10,7 @@ import ./people { invited }
 import ./release_reports
 import ./releases { entering, log_release, open_release, sheet_of, small_yard }
 import ./cases { adding_case }
+import ./case_reports
 
 // Everyone who is let in shares one log, so this tests the roles. It finds each export by itself.
 test "each role is refused whatever isn't its to do" with scenarios {
@@ -43,14 +45,28 @@ test "someone who hasn't been let in can't tell what's in the log" with scenario
     seen = Seen.of(sheet_of(yard.dev, id))
     _ = worlds.secretly(owner: yard.dev, outsiders: [stranger, anonymous()], () => {
       _ = yard.ann.post_call(adding_case("Trim", "1", "0.1"))
-      yard.dev.post_call(entering(id, yard.hull, "8001"))
+      yard.dev.send(entering(id, yard.hull, "8001"))
+      yard.dev.post_call(Server.judging.judge(id, Seen.of(sheet_of(yard.dev, id))))
     })
 
+    looser = Edit.of(target("8000", "10"), target("8000", "20"))
     for outsider in [stranger, anonymous()] {
       _ = outsider.post_call(entering(id, yard.hull, "8002"))
       _ = outsider.post_call(correcting(id, 1, yard.hull, "8002"))
       _ = outsider.post_call(Server.judging.judge_again(id, seen))
+      _ = outsider.post_call(Server.cases.revise_answer(yard.hull, looser, "Why not"))
     }
+  })
+}
+
+test "someone whose role is taken away is shut out at once, in a session that's already open"
+    with scenarios {
+  play(() => {
+    (hull, (bo, bo_id)) = (small_yard().hull, invited("bo", :architect))
+    expect bo.send(Server.case_reports.one(hull)).summary.details.name == "Hull"
+    signed_in("admin").send(Server.people.set_role(bo_id, :waiting))
+    expect bo.send(Server.case_reports.one(hull)) fails e and e.kind is :forbidden
+    expect bo.send(Server.cases.retire(hull, "Spite")) fails e and e.kind is :forbidden
   })
 }
 

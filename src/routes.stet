@@ -23,16 +23,26 @@ pub fn config() -> http.Config {
 
 // A file's add_routes serves its queries and mutations.
 pub fn add(edit router: backend.Router) {
-  account.add_routes(edit router)
+  add_accounts(edit router)
   case_reports.add_routes(edit router)
   cases.add_routes(edit router)
   judging.add_routes(edit router)
   overview.add_routes(edit router)
-  people.add_routes(edit router)
   release_reports.add_routes(edit router)
   releases.add_routes(edit router)
-  reset.add_routes(edit router)
   spreadsheet.add_routes(edit router)
+}
+
+// Every export that a visitor may call is among these, and so is all the mail.
+fn add_accounts(edit router: backend.Router) {
+  // Without a Viewer, they can't read a row of the log.
+  claim never uses state.viewer
+  claim never uses state.architect
+  claim never uses state.developer
+
+  account.add_routes(edit router)
+  people.add_routes(edit router)
+  reset.add_routes(edit router)
   backend.add_sign_out(edit router, database)
   router.background(() => account_mail.send_codes(database))
   router.background(() => account_mail.send_links(database))
