@@ -7,6 +7,7 @@ The brief is silent on these. Each says what the app does for now.
 - **If an architect changes an answer, can a release that failed pass after all?** Only the newest judged release, and only when a developer asks for it to be judged again. That adds a verdict too.
 - **Is the admin an architect?** No. Each person has one role, so that whoever types the results can't move the answer. An admin could still invite a second account of their own.
 - **Which releases "contributed" a drift that has partly been undone?** Each part of today's distance from today's answer goes to the release that last carried the result across it. So a mistake that was reverted isn't blamed, and a release that overshot the answer is blamed for the part beyond it, even if it ended up closer.
+- **Does a change that crosses the answer count toward "creeping"?** Only if it leaves the result further from the answer than before. So a swing that keeps widening is creeping, and a result that's being brought back and overshoots isn't.
 - **Are there branches of releases?** No. Releases form one line, in the order that they were started.
 
 ## Rules that always hold
@@ -30,7 +31,7 @@ The brief is silent on these. Each says what the app does for now.
 
 ## Other rules
 - A number has up to 15 digits on each side of its point, and may be written as 1.2e-3. A comma, or a number that would need rounding, is refused.
-- A tolerance is an amount in the case's unit, or up to 100% of the answer with up to 6 decimals. It may be zero. A result that's exactly on the limit passes.
+- A tolerance is an amount in the case's unit, or up to 100% of the answer with up to 6 decimals. It may be zero. A percentage allows an amount that's rounded down to 15 decimals. A result that's exactly on the limit passes.
 - No two cases have the same name, and no two releases do.
 - A case is never deleted. A retired one is left out of new verdicts and the overview, and can be brought back.
 - A case's unit is fixed once a release has used the case.
@@ -39,6 +40,6 @@ The brief is silent on these. Each says what the app does for now.
 - A result that someone else has just changed isn't overwritten, and a verdict is only given on the results and answers that the developer was shown.
 - Charts and lists follow each release's last verdict. The CSV file has all of them.
 - "The previous release" is the last earlier one that has a result for that case.
-- A case's status is measured against today's answer. It's "near the limit" from 80% of its tolerance. It's "creeping" from 25%, if its last three changes all went away from the answer.
+- A case's status is measured against today's answer. It's "near the limit" from 80% of its tolerance. It's "creeping" from 25%, if its last three changes all went away from the answer. It's "result missing" if its last release had none. A result that's exactly the answer is "steady", even with no tolerance.
 - "Most of the drift" is the fewest releases whose shares make more than half. Across cases, a share is weighed against its case's tolerance, or against its whole drift if the tolerance is zero.
 - A chart's scale stops at three tolerances, or at the newest result if that's further out. An arrow marks a result beyond it. The overview draws each case's last 12 releases.

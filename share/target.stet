@@ -38,6 +38,13 @@ pub data Target { answer: Number, tolerance: Tolerance }
 
 // How far a result may be from the answer, on either side.
 pub fn Target.allowance(self) -> Difference {
+  // A percentage is rounded down to the last decimal that a result can have.
+  spec size = max(@answer.units, -@answer.units)
+  claim match @tolerance {
+    :absolute(margin) => i128(result) == margin.units
+    :relative(millionths) => 0 <= size * millionths - i128(result) * 100_000_000 < 100_000_000
+  }
+
   match @tolerance {
     :absolute(margin) => Difference(margin.units)
     :relative(percentage) => Difference(@answer.units.abs() * percentage / whole_percentage)

@@ -4,6 +4,7 @@ import ../share/number { Difference, Number }
 import ../share/sheet { Standard }
 import ../share/target { Target }
 import ./blame
+import ./condition { Condition, condition_by_rule, condition_of }
 import ./history { JudgedRelease }
 
 // One judged release that had the case. `step` is from the last earlier release with a result.
@@ -18,9 +19,6 @@ pub data Point {
 // One release's part of today's drift. `is_first` says that it had the case's first result, so this
 // was there from the start.
 pub data Share { key release_id: Text, release: Text, amount: Difference, is_first: Bool }
-
-// The most urgent come first.
-pub type Condition = outside | missing | near_limit | creeping | steady | untested
 
 // `offset` is how far the `latest` result is from today's answer. `shares` has the largest first,
 // and the first `main_count` of them make up most of the offset.
@@ -54,13 +52,20 @@ fn latest_value(points: [Point]) -> Number? {
 }
 
 pub fn drift_of(take points: List<Point>, target: Target) -> Drift {
+  spec values = (old points).filter_map(point => point.value)
+  claim result.condition == match (old points).last() {
+    none => :untested
+    some(newest) if newest.value is none => :missing
+    some(_) => condition_by_rule(values, target)
+  }
+
   if points.is_empty() { return Drift { condition: :untested, points } }
-  latest = latest_value(points) else return Drift { condition: :missing, points }
-  offsets = points.filter_map(point => point.value?.minus(target.answer))
+  results = points.filter_map(point => point.value)
+  latest = results.last() else return Drift { condition: :missing, points }
   is_missing = points[points.size - 1].value is none
-  shares = shares_of(points, offsets)
+  shares = shares_of(points, results.map(value => value.minus(target.answer)))
   Drift {
-    condition: if is_missing { :missing } else { condition_of(latest, offsets, target) },
+    condition: if is_missing { :missing } else { condition_of(results, target) },
     points,
     latest,
     offset: latest.minus(target.answer),
@@ -80,26 +85,4 @@ fn shares_of(points: [Point], offsets: [Difference]) -> List<Share> {
   }
 
   shares.sorted_by(share => -i128(share.amount))
-}
-
-fn condition_of(latest: Number, offsets: [Difference], target: Target) -> Condition {
-  // A result that would fail today is never shown as anything milder.
-  claim (result == :outside) == not target.accepts(latest)
-
-  if not target.accepts(latest) { return :outside }
-  (distance, allowance) = (latest.minus(target.answer).size(), target.allowance())
-  if distance > 0 and distance * 5 >= allowance * 4 { return :near_limit }
-  if distance * 4 >= allowance and is_moving_away(offsets) { :creeping } else { :steady }
-}
-
-// Whether the last three changes all went the same way, away from the answer. A release that left
-// the result alone doesn't break the run.
-fn is_moving_away(offsets: [Difference]) -> Bool {
-  is_above = (offsets.last() else 0) > 0
-  var steps = List<Difference>()
-  for i in 1..offsets.size {
-    if offsets[i] != offsets[i - 1] { steps.push(offsets[i] - offsets[i - 1]) }
-  }
-
-  steps.size >= 3 and steps[steps.size - 3..].all(step => (step > 0) == is_above)
 }

@@ -65,6 +65,14 @@ test "a case is creeping after three changes away from the answer, once they mat
   expect drift_with(["100", "103", "102", "104", "105"]).condition == :steady
 }
 
+test "a change goes away from the answer if it ends further from it, on whichever side" {
+  expect drift_with(["91", "95", "99", "103"]).condition == :steady
+  expect drift_with(["95", "101", "102", "103"]).condition == :steady
+  expect drift_with(["99", "101", "102", "103"]).condition == :steady
+  expect drift_with(["99", "102", "103", "104"]).condition == :creeping
+  expect drift_with(["101", "98", "103", "96"]).condition == :creeping
+}
+
 test "a case that the newest release left out is missing, and one that none has had is untested" {
   drift = drift_with(["103", ""])
   expect drift.condition == :missing and drift.latest == number("103")

@@ -6,7 +6,7 @@ import ../../share/number { Number }
 import ../../share/target { Target }
 import ../../src/account
 import ../../src/case_reports { CaseSummary }
-import ../../src/drift { Condition }
+import ../../src/condition { Condition }
 import ./case_forms { NewCaseDialog }
 import ./figures { ConditionBadge, Gauge, condition_label, target_text, with_unit }
 import ./layout { Shell }

@@ -3,7 +3,7 @@ import locale
 import ../../share/number { Difference }
 import ../../share/sheet { Tally }
 import ../../share/target { Target }
-import ../../src/drift { Condition }
+import ../../src/condition { Condition }
 import ../../src/stamp { Byline }
 
 pub fn with_unit(amount: Str, unit: Str) -> Text {
