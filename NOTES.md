@@ -41,5 +41,5 @@ The brief is silent on these. Each says what the app does for now.
 - Charts and lists follow each release's last verdict. The CSV file has all of them.
 - "The previous release" is the last earlier one that has a result for that case.
 - A case's status is measured against today's answer. It's "near the limit" from 80% of its tolerance. It's "creeping" from 25%, if its last three changes all went away from the answer. It's "result missing" if its last release had none. A result that's exactly the answer is "steady", even with no tolerance.
-- "Most of the drift" is the fewest releases whose shares make more than half. Across cases, a share is weighed against its case's tolerance, or against its whole drift if the tolerance is zero.
+- "Most of the drift" is the fewest releases whose shares make more than half. Of two equal shares, the later release's comes first. Across cases, a share is weighed against its case's tolerance, or against its whole drift if the tolerance is zero.
 - A chart's scale stops at three tolerances, or at the newest result if that's further out. An arrow marks a result beyond it. The overview draws each case's last 12 releases.

@@ -3,6 +3,7 @@
 // Adding up each release's step would blame one whose mistake has since been undone. So each part
 // of the distance from the answer goes to the release that last carried the result across it, and a
 // step back toward the answer cancels the latest steps away.
+import big { Integer }
 import ../share/number { Difference }
 
 // `offsets` says how far each release's result is from the answer, oldest first. This returns each
@@ -84,13 +85,30 @@ fn outward(offset: Difference, drift: Difference) -> Difference {
 }
 
 // How many of these weights, which come largest first, it takes to make more than half of them all.
-pub fn count_for_most(weights: [F64]) -> Int {
-  half = weights.sum() / 2.0
-  var so_far = 0.0
+// They're whole numbers, since floats can make exactly half look like more.
+pub fn count_for_most(weights: [Integer]) -> Int {
+  spec total = weights.sum(it => it.value())
+  claim 0 <= result <= weights.size
+  claim if total > 0 { 2 * weights[..result].sum(it => it.value()) > total }
+  claim every fewer in 1..result { 2 * weights[..fewer].sum(it => it.value()) <= total }
+
+  whole = sum_of(weights)
+  var so_far = Integer.from_int(0)
   for i, weight in weights {
-    so_far += weight
-    if so_far > half { return i + 1 }
+    invariant so_far.value() == weights[..i].sum(it => it.value())
+    invariant every fewer in 1..=i { 2 * weights[..fewer].sum(it => it.value()) <= total }
+
+    so_far = so_far.add(weight)
+    if so_far.add(so_far).compare(whole) > 0 { return i + 1 }
   }
 
   weights.size
+}
+
+pub fn sum_of(weights: [Integer]) -> Integer {
+  claim result.value() == weights.sum(it => it.value())
+
+  var total = Integer.from_int(0)
+  for weight in weights { total = total.add(weight) }
+  total
 }

@@ -35,8 +35,10 @@ test "each unit goes to the release that last carried the result across it" (
   expect shares_of(offsets) == expected
 }
 
+fn count_for_most_of(weights: [Int]) -> Int { count_for_most(weights.map(Integer.from_int)) }
+
 test "most means more than half" {
-  expect count_for_most([6.0, 3.0, 1.0]) == 1
-  expect count_for_most([5.0, 3.0, 2.0]) == 2
-  expect count_for_most([]) == 0
+  expect count_for_most_of([6, 3, 1]) == 1
+  expect count_for_most_of([5, 3, 2]) == 2
+  expect count_for_most_of([]) == 0
 }

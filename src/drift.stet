@@ -1,5 +1,6 @@
 // How one case's results have moved from release to release. Drift is always measured from today's
 // checked answer, while each point also keeps the answer that its release was judged against.
+import big { Integer }
 import ../share/number { Difference, Number }
 import ../share/sheet { Standard }
 import ../share/target { Target }
@@ -69,7 +70,7 @@ pub fn drift_of(take points: List<Point>, target: Target) -> Drift {
     points,
     latest,
     offset: latest.minus(target.answer),
-    main_count: blame.count_for_most(shares.map(share => share.amount.to_float())),
+    main_count: blame.count_for_most(shares.map(share => Integer.from_i128(i128(share.amount)))),
     shares,
   }
 }

@@ -36,6 +36,11 @@ test "the largest shares come first, and the fewest that make most of the drift 
   expect drift.shares.filter(share => share.is_first).map(share => share.release) == ["1"]
 }
 
+test "exactly half of a drift isn't most of it, and a hair more is" {
+  expect drift_with(["100.4", "100.7", "100.8"]).main_count == 2
+  expect drift_with(["1100.000000000000001", "2100.000000000000001"]).main_count == 1
+}
+
 test "a step is from the last release that had a result" {
   drift = drift_with(["", "101", "", "104"])
   expect drift.points.map(point => point.step?.signed() else "none")

@@ -1,4 +1,5 @@
 // The first screen's data: every case in use, and the releases behind their drift.
+import big { Integer }
 import server/backend { User }
 import ./blame
 import ./case_reports { CaseSummary }
@@ -22,12 +23,12 @@ export query get(user: User, db: State) -> Overview {
   viewer = state.viewer(user)
   var cases = case_reports.summaries(db, viewer).filter(case => case.is_in_use)
   cases.sort_with((a, b) => urgency(a) > urgency(b))
-  contributions = contributions_to(cases)
+  ranked = weighed_releases(cases)
   Overview {
     cases: cases.map(case => case.shortened()),
     releases: release_reports.summaries(db, viewer),
-    main_count: blame.count_for_most(contributions.map(it => it.part)),
-    contributions,
+    contributions: contributions_of(ranked),
+    main_count: blame.count_for_most(ranked.map(it => it.weight)),
   }
 }
 
@@ -35,26 +36,55 @@ fn urgency(case: CaseSummary) -> (Int, F64) {
   (-Int(case.drift.condition), case.target.tolerances_in(case.drift.offset) else F64.max_value())
 }
 
-fn contributions_to(cases: [CaseSummary]) -> List<Contribution> {
-  var by_release = Map<Text, Contribution>()
-  for case in cases {
-    for share in case.drift.shares {
-      nothing_yet = Contribution { release_id: share.release_id, part: 0.0, case_count: 0 }
-      edit found = by_release.get_or_insert(share.release_id, nothing_yet)
-      found.part += weight_of(share, case)
+// One release's shares of every case, added up.
+data Weighed { release_id: Text, weight: Integer, case_count: Int }
+
+// Heaviest first, and of two that are equal, the later release. The weights are exact, since floats
+// would break such a tie by chance.
+fn weighed_releases(cases: [CaseSummary]) -> List<Weighed> {
+  drifting = cases.filter(case => not case.drift.shares.is_empty())
+  common_scale = least_common_multiple(drifting.map(scale_of))
+  var by_release = Map<Text, Weighed>()
+  for case in drifting {
+    unit_weight = divided(common_scale, scale_of(case))
+    for Share { release_id, amount, .. } in case.drift.shares {
+      nothing_yet = Weighed { release_id, weight: Integer.from_int(0), case_count: 0 }
+      edit found = by_release.get_or_insert(release_id, nothing_yet)
+      found.weight = found.weight.add(unit_weight.mul(Integer.from_i128(i128(amount))))
       found.case_count += 1
     }
   }
 
-  total = by_release.values().sum(it => it.part)
-  var ranked = by_release.values().map(it => Contribution { ..it, part: it.part / total })
-  ranked.sort_with((a, b) => (a.part, a.release_id) > (b.part, b.release_id))
+  var ranked = by_release.values()
+  ranked.sort_with((a, b) => (a.weight.compare(b.weight), a.release_id) > (0, b.release_id))
   ranked
 }
 
 // Tonnes and meters can't be added, so a share counts as a fraction of its case's tolerance. If a
 // case has no tolerance, its whole drift counts as one.
-fn weight_of(share: Share, case: CaseSummary) -> F64 {
-  case.target.tolerances_in(share.amount)
-    else share.amount.to_float() / case.drift.offset.size().to_float()
+fn scale_of(case: CaseSummary) -> Integer {
+  allowance = case.target.allowance()
+  Integer.from_i128(i128(if allowance > 0 { allowance } else { case.drift.offset.size() }))
+}
+
+fn least_common_multiple(numbers: [Integer]) -> Integer {
+  var multiple = Integer.from_int(1)
+  for number in numbers {
+    multiple = multiple.mul(divided(number, multiple.magnitude.gcd(number.magnitude).to_integer()))
+  }
+
+  multiple
+}
+
+fn divided(number: Integer, factor: Integer) -> Integer {
+  number.div_rem_floor(factor)?.quotient else panic("a case that has drifted has a scale")
+}
+
+fn contributions_of(ranked: [Weighed]) -> List<Contribution> {
+  total = blame.sum_of(ranked.map(it => it.weight))
+  ranked.map(it => Contribution {
+    release_id: it.release_id,
+    part: it.weight.divide_to_float(total) else panic("every share is more than nothing"),
+    case_count: it.case_count,
+  })
 }

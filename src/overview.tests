@@ -48,6 +48,29 @@ test "releases are ranked by the tolerances that they used up, over the cases in
   })
 }
 
+test "a release with exactly half of all the drift doesn't have most of it" {
+  play(() => {
+    Yard { dev, hull, tank, .. } = small_yard()
+    for i, value in ["8007", "8011", "8014"] {
+      _ = log_release(dev, "1.{i}", [(hull, value), (tank, "300")])
+    }
+
+    expect dev.open_tab("/").is_visible("1.0 and 1.1 account for 79% of the drift in all cases.")
+  })
+}
+
+test "of two releases with equal parts of the drift, the later comes first" {
+  play(() => {
+    Yard { ann, dev, hull, tank } = small_yard()
+    revise(ann, tank, "300", "10")
+
+    // In floats, 0.1 + 0.2 is more than 0.3.
+    _ = log_release(dev, "1.0", [(hull, "8001"), (tank, "302")])
+    _ = log_release(dev, "1.1", [(hull, "8004"), (tank, "302")])
+    expect dev.open_tab("/").texts(css(".share.main a")) == ["1.1", "1.0"]
+  })
+}
+
 test "a revised answer changes today's drift, but not the verdict" {
   play(() => {
     Yard { ann, dev, hull, tank } = small_yard()
