@@ -53,37 +53,124 @@ fn latest_value(points: [Point]) -> Number? {
 }
 
 pub fn drift_of(take points: List<Point>, target: Target) -> Drift {
-  spec values = (old points).filter_map(point => point.value)
+  spec measured = measurements(old points)
+  spec offsets = measured.map(it => it.value.minus(target.answer))
   claim result.condition == match (old points).last() {
     none => :untested
     some(newest) if newest.value is none => :missing
-    some(_) => condition_by_rule(values, target)
+    some(_) => condition_by_rule(measured.map(it => it.value), target)
   }
 
+  claim result.latest == measured.last()?.value
+  claim result.offset == (offsets.last() else 0)
+  claim if measured.is_empty() {
+    result.shares.is_empty()
+  } else {
+    are_shares_of(result.shares, measured, offsets)
+  }
+
+  claim result.shares.sum(share => i128(share.amount))
+    == max(i128(result.offset), -i128(result.offset))
+  claim is_most(result.shares, result.main_count)
+
   if points.is_empty() { return Drift { condition: :untested, points } }
-  results = points.filter_map(point => point.value)
-  latest = results.last() else return Drift { condition: :missing, points }
+  results = measurements(points)
+  latest = results.last()?.value else return Drift { condition: :missing, points }
   is_missing = points[points.size - 1].value is none
-  shares = shares_of(points, results.map(value => value.minus(target.answer)))
+  shares = shares_of(results, results.map(it => it.value.minus(target.answer)))
   Drift {
-    condition: if is_missing { :missing } else { condition_of(results, target) },
+    condition: if is_missing {
+      :missing
+    } else {
+      condition_of(results.map(it => it.value), target)
+    },
     points,
     latest,
     offset: latest.minus(target.answer),
-    main_count: blame.count_for_most(shares.map(share => Integer.from_i128(i128(share.amount)))),
+    main_count: count_main(shares),
     shares,
   }
 }
 
+// A point that has a result.
+data Measurement { release_id: Text, release: Text, value: Number }
+
+fn measurements(points: [Point]) -> List<Measurement> {
+  // `drift_of` and its claims both use this, so only these would notice a result going astray.
+  claim result.map(it => it.value) == points.filter_map(point => point.value)
+  claim result.map(it => (it.release_id, it.release))
+    == points.filter(point => point.value is not none).map(it => (it.release_id, it.release))
+
+  points.filter_map(point => Measurement {
+    release_id: point.release_id,
+    release: point.release,
+    value: try point.value,
+  })
+}
+
 // Of two equal shares, the later release's comes first.
-fn shares_of(points: [Point], offsets: [Difference]) -> List<Share> {
-  (measured, amounts) = (points.filter(point => point.value is not none), blame.shares(offsets))
+fn shares_of(measured: [Measurement], offsets: [Difference]) -> List<Share> {
+  require measured.size == offsets.size and offsets.size > 0
+  spec drift = i128(offsets[offsets.size - 1])
+  claim are_shares_of(result, measured, offsets)
+  claim result.sum(share => i128(share.amount)) == max(drift, -drift)
+
+  amounts = blame.shares(offsets)
   var shares = List<Share>()
-  for i, Point { release_id, release, .. } in reverse measured {
+  for i, Measurement { release_id, release, .. } in reverse measured {
+    invariant shares.sum(share => i128(share.amount)) == amounts[i..].sum(amount => i128(amount))
+    invariant every j in i..measured.size {
+      amounts[j] == 0 or any share in shares { is_share_at(share, measured, offsets, j) }
+    }
+
     if amounts[i] > 0 {
       shares.push(Share { release_id, release, amount: amounts[i], is_first: i == 0 })
     }
   }
 
   shares.sorted_by(share => -i128(share.amount))
+}
+
+fn count_main(shares: [Share]) -> Int {
+  proved require every share in shares { share.amount > 0 }
+  claim is_most(shares, result)
+
+  blame.count_for_most(shares.map(share => Integer.from_i128(i128(share.amount))))
+}
+
+// ## The rules as NOTES.md gives them
+
+// Whether these are the shares of just the releases that have one, with the largest first.
+spec fn are_shares_of(shares: [Share], measured: [Measurement], offsets: [Difference]) -> Bool {
+  require measured.size == offsets.size
+
+  is_each_right = every share in shares {
+    share.amount > 0 and any i in 0..measured.size { is_share_at(share, measured, offsets, i) }
+  }
+
+  is_none_left_out = every i in 0..measured.size {
+    blame.share_of(offsets, i) == 0
+      or any share in shares { is_share_at(share, measured, offsets, i) }
+  }
+
+  is_each_right
+    and is_none_left_out
+    and every k in 1..shares.size { shares[k - 1].amount >= shares[k].amount }
+}
+
+spec fn is_share_at(share: Share, measured: [Measurement], offsets: [Difference], at: Int) -> Bool {
+  require 0 <= at < measured.size and measured.size == offsets.size
+
+  (share.release_id, share.release) == (measured[at].release_id, measured[at].release)
+    and i128(share.amount) == blame.share_of(offsets, at)
+    and share.is_first == (at == 0)
+}
+
+// Whether the first `count` shares make more than half of them all, and no fewer do.
+spec fn is_most(shares: [Share], count: Int) -> Bool {
+  total = shares.sum(share => i128(share.amount))
+  if shares.is_empty() { return count == 0 }
+  1 <= count <= shares.size
+    and 2 * shares[..count].sum(share => i128(share.amount)) > total
+    and 2 * shares[..count - 1].sum(share => i128(share.amount)) <= total
 }
