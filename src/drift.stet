@@ -34,21 +34,47 @@ pub data Drift {
 
 // Each case's points, oldest first.
 pub fn points_by_case(releases: [JudgedRelease]) -> Map<Text, List<Point>> {
+  claim every id: Text { readings_in(result, id) == readings_of(releases, id) }
+  claim every _, points in result { has_right_steps(points) }
+
   var by_case = Map<Text, List<Point>>()
-  for release in releases {
-    sheet = release.verdict.sheet
-    for Standard { case_id, target, .. } in sheet.standards {
-      edit points = by_case.get_or_insert(case_id, [])
-      value = sheet.results.get(case_id)
-      step = if value is some(now) { latest_value(points).map(was => now.minus(was)) } else { none }
-      points.push(Point { release_id: release.id, release: release.name, value, step, target })
+  for done, release in releases {
+    invariant every id: Text {
+      readings_in(by_case, id) == readings_of(releases[..done], id)
     }
+
+    add_points(edit by_case, release)
   }
 
   by_case
 }
 
+fn add_points(edit by_case: Map<Text, List<Point>>, release: JudgedRelease) {
+  proved require every _, points in by_case { has_right_steps(points) }
+  claim every _, points in by_case { has_right_steps(points) }
+  spec standards = release.verdict.sheet.standards
+  claim every id: Text {
+    readings_in(by_case, id) == readings_in(old by_case, id) + readings_on(release, standards, id)
+  }
+
+  sheet = release.verdict.sheet
+  for done, Standard { case_id, target, .. } in sheet.standards {
+    invariant every _, earlier in by_case { has_right_steps(earlier) }
+    invariant every id: Text {
+      readings_in(by_case, id)
+        == readings_in(old by_case, id) + readings_on(release, standards[..done], id)
+    }
+
+    edit points = by_case.get_or_insert(case_id, [])
+    value = sheet.results.get(case_id)
+    step = if value is some(now) { latest_value(points).map(was => now.minus(was)) } else { none }
+    points.push(Point { release_id: release.id, release: release.name, value, step, target })
+  }
+}
+
 fn latest_value(points: [Point]) -> Number? {
+  claim result == points.filter_map(point => point.value).last()
+
   (try points.last_where(point => point.value is not none)).value
 }
 
@@ -139,6 +165,35 @@ fn count_main(shares: [Share]) -> Int {
 }
 
 // ## The rules as NOTES.md gives them
+
+// A release's id and name, its result for a case, and the answer that it was judged against.
+type Reading = (Text, Text, Number?, Target)
+
+spec fn readings_in(by_case: Map<Text, List<Point>>, case_id: Text) -> [Reading] {
+  (by_case.get(case_id) else []).map(it => (it.release_id, it.release, it.value, it.target))
+}
+
+// One for each release whose verdict has the case, in their order.
+spec fn readings_of(releases: [JudgedRelease], case_id: Text) -> [Reading] {
+  releases.flat_map(release => readings_on(release, release.verdict.sheet.standards, case_id))
+}
+
+spec fn readings_on(release: JudgedRelease, standards: [Standard], case_id: Text) -> [Reading] {
+  value = release.verdict.sheet.results.get(case_id)
+  standards
+    .filter(it => it.case_id == case_id)
+    .map(it => (release.id, release.name, value, it.target))
+}
+
+// Each step is from the last earlier release that has a result.
+spec fn has_right_steps(points: [Point]) -> Bool {
+  every i in 0..points.size {
+    match (points[..i].filter_map(point => point.value).last(), points[i].value) {
+      (some(was), some(now)) => points[i].step is some(step) and i128(step) == now.units - was.units
+      else => points[i].step is none
+    }
+  }
+}
 
 // Whether these are the shares of just the releases that have one, with the largest first.
 spec fn are_shares_of(shares: [Share], measured: [Measurement], offsets: [Difference]) -> Bool {
