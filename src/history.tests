@@ -1,89 +1,139 @@
-// Plays random histories on the real server, beside a plain model that uses whole numbers.
+// Plays random histories on the real server, beside a plain model that counts in whole tenths.
 import calls { Seen }
 import server/scenarios { TestClient }
+import ../share/sheet { Sheet }
 import ./case_reports
 import ./cases { adding_case, revise }
+import ./condition { Condition }
+import ./drift_model { Reading, Track, main_count, overall_shares, tenths }
 import ./judging { correcting }
 import ./main { play }
 import ./overview
 import ./people { invited }
-import ./releases { log_release, shown }
+import ./releases { log_release, open_release, sheet_of, shown }
 
 // The numbers are small, so that results often land on a limit.
 type Small = Int where -2 <= it <= 2
 type Slot = Int where 0 <= it <= 2
+type Allowed = Int where 0 <= it <= 10
 
+// `creep` is three releases, which each move every result by that much. `draft` starts a release
+// that's never judged, and is discarded when the next one starts.
 type Step =
-  | define(Slot, answer: Small, tolerance: Slot)
-  | retire(Slot)
+  | define(Slot, answer: Small, tolerance: Allowed)
+  | retire_or_restore(Slot)
   | release(Small?, Small?, Small?)
+  | creep(Small, Small, Small)
+  | draft(Small?, Small?, Small?)
   | correct(release: Slot, Slot, Small)
   | judge_again
 
 type Steps = List<Step> where it.size <= 16
 
 data ModelCase { id: Text, answer: Int, tolerance: Int, is_retired: Bool = false }
+data ModelVerdict { cases: List<ModelCase>, results: Map<Text, Int> }
 
-// `cases` are those of its standing verdict, and `verdicts` says whether each one passed.
-data ModelRelease {
-  id: Text,
-  cases: List<ModelCase>,
-  results: Map<Text, Int>,
-  verdicts: List<Bool> = [],
-}
-
-fn ModelRelease.judge(edit self) {
-  @verdicts.push(@cases.all(case => {
+fn ModelVerdict.count_within(self) -> Int {
+  @cases.count(case => {
     @results.get(case.id) is some(value) and (value - case.answer).abs() <= case.tolerance
-  }))
+  })
 }
 
+fn ModelVerdict.passes(self) -> Bool { @count_within() == @cases.size }
+
+// The case's result, if this verdict was given on that case.
+fn ModelVerdict.result_for(self, case_id: Str) -> Int? {
+  if @cases.any(case => case.id == case_id) { @results.get(case_id) } else { none }
+}
+
+data ModelRelease { id: Text, verdicts: List<ModelVerdict> }
+
+fn ModelRelease.standing(self) -> ModelVerdict { @verdicts[@verdicts.size - 1] }
+
+// `releases` has only those that were judged.
 data Model {
   ann: TestClient,
   dev: TestClient,
   cases: List<ModelCase> = [],
   releases: List<ModelRelease> = [],
+  draft_id: Text? = none,
 }
 
 fn Model.in_use(self) -> List<ModelCase> { @cases.filter(case => not case.is_retired) }
 
+fn Model.track(self, case: ModelCase) -> Track {
+  var readings = List<Reading>()
+  for number, release in @releases {
+    if release.standing().cases.any(it => it.id == case.id) {
+      readings.push(Reading { release: number, value: release.standing().results.get(case.id) })
+    }
+  }
+
+  Track { answer: case.answer, tolerance: case.tolerance, readings }
+}
+
+// ## Steps, which are taken on the server and in the model
+
 fn Model.define(edit self, slot: Int, answer: Int, tolerance: Int) {
   if slot >= @cases.size {
-    id = @ann.send(adding_case("Case {@cases.size}", "{answer}", "{tolerance}"))
+    id = @ann.send(adding_case("Case {@cases.size}", tenths(answer), tenths(tolerance)))
     @cases.push(ModelCase { id, answer, tolerance })
   } else if (@cases[slot].answer, @cases[slot].tolerance) != (answer, tolerance) {
-    revise(@ann, @cases[slot].id, "{answer}", "{tolerance}")
+    revise(@ann, @cases[slot].id, tenths(answer), tenths(tolerance))
     @cases[slot] = ModelCase { ..@cases[slot], answer, tolerance }
   }
 }
 
 // One case is always left in use.
-fn Model.retire(edit self, slot: Int) {
-  if slot == 0 or slot >= @cases.size or @cases[slot].is_retired { return }
-  @ann.send(Server.cases.retire(@cases[slot].id, "Sold"))
-  @cases[slot].is_retired = true
+fn Model.retire_or_restore(edit self, slot: Int) {
+  if slot == 0 or slot >= @cases.size { return }
+  edit case = @cases[slot]
+  if case.is_retired {
+    retirement = @ann.send(Server.case_reports.one(case.id)).retirement else panic("it's retired")
+    @ann.send(Server.cases.restore(case.id, Seen.of(retirement.byline.at)))
+  } else {
+    @ann.send(Server.cases.retire(case.id, "Sold"))
+  }
+
+  case.is_retired = not case.is_retired
 }
 
-fn Model.release(edit self, values: [Small?]) {
+fn Model.release(edit self, values: [Int?], is_judged: Bool = true) {
+  if @draft_id.take() is some(id) {
+    @dev.send(Server.releases.discard(id, Seen.of(sheet_of(@dev, id))))
+  }
+
   var results = Map<Text, Int>()
   for i, case in @in_use() {
     if values[i] is some(value) { results[case.id] = value }
   }
 
-  texts = results.map((id, value) => (id, "{value}"))
-  id = log_release(@dev, "v{@releases.size}", texts.map(it => (it.0[..], it.1[..])))
-  @releases.push(ModelRelease { id, cases: @in_use(), results })
-  @releases[@releases.size - 1].judge()
+  texts = results.map((id, value) => (id, tenths(value)))
+  (name, entries) = ("v{@releases.size}", texts.map(it => (it.0[..], it.1[..])))
+  if is_judged {
+    verdict = ModelVerdict { cases: @in_use(), results }
+    @releases.push(ModelRelease { id: log_release(@dev, name, entries), verdicts: [verdict] })
+  } else {
+    @draft_id = open_release(@dev, name, entries)
+  }
+}
+
+fn Model.creep(edit self, moves: [Int]) {
+  for _ in 0..3 {
+    latest = @in_use().map(case => case.answer + @track(case).offset())
+    @release(List.filled_by(latest.size, i => some(latest[i] + moves[i])))
+  }
 }
 
 fn Model.correct(edit self, at: Int, slot: Int, value: Int) {
   if at >= @releases.size { return }
   edit release = @releases[at]
-  case_id = release.cases.get(slot)?.id else return
-  if release.results.get(case_id) == value { return }
-  @dev.send(correcting(release.id, release.verdicts.size, case_id, "{value}"))
-  release.results[case_id] = value
-  release.judge()
+  var verdict = release.standing()
+  case_id = copy (verdict.cases.get(slot)?.id else return)
+  if verdict.results.get(case_id) == value { return }
+  @dev.send(correcting(release.id, release.verdicts.size, case_id, tenths(value)))
+  verdict.results[case_id] = value
+  release.verdicts.push(verdict)
 }
 
 fn Model.judge_again(edit self) {
@@ -91,45 +141,110 @@ fn Model.judge_again(edit self) {
   today = @in_use()
   edit newest = @releases[@releases.size - 1]
   found = shown(@dev, newest.id)
-  expect found.may_be_judged_again == (newest.cases != today)
-  if newest.cases == today { return }
+  expect found.may_be_judged_again == (newest.standing().cases != today)
+  if newest.standing().cases == today { return }
   @dev.send(Server.judging.judge_again(newest.id, Seen.of(found.todays_sheet)))
-  newest.cases = today
-  newest.judge()
+  newest.verdicts.push(ModelVerdict { ..newest.standing(), cases: today })
 }
 
-fn Model.check(self) {
-  for release in @releases {
-    expect shown(@dev, release.id).verdicts.map(verdict => verdict.passed) == release.verdicts
-  }
+// ## Comparing the server with the model
 
+fn ModelVerdict.lines(self) -> List<Text> {
+  @cases.map(case => {
+    value = @results.get(case.id).map(tenths) else "missing"
+    "{case.id}: {value} for {tenths(case.answer)} ± {tenths(case.tolerance)}"
+  })
+}
+
+fn lines_of(sheet: Sheet) -> List<Text> {
+  sheet.standards.map(standard => {
+    value = sheet.results.get(standard.case_id).map(it => "{it}") else "missing"
+    "{standard.case_id}: {value} for {standard.target.answer} ± {standard.target.tolerance}"
+  })
+}
+
+fn Model.check_release(self, number: Int) {
+  ModelRelease { id, verdicts } = @releases[number]
+  found = shown(@dev, id)
+  expect found.verdicts.map(it => it.passed) == verdicts.map(it => it.passes())
+  expect found.verdicts.map(it => lines_of(it.sheet)) == verdicts.map(it => it.lines())
+  expect number == @releases.size - 1 or not found.may_be_judged_again
   for case in @cases {
-    judged_in = @releases.filter(release => release.cases.any(it => it.id == case.id))
-    latest = judged_in.filter_map(release => release.results.get(case.id)).last() else case.answer
-    drift = @dev.send(Server.case_reports.one(case.id)).summary.drift
-    expect drift.offset.plain() == "{latest - case.answer}"
-    expect drift.shares.sum(share => i128(share.amount)) == i128(drift.offset.size())
+    previous = @releases[..number].filter_map(it => it.standing().result_for(case.id)).last()
+    expect found.previous.get(case.id).map(it => "{it.value}") == previous.map(tenths)
+  }
+}
+
+fn Model.check_case(self, case: ModelCase) {
+  (drift, track) = (@dev.send(Server.case_reports.one(case.id)).summary.drift, @track(case))
+  expect drift.points.map(it => (it.release, it.value.map(value => "{value}")))
+    == track.readings.map(it => ("v{it.release}", it.value.map(tenths)))
+  expect drift.offset.plain() == tenths(track.offset())
+  expect drift.condition == track.condition()
+  expect drift.shares.sum(share => i128(share.amount)) == i128(drift.offset.size())
+  expect drift.shares.map(it => (it.release_id, it.amount.plain()))
+    == track.shares().map(((release, share)) => (@releases[release].id, tenths(share)))
+  expect drift.main_count == main_count(track.shares())
+}
+
+fn Model.check_overview(self) {
+  found = @dev.send(Server.overview.get())
+  expect found.cases.map(it => (it.id, it.drift.condition.name)).sorted()
+    == @in_use().map(case => (case.id, @track(case).condition().name))
+  expect found.releases
+      .filter(it => it.passed is not none)
+      .map(it => (it.id, it.passed, it.tally.within))
+      .reversed()
+    == @releases.map(it => (it.id, some(it.standing().passes()), it.standing().count_within()))
+
+  shares = overall_shares(@in_use().map(case => @track(case)))
+  total = F64(shares.sum(it => it.1))
+  expect found.contributions.map(it => (it.release_id, it.part))
+    == shares.map(((release, weight)) => (@releases[release].id, F64(weight) / total))
+  expect found.main_count == main_count(shares)
+}
+
+// Takes the steps, and then compares all that the server shows with the model.
+fn replay(steps: [Step]) -> Model {
+  var model = Model { ann: invited("ann", :architect).0, dev: invited("dev", :developer).0 }
+  model.define(0, 0, 1)
+  for step in steps {
+    match step {
+      :define(slot, answer, tolerance) => model.define(slot, answer, tolerance)
+      :retire_or_restore(slot) => model.retire_or_restore(slot)
+      :release(a, b, c) => model.release([a, b, c])
+      :creep(a, b, c) => model.creep([a, b, c])
+      :draft(a, b, c) => model.release([a, b, c], is_judged: false)
+      :correct(at, slot, value) => model.correct(at, slot, value)
+      :judge_again => model.judge_again()
+    }
   }
 
-  parts = @dev.send(Server.overview.get()).contributions.map(it => it.part)
-  expect parts.is_empty() or (parts.sum() - 1.0).abs() < 1e-9
+  for number in 0..model.releases.size { model.check_release(number) }
+  for case in model.cases { model.check_case(case) }
+  model.check_overview()
+  model
 }
 
 test "every verdict and drift matches a plain model" (steps: Steps) with scenarios {
   set_time_limit(2m)
-  play(() => {
-    var model = Model { ann: invited("ann", :architect).0, dev: invited("dev", :developer).0 }
-    model.define(0, 0, 1)
-    for step in steps {
-      match step {
-        :define(slot, answer, tolerance) => model.define(slot, answer, tolerance)
-        :retire(slot) => model.retire(slot)
-        :release(a, b, c) => model.release([a, b, c])
-        :correct(at, slot, value) => model.correct(at, slot, value)
-        :judge_again => model.judge_again()
-      }
-    }
+  play(() => { _ = replay(steps) })
+}
 
-    model.check()
+// A quick run draws too few histories to be sure of meeting these.
+test "histories that end in each status match the model" with scenarios {
+  start: List<Step> = [:define(0, 0, 10), :define(1, 0, 4), :release(0, 0, none), :creep(1, -1, 0)]
+  (rest, expected): (List<Step>, List<Condition>) = each(
+    ([:draft(0, 0, none), :define(2, 1, 0)], [:creeping, :creeping, :untested]),
+    ([:correct(2, 0, 0), :define(1, 1, 5), :judge_again], [:steady, :near_limit]),
+    (
+      [:retire_or_restore(1), :release(none, 0, 0), :retire_or_restore(1), :define(1, 0, 0)],
+      [:missing, :outside],
+    ),
+  )
+
+  play(() => {
+    model = replay(start + rest)
+    expect model.cases.map(case => model.track(case).condition()) == expected
   })
 }
