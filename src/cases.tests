@@ -67,6 +67,16 @@ test "nobody but an architect can touch a case, not even an admin" {
   })
 }
 
+test "retiring a case twice keeps the first reason" {
+  play(() => {
+    (ann, _) = invited("ann", :architect)
+    id = ann.send(adding_case("Displacement", "8000", "10"))
+    ann.send(Server.cases.retire(id, "Sold"))
+    expect ann.send(Server.cases.retire(id, "Sunk")) fails e and e.message.contains("already been")
+    expect ann.send(Server.case_reports.one(id)).retirement?.reason == "Sold"
+  })
+}
+
 test "a late request to restore a case doesn't undo a newer retirement" {
   play(() => {
     (ann, _) = invited("ann", :architect)

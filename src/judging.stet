@@ -11,12 +11,14 @@ import ./verdict { Verdict }
 const sheet_has_changed =
   "A result or a checked answer has just changed. Look again, and then ask for the verdict."
 
+const no_cases = "There are no reference cases to judge it by. An architect has to add one."
+
 // A verdict can't be taken back, so it's only given on the sheet that the developer was looking at.
 export mutation judge(edit db: State, edit tx: Tx, id: Text, seen: Seen<Sheet>) {
   viewer = state.developer(tx)
   sheet = db.todays_sheet(viewer, db.unjudged_release(viewer, id).results)
   seen.check_unchanged(sheet, message: sheet_has_changed)
-  check_has_cases(sheet)
+  if sheet.standards.is_empty() { fail calls.invalid(no_cases) }
   db.add_verdict(id, 1, Verdict(sheet, :first, Stamp(tx)))
 }
 
@@ -59,7 +61,6 @@ export mutation judge_again(edit db: State, edit tx: Tx, id: Text, seen: Seen<Sh
 
   sheet = db.todays_sheet(viewer, standing.sheet.results)
   seen.check_unchanged(sheet, message: sheet_has_changed)
-  check_has_cases(sheet)
   db.add_verdict(id, number + 1, Verdict(sheet, :judged_again, Stamp(tx)))
 }
 
@@ -69,15 +70,11 @@ pub fn why_not_judged_again(db: State, viewer: Viewer, id: Str, standing: Sheet)
     return "A newer release has been judged, so this one keeps the answers that it was judged against."
   }
 
-  if db.todays_sheet(viewer, standing.results).has_same_answers(standing) {
+  today = db.todays_sheet(viewer, standing.results)
+  if today.standards.is_empty() { return no_cases }
+  if today.has_same_answers(standing) {
     return "This release has already been judged against today's answers."
   }
 
   none
-}
-
-fn check_has_cases(sheet: Sheet) {
-  if sheet.standards.is_empty() {
-    fail calls.invalid("There are no reference cases to judge it by. An architect has to add one.")
-  }
 }

@@ -1,10 +1,13 @@
 // Verdicts after the first. releases.tests has the first.
-import calls { ExportCall }
-import server/scenarios
+import calls { Edit, ExportCall }
+import tasks
+import server/scenarios { TestClient }
 import ../share/number { number }
 import ../share/target { target }
 import ./cases { adding_case, revise }
 import ./main { play }
+import ./people { invited }
+import ./reference_case { Details }
 import ./releases { Yard, log_release, open_release, sheet_of, shown, small_yard }
 
 with scenarios
@@ -73,5 +76,61 @@ test "an older release can't be judged again, and nor can any on answers that we
     revise(ann, hull, "8200", "10")
     expect dev.send(Server.judging.judge_again(ids[1], seen)) fails e
       and e.message.contains("has just changed")
+  })
+}
+
+test "renaming a case is no reason to judge again, and nor is retiring every case" {
+  play(() => {
+    Yard { ann, dev, hull, tank } = small_yard()
+    id = log_release(dev, "1.0", [(hull, "8100"), (tank, "300")])
+    renaming = Edit.of(Details { name: "Hull", unit: "t" }, Details { name: "Ship", unit: "t" })
+    _ = ann.send(Server.cases.describe(hull, renaming))
+    expect not shown(dev, id).may_be_judged_again
+
+    for case_id in [hull, tank] { ann.send(Server.cases.retire(case_id, "Scrapped")) }
+    expect not shown(dev, id).may_be_judged_again
+    expect dev.send(Server.judging.judge_again(id, Seen.of(shown(dev, id).todays_sheet))) fails e
+      and e.message.contains("no reference cases")
+  })
+}
+
+// It's "saved", or else the refusal's code.
+fn outcome_of<T: Owned>(client: TestClient, call: ExportCall<T>) -> Text {
+  reply = client.post_call(call)
+  if reply.status() == 200 { "saved" } else { reply.text_at("code") }
+}
+
+test "of two corrections that are sent at once, one is saved and the other is told" {
+  play(() => {
+    Yard { dev, hull, tank, .. } = small_yard()
+    (id, (bo, _)) = (log_release(dev, "1.0", []), invited("bo", :developer))
+    sent = [(dev, hull, "8000"), (bo, tank, "300")]
+    outcomes = simulate(only: [], () => {
+      tasks.map_index(2, i => outcome_of(sent[i].0, correcting(id, 1, sent[i].1, sent[i].2)))
+    })
+
+    expect outcomes.sorted() == ["changed_elsewhere", "saved"]
+    winner = if outcomes[0] == "saved" { hull } else { tank }
+    expect shown(dev, id).verdicts.map(it => it.sheet.results.keys()) == [[], [winner]]
+  })
+}
+
+test "a verdict that races with a new answer is given on the old one, or not at all" {
+  play(() => {
+    Yard { ann, dev, hull, tank } = small_yard()
+    id = open_release(dev, "1.0", [(hull, "8000"), (tank, "300")])
+    seen = sheet_of(dev, id)
+    revision = Edit.of(target("8000", "10"), target("9000", "10"))
+    outcomes = simulate(only: [], () => {
+      tasks.map_index(2, i => if i == 0 {
+        outcome_of(dev, Server.judging.judge(id, Seen.of(seen)))
+      } else {
+        outcome_of(ann, Server.cases.revise_answer(hull, revision, "Added the keel"))
+      })
+    })
+
+    verdicts = shown(dev, id).verdicts.map(it => (it.passed, it.sheet))
+    expect (outcomes == ["saved", "saved"] and verdicts == [(true, seen)])
+      or (outcomes == ["changed_elsewhere", "saved"] and verdicts.is_empty())
   })
 }

@@ -86,6 +86,15 @@ test "a revised answer changes today's drift, but not the verdict" {
   })
 }
 
+test "cases with one status are ordered by how much of their tolerance is used" {
+  play(() => {
+    Yard { ann, dev, hull, tank } = small_yard()
+    trim = ann.send(adding_case("Trim", "1", "0.1"))
+    _ = log_release(dev, "1.0", [(hull, "8002"), (tank, "298.5"), (trim, "1.03")])
+    expect dev.open_tab("/").texts(css(".case-card h3")) == ["Tank", "Trim", "Hull"]
+  })
+}
+
 test "a long history is cut short in a card's chart, but not in its figures" {
   play(() => {
     Yard { ann, dev, hull, tank } = small_yard()
@@ -96,6 +105,8 @@ test "a long history is cut short in a card's chart, but not in its figures" {
 
     tab = dev.open_tab("/")
     expect tab.count(css(".mark")) == 12 and tab.is_visible("v2 accounts for 100% of the drift.")
+    points = dev.send(Server.overview.get()).cases[0].drift.points
+    expect (points[0].release, points[11].release) == ("v3", "v14")
   })
 }
 

@@ -134,6 +134,34 @@ test "one release is open at a time, and each has a name of its own" {
   })
 }
 
+test "a release can't be renamed to another's name" {
+  play(() => {
+    dev = small_yard().dev
+    _ = log_release(dev, "1.0 RC", [])
+    renaming = Edit.of(Label { name: "1.1" }, Label { name: "1.0 rc" })
+    expect dev.send(Server.releases.relabel(open_release(dev, "1.1", []), renaming)) fails e
+      and e.message == "1.0 RC is already in the log."
+  })
+}
+
+test "a result is saved only over what was seen, or over the same value" {
+  play(() => {
+    Yard { dev, hull, tank, .. } = small_yard()
+    id = open_release(dev, "1.0", [(hull, "8001")])
+    dev.send(entering(id, hull, "8001"))
+
+    // Someone else has cleared the tank's result, so neither of these is saved.
+    entries = [
+      Entry { case_id: hull, was: number("8001"), now: number("8002") },
+      Entry { case_id: tank, was: number("300"), now: number("301") },
+    ]
+
+    expect dev.send(Server.releases.enter_results(id, entries)) fails e
+      and e.message.contains("“Tank” has just been changed by someone else")
+    expect sheet_of(dev, id).results.values() == [number("8001")]
+  })
+}
+
 test "a release isn't judged while there are no cases, and a retired case takes no result" {
   play(() => {
     Yard { ann, dev, hull, tank } = small_yard()
