@@ -45,6 +45,40 @@ test "a number reads back as it's printed" (whole: i32, fraction: Int) {
   expect parse("{original}") == original
 }
 
+// Numbers are saved and sent as text, so this has to hold right up to the limits.
+test "a number of any size reads back as it's printed" (units: Units) {
+  expect parse("{Number { units }}") == Number { units }
+}
+
+type Digit = Int where 0 <= it <= 9
+type Digits = List<Digit> where it.size <= 18
+type Exponent = Int where -35 <= it <= 35
+
+// The place before the point is 0.
+fn units_in_place(place: Int) -> i128 {
+  if place == -15 { 1 } else { 10 * units_in_place(place - 1) }
+}
+
+// The slow way: add up what each digit is worth in its place.
+test "a number is read exactly as it was typed, or else refused" (
+  is_negative: Bool,
+  whole: Digits,
+  fraction: Digits,
+  exponent: Exponent,
+) {
+  var units: i128 = 0, fits = whole.size + fraction.size > 0
+  for i, digit in whole + fraction {
+    place = whole.size - 1 - i + exponent
+    if digit == 0 { continue }
+    if -15 <= place < 15 { units += i128(digit) * units_in_place(place) } else { fits = false }
+  }
+
+  (before, after) = (whole.map(it => "{it}").join(""), fraction.map(it => "{it}").join(""))
+  (sign, expected) = if is_negative { ("-", -units) } else { ("", units) }
+  expect parse("{sign}{before}.{after}e{exponent}")?.units
+    == if fits { some(expected) } else { none }
+}
+
 test "no text makes the reader panic" (text: Text) { _ = parse(text) }
 
 test "differences are exact" {

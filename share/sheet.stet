@@ -42,6 +42,15 @@ pub fn Sheet.has_same_answers(self, other: Sheet) -> Bool {
 pub data Tally { within: Int, outside: Int, missing: Int }
 
 pub fn Sheet.tally(self) -> Tally {
+  claim result.within + result.outside + result.missing == @standards.size
+  claim result.missing == @standards.count(it => @results.get(it.case_id) is none)
+  claim result.outside == @standards.count(it => {
+    @results.get(it.case_id) is some(value) and not is_within_tolerance(value, it.target)
+  })
+
+  // The figures beside a verdict never tell a different story from it.
+  claim @passes() == (result.within > 0 and result.outside == 0 and result.missing == 0)
+
   within = @standards.count(standard => @meets(standard))
   missing = @standards.count(standard => not @results.has(standard.case_id))
   Tally { within, missing, outside: @standards.size - within - missing }

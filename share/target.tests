@@ -26,6 +26,11 @@ test "a tolerance reads back as it's printed" {
   expect "{target("1", "± 0.5 %").tolerance}" == "0.5%"
 }
 
+// A verdict's tolerances are saved as text, so one that didn't would change after a restart.
+test "every tolerance reads back as itself" (tolerance: Tolerance) {
+  expect Tolerance.read("{tolerance}") == tolerance
+}
+
 test "a tolerance can't be negative, over 100% or rounded" {
   expect Tolerance.read(each("-1", "-1%", "100.1%", "0.0000001%", "%", "", "1%%")) is none
 }

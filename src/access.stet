@@ -14,6 +14,9 @@ pub table has_duty(role: Role, duty: Duty) -> Bool {
   _          | _              => false
 }
 
+claim every role: Role { has_duty(role, :manage_people) == (role == :admin) }
+claim every role: Role { Duty.all.count(duty => has_duty(role, duty)) <= 1 }
+
 // Someone who has been let in. Only this module can make one, and every row of the log takes one.
 pub check Viewer {}
 
