@@ -87,6 +87,7 @@ pub fn drift_of(take points: List<Point>, target: Target) -> Drift {
     some(_) => condition_by_rule(measured.map(it => it.value), target)
   }
 
+  claim result.points == old points
   claim result.latest == measured.last()?.value
   claim result.offset == (offsets.last() else 0)
   claim if measured.is_empty() {

@@ -39,7 +39,8 @@ pub fn Track.condition(self) -> Condition {
   if percent >= 25 and a < b < c < d { :creeping } else { :steady }
 }
 
-// Hands out the drift a tenth at a time, each to the release that last carried the result across it.
+// Hands out the drift a tenth at a time, each to the release that last carried the result across
+// it.
 pub fn Track.shares(self) -> List<Blame> {
   (offsets, measured) = (@offsets(), @readings.filter(it => it.value is not none))
   side = if @offset() < 0 { -1 } else { 1 }
