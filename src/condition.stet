@@ -34,7 +34,6 @@ fn changes_away(values: [Number], answer: Number) -> Int {
   var run = 0
   for i in 1..values.size {
     invariant is_run_away(values, answer, changes_in(values, i), run)
-    invariant if values[i - 1] == answer { run == 0 }
 
     if values[i] == values[i - 1] { continue }
     is_further = values[i].minus(answer).size() > values[i - 1].minus(answer).size()

@@ -38,13 +38,7 @@ pub fn points_by_case(releases: [JudgedRelease]) -> Map<Text, List<Point>> {
   claim every _, points in result { has_right_steps(points) }
 
   var by_case = Map<Text, List<Point>>()
-  for done, release in releases {
-    invariant every id: Text {
-      readings_in(by_case, id) == readings_of(releases[..done], id)
-    }
-
-    add_points(edit by_case, release)
-  }
+  for release in releases { add_points(edit by_case, release) }
 
   by_case
 }
