@@ -1,4 +1,5 @@
 // The screens about releases, read back against figures that were worked out by hand.
+import calls { Edit }
 import test_tabs { BrowserTab, css, open_blank_tab }
 import server/scenarios { becomes_true, wait }
 import ./case_reports { drifting_yard, rows_of }
@@ -6,6 +7,7 @@ import ./cases { adding_case, revise }
 import ./judging { correcting }
 import ./main { play }
 import ./people { invited }
+import ./release { Label }
 import ./releases { Yard, entering, log_release, open_release, sheet_of, shown, small_yard }
 
 with scenarios, test_tabs
@@ -168,6 +170,21 @@ test "a pass isn't recorded if the answer changed while the question was open" {
     tab.click("Record a pass")
     expect tab.has_text(css("body"), "has just changed") and shown(dev, id).passed is none
     expect tab.is_visible("This would fail. 1 within tolerance, 1 outside.")
+  })
+}
+
+test "a pass isn't recorded if the release was renamed while the question was open" {
+  play(() => {
+    Yard { dev, hull, tank, .. } = small_yard()
+    id = open_release(dev, "1.0", [(hull, "8000"), (tank, "300")])
+    tab = dev.open_tab("/releases/{id}")
+    tab.click("Record verdict")
+    renaming = Edit.of(Label { name: "1.0" }, Label { name: "2.0" })
+    _ = invited("bo", :developer).0.send(Server.releases.relabel(id, renaming))
+    wait(15s)
+    expect tab.is_visible("Record that 1.0 passes?")
+    tab.click("Record a pass")
+    expect shown(dev, id).passed is none and tab.has_text(css("body"), "has just changed")
   })
 }
 
