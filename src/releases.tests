@@ -47,8 +47,12 @@ pub fn log_release(developer: TestClient, name: Str, results: [(Str, Str)]) -> T
   id
 }
 
-fn judging_as_shown(developer: TestClient, id: Str) -> ExportCall<()> {
+pub fn judging_as_shown(developer: TestClient, id: Str) -> ExportCall<()> {
   Server.judging.judge(id, Seen.of(sheet_of(developer, id)))
+}
+
+pub fn discarding_as_shown(developer: TestClient, id: Str) -> ExportCall<()> {
+  Server.releases.discard(id, Seen.of(sheet_of(developer, id)))
 }
 
 pub fn entering(id: Str, case_id: Str, value: Str) -> ExportCall<()> {
@@ -101,6 +105,63 @@ test "no verdict is given on answers or results that the developer hasn't seen" 
 
     expect dev.send(judging_late) fails e and e.message.contains("has just changed")
     expect dev.send(Server.releases.discard(id, seen)) fails e and e.code == "changed_elsewhere"
+  })
+}
+
+// What someone else may do while a developer is being asked whether they're sure.
+type Meanwhile =
+  | nothing_at_all
+  | rename_release
+  | write_notes
+  | enter_result
+  | clear_result
+  | add_case
+  | rename_case
+  | describe_case
+  | revise_answer
+  | retire_case
+
+fn Meanwhile.happen(self, yard: Yard, id: Str) {
+  Yard { ann, dev, hull, tank } = yard
+  (label, details) = (shown(dev, id).label, Details { name: "Hull", unit: "t" })
+  match self {
+    :nothing_at_all => {}
+    :rename_release =>
+      _ = dev.send(Server.releases.relabel(id, Edit.of(label, Label { ..label, name: "2.0" })))
+    :write_notes =>
+      _ = dev.send(Server.releases.relabel(id, Edit.of(label, Label { ..label, notes: "A mesh" })))
+    :enter_result => dev.send(entering(id, tank, "300"))
+    :clear_result => {
+      cleared = Entry { case_id: hull, was: number("8000"), now: none }
+      dev.send(Server.releases.enter_results(id, [cleared]))
+    }
+    :add_case => _ = ann.send(adding_case("Trim", "1", "0.1"))
+    :rename_case => {
+      renamed = Details { ..details, name: "Ship" }
+      _ = ann.send(Server.cases.describe(hull, Edit.of(details, renamed)))
+    }
+    :describe_case => {
+      described = Details { ..details, description: "At design draft" }
+      _ = ann.send(Server.cases.describe(hull, Edit.of(details, described)))
+    }
+    :revise_answer => revise(ann, hull, "9000", "10")
+    :retire_case => ann.send(Server.cases.retire(tank, "Scrapped"))
+  }
+}
+
+test "a release is judged or discarded exactly when it's still as its screen showed it" {
+  set_time_limit(2m)
+  play(() => {
+    yard = small_yard()
+    id = open_release(yard.dev, "1.0", [(yard.hull, "8000")])
+    deciding = each(judging_as_shown(yard.dev, id), discarding_as_shown(yard.dev, id))
+    before = shown(yard.dev, id)
+    Meanwhile.all[each(0..Meanwhile.all.size)].happen(yard, id)
+    if shown(yard.dev, id) == before {
+      yard.dev.send(deciding)
+    } else {
+      expect yard.dev.send(deciding) fails e and e.code == "changed_elsewhere"
+    }
   })
 }
 
