@@ -37,7 +37,7 @@ The brief is silent on these. Each says what the app does for now.
 - A case's unit is fixed once a release has used the case.
 - One release is open at a time. Its results don't count as drift until it's judged, and it can't be judged while no case is in use.
 - A release can be judged with results missing, and then fails.
-- A result that someone else has just changed isn't overwritten, and a verdict is only given on the results and answers that the developer was shown.
+- A result that someone else has just changed isn't overwritten, and a release is only judged or discarded with the name, notes, results and answers that the developer was shown.
 - Charts and lists follow each release's last verdict. The CSV file has all of them.
 - "The previous release" is the last earlier one that has a result for that case.
 - A case's status is measured against today's answer. It's "near the limit" from 80% of its tolerance. It's "creeping" from 25%, if its last three changes all went away from the answer. It's "result missing" if its last release had none. A result that's exactly the answer is "steady", even with no tolerance.

@@ -85,6 +85,11 @@ pub fn State.unjudged_release(self, viewer: Viewer, id: Str) -> Release {
   @release(viewer, id)
 }
 
+pub fn State.candidate(self, viewer: Viewer, release_id: Str) -> Candidate {
+  saved = @unjudged_release(viewer, release_id)
+  Candidate { label: saved.label, sheet: @todays_sheet(viewer, saved.results) }
+}
+
 // Only the newest release can be open.
 pub fn State.open_release(self, viewer: Viewer) -> (Text, Release)? {
   (id, newest) = try @releases.all().reversed().limit(1).to_list().first()

@@ -8,7 +8,9 @@ import ./judging { correcting }
 import ./main { play }
 import ./people { invited }
 import ./release_reports
-import ./releases { entering, log_release, open_release, sheet_of, small_yard }
+import ./releases {
+  discarding_as_shown, entering, judging_as_shown, log_release, open_release, sheet_of, small_yard,
+}
 import ./cases { adding_case }
 import ./case_reports
 
@@ -43,15 +45,17 @@ test "someone who hasn't been let in can't tell what's in the log" with scenario
     (yard, stranger) = (small_yard(), joined("mal"))
     id = open_release(yard.dev, "1.0", [])
     seen = Seen.of(sheet_of(yard.dev, id))
+    deciding = [judging_as_shown(yard.dev, id), discarding_as_shown(yard.dev, id)]
     _ = worlds.secretly(owner: yard.dev, outsiders: [stranger, anonymous()], () => {
       _ = yard.ann.post_call(adding_case("Trim", "1", "0.1"))
       yard.dev.send(entering(id, yard.hull, "8001"))
-      yard.dev.post_call(Server.judging.judge(id, Seen.of(sheet_of(yard.dev, id))))
+      yard.dev.post_call(judging_as_shown(yard.dev, id))
     })
 
     looser = Edit.of(target("8000", "10"), target("8000", "20"))
     for outsider in [stranger, anonymous()] {
       _ = outsider.post_call(entering(id, yard.hull, "8002"))
+      for call in deciding { _ = outsider.post_call(call) }
       _ = outsider.post_call(correcting(id, 1, yard.hull, "8002"))
       _ = outsider.post_call(Server.judging.judge_again(id, seen))
       _ = outsider.post_call(Server.cases.revise_answer(yard.hull, looser, "Why not"))

@@ -10,7 +10,7 @@ import ./judging { correcting }
 import ./main { play }
 import ./overview
 import ./people { invited }
-import ./releases { log_release, open_release, sheet_of, shown }
+import ./releases { discarding_as_shown, log_release, open_release, shown }
 
 // The numbers are small, so that results often land on a limit.
 type Small = Int where -2 <= it <= 2
@@ -99,9 +99,7 @@ fn Model.retire_or_restore(edit self, slot: Int) {
 }
 
 fn Model.release(edit self, values: [Int?], is_judged: Bool = true) {
-  if @draft_id.take() is some(id) {
-    @dev.send(Server.releases.discard(id, Seen.of(sheet_of(@dev, id))))
-  }
+  if @draft_id.take() is some(id) { @dev.send(discarding_as_shown(@dev, id)) }
 
   var results = Map<Text, Int>()
   for i, case in @in_use() {

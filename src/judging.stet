@@ -4,22 +4,22 @@ import server/backend { Tx }
 import ../share/number { Number }
 import ../share/sheet { Sheet }
 import ./reference_case { Reason }
+import ./release { Candidate }
 import ./stamp { Stamp }
 import ./state { State, Viewer }
 import ./verdict { Verdict }
 
-const sheet_has_changed =
-  "A result or a checked answer has just changed. Look again, and then ask for the verdict."
+const has_changed =
+  "This release or one of its cases has just changed. Look again, and then ask for the verdict."
 
 const no_cases = "There are no reference cases to judge it by. An architect has to add one."
 
-// A verdict can't be taken back, so it's only given on the sheet that the developer was looking at.
-export mutation judge(edit db: State, edit tx: Tx, id: Text, seen: Seen<Sheet>) {
-  viewer = state.developer(tx)
-  sheet = db.todays_sheet(viewer, db.unjudged_release(viewer, id).results)
-  seen.check_unchanged(sheet, message: sheet_has_changed)
-  if sheet.standards.is_empty() { fail calls.invalid(no_cases) }
-  db.add_verdict(id, 1, Verdict(sheet, :first, Stamp(tx)))
+// A verdict can't be taken back, so it's only given on what the developer was looking at.
+export mutation judge(edit db: State, edit tx: Tx, id: Text, seen: Seen<Candidate>) {
+  candidate = db.candidate(state.developer(tx), id)
+  seen.check_unchanged(candidate, message: has_changed)
+  if candidate.sheet.standards.is_empty() { fail calls.invalid(no_cases) }
+  db.add_verdict(id, 1, Verdict(candidate.sheet, :first, Stamp(tx)))
 }
 
 // Puts right a result that was mistyped or left out. The new verdict has the same answers as the
@@ -60,7 +60,7 @@ export mutation judge_again(edit db: State, edit tx: Tx, id: Text, seen: Seen<Sh
   }
 
   sheet = db.todays_sheet(viewer, standing.sheet.results)
-  seen.check_unchanged(sheet, message: sheet_has_changed)
+  seen.check_unchanged(sheet, message: has_changed)
   db.add_verdict(id, number + 1, Verdict(sheet, :judged_again, Stamp(tx)))
 }
 

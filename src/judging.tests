@@ -8,7 +8,7 @@ import ./cases { adding_case, revise }
 import ./main { play }
 import ./people { invited }
 import ./reference_case { Details }
-import ./releases { Yard, log_release, open_release, sheet_of, shown, small_yard }
+import ./releases { Yard, judging_as_shown, log_release, open_release, sheet_of, shown, small_yard }
 
 with scenarios
 
@@ -119,11 +119,11 @@ test "a verdict that races with a new answer is given on the old one, or not at 
   play(() => {
     Yard { ann, dev, hull, tank } = small_yard()
     id = open_release(dev, "1.0", [(hull, "8000"), (tank, "300")])
-    seen = sheet_of(dev, id)
+    (seen, judging) = (sheet_of(dev, id), judging_as_shown(dev, id))
     revision = Edit.of(target("8000", "10"), target("9000", "10"))
     outcomes = simulate(only: [], () => {
       tasks.map_index(2, i => if i == 0 {
-        outcome_of(dev, Server.judging.judge(id, Seen.of(seen)))
+        outcome_of(dev, judging)
       } else {
         outcome_of(ann, Server.cases.revise_answer(hull, revision, "Added the keel"))
       })

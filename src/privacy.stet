@@ -12,7 +12,7 @@ import ./cases
 import ./judging
 import ./overview
 import ./reference_case { Details, Reason }
-import ./release { Label }
+import ./release { Candidate, Label }
 import ./release_reports
 import ./releases { Entry }
 import ./roles { Role }
@@ -39,8 +39,8 @@ pub type Mutation =
   | start(Label)
   | relabel(id: Text, Edit<Label>)
   | enter_results(id: Text, List<Entry>)
-  | discard(id: Text, Seen<Sheet>)
-  | judge(id: Text, Seen<Sheet>)
+  | discard(id: Text, Seen<Candidate>)
+  | judge(id: Text, Seen<Candidate>)
   | correct(id: Text, Seen<Int>, case_id: Text, Number, Reason)
   | judge_again(id: Text, Seen<Sheet>)
 

@@ -1,5 +1,6 @@
 // A release of the calculation software. It's open until its first verdict.
 import ../share/number { Number }
+import ../share/sheet { Sheet }
 import ./reference_case { Note }
 import ./stamp { Stamp }
 
@@ -11,3 +12,7 @@ pub data Label { name: ReleaseName, notes: Note = "" }
 
 // `results` is by case id. The first verdict takes a copy, and corrections are made in later ones.
 pub data Release { label: Label, started: Stamp, results: Map<Text, Number> = Map() }
+
+// All that a developer sees of an open release when they judge or discard it. Neither can be taken
+// back, so each is refused if any of this has changed.
+pub data Candidate { label: Label, sheet: Sheet }

@@ -3,8 +3,7 @@ import calls { Edit, Seen }
 import unicode
 import server/backend { Tx }
 import ../share/number { Number }
-import ../share/sheet { Sheet }
-import ./release { Label, Release }
+import ./release { Candidate, Label, Release }
 import ./stamp { Stamp }
 import ./state { State, Viewer }
 
@@ -66,10 +65,8 @@ export mutation enter_results(edit db: State, edit tx: Tx, id: Text, entries: Li
   db.put_release(id, saved)
 }
 
-export mutation discard(edit db: State, edit tx: Tx, id: Text, seen: Seen<Sheet>) {
-  viewer = state.developer(tx)
-  saved = db.unjudged_release(viewer, id)
-  seen.check_unchanged(db.todays_sheet(viewer, saved.results))
+export mutation discard(edit db: State, edit tx: Tx, id: Text, seen: Seen<Candidate>) {
+  seen.check_unchanged(db.candidate(state.developer(tx), id))
   db.remove_release(id)
 }
 

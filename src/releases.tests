@@ -8,6 +8,7 @@ import ./main { play }
 import ./people { invited }
 import ./reference_case { Details }
 import ./release_reports { ShownRelease }
+import ../share/sheet { Sheet }
 
 with scenarios
 
@@ -47,12 +48,17 @@ pub fn log_release(developer: TestClient, name: Str, results: [(Str, Str)]) -> T
   id
 }
 
+fn as_shown(reader: TestClient, id: Str) -> Seen<Candidate> {
+  found = shown(reader, id)
+  Seen.of(Candidate { label: found.label, sheet: found.todays_sheet })
+}
+
 pub fn judging_as_shown(developer: TestClient, id: Str) -> ExportCall<()> {
-  Server.judging.judge(id, Seen.of(sheet_of(developer, id)))
+  Server.judging.judge(id, as_shown(developer, id))
 }
 
 pub fn discarding_as_shown(developer: TestClient, id: Str) -> ExportCall<()> {
-  Server.releases.discard(id, Seen.of(sheet_of(developer, id)))
+  Server.releases.discard(id, as_shown(developer, id))
 }
 
 pub fn entering(id: Str, case_id: Str, value: Str) -> ExportCall<()> {
@@ -96,7 +102,7 @@ test "no verdict is given on answers or results that the developer hasn't seen" 
   play(() => {
     Yard { ann, dev, hull, tank } = small_yard()
     id = open_release(dev, "1.0", [(hull, "8000")])
-    (judging_late, seen) = (judging_as_shown(dev, id), Seen.of(sheet_of(dev, id)))
+    (judging_late, discarding_late) = (judging_as_shown(dev, id), discarding_as_shown(dev, id))
     match each(1, 2, 3) {
       1 => revise(ann, hull, "9000", "10")
       2 => _ = ann.send(adding_case("Trim", "1", "0.1"))
@@ -104,7 +110,7 @@ test "no verdict is given on answers or results that the developer hasn't seen" 
     }
 
     expect dev.send(judging_late) fails e and e.message.contains("has just changed")
-    expect dev.send(Server.releases.discard(id, seen)) fails e and e.code == "changed_elsewhere"
+    expect dev.send(discarding_late) fails e and e.code == "changed_elsewhere"
   })
 }
 
@@ -169,7 +175,7 @@ test "a judged release can't be filled in, judged afresh, renamed or discarded" 
   play(() => {
     Yard { dev, hull, tank, .. } = small_yard()
     id = log_release(dev, "1.0", [(hull, "8000")])
-    discarding = Server.releases.discard(id, Seen.of(sheet_of(dev, id)))
+    discarding = discarding_as_shown(dev, id)
     for call in [entering(id, tank, "300"), judging_as_shown(dev, id), discarding] {
       expect dev.send(call) fails e and e.message.contains("already been judged")
     }
@@ -189,7 +195,7 @@ test "one release is open at a time, and each has a name of its own" {
     id = open_release(dev, "1.1", [])
     expect open_release(dev, "1.2", []) fails e and e.message.starts_with("1.1 is still open.")
     judging_late = judging_as_shown(dev, id)
-    dev.send(Server.releases.discard(id, Seen.of(sheet_of(dev, id))))
+    dev.send(discarding_as_shown(dev, id))
     _ = open_release(dev, "1.1", [])
     expect dev.send(judging_late) fails e and e.kind is :not_found
   })

@@ -12,7 +12,7 @@ import server/store
 import ../share/number { Number }
 import ../share/sheet { Sheet, Standard }
 import ./reference_case { Case }
-import ./release { Release }
+import ./release { Candidate, Release }
 import ./roles { Role }
 import ./verdict { Verdict }
 

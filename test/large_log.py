@@ -66,6 +66,11 @@ def invited(admin, role):
     return signed_in(role)
 
 
+def judge(developer, release):
+    shown = developer.call("release_reports/one", id=release)
+    developer.call("judging/judge", id=release, seen={"label": shown["label"], "sheet": shown["todays_sheet"]})
+
+
 def fill(architect, developer):
     """Every case creeps up by 0.01 a release, and so reaches its limit of 1 in release 100."""
     target = {"answer": "8000", "tolerance": "1"}
@@ -77,8 +82,7 @@ def fill(architect, developer):
         release = developer.call("releases/start", label={"name": f"v{n}"})
         entries = [{"case_id": case, "now": str(8000 + Decimal(n) / 100)} for case in cases]
         developer.call("releases/enter_results", id=release, entries=entries)
-        sheet = developer.call("release_reports/one", id=release)["todays_sheet"]
-        developer.call("judging/judge", id=release, seen=sheet)
+        judge(developer, release)
 
 
 def check(reader):

@@ -7,6 +7,7 @@ import extra/data_table/grid
 import widgets/dialog
 import ../../share/sheet { Sheet }
 import ../../src/judging
+import ../../src/release { Candidate }
 import ../../src/release_reports { ShownRelease }
 import ../../src/releases { Entry }
 import ./figures { tally_text }
@@ -18,6 +19,7 @@ pub view OpenRelease(release: ShownRelease, may_edit: Bool) {
     .filter(call => call.args.id == release.id)
     .flat_map(call => call.args.entries)
   live sheet = with_entries(release.todays_sheet, @unsaved)
+  live candidate = Candidate { label: release.label, sheet: @sheet }
   live columns = result_columns("Checked answer")
   live table = data_table.table(
     result_rows(@sheet, release.previous),
@@ -43,11 +45,11 @@ pub view OpenRelease(release: ShownRelease, may_edit: Bool) {
     <p role="status"><strong>{forecast(@sheet)}</strong>" {tally_text(@sheet.tally())}."</p>
     if may_edit {
       <div class="row">
-        <button class="ghost" on.click={await discard(release, @sheet)}>"Discard"</button>
+        <button class="ghost" on.click={await discard(release.id, @candidate)}>"Discard"</button>
         <button
           class="primary"
           disabled={@cursor.editing?.problem is not none}
-          on.click={await judge(release, @sheet)}
+          on.click={await judge(release.id, @candidate)}
         >
           "Record verdict"
         </button>
@@ -95,22 +97,24 @@ fn forecast(sheet: Sheet) -> Literal {
   }
 }
 
-fn judge(release: ShownRelease, sheet: Sheet) {
+fn judge(id: Text, candidate: Candidate) {
+  Candidate { label, sheet } = candidate
   outcome = if sheet.passes() { "pass" } else { "fail" }
   is_sure = await dialog.confirm(
-    "Record that {release.label.name} {if sheet.passes() { "passes" } else { "fails" }}?",
+    "Record that {label.name} {if sheet.passes() { "passes" } else { "fails" }}?",
     detail: "{tally_text(sheet.tally())}. A verdict stays in the log for good.",
     accept: "Record a {outcome}",
     is_destructive: not sheet.passes(),
   )
 
-  // allow(unchecked-edit): This is the very sheet that the question described.
-  if is_sure { await Server.judging.judge(release.id, Seen.of(sheet)) }
+  // allow(unchecked-edit): This is just what the question described.
+  if is_sure { await Server.judging.judge(id, Seen.of(candidate)) }
 }
 
-fn discard(release: ShownRelease, sheet: Sheet) {
+fn discard(id: Text, candidate: Candidate) {
+  Candidate { label, sheet } = candidate
   is_sure = await dialog.confirm(
-    "Discard {release.label.name}?",
+    "Discard {label.name}?",
     detail: "It has {sheet.results.size.with_noun("result", "results")}, which will be lost.",
     accept: "Discard release",
     is_destructive: true,
@@ -118,7 +122,7 @@ fn discard(release: ShownRelease, sheet: Sheet) {
 
   if not is_sure { return }
 
-  // allow(unchecked-edit): This is the very sheet that the question described.
-  await Server.releases.discard(release.id, Seen.of(sheet))
+  // allow(unchecked-edit): This is just what the question described.
+  await Server.releases.discard(id, Seen.of(candidate))
   router.replace("/releases")
 }
