@@ -1,10 +1,12 @@
 // The screens about cases, read back against figures that were worked out by hand.
+import calls { Seen }
 import test_tabs { BrowserTab, css }
 import server/scenarios { wait }
 import ./cases { adding_case, revise }
 import ./main { play }
 import ./people { invited }
-import ./releases { Yard, log_release, open_release, small_yard }
+import ./releases { Yard, log_release, open_release, shown, small_yard }
+import ./judging
 
 with scenarios, test_tabs
 
@@ -134,6 +136,21 @@ test "an architect renames a case, retires it and brings it back" {
     expect tab.title() == "Displacement" and tab.is_visible("Retired by ann, Mar 1, 2027: Sold")
     tab.click("Bring it back")
     expect tab.is_visible("No results yet")
+  })
+}
+
+test "a case keeps a result that failed a release, though that's judged again without it" {
+  play(() => {
+    Yard { ann, dev, hull, tank } = small_yard()
+    _ = log_release(dev, "1.0", [(hull, "8000"), (tank, "300")])
+    id = log_release(dev, "1.1", [(hull, "8500"), (tank, "300")])
+    ann.send(Server.cases.retire(hull, "Sold"))
+    dev.send(Server.judging.judge_again(id, Seen.of(shown(dev, id).todays_sheet)))
+    tab = ann.open_tab("/cases/{hull}")
+    tab.click("Bring it back")
+    expect tab.texts(css("h1 .badge")) == ["Out of tolerance"]
+    expect rows_of(tab)
+      == ["1.1 | 8000 ± 10 t | 8500 | +500 | +500 | 5000%", "1.0 | 8000 ± 10 t | 8000 |  | 0 | 0%"]
   })
 }
 
