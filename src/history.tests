@@ -41,14 +41,14 @@ fn ModelVerdict.count_within(self) -> Int {
 
 fn ModelVerdict.passes(self) -> Bool { @count_within() == @cases.size }
 
-// The case's result, if this verdict was given on that case.
-fn ModelVerdict.result_for(self, case_id: Str) -> Int? {
-  if @cases.any(case => case.id == case_id) { @results.get(case_id) } else { none }
-}
-
 data ModelRelease { id: Text, verdicts: List<ModelVerdict> }
 
 fn ModelRelease.standing(self) -> ModelVerdict { @verdicts[@verdicts.size - 1] }
+
+// The last verdict that was given on this case, if any was.
+fn ModelRelease.last_word_on(self, case_id: Str) -> ModelVerdict? {
+  copy @verdicts.last_where(verdict => verdict.cases.any(case => case.id == case_id))
+}
 
 // `releases` has only those that were judged.
 data Model {
@@ -64,9 +64,8 @@ fn Model.in_use(self) -> List<ModelCase> { @cases.filter(case => not case.is_ret
 fn Model.track(self, case: ModelCase) -> Track {
   var readings = List<Reading>()
   for number, release in @releases {
-    if release.standing().cases.any(it => it.id == case.id) {
-      readings.push(Reading { release: number, value: release.standing().results.get(case.id) })
-    }
+    verdict = release.last_word_on(case.id) else continue
+    readings.push(Reading { release: number, value: verdict.results.get(case.id) })
   }
 
   Track { answer: case.answer, tolerance: case.tolerance, readings }
@@ -168,7 +167,8 @@ fn Model.check_release(self, number: Int) {
   expect found.verdicts.map(it => lines_of(it.sheet)) == verdicts.map(it => it.lines())
   expect number == @releases.size - 1 or not found.may_be_judged_again
   for case in @cases {
-    previous = @releases[..number].filter_map(it => it.standing().result_for(case.id)).last()
+    previous =
+      @releases[..number].filter_map(it => it.last_word_on(case.id)?.results.get(case.id)).last()
     expect found.previous.get(case.id).map(it => "{it.value}") == previous.map(tenths)
   }
 }
@@ -177,6 +177,11 @@ fn Model.check_case(self, case: ModelCase) {
   (drift, track) = (@dev.send(Server.case_reports.one(case.id)).summary.drift, @track(case))
   expect drift.points.map(it => (it.release, it.value.map(value => "{value}")))
     == track.readings.map(it => ("v{it.release}", it.value.map(tenths)))
+  expect drift.points.map(it => "{it.target.answer} ± {it.target.tolerance}")
+    == @releases
+      .filter_map(release => release.last_word_on(case.id))
+      .flat_map(verdict => verdict.cases.filter(it => it.id == case.id))
+      .map(it => "{tenths(it.answer)} ± {tenths(it.tolerance)}")
   expect drift.offset.plain() == tenths(track.offset())
   expect drift.condition == track.condition()
   expect drift.shares.sum(share => i128(share.amount)) == i128(drift.offset.size())
@@ -202,10 +207,19 @@ fn Model.check_overview(self) {
   expect found.main_count == main_count(shares)
 }
 
+// Each case's id, with that of every release on its chart.
+fn Model.charted(self) -> List<(Text, Text)> {
+  @cases.flat_map(case => {
+    points = @dev.send(Server.case_reports.one(case.id)).summary.drift.points
+    points.map(point => (case.id, point.release_id))
+  })
+}
+
 // Takes the steps, and then compares all that the server shows with the model.
 fn replay(steps: [Step]) -> Model {
   var model = Model { ann: invited("ann", :architect).0, dev: invited("dev", :developer).0 }
   model.define(0, 0, 1)
+  var charted = List<(Text, Text)>()
   for step in steps {
     match step {
       :define(slot, answer, tolerance) => model.define(slot, answer, tolerance)
@@ -216,6 +230,10 @@ fn replay(steps: [Step]) -> Model {
       :correct(at, slot, value) => model.correct(at, slot, value)
       :judge_again => model.judge_again()
     }
+
+    // Whatever the model says, nothing that anyone does takes a release off a case's chart.
+    earlier = replace(edit charted, model.charted())
+    expect earlier.all(point => charted.has(point))
   }
 
   for number in 0..model.releases.size { model.check_release(number) }
@@ -238,6 +256,10 @@ test "histories that end in each status match the model" with scenarios {
     (
       [:retire_or_restore(1), :release(none, 0, 0), :retire_or_restore(1), :define(1, 0, 0)],
       [:missing, :outside],
+    ),
+    (
+      [:define(1, 0, 2), :judge_again, :retire_or_restore(1), :judge_again, :release(2, 0, 0)],
+      [:steady, :outside],
     ),
   )
 
