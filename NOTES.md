@@ -38,7 +38,7 @@ The brief is silent on these. Each says what the app does for now.
 - One release is open at a time. Its results don't count as drift until it's judged, and it can't be judged while no case is in use.
 - A release can be judged with results missing, and then fails.
 - A result that someone else has just changed isn't overwritten, and a release is only judged or discarded with the name, notes, results and answers that the developer was shown.
-- Charts and lists follow each release's last verdict. The CSV file has all of them.
+- Lists of releases follow each one's last verdict. A case's chart and figures follow the last verdict that had that case, so judging a release again after a case is retired takes nothing off its chart. The CSV file has every verdict.
 - "The previous release" is the last earlier one that has a result for that case.
 - A case's status is measured against today's answer. It's "near the limit" from 80% of its tolerance. It's "creeping" from 25%, if its last three changes all went away from the answer. It's "result missing" if its last release had none. A result that's exactly the answer is "steady", even with no tolerance.
 - "Most of the drift" is the fewest releases whose shares make more than half. Of two equal shares, the later release's comes first. Across cases, a share is weighed against its case's tolerance, or against its whole drift if the tolerance is zero.

@@ -46,12 +46,12 @@ pub fn points_by_case(releases: [JudgedRelease]) -> Map<Text, List<Point>> {
 fn add_points(edit by_case: Map<Text, List<Point>>, release: JudgedRelease) {
   proved require every _, points in by_case { has_right_steps(points) }
   claim every _, points in by_case { has_right_steps(points) }
-  spec standards = release.verdict.sheet.standards
+  spec standards = release.sheet.standards
   claim every id: Text {
     readings_in(by_case, id) == readings_in(old by_case, id) + readings_on(release, standards, id)
   }
 
-  sheet = release.verdict.sheet
+  sheet = release.sheet
   for done, Standard { case_id, target, .. } in sheet.standards {
     invariant every _, earlier in by_case { has_right_steps(earlier) }
     invariant every id: Text {
@@ -168,13 +168,13 @@ spec fn readings_in(by_case: Map<Text, List<Point>>, case_id: Text) -> [Reading]
   (by_case.get(case_id) else []).map(it => (it.release_id, it.release, it.value, it.target))
 }
 
-// One for each release whose verdict has the case, in their order.
+// One for each release that was judged on the case, in their order.
 spec fn readings_of(releases: [JudgedRelease], case_id: Text) -> [Reading] {
-  releases.flat_map(release => readings_on(release, release.verdict.sheet.standards, case_id))
+  releases.flat_map(release => readings_on(release, release.sheet.standards, case_id))
 }
 
 spec fn readings_on(release: JudgedRelease, standards: [Standard], case_id: Text) -> [Reading] {
-  value = release.verdict.sheet.results.get(case_id)
+  value = release.sheet.results.get(case_id)
   standards
     .filter(it => it.case_id == case_id)
     .map(it => (release.id, release.name, value, it.target))

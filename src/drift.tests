@@ -1,8 +1,6 @@
 import ../share/number { number }
 import ../share/sheet { Sheet }
 import ../share/target { target }
-import ./stamp { Stamp }
-import ./verdict { Verdict }
 
 // Releases "1", "2" and so on, each judged against 100 ± 10. A blank is a missing result.
 fn releases_with(values: [Str]) -> List<JudgedRelease> {
@@ -17,8 +15,7 @@ fn releases_with(values: [Str]) -> List<JudgedRelease> {
   List.filled_by(values.size, i => {
     var sheet = Sheet { standards: [standard], results: Map() }
     if not values[i].is_empty() { sheet.results["hull"] = number(values[i]) }
-    verdict = Verdict(sheet, :first, Stamp { user_id: "dev", at: Moment.epoch() })
-    JudgedRelease { id: "{i + 1}", name: "{i + 1}", notes: "", verdict }
+    JudgedRelease { id: "{i + 1}", name: "{i + 1}", notes: "", sheet }
   })
 }
 

@@ -1,22 +1,31 @@
-// The judged releases in order, each with the verdict that stands.
+// The judged releases in order, each with all the cases that it has been judged on.
+import ../share/sheet { Sheet, Standard }
 import ./state { State, Viewer }
-import ./verdict { Verdict }
 
-pub data JudgedRelease { id: Text, name: Text, notes: Text, verdict: Verdict }
+// `sheet` is that of the verdict that stands. It also has any case that was retired before the
+// release was judged again, as the last verdict on that case had it.
+pub data JudgedRelease { id: Text, name: Text, notes: Text, sheet: Sheet }
 
 // Oldest first. An open release isn't here, so a half-typed result never shows as drift.
 pub fn judged_releases(db: State, viewer: Viewer) -> List<JudgedRelease> {
   var judged = List<JudgedRelease>()
   for id, saved in db.all_releases(viewer) {
     var verdicts = db.verdicts_on(viewer, id)
-    standing = verdicts.pop() else continue
-    judged.push(JudgedRelease {
-      id,
-      name: saved.label.name,
-      notes: saved.label.notes,
-      verdict: standing,
-    })
+    var sheet = verdicts.pop()?.sheet else continue
+
+    // A new verdict never drops a result, so the one that stands still has those cases' results.
+    for _, earlier in reverse verdicts {
+      sheet.standards += left_out(earlier.sheet.standards, sheet.standards)
+    }
+
+    judged.push(JudgedRelease { id, name: saved.label.name, notes: saved.label.notes, sheet })
   }
 
   judged
+}
+
+// Those of the `earlier` standards whose cases aren't among the `later`.
+fn left_out(earlier: [Standard], later: [Standard]) -> List<Standard> {
+  kept = Set.of(later.map(standard => standard.case_id[..]))
+  earlier.filter(standard => not kept.has(standard.case_id))
 }

@@ -89,7 +89,7 @@ fn results_before(releases: [JudgedRelease], id: Str) -> Map<Text, PreviousResul
   var previous = Map<Text, PreviousResult>()
   for release in releases {
     if release.id == id { break }
-    sheet = release.verdict.sheet
+    sheet = release.sheet
     for standard in sheet.standards {
       value = sheet.results.get(standard.case_id) else continue
       previous[standard.case_id] = PreviousResult { release: release.name, value }
