@@ -252,6 +252,22 @@ test "a developer corrects a typo, and the first verdict can still be read" {
   })
 }
 
+test "a developer sees their correction, even after looking back through the verdicts" {
+  play(() => {
+    Yard { dev, hull, tank, .. } = small_yard()
+    id = log_release(dev, "1.0", [(hull, "80010")])
+    dev.send(correcting(id, 1, tank, "300"))
+    tab = dev.open_tab("/releases/{id}")
+    for link in ["Show verdict 1", "Show verdict 2"] { tab.click(link) }
+    tab.click("Correct Hull")
+    tab.type("What this release calculated", "8001")
+    tab.type("What went wrong", "An extra zero")
+    tab.click("Record correction")
+    expect tab.texts(css("td.result-cell")) == ["8001", "300"]
+    expect tab.has_text(css(".alert"), "Passed.")
+  })
+}
+
 test "a correction that was canceled doesn't turn up in another case's" {
   play(() => {
     Yard { dev, hull, tank, .. } = small_yard()
