@@ -1,5 +1,5 @@
 // The screens about releases, read back against figures that were worked out by hand.
-import calls { Edit }
+import calls { Edit, Seen }
 import test_tabs { BrowserTab, css, open_blank_tab }
 import server/scenarios { becomes_true, wait }
 import ./case_reports { drifting_yard, rows_of }
@@ -265,6 +265,25 @@ test "a developer sees their correction, even after looking back through the ver
     tab.click("Record correction")
     expect tab.texts(css("td.result-cell")) == ["8001", "300"]
     expect tab.has_text(css(".alert"), "Passed.")
+  })
+}
+
+test "by whichever way someone reaches the verdict that stands, their screen follows the next" {
+  play(() => {
+    Yard { ann, dev, hull, tank } = small_yard()
+    id = log_release(dev, "1.0", [(hull, "8100")])
+    dev.send(correcting(id, 1, tank, "300"))
+    tab = ann.open_tab("/releases/{id}?verdict=1")
+    tab.click(css(each(".verdicts a", ".alert a")))
+    expect tab.has_text(css(".alert"), "Failed. 1 within tolerance, 1 outside.")
+    if each(true, false) {
+      dev.send(correcting(id, 2, hull, "8000"))
+    } else {
+      revise(ann, hull, "8100", "10")
+      dev.send(Server.judging.judge_again(id, Seen.of(shown(dev, id).todays_sheet)))
+    }
+
+    expect becomes_true(15s, () => tab.has_text(css(".alert"), "Passed. 2 within tolerance."))
   })
 }
 
