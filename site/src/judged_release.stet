@@ -111,6 +111,9 @@ view VerdictList(release: ShownRelease, shown_number: Int) {
           </div>
           if verdict.number == shown_number {
             <span class="muted">"Shown above"</span>
+          } else if verdict.number == release.verdicts.size {
+            // With its number in the address, the screen would stay on it once it was replaced.
+            <a href="/releases/{release.id}">"Show verdict {verdict.number}"</a>
           } else {
             <a href="/releases/{release.id}?verdict={verdict.number}">
               "Show verdict {verdict.number}"
