@@ -14,8 +14,9 @@ const headings: List<Text> = [
 export query csv_text(user: User, db: State) -> Text {
   viewer = state.viewer(user)
 
-  // A spreadsheet would turn release 4.10 into 4.1 if it took that for a number.
-  var file = csv.Writer.for_people(',', [:codes])
+  // A spreadsheet would turn a release or a case called 4.10 into 4.1 if it took that for a number.
+  var file =
+    csv.Writer.for_people(',', [:codes, :general, :general, :general, :words, :words, :words])
   file.write_row(headings)
   for id, release in db.all_releases(viewer) {
     for i, verdict in db.verdicts_on(viewer, id) {
