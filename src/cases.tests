@@ -30,6 +30,14 @@ test "two cases can't have one name, however it's spelled" {
   })
 }
 
+test "a case can't take a name that only differs from another's in what doesn't show" {
+  play(() => {
+    (ann, _) = invited("ann", :architect)
+    _ = ann.send(adding_case("Trim aft", "1", "1"))
+    expect ann.send(adding_case("Trim  aft", "2", "1")) fails e and e.field == "name"
+  })
+}
+
 test "a new answer goes on top of the old one, with who set it and why" {
   play(() => {
     ((ann, _), (bo, _)) = (invited("ann", :architect), invited("bo", :architect))
