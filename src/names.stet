@@ -1,0 +1,1 @@
+// When two names count as the same.
