@@ -32,7 +32,7 @@ The brief is silent on these. Each says what the app does for now.
 ## Other rules
 - A number has up to 15 digits on each side of its point, and may be written as 1.2e-3. A comma, or a number that would need rounding, is refused.
 - A tolerance is an amount in the case's unit, or up to 100% of the answer with up to 6 decimals. It may be zero. A percentage allows an amount that's rounded down to 15 decimals. A result that's exactly on the limit passes.
-- No two cases have the same name, and no two releases do.
+- No two cases have the same name, and no two releases do. Capitals, the width of a gap and invisible characters don't make a name different.
 - A case is never deleted. A retired one is left out of new verdicts and the overview, and can be brought back.
 - A case's unit is fixed once a release has used the case.
 - One release is open at a time. Its results don't count as drift until it's judged, and it can't be judged while no case is in use.

@@ -1,8 +1,8 @@
 // What architects do to reference cases.
 import calls { Edit, Seen }
-import unicode
 import server/backend { Tx }
 import ../share/target { Target }
+import ./names
 import ./reference_case { Answer, Case, Details, Reason, Retirement }
 import ./stamp { Stamp }
 import ./state { State, Viewer }
@@ -26,7 +26,7 @@ export mutation describe(edit db: State, edit tx: Tx, id: Text, details: Edit<De
   viewer = state.architect(tx)
   var saved = db.case(viewer, id)
   changed = details.over(saved.details)
-  check_name_is_free(db, viewer, id, changed.name)
+  if changed.name != saved.details.name { check_name_is_free(db, viewer, id, changed.name) }
   if changed.unit != saved.details.unit and is_in_a_release(db, viewer, id) {
     fail calls.invalid(
       "Releases have been logged in this unit. For another unit, add a new case.",
@@ -82,9 +82,9 @@ fn is_in_a_release(db: State, viewer: Viewer, id: Str) -> Bool {
 
 // Two cases with one name would get each other's results.
 fn check_name_is_free(db: State, viewer: Viewer, id: Str, name: Str) {
-  wanted = unicode.name_key(name)
+  wanted = names.key_of(name)
   for other_id, other in db.all_cases(viewer) {
-    if other_id != id and unicode.name_key(other.details.name) == wanted {
+    if other_id != id and names.key_of(other.details.name) == wanted {
       fail calls.invalid("Another case already has that name.", field: "name")
     }
   }

@@ -1,10 +1,15 @@
 import calls { Edit }
+import server/saved_state
 import server/scenarios
+import ../share/target { target }
 import ./cases { adding_case }
 import ./main { play }
-import ./reference_case { Details }
-import ./release { Label }
+import ./reference_case { Answer, Case, Details }
+import ./release { Label, Release }
 import ./releases { Yard, log_release, open_release, small_yard }
+import ./roles { Role }
+import ./stamp { Stamp }
+import ./state { empty_log }
 
 with scenarios
 
@@ -61,4 +66,20 @@ test "a name is refused exactly when it reads the same as one that's taken" (
       way.ask_for(yard, name)
     }
   })
+}
+
+test "look-alikes that are already in a log can still be edited" {
+  var db = empty_log()
+  var architect = saved_state.fake_tx("ann", Moment.epoch(), Role.architect.rank())
+  var developer = saved_state.fake_tx("dev", Moment.epoch(), Role.developer.rank())
+  answer = Answer { target: target("1", "1"), basis: "By hand", stamp: Stamp(architect) }
+  for (id, name) in [("a", "Mk II"), ("b", "Mk  II")] {
+    db.add_case(id, Case { details: Details { name }, answers: [answer] })
+    db.add_release(id, Release { label: Label { name }, started: Stamp(developer) })
+  }
+
+  describing = Edit.of(Details { name: "Mk II" }, Details { name: "Mk II", area: "Hulls" })
+  expect cases.describe(edit db, edit architect, "a", describing).area == "Hulls"
+  noting = Edit.of(Label { name: "Mk II" }, Label { name: "Mk II", notes: "A mesh" })
+  expect releases.relabel(edit db, edit developer, "a", noting).notes == "A mesh"
 }

@@ -1,8 +1,8 @@
 // What developers do to a release before it's judged.
 import calls { Edit, Seen }
-import unicode
 import server/backend { Tx }
 import ../share/number { Number }
+import ./names
 import ./release { Candidate, Label, Release }
 import ./stamp { Stamp }
 import ./state { State, Viewer }
@@ -29,7 +29,7 @@ export mutation relabel(edit db: State, edit tx: Tx, id: Text, label: Edit<Label
     fail calls.invalid("This release has been judged, so it keeps its name.", field: "name")
   }
 
-  check_name_is_free(db, viewer, id, changed.name)
+  if changed.name != saved.label.name { check_name_is_free(db, viewer, id, changed.name) }
   saved.label = changed
   db.put_release(id, saved)
   saved.label
@@ -71,9 +71,9 @@ export mutation discard(edit db: State, edit tx: Tx, id: Text, seen: Seen<Candid
 }
 
 fn check_name_is_free(db: State, viewer: Viewer, id: Str, name: Str) {
-  wanted = unicode.name_key(name)
+  wanted = names.key_of(name)
   for other_id, other in db.all_releases(viewer) {
-    if other_id != id and unicode.name_key(other.label.name) == wanted {
+    if other_id != id and names.key_of(other.label.name) == wanted {
       fail calls.invalid("{other.label.name} is already in the log.", field: "name")
     }
   }

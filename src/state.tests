@@ -6,6 +6,8 @@ import ./reference_case { Answer, Details, Retirement }
 import ./release { Label }
 import ./stamp { Stamp }
 
+pub fn empty_log() -> State { State {} }
+
 fn stamp_of(user_id: Str) -> Stamp { Stamp { user_id, at: Moment.epoch() } }
 
 fn answer_of(value: Str, user_id: Str = "ann") -> Answer {
