@@ -1,5 +1,8 @@
 #!/usr/bin/env python3
-"""Fills the built server with 150 cases and 200 releases, and checks its figures after a restart."""
+"""Fills the built server with 150 cases and 200 releases, and checks its figures after a restart.
+
+Then it grows to 1,000 cases, and checks that every screen still opens after 1,000 corrections.
+"""
 import http.client
 import json
 import os
@@ -8,7 +11,7 @@ import subprocess
 import time
 from decimal import Decimal
 
-CASES, RELEASES = 150, 200
+CASES, RELEASES, MOST_CASES = 150, 200, 1000
 PASSWORD = "a-long-password"
 
 
@@ -66,6 +69,12 @@ def invited(admin, role):
     return signed_in(role)
 
 
+def add_cases(architect, numbers):
+    target = {"answer": "8000", "tolerance": "1"}
+    names = [f"Displacement at design draft, sample hull {n}" for n in numbers]
+    return [architect.call("cases/add", details={"name": name}, target=target, basis="By hand") for name in names]
+
+
 def judge(developer, release):
     shown = developer.call("release_reports/one", id=release)
     developer.call("judging/judge", id=release, seen={"label": shown["label"], "sheet": shown["todays_sheet"]})
@@ -73,11 +82,7 @@ def judge(developer, release):
 
 def fill(architect, developer):
     """Every case creeps up by 0.01 a release, and so reaches its limit of 1 in release 100."""
-    target = {"answer": "8000", "tolerance": "1"}
-    cases = [
-        architect.call("cases/add", details={"name": f"Case {n}"}, target=target, basis="By hand")
-        for n in range(CASES)
-    ]
+    cases = add_cases(architect, range(CASES))
     for n in range(RELEASES):
         release = developer.call("releases/start", label={"name": f"v{n}"})
         entries = [{"case_id": case, "now": str(8000 + Decimal(n) / 100)} for case in cases]
@@ -96,6 +101,24 @@ def check(reader):
     assert len(reader.call("spreadsheet/csv_text").splitlines()) == 1 + CASES * RELEASES
 
 
+def check_many_corrections(architect, developer):
+    """A release is judged before its results are typed, so each of them takes a correction."""
+    add_cases(architect, range(CASES, MOST_CASES))
+    cases = [case["id"] for case in developer.call("case_reports/list")]
+    release = developer.call("releases/start", label={"name": "Too soon"})
+    judge(developer, release)
+    for number, case in enumerate(cases, 1):
+        developer.call("judging/correct", id=release, seen=number, case_id=case, value="8000", reason="Left out")
+
+    newest = developer.call("overview/get")["releases"][0]
+    assert (newest["passed"], newest["verdict_count"]) == (True, MOST_CASES + 1)
+    assert developer.call("release_reports/list")[0] == newest
+    assert [case["drift"]["latest"] for case in developer.call("case_reports/list")] == ["8000"] * MOST_CASES
+    assert len(developer.call("case_reports/one", id=cases[0])["summary"]["drift"]["points"]) == RELEASES + 1
+    verdicts = developer.call("release_reports/one", id=release)["verdicts"]
+    assert [verdict["passed"] for verdict in verdicts] == [False] * MOST_CASES + [True]
+
+
 server = start()
 try:
     admin = wait_for(is_up)
@@ -104,6 +127,7 @@ try:
     server.wait()
     server = start()
     check(wait_for(is_up))
+    check_many_corrections(signed_in("architect"), signed_in("developer"))
 finally:
     server.kill()
     server.wait()
