@@ -96,14 +96,23 @@ pub fn State.open_release(self, viewer: Viewer) -> (Text, Release)? {
   if @is_judged(viewer, id) { none } else { (id, newest) }
 }
 
-// Oldest first.
+// Oldest first. There can be too many to hold, so only the download may call this.
 pub fn State.verdicts_on(self, _viewer: Viewer, release_id: Str) -> List<Verdict> {
   @verdicts.all().under(release_id).values()
 }
 
+// They're numbered from 1, so this is also the number of the one that stands.
+pub fn State.verdict_count(self, _viewer: Viewer, release_id: Str) -> Int {
+  @verdicts.count_under(release_id)
+}
+
+pub fn State.verdict(self, _viewer: Viewer, release_id: Str, number: Int) -> Verdict {
+  @verdicts.get((release_id, number)) else panic("a release's verdicts have no gaps")
+}
+
 // A release's last verdict, and its number.
 pub fn State.standing_verdict(self, viewer: Viewer, release_id: Str) -> (Int, Verdict) {
-  number = @verdicts_on(viewer, release_id).size
+  number = @verdict_count(viewer, release_id)
   standing = @verdicts.get((release_id, number))
     else fail calls.invalid("This release hasn't been judged yet.")
   (number, standing)

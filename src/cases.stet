@@ -2,6 +2,7 @@
 import calls { Edit, Seen }
 import server/backend { Tx }
 import ../share/target { Target }
+import ./history
 import ./names
 import ./reference_case { Answer, Case, Details, Reason, Retirement }
 import ./stamp { Stamp }
@@ -74,10 +75,8 @@ export mutation restore(edit db: State, edit tx: Tx, id: Text, retired_at: Seen<
 }
 
 fn is_in_a_release(db: State, viewer: Viewer, id: Str) -> Bool {
-  db.all_releases(viewer).any((release_id, release) => {
-    release.results.has(id)
-      or db.verdicts_on(viewer, release_id).any(it => it.sheet.standard_for(id) is not none)
-  })
+  db.all_releases(viewer).any((_, release) => release.results.has(id))
+    or history.judged_releases(db, viewer).any(it => it.sheet.standard_for(id) is not none)
 }
 
 // Two cases with one name would get each other's results.

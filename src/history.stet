@@ -10,12 +10,13 @@ pub data JudgedRelease { id: Text, name: Text, notes: Text, sheet: Sheet }
 pub fn judged_releases(db: State, viewer: Viewer) -> List<JudgedRelease> {
   var judged = List<JudgedRelease>()
   for id, saved in db.all_releases(viewer) {
-    var verdicts = db.verdicts_on(viewer, id)
-    var sheet = verdicts.pop()?.sheet else continue
+    count = db.verdict_count(viewer, id)
+    if count == 0 { continue }
+    var sheet = db.verdict(viewer, id, count).sheet
 
     // A new verdict never drops a result, so the one that stands still has those cases' results.
-    for _, earlier in reverse verdicts {
-      sheet.standards += left_out(earlier.sheet.standards, sheet.standards)
+    for number in reverse 1..count {
+      sheet.standards += left_out(db.verdict(viewer, id, number).sheet.standards, sheet.standards)
     }
 
     judged.push(JudgedRelease { id, name: saved.label.name, notes: saved.label.notes, sheet })

@@ -10,7 +10,7 @@ import ./judging { correcting }
 import ./main { play }
 import ./overview
 import ./people { invited }
-import ./releases { discarding_as_shown, log_release, open_release, shown }
+import ./releases { discarding_as_shown, log_release, open_release, shown, verdicts_on }
 
 // The numbers are small, so that results often land on a limit.
 type Small = Int where -2 <= it <= 2
@@ -164,7 +164,8 @@ fn Model.check_release(self, number: Int) {
   ModelRelease { id, verdicts } = @releases[number]
   found = shown(@dev, id)
   expect found.verdicts.map(it => it.passed) == verdicts.map(it => it.passes())
-  expect found.verdicts.map(it => lines_of(it.sheet)) == verdicts.map(it => it.lines())
+  expect verdicts_on(@dev, id).map(it => (it.passed, lines_of(it.sheet)))
+    == verdicts.map(it => (it.passes(), it.lines()))
   expect number == @releases.size - 1 or not found.may_be_judged_again
   for case in @cases {
     previous =

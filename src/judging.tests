@@ -8,7 +8,9 @@ import ./cases { adding_case, revise }
 import ./main { play }
 import ./people { invited }
 import ./reference_case { Details }
-import ./releases { Yard, judging_as_shown, log_release, open_release, sheet_of, shown, small_yard }
+import ./releases {
+  Yard, judging_as_shown, log_release, open_release, sheet_of, shown, small_yard, verdicts_on,
+}
 
 with scenarios
 
@@ -111,7 +113,7 @@ test "of two corrections that are sent at once, one is saved and the other is to
 
     expect outcomes.sorted() == ["changed_elsewhere", "saved"]
     winner = if outcomes[0] == "saved" { hull } else { tank }
-    expect shown(dev, id).verdicts.map(it => it.sheet.results.keys()) == [[], [winner]]
+    expect verdicts_on(dev, id).map(it => it.sheet.results.keys()) == [[], [winner]]
   })
 }
 
@@ -129,7 +131,7 @@ test "a verdict that races with a new answer is given on the old one, or not at 
       })
     })
 
-    verdicts = shown(dev, id).verdicts.map(it => (it.passed, it.sheet))
+    verdicts = verdicts_on(dev, id).map(it => (it.passed, it.sheet))
     expect (outcomes == ["saved", "saved"] and verdicts == [(true, seen)])
       or (outcomes == ["changed_elsewhere", "saved"] and verdicts.is_empty())
   })

@@ -25,7 +25,7 @@ pub type Query =
   | list_areas
   | show_case(id: Text)
   | list_releases
-  | show_release(id: Text)
+  | show_release(id: Text, wanted: Int?)
   | show_overview
   | download
 
@@ -104,7 +104,7 @@ fn send_query(user: User, db: State, query: Query) {
     :list_areas => _ = case_reports.areas(user, db)
     :show_case(id) => _ = case_reports.one(user, db, id)
     :list_releases => _ = release_reports.list(user, db)
-    :show_release(id) => _ = release_reports.one(user, db, id)
+    :show_release(id, wanted) => _ = release_reports.one(user, db, id, wanted)
     :show_overview => _ = overview.get(user, db)
     :download => _ = spreadsheet.csv_text(user, db)
   }

@@ -29,46 +29,65 @@ pub fn summaries(db: State, viewer: Viewer) -> List<ReleaseSummary> {
 }
 
 fn summary_of(db: State, viewer: Viewer, id: Str, saved: Release) -> ReleaseSummary {
-  verdicts = db.verdicts_on(viewer, id)
+  verdict_count = db.verdict_count(viewer, id)
+  standing = if verdict_count > 0 { some(db.verdict(viewer, id, verdict_count)) } else { none }
   ReleaseSummary {
     id,
     label: saved.label,
-    passed: verdicts.last()?.passed,
-    tally: verdicts.last()?.sheet.tally() else db.todays_sheet(viewer, saved.results).tally(),
+    passed: standing?.passed,
+    tally: standing?.sheet.tally() else db.todays_sheet(viewer, saved.results).tally(),
     byline: saved.started.byline(db),
-    verdict_count: verdicts.size,
+    verdict_count,
   }
 }
 
 pub data PreviousResult { release: Text, value: Number }
 
-pub data ShownVerdict {
-  key number: Int,
-  passed: Bool,
-  sheet: Sheet,
-  occasion: Occasion,
-  byline: Byline,
-}
+pub data Correction { case_name: Text, was: Number?, now: Number?, reason: Text }
+pub type ShownOccasion = first | corrected(Correction) | judged_again
 
-// `verdicts` has the oldest first, and `passed` is what the last one says. `todays_sheet` sets the
-// release's results against today's answers. `previous` is by case id.
+// A line in the list of a release's verdicts.
+pub data ListedVerdict { key number: Int, passed: Bool, occasion: ShownOccasion, byline: Byline }
+
+pub data ShownVerdict { number: Int, passed: Bool, sheet: Sheet, byline: Byline }
+
+// `verdicts` has the oldest first, and `passed` is what the last one says. Only `verdict` comes
+// with its sheet, and it's none while the release is open. `todays_sheet` sets the release's
+// results against today's answers. `previous` is by case id.
 pub data ShownRelease {
   id: Text,
   label: Label,
   started: Byline,
-  verdicts: List<ShownVerdict>,
+  verdicts: List<ListedVerdict>,
+  verdict: ShownVerdict?,
   passed: Bool?,
   todays_sheet: Sheet,
   may_be_judged_again: Bool,
   previous: Map<Text, PreviousResult>,
 }
 
-export query one(user: User, db: State, id: Text) -> ShownRelease {
+// `wanted` is the number of the verdict to show. If there's no such verdict, it's the one that
+// stands.
+export query one(user: User, db: State, id: Text, wanted: Int?) -> ShownRelease {
   viewer = state.viewer(user)
   saved = db.release(viewer, id)
-  var verdicts = List<ShownVerdict>()
-  for i, Verdict { passed, sheet, occasion, stamp } in db.verdicts_on(viewer, id) {
-    verdicts.push(ShownVerdict { number: i + 1, passed, sheet, occasion, byline: stamp.byline(db) })
+  count = db.verdict_count(viewer, id)
+  var verdicts = List<ListedVerdict>(), shown: ShownVerdict? = none, last_sheet: Sheet? = none
+  for number in 1..=count {
+    Verdict { passed, sheet, occasion, stamp } = db.verdict(viewer, id, number)
+    byline = stamp.byline(db)
+    verdicts.push(ListedVerdict {
+      number,
+      passed,
+      occasion: shown_occasion(occasion, last_sheet, sheet),
+      byline,
+    })
+
+    if number == wanted or (number == count and shown is none) {
+      shown = ShownVerdict { number, passed, sheet, byline }
+    }
+
+    last_sheet = sheet
   }
 
   ShownRelease {
@@ -76,11 +95,26 @@ export query one(user: User, db: State, id: Text) -> ShownRelease {
     label: saved.label,
     started: saved.started.byline(db),
     passed: verdicts.last()?.passed,
-    todays_sheet: db.todays_sheet(viewer, verdicts.last()?.sheet.results else saved.results),
-    may_be_judged_again: verdicts.last() is some(standing)
-      and judging.why_not_judged_again(db, viewer, id, standing.sheet) is none,
+    todays_sheet: db.todays_sheet(viewer, last_sheet?.results else saved.results),
+    may_be_judged_again: last_sheet is some(standing)
+      and judging.why_not_judged_again(db, viewer, id, standing) is none,
     previous: results_before(history.judged_releases(db, viewer), id),
     verdicts,
+    verdict: shown,
+  }
+}
+
+// `before` is the sheet of the verdict before this one.
+fn shown_occasion(occasion: Occasion, before: Sheet?, sheet: Sheet) -> ShownOccasion {
+  match occasion {
+    :first => :first
+    :judged_again => :judged_again
+    :corrected(case_id, reason) => :corrected(Correction {
+      case_name: sheet.standard_for(case_id)?.name else panic("a corrected case is on the sheet"),
+      was: before?.results.get(case_id),
+      now: sheet.results.get(case_id),
+      reason,
+    })
   }
 }
 

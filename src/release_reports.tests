@@ -252,6 +252,22 @@ test "a developer corrects a typo, and the first verdict can still be read" {
   })
 }
 
+test "each correction is listed with its own change, and an unknown verdict shows the last" {
+  play(() => {
+    Yard { dev, hull, tank, .. } = small_yard()
+    id = log_release(dev, "1.0", [(hull, "8000")])
+    dev.send(correcting(id, 1, tank, "310"))
+    dev.send(correcting(id, 2, tank, "301"))
+    tab = dev.open_tab("/releases/{id}?verdict={each(0, 3, 4)}")
+    expect tab.texts(css("td.result-cell")) == ["8000", "301"] and tab.is_visible("Correct Tank")
+    expect tab.texts(css(".verdicts .prose")) == [
+      "Corrected Tank from 310 to 301: A typo",
+      "Corrected Tank from no result to 310: A typo",
+      "First verdict",
+    ]
+  })
+}
+
 test "a developer sees their correction, even after looking back through the verdicts" {
   play(() => {
     Yard { dev, hull, tank, .. } = small_yard()

@@ -7,7 +7,7 @@ import ./judging
 import ./main { play }
 import ./people { invited }
 import ./reference_case { Details }
-import ./release_reports { ShownRelease }
+import ./release_reports { ShownRelease, ShownVerdict }
 import ../share/sheet { Sheet }
 
 with scenarios
@@ -24,13 +24,20 @@ pub fn small_yard() -> Yard {
 }
 
 pub fn shown(reader: TestClient, id: Str) -> ShownRelease {
-  reader.send(Server.release_reports.one(id))
+  reader.send(Server.release_reports.one(id, none))
 }
 
 // The sheet that a release's screen shows.
 pub fn sheet_of(reader: TestClient, id: Str) -> Sheet {
   found = shown(reader, id)
-  found.verdicts.last()?.sheet else found.todays_sheet
+  found.verdict?.sheet else found.todays_sheet
+}
+
+// Each of a release's verdicts with its sheet, oldest first.
+pub fn verdicts_on(reader: TestClient, id: Str) -> List<ShownVerdict> {
+  shown(reader, id).verdicts.map(listed => {
+    reader.send(Server.release_reports.one(id, listed.number)).verdict else panic("it's listed")
+  })
 }
 
 // Starts a release and enters these results, by case id. It returns the release's id.

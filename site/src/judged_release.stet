@@ -3,18 +3,16 @@ import calls { Seen }
 import icons { Icon }
 import extra/data_table
 import widgets/dialog
+import ../../share/number { Number }
 import ../../share/sheet { Sheet }
 import ../../src/judging
-import ../../src/release_reports { ShownRelease, ShownVerdict }
+import ../../src/release_reports { Correction, ShownOccasion, ShownRelease, ShownVerdict }
 import ./figures { OutcomeBadge, byline_text, outcome_tone, tally_text, target_text }
 import ./release_forms { CorrectResultDialog }
 import ./result_rows { ResultCell, ResultRow, result_columns, result_rows }
 
-// `wanted` is the number of the verdict to show. Without it, that's the one that stands.
-pub view JudgedRelease(release: ShownRelease, wanted: Int?, may_edit: Bool) {
-  standing = release.verdicts.last() else return
-  verdict = release.verdicts.first_where(it => it.number == wanted) else standing
-  is_standing = verdict.number == standing.number
+pub view JudgedRelease(release: ShownRelease, verdict: ShownVerdict, may_edit: Bool) {
+  is_standing = verdict.number == release.verdicts.size
 
   <div class="alert notice {outcome_tone(verdict.passed)}">
     <p role="status">
@@ -106,7 +104,7 @@ view VerdictList(release: ShownRelease, shown_number: Int) {
       for verdict in release.verdicts.reversed() {
         <li>
           <div>
-            <span class="prose">{occasion_text(release.verdicts, verdict)}</span>
+            <span class="prose">{occasion_text(verdict.occasion)}</span>
             <small>{byline_text(verdict.byline)}</small>
           </div>
           if verdict.number == shown_number {
@@ -126,18 +124,13 @@ view VerdictList(release: ShownRelease, shown_number: Int) {
   </section>
 }
 
-fn occasion_text(verdicts: [ShownVerdict], verdict: ShownVerdict) -> Text {
-  match verdict.occasion {
+fn occasion_text(occasion: ShownOccasion) -> Text {
+  match occasion {
     :first => "First verdict"
     :judged_again => "Judged again after the reference cases changed"
-    :corrected(case_id, reason) => {
-      name = verdict.sheet.standard_for(case_id)?.name else "a result"
-      earlier = verdicts[verdict.number - 2].sheet
-      "Corrected {name} from {result_text(earlier, case_id)} to {result_text(verdict.sheet, case_id)}: {reason}"
-    }
+    :corrected(Correction { case_name, was, now, reason }) =>
+      "Corrected {case_name} from {result_text(was)} to {result_text(now)}: {reason}"
   }
 }
 
-fn result_text(sheet: Sheet, case_id: Str) -> Text {
-  if sheet.results.get(case_id) is some(value) { "{value}" } else { "no result" }
-}
+fn result_text(value: Number?) -> Text { value.map(it => "{it}") else "no result" }

@@ -10,7 +10,7 @@ import ./release_forms { EditReleaseDialog }
 
 view ReleaseScreen(id: Text, verdict: Int? = none) at "/releases/{id}" in Shell {
   live me = await Server.account.me()
-  live release = await Server.release_reports.one(id)
+  live release = await Server.release_reports.one(id, verdict)
   var is_editing = false
 
   <title>"Release {@release.label.name}"</title>
@@ -28,10 +28,10 @@ view ReleaseScreen(id: Text, verdict: Int? = none) at "/releases/{id}" in Shell 
       </div>
     }
   </header>
-  if @release.passed is none {
-    <OpenRelease release={@release} may_edit={@me.may_log_releases}/>
+  if @release.verdict is some(shown) {
+    <JudgedRelease release={@release} verdict={shown} may_edit={@me.may_log_releases}/>
   } else {
-    <JudgedRelease release={@release} wanted={verdict} may_edit={@me.may_log_releases}/>
+    <OpenRelease release={@release} may_edit={@me.may_log_releases}/>
   }
   if @is_editing {
     <EditReleaseDialog release={@release} on.close={@is_editing = false}/>
