@@ -34,8 +34,10 @@ pub State is saved_state.Stored {
       "no case is retired in someone else's name",
       cases.all_new_values(
         before.cases,
-        it => it.retirement?.stamp,
-        stamp => { stamp is none or stamp?.user_id == tx.user_id },
+        it => it.retirement,
+        retirement => {
+          retirement is none or retirement?.stamp.user_id == tx.user_id
+        },
       ),
     )
     proved require kept_own_retirements

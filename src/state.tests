@@ -92,6 +92,20 @@ test "no case is retired in someone else's name" {
     == "no case is retired in someone else's name"
 }
 
+test "nobody puts their own reason under someone else's retirement" {
+  var before = sample_state()
+  before.cases.put("hull", retired_by("bo"))
+  renamed = Case { ..retired_by("bo"), details: Details { name: "Old hull" } }
+  expect broken_rule_from(before, :architect, db => db.cases.put("hull", renamed)) is none
+  reworded = Case {
+    ..sample_case(),
+    retirement: Retirement { reason: "It fails", stamp: stamp_of("bo") },
+  }
+
+  expect broken_rule_from(before, :architect, db => db.cases.put("hull", reworded))
+    == "no case is retired in someone else's name"
+}
+
 test "only a developer can log a release, its results or its verdict" {
   rule = "only a developer can log a release, its results or its verdict"
   (role, judged) =
