@@ -1,3 +1,4 @@
+import tasks
 import test_tabs { css, open_tab }
 import server/scenarios { TestClient, anonymous, becomes_true, checkpoint }
 import ./account { joined, mailed_code, signed_in }
@@ -80,5 +81,23 @@ test "an admin can disable another, even the first, but not themselves" with sce
     ann.send(Server.people.set_disabled(id_of(ann, "admin"), true))
     expect first.send(Server.people.list()) fails e and e.kind is :signed_out
     expect ann.send(Server.people.set_disabled(ann_id, true)) fails e and e.kind is :forbidden
+  })
+}
+
+test "of two admins who remove each other at once, one is left" with scenarios {
+  play(() => {
+    ((ann, ann_id), first) = (invited("ann", :admin), signed_in("admin"))
+    (admins, targets) = ([ann, first], [id_of(ann, "admin"), ann_id])
+    removals = each(
+      targets.map(id => Server.people.set_role(id, :reader)),
+      targets.map(id => Server.people.set_disabled(id, true)),
+    )
+
+    saved = simulate(only: [], () => {
+      tasks.map_index(2, i => admins[i].post_call(removals[i]).status() == 200)
+    })
+
+    expect saved[0] != saved[1]
+    expect admins.map(admin => admin.post_call(Server.people.list()).status() == 200) == saved
   })
 }

@@ -129,6 +129,21 @@ test "a result doesn't overwrite one that another developer has just typed" {
   })
 }
 
+test "a result doesn't overwrite one that arrived behind the field while it was being typed" {
+  play(() => {
+    Yard { dev, hull, .. } = small_yard()
+    (id, (bo, _)) = (open_release(dev, "1.0", []), invited("bo", :developer))
+    tab = dev.open_tab("/releases/{id}")
+    tab.double_click(result_cell(1))
+    tab.type(css("tbody input"), "8001")
+    bo.send(entering(id, hull, "8002"))
+    wait(15s)
+    tab.press("enter")
+    expect tab.has_text(css("body"), "changed by someone else, so yours wasn't saved")
+    expect tab.texts(css("td.result-cell")) == ["8002", ""]
+  })
+}
+
 test "results that are typed quickly on a bad network are saved in order" {
   set_time_limit(120s)
   play(() => {
