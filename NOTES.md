@@ -3,12 +3,17 @@
 ## Open questions
 The brief is silent on these. Each says what the app does for now.
 
-- **Can a mistyped result be put right after its release is judged?** Yes. A developer corrects it and says why. That adds a verdict against the same answers, and the first one stays on record.
+- **Can a mistyped result be put right after its release is judged?** Yes. A developer corrects it and says why. That adds a verdict against the same answers, and the first one stays on record. So a developer alone can turn any old failure into a pass, even against an answer that an architect has since replaced. The alternative is to have an architect approve such a correction.
 - **If an architect changes an answer, can a release that failed pass after all?** Only the newest judged release, and only when a developer asks for it to be judged again. That adds a verdict too.
-- **Is the admin an architect?** No. Each person has one role, so that whoever types the results can't move the answer. An admin could still invite a second account of their own.
-- **Which releases "contributed" a drift that has partly been undone?** Each part of today's distance from today's answer goes to the release that last carried the result across it. So a mistake that was reverted isn't blamed, and a release that overshot the answer is blamed for the part beyond it, even if it ended up closer.
+- **Should retiring a case let a release pass that failed on it?** It does, once a developer has the newest release judged again. The failure stays on record and on the case's chart. But bringing the case back erases who retired it and why, and the release stays passed until someone has it judged again. A case that missed some releases comes back with the status of its last result. The alternative is to keep every retirement, and to name on a verdict the cases that it left out.
+- **Is the admin an architect?** No. Each person has one role at a time, so that whoever types the results can't move the answer. An admin can still get round that, by switching someone's role or by inviting a second account of their own, and the log shows neither. The alternative is to refuse a verdict or a result from whoever set the answer, and to list changes of role.
+- **May two people have the same name?** Yes, and the log shows only names, so a reader can't tell whose answer or verdict is whose. An admin sees a newcomer's name before letting them in, but can't change it.
+- **Which releases "contributed" a drift that has partly been undone?** Each part of today's distance from today's answer goes to the release that last carried the result across it. So a mistake that was reverted isn't blamed, and a release that overshot the answer is blamed for the part beyond it, even if it ended up closer: going from 20 under to 1 over earns all of the drift.
+- **Did a release contribute what was already there in a case's first result?** It's counted so. A case's own screen says that it was already there, but the overview doesn't. So if a new case starts at 70% of its tolerance, a release that changed nothing can top "Releases behind the drift". The alternative is to leave first results out of that list.
 - **Does a change that crosses the answer count toward "creeping"?** Only if it leaves the result further from the answer than before. So a swing that keeps widening is creeping, and a result that's being brought back and overshoots isn't.
 - **Are there branches of releases?** No. Releases form one line, in the order that they were started.
+- **Is changing a case's unit a change to its answer?** No. Until a release has used the case, an architect can turn 8000 t into 8000 kg with no reason given, and its earlier answers are then shown in the new unit too.
+- **How large can the log get?** Nothing limits it, but a request may use 256 MB. Every screen opens with 500 cases and 600 releases, but a release's screen is refused before 1,000 and 700. The CSV file has a row for each case of each verdict, and works at 300,000 rows but not at a million. Beyond that it needs a higher `memory` in src/routes.stet, or a way to leave out old releases.
 
 ## Rules that always hold
 | Who | Sees | Does |
@@ -27,7 +32,7 @@ The brief is silent on these. Each says what the app does for now.
 6. Only a developer can log a release, its results or its verdict.
 7. A release that has been judged keeps its name and the results that were entered for it, and can't be discarded.
 8. No answer, retirement, release or verdict is recorded in someone else's name, and who started a release never changes.
-9. The releases' shares of a case's drift add up to that drift exactly, and a release that didn't move the result away from the answer gets no share. Whatever has been there since the first result is the first release's, and no more.
+9. The releases' shares of a case's drift add up to that drift exactly, and a release gets no share unless it took the result further out on the side of the answer where it now is. Whatever has been there since the first result is the first release's, and no more.
 
 ## Other rules
 - A number has up to 15 digits on each side of its point, and may be written as 1.2e-3. A comma, or a number that would need rounding, is refused.

@@ -15,7 +15,7 @@ pub fn shares(offsets: [Difference]) -> List<Difference> {
   claim result.sum(share => i128(share)) == max(i128(drift), -i128(drift))
   claim every share in result { share >= 0 }
 
-  // No release is blamed for more than it moved the result away from the answer.
+  // No release is blamed for more than it moved the result outward, on the side of the drift.
   claim every i in 1..offsets.size {
     result[i] <= max(0, outward(offsets[i], drift) - outward(offsets[i - 1], drift))
   }
