@@ -73,13 +73,14 @@ test "look-alikes that are already in a log can still be edited" {
   var architect = saved_state.fake_tx("ann", Moment.epoch(), Role.architect.rank())
   var developer = saved_state.fake_tx("dev", Moment.epoch(), Role.developer.rank())
   answer = Answer { target: target("1", "1"), basis: "By hand", stamp: Stamp(architect) }
-  for (id, name) in [("a", "Mk II"), ("b", "Mk  II")] {
+  (first, second) = (architect.new_id(), architect.new_id())
+  for (id, name) in [(first[..], "Mk II"), (second[..], "Mk  II")] {
     db.add_case(id, Case { details: Details { name }, answers: [answer] })
     db.add_release(id, Release { label: Label { name }, started: Stamp(developer) })
   }
 
   describing = Edit.of(Details { name: "Mk II" }, Details { name: "Mk II", area: "Hulls" })
-  expect cases.describe(edit db, edit architect, "a", describing).area == "Hulls"
+  expect cases.describe(edit db, edit architect, first, describing).area == "Hulls"
   noting = Edit.of(Label { name: "Mk II" }, Label { name: "Mk II", notes: "A mesh" })
-  expect releases.relabel(edit db, edit developer, "a", noting).notes == "A mesh"
+  expect releases.relabel(edit db, edit developer, first, noting).notes == "A mesh"
 }
