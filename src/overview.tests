@@ -1,6 +1,6 @@
 // The first screen, read back against figures that were worked out by hand.
-import test_tabs { css, open_tab }
-import server/scenarios { becomes_true }
+import test_tabs { BrowserTab, css, open_tab }
+import server/scenarios { TestClient, becomes_true }
 import ./account { sign_in_by_form }
 import ./case_reports { drifting_yard }
 import ./cases { adding_case, revise }
@@ -68,6 +68,44 @@ test "of two releases with equal parts of the drift, the later comes first" {
     _ = log_release(dev, "1.0", [(hull, "8001"), (tank, "302")])
     _ = log_release(dev, "1.1", [(hull, "8004"), (tank, "302")])
     expect dev.open_tab("/").texts(css(".share.main a")) == ["1.1", "1.0"]
+  })
+}
+
+// An architect and a developer, and the id of their only case, which is the hull.
+fn hull_alone() -> (TestClient, TestClient, Text) {
+  ((ann, _), (dev, _)) = (invited("ann", :architect), invited("dev", :developer))
+  hull = ann.send(adding_case("Hull", "8000", "10"))
+  (ann, dev, hull)
+}
+
+// Each row of "Releases behind the drift".
+fn blamed(tab: BrowserTab) -> List<Text> {
+  tab.texts(css(".share a, .share-figure")).chunks(2).map(cells => cells.join(": "))
+}
+
+test "a release isn't blamed for what was already there in a new case's first result" {
+  play(() => {
+    (ann, dev, hull) = hull_alone()
+    _ = log_release(dev, "1.0", [(hull, "8000")])
+    _ = log_release(dev, "1.1", [(hull, "8002")])
+    gm = ann.send(adding_case("GM", "1.2", "0.01", unit: "m"))
+    _ = log_release(dev, "1.2", [(hull, "8002"), (gm, "1.207")])
+    tab = dev.open_tab("/")
+    expect blamed(tab) == ["1.1: 1 case · 100%"]
+  })
+}
+
+test "nor does a case's card say that a release accounts for its first result" {
+  play(() => {
+    (_, dev, hull) = hull_alone()
+    for i, value in ["8004", "8007", "8009"] { _ = log_release(dev, "1.{i}", [(hull, value)]) }
+    expect dev.open_tab("/").texts(css(".case-card .footnote"))
+      == ["44% of the drift was already there in 1.0, and 1.1 accounts for 33%."]
+
+    // The case's own screen has a row for each share, which says what the first one is.
+    tab = dev.open_tab("/cases/{hull}")
+    expect tab.is_visible("1.0 and 1.1 account for 78% of the drift.")
+    expect tab.texts(css(".share small"))[0] == "Already there in the first result"
   })
 }
 
