@@ -53,17 +53,27 @@ pub fn Track.shares(self) -> List<Blame> {
   ranked(totals)
 }
 
-// Each release's weight over all these cases. A whole tolerance weighs the product of every case's.
-pub fn overall_shares(tracks: [Track]) -> List<Blame> {
-  var whole = 1, totals = Map<Int, Int>()
+// The weight that each release added over all these cases, and the weight that was already there in
+// their first results. A whole tolerance weighs the product of every case's.
+pub fn overall_shares(tracks: [Track]) -> (List<Blame>, Int) {
+  var whole = 1, added = Map<Int, Int>(), already_there = 0
   for track in tracks { whole *= track.scale() }
   for track in tracks {
+    first = track.readings.first_where(it => it.value is not none)?.release
     for (release, share) in track.shares() {
-      totals.get_or_insert(release, 0) += share * whole / track.scale()
+      weight = share * whole / track.scale()
+      if release == first { already_there += weight } else { added.get_or_insert(release, 0) += weight }
     }
   }
 
-  ranked(totals)
+  (ranked(added), already_there)
+}
+
+// Whether this release's result differs from the last one before it.
+pub fn Track.was_moved_by(self, release: Int) -> Bool {
+  before = @readings.filter(it => it.release < release).filter_map(it => it.value).last()
+  now = @readings.first_where(it => it.release == release)?.value
+  before is not none and now is not none and before != now
 }
 
 fn Track.scale(self) -> Int {

@@ -201,7 +201,14 @@ fn Model.check_overview(self) {
       .reversed()
     == @releases.map(it => (it.id, some(it.standing().passes()), it.standing().count_within()))
 
-  shares = overall_shares(@in_use().map(case => @track(case)))
+  // Whatever the model says of shares, a release is only blamed for cases whose results it moved.
+  tracks = @in_use().map(case => @track(case))
+  for number, release in @releases {
+    blamed_for = found.contributions.first_where(it => it.release_id == release.id)?.case_count
+    expect (blamed_for else 0) <= tracks.count(track => track.was_moved_by(number))
+  }
+
+  (shares, _) = overall_shares(tracks)
   total = F64(shares.sum(it => it.1))
   expect found.contributions.map(it => (it.release_id, it.part))
     == shares.map(((release, weight)) => (@releases[release].id, F64(weight) / total))

@@ -42,6 +42,12 @@ data Weighed { release_id: Text, weight: Integer, case_count: Int }
 // Heaviest first, and of two that are equal, the later release. The weights are exact, since floats
 // would break such a tie by chance.
 fn weighed_releases(cases: [CaseSummary]) -> List<Weighed> {
+  // A release is listed exactly when it added to some case's drift, so never for a first result.
+  claim every it in result { it.case_count == added_count(cases, it.release_id) > 0 }
+  claim every id: Text {
+    if added_count(cases, id) > 0 { any it in result { it.release_id == id } }
+  }
+
   drifting = cases.filter(case => not case.drift.shares.is_empty())
   common_scale = least_common_multiple(drifting.map(scale_of))
   var by_release = Map<Text, Weighed>()
@@ -58,6 +64,10 @@ fn weighed_releases(cases: [CaseSummary]) -> List<Weighed> {
   var ranked = by_release.values()
   ranked.sort_with((a, b) => (a.weight.compare(b.weight), a.release_id) > (0, b.release_id))
   ranked
+}
+
+spec fn added_count(cases: [CaseSummary], release_id: Text) -> Int {
+  cases.sum(case => case.drift.shares.count(it => it.release_id == release_id and not it.is_first))
 }
 
 // Tonnes and meters can't be added, so a share counts as a fraction of its case's tolerance. If a
