@@ -9,7 +9,6 @@ The brief is silent on these. Each says what the app does for now.
 - **Is the admin an architect?** No. Each person has one role at a time, so that whoever types the results can't move the answer. An admin can still get round that, by switching someone's role or by inviting a second account of their own, and the log shows neither. The alternative is to refuse a verdict or a result from whoever set the answer, and to list changes of role.
 - **May two people have the same name?** Yes, and the log shows only names, so a reader can't tell whose answer or verdict is whose. An admin sees a newcomer's name before letting them in, but can't change it.
 - **Which releases "contributed" a drift that has partly been undone?** Each part of today's distance from today's answer goes to the release that last carried the result across it. So a mistake that was reverted isn't blamed, and a release that overshot the answer is blamed for the part beyond it, even if it ended up closer: going from 20 under to 1 over earns all of the drift.
-- **Did a release contribute what was already there in a case's first result?** It's counted so. A case's own screen says that it was already there, but the overview doesn't. So if a new case starts at 70% of its tolerance, a release that changed nothing can top "Releases behind the drift". The alternative is to leave first results out of that list.
 - **Does a change that crosses the answer count toward "creeping"?** Only if it leaves the result further from the answer than before. So a swing that keeps widening is creeping, and a result that's being brought back and overshoots isn't.
 - **Are there branches of releases?** No. Releases form one line, in the order that they were started.
 - **Is changing a case's unit a change to its answer?** No. Until a release has used the case, an architect can turn 8000 t into 8000 kg with no reason given, and its earlier answers are then shown in the new unit too.
@@ -33,6 +32,7 @@ The brief is silent on these. Each says what the app does for now.
 7. A release that has been judged keeps its name and the results that were entered for it, and can't be discarded.
 8. No answer, retirement, release or verdict is recorded in someone else's name, and who started a release never changes.
 9. The releases' shares of a case's drift add up to that drift exactly, and a release gets no share unless it took the result further out on the side of the answer where it now is. Whatever has been there since the first result is the first release's, and no more.
+10. The overview never blames a release for what was already there in a case's first result.
 
 ## Other rules
 - A number has up to 15 digits on each side of its point, and may be written as 1.2e-3. A comma, or a number that would need rounding, is refused.
@@ -47,4 +47,5 @@ The brief is silent on these. Each says what the app does for now.
 - "The previous release" is the last earlier one that has a result for that case.
 - A case's status is measured against today's answer. It's "near the limit" from 80% of its tolerance. It's "creeping" from 25%, if its last three changes all went away from the answer. It's "result missing" if its last release had none. A result that's exactly the answer is "steady", even with no tolerance.
 - "Most of the drift" is the fewest releases whose shares make more than half. Of two equal shares, the later release's comes first. Across cases, a share is weighed against its case's tolerance, or against its whole drift if the tolerance is zero.
+- "Releases behind the drift" leaves out first results, so its order, percentages, counts of cases and "most of the drift" are of what releases added. A separate line gives the part of all the weighed drift that was already there, unless none was. If that's all of it, no release is listed. A case's own shares include its first result, and its card on the overview says that this was already there.
 - A chart's scale stops at three tolerances, or at the newest result if that's further out. An arrow marks a result beyond it. The overview draws each case's last 12 releases.

@@ -62,7 +62,11 @@ pub fn overall_shares(tracks: [Track]) -> (List<Blame>, Int) {
     first = track.readings.first_where(it => it.value is not none)?.release
     for (release, share) in track.shares() {
       weight = share * whole / track.scale()
-      if release == first { already_there += weight } else { added.get_or_insert(release, 0) += weight }
+      if release == first {
+        already_there += weight
+      } else {
+        added.get_or_insert(release, 0) += weight
+      }
     }
   }
 

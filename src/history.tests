@@ -208,11 +208,17 @@ fn Model.check_overview(self) {
     expect (blamed_for else 0) <= tracks.count(track => track.was_moved_by(number))
   }
 
-  (shares, _) = overall_shares(tracks)
+  (shares, already_there) = overall_shares(tracks)
   total = F64(shares.sum(it => it.1))
   expect found.contributions.map(it => (it.release_id, it.part))
     == shares.map(((release, weight)) => (@releases[release].id, F64(weight) / total))
   expect found.main_count == main_count(shares)
+  expect found.already_there
+    == if already_there == 0 {
+      none
+    } else {
+      some(F64(already_there) / (F64(already_there) + total))
+    }
 }
 
 // Each case's id, with that of every release on its chart.

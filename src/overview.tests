@@ -36,11 +36,12 @@ test "releases are ranked by the tolerances that they used up, over the cases in
     Yard { ann, hull, .. } = drifting_yard()
     tab = ann.open_tab("/")
 
-    // The hull's shares are 0.1, 0.4, 0.3 and 0.3 tolerances, and 1.3 has 0.2 more from the tank.
-    expect tab.texts(css(".share a")) == ["1.3", "1.1", "1.2", "1.0"]
-    expect tab.texts(css(".share-figure"))
-      == ["2 cases · 38%", "1 case · 31%", "1 case · 23%", "1 case · 8%"]
-    expect tab.is_visible("1.3 and 1.1 account for 69% of the drift in all cases.")
+    // The hull began 0.1 tolerances out and gained 0.4, 0.3 and 0.3. 1.3 has 0.2 more from the
+    // tank.
+    expect tab.texts(css(".share a")) == ["1.3", "1.1", "1.2"]
+    expect tab.texts(css(".share-figure")) == ["2 cases · 42%", "1 case · 33%", "1 case · 25%"]
+    expect tab.is_visible("1.3 and 1.1 account for 75% of the drift that releases added.")
+    expect tab.is_visible("8% of all the drift was already there in first results.")
 
     ann.send(Server.cases.retire(hull, "Sold"))
     expect becomes_true(15s, () => tab.texts(css(".share-figure")) == ["1 case · 100%"])
@@ -48,14 +49,15 @@ test "releases are ranked by the tolerances that they used up, over the cases in
   })
 }
 
-test "a release with exactly half of all the drift doesn't have most of it" {
+test "a release with exactly half of the added drift doesn't have most of it" {
   play(() => {
     Yard { dev, hull, tank, .. } = small_yard()
-    for i, value in ["8007", "8011", "8014"] {
+    for i, value in ["8000", "8007", "8011", "8014"] {
       _ = log_release(dev, "1.{i}", [(hull, value), (tank, "300")])
     }
 
-    expect dev.open_tab("/").is_visible("1.0 and 1.1 account for 79% of the drift in all cases.")
+    expect dev.open_tab("/")
+      .is_visible("1.1 and 1.2 account for 79% of the drift that releases added.")
   })
 }
 
@@ -63,6 +65,8 @@ test "of two releases with equal parts of the drift, the later comes first" {
   play(() => {
     Yard { ann, dev, hull, tank } = small_yard()
     revise(ann, tank, "300", "10")
+
+    _ = log_release(dev, "0.9", [(hull, "8000"), (tank, "300")])
 
     // In floats, 0.1 + 0.2 is more than 0.3.
     _ = log_release(dev, "1.0", [(hull, "8001"), (tank, "302")])
@@ -83,6 +87,11 @@ fn blamed(tab: BrowserTab) -> List<Text> {
   tab.texts(css(".share a, .share-figure")).chunks(2).map(cells => cells.join(": "))
 }
 
+// The sentences of "Releases behind the drift".
+fn blame_words(tab: BrowserTab) -> List<Text> {
+  tab.texts(css(".columns > section:last-child > p:not(.footnote)"))
+}
+
 test "a release isn't blamed for what was already there in a new case's first result" {
   play(() => {
     (ann, dev, hull) = hull_alone()
@@ -92,6 +101,69 @@ test "a release isn't blamed for what was already there in a new case's first re
     _ = log_release(dev, "1.2", [(hull, "8002"), (gm, "1.207")])
     tab = dev.open_tab("/")
     expect blamed(tab) == ["1.1: 1 case · 100%"]
+    expect blame_words(tab) == [
+      "1.1 accounts for 100% of the drift that releases added.",
+      "78% of all the drift was already there in first results.",
+    ]
+    expect dev.open_tab("/cases/{gm}").is_visible("100% of the drift was already there in 1.2.")
+
+    _ = log_release(dev, "1.3", [(hull, "8002"), (gm, "1.208")])
+    tab.reload()
+    expect blamed(tab) == ["1.1: 1 case · 67%", "1.3: 1 case · 33%"]
+    expect blame_words(tab) == [
+      "1.1 accounts for 67% of the drift that releases added.",
+      "70% of all the drift was already there in first results.",
+    ]
+
+    _ = log_release(dev, "1.4", [(hull, "8002"), (gm, "1.197")])
+    tab.reload()
+    expect blamed(tab) == ["1.4: 1 case · 60%", "1.1: 1 case · 40%"]
+    expect blame_words(tab) == ["1.4 accounts for 60% of the drift that releases added."]
+  })
+}
+
+test "no release is listed unless one has added some drift, however little" {
+  (first, second, rows, words): (Str, Str, List<Text>, List<Text>) = each(
+    ("8000", "8000", [], ["Nothing has drifted from its checked answer."]),
+    (
+      "8004",
+      "8004",
+      [],
+      [
+        "No release has added any drift.",
+        "100% of all the drift was already there in first results.",
+      ],
+    ),
+    (
+      "8004",
+      "8004.001",
+      ["1.1: 1 case · 100%"],
+      [
+        "1.1 accounts for 100% of the drift that releases added.",
+        ">99% of all the drift was already there in first results.",
+      ],
+    ),
+  )
+
+  play(() => {
+    (_, dev, hull) = hull_alone()
+    for i, value in [first, second] { _ = log_release(dev, "1.{i}", [(hull, value)]) }
+    tab = dev.open_tab("/")
+    expect blamed(tab) == rows and blame_words(tab) == words
+  })
+}
+
+test "a case with no tolerance is weighed against its whole drift, its first result included" {
+  play(() => {
+    (ann, dev, hull) = hull_alone()
+    frames = ann.send(adding_case("Frames", "12", "0", unit: ""))
+    for i, (weight, count) in [("8000", "15"), ("8005", "15"), ("8005", "16")] {
+      _ = log_release(dev, "1.{i}", [(hull, weight), (frames, count)])
+    }
+
+    tab = dev.open_tab("/")
+    expect blamed(tab) == ["1.1: 1 case · 67%", "1.2: 1 case · 33%"]
+    expect tab.is_visible("50% of all the drift was already there in first results.")
   })
 }
 

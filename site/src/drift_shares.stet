@@ -9,12 +9,29 @@ import ./figures { percent_text, with_unit }
 // As in "4.2 and 4.5 account for 68% of the drift."
 pub fn main_shares_text(drift: Drift) -> Text {
   main = drift.shares[..drift.main_count]
-  part = percent_text(Difference(main.sum(share => i128(share.amount))), drift.offset)
+  part = total_text(main, drift)
   match main {
     [] => "The latest result is exactly the checked answer."
     [only] if only.is_first => "{part} of the drift was already there in {only.release}."
     else => "{accounting_for(main.map(share => share.release))} {part} of the drift."
   }
+}
+
+// The same for a case's card on the overview, which has no rows to say which share was there from
+// the start.
+pub fn card_shares_text(drift: Drift) -> Text {
+  main = drift.shares[..drift.main_count]
+  added = main.filter(share => not share.is_first)
+  if main.first_where(share => share.is_first) is some(first) and not added.is_empty() {
+    "{percent_text(first.amount, drift.offset)} of the drift was already there in {first.release}, "
+      + "and {accounting_for(added.map(share => share.release))} {total_text(added, drift)}."
+  } else {
+    main_shares_text(drift)
+  }
+}
+
+fn total_text(shares: [Share], drift: Drift) -> Text {
+  percent_text(Difference(shares.sum(share => i128(share.amount))), drift.offset)
 }
 
 fn accounting_for(releases: [Text]) -> Text {
@@ -31,11 +48,13 @@ pub view OverallShares(log: Overview) {
 
   <section>
     <h2>"Releases behind the drift"</h2>
-    if @main.is_empty() {
+    if @main.is_empty() and log.already_there is none {
       <p class="empty">"Nothing has drifted from its checked answer."</p>
+    } else if @main.is_empty() {
+      <p class="empty">"No release has added any drift."</p>
     } else {
       <p>
-        "{accounting_for(@names)} {part_text(@main.sum(it => it.part))} of the drift in all cases."
+        "{accounting_for(@names)} {part_text(@main.sum(it => it.part))} of the drift that releases added."
       </p>
       <ol class="shares">
         for i, contribution in log.contributions if i < max(log.main_count, 4) {
@@ -50,6 +69,13 @@ pub view OverallShares(log: Overview) {
           />
         }
       </ol>
+    }
+    if log.already_there is some(part) {
+      // Beside a list of releases, rounding mustn't make this look like all of it.
+      amount = if part >= 0.995 and not @main.is_empty() { ">99%" } else { part_text(part) }
+      <p>"{amount} of all the drift was already there in first results."</p>
+    }
+    if not @main.is_empty() {
       <p class="muted footnote">"Each case's drift is weighed against its own tolerance."</p>
     }
   </section>

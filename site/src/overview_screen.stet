@@ -5,7 +5,7 @@ import ../../src/case_reports { CaseSummary }
 import ../../src/overview
 import ../../src/release_reports { ReleaseSummary }
 import ./drift_chart { ChartLegend, DriftChart }
-import ./drift_shares { OverallShares, main_shares_text }
+import ./drift_shares { OverallShares, card_shares_text }
 import ./figures {
   ConditionBadge, outcome_label, outcome_tone, percent_text, tally_text, with_unit,
 }
@@ -110,7 +110,7 @@ view CaseCard(case: CaseSummary) {
           label="{details.name}, release by release"
           is_small={true}
         />
-        <p class="muted footnote">{main_shares_text(drift)}</p>
+        <p class="muted footnote">{card_shares_text(drift)}</p>
       }
     </a>
   </li>
