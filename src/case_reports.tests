@@ -139,6 +139,35 @@ test "an architect renames a case, retires it and brings it back" {
   })
 }
 
+// The lines of each entry in a case's list of retirements.
+pub fn retirements_on(tab: BrowserTab) -> List<Text> { tab.texts(css(".retirements li div > *")) }
+
+test "a case lists every retirement and return, newest first, once it has had one" {
+  play(() => {
+    (Yard { ann, hull, .. }, (bea, _)) = (small_yard(), invited("bea", :architect))
+    tab = bea.open_tab("/cases/{hull}")
+    expect not tab.is_visible("Retirements")
+
+    ann.send(Server.cases.retire(hull, "Hull file under review"))
+    wait(24h)
+    tab.reload()
+    tab.click("Bring it back")
+    earlier: List<Text> = [
+      "Brought back",
+      "bea, Mar 2, 2027",
+      "Retired",
+      "Hull file under review",
+      "ann, Mar 1, 2027",
+    ]
+    expect retirements_on(tab) == earlier
+
+    bea.send(Server.cases.retire(hull, "Replaced"))
+    tab.reload()
+    expect retirements_on(tab) == ["Retired", "Replaced", "bea, Mar 2, 2027"] + earlier
+    expect tab.is_visible("Retirements")
+  })
+}
+
 test "a case keeps a result that failed a release, though that's judged again without it" {
   play(() => {
     Yard { ann, dev, hull, tank } = small_yard()
