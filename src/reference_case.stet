@@ -20,9 +20,12 @@ pub data Answer { target: Target, basis: Reason, stamp: Stamp }
 
 pub data Retirement { reason: Reason, stamp: Stamp }
 
+// A retirement that ended when an architect brought the case back.
+pub data PastRetirement { retirement: Retirement, returned: Stamp }
+
 // `answers` has every answer that the case has had, oldest first. A case is never deleted, since
-// verdicts refer to it. A retired one is left out of new verdicts.
-pub data Case { details: Details, answers: List<Answer>, retirement: Retirement? = none }
+// verdicts refer to it. One that has a `retirement` is left out of new verdicts, and `past_retirements` has all those before it, oldest first.
+pub data Case { details: Details, answers: List<Answer>, retirement: Retirement? = none, past_retirements: List<PastRetirement> = [] }
   where answers.size >= 1
 
 // Today's checked answer.

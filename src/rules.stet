@@ -30,17 +30,12 @@ pub State is saved_state.Stored {
     )
     proved require kept_answers
 
-    kept_own_retirements = tx.keeps_rule(
-      "no case is retired in someone else's name",
-      cases.all_new_values(
-        before.cases,
-        it => it.retirement,
-        retirement => {
-          retirement is none or retirement?.stamp.user_id == tx.user_id
-        },
-      ),
+    own_stamp = Stamp { user_id: tx.user_id, at: tx.now }
+    kept_retirements = tx.keeps_rule(
+      "no retirement or return is ever lost, changed or recorded in someone else's name",
+      cases.all_changes(before.cases, (_, was, now) => keeps_retirements(was, now, own_stamp)),
     )
-    proved require kept_own_retirements
+    proved require kept_retirements
 
     is_developer = tx.role == Role.developer.rank()
     kept_developers_releases = tx.keeps_rule(
@@ -122,6 +117,19 @@ fn keeps_answers(was: Case?, now: Case?, user_id: Str) -> Bool {
   earlier = was?.answers else []
   newest = answers.size - 1
   answers == earlier or (answers[..newest] == earlier and answers[newest].stamp.user_id == user_id)
+}
+
+// A change may only retire a case that's in use, or bring back one that's retired, under its own
+// stamp.
+fn keeps_retirements(was: Case?, now: Case?, own_stamp: Stamp) -> Bool {
+  past = now?.past_retirements else return false
+  earlier = was?.past_retirements else []
+  match (was?.retirement, now?.retirement) {
+    (none, some(added)) => past == earlier and added.stamp == own_stamp
+    (some(ended), none) =>
+      past == earlier + [PastRetirement { retirement: ended, returned: own_stamp }]
+    else => past == earlier and now?.retirement == was?.retirement
+  }
 }
 
 // Whether this is the sheet that the release's verdict with this number has to be given on.

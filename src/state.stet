@@ -11,9 +11,10 @@ import server/saved_state { Tx }
 import server/store
 import ../share/number { Number }
 import ../share/sheet { Sheet, Standard }
-import ./reference_case { Case }
+import ./reference_case { Case, PastRetirement }
 import ./release { Candidate, Release }
 import ./roles { Role }
+import ./stamp { Stamp }
 import ./verdict { Verdict }
 
 // A form shows the message that follows each `where`.

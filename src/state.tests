@@ -4,7 +4,6 @@ import ../share/number { number }
 import ../share/target { target }
 import ./reference_case { Answer, Details, Retirement }
 import ./release { Label }
-import ./stamp { Stamp }
 
 pub fn empty_log() -> State { State {} }
 
@@ -86,10 +85,12 @@ fn retired_by(user_id: Str) -> Case {
   Case { ..sample_case(), retirement: Retirement { reason: "Sold", stamp: stamp_of(user_id) } }
 }
 
+const retirement_rule =
+  "no retirement or return is ever lost, changed or recorded in someone else's name"
+
 test "no case is retired in someone else's name" {
   expect broken_rule(:architect, db => db.cases.put("hull", retired_by("ann"))) is none
-  expect broken_rule(:architect, db => db.cases.put("hull", retired_by("bo")))
-    == "no case is retired in someone else's name"
+  expect broken_rule(:architect, db => db.cases.put("hull", retired_by("bo"))) == retirement_rule
 }
 
 test "nobody puts their own reason under someone else's retirement" {
@@ -103,7 +104,53 @@ test "nobody puts their own reason under someone else's retirement" {
   }
 
   expect broken_rule_from(before, :architect, db => db.cases.put("hull", reworded))
-    == "no case is retired in someone else's name"
+    == retirement_rule
+}
+
+// A case that these people have retired and brought back by turns, as in "bo cy bo".
+fn case_after(turns: Str) -> Case {
+  var case = sample_case()
+  for user_id in turns.words() {
+    if case.retirement.take() is some(retirement) {
+      case.past_retirements.push(PastRetirement { retirement, returned: stamp_of(user_id) })
+    } else {
+      case.retirement = retired_by(user_id).retirement
+    }
+  }
+
+  case
+}
+
+type Architect = ann | bo
+type Turns = List<Architect> where it.size <= 5
+
+test "a change may only add one retirement or return, in its own name" (
+  was: Turns,
+  kept: u8,
+  added: Turns,
+) {
+  now = was[..min(Int(kept) % 6, was.size)] + added
+  var before = sample_state()
+  before.cases.put("hull", case_after(was.map(it => it.name).join(" ")))
+  changed = case_after(now.map(it => it.name).join(" "))
+  is_allowed = now == was or now == was + [Architect.ann]
+  expect broken_rule_from(before, :architect, db => db.cases.put("hull", changed))
+    == if is_allowed { none } else { some(retirement_rule) }
+}
+
+test "a past retirement keeps its reason and times, and a return can't be backdated" {
+  var before = sample_state(), changed = case_after("bo bo bo ann")
+  before.cases.put("hull", case_after("bo bo bo"))
+  expect broken_rule_from(before, :architect, db => db.cases.put("hull", changed)) is none
+  edit past = changed.past_retirements[each(0, 1)]
+  match each(1, 2, 3) {
+    1 => past.retirement.reason = "It fails"
+    2 => past.retirement.stamp.at -= 1h
+    else => past.returned.at -= 1h
+  }
+
+  expect broken_rule_from(before, :architect, db => db.cases.put("hull", changed))
+    == retirement_rule
 }
 
 test "only a developer can log a release, its results or its verdict" {
