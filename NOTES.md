@@ -5,7 +5,7 @@ The brief is silent on these. Each says what the app does for now.
 
 - **Can a mistyped result be put right after its release is judged?** Yes. A developer corrects it and says why. That adds a verdict against the same answers, and the first one stays on record. So a developer alone can turn any old failure into a pass, even against an answer that an architect has since replaced. The alternative is to have an architect approve such a correction.
 - **If an architect changes an answer, can a release that failed pass after all?** Only the newest judged release, and only when a developer asks for it to be judged again. That adds a verdict too.
-- **Should retiring a case let a release pass that failed on it?** It does, once a developer has the newest release judged again. The failure stays on record and on the case's chart. But bringing the case back erases who retired it and why, and the release stays passed until someone has it judged again. A case that missed some releases comes back with the status of its last result. The alternative is to keep every retirement, and to name on a verdict the cases that it left out.
+- **Should retiring a case let a release pass that failed on it?** It does, once a developer has the newest release judged again. The failure stays on record and on the case's chart. But the release stays passed until someone has it judged again. A case that missed some releases comes back with the status of its last result. The alternative is to name on a verdict the cases that it left out.
 - **Is the admin an architect?** No. Each person has one role at a time, so that whoever types the results can't move the answer. An admin can still get round that, by switching someone's role or by inviting a second account of their own, and the log shows neither. The alternative is to refuse a verdict or a result from whoever set the answer, and to list changes of role.
 - **May two people have the same name?** Yes, and the log shows only names, so a reader can't tell whose answer or verdict is whose. An admin sees a newcomer's name before letting them in, but can't change it.
 - **Which releases "contributed" a drift that has partly been undone?** Each part of today's distance from today's answer goes to the release that last carried the result across it. So a mistake that was reverted isn't blamed, and a release that overshot the answer is blamed for the part beyond it, even if it ended up closer: going from 20 under to 1 over earns all of the drift.
@@ -30,15 +30,17 @@ The brief is silent on these. Each says what the app does for now.
 5. A verdict is never changed or removed, and keeps the answers that it was judged against.
 6. Only a developer can log a release, its results or its verdict.
 7. A release that has been judged keeps its name and the results that were entered for it, and can't be discarded.
-8. No answer, retirement, release or verdict is recorded in someone else's name, and who started a release never changes.
+8. No answer, release or verdict is recorded in someone else's name, and who started a release never changes.
 9. The releases' shares of a case's drift add up to that drift exactly, and a release gets no share unless it took the result further out on the side of the answer where it now is. Whatever has been there since the first result is the first release's, and no more.
 10. The overview never blames a release for what was already there in a case's first result.
+11. No retirement or return is ever lost, changed or recorded in someone else's name.
 
 ## Other rules
 - A number has up to 15 digits on each side of its point, and may be written as 1.2e-3. A comma, or a number that would need rounding, is refused.
 - A tolerance is an amount in the case's unit, or up to 100% of the answer with up to 6 decimals. It may be zero. A percentage allows an amount that's rounded down to 15 decimals. A result that's exactly on the limit passes.
 - No two cases have the same name, and no two releases do. Capitals, the width of a gap and invisible characters don't make a name different.
 - A case is never deleted. A retired one is left out of new verdicts and the overview, and can be brought back.
+- A case's screen lists every retirement, with who, when and why, and every return, with who and when, newest first. A case that was never retired has no such list. In a log from before these were kept, the list begins with the retirement that still stood, if any.
 - A case's unit is fixed once a release has used the case.
 - One release is open at a time. Its results don't count as drift until it's judged, and it can't be judged while no case is in use.
 - A release can be judged with results missing, and then fails.

@@ -3,7 +3,7 @@ import server/backend { User }
 import ../share/target { Target }
 import ./drift { Drift, drift_of, points_by_case }
 import ./history
-import ./reference_case { Answer, Case, Details }
+import ./reference_case { Answer, Case, Details, PastRetirement, Retirement }
 import ./stamp { Byline }
 import ./state { State, Viewer }
 
@@ -19,12 +19,15 @@ pub data CaseSummary {
 // Answers are numbered from 1.
 pub data ShownAnswer { key number: Int, target: Target, basis: Text, byline: Byline }
 pub data ShownRetirement { reason: Text, byline: Byline }
+pub type RetirementEntry = retired(ShownRetirement) | brought_back(Byline)
 
-// `answers` has the newest first, and `release_notes` is by release id.
+// `answers` and `retirements` have the newest first. `retirement` is the one that stands, if the
+// case is retired. `release_notes` is by release id.
 pub data ShownCase {
   summary: CaseSummary,
   answers: List<ShownAnswer>,
   retirement: ShownRetirement?,
+  retirements: List<RetirementEntry>,
   release_notes: Map<Text, Text>,
 }
 
@@ -51,15 +54,28 @@ export query one(user: User, db: State, id: Text) -> ShownCase {
     answers.push(ShownAnswer { number: i + 1, target, basis, byline: stamp.byline(db) })
   }
 
-  retirement =
-    saved.retirement.map(it => ShownRetirement { reason: it.reason, byline: it.stamp.byline(db) })
+  var retirements = List<RetirementEntry>()
+  if saved.retirement is some(standing) {
+    retirements.push(:retired(shown_retirement(db, standing)))
+  }
+
+  for PastRetirement { retirement, returned } in reverse saved.past_retirements {
+    retirements.push(:brought_back(returned.byline(db)))
+    retirements.push(:retired(shown_retirement(db, retirement)))
+  }
+
   releases = history.judged_releases(db, viewer)
   ShownCase {
     summary: summary_of(id, saved, points_by_case(releases)),
     answers,
-    retirement,
+    retirement: saved.retirement.map(it => shown_retirement(db, it)),
+    retirements,
     release_notes: Map.of(releases, release => (release.id, release.notes)),
   }
+}
+
+fn shown_retirement(db: State, retirement: Retirement) -> ShownRetirement {
+  ShownRetirement { reason: retirement.reason, byline: retirement.stamp.byline(db) }
 }
 
 // Every case, oldest first.

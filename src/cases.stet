@@ -4,7 +4,7 @@ import server/backend { Tx }
 import ../share/target { Target }
 import ./history
 import ./names
-import ./reference_case { Answer, Case, Details, Reason, Retirement }
+import ./reference_case { Answer, Case, Details, PastRetirement, Reason, Retirement }
 import ./stamp { Stamp }
 import ./state { State, Viewer }
 
@@ -70,6 +70,7 @@ export mutation restore(edit db: State, edit tx: Tx, id: Text, retired_at: Seen<
   var saved = db.case(state.architect(tx), id)
   retirement = saved.retirement else return
   retired_at.check_unchanged(retirement.stamp.at)
+  saved.past_retirements.push(PastRetirement { retirement, returned: Stamp(tx) })
   saved.retirement = none
   db.put_case(id, saved)
 }

@@ -1,4 +1,5 @@
 import calls { ExportCall }
+import tasks
 import server/scenarios { TestClient, anonymous }
 import ../share/target { target }
 import ./case_reports
@@ -15,6 +16,19 @@ pub fn revise(architect: TestClient, id: Str, answer: Str, tolerance: Str) {
   change =
     Edit.of(architect.send(Server.case_reports.one(id)).summary.target, target(answer, tolerance))
   _ = architect.send(Server.cases.revise_answer(id, change, "Checked again"))
+}
+
+pub fn restoring(architect: TestClient, id: Str) -> ExportCall<()> {
+  retirement = architect.send(Server.case_reports.one(id)).retirement else panic("it's retired")
+  Server.cases.restore(id, Seen.of(retirement.byline.at))
+}
+
+// A case's retirements and returns, newest first.
+pub fn retirement_lines(reader: TestClient, id: Str) -> List<Text> {
+  reader.send(Server.case_reports.one(id)).retirements.map(entry => match entry {
+    :retired(it) => "{it.byline.name} retired it: {it.reason}"
+    :brought_back(byline) => "{byline.name} brought it back"
+  })
 }
 
 test "two cases can't have one name, however it's spelled" {
@@ -99,5 +113,26 @@ test "a late request to restore a case doesn't undo a newer retirement" {
     ann.send(Server.cases.retire(id, "It really was"))
     expect ann.send(Server.cases.restore(id, Seen.of(retired_at))) fails e
       and e.code == "changed_elsewhere"
+  })
+}
+
+test "if two architects retire a case or bring it back at once, that's listed once" {
+  play(() => {
+    ((ann, _), (bea, _)) = (invited("ann", :architect), invited("bea", :architect))
+    id = ann.send(adding_case("Displacement", "8000", "10"))
+    sent = [(ann, "ann", "Sold"), (bea, "bea", "Sunk")]
+    simulate(only: [], () => {
+      saved = tasks.map_index(
+        2,
+        i => sent[i].0.post_call(Server.cases.retire(id, sent[i].2)).status() == 200,
+      )
+      call = restoring(ann, id)
+      _ = tasks.map_index(2, i => sent[i].0.post_call(call).status())
+
+      winner = if saved[0] { "ann retired it: Sold" } else { "bea retired it: Sunk" }
+      lines = retirement_lines(ann, id)
+      expect saved[0] != saved[1]
+      expect lines == ["ann brought it back", winner] or lines == ["bea brought it back", winner]
+    })
   })
 }

@@ -24,9 +24,14 @@ pub data Retirement { reason: Reason, stamp: Stamp }
 pub data PastRetirement { retirement: Retirement, returned: Stamp }
 
 // `answers` has every answer that the case has had, oldest first. A case is never deleted, since
-// verdicts refer to it. One that has a `retirement` is left out of new verdicts, and `past_retirements` has all those before it, oldest first.
-pub data Case { details: Details, answers: List<Answer>, retirement: Retirement? = none, past_retirements: List<PastRetirement> = [] }
-  where answers.size >= 1
+// verdicts refer to it. One that has a `retirement` is left out of new verdicts, and
+// `past_retirements` has all those before it, oldest first.
+pub data Case {
+  details: Details,
+  answers: List<Answer>,
+  retirement: Retirement? = none,
+  past_retirements: List<PastRetirement> = [],
+} where answers.size >= 1
 
 // Today's checked answer.
 pub fn Case.target(self) -> Target { @answers[@answers.size - 1].target }

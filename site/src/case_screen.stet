@@ -1,8 +1,8 @@
-// One reference case: how far it has drifted, and every answer that it has had.
+// One reference case: how far it has drifted, and every answer and retirement that it has had.
 import calls
 import icons { Icon }
 import ../../src/account
-import ../../src/case_reports { CaseSummary, ShownAnswer, ShownRetirement }
+import ../../src/case_reports { CaseSummary, RetirementEntry, ShownAnswer, ShownRetirement }
 import ../../src/cases
 import ./case_forms { EditCaseDialog, RetireDialog, ReviseAnswerDialog }
 import ./case_results { CaseResults }
@@ -46,6 +46,7 @@ view CaseScreen(id: Text) at "/cases/{id}" in Shell {
       <CaseShares drift={@case.drift} unit={@case.details.unit} notes={@shown.release_notes}/>
     }
     <AnswerHistory answers={@shown.answers} unit={@case.details.unit}/>
+    if not @shown.retirements.is_empty() { <RetirementHistory entries={@shown.retirements}/> }
   </div>
   if not @case.drift.points.is_empty() {
     <CaseResults points={@case.drift.points} unit={@case.details.unit}/>
@@ -161,6 +162,31 @@ view AnswerHistory(answers: List<ShownAnswer>, unit: Str) {
           } else {
             <span class="badge">"Replaced"</span>
           }
+        </li>
+      }
+    </ul>
+  </section>
+}
+
+view RetirementHistory(entries: List<RetirementEntry>) {
+  <section>
+    <h2>"Retirements"</h2>
+    <ul class="list retirements">
+      for i, entry in entries key entries.size - i {
+        <li>
+          <div>
+            match entry {
+              :retired(ShownRetirement { reason, byline }) => {
+                <strong>"Retired"</strong>
+                <small class="prose">{reason}</small>
+                <small>{byline_text(byline)}</small>
+              }
+              :brought_back(byline) => {
+                <strong>"Brought back"</strong>
+                <small>{byline_text(byline)}</small>
+              }
+            }
+          </div>
         </li>
       }
     </ul>
