@@ -1,12 +1,13 @@
 // The screens about releases, read back against figures that were worked out by hand.
 import calls { Edit, Seen }
 import test_tabs { BrowserTab, css, open_blank_tab }
-import server/scenarios { becomes_true, wait }
-import ./case_reports { drifting_yard, rows_of }
-import ./cases { adding_case, revise }
+import server/scenarios { TestClient, becomes_true, wait }
+import ./case_reports { drifting_yard, retirements_on, rows_of }
+import ./cases { adding_case, restoring, revise }
 import ./judging { correcting }
 import ./main { play }
 import ./people { invited }
+import ./reference_case { Details }
 import ./release { Label }
 import ./releases { Yard, entering, log_release, open_release, sheet_of, shown, small_yard }
 
@@ -343,5 +344,67 @@ test "a developer has the newest release judged again once its answer is revised
     expect tab.texts(css(".verdicts .badge")) == ["Passed", "Failed"]
     tab.click("Show verdict 1")
     expect rows_of(tab)[0] == "Hull | 8011 | 8008 | +3 | 8000 ± 10 t now 8006 ± 10 t | +11 | 110%"
+  })
+}
+
+// What a verdict's screen says of its outcome, and then of each retired case that it left out.
+pub fn verdict_at(reader: TestClient, address: Str) -> List<Text> {
+  tab = reader.open_tab(address)
+  tab.texts(css(".alert p, .left-out li div > *"))
+}
+
+test "a verdict names the retired cases that it left out, as they stood when it was given" {
+  play(() => {
+    ((ann, _), (bea, _), (dev, _)) =
+      (invited("ann", :architect), invited("bea", :architect), invited("dev", :developer))
+    hull = ann.send(adding_case("Hull", "8000", "10"))
+    gm = ann.send(adding_case("GM", "1.2", "0.01", unit: "m"))
+    _ = log_release(dev, "1.0", [(hull, "8000"), (gm, "1.2")])
+    id = log_release(dev, "1.1", [(hull, "8500"), (gm, "1.2")])
+    ann.send(Server.cases.retire(hull, "Hull file under review"))
+    tab = dev.open_tab("/releases/{id}")
+    tab.click("Judge against today's answers")
+    question = tab.texts(css("dialog p"))
+    tab.click("Record a pass")
+    bea.send(restoring(bea, hull))
+
+    passed =
+      "Passed. 1 within tolerance. 1 retired case was left out. Recorded by dev, Mar 1, 2027."
+    without_hull: List<Text> = [
+      passed,
+      "Hull",
+      "Hull file under review",
+      "Retired by ann, Mar 1, 2027",
+    ]
+    expect verdict_at(dev, "/releases/{id}") == without_hull
+    expect verdict_at(dev, "/releases/{id}?verdict=1")
+      == ["Failed. 1 within tolerance, 1 outside. Recorded by dev, Mar 1, 2027."]
+    expect question
+      == ["1 within tolerance. 1 retired case is left out. The earlier verdict stays in the log."]
+    anns: List<Text> = [
+      "Brought back",
+      "bea, Mar 1, 2027",
+      "Retired",
+      "Hull file under review",
+      "ann, Mar 1, 2027",
+    ]
+    expect retirements_on(dev.open_tab("/cases/{hull}")) == anns
+
+    details = Details { name: "Hull", unit: "t" }
+    _ = bea.send(Server.cases.describe(hull, Edit.of(details, Details {
+      ..details,
+      name: "Old hull",
+    })))
+
+    bea.send(Server.cases.retire(hull, "Replaced"))
+    expect retirements_on(dev.open_tab("/cases/{hull}"))
+      == ["Retired", "Replaced", "bea, Mar 1, 2027"] + anns
+    dev.send(correcting(id, 2, gm, "1.201"))
+    for number in [2, 3] {
+      expect verdict_at(dev, "/releases/{id}?verdict={number}") == without_hull
+    }
+
+    expect verdict_at(dev, "/releases/{log_release(dev, "1.2", [(gm, "1.2")])}")
+      == [passed, "Old hull", "Replaced", "Retired by bea, Mar 1, 2027"]
   })
 }
