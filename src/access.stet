@@ -163,6 +163,39 @@ fn State.standards(self) -> List<Standard> {
   verdict.standards_of(@cases.all().to_list())
 }
 
+fn State.retired_cases(self) -> List<LeftOut> {
+  // A verdict and the rule that checks it both use this too. Every retired case is here.
+  claim every id: Text {
+    if @cases.row(id)?.retirement is not none {
+      any it in result { it.case_id == id }
+    }
+  }
+
+  // No other case is, and each has its name and its retirement as they stand.
+  claim every it in result {
+    @cases.row(it.case_id) is some(case)
+      and case.retirement is some(retirement)
+      and (it.name, it.reason, it.retired.at)
+        == (case.details.name, retirement.reason, retirement.stamp.at)
+      and it.retired.name == (@names.row(retirement.stamp.user_id) else "")
+  }
+
+  // No case is counted twice.
+  claim every i in 0..result.size {
+    every j in i + 1..result.size { result[i].case_id < result[j].case_id }
+  }
+
+  @cases.all().to_list().filter_map(((case_id, case)) => {
+    retirement = try case.retirement
+    LeftOut {
+      case_id,
+      name: case.details.name,
+      reason: retirement.reason,
+      retired: retirement.stamp.byline(self),
+    }
+  })
+}
+
 // ## Writing
 // rules.stet says who may make each of these changes.
 

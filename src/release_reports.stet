@@ -74,7 +74,7 @@ export query one(user: User, db: State, id: Text, wanted: Int?) -> ShownRelease 
   count = db.verdict_count(viewer, id)
   var verdicts = List<ListedVerdict>(), shown: ShownVerdict? = none, last_sheet: Sheet? = none
   for number in 1..=count {
-    Verdict { passed, sheet, occasion, stamp } = db.verdict(viewer, id, number)
+    Verdict { passed, sheet, occasion, stamp, left_out: _ } = db.verdict(viewer, id, number)
     byline = stamp.byline(db)
     verdicts.push(ListedVerdict {
       number,

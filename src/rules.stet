@@ -108,6 +108,15 @@ pub State is saved_state.Stored {
       }),
     )
     proved require kept_older_answers
+
+    kept_left_out = tx.keeps_rule(
+      "a verdict names exactly the retired cases that it left out",
+      verdicts.all_changes(before.verdicts, (key, _, now) => match now?.occasion {
+        some(:corrected(_, _)) => now?.left_out == before.verdicts.get((key.0, key.1 - 1))?.left_out
+        else => now?.left_out == before.retired_cases()
+      }),
+    )
+    proved require kept_left_out
   }
 }
 

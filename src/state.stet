@@ -15,7 +15,7 @@ import ./reference_case { Case, PastRetirement }
 import ./release { Candidate, Release }
 import ./roles { Role }
 import ./stamp { Stamp }
-import ./verdict { Verdict }
+import ./verdict { LeftOut, Verdict }
 
 // A form shows the message that follows each `where`.
 pub type UserName = Text

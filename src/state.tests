@@ -296,6 +296,52 @@ test "only the newest judged release can be judged again" {
     == "only the newest judged release can be judged again"
 }
 
+const left_out_rule = "a verdict names exactly the retired cases that it left out"
+
+test "a verdict names each retired case once, as it stands, and no other" {
+  var before = sample_state()
+  before.names.put("bo", "Bo")
+  for id in ["barge", "tug"] { before.cases.put(id, retired_by("bo")) }
+  (key, occasion) = each((("1.1", 1), verdict.Occasion.first), (("1.0", 2), :judged_again))
+  barge = LeftOut {
+    case_id: "barge",
+    name: "Displacement",
+    reason: "Sold",
+    retired: stamp.Byline { name: "Bo", at: Moment.epoch() },
+  }
+
+  tug = LeftOut { ..barge, case_id: "tug" }
+  (left_out, is_allowed): (List<LeftOut>, Bool) = each(
+    ([barge, tug], true),
+    ([], false),
+    ([barge], false),
+    ([barge, tug, tug], false),
+    ([barge, LeftOut { ..barge, case_id: "hull" }, tug], false),
+    ([barge, LeftOut { ..tug, name: "Tug" }], false),
+    ([barge, LeftOut { ..tug, reason: "Sunk" }], false),
+    ([barge, LeftOut { ..tug, retired: stamp.Byline { ..tug.retired, name: "Ann" } }], false),
+  )
+
+  added = Verdict { ..verdict_on(before, key.0), occasion, left_out }
+  expect broken_rule_from(before, :developer, db => db.verdicts.put(key, added))
+    == if is_allowed { none } else { some(left_out_rule) }
+}
+
+test "a correction names the cases that the verdict before it left out, and not today's" {
+  var before = sample_state()
+  before.names.put("bo", "Bo")
+  before.cases.put("barge", retired_by("bo"))
+  first = Verdict { ..verdict_on(before, "1.1"), left_out: before.retired_cases() }
+  before.verdicts.insert(("1.1", 1), first)
+  before.cases.put("barge", case_after(each("bo ann", "bo ann ann")))
+  var correction = Verdict { ..first, occasion: :corrected("hull", "A typo") }
+  correction.sheet.results["hull"] = number("8012")
+  expect broken_rule_from(before, :developer, db => db.verdicts.put(("1.1", 2), correction)) is none
+  correction.left_out = before.retired_cases()
+  expect broken_rule_from(before, :developer, db => db.verdicts.put(("1.1", 2), correction))
+    == left_out_rule
+}
+
 fn second_verdict_breaks(sheet: Sheet, occasion: verdict.Occasion) -> Text? {
   added = Verdict(sheet, occasion, stamp_of("ann"))
   broken_rule(:developer, db => db.verdicts.put(("1.0", 2), added))

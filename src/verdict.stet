@@ -3,11 +3,15 @@ import ../share/number { Number }
 import ../share/sheet { Sheet, Standard }
 import ../share/target { is_within_tolerance }
 import ./reference_case { Case, Reason }
-import ./stamp { Stamp }
+import ./stamp { Byline, Stamp }
 
 pub type Occasion = first | corrected(case_id: Text, reason: Reason) | judged_again
 
-pub data Verdict { sheet: Sheet, passed: Bool, occasion: Occasion, stamp: Stamp }
+// A copy of a retired case's name, and of why it was retired and by whom.
+pub data LeftOut { key case_id: Text, name: Text, reason: Text, retired: Byline }
+
+// A verdict that was saved before there was a `left_out` names no case in it.
+pub data Verdict { sheet: Sheet, passed: Bool, occasion: Occasion, stamp: Stamp, left_out: List<LeftOut> = [] }
 
 pub fn Verdict.new(take sheet: Sheet, take occasion: Occasion, take stamp: Stamp) -> Verdict {
   Verdict { passed: sheet.passes(), sheet, occasion, stamp }
