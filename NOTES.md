@@ -5,7 +5,6 @@ The brief is silent on these. Each says what the app does for now.
 
 - **Can a mistyped result be put right after its release is judged?** Yes. A developer corrects it and says why. That adds a verdict against the same answers, and the first one stays on record. So a developer alone can turn any old failure into a pass, even against an answer that an architect has since replaced. The alternative is to have an architect approve such a correction.
 - **If an architect changes an answer, can a release that failed pass after all?** Only the newest judged release, and only when a developer asks for it to be judged again. That adds a verdict too.
-- **Should retiring a case let a release pass that failed on it?** It does, once a developer has the newest release judged again. The failure stays on record and on the case's chart. But the release stays passed until someone has it judged again. A case that missed some releases comes back with the status of its last result. The alternative is to name on a verdict the cases that it left out.
 - **Is the admin an architect?** No. Each person has one role at a time, so that whoever types the results can't move the answer. An admin can still get round that, by switching someone's role or by inviting a second account of their own, and the log shows neither. The alternative is to refuse a verdict or a result from whoever set the answer, and to list changes of role.
 - **May two people have the same name?** Yes, and the log shows only names, so a reader can't tell whose answer or verdict is whose. An admin sees a newcomer's name before letting them in, but can't change it.
 - **Which releases "contributed" a drift that has partly been undone?** Each part of today's distance from today's answer goes to the release that last carried the result across it. So a mistake that was reverted isn't blamed, and a release that overshot the answer is blamed for the part beyond it, even if it ended up closer: going from 20 under to 1 over earns all of the drift.
@@ -34,6 +33,7 @@ The brief is silent on these. Each says what the app does for now.
 9. The releases' shares of a case's drift add up to that drift exactly, and a release gets no share unless it took the result further out on the side of the answer where it now is. Whatever has been there since the first result is the first release's, and no more.
 10. The overview never blames a release for what was already there in a case's first result.
 11. No retirement or return is ever lost, changed or recorded in someone else's name.
+12. A new verdict names exactly the retired cases that it left out, and what it says of them never changes. A correction names the same ones as the verdict that it corrects.
 
 ## Other rules
 - A number has up to 15 digits on each side of its point, and may be written as 1.2e-3. A comma, or a number that would need rounding, is refused.
@@ -41,10 +41,12 @@ The brief is silent on these. Each says what the app does for now.
 - No two cases have the same name, and no two releases do. Capitals, the width of a gap and invisible characters don't make a name different.
 - A case is never deleted. A retired one is left out of new verdicts and the overview, and can be brought back.
 - A case's screen lists every retirement, with who, when and why, and every return, with who and when, newest first. A case that was never retired has no such list. In a log from before these were kept, the list begins with the retirement that still stood, if any.
+- Retiring a case can let the newest release pass, once a developer has it judged again. The failure stays on record and on the case's chart. Bringing a case back changes no verdict, and one that missed some releases comes back with the status of its last result.
+- A verdict's screen says beside its outcome how many retired cases it left out, if any, and names each with who retired it and why, as those stood when it was given. The question before a verdict gives that count too. Verdicts from before this was kept name none, and nor do their corrections. The CSV file doesn't name them.
 - A case's unit is fixed once a release has used the case.
 - One release is open at a time. Its results don't count as drift until it's judged, and it can't be judged while no case is in use.
 - A release can be judged with results missing, and then fails.
-- A result that someone else has just changed isn't overwritten, and a release is only judged or discarded with the name, notes, results and answers that the developer was shown.
+- A result that someone else has just changed isn't overwritten, and a release is only judged or discarded with the name, notes, results, answers and count of retired cases that the developer was shown.
 - Lists of releases follow each one's last verdict. A case's chart and figures follow the last verdict that had that case, so judging a release again after a case is retired takes nothing off its chart. The CSV file has every verdict.
 - "The previous release" is the last earlier one that has a result for that case.
 - A case's status is measured against today's answer. It's "near the limit" from 80% of its tolerance. It's "creeping" from 25%, if its last three changes all went away from the answer. It's "result missing" if its last release had none. A result that's exactly the answer is "steady", even with no tolerance.

@@ -87,7 +87,11 @@ pub fn State.unjudged_release(self, viewer: Viewer, id: Str) -> Release {
 
 pub fn State.candidate(self, viewer: Viewer, release_id: Str) -> Candidate {
   saved = @unjudged_release(viewer, release_id)
-  Candidate { label: saved.label, sheet: @todays_sheet(viewer, saved.results) }
+  Candidate {
+    label: saved.label,
+    sheet: @todays_sheet(viewer, saved.results),
+    left_out_count: @todays_left_out(viewer).size,
+  }
 }
 
 // Only the newest release can be open.
@@ -162,6 +166,9 @@ fn State.standards(self) -> List<Standard> {
 
   verdict.standards_of(@cases.all().to_list())
 }
+
+// The cases that a verdict would leave out today.
+pub fn State.todays_left_out(self, _viewer: Viewer) -> List<LeftOut> { @retired_cases() }
 
 fn State.retired_cases(self) -> List<LeftOut> {
   // A verdict and the rule that checks it both use this too. Every retired case is here.

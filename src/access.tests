@@ -1,15 +1,15 @@
-import calls { Edit, Seen }
+import calls { Edit }
 import server/access_test { Customer }
 import server/scenarios { anonymous }
 import server/two_worlds
 import ../share/target { target }
 import ./account { joined, signed_in }
-import ./judging { correcting }
+import ./judging { correcting, judging_again_as_shown }
 import ./main { play }
 import ./people { invited }
 import ./release_reports
 import ./releases {
-  discarding_as_shown, entering, judging_as_shown, log_release, open_release, sheet_of, small_yard,
+  discarding_as_shown, entering, judging_as_shown, log_release, open_release, small_yard,
 }
 import ./cases { adding_case }
 import ./case_reports
@@ -44,8 +44,11 @@ test "someone who hasn't been let in can't tell what's in the log" with scenario
   two_worlds.run(play, worlds => {
     (yard, stranger) = (small_yard(), joined("mal"))
     id = open_release(yard.dev, "1.0", [])
-    seen = Seen.of(sheet_of(yard.dev, id))
-    deciding = [judging_as_shown(yard.dev, id), discarding_as_shown(yard.dev, id)]
+    deciding = [
+      judging_as_shown(yard.dev, id),
+      discarding_as_shown(yard.dev, id),
+      judging_again_as_shown(yard.dev, id),
+    ]
     _ = worlds.secretly(owner: yard.dev, outsiders: [stranger, anonymous()], () => {
       _ = yard.ann.post_call(adding_case("Trim", "1", "0.1"))
       yard.dev.send(entering(id, yard.hull, "8001"))
@@ -57,7 +60,6 @@ test "someone who hasn't been let in can't tell what's in the log" with scenario
       _ = outsider.post_call(entering(id, yard.hull, "8002"))
       for call in deciding { _ = outsider.post_call(call) }
       _ = outsider.post_call(correcting(id, 1, yard.hull, "8002"))
-      _ = outsider.post_call(Server.judging.judge_again(id, seen))
       _ = outsider.post_call(Server.cases.revise_answer(yard.hull, looser, "Why not"))
     }
   })

@@ -1,12 +1,11 @@
 // The screens about cases, read back against figures that were worked out by hand.
-import calls { Seen }
 import test_tabs { BrowserTab, css }
 import server/scenarios { wait }
 import ./cases { adding_case, revise }
 import ./main { play }
 import ./people { invited }
-import ./releases { Yard, log_release, open_release, shown, small_yard }
-import ./judging
+import ./releases { Yard, log_release, open_release, small_yard }
+import ./judging { judging_again_as_shown }
 
 with scenarios, test_tabs
 
@@ -174,7 +173,7 @@ test "a case keeps a result that failed a release, though that's judged again wi
     _ = log_release(dev, "1.0", [(hull, "8000"), (tank, "300")])
     id = log_release(dev, "1.1", [(hull, "8500"), (tank, "300")])
     ann.send(Server.cases.retire(hull, "Sold"))
-    dev.send(Server.judging.judge_again(id, Seen.of(shown(dev, id).todays_sheet)))
+    dev.send(judging_again_as_shown(dev, id))
     tab = ann.open_tab("/cases/{hull}")
     tab.click("Bring it back")
     expect tab.texts(css("h1 .badge")) == ["Out of tolerance"]

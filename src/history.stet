@@ -16,7 +16,7 @@ pub fn judged_releases(db: State, viewer: Viewer) -> List<JudgedRelease> {
 
     // A new verdict never drops a result, so the one that stands still has those cases' results.
     for number in reverse 1..count {
-      sheet.standards += left_out(db.verdict(viewer, id, number).sheet.standards, sheet.standards)
+      sheet.standards += dropped(db.verdict(viewer, id, number).sheet.standards, sheet.standards)
     }
 
     judged.push(JudgedRelease { id, name: saved.label.name, notes: saved.label.notes, sheet })
@@ -26,7 +26,7 @@ pub fn judged_releases(db: State, viewer: Viewer) -> List<JudgedRelease> {
 }
 
 // Those of the `earlier` standards whose cases aren't among the `later`.
-fn left_out(earlier: [Standard], later: [Standard]) -> List<Standard> {
+fn dropped(earlier: [Standard], later: [Standard]) -> List<Standard> {
   kept = Set.of(later.map(standard => standard.case_id[..]))
   earlier.filter(standard => not kept.has(standard.case_id))
 }

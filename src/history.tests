@@ -6,7 +6,7 @@ import ./case_reports
 import ./cases { adding_case, revise }
 import ./condition { Condition }
 import ./drift_model { Reading, Track, main_count, overall_shares, tenths }
-import ./judging { correcting }
+import ./judging { correcting, judging_again_as_shown }
 import ./main { play }
 import ./overview
 import ./people { invited }
@@ -140,7 +140,7 @@ fn Model.judge_again(edit self) {
   found = shown(@dev, newest.id)
   expect found.may_be_judged_again == (newest.standing().cases != today)
   if newest.standing().cases == today { return }
-  @dev.send(Server.judging.judge_again(newest.id, Seen.of(found.todays_sheet)))
+  @dev.send(judging_again_as_shown(@dev, newest.id))
   newest.verdicts.push(ModelVerdict { ..newest.standing(), cases: today })
 }
 

@@ -4,7 +4,7 @@ import server/backend { Tx }
 import ../share/number { Number }
 import ../share/sheet { Sheet }
 import ./reference_case { Reason }
-import ./release { Candidate }
+import ./release { Candidate, Retrial }
 import ./stamp { Stamp }
 import ./state { State, Viewer }
 import ./verdict { Verdict }
@@ -16,14 +16,15 @@ const no_cases = "There are no reference cases to judge it by. An architect has 
 
 // A verdict can't be taken back, so it's only given on what the developer was looking at.
 export mutation judge(edit db: State, edit tx: Tx, id: Text, seen: Seen<Candidate>) {
-  candidate = db.candidate(state.developer(tx), id)
+  viewer = state.developer(tx)
+  candidate = db.candidate(viewer, id)
   seen.check_unchanged(candidate, message: has_changed)
   if candidate.sheet.standards.is_empty() { fail calls.invalid(no_cases) }
-  db.add_verdict(id, 1, Verdict(candidate.sheet, :first, Stamp(tx)))
+  db.add_verdict(id, 1, Verdict(candidate.sheet, db.todays_left_out(viewer), :first, Stamp(tx)))
 }
 
-// Puts right a result that was mistyped or left out. The new verdict has the same answers as the
-// one that it follows, whose number is `seen`.
+// Puts right a result that was mistyped or left out. The new verdict has the same answers and
+// retired cases as the one that it follows, whose number is `seen`.
 export mutation correct(
   edit db: State,
   edit tx: Tx,
@@ -48,11 +49,15 @@ export mutation correct(
   }
 
   sheet.results[case_id] = value
-  db.add_verdict(id, number + 1, Verdict(sheet, :corrected(case_id, reason), Stamp(tx)))
+  db.add_verdict(
+    id,
+    number + 1,
+    Verdict(sheet, standing.left_out, :corrected(case_id, reason), Stamp(tx)),
+  )
 }
 
 // Judges the same results against today's answers, as when an architect has found one to be wrong.
-export mutation judge_again(edit db: State, edit tx: Tx, id: Text, seen: Seen<Sheet>) {
+export mutation judge_again(edit db: State, edit tx: Tx, id: Text, seen: Seen<Retrial>) {
   viewer = state.developer(tx)
   (number, standing) = db.standing_verdict(viewer, id)
   if why_not_judged_again(db, viewer, id, standing.sheet) is some(reason) {
@@ -60,8 +65,9 @@ export mutation judge_again(edit db: State, edit tx: Tx, id: Text, seen: Seen<Sh
   }
 
   sheet = db.todays_sheet(viewer, standing.sheet.results)
-  seen.check_unchanged(sheet, message: has_changed)
-  db.add_verdict(id, number + 1, Verdict(sheet, :judged_again, Stamp(tx)))
+  left_out = db.todays_left_out(viewer)
+  seen.check_unchanged(Retrial { sheet, left_out_count: left_out.size }, message: has_changed)
+  db.add_verdict(id, number + 1, Verdict(sheet, left_out, :judged_again, Stamp(tx)))
 }
 
 // The page asks this too, so that it offers only what would work.

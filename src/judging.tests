@@ -4,7 +4,7 @@ import tasks
 import server/scenarios { TestClient }
 import ../share/number { number }
 import ../share/target { target }
-import ./cases { adding_case, revise }
+import ./cases { adding_case, restoring, revise }
 import ./main { play }
 import ./people { invited }
 import ./reference_case { Details }
@@ -18,11 +18,17 @@ pub fn correcting(id: Str, verdict_number: Int, case_id: Str, value: Str) -> Exp
   Server.judging.correct(id, Seen.of(verdict_number), case_id, number(value), "A typo")
 }
 
+pub fn judging_again_as_shown(developer: TestClient, id: Str) -> ExportCall<()> {
+  found = shown(developer, id)
+  seen = Retrial { sheet: found.todays_sheet, left_out_count: found.todays_left_out_count }
+  Server.judging.judge_again(id, Seen.of(seen))
+}
+
 // The sheet of a release once the hull's answer has been revised to 8100.
-fn with_revised_hull(take sheet: Sheet) -> Seen<Sheet> {
+fn with_revised_hull(take sheet: Sheet) -> Seen<Retrial> {
   sheet.standards[0].answer_number = 2
   sheet.standards[0].target = target("8100", "10")
-  Seen.of(sheet)
+  Seen.of(Retrial { sheet, left_out_count: 0 })
 }
 
 test "a correction is judged against the answers of the day, and not today's" {
@@ -81,6 +87,17 @@ test "an older release can't be judged again, and nor can any on answers that we
   })
 }
 
+test "a release isn't judged again if it would leave out more cases than the developer was told" {
+  play(() => {
+    Yard { ann, dev, hull, tank } = small_yard()
+    id = log_release(dev, "1.0", [(hull, "8100"), (tank, "300")])
+    ann.send(Server.cases.retire(hull, "Sold"))
+    judging_late = judging_again_as_shown(dev, id)
+    ann.send(Server.cases.retire(ann.send(adding_case("Trim", "1", "0.1")), "A mistake"))
+    expect dev.send(judging_late) fails e and e.message.contains("has just changed")
+  })
+}
+
 test "renaming a case is no reason to judge again, and nor is retiring every case" {
   play(() => {
     Yard { ann, dev, hull, tank } = small_yard()
@@ -91,7 +108,7 @@ test "renaming a case is no reason to judge again, and nor is retiring every cas
 
     for case_id in [hull, tank] { ann.send(Server.cases.retire(case_id, "Scrapped")) }
     expect not shown(dev, id).may_be_judged_again
-    expect dev.send(Server.judging.judge_again(id, Seen.of(shown(dev, id).todays_sheet))) fails e
+    expect dev.send(judging_again_as_shown(dev, id)) fails e
       and e.message.contains("no reference cases")
   })
 }
@@ -134,5 +151,18 @@ test "a verdict that races with a new answer is given on the old one, or not at 
     verdicts = verdicts_on(dev, id).map(it => (it.passed, it.sheet))
     expect (outcomes == ["saved", "saved"] and verdicts == [(true, seen)])
       or (outcomes == ["changed_elsewhere", "saved"] and verdicts.is_empty())
+  })
+}
+
+test "a verdict that races with a return names the case as left out, or isn't given" {
+  play(() => {
+    Yard { ann, dev, hull, tank } = small_yard()
+    ann.send(Server.cases.retire(hull, "Sold"))
+    id = open_release(dev, "1.0", [(tank, "300")])
+    sent = [(dev, judging_as_shown(dev, id)), (ann, restoring(ann, hull))]
+    outcomes = simulate(only: [], () => tasks.map_index(2, i => outcome_of(sent[i].0, sent[i].1)))
+    left_out = verdicts_on(dev, id).map(verdict => verdict.left_out.map(it => it.name))
+    expect (outcomes == ["saved", "saved"] and left_out == [["Hull"]])
+      or (outcomes == ["changed_elsewhere", "saved"] and left_out.is_empty())
   })
 }

@@ -4,7 +4,6 @@ import calls { CallError, Edit, Seen }
 import error
 import server/backend { Tx, User }
 import ../share/number { Number }
-import ../share/sheet { Sheet }
 import ../share/target { Target }
 import ./account
 import ./case_reports
@@ -12,7 +11,7 @@ import ./cases
 import ./judging
 import ./overview
 import ./reference_case { Details, Reason }
-import ./release { Candidate, Label }
+import ./release { Candidate, Label, Retrial }
 import ./release_reports
 import ./releases { Entry }
 import ./roles { Role }
@@ -42,7 +41,7 @@ pub type Mutation =
   | discard(id: Text, Seen<Candidate>)
   | judge(id: Text, Seen<Candidate>)
   | correct(id: Text, Seen<Int>, case_id: Text, Number, Reason)
-  | judge_again(id: Text, Seen<Sheet>)
+  | judge_again(id: Text, Seen<Retrial>)
 
 // This doesn't ask access.stet, or a mistake there would change the rule along with the code.
 spec fn has_role(rank: Int) -> Bool {

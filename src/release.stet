@@ -15,4 +15,7 @@ pub data Release { label: Label, started: Stamp, results: Map<Text, Number> = Ma
 
 // All that a developer sees of an open release when they judge or discard it. Neither can be taken
 // back, so each is refused if any of this has changed.
-pub data Candidate { label: Label, sheet: Sheet }
+pub data Candidate { label: Label, sheet: Sheet, left_out_count: Int }
+
+// The same for a release that they ask to have judged again.
+pub data Retrial { sheet: Sheet, left_out_count: Int }

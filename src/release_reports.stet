@@ -7,7 +7,7 @@ import ./judging
 import ./release { Label, Release }
 import ./stamp { Byline }
 import ./state { State, Viewer }
-import ./verdict { Occasion, Verdict }
+import ./verdict { LeftOut, Occasion, Verdict }
 
 // `passed` is none while the release is open.
 pub data ReleaseSummary {
@@ -49,11 +49,18 @@ pub type ShownOccasion = first | corrected(Correction) | judged_again
 // A line in the list of a release's verdicts.
 pub data ListedVerdict { key number: Int, passed: Bool, occasion: ShownOccasion, byline: Byline }
 
-pub data ShownVerdict { number: Int, passed: Bool, sheet: Sheet, byline: Byline }
+pub data ShownVerdict {
+  number: Int,
+  passed: Bool,
+  sheet: Sheet,
+  left_out: List<LeftOut>,
+  byline: Byline,
+}
 
 // `verdicts` has the oldest first, and `passed` is what the last one says. Only `verdict` comes
 // with its sheet, and it's none while the release is open. `todays_sheet` sets the release's
-// results against today's answers. `previous` is by case id.
+// results against today's answers, and leaves out `todays_left_out_count` retired cases. `previous`
+// is by case id.
 pub data ShownRelease {
   id: Text,
   label: Label,
@@ -62,6 +69,7 @@ pub data ShownRelease {
   verdict: ShownVerdict?,
   passed: Bool?,
   todays_sheet: Sheet,
+  todays_left_out_count: Int,
   may_be_judged_again: Bool,
   previous: Map<Text, PreviousResult>,
 }
@@ -74,7 +82,7 @@ export query one(user: User, db: State, id: Text, wanted: Int?) -> ShownRelease 
   count = db.verdict_count(viewer, id)
   var verdicts = List<ListedVerdict>(), shown: ShownVerdict? = none, last_sheet: Sheet? = none
   for number in 1..=count {
-    Verdict { passed, sheet, occasion, stamp, left_out: _ } = db.verdict(viewer, id, number)
+    Verdict { passed, sheet, occasion, stamp, left_out } = db.verdict(viewer, id, number)
     byline = stamp.byline(db)
     verdicts.push(ListedVerdict {
       number,
@@ -84,7 +92,7 @@ export query one(user: User, db: State, id: Text, wanted: Int?) -> ShownRelease 
     })
 
     if number == wanted or (number == count and shown is none) {
-      shown = ShownVerdict { number, passed, sheet, byline }
+      shown = ShownVerdict { number, passed, sheet, left_out, byline }
     }
 
     last_sheet = sheet
@@ -96,6 +104,7 @@ export query one(user: User, db: State, id: Text, wanted: Int?) -> ShownRelease 
     started: saved.started.byline(db),
     passed: verdicts.last()?.passed,
     todays_sheet: db.todays_sheet(viewer, last_sheet?.results else saved.results),
+    todays_left_out_count: db.todays_left_out(viewer).size,
     may_be_judged_again: last_sheet is some(standing)
       and judging.why_not_judged_again(db, viewer, id, standing) is none,
     previous: results_before(history.judged_releases(db, viewer), id),

@@ -1,10 +1,10 @@
 // The screens about releases, read back against figures that were worked out by hand.
-import calls { Edit, Seen }
+import calls { Edit }
 import test_tabs { BrowserTab, css, open_blank_tab }
 import server/scenarios { TestClient, becomes_true, wait }
 import ./case_reports { drifting_yard, retirements_on, rows_of }
 import ./cases { adding_case, restoring, revise }
-import ./judging { correcting }
+import ./judging { correcting, judging_again_as_shown }
 import ./main { play }
 import ./people { invited }
 import ./reference_case { Details }
@@ -312,7 +312,7 @@ test "by whichever way someone reaches the verdict that stands, their screen fol
       dev.send(correcting(id, 2, hull, "8000"))
     } else {
       revise(ann, hull, "8100", "10")
-      dev.send(Server.judging.judge_again(id, Seen.of(shown(dev, id).todays_sheet)))
+      dev.send(judging_again_as_shown(dev, id))
     }
 
     expect becomes_true(15s, () => tab.has_text(css(".alert"), "Passed. 2 within tolerance."))
@@ -353,6 +353,28 @@ pub fn verdict_at(reader: TestClient, address: Str) -> List<Text> {
   tab.texts(css(".alert p, .left-out li div > *"))
 }
 
+test "the question before a first verdict counts the retired cases, if there are any" {
+  play(() => {
+    Yard { ann, dev, hull, tank } = small_yard()
+    tab = dev.open_tab("/releases/{open_release(dev, "1.0", [(hull, "8000")])}")
+    tab.click("Record verdict")
+    expect tab.is_visible("1 within tolerance, 1 missing. A verdict stays in the log for good.")
+    tab.click("Cancel")
+
+    for id in [tank, ann.send(adding_case("Trim", "1", "0.1"))] {
+      ann.send(Server.cases.retire(id, "Sold"))
+    }
+
+    tab.reload()
+    tab.click("Record verdict")
+    expect tab.is_visible(
+      "1 within tolerance. 2 retired cases left out. A verdict stays in the log for good."
+    )
+    tab.click("Record a pass")
+    expect tab.texts(css(".left-out a")) == ["Tank", "Trim"]
+  })
+}
+
 test "a verdict names the retired cases that it left out, as they stood when it was given" {
   play(() => {
     ((ann, _), (bea, _), (dev, _)) =
@@ -368,8 +390,7 @@ test "a verdict names the retired cases that it left out, as they stood when it 
     tab.click("Record a pass")
     bea.send(restoring(bea, hull))
 
-    passed =
-      "Passed. 1 within tolerance. 1 retired case was left out. Recorded by dev, Mar 1, 2027."
+    passed = "Passed. 1 within tolerance. 1 retired case left out. Recorded by dev, Mar 1, 2027."
     without_hull: List<Text> = [
       passed,
       "Hull",
@@ -380,7 +401,7 @@ test "a verdict names the retired cases that it left out, as they stood when it 
     expect verdict_at(dev, "/releases/{id}?verdict=1")
       == ["Failed. 1 within tolerance, 1 outside. Recorded by dev, Mar 1, 2027."]
     expect question
-      == ["1 within tolerance. 1 retired case is left out. The earlier verdict stays in the log."]
+      == ["1 within tolerance. 1 retired case left out. The earlier verdict stays in the log."]
     anns: List<Text> = [
       "Brought back",
       "bea, Mar 1, 2027",

@@ -57,7 +57,11 @@ pub fn log_release(developer: TestClient, name: Str, results: [(Str, Str)]) -> T
 
 fn as_shown(reader: TestClient, id: Str) -> Seen<Candidate> {
   found = shown(reader, id)
-  Seen.of(Candidate { label: found.label, sheet: found.todays_sheet })
+  Seen.of(Candidate {
+    label: found.label,
+    sheet: found.todays_sheet,
+    left_out_count: found.todays_left_out_count,
+  })
 }
 
 pub fn judging_as_shown(developer: TestClient, id: Str) -> ExportCall<()> {
@@ -133,6 +137,7 @@ type Meanwhile =
   | describe_case
   | revise_answer
   | retire_case
+  | add_and_retire_case
 
 fn Meanwhile.happen(self, yard: Yard, id: Str) {
   Yard { ann, dev, hull, tank } = yard
@@ -159,6 +164,8 @@ fn Meanwhile.happen(self, yard: Yard, id: Str) {
     }
     :revise_answer => revise(ann, hull, "9000", "10")
     :retire_case => ann.send(Server.cases.retire(tank, "Scrapped"))
+    :add_and_retire_case =>
+      ann.send(Server.cases.retire(ann.send(adding_case("Trim", "1", "0.1")), "A mistake"))
   }
 }
 

@@ -5,7 +5,7 @@ import ./state { State }
 
 pub data Stamp { user_id: Text, at: Moment }
 
-// A Stamp as the page shows it.
+// A Stamp as the page shows it. A verdict saves one for each retired case that it leaves out.
 pub data Byline { name: Text, at: Moment }
 
 pub fn Stamp.new(tx: Tx) -> Stamp { Stamp { user_id: tx.user_id, at: tx.now } }

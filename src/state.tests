@@ -28,7 +28,7 @@ fn release_of(name: Str, result: Str, user_id: Str = "ann") -> Release {
 // The verdict that a release would rightly get now.
 fn verdict_on(db: State, release_id: Str) -> Verdict {
   results = db.releases.get(release_id)?.results else panic("there's no such release")
-  Verdict(Sheet { standards: db.standards(), results }, :first, stamp_of("ann"))
+  Verdict(Sheet { standards: db.standards(), results }, db.retired_cases(), :first, stamp_of("ann"))
 }
 
 // The hull's answer is 8000 ± 10. Release 1.0 has passed, and 1.1 is open, with a result that
@@ -213,7 +213,7 @@ test "a verdict is given on the release's results and the right answers" {
     else => sheet.results["hull"] = number("8000")
   }
 
-  rigged = Verdict(sheet, :first, stamp_of("ann"))
+  rigged = Verdict(sheet, [], :first, stamp_of("ann"))
   expect broken_rule(:developer, db => db.verdicts.put(("1.1", 1), rigged))
     == "a verdict is given on the release's results and the right answers"
 }
@@ -255,7 +255,7 @@ test "a correction changes the result of the case that it names, and no other" {
   )
 
   sheet = Sheet { standards: before.standards(), results: results_in(results) }
-  correction = Verdict(sheet, :corrected(named, "A typo"), stamp_of("ann"))
+  correction = Verdict(sheet, [], :corrected(named, "A typo"), stamp_of("ann"))
   broken = broken_rule_from(before, :developer, db => db.verdicts.put(("1.1", 2), correction))
   expect broken
     == if is_allowed {
@@ -274,7 +274,7 @@ test "a release's verdicts are numbered from 1, with no gaps" {
   occasion = each(verdict.Occasion.first, :judged_again, :corrected("hull", "A typo"))
   if occasion is :corrected(_, _) { sheet.results["hull"] = number("8000") }
   (added, key) =
-    (Verdict(sheet, occasion, stamp_of("ann")), each(("1.0", 0), ("1.0", 3), ("1.1", 2)))
+    (Verdict(sheet, [], occasion, stamp_of("ann")), each(("1.0", 0), ("1.0", 3), ("1.1", 2)))
   expect broken_rule(:developer, db => db.verdicts.put(key, added))
     == "a verdict is given on the release's results and the right answers"
 }
@@ -331,7 +331,7 @@ test "a correction names the cases that the verdict before it left out, and not 
   var before = sample_state()
   before.names.put("bo", "Bo")
   before.cases.put("barge", retired_by("bo"))
-  first = Verdict { ..verdict_on(before, "1.1"), left_out: before.retired_cases() }
+  first = verdict_on(before, "1.1")
   before.verdicts.insert(("1.1", 1), first)
   before.cases.put("barge", case_after(each("bo ann", "bo ann ann")))
   var correction = Verdict { ..first, occasion: :corrected("hull", "A typo") }
@@ -343,6 +343,6 @@ test "a correction names the cases that the verdict before it left out, and not 
 }
 
 fn second_verdict_breaks(sheet: Sheet, occasion: verdict.Occasion) -> Text? {
-  added = Verdict(sheet, occasion, stamp_of("ann"))
+  added = Verdict(sheet, [], occasion, stamp_of("ann"))
   broken_rule(:developer, db => db.verdicts.put(("1.0", 2), added))
 }

@@ -11,10 +11,21 @@ pub type Occasion = first | corrected(case_id: Text, reason: Reason) | judged_ag
 pub data LeftOut { key case_id: Text, name: Text, reason: Text, retired: Byline }
 
 // A verdict that was saved before there was a `left_out` names no case in it.
-pub data Verdict { sheet: Sheet, passed: Bool, occasion: Occasion, stamp: Stamp, left_out: List<LeftOut> = [] }
+pub data Verdict {
+  sheet: Sheet,
+  passed: Bool,
+  occasion: Occasion,
+  stamp: Stamp,
+  left_out: List<LeftOut> = [],
+}
 
-pub fn Verdict.new(take sheet: Sheet, take occasion: Occasion, take stamp: Stamp) -> Verdict {
-  Verdict { passed: sheet.passes(), sheet, occasion, stamp }
+pub fn Verdict.new(
+  take sheet: Sheet,
+  take left_out: List<LeftOut>,
+  take occasion: Occasion,
+  take stamp: Stamp,
+) -> Verdict {
+  Verdict { passed: sheet.passes(), sheet, occasion, stamp, left_out }
 }
 
 // What the cases ask for today. Retired ones are left out.

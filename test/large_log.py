@@ -77,7 +77,8 @@ def add_cases(architect, numbers):
 
 def judge(developer, release):
     shown = developer.call("release_reports/one", id=release)
-    developer.call("judging/judge", id=release, seen={"label": shown["label"], "sheet": shown["todays_sheet"]})
+    seen = {"label": shown["label"], "sheet": shown["todays_sheet"], "left_out_count": shown["todays_left_out_count"]}
+    developer.call("judging/judge", id=release, seen=seen)
 
 
 def fill(architect, developer):

@@ -73,6 +73,12 @@ pub fn tally_text(tally: Tally) -> Text {
   if counted.is_empty() { "No cases" } else { counted.join(", ") }
 }
 
+// What a verdict is given on, as in "4 within tolerance. 1 retired case left out."
+pub fn coverage_text(tally: Tally, left_out_count: Int) -> Text {
+  if left_out_count == 0 { return "{tally_text(tally)}." }
+  "{tally_text(tally)}. {left_out_count.with_noun("retired case", "retired cases")} left out."
+}
+
 // `passed` is none for a release that's open.
 pub table outcome_label(passed: Bool?) -> Literal {
   some(true)  => "Passed"

@@ -6,8 +6,10 @@ import widgets/dialog
 import ../../share/number { Number }
 import ../../share/sheet { Sheet }
 import ../../src/judging
+import ../../src/release { Retrial }
 import ../../src/release_reports { Correction, ShownOccasion, ShownRelease, ShownVerdict }
-import ./figures { OutcomeBadge, byline_text, outcome_tone, tally_text, target_text }
+import ../../src/verdict { LeftOut }
+import ./figures { OutcomeBadge, byline_text, coverage_text, outcome_tone, target_text }
 import ./release_forms { CorrectResultDialog }
 import ./result_rows { ResultCell, ResultRow, result_columns, result_rows }
 
@@ -19,34 +21,36 @@ pub view JudgedRelease(release: ShownRelease, verdict: ShownVerdict, may_edit: B
       <strong>
         if verdict.passed { "Passed." } else { "Failed." }
       </strong>
-      " {tally_text(verdict.sheet.tally())}. Recorded by {byline_text(verdict.byline)}."
+      " {coverage_text(verdict.sheet.tally(), verdict.left_out.size)} Recorded by {byline_text(verdict.byline)}."
     </p>
     if not is_standing {
       <a href="/releases/{release.id}">
         "This verdict has been replaced. See the one that stands."
       </a>
     } else if may_edit and release.may_be_judged_again {
-      <button on.click={await judge_again(release.id, release.todays_sheet)}>
-        "Judge against today's answers"
-      </button>
+      <button on.click={await judge_again(release)}>"Judge against today's answers"</button>
     }
   </div>
   <VerdictTable release={release} verdict={verdict} may_correct={may_edit and is_standing}/>
+  if not verdict.left_out.is_empty() { <LeftOutList cases={verdict.left_out}/> }
   if release.verdicts.size > 1 {
     <VerdictList release={release} shown_number={verdict.number}/>
   }
 }
 
-fn judge_again(id: Text, sheet: Sheet) {
+fn judge_again(release: ShownRelease) {
+  (sheet, left_out_count) = (release.todays_sheet, release.todays_left_out_count)
   is_sure = await dialog.confirm(
     "Judge these results against today's answers?",
-    detail: "{tally_text(sheet.tally())}. The earlier verdict stays in the log.",
+    detail: "{coverage_text(sheet.tally(), left_out_count)} The earlier verdict stays in the log.",
     accept: if sheet.passes() { "Record a pass" } else { "Record a fail" },
     is_destructive: not sheet.passes(),
   )
 
-  // allow(unchecked-edit): This is the very sheet that the question described.
-  if is_sure { await Server.judging.judge_again(id, Seen.of(sheet)) }
+  // allow(unchecked-edit): This is just what the question described.
+  if is_sure {
+    await Server.judging.judge_again(release.id, Seen.of(Retrial { sheet, left_out_count }))
+  }
 }
 
 view VerdictTable(release: ShownRelease, verdict: ShownVerdict, may_correct: Bool) {
@@ -95,6 +99,25 @@ view RevisedSince(row: ResultRow, today: Sheet) {
   if today.standard_for(row.case_id) is some(standard) and standard.target != row.target {
     <small class="muted">" now {target_text(standard.target, row.unit)}"</small>
   }
+}
+
+view LeftOutList(cases: List<LeftOut>) {
+  <section>
+    <h2>"Retired cases that this verdict left out"</h2>
+    <ul class="list left-out">
+      for case in cases {
+        <li>
+          <div>
+            <a class="quiet-link prose" href="/cases/{case.case_id}">
+              <strong>{case.name}</strong>
+            </a>
+            <small class="prose">{case.reason}</small>
+            <small>"Retired by {byline_text(case.retired)}"</small>
+          </div>
+        </li>
+      }
+    </ul>
+  </section>
 }
 
 view VerdictList(release: ShownRelease, shown_number: Int) {

@@ -10,7 +10,7 @@ import ../../src/judging
 import ../../src/release { Candidate }
 import ../../src/release_reports { ShownRelease }
 import ../../src/releases { Entry }
-import ./figures { tally_text }
+import ./figures { coverage_text, tally_text }
 import ./result_rows { ResultCell, ResultRow, result_columns, result_rows }
 
 pub view OpenRelease(release: ShownRelease, may_edit: Bool) {
@@ -19,7 +19,12 @@ pub view OpenRelease(release: ShownRelease, may_edit: Bool) {
     .filter(call => call.args.id == release.id)
     .flat_map(call => call.args.entries)
   live sheet = with_entries(release.todays_sheet, @unsaved)
-  live candidate = Candidate { label: release.label, sheet: @sheet }
+  live candidate = Candidate {
+    label: release.label,
+    sheet: @sheet,
+    left_out_count: release.todays_left_out_count,
+  }
+
   live columns = result_columns("Checked answer")
   live table = data_table.table(
     result_rows(@sheet, release.previous),
@@ -98,11 +103,11 @@ fn forecast(sheet: Sheet) -> Literal {
 }
 
 fn judge(id: Text, candidate: Candidate) {
-  Candidate { label, sheet } = candidate
+  Candidate { label, sheet, left_out_count } = candidate
   outcome = if sheet.passes() { "pass" } else { "fail" }
   is_sure = await dialog.confirm(
     "Record that {label.name} {if sheet.passes() { "passes" } else { "fails" }}?",
-    detail: "{tally_text(sheet.tally())}. A verdict stays in the log for good.",
+    detail: "{coverage_text(sheet.tally(), left_out_count)} A verdict stays in the log for good.",
     accept: "Record a {outcome}",
     is_destructive: not sheet.passes(),
   )
@@ -112,7 +117,7 @@ fn judge(id: Text, candidate: Candidate) {
 }
 
 fn discard(id: Text, candidate: Candidate) {
-  Candidate { label, sheet } = candidate
+  Candidate { label, sheet, left_out_count: _ } = candidate
   is_sure = await dialog.confirm(
     "Discard {label.name}?",
     detail: "It has {sheet.results.size.with_noun("result", "results")}, which will be lost.",
