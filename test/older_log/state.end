@@ -1,0 +1,2 @@
+
+2478438653 12595 28 2 4656
