@@ -100,16 +100,13 @@ pub fn State.open_release(self, viewer: Viewer) -> (Text, Release)? {
   if @is_judged(viewer, id) { none } else { (id, newest) }
 }
 
-// Oldest first. There can be too many to hold, so only the download may call this.
-pub fn State.verdicts_on(self, _viewer: Viewer, release_id: Str) -> List<Verdict> {
-  @verdicts.all().under(release_id).values()
-}
-
 // They're numbered from 1, so this is also the number of the one that stands.
 pub fn State.verdict_count(self, _viewer: Viewer, release_id: Str) -> Int {
   @verdicts.count_under(release_id)
 }
 
+// Each correction adds a whole verdict, and none is ever removed. So they're only given out one at
+// a time, since a call that held them all could be put over its memory limit for good.
 pub fn State.verdict(self, _viewer: Viewer, release_id: Str, number: Int) -> Verdict {
   @verdicts.get((release_id, number)) else panic("a release's verdicts have no gaps")
 }

@@ -14,12 +14,7 @@ import server/saved_state
 import ./people
 import ./privacy
 import ./routes
-import ./spreadsheet
 import ./state { database }
-
-// Each correction adds a whole sheet, and none is ever removed. So a call that holds all of a
-// release's verdicts at once can be put over its memory limit for good.
-claim never uses state.State.verdicts_on except [spreadsheet.csv_text]
 
 fn main() {
   system.private_file_modes()  // so that this machine's other users can't read what it saves

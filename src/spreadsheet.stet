@@ -19,10 +19,11 @@ export query csv_text(user: User, db: State) -> Text {
     csv.Writer.for_people(',', [:codes, :general, :general, :general, :words, :words, :words])
   file.write_row(headings)
   for id, release in db.all_releases(viewer) {
-    for i, verdict in db.verdicts_on(viewer, id) {
+    for number in 1..=db.verdict_count(viewer, id) {
+      verdict = db.verdict(viewer, id, number)
       outcome = if verdict.passed { "passed" } else { "failed" }
       byline = verdict.stamp.byline(db)
-      about: List<Text> = [release.label.name, "{i + 1}", outcome, "{byline.at}", byline.name]
+      about: List<Text> = [release.label.name, "{number}", outcome, "{byline.at}", byline.name]
       for standard in verdict.sheet.standards {
         file.write_row(copy about + cells_of(verdict, standard))
       }

@@ -1,7 +1,8 @@
 #!/usr/bin/env python3
 """Fills the built server with 150 cases and 200 releases, and checks its figures after a restart.
 
-Then it grows to 1,000 cases, and checks that every screen still opens after 1,000 corrections.
+Then it grows to 1,000 cases. It checks the download while most of them are retired, and that every
+screen still opens after 1,000 corrections.
 """
 import http.client
 import json
@@ -102,9 +103,26 @@ def check(reader):
     assert len(reader.call("spreadsheet/csv_text").splitlines()) == 1 + CASES * RELEASES
 
 
-def check_many_corrections(architect, developer):
+def check_many_retired(architect, developer):
+    """Each of a release's verdicts has a copy of every reason, which is too much to hold at once."""
+    retired, corrections = add_cases(architect, range(CASES, MOST_CASES)), 400
+    for case in retired:
+        architect.call("cases/retire", id=case, reason="x" * 500)
+    in_use = developer.call("case_reports/list")[0]["id"]
+    release = developer.call("releases/start", label={"name": "Few cases"})
+    judge(developer, release)
+    for number in range(1, corrections + 1):
+        developer.call("judging/correct", id=release, seen=number, case_id=in_use, value=str(number), reason="A typo")
+
+    left_out = developer.call("release_reports/one", id=release)["verdict"]["left_out"]
+    assert [case["case_id"] for case in left_out] == retired
+    assert len(developer.call("spreadsheet/csv_text").splitlines()) == 1 + CASES * (RELEASES + 1 + corrections)
+    for case in left_out:
+        architect.call("cases/restore", id=case["case_id"], retired_at=case["retired"]["at"])
+
+
+def check_many_corrections(developer):
     """A release is judged before its results are typed, so each of them takes a correction."""
-    add_cases(architect, range(CASES, MOST_CASES))
     cases = [case["id"] for case in developer.call("case_reports/list")]
     release = developer.call("releases/start", label={"name": "Too soon"})
     judge(developer, release)
@@ -115,7 +133,7 @@ def check_many_corrections(architect, developer):
     assert (newest["passed"], newest["verdict_count"]) == (True, MOST_CASES + 1)
     assert developer.call("release_reports/list")[0] == newest
     assert [case["drift"]["latest"] for case in developer.call("case_reports/list")] == ["8000"] * MOST_CASES
-    assert len(developer.call("case_reports/one", id=cases[0])["summary"]["drift"]["points"]) == RELEASES + 1
+    assert len(developer.call("case_reports/one", id=cases[0])["summary"]["drift"]["points"]) == RELEASES + 2
     verdicts = developer.call("release_reports/one", id=release)["verdicts"]
     assert [verdict["passed"] for verdict in verdicts] == [False] * MOST_CASES + [True]
 
@@ -128,7 +146,8 @@ try:
     server.wait()
     server = start()
     check(wait_for(is_up))
-    check_many_corrections(signed_in("architect"), signed_in("developer"))
+    check_many_retired(signed_in("architect"), signed_in("developer"))
+    check_many_corrections(signed_in("developer"))
 finally:
     server.kill()
     server.wait()
