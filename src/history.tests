@@ -1,9 +1,8 @@
 // Plays random histories on the real server, beside a plain model that counts in whole tenths.
-import calls { Seen }
 import server/scenarios { TestClient }
 import ../share/sheet { Sheet }
 import ./case_reports
-import ./cases { adding_case, revise }
+import ./cases { adding_case, restoring, retirement_lines, revise }
 import ./condition { Condition }
 import ./drift_model { Reading, Track, main_count, overall_shares, tenths }
 import ./judging { correcting, judging_again_as_shown }
@@ -31,7 +30,7 @@ type Step =
 type Steps = List<Step> where it.size <= 16
 
 data ModelCase { id: Text, answer: Int, tolerance: Int, is_retired: Bool = false }
-data ModelVerdict { cases: List<ModelCase>, results: Map<Text, Int> }
+data ModelVerdict { cases: List<ModelCase>, results: Map<Text, Int>, left_out: List<Text> }
 
 fn ModelVerdict.count_within(self) -> Int {
   @cases.count(case => {
@@ -50,16 +49,22 @@ fn ModelRelease.last_word_on(self, case_id: Str) -> ModelVerdict? {
   copy @verdicts.last_where(verdict => verdict.cases.any(case => case.id == case_id))
 }
 
-// `releases` has only those that were judged.
+// `releases` has only those that were judged. `retirements` has each case's list, newest first.
 data Model {
   ann: TestClient,
+  bea: TestClient,
   dev: TestClient,
   cases: List<ModelCase> = [],
   releases: List<ModelRelease> = [],
   draft_id: Text? = none,
+  retirements: Map<Text, List<Text>> = Map(),
 }
 
 fn Model.in_use(self) -> List<ModelCase> { @cases.filter(case => not case.is_retired) }
+
+fn Model.left_out(self) -> List<Text> {
+  @cases.filter(case => case.is_retired).map(case => "{case.id}: {@retirements[case.id][0]}")
+}
 
 fn Model.track(self, case: ModelCase) -> Track {
   var readings = List<Reading>()
@@ -83,15 +88,19 @@ fn Model.define(edit self, slot: Int, answer: Int, tolerance: Int) {
   }
 }
 
-// One case is always left in use.
+// One case is always left in use. The architects take turns unevenly, so that each does both.
 fn Model.retire_or_restore(edit self, slot: Int) {
   if slot == 0 or slot >= @cases.size { return }
   edit case = @cases[slot]
+  edit lines = @retirements.get_or_insert(case.id, [])
+  (architect, name) = if lines.size % 3 == 0 { (@ann, "ann") } else { (@bea, "bea") }
   if case.is_retired {
-    retirement = @ann.send(Server.case_reports.one(case.id)).retirement else panic("it's retired")
-    @ann.send(Server.cases.restore(case.id, Seen.of(retirement.byline.at)))
+    architect.send(restoring(architect, case.id))
+    lines.insert(0, "{name} brought it back")
   } else {
-    @ann.send(Server.cases.retire(case.id, "Sold"))
+    reason = "Reason {lines.size}"
+    architect.send(Server.cases.retire(case.id, reason))
+    lines.insert(0, "{name} retired it: {reason}")
   }
 
   case.is_retired = not case.is_retired
@@ -108,7 +117,7 @@ fn Model.release(edit self, values: [Int?], is_judged: Bool = true) {
   texts = results.map((id, value) => (id, tenths(value)))
   (name, entries) = ("v{@releases.size}", texts.map(it => (it.0[..], it.1[..])))
   if is_judged {
-    verdict = ModelVerdict { cases: @in_use(), results }
+    verdict = ModelVerdict { cases: @in_use(), results, left_out: @left_out() }
     @releases.push(ModelRelease { id: log_release(@dev, name, entries), verdicts: [verdict] })
   } else {
     @draft_id = open_release(@dev, name, entries)
@@ -135,13 +144,13 @@ fn Model.correct(edit self, at: Int, slot: Int, value: Int) {
 
 fn Model.judge_again(edit self) {
   if @releases.is_empty() { return }
-  today = @in_use()
+  (today, left_out) = (@in_use(), @left_out())
   edit newest = @releases[@releases.size - 1]
   found = shown(@dev, newest.id)
   expect found.may_be_judged_again == (newest.standing().cases != today)
   if newest.standing().cases == today { return }
   @dev.send(judging_again_as_shown(@dev, newest.id))
-  newest.verdicts.push(ModelVerdict { ..newest.standing(), cases: today })
+  newest.verdicts.push(ModelVerdict { ..newest.standing(), cases: today, left_out })
 }
 
 // ## Comparing the server with the model
@@ -166,6 +175,10 @@ fn Model.check_release(self, number: Int) {
   expect found.verdicts.map(it => it.passed) == verdicts.map(it => it.passes())
   expect verdicts_on(@dev, id).map(it => (it.passed, lines_of(it.sheet)))
     == verdicts.map(it => (it.passes(), it.lines()))
+  expect verdicts_on(@dev, id).map(
+    verdict => verdict.left_out.map(it => "{it.case_id}: {it.retired.name} retired it: {it.reason}")
+  ) == verdicts.map(it => it.left_out)
+  expect found.todays_left_out_count == @left_out().size
   expect number == @releases.size - 1 or not found.may_be_judged_again
   for case in @cases {
     previous =
@@ -183,6 +196,7 @@ fn Model.check_case(self, case: ModelCase) {
       .filter_map(release => release.last_word_on(case.id))
       .flat_map(verdict => verdict.cases.filter(it => it.id == case.id))
       .map(it => "{tenths(it.answer)} ± {tenths(it.tolerance)}")
+  expect retirement_lines(@dev, case.id) == (@retirements.get(case.id) else [])
   expect drift.offset.plain() == tenths(track.offset())
   expect drift.condition == track.condition()
   expect drift.shares.sum(share => i128(share.amount)) == i128(drift.offset.size())
@@ -231,7 +245,12 @@ fn Model.charted(self) -> List<(Text, Text)> {
 
 // Takes the steps, and then compares all that the server shows with the model.
 fn replay(steps: [Step]) -> Model {
-  var model = Model { ann: invited("ann", :architect).0, dev: invited("dev", :developer).0 }
+  var model = Model {
+    ann: invited("ann", :architect).0,
+    bea: invited("bea", :architect).0,
+    dev: invited("dev", :developer).0,
+  }
+
   model.define(0, 0, 1)
   var charted = List<(Text, Text)>()
   for step in steps {
@@ -280,5 +299,18 @@ test "histories that end in each status match the model" with scenarios {
   play(() => {
     model = replay(start + rest)
     expect model.cases.map(case => model.track(case).condition()) == expected
+  })
+}
+
+test "a history with many retirements matches the model" with scenarios {
+  steps: List<Step> = [
+    :define(1, 0, 4), :define(2, 0, 4), :retire_or_restore(1), :release(0, 1, none),
+    :retire_or_restore(2), :judge_again, :retire_or_restore(1), :retire_or_restore(1),
+    :correct(0, 0, 1), :release(1, none, none), :retire_or_restore(1), :judge_again,
+  ]
+
+  play(() => {
+    counts = replay(steps).releases.map(release => release.verdicts.map(it => it.left_out.size))
+    expect counts == [[1, 2, 2], [2, 1]]
   })
 }
