@@ -36,3 +36,41 @@ test "a long name stays inside its card on a phone, and its point's tip has it w
     }
   })
 }
+
+table Letter | text: Str {
+  narrow     | "i"
+  digit      | "0"
+  wide       | "W"
+  kanji      | "版"
+}
+
+// A drawn number would mostly be small.
+table Length | count: Int {
+  longest    | 22
+  long       | 12
+  short      | 3
+  bare       | 0
+}
+
+type Names = List<(Letter, Length)> where 1 <= it.size <= 40
+
+// Each begins with its number, so that they all differ.
+fn spelled(names: [(Letter, Length)]) -> List<Text> {
+  List.filled_by(names.size, i => "{i}{names[i].0.text.repeat(names[i].1.count)}")
+}
+
+fn check_every_width(names: [Text]) {
+  for tab in tabs_with(names) {
+    for width in [320, 390, 800, 1280] { check_names_fit(tab, width) }
+  }
+}
+
+test "any names stay inside the card and clear of each other, on any screen" (names: Names) {
+  set_time_limit(3m)
+  play(() => check_every_width(spelled(names)))
+}
+
+test "so do the widest names, however many there are" {
+  set_time_limit(2m)
+  play(() => check_every_width(spelled(List.filled(each(1, 2, 30), (Letter.wide, Length.longest)))))
+}
