@@ -203,7 +203,8 @@ test "the chart draws each release against both the answer and the release befor
     expect drawn(tab, ".step", "height") == ["16%", "12%", "12%"]
     expect drawn(tab, ".step", "y") == ["34%", "38%", "38%"]
     expect drawn(tab, ".band", "y") == List.filled(4, "10%")
-    expect tab.texts(css("svg text")) == ["+10", "0", "−10", "1.0", "1.1", "1.2", "1.3"]
+    expect tab.texts(css("svg text")) == ["+10", "0", "−10"]
+    expect tab.texts(css(".wide-only .release")) == ["1.0", "1.1", "1.2", "1.3"]
     expect drawn(tab, ".hover", "data-tip")[1]
       == "1.1: 8005 t. +4 from the previous release, +5 from the answer (50% of the tolerance)."
 

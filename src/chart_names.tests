@@ -31,8 +31,22 @@ test "a long name stays inside its card on a phone, and its point's tip has it w
   play(() => {
     for tab in tabs_with(["1.0", "1.1", "1.2", "2027.01.08-hotfix-build7"]) {
       check_names_fit(tab, 390)
+      expect tab.texts(css(".release")) == ["1.0", "2027.01.08-hotfix-build7"]
       tip = tab.attribute(css("svg > :nth-last-child(1 of .hover)"), "data-tip") else ""
       expect tip.starts_with("2027.01.08-hotfix-build7: 8003 t.")
+    }
+  })
+}
+
+test "a short name is whole, and centered under its point" {
+  play(() => {
+    for tab in tabs_with(["1.0", "1.1", "1.2", "1.3"]) {
+      tab.resize(each(390, 1280), 800)
+      (marks, names) = (tab.bounding_boxes(css(".mark")), tab.bounding_boxes(css(".release")))
+      expect names.size == 4 and not tab.overflows_horizontally(css(".release"))
+      for i, name in names {
+        expect (name.x + name.width / 2.0 - marks[i].x - marks[i].width / 2.0).abs() < 1.0
+      }
     }
   })
 }

@@ -1,4 +1,4 @@
-.chart { padding-block: 1.1rem 1.6rem; padding-right: .25rem; font-size: .75rem; direction: ltr }
+.chart { padding-top: 1.1rem; padding-right: .25rem; font-size: .75rem; direction: ltr }
 svg { display: block; width: 100%; height: 19rem; overflow: visible }
 .small-chart { font-size: .6875rem }
 .small-chart svg { height: 7.5rem }
@@ -22,6 +22,15 @@ text { fill: var(--muted-foreground); text-anchor: middle; font-variant-numeric:
 .hover { fill: transparent }
 .hover:hover { fill: color-mix(in oklab, var(--foreground) 5%, transparent) }
 
+/* A name is centered on its point as far as its slot allows, and is cut short if it's wider than that. */
+.releases { container-type: inline-size; position: relative; height: 1.6rem }
+.release {
+  position: absolute; top: .2em; max-width: calc(var(--right) - var(--left));
+  translate: clamp(var(--left), var(--point) - 50%, var(--right) - 100%);
+  overflow: hidden; text-overflow: ellipsis; white-space: nowrap;
+  color: var(--muted-foreground); font-variant-numeric: tabular-nums;
+}
+
 .legend { display: flex; flex-wrap: wrap; gap: .25rem 1.25rem; margin: 0; padding: 0; list-style: none }
 .legend li { display: flex; align-items: center; gap: .45rem; margin: 0; font-size: .8125rem; color: var(--muted-foreground) }
 .key-trail { width: 1.25rem; height: 3px; border-radius: 2px; background: var(--chart-1) }
@@ -30,5 +39,4 @@ text { fill: var(--muted-foreground); text-anchor: middle; font-variant-numeric:
 
 @media (max-width: 48rem) {
   svg { height: 14rem }
-  .chart:not(.small-chart) .minor { display: none }
 }

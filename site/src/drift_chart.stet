@@ -25,7 +25,6 @@ pub view DriftChart(plot: Plot, unit: Str, label: Str, is_small: Bool = false) {
       for i, _ in plot.columns key i { <Trail plot={plot} index={i}/> }
       for i, column in plot.columns key i {
         <Mark plot={plot} index={i}/>
-        <ReleaseName plot={plot} index={i} room={if is_small { 40 } else { 100 }}/>
         <rect
           class="hover"
           x="{plot.x(i, across: 0.0)}%"
@@ -35,6 +34,12 @@ pub view DriftChart(plot: Plot, unit: Str, label: Str, is_small: Bool = false) {
         />
       }
     </svg>
+    if is_small {
+      <ReleaseNames plot={plot} room={40}/>
+    } else {
+      <div class="narrow-only"><ReleaseNames plot={plot} room={40}/></div>
+      <div class="wide-only"><ReleaseNames plot={plot} room={100}/></div>
+    }
   </div>
 }
 
@@ -101,21 +106,20 @@ view Mark(plot: Plot, index: Int) {
   }
 }
 
-// Names are counted back from the newest, which always has one. A phone shows every third of them.
-view ReleaseName(plot: Plot, index: Int, room: Int) {
-  (from_end, spacing) = (plot.columns.size - 1 - index, plot.label_spacing(room))
-
-  if from_end % spacing == 0 {
-    <text
-      class="release"
-      class.minor={from_end / spacing % 3 != 0}
-      x="{plot.x(index)}%"
-      y="100%"
-      dy="1.3em"
-    >
-      {plot.columns[index].label}
-    </text>
-  }
+// These aren't in the SVG, since only HTML can cut a text short to fit a width.
+view ReleaseNames(plot: Plot, room: Int) {
+  <div class="releases" aria-hidden="true">
+    for slot in plot.name_slots(room) {
+      <span
+        class="release"
+        style.--point="{plot.x(slot.index)}cqw"
+        style.--left="{slot.left.round_to(2)}cqw"
+        style.--right="{slot.right.round_to(2)}cqw"
+      >
+        {plot.columns[slot.index].label}
+      </span>
+    }
+  </div>
 }
 
 fn tip_for(column: Column, unit: Str) -> Text {

@@ -82,8 +82,30 @@ pub fn Plot.ticks(self) -> List<Difference> {
   above + [Difference(0)] + above.reversed().map(tick => -tick)
 }
 
-// How many columns apart the releases' names have to be, to fit in `room` characters.
-pub fn Plot.label_spacing(self, room: Int) -> Int {
-  longest = @columns.map(column => column.label.char_count()).max() else 0
-  max(1, (@columns.size * (longest + 2)).ceil_div(room))
+// The stretch under the chart that one column's name may use.
+pub data NameSlot { key index: Int, left: F64, right: F64 }
+
+// The names that there's room for, oldest first, if about `room` characters fit across the chart.
+// They're chosen from the newest back, so that always has one. The slots share out the chart's
+// width, with a character between each and the next.
+pub fn Plot.name_slots(self, room: Int) -> List<NameSlot> {
+  character = 100.0 / F64(room)
+  var slots = List<NameSlot>(), free_until = 100.0
+  for index, column in reverse @columns {
+    width = min(100.0, F64(column.label.char_count() + 1) * character)
+    end = (@x(index) + width / 2.0).clamp(width, 100.0)
+    if end > free_until { continue }
+
+    // A name may be wider than its count of characters suggests, so neighbors split what's spare.
+    var right = 100.0
+    if not slots.is_empty() {
+      right = (end + free_until) / 2.0
+      slots[0].left = right + character
+    }
+
+    slots.insert(0, NameSlot { index, left: 0.0, right })
+    free_until = end - width - character
+  }
+
+  slots
 }

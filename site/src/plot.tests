@@ -42,3 +42,23 @@ test "after a revision, the chart ends with the latest result against the new an
   expect plot.columns.filter(it => it.is_revised).map(it => it.label) == ["Now"]
   expect plot_of(drift_with(["100", "105"]), target("110", "10"), :today).heights() == [94.0, 72.0]
 }
+
+fn slots_for(names: [Str], room: Int) -> List<Text> {
+  columns = names.map(label => Column {
+    label,
+    value: none,
+    step: none,
+    target: target("1", "1"),
+    is_revised: false,
+  })
+
+  (Plot { columns, reach: 1 }).name_slots(room)
+    .map(it => "{names[it.index]}: {it.left} to {it.right}")
+}
+
+test "names share out the chart's width, and a long one displaces only those in its way" {
+  expect slots_for(["1.0", "1.1"], 100) == ["1.0: 0 to 49.5", "1.1: 50.5 to 100"]
+  expect slots_for(["1.0", "1.1", "1.2", "2027.01.08-hotfix-build7"], 40)
+    == ["1.0: 0 to 26.25", "2027.01.08-hotfix-build7: 28.75 to 100"]
+  expect slots_for([], 40).is_empty()
+}
