@@ -3,7 +3,7 @@ import test_tabs { BrowserTab, css }
 import server/scenarios
 import ./main { play }
 import ./releases { Yard, log_release, small_yard }
-import ./cases
+import ./cases { revise }
 
 with scenarios, test_tabs
 
@@ -48,6 +48,18 @@ test "a short name is whole, and centered under its point" {
         expect (name.x + name.width / 2.0 - marks[i].x - marks[i].width / 2.0).abs() < 1.0
       }
     }
+  })
+}
+
+test "the words above a new answer stay inside the card too, after many releases" {
+  play(() => {
+    Yard { ann, dev, hull, .. } = small_yard()
+    for n in 0..50 { _ = log_release(dev, "1.{n}", [(hull, "8001")]) }
+    revise(ann, hull, "8001", "10")
+    tab = dev.open_tab("/cases/{hull}")
+    tab.resize(390, 800)
+    (card, words) = (tab.bounding_box(css(".card")), tab.bounding_box(css(".revision-name")))
+    expect words.x + words.width < card.x + card.width
   })
 }
 
