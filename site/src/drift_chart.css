@@ -4,7 +4,7 @@ svg { display: block; width: 100%; height: 19rem; overflow: visible }
 .small-chart svg { height: 7.5rem }
 
 text { fill: var(--muted-foreground); text-anchor: middle; font-variant-numeric: tabular-nums }
-.tick { text-anchor: end }
+.tick, .near-edge { text-anchor: end }
 .band { fill: var(--band); shape-rendering: crispEdges }
 .limit { stroke: var(--band-edge); shape-rendering: crispEdges }
 .answer { stroke: var(--input); shape-rendering: crispEdges }

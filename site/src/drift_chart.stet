@@ -53,7 +53,7 @@ view Band(plot: Plot, index: Int) {
   <line class="limit" x1="{left}%" x2="{right}%" y1="{bottom}%" y2="{bottom}%"/>
   if column.is_revised {
     <line class="revision" x1="{left}%" x2="{left}%" y1="0" y2="100%"/>
-    <text class="revision-name" x="{left}%" y="-4">"New answer"</text>
+    <text class="revision-name" class.near-edge={left > 90.0} x="{left}%" y="-4">"New answer"</text>
   }
 }
 
