@@ -1,18 +1,5 @@
 # Notes
 
-## Open questions
-The brief is silent on these. Each says what the app does for now.
-
-- **Can a mistyped result be put right after its release is judged?** Yes. A developer corrects it and says why. That adds a verdict against the same answers, and the first one stays on record. So a developer alone can turn any old failure into a pass, even against an answer that an architect has since replaced. The alternative is to have an architect approve such a correction.
-- **If an architect changes an answer, can a release that failed pass after all?** Only the newest judged release, and only when a developer asks for it to be judged again. That adds a verdict too.
-- **Is the admin an architect?** No. Each person has one role at a time, so that whoever types the results can't move the answer. An admin can still get round that, by switching someone's role or by inviting a second account of their own, and the log shows neither. The alternative is to refuse a verdict or a result from whoever set the answer, and to list changes of role.
-- **May two people have the same name?** Yes, and the log shows only names, so a reader can't tell whose answer or verdict is whose. An admin sees a newcomer's name before letting them in, but can't change it.
-- **Which releases "contributed" a drift that has partly been undone?** Each part of today's distance from today's answer goes to the release that last carried the result across it. So a mistake that was reverted isn't blamed, and a release that overshot the answer is blamed for the part beyond it, even if it ended up closer: going from 20 under to 1 over earns all of the drift.
-- **Does a change that crosses the answer count toward "creeping"?** Only if it leaves the result further from the answer than before. So a swing that keeps widening is creeping, and a result that's being brought back and overshoots isn't.
-- **Are there branches of releases?** No. Releases form one line, in the order that they were started.
-- **Is changing a case's unit a change to its answer?** No. Until a release has used the case, an architect can turn 8000 t into 8000 kg with no reason given, and its earlier answers are then shown in the new unit too.
-- **How large can the log get?** Nothing limits it, but a request may use 256 MB. Every screen opens with 500 cases and 600 releases, but a release's screen is refused before 1,000 and 700. The CSV file has a row for each case of each verdict, and works at 300,000 rows but not at a million. Beyond that it needs a higher `memory` in src/routes.stet, or a way to leave out old releases.
-
 ## Rules that always hold
 | Who | Sees | Does |
 |-|-|-|
@@ -36,6 +23,8 @@ The brief is silent on these. Each says what the app does for now.
 12. A new verdict names exactly the retired cases that it left out, and what it says of them never changes. A correction names the same ones as the verdict that it corrects.
 
 ## Other rules
+- Each person has one role at a time, so an admin isn't an architect. An admin may change someone's role or invite a second account of their own, and the log shows neither.
+- Two people may have the same name, and the log shows only names. An admin sees a newcomer's name before letting them in, but can't change it.
 - A number has up to 15 digits on each side of its point, and may be written as 1.2e-3. A comma, or a number that would need rounding, is refused.
 - A tolerance is an amount in the case's unit, or up to 100% of the answer with up to 6 decimals. It may be zero. A percentage allows an amount that's rounded down to 15 decimals. A result that's exactly on the limit passes.
 - No two cases have the same name, and no two releases do. Capitals, the width of a gap and invisible characters don't make a name different.
@@ -43,14 +32,19 @@ The brief is silent on these. Each says what the app does for now.
 - A case's screen lists every retirement, with who, when and why, and every return, with who and when, newest first. A case that was never retired has no such list. In a log from before these were kept, the list begins with the retirement that still stood, if any.
 - Retiring a case can let the newest release pass, once a developer has it judged again. The failure stays on record and on the case's chart. Bringing a case back changes no verdict, and one that missed some releases comes back with the status of its last result.
 - A verdict's screen says beside its outcome how many retired cases it left out, if any, and names each with who retired it and why, as those stood when it was given. The question before a verdict gives that count too. Verdicts from before this was kept name none, and nor do their corrections. The CSV file doesn't name them.
-- A case's unit is fixed once a release has used the case.
+- A case's unit is fixed once a release has used the case. Until then an architect may change it with no reason given, and its earlier answers are then shown in the new unit.
+- Releases form one line, in the order that they were started. There are no branches.
 - One release is open at a time. Its results don't count as drift until it's judged, and it can't be judged while no case is in use.
 - A release can be judged with results missing, and then fails.
+- A developer alone may correct a result of any judged release, and has to say why. That adds a verdict against the same answers, even ones that have since been replaced, so it can turn an old failure into a pass. Both verdicts and the reason stay on record.
+- Only the newest judged release can be judged against changed answers or cases, and only when a developer asks. That adds a verdict too.
 - A result that someone else has just changed isn't overwritten, and a release is only judged or discarded with the name, notes, results, answers and count of retired cases that the developer was shown.
 - Lists of releases follow each one's last verdict. A case's chart and figures follow the last verdict that had that case, so judging a release again after a case is retired takes nothing off its chart. The CSV file has every verdict.
 - "The previous release" is the last earlier one that has a result for that case.
-- A case's status is measured against today's answer. It's "near the limit" from 80% of its tolerance. It's "creeping" from 25%, if its last three changes all went away from the answer. It's "result missing" if its last release had none. A result that's exactly the answer is "steady", even with no tolerance.
+- A case's status is measured against today's answer. It's "near the limit" from 80% of its tolerance. It's "creeping" from 25%, if its last three changes all went away from the answer. A change that crosses the answer only counts if it leaves the result further from it than before. It's "result missing" if its last release had none. A result that's exactly the answer is "steady", even with no tolerance.
+- Each part of today's distance from today's answer goes to the release that last carried the result across it. So a mistake that was reverted isn't blamed, and a release that overshot the answer is blamed for the part beyond it, even if it ended up closer: going from 20 under to 1 over earns all of the drift.
 - "Most of the drift" is the fewest releases whose shares make more than half. Of two equal shares, the later release's comes first. Across cases, a share is weighed against its case's tolerance, or against its whole drift if the tolerance is zero.
 - "Releases behind the drift" leaves out first results, so its order, percentages, counts of cases and "most of the drift" are of what releases added. A separate line gives the part of all the weighed drift that was already there, unless none was. If that's all of it, no release is listed. A case's own shares include its first result, and its card on the overview says that this was already there.
 - A chart's scale stops at three tolerances, or at the newest result if that's further out. An arrow marks a result beyond it. The overview draws each case's last 12 releases.
 - Every name under a chart stays inside its card and clear of its neighbors. The last point is always named, and earlier ones where there's room. A name that doesn't fit is cut short, and its point's tip has it whole.
+- Nothing limits the size of the log. README.md has the sizes at which it's known to work.
