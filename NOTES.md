@@ -1,12 +1,16 @@
 # Notes
 
+## Open questions
+- A percentage allows an amount that's rounded down to 15 decimals. Is a loaded number outside tolerance if it's beyond that amount, but within the exact percentage? For now it is, which agrees with the range on the case's screen and can't pass a release wrongly.
+- Should a new answer or tolerance stop a load that would still save the same number? For now it does only if that number has moved into or out of tolerance since the preview.
+
 ## Rules that always hold
 | Who | Sees | Does |
 |-|-|-|
 | A visitor, or someone who has joined and is waiting | Nothing of the log | Nothing |
 | Reader | The whole log | Nothing |
-| Developer | The whole log | Starts releases, enters and corrects results, and asks for verdicts |
-| Architect | The whole log | Defines, edits and retires cases, and changes their answers and tolerances |
+| Developer | The whole log | Starts releases, types, loads and corrects results, and asks for verdicts |
+| Architect | The whole log | Defines, edits and retires cases, and changes their answers, tolerances and output names |
 | Admin | The whole log, and people's email addresses | Lets people in, gives roles and disables accounts |
 
 1. A release passes only if every case has a result within tolerance of its checked answer. Being close to the previous release counts for nothing.
@@ -21,13 +25,19 @@
 10. The overview never blames a release for what was already there in a case's first result.
 11. No retirement or return is ever lost, changed or recorded in someone else's name.
 12. A new verdict names exactly the retired cases that it left out, and what it says of them never changes. A correction names the same ones as the verdict that it corrects.
+13. A load saves exactly what its preview showed, each result under the case that its line names, or saves nothing. It never records a verdict.
+14. Rounding never brings a result within the tolerance that stood when it was loaded.
+15. No load is recorded in someone else's name, and a verdict's sources never change.
+16. A result that was changed or corrected by hand is never shown as loaded.
 
 ## Other rules
 - Each person has one role at a time, so an admin isn't an architect. An admin may change someone's role or invite a second account of their own, and the log shows neither.
 - Two people may have the same name, and the log shows only names. An admin sees a newcomer's name before letting them in, but can't change it.
-- A number has up to 15 digits on each side of its point, and may be written as 1.2e-3. A comma, or a number that would need rounding, is refused.
+- A number has up to 15 digits on each side of its point, and may be written as 1.2e-3. A comma is refused, and so is a typed number that would need rounding.
+- Every screen writes a negative number with "-", as the CSV file does. "−" may still be typed or loaded, and a number that's quoted as written keeps it.
 - A tolerance is an amount in the case's unit, or up to 100% of the answer with up to 6 decimals. It may be zero. A percentage allows an amount that's rounded down to 15 decimals. A result that's exactly on the limit passes.
-- No two cases have the same name, and no two releases do. Capitals, the width of a gap and invisible characters don't make a name different.
+- No name or output name belongs to two cases, retired ones included, and no two releases have the same name. Capitals, the width of a gap and invisible characters don't make a name different.
+- A case may have one output name of up to 80 characters, which its screen shows. It may be the case's own name. A blank one is none.
 - A case is never deleted. A retired one is left out of new verdicts and the overview, and can be brought back.
 - A case's screen lists every retirement, with who, when and why, and every return, with who and when, newest first. A case that was never retired has no such list. In a log from before these were kept, the list begins with the retirement that still stood, if any.
 - Retiring a case can let the newest release pass, once a developer has it judged again. The failure stays on record and on the case's chart. Bringing a case back changes no verdict, and one that missed some releases comes back with the status of its last result.
@@ -48,3 +58,16 @@
 - A chart's scale stops at three tolerances, or at the newest result if that's further out. An arrow marks a result beyond it. The overview draws each case's last 12 releases.
 - Every name under a chart stays inside its card and clear of its neighbors. The last point is always named, and earlier ones where there's room. A name that doesn't fit is cut short, and its point's tip has it whole.
 - Nothing limits the size of the log. README.md has the sizes at which it's known to work.
+
+### Loading a run
+- A developer may load a UTF-8 file or pasted text into the open release. It may have 5,000 lines and 500,000 bytes. Blank lines count toward that and toward line numbers, and are otherwise ignored, as is a byte order mark. A line ends with LF, CR LF or CR.
+- A line has a case's name or output name, a result and optionally a unit. It's split at tabs if it has one, and otherwise at commas. Spaces around a field are ignored, inside its quotes too, and so are any around the case's own unit.
+- A field may be quoted as in CSV, within its line. Quotes that don't enclose a whole field are part of its text.
+- A line that names no case, or a retired one, is skipped, whatever else it holds.
+- A loaded number is written as for typing, in up to 40 characters, but may have a D or d exponent and any number of decimals. It's rounded to 15, with halves away from zero, or the other way if that would bring it from outside tolerance to within. One that rounds to 1e15 is too large.
+- An empty result, or NaN, Inf or Infinity with any sign or capitals, clears the case's result. If it had none, the line is "unchanged". A case that no line names keeps its result and its source.
+- These stop the whole load: any other result, a number that's too large, too few or too many fields, a second line for a case, a unit that's neither empty nor exactly the case's, and a text that names no case in use. So does a name that a case in use shares with a look-alike in an old log.
+- The preview lists the problems, then the skipped lines, then each other line as new, unchanged, replacing or clearing, and then the cases that would have no result. It marks what's rounded or outside tolerance, and says whether the release would pass.
+- Confirming saves nothing, and gives a fresh preview, if a line now has a problem, has begun or ceased to be skipped, or has another case, unit, old result, new result or mark. Renaming a case that its line still names doesn't stop a load.
+- The open release and each verdict mark each result that they list as typed or loaded, and count each kind. A loaded one, even if it was unchanged, has who last loaded it, when, the number as written, and the first 80 characters of the file's name or "pasted".
+- Typing the number that's already there changes nothing, so it stays loaded. A correction makes a result typed from that verdict on, even if a later one puts the loaded number back. Judging again keeps the sources. Results in older logs are typed.
