@@ -35,10 +35,9 @@ pub fn Difference.size(self) -> Difference {
 
 pub fn Difference.plain(self) -> Text { decimal_text(i128(self)) }
 
-// As in "+0.4", "−12" or "0".
+// As in "+0.4", "-12" or "0".
 pub fn Difference.signed(self) -> Text {
-  sign = if self > 0 { "+" } else if self < 0 { "−" } else { "" }
-  "{sign}{@size().plain()}"
+  if self > 0 { "+{@plain()}" } else { @plain() }
 }
 
 // This may round, so it's for drawing and sorting, and never for judging.

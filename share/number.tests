@@ -83,6 +83,10 @@ test "no text makes the reader panic" (text: Text) { _ = parse(text) }
 
 test "differences are exact" {
   expect number("0.4").minus(number("0.3")).signed() == "+0.1"
-  expect number("-2").minus(number("10")).signed() == "−12"
+  expect number("-2").minus(number("10")).signed() == "-12"
   expect number("5").minus(number("5.0")).signed() == "0"
+}
+
+test "a negative difference is written just as a negative number is" (units: Units) {
+  if units < 0 { expect Difference(units).signed() == "{Number { units }}" }
 }

@@ -203,7 +203,7 @@ test "the chart draws each release against both the answer and the release befor
     expect drawn(tab, ".step", "height") == ["16%", "12%", "12%"]
     expect drawn(tab, ".step", "y") == ["34%", "38%", "38%"]
     expect drawn(tab, ".band", "y") == List.filled(4, "10%")
-    expect tab.texts(css("svg text")) == ["+10", "0", "−10"]
+    expect tab.texts(css("svg text")) == ["+10", "0", "-10"]
     expect tab.texts(css(".wide-only .release")) == ["1.0", "1.1", "1.2", "1.3"]
     expect drawn(tab, ".hover", "data-tip")[1]
       == "1.1: 8005 t. +4 from the previous release, +5 from the answer (50% of the tolerance)."
@@ -235,7 +235,7 @@ test "a case lists the releases that its drift came from, and every result" {
     // The tank's jump in 1.1 was undone, so only 1.3 is left.
     tab.visit("/cases/{tank}")
     expect tab.is_visible("1.3 accounts for 100% of the drift.")
-    expect tab.texts(css(".share-figure")) == ["−0.6 m³ · 100%"]
+    expect tab.texts(css(".share-figure")) == ["-0.6 m³ · 100%"]
   })
 }
 

@@ -27,7 +27,7 @@ fn Drift.share_texts(self) -> List<Text> { @shares.map(it => "{it.release}: {it.
 
 test "the largest shares come first, and the fewest that make most of the drift are marked" {
   drift = drift_with(["99", "97", "97", "93", "91", "89"])
-  expect drift.offset.signed() == "−11" and drift.condition == :outside
+  expect drift.offset.signed() == "-11" and drift.condition == :outside
   expect drift.share_texts() == ["4: 4", "6: 2", "5: 2", "2: 2", "1: 1"]
   expect drift.main_count == 2
   expect drift.shares.filter(share => share.is_first).map(share => share.release) == ["1"]

@@ -21,7 +21,7 @@ test "the overview has the newest verdict, and each case's drift and chart" {
     expect tab.texts(css(".case-card p")) == [
       "+11 t from the answer, 110% of the tolerance",
       "1.1 and 1.3 account for 64% of the drift.",
-      "−0.6 m³ from the answer, 20% of the tolerance",
+      "-0.6 m³ from the answer, 20% of the tolerance",
       "1.3 accounts for 100% of the drift.",
     ]
 

@@ -71,7 +71,7 @@ test "a developer types results, sees them against both marks, and records a pas
     for key in ["2", "9", "8", ".", "5", "enter"] { tab.press(key) }
     expect rows_of(tab) == [
       "Hull | 8010.5 | 8009 | +1.5 | 8000 ± 10 t | +10.5 | 105%",
-      "Tank | 298.5 | 301 | −2.5 | 300 m³ ± 1% | −1.5 | 50%",
+      "Tank | 298.5 | 301 | -2.5 | 300 m³ ± 1% | -1.5 | 50%",
     ]
     expect tab.is_visible("This would fail. 1 within tolerance, 1 outside.")
 
@@ -233,7 +233,7 @@ test "a verdict shows the answers that it was judged against, beside any that ha
     expect tab.is_visible("Passed. 2 within tolerance. Recorded by dev, Mar 1, 2027.")
     expect rows_of(tab) == [
       "Hull | 8008 | 8005 | +3 | 8000 ± 10 t now 8100 ± 1 t | +8 | 80%",
-      "Tank | 300 | 330 | −30 | 300 m³ ± 1% | 0 | 0%",
+      "Tank | 300 | 330 | -30 | 300 m³ ± 1% | 0 | 0%",
     ]
     expect tab.count(css("main button")) == 0
   })

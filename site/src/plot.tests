@@ -20,14 +20,14 @@ fn Plot.tick_texts(self) -> Text { @ticks().map(tick => tick.signed()).join(" ")
 
 test "the tolerance fills the chart while every result is within it" {
   plot = plot_of(drift_with(["100", "105", "90"]), target("100", "10"), :as_judged)
-  expect plot.heights() == [50.0, 28.0, 94.0] and plot.tick_texts() == "+10 0 −10"
+  expect plot.heights() == [50.0, 28.0, 94.0] and plot.tick_texts() == "+10 0 -10"
 }
 
 test "an old spike goes off the scale, but the newest result never does" {
   spiked = plot_of(drift_with(["900", "115"]), target("100", "10"), :as_judged)
-  expect spiked.heights() == [2.0, 28.0] and spiked.tick_texts() == "+30 +10 0 −10 −30"
+  expect spiked.heights() == [2.0, 28.0] and spiked.tick_texts() == "+30 +10 0 -10 -30"
   broken = plot_of(drift_with(["100", "900"]), target("100", "10"), :as_judged)
-  expect broken.heights() == [50.0, 6.0] and broken.tick_texts() == "+800 0 −800"
+  expect broken.heights() == [50.0, 6.0] and broken.tick_texts() == "+800 0 -800"
 }
 
 test "a case with no tolerance can still be drawn" {
