@@ -18,7 +18,8 @@ export mutation add(
 ) -> Text {
   viewer = state.architect(tx)
   id = tx.new_id()
-  check_name_is_free(db, viewer, id, details.name)
+  check_name_is_free(db, viewer, id, details.name, "name")
+  check_output_name_is_free(db, viewer, id, details.output_name)
   db.add_case(id, Case { details, answers: [Answer { target, basis, stamp: Stamp(tx) }] })
   id
 }
@@ -27,7 +28,11 @@ export mutation describe(edit db: State, edit tx: Tx, id: Text, details: Edit<De
   viewer = state.architect(tx)
   var saved = db.case(viewer, id)
   changed = details.over(saved.details)
-  if changed.name != saved.details.name { check_name_is_free(db, viewer, id, changed.name) }
+  if changed.name != saved.details.name { check_name_is_free(db, viewer, id, changed.name, "name") }
+  if changed.output_name != saved.details.output_name {
+    check_output_name_is_free(db, viewer, id, changed.output_name)
+  }
+
   if changed.unit != saved.details.unit and is_in_a_release(db, viewer, id) {
     fail calls.invalid(
       "Releases have been logged in this unit. For another unit, add a new case.",
@@ -81,11 +86,18 @@ fn is_in_a_release(db: State, viewer: Viewer, id: Str) -> Bool {
 }
 
 // Two cases with one name would get each other's results.
-fn check_name_is_free(db: State, viewer: Viewer, id: Str, name: Str) {
+fn check_name_is_free(db: State, viewer: Viewer, id: Str, name: Str, field: Str) {
   wanted = names.key_of(name)
   for other_id, other in db.all_cases(viewer) {
-    if other_id != id and names.key_of(other.details.name) == wanted {
-      fail calls.invalid("Another case already has that name.", field: "name")
+    if other_id == id or not other.details.name_keys().has(wanted) { continue }
+    if names.key_of(other.details.name) == wanted {
+      fail calls.invalid("Another case already has that name.", field: field)
     }
+
+    fail calls.invalid("That's already the output name of “{other.details.name}”.", field: field)
   }
+}
+
+fn check_output_name_is_free(db: State, viewer: Viewer, id: Str, name: Str) {
+  if not names.key_of(name).is_empty() { check_name_is_free(db, viewer, id, name, "output_name") }
 }

@@ -1,5 +1,6 @@
 import calls { ExportCall }
 import tasks
+import test_tabs { css }
 import server/scenarios { TestClient, anonymous }
 import ../share/target { target }
 import ./case_reports
@@ -16,6 +17,15 @@ pub fn revise(architect: TestClient, id: Str, answer: Str, tolerance: Str) {
   change =
     Edit.of(architect.send(Server.case_reports.one(id)).summary.target, target(answer, tolerance))
   _ = architect.send(Server.cases.revise_answer(id, change, "Checked again"))
+}
+
+// An empty one removes it.
+pub fn set_output_name(architect: TestClient, id: Str, output_name: Str) {
+  details = architect.send(Server.case_reports.one(id)).summary.details
+  _ = architect.send(Server.cases.describe(id, Edit.of(details, Details {
+    ..details,
+    output_name,
+  })))
 }
 
 pub fn restoring(architect: TestClient, id: Str) -> ExportCall<()> {
@@ -52,6 +62,61 @@ test "a case can't take a name that only differs from another's in what doesn't 
   })
 }
 
+test "no name or output name belongs to two cases, even if one is retired" {
+  play(() => {
+    (ann, _) = invited("ann", :architect)
+    [hull, cb, keel] = ["Hull", "Cb", "Keel"].map(name => ann.send(adding_case(name, "1", "1")))
+      else panic("there are three")
+    set_output_name(ann, hull, "DISP")
+    set_output_name(ann, keel, "KL")
+    ann.send(Server.cases.retire(keel, "Sold"))
+    for taken in ["disp", "hull", "Keel", " k\u{200b}l"] {
+      expect set_output_name(ann, cb, taken) fails e and e.field == "output_name"
+      expect ann.send(adding_case(taken, "1", "1")) fails e and e.field == "name"
+      adding =
+        Server.cases.add(Details { name: "Trim", output_name: taken }, target("1", "1"), "By hand")
+      expect ann.send(adding) fails e and e.field == "output_name"
+      renaming = Edit.of(Details { name: "Cb", unit: "t" }, Details { name: taken, unit: "t" })
+      expect ann.send(Server.cases.describe(cb, renaming)) fails e and e.field == "name"
+    }
+
+    expect ann.send(adding_case("Disp", "1", "1")) fails e
+      and e.message == "That's already the output name of “Hull”."
+    set_output_name(ann, cb, "CB")
+    set_output_name(ann, hull, "")
+    set_output_name(ann, cb, "DISP")
+    for id in [hull, cb] { set_output_name(ann, id, " ") }
+  })
+}
+
+test "an architect gives a case an output name, changes it and removes it" with test_tabs {
+  play(() => {
+    (ann, _) = invited("ann", :architect)
+    _ = ann.send(adding_case("Cb", "0.3", "0.1"))
+    tab = ann.open_tab("/cases/{ann.send(adding_case("Hull", "8000", "10"))}")
+    tab.click("Edit")
+    for (typed, refusal) in [
+      ("CB", "Another case already has that name."),
+      ("x".repeat(81)[..], "Keep the output name to 80 characters."),
+    ] {
+      tab.type("Output name", typed)
+      tab.click("Save")
+      expect tab.texts(css(".field-error")) == [refusal]
+    }
+
+    for name in ["DISP", "é".repeat(80)[..]] {
+      tab.type("Output name", name)
+      tab.click("Save")
+      expect tab.texts(css(".output-name")) == ["Output name: {name}"]
+      tab.click("Edit")
+    }
+
+    tab.type("Output name", "")
+    tab.click("Save")
+    expect tab.count(css(".output-name, dialog")) == 0
+  })
+}
+
 test "a new answer goes on top of the old one, with who set it and why" {
   play(() => {
     ((ann, _), (bo, _)) = (invited("ann", :architect), invited("bo", :architect))
@@ -83,6 +148,7 @@ test "nobody but an architect can touch a case, not even an admin" {
     (other, _) = invited("bo", each(:reader, :developer, :admin))
     refusal = "Only a naval architect can change a reference case or its answer."
     expect revise(other, id, "8100", "10") fails e and e.message == refusal
+    expect set_output_name(other, id, "DISP") fails e and e.message == refusal
     expect other.send(adding_case("Trim", "1", "1")) fails e and e.message == refusal
     expect other.send(Server.cases.retire(id, "It fails")) fails e and e.message == refusal
     expect anonymous().send(Server.case_reports.one(id)) fails e and e.kind is :signed_out

@@ -1,10 +1,12 @@
 // A reference case: one calculation whose answer an architect has checked by hand.
 import ../share/target { Target }
+import ./names
 import ./stamp { Stamp }
 
 pub type CaseName = Text
   where not it.is_blank() and it.char_count() <= 80, "Enter a name of up to 80 characters."
 
+pub type OutputName = Text where it.char_count() <= 80, "Keep the output name to 80 characters."
 pub type Area = Text where it.char_count() <= 40, "Keep the area to 40 characters."
 pub type Unit = Text where it.char_count() <= 12, "Keep the unit to 12 characters."
 pub type Note = Text where it.char_count() <= 2_000, "Keep this to 2,000 characters."
@@ -12,8 +14,21 @@ pub type Note = Text where it.char_count() <= 2_000, "Keep this to 2,000 charact
 pub type Reason = Text
   where not it.is_blank() and it.char_count() <= 500, "Explain in up to 500 characters."
 
-// `area` groups cases, as in "Stability". `unit` is empty for a plain ratio.
-pub data Details { name: CaseName, area: Area = "", unit: Unit = "", description: Note = "" }
+// `area` groups cases, as in "Stability". `unit` is empty for a plain ratio. `output_name` is what a
+// run prints for the case, as in "DISP", and is blank if it has none.
+pub data Details {
+  name: CaseName,
+  area: Area = "",
+  unit: Unit = "",
+  description: Note = "",
+  output_name: OutputName = "",
+}
+
+// The keys of the names that the case goes by, each once.
+pub fn Details.name_keys(self) -> List<Text> {
+  (own, printed) = (names.key_of(@name), names.key_of(@output_name))
+  if printed.is_empty() or printed == own { [own] } else { [own, printed] }
+}
 
 // `basis` says how the answer was checked, or why it was changed.
 pub data Answer { target: Target, basis: Reason, stamp: Stamp }

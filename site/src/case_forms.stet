@@ -49,6 +49,12 @@ view DetailFields(edit details: Draft<Details>) {
     <AreaField area={edit @details.area}/>
     <Field label="Unit" value={edit @details.unit} placeholder="t"/>
   </div>
+  <Field
+    label="Output name"
+    value={edit @details.output_name}
+    placeholder="What a run prints for it, such as DISP"
+    autocomplete="off"
+  />
   <div>
     <label>
       "What to calculate"

@@ -29,6 +29,9 @@ view CaseScreen(id: Text) at "/cases/{id}" in Shell {
           .filter(it => not it.is_blank())
           .join(" · ")}
       </p>
+      if not @case.details.output_name.is_blank() {
+        <p class="prose output-name">"Output name: "<code>{@case.details.output_name}</code></p>
+      }
     </hgroup>
     if @me.may_define_cases { <ArchitectButtons case={@case}/> }
   </header>
