@@ -2,7 +2,7 @@
 // its tolerance could fail. A Decimal has too few digits to hold both a bending moment and a
 // friction coefficient.
 
-pub const places = 15
+const places = 15
 
 // How many units make 1.
 pub const one: i128 = 1_000_000_000_000_000

@@ -1,8 +1,9 @@
 // A result as a run prints it, which may have more decimals than the log keeps.
-import ../share/number { Number, Units, places }
+import ../share/number { Number, Units }
 import ../share/target { Target, is_within_tolerance }
 
 pub const max_characters = 40
+const places = 15  // as in a Number
 
 // Whether a number is below another, the same or above it.
 pub type Side = Int where -1 <= it <= 1
