@@ -1,0 +1,130 @@
+// What loading a run would do to a release, line by line. Nothing here saves anything.
+import unicode
+import ../share/number { Number }
+import ../share/sheet { Sheet }
+import ./names
+import ./printed
+import ./reference_case { Case }
+import ./run_lines { Line }
+
+// `line` is none if the problem is with the whole text.
+pub data Problem { line: Int?, reason: Text }
+pub data Skipped { key line: Int, reason: Text }
+
+// What one line would do to its case's result. A load is refused if any of this has changed since
+// its preview, so it leaves out what may change harmlessly, such as the case's name.
+pub data Change {
+  line: Int,
+  was: Number?,
+  now: Number?,
+  unit: Text,
+  written: Text,
+  is_rounded: Bool,
+  is_outside: Bool,
+}
+
+// `changes` is by case id, and `sheet` is the release as they would leave it.
+pub data Preview {
+  problems: List<Problem>,
+  skipped: List<Skipped>,
+  changes: Map<Text, Change>,
+  sheet: Sheet,
+}
+
+// `cases` is by id, and `sheet` is the release as it stands.
+pub fn preview_of(lines: [Line], cases: Map<Text, Case>, take sheet: Sheet) -> Preview {
+  owners = ids_by_name(cases)
+  var problems = List<Problem>(), skipped = List<Skipped>(), changes = Map<Text, Change>()
+  var first_lines = Map<Text, Int>()
+  for line in lines {
+    ids = owners.get(names.key_of(line.name)) else []
+    if not ids.any(id => cases[id].is_in_use()) {
+      reason = if ids.first() is some(id) {
+        "“{cases[id].details.name}” is retired."
+      } else {
+        "No case is named {quoted(line.name)}."
+      }
+
+      skipped.push(Skipped { line: line.number, reason })
+      continue
+    }
+
+    // Only a log from before look-alikes were refused can have these.
+    if ids.size > 1 {
+      reason = "Several cases are named {quoted(line.name)}. An architect has to rename them."
+      problems.push(Problem { line: line.number, reason })
+      continue
+    }
+
+    (id, case) = (ids[0], cases[ids[0]])
+    var reasons = List<Text>()
+    first_line = first_lines.get_or_insert(id, line.number)
+    if first_line != line.number {
+      reasons.push("Line {first_line} is already for “{case.details.name}”.")
+    }
+
+    found = change_of(line, case, sheet.results.get(id), edit reasons)
+    if reasons.is_empty() and found is some(change) { changes[id] = change }
+    for reason in reasons { problems.push(Problem { line: line.number, reason }) }
+  }
+
+  if skipped.size == lines.size {
+    problems.push(Problem { line: none, reason: "No line names a case that's in use." })
+  }
+
+  for id, change in changes { sheet.set_result(id, change.now) }
+  Preview { problems, skipped, changes, sheet }
+}
+
+// The cases that go by each name's key.
+fn ids_by_name(cases: Map<Text, Case>) -> Map<Text, List<Text>> {
+  var owners = Map<Text, List<Text>>()
+  for id, case in cases {
+    for key in case.details.name_keys() { owners.get_or_insert(key, []).push(id) }
+  }
+
+  owners
+}
+
+// Adds all that's wrong with the line to `reasons`, and returns none if it has no result to save.
+fn change_of(line: Line, case: Case, was: Number?, edit reasons: List<Text>) -> Change? {
+  if not 1 <= line.rest.size <= 2 {
+    count = (line.rest.size + 1).with_noun("field", "fields")
+    reasons.push("It has {count}, but needs a name, a result and optionally a unit.")
+    return none
+  }
+
+  unit = unicode.trim(case.details.unit)
+  if line.rest.get(1) is some(given) and not given.is_empty() and given != unit {
+    wanted = if unit.is_empty() { "has no unit" } else { "is in “{unit}”" }
+    reasons.push("Its unit is {quoted(given)}, but “{case.details.name}” {wanted}.")
+  }
+
+  written = line.rest[0]
+  (now, is_rounded): (Number?, Bool) = match printed.read(written) {
+    :no_result => (none, false)
+    :number(precise) if precise.rounded_for(case.target()) is some(value) =>
+      (value, precise.side != 0)
+    :number(_) | :too_large => {
+      reasons.push("{quoted(written)} is too large. A result has up to 15 digits before its point.")
+      return none
+    }
+    :too_long => {
+      reasons.push("Its result is over {printed.max_characters} characters long.")
+      return none
+    }
+    :not_a_number => {
+      reasons.push("{quoted(written)} isn't a number such as 8412.5 or 1.2D-03.")
+      return none
+    }
+  }
+
+  is_outside = now is some(value) and not case.target().accepts(value)
+  Change { line: line.number, was, now, unit, written, is_rounded, is_outside }
+}
+
+// A field may be as long as the whole text, so a reason only quotes its start.
+fn quoted(field: Str) -> Text {
+  start = field.first_chars(80)
+  if start == field { "“{field}”" } else { "“{start}…”" }
+}
