@@ -47,12 +47,23 @@ pub fn architect(tx: Tx) -> Viewer {
 pub fn developer(tx: Tx) -> Viewer {
   claim succeeds == (tx.role == Role.developer.rank())
 
-  if not has_duty(roles.with_rank(tx.role), :log_releases) {
-    fail calls.forbidden("Only a developer can log a release or its results.")
-  }
+  if not has_duty(roles.with_rank(tx.role), :log_releases) { fail calls.forbidden(only_developers) }
 
   Viewer {}
 }
+
+// Begins a query that's only for developers.
+pub fn developers_viewer(user: User) -> Viewer {
+  claim succeeds == (user.role == Role.developer.rank())
+
+  if not has_duty(roles.with_rank(user.role), :log_releases) {
+    fail calls.forbidden(only_developers)
+  }
+
+  viewer(user)
+}
+
+const only_developers = "Only a developer can log a release or its results."
 
 // ## Reading
 

@@ -5,6 +5,7 @@ import server/two_worlds
 import ../share/target { target }
 import ./account { joined, signed_in }
 import ./judging { correcting, judging_again_as_shown }
+import ./loading { loading_as_shown }
 import ./main { play }
 import ./people { invited }
 import ./release_reports
@@ -48,6 +49,7 @@ test "someone who hasn't been let in can't tell what's in the log" with scenario
       judging_as_shown(yard.dev, id),
       discarding_as_shown(yard.dev, id),
       judging_again_as_shown(yard.dev, id),
+      loading_as_shown(yard.dev, id, "Hull,8002\nTrim,1"),
     ]
     _ = worlds.secretly(owner: yard.dev, outsiders: [stranger, anonymous()], () => {
       _ = yard.ann.post_call(adding_case("Trim", "1", "0.1"))
@@ -112,7 +114,7 @@ fn set_up_users(name: Str) -> Customer {
       (leaver, all_except("")),
       (waiting, all_except("")),
       (reader, all_except(reading)),
-      (developer, all_except("{reading} /_calls/releases/* /_calls/judging/*")),
+      (developer, all_except("{reading} /_calls/releases/* /_calls/judging/* /_calls/loading/*")),
       (architect, all_except("{reading} /_calls/cases/*")),
       (admin, all_except("{reading} /_calls/people/*")),
     ],

@@ -6,6 +6,7 @@ import ./account_mail
 import ./case_reports
 import ./cases
 import ./judging
+import ./loading
 import ./overview
 import ./people
 import ./release_reports
@@ -31,6 +32,9 @@ pub fn add(edit router: backend.Router) {
   release_reports.add_routes(edit router)
   releases.add_routes(edit router)
   spreadsheet.add_routes(edit router)
+
+  // JSON can take six bytes for one of a run's, and a load also sends back its preview's changes.
+  router.with(http.Options { max_body: 6_000_000 }, group => loading.add_routes(edit group))
 }
 
 // Every export that a visitor may call is among these, and so is all the mail.

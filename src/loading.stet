@@ -1,0 +1,39 @@
+// Loading a run's results into the open release.
+import calls { Seen }
+import server/backend { Tx, User }
+import ./preview { Change, Preview, preview_of }
+import ./run_lines
+import ./state { State, Viewer }
+
+export query try_out(user: User, db: State, id: Text, text: Text) -> Preview {
+  previewed(db, state.developers_viewer(user), id, text)
+}
+
+// The text is read again, so a caller can't save anything that it doesn't say. `seen` is the
+// preview's changes.
+export mutation load(
+  edit db: State,
+  edit tx: Tx,
+  id: Text,
+  text: Text,
+  seen: Seen<Map<Text, Change>>,
+) {
+  viewer = state.developer(tx)
+  Preview { problems, changes, sheet, .. } = previewed(db, viewer, id, text)
+  seen.check_unchanged(
+    changes,
+    message: "Something has changed since the preview, so nothing was saved.",
+  )
+  if not problems.is_empty() {
+    fail calls.invalid("The text has a problem, so nothing was saved.")
+  }
+
+  var saved = db.release(viewer, id)
+  saved.results = sheet.results
+  db.put_release(id, saved)
+}
+
+fn previewed(db: State, viewer: Viewer, id: Str, text: Str) -> Preview {
+  sheet = db.todays_sheet(viewer, db.unjudged_release(viewer, id).results)
+  preview_of(run_lines.lines_of(text), db.all_cases(viewer), sheet)
+}
