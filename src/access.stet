@@ -82,6 +82,10 @@ pub fn State.release(self, _viewer: Viewer, id: Str) -> Release {
     else fail calls.not_found("There's no such release. It may have been discarded.")
 }
 
+pub fn State.sources_of(self, _viewer: Viewer, release_id: Str) -> Sources {
+  @sources.get(release_id) else Map()
+}
+
 pub fn State.is_judged(self, _viewer: Viewer, release_id: Str) -> Bool {
   @verdicts.has((release_id, 1))
 }
@@ -219,7 +223,12 @@ pub fn State.put_case(edit self, id: Str, take changed: Case) { @cases.put(id, c
 
 pub fn State.add_release(edit self, id: Str, take added: Release) { @releases.insert(id, added) }
 pub fn State.put_release(edit self, id: Str, take changed: Release) { @releases.put(id, changed) }
-pub fn State.remove_release(edit self, id: Str) { @releases.remove(id) }
+pub fn State.put_sources(edit self, id: Str, take changed: Sources) { @sources.put(id, changed) }
+
+pub fn State.remove_release(edit self, id: Str) {
+  @releases.remove(id)
+  @sources.remove(id)
+}
 
 pub fn State.add_verdict(edit self, release_id: Str, number: Int, take added: Verdict) {
   @verdicts.insert((release_id, number), added)

@@ -3,6 +3,8 @@ import calls { Seen }
 import server/backend { Tx, User }
 import ./preview { Change, Preview, preview_of }
 import ./run_lines
+import ./source { Source }
+import ./stamp { Stamp }
 import ./state { State, Viewer }
 
 export query try_out(user: User, db: State, id: Text, text: Text) -> Preview {
@@ -10,12 +12,13 @@ export query try_out(user: User, db: State, id: Text, text: Text) -> Preview {
 }
 
 // The text is read again, so a caller can't save anything that it doesn't say. `seen` is the
-// preview's changes.
+// preview's changes, and `file_name` is none if the text was pasted.
 export mutation load(
   edit db: State,
   edit tx: Tx,
   id: Text,
   text: Text,
+  file_name: Text?,
   seen: Seen<Map<Text, Change>>,
 ) {
   viewer = state.developer(tx)
@@ -31,6 +34,18 @@ export mutation load(
   var saved = db.release(viewer, id)
   saved.results = sheet.results
   db.put_release(id, saved)
+
+  var sources = db.sources_of(viewer, id)
+  short_name = file_name.map(name => Text(name.first_chars(80)))
+  for case_id, change in changes {
+    if change.now is none {
+      _ = sources.swap_remove(case_id)
+    } else {
+      sources[case_id] = Source { written: change.written, file_name: short_name, stamp: Stamp(tx) }
+    }
+  }
+
+  db.put_sources(id, sources)
 }
 
 fn previewed(db: State, viewer: Viewer, id: Str, text: Str) -> Preview {

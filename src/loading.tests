@@ -1,12 +1,14 @@
 import calls { Edit, ExportCall }
 import tasks
-import server/scenarios { TestClient }
+import server/scenarios { TestClient, kill, start }
 import ../share/number { number }
 import ./case_reports
 import ./cases { adding_case, restoring, revise, set_output_name }
+import ./judging { correcting, judging_again_as_shown }
 import ./main { play }
 import ./people { invited }
 import ./reference_case { Details }
+import ./release_reports
 import ./releases { Entry, discarding_as_shown, judging_as_shown, open_release, sheet_of, shown }
 
 with scenarios
@@ -43,15 +45,20 @@ pub const eves_lines = "Cb\t0.30000000000000004\nGM, full load\t1.2070"
 // Dev has loaded run.csv, and then Eve her lines.
 pub fn loaded_yard() -> LoadingYard {
   yard = yard_to_load()
-  yard.dev.send(loading_as_shown(yard.dev, yard.id, run_csv))
+  yard.dev.send(loading_as_shown(yard.dev, yard.id, run_csv, file_name: "run.csv"))
   yard.eve.send(loading_as_shown(yard.eve, yard.id, eves_lines))
   yard
 }
 
 // Previews the text now, and returns the call that confirms it.
-pub fn loading_as_shown(developer: TestClient, id: Str, text: Str) -> ExportCall<()> {
+pub fn loading_as_shown(
+  developer: TestClient,
+  id: Str,
+  text: Str,
+  file_name: Text? = none,
+) -> ExportCall<()> {
   changes = developer.send(Server.loading.try_out(id, text)).changes
-  Server.loading.load(id, text, Seen.of(changes))
+  Server.loading.load(id, text, file_name, Seen.of(changes))
 }
 
 // Hull's, GM's and Cb's.
@@ -103,9 +110,9 @@ test "a text of 5,000 lines is loaded, and one of 5,001 is refused" {
   play(() => {
     (yard, text) = (loaded_yard(), "Hull,8003\n" + "Mast,1\n".repeat(4_999))
     seen = Seen.of(yard.dev.send(Server.loading.try_out(yard.id, text)).changes)
-    expect yard.dev.send(Server.loading.load(yard.id, "{text}Mast,1", seen)) fails e
+    expect yard.dev.send(Server.loading.load(yard.id, "{text}Mast,1", none, seen)) fails e
       and e.message.contains("over 5,000 lines")
-    yard.dev.send(Server.loading.load(yard.id, text, seen))
+    yard.dev.send(Server.loading.load(yard.id, text, none, seen))
     expect yard.results() == "8003 1.207 0.3"
   })
 }
@@ -242,5 +249,57 @@ test "a load is saved whole and once, even if the server crashes or its disk fai
     _ = simulate(() => same_call.post_call(call))
     same_call.send(call)
     expect yard.results() == "8002 1.207 none"
+  })
+}
+
+// Hull's, GM's and Cb's, in this verdict or else as the release stands.
+fn LoadingYard.sources(self, verdict: Int? = none) -> List<Text> {
+  sources = @ann.send(Server.release_reports.one(@id, verdict)).sources
+  [@hull, @gm, @cb].map(id => {
+    sources.get(id).map(it => "{it.written} {it.file_name else "pasted"} {it.byline.name}")
+      else "none"
+  })
+}
+
+const hulls_source = "8.002D+03 run.csv dev"
+const cbs_source = "0.30000000000000004 pasted eve"
+
+test "a loaded result has its last load as its source, until it's changed by hand" {
+  play(() => {
+    yard = loaded_yard()
+    LoadingYard { dev, id, hull, gm, .. } = yard
+    yard.type(dev, hull, "8002")
+    expect yard.sources() == [hulls_source, "1.2070 pasted eve", cbs_source]
+
+    yard.type(dev, gm, each(some("1.206"), none))
+    yard.type(dev, gm, "1.207")
+    expect yard.sources() == [hulls_source, "none", cbs_source]
+
+    dev.send(loading_as_shown(dev, id, "Cb,NaN\nHull,+8002", file_name: "é".repeat(81)))
+    expect yard.sources() == ["+8002 {"é".repeat(80)} dev", "none", "none"]
+  })
+}
+
+test "each verdict keeps its sources, through corrections, judging again and a restart" {
+  play(() => {
+    yard = loaded_yard()
+    LoadingYard { ann, dev, id, hull, gm, cb, .. } = yard
+    yard.type(dev, gm, "1.206")
+    too_late = loading_as_shown(dev, id, "Hull,8002")
+    dev.send(judging_as_shown(dev, id))
+    dev.send(correcting(id, 1, hull, "8001"))
+    revise(ann, cb, "0.31", "0.1")
+    dev.send(judging_again_as_shown(dev, id))
+    dev.send(correcting(id, 3, hull, "8002"))
+    expect dev.send(too_late) fails e and e.message.contains("already been judged")
+    expect loading_as_shown(dev, id, "Hull,8002") fails e
+      and e.message.contains("already been judged")
+
+    kill()
+    start([])
+    expect yard.sources(verdict: 1) == [hulls_source, "none", cbs_source]
+    for later in [some(2), some(3), some(4), some(0), none] {
+      expect yard.sources(verdict: later) == ["none", "none", cbs_source]
+    }
   })
 }

@@ -41,7 +41,7 @@ pub type Mutation =
   | start(Label)
   | relabel(id: Text, Edit<Label>)
   | enter_results(id: Text, List<Entry>)
-  | load(id: Text, text: Text, Seen<Map<Text, Change>>)
+  | load(id: Text, text: Text, file_name: Text?, Seen<Map<Text, Change>>)
   | discard(id: Text, Seen<Candidate>)
   | judge(id: Text, Seen<Candidate>)
   | correct(id: Text, Seen<Int>, case_id: Text, Number, Reason)
@@ -125,7 +125,7 @@ fn send_mutation(edit db: State, edit tx: Tx, mutation: Mutation) {
     :start(label) => _ = releases.start(edit db, edit tx, label)
     :relabel(id, label) => _ = releases.relabel(edit db, edit tx, id, label)
     :enter_results(id, entries) => releases.enter_results(edit db, edit tx, id, entries)
-    :load(id, text, seen) => loading.load(edit db, edit tx, id, text, seen)
+    :load(id, text, file_name, seen) => loading.load(edit db, edit tx, id, text, file_name, seen)
     :discard(id, seen) => releases.discard(edit db, edit tx, id, seen)
     :judge(id, seen) => judging.judge(edit db, edit tx, id, seen)
     :correct(id, seen, case_id, value, reason) =>

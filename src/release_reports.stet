@@ -5,6 +5,7 @@ import ../share/sheet { Sheet, Tally }
 import ./history { JudgedRelease }
 import ./judging
 import ./release { Label, Release }
+import ./source { Source, Sources }
 import ./stamp { Byline }
 import ./state { State, Viewer }
 import ./verdict { LeftOut, Occasion, Verdict }
@@ -49,6 +50,9 @@ pub type ShownOccasion = first | corrected(Correction) | judged_again
 // A line in the list of a release's verdicts.
 pub data ListedVerdict { key number: Int, passed: Bool, occasion: ShownOccasion, byline: Byline }
 
+// `file_name` is none if the run was pasted.
+pub data ShownSource { written: Text, file_name: Text?, byline: Byline }
+
 pub data ShownVerdict {
   number: Int,
   passed: Bool,
@@ -59,8 +63,7 @@ pub data ShownVerdict {
 
 // `verdicts` has the oldest first, and `passed` is what the last one says. Only `verdict` comes
 // with its sheet, and it's none while the release is open. `todays_sheet` sets the release's
-// results against today's answers, and leaves out `todays_left_out_count` retired cases. `previous`
-// is by case id.
+// results against today's answers, and leaves out `todays_left_out_count` retired cases. `sources` has the loaded results of that verdict, or of the open release. It and `previous` are by case id.
 pub data ShownRelease {
   id: Text,
   label: Label,
@@ -72,6 +75,7 @@ pub data ShownRelease {
   todays_left_out_count: Int,
   may_be_judged_again: Bool,
   previous: Map<Text, PreviousResult>,
+  sources: Map<Text, ShownSource>,
 }
 
 // `wanted` is the number of the verdict to show. If there's no such verdict, it's the one that
@@ -81,6 +85,7 @@ export query one(user: User, db: State, id: Text, wanted: Int?) -> ShownRelease 
   saved = db.release(viewer, id)
   count = db.verdict_count(viewer, id)
   var verdicts = List<ListedVerdict>(), shown: ShownVerdict? = none, last_sheet: Sheet? = none
+  var sources = db.sources_of(viewer, id)
   for number in 1..=count {
     Verdict { passed, sheet, occasion, stamp, left_out } = db.verdict(viewer, id, number)
     byline = stamp.byline(db)
@@ -91,6 +96,8 @@ export query one(user: User, db: State, id: Text, wanted: Int?) -> ShownRelease 
       byline,
     })
 
+    // A correction is typed, but one that came after the shown verdict changes nothing in it.
+    if shown is none and occasion is :corrected(case_id, _) { _ = sources.swap_remove(case_id) }
     if number == wanted or (number == count and shown is none) {
       shown = ShownVerdict { number, passed, sheet, left_out, byline }
     }
@@ -108,9 +115,19 @@ export query one(user: User, db: State, id: Text, wanted: Int?) -> ShownRelease 
     may_be_judged_again: last_sheet is some(standing)
       and judging.why_not_judged_again(db, viewer, id, standing) is none,
     previous: results_before(history.judged_releases(db, viewer), id),
+    sources: shown_sources(db, sources),
     verdicts,
     verdict: shown,
   }
+}
+
+fn shown_sources(db: State, sources: Sources) -> Map<Text, ShownSource> {
+  var shown = Map<Text, ShownSource>()
+  for case_id, Source { written, file_name, stamp } in sources {
+    shown[case_id] = ShownSource { written, file_name, byline: stamp.byline(db) }
+  }
+
+  shown
 }
 
 // `before` is the sheet of the verdict before this one.

@@ -42,6 +42,8 @@ pub data Entry { case_id: Text, was: Number?, now: Number? }
 export mutation enter_results(edit db: State, edit tx: Tx, id: Text, entries: List<Entry>) {
   viewer = state.developer(tx)
   var saved = db.unjudged_release(viewer, id)
+  var sources = db.sources_of(viewer, id)
+  loaded_count = sources.size
   for entry in entries {
     case = db.case(viewer, entry.case_id)
     if not case.is_in_use() {
@@ -55,6 +57,7 @@ export mutation enter_results(edit db: State, edit tx: Tx, id: Text, entries: Li
       )
     }
 
+    if current != entry.now { _ = sources.swap_remove(entry.case_id) }
     if entry.now is some(value) {
       saved.results[entry.case_id] = value
     } else {
@@ -63,6 +66,7 @@ export mutation enter_results(edit db: State, edit tx: Tx, id: Text, entries: Li
   }
 
   db.put_release(id, saved)
+  if sources.size < loaded_count { db.put_sources(id, sources) }
 }
 
 export mutation discard(edit db: State, edit tx: Tx, id: Text, seen: Seen<Candidate>) {

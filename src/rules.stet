@@ -9,7 +9,7 @@ pub State is saved_state.Stored {
 
   fn rules(before: State, after: State, edit tx: Tx) {
     // A new table won't compile until it's listed here.
-    State { names, cases, releases, verdicts } = after
+    State { names, cases, releases, verdicts, sources } = after
 
     only_own_name = names.all_changes(before.names, (member_id, _, _) => member_id == tx.user_id)
     tx.guard_rule(
@@ -41,6 +41,7 @@ pub State is saved_state.Stored {
     kept_developers_releases = tx.keeps_rule(
       "only a developer can log a release, its results or its verdict",
       releases.all_changes(before.releases, (_, _, _) => is_developer)
+        and sources.all_changes(before.sources, (_, _, _) => is_developer)
         and verdicts.all_changes(before.verdicts, (_, _, _) => is_developer),
     )
     proved require kept_developers_releases
@@ -117,6 +118,30 @@ pub State is saved_state.Stored {
       }),
     )
     proved require kept_left_out
+
+    kept_own_loads = tx.keeps_rule(
+      "no load is recorded in someone else's name",
+      sources.all_changes(before.sources, (_, was, now) => {
+        now?.all((id, source) => source.stamp == own_stamp or was?.get(id) == source) != false
+      }),
+    )
+    proved require kept_own_loads
+
+    kept_judged_sources = tx.keeps_rule(
+      "a verdict's sources never change",
+      sources.all_changes(before.sources, (id, _, _) => not verdicts.has((id, 1))),
+    )
+    proved require kept_judged_sources
+
+    kept_true_sources = tx.keeps_rule(
+      "a result that changes loses the source that it had",
+      releases.all_changes(before.releases, (release_id, was, now) => {
+        sources.get(release_id)?.all((id, source) => {
+          source.stamp == own_stamp or was?.results.get(id) == now?.results.get(id)
+        }) != false
+      }),
+    )
+    proved require kept_true_sources
   }
 }
 

@@ -14,6 +14,7 @@ import ../share/sheet { Sheet, Standard }
 import ./reference_case { Case, PastRetirement }
 import ./release { Candidate, Release }
 import ./roles { Role }
+import ./source { Sources }
 import ./stamp { Stamp }
 import ./verdict { LeftOut, Verdict }
 
@@ -30,6 +31,10 @@ pub type State {
 
   // By the release's id and a number that counts from 1. The last one is the one that stands.
   verdicts: store.Table<(Text, Int), Verdict> = store.Table(),
+
+  // By the release's id. They're kept apart, since most screens read every release and verdict and
+  // have no room for these. A verdict has its release's, less those of the cases corrected so far.
+  sources: store.Table<Text, Sources> = store.Table(),
 }
 
 pub State is store.Tables

@@ -4,6 +4,7 @@ import ../share/number { number }
 import ../share/target { target }
 import ./reference_case { Answer, Details, Retirement }
 import ./release { Label }
+import ./source { Source }
 
 pub fn empty_log() -> State { State {} }
 
@@ -160,6 +161,7 @@ test "only a developer can log a release, its results or its verdict" {
   expected = if role == Role.developer { none } else { some(rule) }
   expect broken_rule(role, db => db.releases.put("1.1", release_of("1.1", "8000"))) == expected
   expect broken_rule(role, db => db.verdicts.put(("1.1", 1), judged)) == expected
+  expect broken_rule(role, db => db.sources.put("1.1", loaded_by("ann"))) == expected
 }
 
 test "no release or verdict is recorded in someone else's name" {
@@ -345,4 +347,55 @@ test "a correction names the cases that the verdict before it left out, and not 
 fn second_verdict_breaks(sheet: Sheet, occasion: verdict.Occasion) -> Text? {
   added = Verdict(sheet, [], occasion, stamp_of("ann"))
   broken_rule(:developer, db => db.verdicts.put(("1.0", 2), added))
+}
+
+fn loaded_by(user_id: Str) -> Sources {
+  var sources: Sources = Map()
+  sources["hull"] = Source { written: "8.011D3", file_name: "run.csv", stamp: stamp_of(user_id) }
+  sources
+}
+
+test "no load is recorded in someone else's name, or at another time" {
+  rule = "no load is recorded in someone else's name"
+  expect broken_rule(:developer, db => db.sources.put("1.1", loaded_by("bo"))) == rule
+
+  var before = sample_state(), changed = loaded_by("bo")
+  before.sources.put("1.1", changed)
+  changed["tank"] = loaded_by("ann")["hull"]
+  expect broken_rule_from(before, :developer, db => db.sources.put("1.1", changed)) is none
+  match each(1, 2, 3, 4) {
+    1 => changed["hull"].written = "8011"
+    2 => changed["hull"].file_name = none
+    3 => changed["tank"] = loaded_by("bo")["hull"]
+    else => changed["tank"].stamp.at -= 1h
+  }
+
+  expect broken_rule_from(before, :developer, db => db.sources.put("1.1", changed)) == rule
+}
+
+test "a verdict's sources never change" {
+  rule = "a verdict's sources never change"
+  expect broken_rule(:developer, db => db.sources.put("1.0", loaded_by("ann"))) == rule
+
+  var before = sample_state()
+  before.sources.put("1.0", loaded_by("bo"))
+  expect broken_rule_from(before, :developer, db => db.sources.put("1.0", loaded_by("ann"))) == rule
+  expect broken_rule_from(before, :developer, db => db.sources.remove("1.0")) == rule
+}
+
+test "a result that changes loses the source that it had" {
+  rule = "a result that changes loses the source that it had"
+  var before = sample_state()
+  before.sources.put("1.1", loaded_by("bo"))
+  retyped = release_of("1.1", "8000")
+  expect broken_rule_from(before, :developer, db => db.releases.put("1.1", retyped)) == rule
+  expect broken_rule_from(before, :developer, db => db.releases.remove("1.1")) == rule
+  for sources in [Map(), loaded_by("ann")] {
+    broken = broken_rule_from(before, :developer, db => {
+      db.releases.put("1.1", retyped)
+      db.sources.put("1.1", sources)
+    })
+
+    expect broken is none
+  }
 }
