@@ -30,6 +30,9 @@ figure.card { margin: 1.75rem 0 0 }
   display: block; min-height: 1.75rem; padding-inline: .5rem; line-height: 1.65rem;
   border: 1px solid var(--input); border-radius: .3rem; background: var(--card);
 }
+.source { display: grid; grid-template-columns: auto 1fr; gap: .5rem 1.25rem; margin-block: 1rem }
+.source dt { color: var(--muted-foreground); white-space: nowrap }
+.source :is(dt, dd) { margin: 0; overflow-wrap: anywhere }
 
 .shares { display: grid; gap: .85rem; padding: 0; list-style: none }
 .share { display: grid; grid-template-columns: auto 1fr auto; gap: .25rem .6rem; align-items: baseline; margin: 0 }

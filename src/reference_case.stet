@@ -14,8 +14,8 @@ pub type Note = Text where it.char_count() <= 2_000, "Keep this to 2,000 charact
 pub type Reason = Text
   where not it.is_blank() and it.char_count() <= 500, "Explain in up to 500 characters."
 
-// `area` groups cases, as in "Stability". `unit` is empty for a plain ratio. `output_name` is what a
-// run prints for the case, as in "DISP", and is blank if it has none.
+// `area` groups cases, as in "Stability". `unit` is empty for a plain ratio. `output_name` is what
+// a run prints for the case, as in "DISP", and is blank if it has none.
 pub data Details {
   name: CaseName,
   area: Area = "",

@@ -63,7 +63,8 @@ pub data ShownVerdict {
 
 // `verdicts` has the oldest first, and `passed` is what the last one says. Only `verdict` comes
 // with its sheet, and it's none while the release is open. `todays_sheet` sets the release's
-// results against today's answers, and leaves out `todays_left_out_count` retired cases. `sources` has the loaded results of that verdict, or of the open release. It and `previous` are by case id.
+// results against today's answers, and leaves out `todays_left_out_count` retired cases. `sources`
+// has the loaded results of that verdict, or of the open release. It and `previous` are by case id.
 pub data ShownRelease {
   id: Text,
   label: Label,

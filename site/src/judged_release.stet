@@ -12,6 +12,7 @@ import ../../src/verdict { LeftOut }
 import ./figures { OutcomeBadge, byline_text, coverage_text, outcome_tone, target_text }
 import ./release_forms { CorrectResultDialog }
 import ./result_rows { ResultCell, ResultRow, result_columns, result_rows }
+import ./sources { SourceCell, SourceCounts, SourceDialog }
 
 pub view JudgedRelease(release: ShownRelease, verdict: ShownVerdict, may_edit: Bool) {
   is_standing = verdict.number == release.verdicts.size
@@ -56,14 +57,12 @@ fn judge_again(release: ShownRelease) {
 view VerdictTable(release: ShownRelease, verdict: ShownVerdict, may_correct: Bool) {
   live columns = result_columns("Judged against")
     + (if may_correct { [data_table.actions_column("Correct")] } else { [] })
-  live table = data_table.table(
-    failures_first(result_rows(verdict.sheet, release.previous)),
-    row => row.case_id,
-    @columns,
-    is_paged: false,
-  )
+  live rows = failures_first(result_rows(verdict.sheet, release.previous, release.sources))
+  live table = data_table.table(@rows, row => row.case_id, @columns, is_paged: false)
   var correcting: Text? = none
+  var tracing: ResultRow? = none
 
+  <SourceCounts rows={@rows}/>
   <data_table.Table table={@table} label="Results" class="results">
     view cell(row, field) {
       if field == "actions" {
@@ -75,12 +74,15 @@ view VerdictTable(release: ShownRelease, verdict: ShownVerdict, may_correct: Boo
         >
           <Icon name={icons.pencil}/>
         </button>
+      } else if field == "origin" {
+        <SourceCell row={row} on.show={@tracing = row}/>
       } else {
         <ResultCell row={row} field={field}/>
         if field == "answer" { <RevisedSince row={row} today={release.todays_sheet}/> }
       }
     }
   </data_table.Table>
+  if @tracing is some(row) { <SourceDialog row={row} on.close={@tracing = none}/> }
   if @correcting is some(case_id) and verdict.sheet.standard_for(case_id) is some(standard) {
     <CorrectResultDialog
       release_id={release.id}

@@ -8,10 +8,11 @@ import widgets/dialog
 import ../../share/sheet { Sheet }
 import ../../src/judging
 import ../../src/release { Candidate }
-import ../../src/release_reports { ShownRelease }
+import ../../src/release_reports { ShownRelease, ShownSource }
 import ../../src/releases { Entry }
 import ./figures { coverage_text, tally_text }
 import ./result_rows { ResultCell, ResultRow, result_columns, result_rows }
+import ./sources { SourceCell, SourceCounts, SourceDialog }
 
 pub view OpenRelease(release: ShownRelease, may_edit: Bool) {
   // Results show at once, and go back by themselves if the server refuses them.
@@ -26,21 +27,19 @@ pub view OpenRelease(release: ShownRelease, may_edit: Bool) {
   }
 
   live columns = result_columns("Checked answer")
-  live table = data_table.table(
-    result_rows(@sheet, release.previous),
-    row => row.case_id,
-    @columns,
-    is_paged: false,
-  )
+  live rows = result_rows(@sheet, release.previous, still_loaded(release.sources, @unsaved))
+  live table = data_table.table(@rows, row => row.case_id, @columns, is_paged: false)
   live cursor = grid.cursor(
     @table,
     can_edit: (_, field) => may_edit and field == "value",
     on.edit: Server.releases.enter_results(release.id, value.map(entry_of)),
-    on.open: follow_link(value),
+    on.open: open_cell(value),
   )
+  var tracing: ResultRow? = none
 
-  fn follow_link(row: ResultRow) {
+  fn open_cell(row: ResultRow) {
     if @cursor.cell?.column == 0 { router.push("/cases/{row.case_id}") }
+    if @cursor.cell?.column == @columns.size - 1 and row.source is not none { @tracing = row }
   }
 
   // The cursor starts on the first result, and not on its case's name.
@@ -61,6 +60,7 @@ pub view OpenRelease(release: ShownRelease, may_edit: Bool) {
       </div>
     }
   </div>
+  <SourceCounts rows={@rows}/>
   <grid.Grid
     table={@table}
     cursor={@cursor}
@@ -72,10 +72,15 @@ pub view OpenRelease(release: ShownRelease, may_edit: Bool) {
     // The grid wants a double click, but a finger expects one tap to bring up the keyboard.
     view cell(row, field) {
       <div role="presentation" on.click={if event.touch { _ = @cursor.begin() }}>
-        <ResultCell row={row} field={field} is_in_grid={true}/>
+        if field == "origin" {
+          <SourceCell row={row} is_in_grid={true} on.show={@tracing = row}/>
+        } else {
+          <ResultCell row={row} field={field} is_in_grid={true}/>
+        }
       </div>
     }
   </grid.Grid>
+  if @tracing is some(row) { <SourceDialog row={row} on.close={@tracing = none}/> }
   if may_edit {
     <p class="muted footnote">
       "Click a result and type. Enter saves it and moves down. You can also paste a column of numbers."
@@ -90,6 +95,14 @@ fn entry_of(change: grid.Edit<ResultRow>) -> Entry {
 fn with_entries(take sheet: Sheet, entries: [Entry]) -> Sheet {
   for entry in entries { sheet.set_result(entry.case_id, entry.now) }
   sheet
+}
+
+fn still_loaded(take loaded: Map<Text, ShownSource>, entries: [Entry]) -> Map<Text, ShownSource> {
+  for entry in entries {
+    if entry.now != entry.was { _ = loaded.swap_remove(entry.case_id) }
+  }
+
+  loaded
 }
 
 fn forecast(sheet: Sheet) -> Literal {

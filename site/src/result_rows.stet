@@ -4,7 +4,7 @@ import extra/data_table { Column, column }
 import ../../share/number { Number }
 import ../../share/sheet { Sheet, Standard }
 import ../../share/target { Target }
-import ../../src/release_reports { PreviousResult }
+import ../../src/release_reports { PreviousResult, ShownSource }
 import ./figures { Gauge, target_text }
 
 pub data ResultRow {
@@ -15,12 +15,17 @@ pub data ResultRow {
   value: Number?,
   previous: Number?,
   previous_release: Text,
+  source: ShownSource?,
 }
 
 pub ResultRow is fields.Fields
 
-// `previous` is by case id.
-pub fn result_rows(sheet: Sheet, previous: Map<Text, PreviousResult>) -> List<ResultRow> {
+// `previous` and `sources` are by case id.
+pub fn result_rows(
+  sheet: Sheet,
+  previous: Map<Text, PreviousResult>,
+  sources: Map<Text, ShownSource>,
+) -> List<ResultRow> {
   sheet.standards.map(standard => {
     Standard { case_id, name, unit, target, .. } = standard
     ResultRow {
@@ -31,6 +36,7 @@ pub fn result_rows(sheet: Sheet, previous: Map<Text, PreviousResult>) -> List<Re
       value: sheet.results.get(case_id),
       previous: previous.get(case_id)?.value,
       previous_release: previous.get(case_id)?.release else "",
+      source: sources.get(case_id),
     }
   })
 }
@@ -45,6 +51,7 @@ pub fn result_columns(answer_label: Str) -> List<Column> {
     column("answer", answer_label, numeric: true, has_data: false),
     column("offset", "From answer", numeric: true, has_data: false),
     column("used", "Tolerance used", numeric: true, has_data: false),
+    column("origin", "Source", cell_class: "source-cell", has_data: false),
   ]
 }
 

@@ -1,0 +1,90 @@
+// What the screens say of where results came from.
+import test_tabs { BrowserTab, css }
+import server/scenarios { wait }
+import ./cases { restoring, revise }
+import ./judging { correcting, judging_again_as_shown }
+import ./loading { LoadingYard, loaded_yard, loading_as_shown }
+import ./main { play }
+import ./release_reports { enter }
+import ./releases { judging_as_shown }
+
+with scenarios, test_tabs
+
+// The count, and then each row's mark.
+pub fn marks_on(tab: BrowserTab) -> List<Text> { tab.texts(css(".source-counts, td.source-cell")) }
+
+pub fn source_on(tab: BrowserTab, case_name: Str) -> Text {
+  tab.click("Loaded: source of {case_name}")
+  shown = tab.texts(css("dialog h2, dialog dd")).join(" | ").replace("\u{202f}", " ")
+  tab.click("Close")
+  shown
+}
+
+test "the open release marks and counts its results, and anyone can see where one came from" {
+  play(() => {
+    LoadingYard { ann, dev, id, .. } = loaded_yard()
+    wait(2h)
+    dev.send(loading_as_shown(dev, id, "Hull,8002.0\nGM, full load\t", file_name: "later.txt"))
+    tab = ann.open_tab("/releases/{id}")
+    expect marks_on(tab) == ["Results: 2 loaded, 0 typed.", "Loaded", "", "Loaded"]
+    expect source_on(tab, "Hull")
+      == "Hull: 8002 t | dev | Mar 1, 2027, 11:00 AM | 8002.0 | later.txt"
+    expect source_on(tab, "Cb")
+      == "Cb: 0.3 | eve | Mar 1, 2027, 9:00 AM | 0.30000000000000004 | pasted"
+  })
+}
+
+test "a source opens from the keyboard, and typing makes its result typed at once" {
+  play(() => {
+    LoadingYard { dev, id, .. } = loaded_yard()
+    tab = dev.open_tab("/releases/{id}")
+    tab.click(css("td.result-cell", text: "8002"))
+    for key in ["end", "enter"] { tab.press(key) }
+    expect tab.is_visible("run.csv")
+    tab.click("Close")
+
+    enter(tab, 3, "0.30000000000000004")
+    expect tab.screen().contains("up to 15 decimals")
+    tab.press("escape")
+    tab.set_network(:late_request(5s))
+    enter(tab, 2, "1.206")
+    for _ in 0..2 {
+      expect marks_on(tab) == ["Results: 2 loaded, 1 typed.", "Loaded", "Typed", "Loaded"]
+      wait(15s)
+    }
+  })
+}
+
+test "each verdict marks and counts its own results" {
+  play(() => {
+    yard = loaded_yard()
+    LoadingYard { ann, dev, id, hull, gm, cb, .. } = yard
+    yard.type(dev, gm, "1.206")
+    dev.send(judging_as_shown(dev, id))
+    dev.send(correcting(id, 1, hull, "8001"))
+    revise(ann, cb, "0.31", "0.1")
+    dev.send(judging_again_as_shown(dev, id))
+
+    tab = ann.open_tab("/releases/{id}?verdict=1")
+    expect tab.has_text(css(".alert"), "Passed.")
+    expect marks_on(tab) == ["Results: 2 loaded, 1 typed.", "Loaded", "Typed", "Loaded"]
+    expect source_on(tab, "Hull")
+      == "Hull: 8002 t | dev | Mar 1, 2027, 9:00 AM | 8.002D+03 | run.csv"
+    for number in [2, 3] {
+      tab.click("Show verdict {number}")
+      expect marks_on(tab) == ["Results: 1 loaded, 2 typed.", "Typed", "Typed", "Loaded"]
+    }
+  })
+}
+
+test "a retired case's result isn't counted, and has its source again once it's back" {
+  play(() => {
+    LoadingYard { ann, dev, id, hull, .. } = loaded_yard()
+    ann.send(Server.cases.retire(hull, "Under review"))
+    dev.send(judging_as_shown(dev, id))
+    expect marks_on(ann.open_tab("/releases/{id}"))[0] == "Results: 2 loaded, 0 typed."
+    ann.send(restoring(ann, hull))
+    dev.send(judging_again_as_shown(dev, id))
+    expect marks_on(ann.open_tab("/releases/{id}"))[0] == "Results: 3 loaded, 0 typed."
+  })
+}
