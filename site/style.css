@@ -34,6 +34,12 @@ figure.card { margin: 1.75rem 0 0 }
 .source dt { color: var(--muted-foreground); white-space: nowrap }
 .source :is(dt, dd) { margin: 0; overflow-wrap: anywhere }
 
+.run-file { padding-block: 1.25rem }
+.run-text { min-height: 12rem; max-height: 50vh; font-family: ui-monospace, monospace }
+.remarks { margin: 0; padding: 0; list-style: none; overflow-wrap: anywhere }
+.remarks li { margin: 0; padding-block: .3rem }
+@media screen { .remarks { max-height: 40vh; overflow-y: auto } }
+
 .shares { display: grid; gap: .85rem; padding: 0; list-style: none }
 .share { display: grid; grid-template-columns: auto 1fr auto; gap: .25rem .6rem; align-items: baseline; margin: 0 }
 .share a { font-weight: 600; text-decoration: none }

@@ -28,7 +28,7 @@ export mutation load(
     message: "Something has changed since the preview, so nothing was saved.",
   )
   if not problems.is_empty() {
-    fail calls.invalid("The text has a problem, so nothing was saved.")
+    fail calls.invalid("The text has a problem, so nothing was saved.").with_code("has_problem")
   }
 
   var saved = db.release(viewer, id)

@@ -7,6 +7,7 @@ import ./layout { Layout }
 import ./account_screen
 import ./case_screen
 import ./cases_screen
+import ./load_screen
 import ./overview_screen
 import ./people_screen
 import ./release_screen

@@ -25,6 +25,11 @@ view ReleaseScreen(id: Text, verdict: Int? = none) at "/releases/{id}" in Shell 
         <button class="ghost" on.click={@is_editing = true}>
           <Icon name={icons.pencil}/>"Edit"
         </button>
+        if @release.passed is none {
+          <a class="button" href="/releases/{id}/load">
+            <Icon name={icons.file_up}/>"Load results"
+          </a>
+        }
       </div>
     }
   </header>

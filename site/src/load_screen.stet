@@ -1,0 +1,124 @@
+// Where a developer chooses a run's output or pastes it, and confirms what it would do.
+import calls { Seen }
+import icons { Icon }
+import router
+import uploads
+import ../../share/run_limits { max_bytes, max_lines }
+import ../../src/account
+import ../../src/loading
+import ../../src/preview { Preview }
+import ../../src/release_reports
+import ./layout { Shell }
+import ./load_preview { LoadPreview }
+
+view LoadScreen(id: Text) at "/releases/{id}/load" in Shell {
+  live me = await Server.account.me()
+  live release = await Server.release_reports.one(id, none)
+  live name = @release.label.name
+
+  <title>"Load results into {@name}"</title>
+  <header><h1 class="prose">"Load results into "<a href="/releases/{id}">{@name}</a></h1></header>
+  if not @me.may_log_releases {
+    <p class="alert">"Only a developer can load results."</p>
+  } else if @release.passed is not none {
+    <p class="alert warning" role="alert">
+      "{@name} has been judged, so nothing can be loaded into it."
+    </p>
+  } else {
+    <Loader id={id} release_name={@name}/>
+  }
+}
+
+// A preview keeps the text that it's of, and doesn't follow other people's changes. So what's
+// confirmed is what was read. `is_fresh` says that it replaced one that had gone out of date.
+data Offer { text: Text, file_name: Text?, preview: Preview, is_fresh: Bool }
+
+view Loader(id: Text, release_name: Text) {
+  var pasted = ""
+  var offer: Offer? = none
+
+  fn try_out(text: Text, file_name: Text?, is_fresh: Bool) {
+    run_limits.check_size(text.size)
+    found = await Server.loading.try_out(id, text)
+    @offer = Offer { text, file_name, preview: found, is_fresh }
+  }
+
+  fn try_files(files: List<File>) {
+    [file] = files else fail calls.invalid("Load one file at a time.")
+    run_limits.check_size(Files.size(file))
+    text = await Files.read_text(file)
+      else fail calls.invalid("That file couldn't be read as UTF-8 text.")
+    await try_out(text, Files.name(file), false)
+  }
+
+  fn confirm(shown: Offer) {
+    // allow(unchecked-edit): This is just what the preview showed.
+    await Server.loading.load(
+      id,
+      shown.text,
+      shown.file_name,
+      Seen.of(shown.preview.changes),
+    ) catch e {
+      if e.code is not some("changed_elsewhere" | "has_problem") { fail e }
+      await try_out(shown.text, shown.file_name, true)
+      return
+    }
+
+    router.replace("/releases/{id}")
+  }
+
+  if @offer is some(shown) {
+    if shown.is_fresh {
+      <p class="alert warning" role="alert">
+        "Nothing was saved, since a result or a case changed after your preview. Here's a fresh one."
+      </p>
+    }
+    <LoadPreview
+      preview={shown.preview}
+      file_name={shown.file_name}
+      release_name={release_name}
+      on.cancel={@offer = none}
+      on.confirm={await confirm(shown)}
+    />
+  } else {
+    <div class="columns">
+      <div class="wide stack">
+        // The field stays outside this, since cells that are pasted may bring a picture of
+        // themselves.
+        <uploads.DropZone class="empty run-file" on.files={await try_files(value)}>
+          <uploads.FileButton multiple={false} on.files={await try_files(value)}>
+            <Icon name={icons.file_up}/>"Choose a file"
+          </uploads.FileButton>
+        </uploads.DropZone>
+        <form key={id} on.submit={await try_out(@pasted, none, false)}>
+          <label>
+            "Or paste a run's output"
+            <textarea class="run-text" spellcheck="false" value={edit @pasted}></textarea>
+          </label>
+          <footer><button class="primary">"Preview"</button></footer>
+        </form>
+      </div>
+      <FormatHelp/>
+    </div>
+  }
+}
+
+const example = """
+  Displacement,8002.5,t
+  "GM, full load",1.207
+  CB,3.0000000000000004D-01
+  """
+
+view FormatHelp() {
+  <section class="stack">
+    <h2>"For example"</h2>
+    <pre>{example}</pre>
+    <p class="muted footnote">
+      "Each line has a case's name or output name, its result and optionally its unit, with commas or tabs between them. "
+      "An empty result, NaN or Inf clears the case's result. Lines that name no case in use are skipped."
+    </p>
+    <p class="muted footnote">
+      "It may have {max_lines.with_commas()} lines and {max_bytes.with_commas()} bytes of UTF-8. Nothing is saved until you confirm the preview."
+    </p>
+  </section>
+}
