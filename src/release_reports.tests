@@ -70,8 +70,8 @@ test "a developer types results, sees them against both marks, and records a pas
     enter(tab, 1, "8010.5")
     for key in ["2", "9", "8", ".", "5", "enter"] { tab.press(key) }
     expect rows_of(tab) == [
-      "Hull | 8010.5 | 8009 | +1.5 | 8000 ± 10 t | +10.5 | 105% | Typed",
-      "Tank | 298.5 | 301 | -2.5 | 300 m³ ± 1% | -1.5 | 50% | Typed",
+      "Hull | 8010.5 | Typed | 8009 | +1.5 | 8000 ± 10 t | +10.5 | 105%",
+      "Tank | 298.5 | Typed | 301 | -2.5 | 300 m³ ± 1% | -1.5 | 50%",
     ]
     expect tab.is_visible("This would fail. 1 within tolerance, 1 outside.")
 
@@ -232,8 +232,8 @@ test "a verdict shows the answers that it was judged against, beside any that ha
     tab.click("1.2")
     expect tab.is_visible("Passed. 2 within tolerance. Recorded by dev, Mar 1, 2027.")
     expect rows_of(tab) == [
-      "Hull | 8008 | 8005 | +3 | 8000 ± 10 t now 8100 ± 1 t | +8 | 80% | Typed",
-      "Tank | 300 | 330 | -30 | 300 m³ ± 1% | 0 | 0% | Typed",
+      "Hull | 8008 | Typed | 8005 | +3 | 8000 ± 10 t now 8100 ± 1 t | +8 | 80%",
+      "Tank | 300 | Typed | 330 | -30 | 300 m³ ± 1% | 0 | 0%",
     ]
     expect tab.count(css("main button")) == 0
   })
@@ -344,7 +344,7 @@ test "a developer has the newest release judged again once its answer is revised
     expect tab.texts(css(".verdicts .badge")) == ["Passed", "Failed"]
     tab.click("Show verdict 1")
     expect rows_of(tab)[0]
-      == "Hull | 8011 | 8008 | +3 | 8000 ± 10 t now 8006 ± 10 t | +11 | 110% | Typed"
+      == "Hull | 8011 | Typed | 8008 | +3 | 8000 ± 10 t now 8006 ± 10 t | +11 | 110%"
   })
 }
 

@@ -39,7 +39,7 @@ test "a source opens from the keyboard, and typing makes its result typed at onc
     LoadingYard { dev, id, .. } = loaded_yard()
     tab = dev.open_tab("/releases/{id}")
     tab.click(css("td.result-cell", text: "8002"))
-    for key in ["end", "enter"] { tab.press(key) }
+    for key in ["arrowright", "enter"] { tab.press(key) }
     expect tab.is_visible("run.csv")
     tab.click("Close")
 

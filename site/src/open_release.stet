@@ -39,7 +39,7 @@ pub view OpenRelease(release: ShownRelease, may_edit: Bool) {
 
   fn open_cell(row: ResultRow) {
     if @cursor.cell?.column == 0 { router.push("/cases/{row.case_id}") }
-    if @cursor.cell?.column == @columns.size - 1 and row.source is not none { @tracing = row }
+    if @cursor.cell?.column == 2 and row.source is not none { @tracing = row }
   }
 
   // The cursor starts on the first result, and not on its case's name.

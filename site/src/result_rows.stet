@@ -46,12 +46,12 @@ pub fn result_columns(answer_label: Str) -> List<Column> {
   [
     column("name", "Case", sortable: false, cell_class: "wrap"),
     column("value", "Result", sortable: false, numeric: true, cell_class: "result-cell"),
+    column("origin", "Source", cell_class: "source-cell", has_data: false),
     column("previous", "Previous", sortable: false, numeric: true),
     column("step", "From previous", numeric: true, has_data: false),
     column("answer", answer_label, numeric: true, has_data: false),
     column("offset", "From answer", numeric: true, has_data: false),
     column("used", "Tolerance used", numeric: true, has_data: false),
-    column("origin", "Source", cell_class: "source-cell", has_data: false),
   ]
 }
 
