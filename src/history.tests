@@ -1,20 +1,29 @@
 // Plays random histories on the real server, beside a plain model that counts in whole tenths.
 import server/scenarios { TestClient }
+import ../share/number { Number }
 import ../share/sheet { Sheet }
 import ./case_reports
 import ./cases { adding_case, restoring, retirement_lines, revise }
 import ./condition { Condition }
 import ./drift_model { Reading, Track, main_count, overall_shares, tenths }
 import ./judging { correcting, judging_again_as_shown }
+import ./loading { loading_as_shown }
 import ./main { play }
 import ./overview
 import ./people { invited }
-import ./releases { discarding_as_shown, log_release, open_release, shown, verdicts_on }
+import ./release_reports
+import ./releases {
+  Entry, discarding_as_shown, judging_as_shown, log_release, open_release, shown, verdicts_on,
+}
 
 // The numbers are small, so that results often land on a limit.
 type Small = Int where -2 <= it <= 2
 type Slot = Int where 0 <= it <= 2
 type Allowed = Int where 0 <= it <= 10
+
+// Something that's done to an open release. None clears a result.
+type Filling = type_in(Slot, Small?) | load_one(Slot, Small?) | load_all(Small?, Small?, Small?)
+type Fillings = List<Filling> where it.size <= 4
 
 // `creep` is three releases, which each move every result by that much. `draft` starts a release
 // that's never judged, and is discarded when the next one starts.
@@ -24,13 +33,33 @@ type Step =
   | release(Small?, Small?, Small?)
   | creep(Small, Small, Small)
   | draft(Small?, Small?, Small?)
+  | fill(Fillings)
   | correct(release: Slot, Slot, Small)
   | judge_again
 
 type Steps = List<Step> where it.size <= 16
 
 data ModelCase { id: Text, answer: Int, tolerance: Int, is_retired: Bool = false }
-data ModelVerdict { cases: List<ModelCase>, results: Map<Text, Int>, left_out: List<Text> }
+
+// `sources` has each loaded result as it was written, and its file's name.
+data ModelVerdict {
+  cases: List<ModelCase>,
+  results: Map<Text, Int>,
+  left_out: List<Text>,
+  sources: Map<Text, Text> = Map(),
+}
+
+// `file_name` is none if it's typed.
+fn ModelVerdict.put(edit self, case_id: Str, value: Int?, file_name: Text?) {
+  if file_name is none and @results.get(case_id) == value { return }
+  _ = @results.swap_remove(case_id)
+  _ = @sources.swap_remove(case_id)
+  count = value else return
+  @results[case_id] = count
+  if file_name is some(name) { @sources[case_id] = "{written(value)} {name}" }
+}
+
+fn written(value: Int?) -> Text { value.map(count => "{count}D-01") else "NaN" }
 
 fn ModelVerdict.count_within(self) -> Int {
   @cases.count(case => {
@@ -124,6 +153,39 @@ fn Model.release(edit self, values: [Int?], is_judged: Bool = true) {
   }
 }
 
+// Starts a release, types and loads its results, and has it judged.
+fn Model.fill(edit self, fillings: [Filling]) {
+  if @draft_id.take() is some(draft_id) { @dev.send(discarding_as_shown(@dev, draft_id)) }
+
+  id = open_release(@dev, "v{@releases.size}", [])
+  var verdict = ModelVerdict { cases: @in_use(), results: Map(), left_out: @left_out() }
+  for turn, filling in fillings {
+    given: List<(Int, Int?)> = match filling {
+      :type_in(slot, value) | :load_one(slot, value) => [(slot, value)]
+      :load_all(a, b, c) => [(2, c), (0, a), (1, b)]
+    }
+
+    taken = given.filter(((slot, _)) => @cases.get(slot)?.is_retired == false)
+    if taken.is_empty() { continue }
+    file_name = if filling is :type_in(_, _) { none } else { some("{turn}.csv") }
+    if filling is :type_in(slot, value) {
+      was = verdict.results.get(@cases[slot].id).map(number_of)
+      entry = Entry { case_id: @cases[slot].id, was, now: value.map(it => number_of(it)) }
+      @dev.send(Server.releases.enter_results(id, [entry]))
+    } else {
+      text = given.map(((slot, value)) => "case {slot},{written(value)}").join("\n")
+      @dev.send(loading_as_shown(@dev, id, text, file_name: file_name))
+    }
+
+    for (slot, value) in taken { verdict.put(@cases[slot].id, value, file_name) }
+  }
+
+  @dev.send(judging_as_shown(@dev, id))
+  @releases.push(ModelRelease { id, verdicts: [verdict] })
+}
+
+fn number_of(count: Int) -> Number { Number.read(tenths(count)) else panic("that's a number") }
+
 fn Model.creep(edit self, moves: [Int]) {
   for _ in 0..3 {
     latest = @in_use().map(case => case.answer + @track(case).offset())
@@ -138,7 +200,7 @@ fn Model.correct(edit self, at: Int, slot: Int, value: Int) {
   case_id = copy (verdict.cases.get(slot)?.id else return)
   if verdict.results.get(case_id) == value { return }
   @dev.send(correcting(release.id, release.verdicts.size, case_id, tenths(value)))
-  verdict.results[case_id] = value
+  verdict.put(case_id, value, none)
   release.verdicts.push(verdict)
 }
 
@@ -178,6 +240,12 @@ fn Model.check_release(self, number: Int) {
   expect verdicts_on(@dev, id).map(
     verdict => verdict.left_out.map(it => "{it.case_id}: {it.retired.name} retired it: {it.reason}")
   ) == verdicts.map(it => it.left_out)
+  for i, verdict in verdicts {
+    sources = @dev.send(Server.release_reports.one(id, i + 1)).sources
+    expect sources.map((case_id, it) => (case_id, "{it.written} {it.file_name else ""}")).sorted()
+      == verdict.sources.map((case_id, source) => (case_id, source)).sorted()
+  }
+
   expect found.todays_left_out_count == @left_out().size
   expect number == @releases.size - 1 or not found.may_be_judged_again
   for case in @cases {
@@ -260,6 +328,7 @@ fn replay(steps: [Step]) -> Model {
       :release(a, b, c) => model.release([a, b, c])
       :creep(a, b, c) => model.creep([a, b, c])
       :draft(a, b, c) => model.release([a, b, c], is_judged: false)
+      :fill(fillings) => model.fill(fillings)
       :correct(at, slot, value) => model.correct(at, slot, value)
       :judge_again => model.judge_again()
     }
@@ -312,5 +381,22 @@ test "a history with many retirements matches the model" with scenarios {
   play(() => {
     counts = replay(steps).releases.map(release => release.verdicts.map(it => it.left_out.size))
     expect counts == [[1, 2, 2], [2, 1]]
+  })
+}
+
+test "a history of loading, typing and correcting matches the model" with scenarios {
+  steps: List<Step> = [
+    :define(1, 0, 4),
+    :define(2, 0, 4),
+    :fill([:load_all(0, 1, 2), :type_in(0, 0), :type_in(1, 2)]),
+    :retire_or_restore(2),
+    :judge_again,
+    :correct(0, 0, 1),
+    :fill([:type_in(0, 1), :load_all(1, 1, 1), :load_one(1, none)]),
+  ]
+
+  play(() => {
+    counts = replay(steps).releases.map(release => release.verdicts.map(it => it.sources.size))
+    expect counts == [[2, 2, 1], [1]]
   })
 }

@@ -5,8 +5,11 @@ import ./account { joined }  // so that stet eval has it
 import ./account { mailed_code, signed_in }
 import ./case_reports { retirements_on }
 import ./judging { correcting }
+import ./loading { loading_as_shown }
 import ./release_reports { verdict_at }
+import ./releases { open_release, shown }
 import ./reset
+import ./source { marks_on }
 
 // Starts the server and runs a scene.
 pub fn play(scene: fn()) { play_with_files([], scene) }
@@ -37,14 +40,18 @@ fn signed_in_again(name: Str) -> TestClient {
   signed_in(name)
 }
 
-test "an older log keeps the retirement that stands, and its verdicts name no left-out case"
-    with scenarios, test_tabs {
+fn play_on_older_log(scene: fn()) {
   files: [(Str, [u8])] = [
     ("data/state.0", older_header),
     ("data/state.1", older_rows),
     ("data/state.end", older_end),
   ]
-  play_with_files(files, () => {
+  play_with_files(files, scene)
+}
+
+test "an older log keeps the retirement that stands, and its verdicts name no left-out case"
+    with scenarios, test_tabs {
+  play_on_older_log(() => {
     (bea, dev) = (signed_in_again("bea"), signed_in_again("dev"))
     [hull, gm] =
       bea.send(Server.case_reports.list()).map(it => it.id) else panic("it has two cases")
@@ -60,5 +67,19 @@ test "an older log keeps the retirement that stands, and its verdicts name no le
     expect retirements_on(tab) == anns
     tab.click("Bring it back")
     expect retirements_on(tab) == ["Brought back", "bea, Mar 1, 2027"] + anns
+  })
+}
+
+test "an older log's results are typed, its cases have no output names, and it takes a load"
+    with scenarios, test_tabs {
+  play_on_older_log(() => {
+    dev = signed_in_again("dev")
+    expect dev.send(Server.case_reports.list()).map(it => it.details.output_name) == ["", ""]
+    tab = dev.open_tab("/releases/{dev.send(Server.release_reports.list())[0].id}")
+    expect marks_on(tab) == ["Results: 0 loaded, 1 typed.", "Typed"]
+
+    id = open_release(dev, "1.1", [])
+    dev.send(loading_as_shown(dev, id, "Hull,8000\ngm,1.2D0"))
+    expect shown(dev, id).sources.values().map(it => it.written) == ["1.2D0"]
   })
 }
