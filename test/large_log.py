@@ -2,7 +2,7 @@
 """Fills the built server with 150 cases and 200 releases, and checks its figures after a restart.
 
 Then it grows to 1,000 cases. It checks the download while most of them are retired, and that every
-screen still opens after 1,000 corrections.
+screen still opens after 1,000 corrections. Last, it loads the largest texts that are allowed.
 """
 import http.client
 import json
@@ -138,16 +138,42 @@ def check_many_corrections(developer):
     assert [verdict["passed"] for verdict in verdicts] == [False] * MOST_CASES + [True]
 
 
-server = start()
-try:
-    admin = wait_for(is_up)
-    fill(invited(admin, "architect"), invited(admin, "developer"))
-    server.kill()
-    server.wait()
+def load(developer, release, text):
+    preview = developer.call("loading/try_out", id=release, text=text)
+    developer.call("loading/load", id=release, text=text, file_name="f" * 100, seen=preview["changes"])
+    return preview
+
+
+def check_largest_loads(developer):
+    """Each text has 500,000 bytes, and is filled out with what's costly to send, to split or to compare."""
+    names = [case["details"]["name"] for case in developer.call("case_reports/list")]
+    release = developer.call("releases/start", label={"name": "Loaded"})
+    written = "8001.".ljust(39, "0") + "1"
+    every_case = "".join(f"{name}\t{written}\n" for name in names) + "x\n" * (4_999 - len(names))
+    for text in [f"{names[0]}\t1\n", every_case]:
+        for filler in ["\x01", ",", '"', '"a,', "\u0301\u0316", "\ufdfa"]:
+            room = 500_000 - len(text)
+            count, spare = divmod(room, len(filler.encode()))
+            preview = load(developer, release, text + filler * count + "x" * spare)
+
+    assert (len(preview["changes"]), len(preview["skipped"])) == (MOST_CASES, 5_000 - MOST_CASES)
+    shown = developer.call("release_reports/one", id=release)
+    assert list(shown["todays_sheet"]["results"].values()) == ["8001.000000000000001"] * MOST_CASES
+    assert [(it["written"], it["file_name"]) for it in shown["sources"].values()] == [(written, "f" * 80)] * MOST_CASES
+
+
+if __name__ == "__main__":
     server = start()
-    check(wait_for(is_up))
-    check_many_retired(signed_in("architect"), signed_in("developer"))
-    check_many_corrections(signed_in("developer"))
-finally:
-    server.kill()
-    server.wait()
+    try:
+        admin = wait_for(is_up)
+        fill(invited(admin, "architect"), invited(admin, "developer"))
+        server.kill()
+        server.wait()
+        server = start()
+        check(wait_for(is_up))
+        check_many_retired(signed_in("architect"), signed_in("developer"))
+        check_many_corrections(signed_in("developer"))
+        check_largest_loads(signed_in("developer"))
+    finally:
+        server.kill()
+        server.wait()
