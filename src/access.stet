@@ -215,6 +215,13 @@ fn State.retired_cases(self) -> List<LeftOut> {
   })
 }
 
+// For claims about what a mutation saves.
+pub spec fn State.saved_case(self, id: Text) -> Case? { @cases.row(id) }
+
+pub spec fn State.saved_result(self, release_id: Text, case_id: Text) -> Number? {
+  @releases.row(release_id)?.results.get(case_id)
+}
+
 // ## Writing
 // rules.stet says who may make each of these changes.
 

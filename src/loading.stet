@@ -21,6 +21,31 @@ export mutation load(
   file_name: Text?,
   seen: Seen<Map<Text, Change>>,
 ) {
+  // Each result that the preview showed is saved, over the one that it showed, and rounding hasn't
+  // brought it within the tolerance that stands now.
+  claim if succeeds {
+    every case_id, change in seen.value {
+      (old db).saved_result(id, case_id) == change.was
+        and db.saved_result(id, case_id) == change.now
+        and db.saved_case(case_id) is some(case)
+        and change.is_fair_to(case)
+    }
+  }
+
+  // No other result changes, in this release or another.
+  claim every case_id: Text {
+    seen.value.has(case_id) or db.saved_result(id, case_id) == (old db).saved_result(id, case_id)
+  }
+
+  claim every other: Text {
+    every case_id: Text {
+      other == id or db.saved_result(other, case_id) == (old db).saved_result(other, case_id)
+    }
+  }
+
+  // Loading never records a verdict.
+  claim never uses State.add_verdict
+
   viewer = state.developer(tx)
   Preview { problems, changes, sheet, .. } = previewed(db, viewer, id, text)
   seen.check_unchanged(
@@ -32,12 +57,17 @@ export mutation load(
   }
 
   var saved = db.release(viewer, id)
+  prove every case_id: Text { changes.has(case_id) == seen.value.has(case_id) }
   saved.results = sheet.results
   db.put_release(id, saved)
 
   var sources = db.sources_of(viewer, id)
   short_name = file_name.map(name => Text(name.first_chars(80)))
   for case_id, change in changes {
+    invariant every other, source in sources {
+      _rest.has(other) or not changes.has(other) or source.stamp == Stamp(tx)
+    }
+
     if change.now is none {
       _ = sources.swap_remove(case_id)
     } else {

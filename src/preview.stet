@@ -2,6 +2,7 @@
 import unicode
 import ../share/number { Number }
 import ../share/sheet { Sheet }
+import ../share/target { is_within_tolerance }
 import ./names
 import ./printed
 import ./reference_case { Case }
@@ -33,10 +34,33 @@ pub data Preview {
 
 // `cases` is by id, and `sheet` is the release as it stands.
 pub fn preview_of(lines: [Line], cases: Map<Text, Case>, take sheet: Sheet) -> Preview {
+  claim every id, change in result.changes {
+    change.was == (old sheet).results.get(id)
+      and cases.get(id) is some(case)
+      and change.is_fair_to(case)
+      and any line in lines { change.is_from(line, case) }
+  }
+
+  claim every id: Text {
+    result.sheet.results.get(id)
+      == if result.changes.get(id) is some(change) {
+        change.now
+      } else {
+        (old sheet).results.get(id)
+      }
+  }
+
   owners = ids_by_name(cases)
   var problems = List<Problem>(), skipped = List<Skipped>(), changes = Map<Text, Change>()
   var first_lines = Map<Text, Int>()
   for line in lines {
+    invariant every id, change in changes {
+      change.was == sheet.results.get(id)
+        and cases.get(id) is some(case)
+        and change.is_fair_to(case)
+        and any it in lines { change.is_from(it, case) }
+    }
+
     ids = owners.get(names.key_of(line.name)) else []
     if not ids.any(id => cases[id].is_in_use()) {
       reason = if ids.first() is some(id) {
@@ -72,18 +96,69 @@ pub fn preview_of(lines: [Line], cases: Map<Text, Case>, take sheet: Sheet) -> P
     problems.push(Problem { line: none, reason: "No line names a case that's in use." })
   }
 
-  for id, change in changes { sheet.set_result(id, change.now) }
+  for id, change in changes {
+    invariant every other: Text {
+      sheet.results.get(other)
+        == if not _rest.has(other) and changes.get(other) is some(done) {
+          done.now
+        } else {
+          (old sheet).results.get(other)
+        }
+    }
+
+    sheet.set_result(id, change.now)
+  }
+
   Preview { problems, skipped, changes, sheet }
+}
+
+// The line has this change's result, and one of the names of a case that's in use.
+spec fn Change.is_from(self, line: Line, case: Case) -> Bool {
+  key = names.key_of(line.name)
+  line.number == @line
+    and line.rest.first() == @written
+    and case.retirement is none
+    and (key == names.key_of(case.details.name) or key == names.key_of(case.details.output_name))
+}
+
+// The new result passes today's answer exactly when the number that was written would, and is
+// marked if it doesn't.
+pub spec fn Change.is_fair_to(self, case: Case) -> Bool {
+  today = case.answers[case.answers.size - 1].target
+  match (printed.read(@written), @now) {
+    (:number(precise), some(value)) => is_within_tolerance(value, today) == precise.is_within(today)
+      and @is_outside != is_within_tolerance(value, today)
+    (:no_result, none) => true
+    else => false
+  }
 }
 
 // The cases that go by each name's key.
 fn ids_by_name(cases: Map<Text, Case>) -> Map<Text, List<Text>> {
+  claim are_rightly_named(result, cases)
+
   var owners = Map<Text, List<Text>>()
   for id, case in cases {
-    for key in case.details.name_keys() { owners.get_or_insert(key, []).push(id) }
+    invariant are_rightly_named(owners, cases)
+
+    for key in case.details.name_keys() {
+      invariant are_rightly_named(owners, cases)
+
+      owners.get_or_insert(key, []).push(id)
+    }
   }
 
   owners
+}
+
+spec fn are_rightly_named(owners: Map<Text, List<Text>>, cases: Map<Text, Case>) -> Bool {
+  every key, ids in owners {
+    every id in ids {
+      cases.get(id) is some(case)
+        and (key == names.key_of(case.details.name)
+          or key == names.key_of(case.details.output_name))
+    }
+  }
 }
 
 // Adds all that's wrong with the line to `reasons`, and returns none if it has no result to save.

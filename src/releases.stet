@@ -44,7 +44,14 @@ export mutation enter_results(edit db: State, edit tx: Tx, id: Text, entries: Li
   var saved = db.unjudged_release(viewer, id)
   var sources = db.sources_of(viewer, id)
   loaded_count = sources.size
+  spec first_results = saved.results
+  spec first_sources = sources
   for entry in entries {
+    invariant sources.size < loaded_count or identical(sources, first_sources)
+    invariant every case_id, _ in sources {
+      saved.results.get(case_id) == first_results.get(case_id)
+    }
+
     case = db.case(viewer, entry.case_id)
     if not case.is_in_use() {
       fail calls.invalid("“{case.details.name}” has been retired, so it takes no more results.")
