@@ -34,7 +34,7 @@
 - Each person has one role at a time, so an admin isn't an architect. An admin may change someone's role or invite a second account of their own, and the log shows neither.
 - Two people may have the same name, and the log shows only names. An admin sees a newcomer's name before letting them in, but can't change it.
 - A number has up to 15 digits on each side of its point, and may be written as 1.2e-3. A comma is refused, and so is a typed number that would need rounding.
-- Every screen writes a negative number with "-", as the CSV file does. "−" may still be typed or loaded, and a number that's quoted as written keeps it.
+- Every screen writes a negative number with "-", as the CSV file does. "−" may be typed or loaded too, and a source's number as written keeps it.
 - A tolerance is an amount in the case's unit, or up to 100% of the answer with up to 6 decimals. It may be zero. A percentage allows an amount that's rounded down to 15 decimals. A result that's exactly on the limit passes.
 - No name or output name belongs to two cases, retired ones included, and no two releases have the same name. Capitals, the width of a gap and invisible characters don't make a name different.
 - A case may have one output name of up to 80 characters, which its screen shows. It may be the case's own name. A blank one is none.
