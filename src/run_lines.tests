@@ -59,4 +59,12 @@ test "whatever the csv library writes is read back" (row: [Field; 3], has_tabs: 
   }
 }
 
-test "no text makes the splitter panic" (text: Text) { _ = lines_of(text) }
+test "no text makes the splitter panic, and only one that's over a limit is refused" (text: Text) {
+  endings = text.count("\n") + text.count("\r") - text.count("\r\n")
+  count = if text.ends_with("\n") or text.ends_with("\r") { endings } else { endings + 1 }
+  if count > 5_000 or text.size > 500_000 {
+    expect lines_of(text) fails e and e.message.starts_with("That's over")
+  } else {
+    expect lines_of(text).size <= count
+  }
+}
