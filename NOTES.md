@@ -1,8 +1,7 @@
 # Notes
 
 ## Open questions
-- A percentage allows an amount that's rounded down to 15 decimals. Is a loaded number outside tolerance if it's beyond that amount, but within the exact percentage? For now it is, which agrees with the range on the case's screen and can't pass a release wrongly.
-- Should a new answer or tolerance stop a load that would still save the same number? For now it does only if that number has moved into or out of tolerance since the preview.
+- May shortening take a result out of tolerance? At 412500 ± 0.5%, 414562.5 is on the limit and passes, but with its half going away from zero it would be 414563 and fail. For now it's rounded the other way, to 414562, since README.md already promised that a loaded result passes exactly when the number as written does.
 
 ## Rules that always hold
 | Who | Sees | Does |
@@ -26,9 +25,11 @@
 11. No retirement or return is ever lost, changed or recorded in someone else's name.
 12. A new verdict names exactly the retired cases that it left out, and what it says of them never changes. A correction names the same ones as the verdict that it corrects.
 13. A load saves exactly what its preview showed, each result under the case that its line names, or saves nothing. It never records a verdict.
-14. Rounding never brings a result within the tolerance that stood when it was loaded.
+14. Rounding, shortening included, never brings a result within the tolerance that stood when it was loaded.
 15. No load is recorded in someone else's name, and a verdict's sources never change.
 16. A result that was changed or corrected by hand is never shown as loaded.
+17. Shortening never moves a result by more than a thousandth of its tolerance.
+18. A shortened result's source still has the number just as the run wrote it.
 
 ## Other rules
 - Each person has one role at a time, so an admin isn't an architect. An admin may change someone's role or invite a second account of their own, and the log shows neither.
@@ -57,6 +58,7 @@
 - "Releases behind the drift" leaves out first results, so its order, percentages, counts of cases and "most of the drift" are of what releases added. A separate line gives the part of all the weighed drift that was already there, unless none was. If that's all of it, no release is listed. A case's own shares include its first result, and its card on the overview says that this was already there.
 - A chart's scale stops at three tolerances, or at the newest result if that's further out. An arrow marks a result beyond it. The overview draws each case's last 12 releases.
 - Every name under a chart stays inside its card and clear of its neighbors. The last point is always named, and earlier ones where there's room. A name that doesn't fit is cut short, and its point's tip has it whole.
+- At 1280 pixels wide, a release's table shows every digit, "Tolerance used" and the button that corrects a result, with no scrolling sideways. On a phone, each of a case's figures is whole, on one line and inside the screen.
 - Nothing limits the size of the log. README.md has the sizes at which it's known to work.
 
 ### Loading a run
@@ -65,9 +67,13 @@
 - A field may be quoted as in CSV, within its line. Quotes that don't enclose a whole field are part of its text.
 - A line that names no case, or a retired one, is skipped, whatever else it holds.
 - A loaded number is written as for typing, in up to 40 characters, but may have a D or d exponent and any number of decimals. It's rounded to 15, with halves away from zero, or the other way if that would bring it from outside tolerance to within. One that rounds to 1e15 is too large.
+- A number as written is outside a percentage tolerance if it's beyond the rounded-down amount that this allows, even if it's within the exact percentage.
+- A preview has a box, "Shorten results". Ticking or unticking it previews the same text again, and a fresh preview keeps it as it was. It starts unticked for each text that's chosen or pasted, even after Cancel.
+- Ticked, each result keeps the fewest decimals at which one step in the last place is at most a thousandth of the amount that its case's tolerance allows today: 2 for ± 10, 3 for ± 9.99, and none for ± 1000 or more. If that would take more than 15, the line is loaded as if unticked.
+- A shortened result is rounded once, from the number as written, with halves away from zero, or the other way if that would take it into or out of tolerance. So at 8000 ± 10, 8010.004 gives 8010.01. It's marked as rounded if it differs from what was written, and is too large if it comes to 1e15.
 - An empty result, or NaN, Inf or Infinity with any sign or capitals, clears the case's result. If it had none, the line is "unchanged". A case that no line names keeps its result and its source.
 - These stop the whole load: any other result, a number that's too large, too few or too many fields, a second line for a case, a unit that's neither empty nor exactly the case's, and a text that names no case in use. So does a name that a case in use shares with a look-alike in an old log.
 - The preview lists the problems, then the skipped lines, then each other line as new, unchanged, replacing or clearing, and then the cases that would have no result. It marks what's rounded or outside tolerance, and says whether the release would pass.
-- Confirming saves nothing, and gives a fresh preview, if a line now has a problem, has begun or ceased to be skipped, or has another case, unit, old result, new result or mark. Renaming a case that its line still names doesn't stop a load.
+- Confirming saves nothing, and gives a fresh preview, if a line now has a problem, has begun or ceased to be skipped, or has another case, unit, old result, new result or mark. Renaming a case that its line still names doesn't stop a load, and nor does a new answer or tolerance that leaves the new result and its marks the same.
 - The open release and each verdict mark each result that they list as typed or loaded, and count each kind. A loaded one, even if it was unchanged, has who last loaded it, when, the number as written, and the first 80 characters of the file's name or "pasted".
 - Typing the number that's already there changes nothing, so it stays loaded. A correction makes a result typed from that verdict on, even if a later one puts the loaded number back. Judging again keeps the sources. Results in older logs are typed.
