@@ -7,8 +7,14 @@ import ./source { Source }
 import ./stamp { Stamp }
 import ./state { State, Viewer }
 
-export query try_out(user: User, db: State, id: Text, text: Text) -> Preview {
-  previewed(db, state.developers_viewer(user), id, text)
+export query try_out(
+  user: User,
+  db: State,
+  id: Text,
+  text: Text,
+  shorten: Bool = false,
+) -> Preview {
+  previewed(db, state.developers_viewer(user), id, text, shorten)
 }
 
 // The text is read again, so a caller can't save anything that it doesn't say. `seen` is the
@@ -20,6 +26,7 @@ export mutation load(
   text: Text,
   file_name: Text?,
   seen: Seen<Map<Text, Change>>,
+  shorten: Bool = false,
 ) {
   // Each result that the preview showed is saved, over the one that it showed, and rounding hasn't
   // brought it within the tolerance that stands now.
@@ -47,7 +54,7 @@ export mutation load(
   claim never uses State.add_verdict
 
   viewer = state.developer(tx)
-  Preview { problems, changes, sheet, .. } = previewed(db, viewer, id, text)
+  Preview { problems, changes, sheet, .. } = previewed(db, viewer, id, text, shorten)
   seen.check_unchanged(
     changes,
     message: "Something has changed since the preview, so nothing was saved.",
@@ -78,7 +85,7 @@ export mutation load(
   db.put_sources(id, sources)
 }
 
-fn previewed(db: State, viewer: Viewer, id: Str, text: Str) -> Preview {
+fn previewed(db: State, viewer: Viewer, id: Str, text: Str, shorten: Bool) -> Preview {
   sheet = db.todays_sheet(viewer, db.unjudged_release(viewer, id).results)
-  preview_of(run_lines.lines_of(text), db.all_cases(viewer), sheet)
+  preview_of(run_lines.lines_of(text), db.all_cases(viewer), sheet, shorten)
 }

@@ -56,9 +56,10 @@ pub fn loading_as_shown(
   id: Str,
   text: Str,
   file_name: Text? = none,
+  shorten: Bool = false,
 ) -> ExportCall<()> {
-  changes = developer.send(Server.loading.try_out(id, text)).changes
-  Server.loading.load(id, text, file_name, Seen.of(changes))
+  changes = developer.send(Server.loading.try_out(id, text, shorten: shorten)).changes
+  Server.loading.load(id, text, file_name, Seen.of(changes), shorten: shorten)
 }
 
 // Hull's, GM's and Cb's.
@@ -193,6 +194,30 @@ test "nothing is saved if a new tolerance would round a result the other way" {
   })
 }
 
+test "a shortened load is only stopped by a new tolerance that changes its number" {
+  play(() => {
+    yard = yard_to_load()
+    confirming = loading_as_shown(yard.dev, yard.id, "Hull,8002.1234", shorten: true)
+    revise(yard.ann, yard.hull, "8000", "9.99")
+    expect yard.dev.send(confirming) fails e and e.code == "changed_elsewhere"
+    expect yard.results() == "none none none"
+    revise(yard.ann, yard.hull, "8000", "20")
+    yard.dev.send(confirming)
+    expect yard.results() == "8002.12 none none"
+  })
+}
+
+test "a load that's shortened saves nothing if its preview wasn't, or the other way round" {
+  play(() => {
+    (yard, text, shorten) = (yard_to_load(), "Hull,8002.1234", each(false, true))
+    seen = Seen.of(yard.dev.send(Server.loading.try_out(yard.id, text, shorten: shorten)).changes)
+    expect yard.dev.send(
+      Server.loading.load(yard.id, text, none, seen, shorten: not shorten)
+    ) fails e and e.code == "changed_elsewhere"
+    expect yard.results() == "none none none"
+  })
+}
+
 test "a load for a release that was discarded doesn't go to the next one" {
   play(() => {
     LoadingYard { dev, eve, id, .. } = yard_to_load()
@@ -277,6 +302,19 @@ test "a loaded result has its last load as its source, until it's changed by han
 
     dev.send(loading_as_shown(dev, id, "Cb,NaN\nHull,+8002", file_name: "é".repeat(81)))
     expect yard.sources() == ["+8002 {"é".repeat(80)} dev", "none", "none"]
+  })
+}
+
+test "a shortened result's source has the number as written, and other results keep their digits" {
+  play(() => {
+    yard = yard_to_load()
+    LoadingYard { dev, id, gm, .. } = yard
+    yard.type(dev, gm, "1.20712345")
+    dev.send(loading_as_shown(dev, id, "Cb,0.312345678"))
+    dev.send(loading_as_shown(dev, id, "Hull,8.0021249D+03", shorten: true))
+    dev.send(judging_as_shown(dev, id))
+    expect yard.results() == "8002.12 1.20712345 0.312345678"
+    expect yard.sources() == ["8.0021249D+03 pasted dev", "none", "0.312345678 pasted dev"]
   })
 }
 

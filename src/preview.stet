@@ -2,11 +2,12 @@
 import unicode
 import ../share/number { Number }
 import ../share/sheet { Sheet }
-import ../share/target { is_within_tolerance }
+import ../share/target { Target, is_within_tolerance }
 import ./names
-import ./printed
+import ./printed { Precise }
 import ./reference_case { Case }
 import ./run_lines { Line }
+import ./shortening { shortened }
 
 // `line` is none if the problem is with the whole text.
 pub data Problem { line: Int?, reason: Text }
@@ -33,7 +34,12 @@ pub data Preview {
 }
 
 // `cases` is by id, and `sheet` is the release as it stands.
-pub fn preview_of(lines: [Line], cases: Map<Text, Case>, take sheet: Sheet) -> Preview {
+pub fn preview_of(
+  lines: [Line],
+  cases: Map<Text, Case>,
+  take sheet: Sheet,
+  shorten: Bool,
+) -> Preview {
   claim every id, change in result.changes {
     change.was == (old sheet).results.get(id)
       and cases.get(id) is some(case)
@@ -87,7 +93,7 @@ pub fn preview_of(lines: [Line], cases: Map<Text, Case>, take sheet: Sheet) -> P
       reasons.push("Line {first_line} is already for “{case.details.name}”.")
     }
 
-    found = change_of(line, case, sheet.results.get(id), edit reasons)
+    found = change_of(line, case, sheet.results.get(id), shorten, edit reasons)
     if reasons.is_empty() and found is some(change) { changes[id] = change }
     for reason in reasons { problems.push(Problem { line: line.number, reason }) }
   }
@@ -162,7 +168,13 @@ spec fn are_rightly_named(owners: Map<Text, List<Text>>, cases: Map<Text, Case>)
 }
 
 // Adds all that's wrong with the line to `reasons`, and returns none if it has no result to save.
-fn change_of(line: Line, case: Case, was: Number?, edit reasons: List<Text>) -> Change? {
+fn change_of(
+  line: Line,
+  case: Case,
+  was: Number?,
+  shorten: Bool,
+  edit reasons: List<Text>,
+) -> Change? {
   if not 1 <= line.rest.size <= 2 {
     count = (line.rest.size + 1).with_noun("field", "fields")
     reasons.push("It has {count}, but needs a name, a result and optionally a unit.")
@@ -176,10 +188,11 @@ fn change_of(line: Line, case: Case, was: Number?, edit reasons: List<Text>) -> 
   }
 
   written = line.rest[0]
+  target = case.target()
   (now, is_rounded): (Number?, Bool) = match printed.read(written) {
     :no_result => (none, false)
-    :number(precise) if precise.rounded_for(case.target()) is some(value) =>
-      (value, precise.side != 0)
+    :number(precise) if to_save(precise, target, shorten) is some(value) =>
+      (value, precise.side != 0 or value != precise.nearest)
     :number(_) | :too_large => {
       reasons.push("{quoted(written)} is too large. A result has up to 15 digits before its point.")
       return none
@@ -194,8 +207,12 @@ fn change_of(line: Line, case: Case, was: Number?, edit reasons: List<Text>) -> 
     }
   }
 
-  is_outside = now is some(value) and not case.target().accepts(value)
+  is_outside = now is some(value) and not target.accepts(value)
   Change { line: line.number, was, now, unit, written, is_rounded, is_outside }
+}
+
+fn to_save(precise: Precise, target: Target, shorten: Bool) -> Number? {
+  if shorten { shortened(precise, target) } else { precise.rounded_for(target) }
 }
 
 // A field may be as long as the whole text, so a reason only quotes its start.

@@ -24,11 +24,11 @@ fn sample_cases() -> Map<Text, Case> {
 }
 
 // The release has one result so far, which is 0.3 for Cb.
-fn previewed(text: Str, cases: Map<Text, Case> = sample_cases()) -> Preview {
+fn previewed(text: Str, cases: Map<Text, Case> = sample_cases(), shorten: Bool = false) -> Preview {
   standards = verdict.standards_of(cases.map((id, case) => (id, case)))
   var sheet = Sheet { standards, results: Map() }
   sheet.set_result("cb", number("0.3"))
-  preview_of(run_lines.lines_of(text), cases, sheet)
+  preview_of(run_lines.lines_of(text), cases, sheet, shorten)
 }
 
 fn Preview.problem_lines(self) -> List<Text> {
@@ -77,9 +77,29 @@ test "each problem has its line and its reason" {
     ("CB,0.31", "Line 1 is already for “Cb”."),
   )
 
-  found = previewed("Cb,0.31\n{line}")
+  found = previewed("Cb,0.31\n{line}", shorten: each(false, true))
   expect found.problem_lines() == ["2: {reason}"]
     and found.changes.values().map(it => it.line) == [1]
+}
+
+test "a shortened result is marked as rounded if it differs from what was written" {
+  (written, now, is_rounded, is_outside) = each(
+    ("8002.125", "8002.13", true, false),
+    ("8002.1000", "8002.1", false, false),
+    ("8002.10000000000000001", "8002.1", true, false),
+    ("8025.678", "8025.68", true, true),
+    ("8010.004", "8010.01", true, true),
+  )
+
+  expect previewed("Hull,{written}", shorten: true).changes["hull"]
+    == Change { line: 1, was: none, now: number(now), unit: "t", written, is_rounded, is_outside }
+}
+
+test "a result that's only too large once it's shortened is a problem" {
+  text = "Hull,999999999999999.996"
+  expect previewed(text).problems.is_empty()
+  expect previewed(text, shorten: true).problem_lines()
+    == ["1: “999999999999999.996” is too large. A result has up to 15 digits before its point."]
 }
 
 test "every problem is listed, even if a line has several" {

@@ -29,7 +29,7 @@ pub type Query =
   | show_release(id: Text, wanted: Int?)
   | show_overview
   | download
-  | try_out(id: Text, text: Text)
+  | try_out(id: Text, text: Text, shorten: Bool)
 
 // Every mutation of the log, with its arguments. Add a case for each new one.
 pub type Mutation =
@@ -41,7 +41,7 @@ pub type Mutation =
   | start(Label)
   | relabel(id: Text, Edit<Label>)
   | enter_results(id: Text, List<Entry>)
-  | load(id: Text, text: Text, file_name: Text?, Seen<Map<Text, Change>>)
+  | load(id: Text, text: Text, file_name: Text?, Seen<Map<Text, Change>>, shorten: Bool)
   | discard(id: Text, Seen<Candidate>)
   | judge(id: Text, Seen<Candidate>)
   | correct(id: Text, Seen<Int>, case_id: Text, Number, Reason)
@@ -110,7 +110,7 @@ fn send_query(user: User, db: State, query: Query) {
     :show_release(id, wanted) => _ = release_reports.one(user, db, id, wanted)
     :show_overview => _ = overview.get(user, db)
     :download => _ = spreadsheet.csv_text(user, db)
-    :try_out(id, text) => _ = loading.try_out(user, db, id, text)
+    :try_out(id, text, shorten) => _ = loading.try_out(user, db, id, text, shorten: shorten)
   }
 }
 
@@ -125,7 +125,8 @@ fn send_mutation(edit db: State, edit tx: Tx, mutation: Mutation) {
     :start(label) => _ = releases.start(edit db, edit tx, label)
     :relabel(id, label) => _ = releases.relabel(edit db, edit tx, id, label)
     :enter_results(id, entries) => releases.enter_results(edit db, edit tx, id, entries)
-    :load(id, text, file_name, seen) => loading.load(edit db, edit tx, id, text, file_name, seen)
+    :load(id, text, file_name, seen, shorten) =>
+      loading.load(edit db, edit tx, id, text, file_name, seen, shorten: shorten)
     :discard(id, seen) => releases.discard(edit db, edit tx, id, seen)
     :judge(id, seen) => judging.judge(edit db, edit tx, id, seen)
     :correct(id, seen, case_id, value, reason) =>
