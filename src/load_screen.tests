@@ -10,7 +10,7 @@ import ./source { marks_on, source_on }
 
 with scenarios, test_tabs
 
-fn previewing(developer: TestClient, id: Str, text: Str) -> BrowserTab {
+pub fn previewing(developer: TestClient, id: Str, text: Str) -> BrowserTab {
   tab = developer.open_tab("/releases/{id}/load")
   tab.type("Or paste a run's output", text)
   tab.click("Preview")

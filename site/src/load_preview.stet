@@ -5,11 +5,27 @@ import ../../share/number { Number }
 import ../../src/preview { Change, Preview }
 import ./figures { tally_text, with_unit }
 
-pub view LoadPreview(preview: Preview, file_name: Text?, release_name: Str, on.cancel, on.confirm) {
+// `is_behind` says that the box has been changed, and its preview hasn't come yet.
+pub view LoadPreview(
+  preview: Preview,
+  file_name: Text?,
+  release_name: Str,
+  is_ticked: Bool,
+  is_behind: Bool,
+  on.shorten: Bool,
+  on.cancel,
+  on.confirm,
+) {
   live sheet = preview.sheet
   live outcome = "{release_name} {if @sheet.passes() { "would" } else { "wouldn't" }} pass."
   live missing = @sheet.standards.filter(it => not @sheet.results.has(it.case_id))
   live has_problems = not preview.problems.is_empty()
+
+  action save() {
+    skip if running
+
+    await on.confirm()
+  }
 
   <p class="muted prose">
     "This is a preview of {file_name else "the pasted text"}. Nothing is saved yet."
@@ -27,10 +43,31 @@ pub view LoadPreview(preview: Preview, file_name: Text?, release_name: Str, on.c
     </p>
     <div class="row">
       <button class="ghost" autofocus on.click={on.cancel()}>"Cancel"</button>
-      <button class="primary" disabled={@has_problems} on.click={await on.confirm()}>
+      <button
+        class="primary"
+        disabled={@has_problems or is_behind}
+        aria-busy={save.running}
+        on.click={save()}
+      >
         "Save results"
       </button>
     </div>
+  </div>
+  <div>
+    <label>
+      <input
+        type="checkbox"
+        aria-describedby="shorten-hint"
+        data-never-store=""
+        checked={is_ticked}
+        disabled={save.running}
+        on.change={on.shorten(checked)}
+      />
+      "Shorten results"
+    </label>
+    <p id="shorten-hint" class="muted footnote">
+      "No result moves by more than a thousandth of its tolerance, and its source keeps every digit."
+    </p>
   </div>
   <Remarks title="Problems" lines={preview.problems.map(it => (it.line, it.reason))}/>
   <Remarks title="Skipped lines" lines={preview.skipped.map(it => (some(it.line), it.reason))}/>

@@ -31,16 +31,19 @@ view LoadScreen(id: Text) at "/releases/{id}/load" in Shell {
 
 // A preview keeps the text that it's of, and doesn't follow other people's changes. So what's
 // confirmed is what was read. `is_fresh` says that it replaced one that had gone out of date.
-data Offer { text: Text, file_name: Text?, preview: Preview, is_fresh: Bool }
+data Offer { text: Text, file_name: Text?, shorten: Bool, preview: Preview, is_fresh: Bool }
 
 view Loader(id: Text, release_name: Text) {
   var pasted = ""
   var offer: Offer? = none
 
-  fn try_out(text: Text, file_name: Text?, is_fresh: Bool) {
+  // The box shows this only while its preview is on its way, so it goes back if that never comes.
+  var wants_shortened = false
+
+  fn try_out(text: Text, file_name: Text?, shorten: Bool = false, is_fresh: Bool = false) {
     run_limits.check_size(text.size)
-    found = await Server.loading.try_out(id, text)
-    @offer = Offer { text, file_name, preview: found, is_fresh }
+    found = await Server.loading.try_out(id, text, shorten: shorten)
+    @offer = Offer { text, file_name, shorten, preview: found, is_fresh }
   }
 
   fn try_files(files: List<File>) {
@@ -48,7 +51,19 @@ view Loader(id: Text, release_name: Text) {
     run_limits.check_size(Files.size(file))
     text = await Files.read_text(file)
       else fail calls.invalid("That file couldn't be read as UTF-8 text.")
-    await try_out(text, Files.name(file), false)
+    await try_out(text, Files.name(file))
+  }
+
+  action preview_again(shown: Offer, shorten: Bool) {
+    restart if running
+
+    @wants_shortened = shorten
+    await try_out(shown.text, shown.file_name, shorten: shorten)
+  }
+
+  fn cancel() {
+    preview_again.stop()
+    @offer = none
   }
 
   fn confirm(shown: Offer) {
@@ -58,9 +73,10 @@ view Loader(id: Text, release_name: Text) {
       shown.text,
       shown.file_name,
       Seen.of(shown.preview.changes),
+      shorten: shown.shorten,
     ) catch e {
       if e.code is not some("changed_elsewhere" | "has_problem") { fail e }
-      await try_out(shown.text, shown.file_name, true)
+      await try_out(shown.text, shown.file_name, shorten: shown.shorten, is_fresh: true)
       return
     }
 
@@ -77,7 +93,10 @@ view Loader(id: Text, release_name: Text) {
       preview={shown.preview}
       file_name={shown.file_name}
       release_name={release_name}
-      on.cancel={@offer = none}
+      is_ticked={if preview_again.running { @wants_shortened } else { shown.shorten }}
+      is_behind={preview_again.running}
+      on.shorten={preview_again(shown, value)}
+      on.cancel={cancel()}
       on.confirm={await confirm(shown)}
     />
   } else {
@@ -90,7 +109,7 @@ view Loader(id: Text, release_name: Text) {
             <Icon name={icons.file_up}/>"Choose a file"
           </uploads.FileButton>
         </uploads.DropZone>
-        <form key={id} on.submit={await try_out(@pasted, none, false)}>
+        <form key={id} on.submit={await try_out(@pasted, none)}>
           <label>
             "Or paste a run's output"
             <textarea class="run-text" spellcheck="false" value={edit @pasted}></textarea>
