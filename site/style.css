@@ -30,6 +30,19 @@ figure.card { margin: 1.75rem 0 0 }
   display: block; min-height: 1.75rem; padding-inline: .5rem; line-height: 1.65rem;
   border: 1px solid var(--input); border-radius: .3rem; background: var(--card);
 }
+
+/* So that long numbers fit at 1280 pixels, the names, answers and gauges give way first, and then
+   the size of the digits. 44rem is what the other columns leave for them. */
+@media (min-width: 60rem) {
+  .release-results :is(th, td) { white-space: normal }
+  .release-results :is(th, td):not(:first-child) { padding-inline: .4rem }
+  .release-results :is(th, td).source-cell { padding-inline-start: 1rem }
+  .release-results td.wrap { min-width: 7rem; padding-inline-end: .4rem; overflow-wrap: anywhere }
+  .release-results td:is(.result-cell, .figure) { font-size: min(1em, 44rem / var(--figures-width)) }
+  .release-results .figure small { font-size: .93em }
+  .release-results .gauge { grid-template-columns: minmax(2rem, 5.25rem) auto }
+}
+
 .source { display: grid; grid-template-columns: auto 1fr; gap: .5rem 1.25rem; margin-block: 1rem }
 .source dt { color: var(--muted-foreground); white-space: nowrap }
 .source :is(dt, dd) { margin: 0; overflow-wrap: anywhere }

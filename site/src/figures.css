@@ -1,7 +1,8 @@
-.gauge { display: inline-flex; align-items: center; gap: .6rem; font-variant-numeric: tabular-nums }
+.target > span { white-space: nowrap }
+.gauge { display: inline-grid; grid-template-columns: 5.25rem auto; align-items: center; gap: .6rem; font-variant-numeric: tabular-nums }
 .gauge-figure { min-width: 2.75rem; text-align: end }
 .gauge-track {
-  position: relative; width: 5.25rem; height: .5rem; border-radius: 2px;
+  position: relative; height: .5rem; border-radius: 2px;
   background:
     linear-gradient(var(--input), var(--input)) center / 1px 100% no-repeat,
     linear-gradient(var(--band-edge), var(--band-edge)) center / 66.7% 100% no-repeat,

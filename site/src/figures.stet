@@ -11,11 +11,31 @@ pub fn with_unit(amount: Str, unit: Str) -> Text {
 }
 
 // As in "8412 t ± 0.1%" or "8412 ± 8 t".
-pub fn target_text(target: Target, unit: Str) -> Text {
+pub fn target_text(target: Target, unit: Str) -> Text { target_halves(target, unit).join(" ") }
+
+pub fn target_halves(target: Target, unit: Str) -> List<Text> {
   match target.tolerance {
-    :absolute(_) => with_unit("{target.answer} ± {target.tolerance}", unit)
-    :relative(_) => "{with_unit("{target.answer}", unit)} ± {target.tolerance}"
+    :absolute(_) => ["{target.answer}", with_unit("± {target.tolerance}", unit)]
+    :relative(_) => [with_unit("{target.answer}", unit), "± {target.tolerance}"]
   }
+}
+
+// The same, for a narrow column. It only wraps before its "±".
+pub view TargetText(target: Target, unit: Str) {
+  halves = target_halves(target, unit)
+
+  <span class="target"><span>{halves[0]}</span>" "<span>{halves[1]}</span></span>
+}
+
+// The room that the widest of these figures needs, in ems. It's generous, since fonts differ. A
+// style sheet uses it to make type smaller where a number would otherwise be split or hidden.
+pub fn widest(figures: [Text]) -> F64 {
+  tenths = figures.map(figure => {
+    narrow = figure.bytes.count(it => it is '0'..='9' | '.' | '+' | '-' | ' ')
+    6 * narrow + 10 * (figure.char_count() - narrow)
+  })
+
+  F64(tenths.max() else 0) / 10.0
 }
 
 // `part` as a percentage of `whole`. Rounding never makes something look like none of it, or too

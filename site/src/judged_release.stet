@@ -9,9 +9,9 @@ import ../../src/judging
 import ../../src/release { Retrial }
 import ../../src/release_reports { Correction, ShownOccasion, ShownRelease, ShownVerdict }
 import ../../src/verdict { LeftOut }
-import ./figures { OutcomeBadge, byline_text, coverage_text, outcome_tone, target_text }
+import ./figures { OutcomeBadge, TargetText, byline_text, coverage_text, outcome_tone }
 import ./release_forms { CorrectResultDialog }
-import ./result_rows { ResultCell, ResultRow, result_columns, result_rows }
+import ./result_rows { ResultCell, ResultRow, figures_width, result_columns, result_rows }
 import ./sources { SourceCell, SourceCounts, SourceDialog }
 
 pub view JudgedRelease(release: ShownRelease, verdict: ShownVerdict, may_edit: Bool) {
@@ -63,7 +63,12 @@ view VerdictTable(release: ShownRelease, verdict: ShownVerdict, may_correct: Boo
   var tracing: ResultRow? = none
 
   <SourceCounts rows={@rows}/>
-  <data_table.Table table={@table} label="Results" class="results">
+  <data_table.Table
+    table={@table}
+    label="Results"
+    class="results release-results"
+    style.--figures-width={figures_width(@rows, release.todays_sheet)}
+  >
     view cell(row, field) {
       if field == "actions" {
         <button
@@ -99,7 +104,7 @@ fn failures_first(rows: [ResultRow]) -> List<ResultRow> {
 
 view RevisedSince(row: ResultRow, today: Sheet) {
   if today.standard_for(row.case_id) is some(standard) and standard.target != row.target {
-    <small class="muted">" now {target_text(standard.target, row.unit)}"</small>
+    <small class="muted">" now "<TargetText target={standard.target} unit={row.unit}/></small>
   }
 }
 

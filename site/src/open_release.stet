@@ -11,7 +11,7 @@ import ../../src/release { Candidate }
 import ../../src/release_reports { ShownRelease, ShownSource }
 import ../../src/releases { Entry }
 import ./figures { coverage_text, tally_text }
-import ./result_rows { ResultCell, ResultRow, result_columns, result_rows }
+import ./result_rows { ResultCell, ResultRow, figures_width, result_columns, result_rows }
 import ./sources { SourceCell, SourceCounts, SourceDialog }
 
 pub view OpenRelease(release: ShownRelease, may_edit: Bool) {
@@ -66,7 +66,8 @@ pub view OpenRelease(release: ShownRelease, may_edit: Bool) {
     cursor={@cursor}
     label="Results"
     empty="No architect has defined a case yet."
-    class="results result-grid"
+    class="results release-results result-grid"
+    style.--figures-width={figures_width(@rows, @sheet)}
     class.editable={may_edit}
   >
     // The grid wants a double click, but a finger expects one tap to bring up the keyboard.

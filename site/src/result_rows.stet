@@ -5,7 +5,7 @@ import ../../share/number { Number }
 import ../../share/sheet { Sheet, Standard }
 import ../../share/target { Target }
 import ../../src/release_reports { PreviousResult, ShownSource }
-import ./figures { Gauge, target_text }
+import ./figures { Gauge, TargetText, target_halves, widest }
 
 pub data ResultRow {
   case_id: Text,
@@ -41,16 +41,28 @@ pub fn result_rows(
   })
 }
 
+// The room that the five columns of numbers need together, in ems. A verdict also shows any answer
+// that has been revised since, so `today` counts too.
+pub fn figures_width(rows: [ResultRow], today: Sheet) -> F64 {
+  targets = rows.flat_map(row => target_halves(row.target, row.unit))
+    + today.standards.flat_map(it => target_halves(it.target, it.unit))
+  widest(rows.filter_map(row => "{try row.value}"))
+    + widest(rows.filter_map(row => "{try row.previous}"))
+    + widest(rows.filter_map(row => (try row.value).minus(try row.previous).signed()))
+    + widest(targets)
+    + widest(rows.filter_map(row => (try row.value).minus(row.target.answer).signed()))
+}
+
 // Sorting is off, since a column of numbers that's pasted in has to meet the cases in their order.
 pub fn result_columns(answer_label: Str) -> List<Column> {
   [
     column("name", "Case", sortable: false, cell_class: "wrap"),
     column("value", "Result", sortable: false, numeric: true, cell_class: "result-cell"),
     column("origin", "Source", cell_class: "source-cell", has_data: false),
-    column("previous", "Previous", sortable: false, numeric: true),
-    column("step", "From previous", numeric: true, has_data: false),
-    column("answer", answer_label, numeric: true, has_data: false),
-    column("offset", "From answer", numeric: true, has_data: false),
+    column("previous", "Previous", sortable: false, numeric: true, cell_class: "figure"),
+    column("step", "From previous", numeric: true, cell_class: "figure", has_data: false),
+    column("answer", answer_label, numeric: true, cell_class: "figure", has_data: false),
+    column("offset", "From answer", numeric: true, cell_class: "figure", has_data: false),
     column("used", "Tolerance used", numeric: true, has_data: false),
   ]
 }
@@ -65,7 +77,7 @@ pub view ResultCell(row: ResultRow, field: Str, is_in_grid: Bool = false) {
     >
       {row.name}
     </a>
-    ("answer", _, _) => "{target_text(row.target, row.unit)}"
+    ("answer", _, _) => <TargetText target={row.target} unit={row.unit}/>
     ("previous", _, some(previous)) => <span
       class="muted"
       data-tip="In release {row.previous_release}"

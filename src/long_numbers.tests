@@ -1,0 +1,81 @@
+// Long results on the screens that show them, as a real browser lays them out.
+import test_tabs { BrowserTab, css }
+import server/scenarios
+import ./case_reports { rows_of }
+import ./cases { adding_case, revise }
+import ./loading { loading_as_shown }
+import ./main { play }
+import ./releases { Yard, judging_as_shown, log_release, open_release, small_yard }
+import ./shorten_results { RunYard, run_a, yard_for_run_a }
+
+with scenarios, test_tabs
+
+const run_b = """
+  Hull,8002.123456789012
+  Trim,-0.413418624590787
+  Still-water bending moment,413304.5669314209
+  Friction,0.001538324309523
+  """
+
+// Run A is judged as 1.1. `id` is 1.2, which has run B and is open.
+fn yard_with_long_runs() -> RunYard {
+  yard = yard_for_run_a()
+  yard.dev.send(loading_as_shown(yard.dev, yard.id, run_a))
+  yard.dev.send(judging_as_shown(yard.dev, yard.id))
+  id = open_release(yard.dev, "1.2", [])
+  yard.dev.send(loading_as_shown(yard.dev, id, run_b))
+  RunYard { ..yard, id }
+}
+
+// Nothing in the table has to be scrolled to, or is cut off by its cell.
+fn check_table_fits(tab: BrowserTab) {
+  expect not tab.overflows_horizontally(css("html, .results, .results th, .results td"))
+  table = tab.bounding_box(css(".results"))
+  expect table.x >= 0.0 and table.x + table.width <= 1280.0
+  expect tab.bounding_boxes(css(".results .gauge-figure, .results button"))
+    .all(it => it.x + it.width <= table.x + table.width)
+}
+
+test "at 1280 pixels, a release's table has every digit, each percentage and each button in view" {
+  set_time_limit(2m)
+  play(() => {
+    RunYard { dev, id, .. } = yard_with_long_runs()
+    rows: List<Text> = [
+      "Hull | 8002.123456789012 | Loaded | 8002.123456789012 | 0 | 8000 ± 10 t | +2.123456789012 | 21%",
+      "Trim | -0.413418624590787 | Loaded | -0.414778831299626 | +0.001360206708839 | -0.42 ± 0.02 m | +0.006581375409213 | 33%",
+      "Still-water bending moment | 413304.5669314209 | Loaded | 413239.96255466354 | +64.60437675736 | 412500 kN·m ± 0.5% | +804.5669314209 | 39%",
+      "Friction | 0.001538324309523 | Loaded | 0.00153924252271 | -0.000000918213187 | 0.001532 ± 1% | +0.000006324309523 | 41%",
+    ]
+
+    tab = dev.open_tab("/releases/{id}")
+    tab.resize(1280, 800)
+    check_table_fits(tab)
+    expect rows_of(tab) == rows
+
+    dev.send(judging_as_shown(dev, id))
+    tab.reload()
+    check_table_fits(tab)
+    expect rows_of(tab) == rows.map(row => "{row} | ") and tab.is_visible("Correct Friction")
+  })
+}
+
+const longest = "888888888888888.888888888888888"
+
+test "so does one with the longest name, unit and numbers" {
+  set_time_limit(2m)
+  play(() => {
+    Yard { ann, dev, .. } = small_yard()
+    (answer, tolerance) = each(("1", "1"), ("-{longest}", longest))
+    case_id = ann.send(adding_case("W".repeat(80), answer, tolerance, unit: "W".repeat(12)))
+    _ = log_release(dev, "1.1", [(case_id, "-{longest}")])
+    id = open_release(dev, "1.2", [(case_id, longest)])
+    tab = dev.open_tab("/releases/{id}")
+    tab.resize(1280, 800)
+    check_table_fits(tab)
+
+    dev.send(judging_as_shown(dev, id))
+    revise(ann, case_id, longest, longest)
+    tab.reload()
+    check_table_fits(tab)
+  })
+}
