@@ -11,8 +11,16 @@
 
 h1 .badge { margin-inline-start: .75rem; vertical-align: middle; font-size: .8125rem; letter-spacing: 0 }
 figure.card { margin: 1.75rem 0 0 }
-.stats dt + dd { font-size: clamp(1.25rem, 2.3vw, 1.875rem) }
+
+/* A case's figures are never split. Long ones get smaller type, and below 1rem, fewer columns. */
+.stats { grid-template-columns: repeat(auto-fit, minmax(min(100%, max(9rem, var(--figure-width) * 1rem)), 1fr)) }
+.stats dt + dd { container-type: inline-size; font-size: clamp(1.25rem, 2.3vw, 1.875rem) }
+.stats dt + dd span { font-size: min(1em, 100cqi / var(--figure-width)); letter-spacing: -.025em; white-space: nowrap }
 .stats dd { overflow-wrap: anywhere }
+
+/* On a phone these rows are cards, whose labels and margins take 10rem. */
+.case-results td { font-size: min(1em, (100vw - 10rem) / var(--figure-width)) }
+
 .prose { max-width: 46rem; white-space: pre-line; overflow-wrap: anywhere }
 .notice { display: flex; flex-wrap: wrap; align-items: center; justify-content: space-between; gap: .75rem }
 

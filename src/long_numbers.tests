@@ -79,3 +79,43 @@ test "so does one with the longest name, unit and numbers" {
     check_table_fits(tab)
   })
 }
+
+// Each figure is on one line, inside its own column and the screen.
+fn check_figures_fit(tab: BrowserTab, width: Int) {
+  tab.resize(width, 800)
+  expect not tab.overflows_horizontally(css("html, .stats, .stats dd"))
+  (figures, lines) = (tab.bounding_boxes(css(".stats span")), tab.bounding_boxes(css(".stats dt")))
+  for i, figure in figures {
+    expect figure.x >= 0.0 and figure.x + figure.width <= F64(width)
+    expect figure.height < 2.0 * lines[i].height
+  }
+}
+
+test "each of a case's figures is whole and on one line, on a phone or any other screen" {
+  set_time_limit(2m)
+  play(() => {
+    RunYard { dev, id, trim, .. } = yard_with_long_runs()
+    dev.send(judging_as_shown(dev, id))
+    tab = dev.open_tab("/cases/{trim}")
+    for width in [320, 390, 800, 1280] { check_figures_fit(tab, width) }
+    expect tab.texts(css(".stats dt + dd"))
+      == ["-0.42 m", "-0.413418624590787 m", "+0.001360206708839 m", "+0.006581375409213 m"]
+  })
+}
+
+test "so are the longest figures, with the longest unit" {
+  set_time_limit(2m)
+  play(() => {
+    Yard { ann, dev, .. } = small_yard()
+    case_id = ann.send(adding_case("Mast", "-{longest}", longest, unit: "W".repeat(12)))
+    _ = log_release(dev, "1.1", [(case_id, "-{longest}")])
+    _ = log_release(dev, "1.2", [(case_id, longest)])
+    tab = dev.open_tab("/cases/{case_id}")
+    for width in [1280, 800, 320, 390] { check_figures_fit(tab, width) }
+
+    // Under Results, 1.2's result and differences are no taller than 1.1's "0" from the answer.
+    heights = tab.bounding_boxes(css(".case-results td:nth-child(n + 3):nth-child(-n + 5)"))
+      .map(cell => cell.height)
+    expect heights.size >= 5 and heights.all(height => height <= heights[heights.size - 1] + 1.0)
+  })
+}

@@ -4,7 +4,7 @@ import extra/data_table { column }
 import ../../share/number { Number }
 import ../../share/target { Target }
 import ../../src/drift { Point }
-import ./figures { Gauge, target_text }
+import ./figures { Gauge, target_text, widest }
 
 data ResultRow { id: Text, release: Text, value: Number?, step: Text, target: Target }
 ResultRow is fields.Fields
@@ -12,6 +12,17 @@ ResultRow is fields.Fields
 fn row_of(point: Point) -> ResultRow {
   Point { release_id, release, value, step, target } = point
   ResultRow { id: release_id, release, value, step: step?.signed() else "", target }
+}
+
+fn numbers_in(point: Point) -> List<Text> {
+  Point { value, step, target, .. } = point
+  [
+    "{target.answer}",
+    "{target.tolerance}",
+    value.map(it => "{it}") else "",
+    step?.signed() else "",
+    value?.minus(target.answer).signed() else "",
+  ]
 }
 
 // Newest first, and each against the answer that it was judged by.
@@ -28,7 +39,12 @@ pub view CaseResults(points: List<Point>, unit: Str) {
 
   <section>
     <h2>"Results"</h2>
-    <data_table.Table table={@table} label="Results">
+    <data_table.Table
+      table={@table}
+      label="Results"
+      class="case-results"
+      style.--figure-width={widest(points.flat_map(numbers_in))}
+    >
       view cell(row, field) { <ResultCell row={row} field={field} unit={unit}/> }
     </data_table.Table>
     if @table.page_count > 1 { <data_table.Footer table={@table}/> }

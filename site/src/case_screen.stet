@@ -8,7 +8,7 @@ import ./case_forms { EditCaseDialog, RetireDialog, ReviseAnswerDialog }
 import ./case_results { CaseResults }
 import ./drift_chart { ChartLegend, DriftChart }
 import ./drift_shares { CaseShares }
-import ./figures { ConditionBadge, byline_text, percent_text, target_text, with_unit }
+import ./figures { ConditionBadge, byline_text, percent_text, target_text, widest, with_unit }
 import ./layout { Shell }
 import ./plot { Baseline, plot_of }
 
@@ -89,36 +89,54 @@ view RetiredNotice(id: Str, retirement: ShownRetirement, may_restore: Bool) {
   </div>
 }
 
-view CaseFigures(case: CaseSummary) {
-  live unit = case.details.unit
-  live allowance = case.target.allowance()
+data Figure { key label: Text, amount: Text, remark: Text, is_outside: Bool = false }
 
-  <dl class="stats">
-    <div>
-      <dt>"Checked answer"</dt>
-      <dd>{with_unit("{case.target.answer}", @unit)}</dd>
-      <dd>"Passes from {case.target.range_text()}"</dd>
-    </div>
-    if case.drift.points.last_where(point => point.value is not none) is some(point)
-        and point.value is some(latest) {
+fn figures_of(case: CaseSummary) -> List<Figure> {
+  (unit, allowance) = (case.details.unit, case.target.allowance())
+  var figures: List<Figure> = [
+    Figure {
+      label: "Checked answer",
+      amount: with_unit("{case.target.answer}", unit),
+      remark: "Passes from {case.target.range_text()}",
+    },
+  ]
+
+  point = case.drift.points.last_where(it => it.value is not none) else return figures
+  latest = point.value else return figures
+  figures.push(Figure {
+    label: "Latest result",
+    amount: with_unit("{latest}", unit),
+    remark: "In release {point.release}",
+  })
+
+  if point.step is some(step) {
+    figures.push(Figure {
+      label: "From the previous release",
+      amount: with_unit(step.signed(), unit),
+      remark: "{percent_text(step, allowance)} of the tolerance",
+    })
+  }
+
+  figures.push(Figure {
+    label: "From the checked answer",
+    amount: with_unit(case.drift.offset.signed(), unit),
+    remark: "{percent_text(case.drift.offset, allowance)} of the tolerance",
+    is_outside: not case.target.accepts(latest),
+  })
+
+  figures
+}
+
+view CaseFigures(case: CaseSummary) {
+  live figures = figures_of(case)
+  live limits = case.target.range_text().words().map(word => Text(word))
+
+  <dl class="stats" style.--figure-width={widest(@figures.map(it => it.amount) + @limits)}>
+    for figure in @figures {
       <div>
-        <dt>"Latest result"</dt>
-        <dd>{with_unit("{latest}", @unit)}</dd>
-        <dd>"In release {point.release}"</dd>
-      </div>
-      if point.step is some(step) {
-        <div>
-          <dt>"From the previous release"</dt>
-          <dd>{with_unit(step.signed(), @unit)}</dd>
-          <dd>"{percent_text(step, @allowance)} of the tolerance"</dd>
-        </div>
-      }
-      <div>
-        <dt>"From the checked answer"</dt>
-        <dd>{with_unit(case.drift.offset.signed(), @unit)}</dd>
-        <dd class.danger={not case.target.accepts(latest)}>
-          "{percent_text(case.drift.offset, @allowance)} of the tolerance"
-        </dd>
+        <dt>{figure.label}</dt>
+        <dd><span>{figure.amount}</span></dd>
+        <dd class.danger={figure.is_outside}>{figure.remark}</dd>
       </div>
     }
   </dl>
