@@ -22,7 +22,12 @@ type Slot = Int where 0 <= it <= 2
 type Allowed = Int where 0 <= it <= 10
 
 // Something that's done to an open release. None clears a result.
-type Filling = type_in(Slot, Small?) | load_one(Slot, Small?) | load_all(Small?, Small?, Small?)
+type Filling =
+  | type_in(Slot, Small?)
+  | load_one(Slot, Small?)
+  | load_all(Small?, Small?, Small?)
+  | load_shortened(Small?, Small?, Small?)
+
 type Fillings = List<Filling> where it.size <= 4
 
 // `creep` is three releases, which each move every result by that much. `draft` starts a release
@@ -50,16 +55,24 @@ data ModelVerdict {
 }
 
 // `file_name` is none if it's typed.
-fn ModelVerdict.put(edit self, case_id: Str, value: Int?, file_name: Text?) {
+fn ModelVerdict.put(edit self, case_id: Str, value: Int?, text: Str, file_name: Text?) {
   if file_name is none and @results.get(case_id) == value { return }
   _ = @results.swap_remove(case_id)
   _ = @sources.swap_remove(case_id)
   count = value else return
   @results[case_id] = count
-  if file_name is some(name) { @sources[case_id] = "{written(value)} {name}" }
+  if file_name is some(name) { @sources[case_id] = "{text} {name}" }
 }
 
 fn written(value: Int?) -> Text { value.map(count => "{count}D-01") else "NaN" }
+
+// A millionth off, which shortening drops again. It's off toward the answer, so that it crosses no
+// limit. A case with no tolerance would keep that digit, so it gets none.
+fn ModelCase.written_long(self, value: Int?) -> Text {
+  count = value else return "NaN"
+  noise = if @tolerance == 0 { 0 } else if count > @answer { -1 } else { 1 }
+  "{count * 100_000 + noise}D-06"
+}
 
 fn ModelVerdict.count_within(self) -> Int {
   @cases.count(case => {
@@ -162,22 +175,34 @@ fn Model.fill(edit self, fillings: [Filling]) {
   for turn, filling in fillings {
     given: List<(Int, Int?)> = match filling {
       :type_in(slot, value) | :load_one(slot, value) => [(slot, value)]
-      :load_all(a, b, c) => [(2, c), (0, a), (1, b)]
+      :load_all(a, b, c) | :load_shortened(a, b, c) => [(2, c), (0, a), (1, b)]
     }
 
     taken = given.filter(((slot, _)) => @cases.get(slot)?.is_retired == false)
     if taken.is_empty() { continue }
     file_name = if filling is :type_in(_, _) { none } else { some("{turn}.csv") }
+    shorten = filling is :load_shortened(_, _, _)
+    texts = Map.of(given, ((slot, value)) => {
+      (
+        slot,
+        if shorten and @cases.get(slot) is some(case) {
+          case.written_long(value)
+        } else {
+          written(value)
+        },
+      )
+    })
+
     if filling is :type_in(slot, value) {
       was = verdict.results.get(@cases[slot].id).map(number_of)
       entry = Entry { case_id: @cases[slot].id, was, now: value.map(it => number_of(it)) }
       @dev.send(Server.releases.enter_results(id, [entry]))
     } else {
-      text = given.map(((slot, value)) => "case {slot},{written(value)}").join("\n")
-      @dev.send(loading_as_shown(@dev, id, text, file_name: file_name))
+      text = texts.map((slot, result) => "case {slot},{result}").join("\n")
+      @dev.send(loading_as_shown(@dev, id, text, file_name: file_name, shorten: shorten))
     }
 
-    for (slot, value) in taken { verdict.put(@cases[slot].id, value, file_name) }
+    for (slot, value) in taken { verdict.put(@cases[slot].id, value, texts[slot], file_name) }
   }
 
   @dev.send(judging_as_shown(@dev, id))
@@ -200,7 +225,7 @@ fn Model.correct(edit self, at: Int, slot: Int, value: Int) {
   case_id = copy (verdict.cases.get(slot)?.id else return)
   if verdict.results.get(case_id) == value { return }
   @dev.send(correcting(release.id, release.verdicts.size, case_id, tenths(value)))
-  verdict.put(case_id, value, none)
+  verdict.put(case_id, value, "", none)
   release.verdicts.push(verdict)
 }
 
@@ -393,10 +418,13 @@ test "a history of loading, typing and correcting matches the model" with scenar
     :judge_again,
     :correct(0, 0, 1),
     :fill([:type_in(0, 1), :load_all(1, 1, 1), :load_one(1, none)]),
+    :retire_or_restore(2),
+    :define(2, 1, 0),
+    :fill([:load_shortened(1, -2, 1)]),
   ]
 
   play(() => {
     counts = replay(steps).releases.map(release => release.verdicts.map(it => it.sources.size))
-    expect counts == [[2, 2, 1], [1]]
+    expect counts == [[2, 2, 1], [1], [3]]
   })
 }
