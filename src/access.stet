@@ -222,6 +222,10 @@ pub spec fn State.saved_result(self, release_id: Text, case_id: Text) -> Number?
   @releases.row(release_id)?.results.get(case_id)
 }
 
+pub spec fn State.saved_source(self, release_id: Text, case_id: Text) -> Source? {
+  @sources.row(release_id)?.get(case_id)
+}
+
 // ## Writing
 // rules.stet says who may make each of these changes.
 

@@ -29,13 +29,20 @@ export mutation load(
   shorten: Bool = false,
 ) {
   // Each result that the preview showed is saved, over the one that it showed, and rounding hasn't
-  // brought it within the tolerance that stands now.
+  // brought it within the tolerance that stands now, or moved it far.
   claim if succeeds {
     every case_id, change in seen.value {
       (old db).saved_result(id, case_id) == change.was
         and db.saved_result(id, case_id) == change.now
         and db.saved_case(case_id) is some(case)
-        and change.is_fair_to(case)
+        and change.is_fair_to(case, shorten)
+    }
+  }
+
+  // Shortened or not, each result's source has the number as its line wrote it.
+  claim if succeeds {
+    every case_id, change in seen.value {
+      change.now is none or db.saved_source(id, case_id)?.written == change.written
     }
   }
 
@@ -73,6 +80,10 @@ export mutation load(
   for case_id, change in changes {
     invariant every other, source in sources {
       _rest.has(other) or not changes.has(other) or source.stamp == Stamp(tx)
+    }
+
+    invariant every other, done in changes {
+      _rest.has(other) or done.now is none or sources.get(other)?.written == done.written
     }
 
     if change.now is none {

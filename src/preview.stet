@@ -7,7 +7,7 @@ import ./names
 import ./printed { Precise }
 import ./reference_case { Case }
 import ./run_lines { Line }
-import ./shortening { shortened }
+import ./shortening { is_barely_moved, shortened }
 
 // `line` is none if the problem is with the whole text.
 pub data Problem { line: Int?, reason: Text }
@@ -43,7 +43,7 @@ pub fn preview_of(
   claim every id, change in result.changes {
     change.was == (old sheet).results.get(id)
       and cases.get(id) is some(case)
-      and change.is_fair_to(case)
+      and change.is_fair_to(case, shorten)
       and any line in lines { change.is_from(line, case) }
   }
 
@@ -63,7 +63,7 @@ pub fn preview_of(
     invariant every id, change in changes {
       change.was == sheet.results.get(id)
         and cases.get(id) is some(case)
-        and change.is_fair_to(case)
+        and change.is_fair_to(case, shorten)
         and any it in lines { change.is_from(it, case) }
     }
 
@@ -128,12 +128,14 @@ spec fn Change.is_from(self, line: Line, case: Case) -> Bool {
 }
 
 // The new result passes today's answer exactly when the number that was written would, and is
-// marked if it doesn't.
-pub spec fn Change.is_fair_to(self, case: Case) -> Bool {
+// marked if it doesn't. It has barely moved, and keeps 15 decimals unless it was to be shortened.
+pub spec fn Change.is_fair_to(self, case: Case, shorten: Bool) -> Bool {
   today = case.answers[case.answers.size - 1].target
   match (printed.read(@written), @now) {
     (:number(precise), some(value)) => is_within_tolerance(value, today) == precise.is_within(today)
       and @is_outside != is_within_tolerance(value, today)
+      and is_barely_moved(value, precise, today)
+      and (shorten or precise.rounded_for(today) == value)
     (:no_result, none) => true
     else => false
   }

@@ -14,7 +14,7 @@ import ../share/sheet { Sheet, Standard }
 import ./reference_case { Case, PastRetirement }
 import ./release { Candidate, Release }
 import ./roles { Role }
-import ./source { Sources }
+import ./source { Source, Sources }
 import ./stamp { Stamp }
 import ./verdict { LeftOut, Verdict }
 
