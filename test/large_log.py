@@ -2,7 +2,8 @@
 """Fills the built server with 150 cases and 200 releases, and checks its figures after a restart.
 
 Then it grows to 1,000 cases. It checks the download while most of them are retired, and that every
-screen still opens after 1,000 corrections. Last, it loads the largest texts that are allowed.
+screen still opens after 1,000 corrections. Last, it loads the largest texts that are allowed,
+shortened and not.
 """
 import http.client
 import json
@@ -138,9 +139,9 @@ def check_many_corrections(developer):
     assert [verdict["passed"] for verdict in verdicts] == [False] * MOST_CASES + [True]
 
 
-def load(developer, release, text):
-    preview = developer.call("loading/try_out", id=release, text=text)
-    developer.call("loading/load", id=release, text=text, file_name="f" * 100, seen=preview["changes"])
+def load(developer, release, text, shorten=False):
+    preview = developer.call("loading/try_out", id=release, text=text, shorten=shorten)
+    developer.call("loading/load", id=release, text=text, file_name="f" * 100, seen=preview["changes"], shorten=shorten)
     return preview
 
 
@@ -150,15 +151,21 @@ def check_largest_loads(developer):
     release = developer.call("releases/start", label={"name": "Loaded"})
     written = "8001.".ljust(39, "0") + "1"
     every_case = "".join(f"{name}\t{written}\n" for name in names) + "x\n" * (4_999 - len(names))
-    for text in [f"{names[0]}\t1\n", every_case]:
+    for text, shorten in [(f"{names[0]}\t1\n", False), (every_case, True), (every_case, False)]:
         for filler in ["\x01", ",", '"', '"a,', "\u0301\u0316", "\ufdfa"]:
             room = 500_000 - len(text)
             count, spare = divmod(room, len(filler.encode()))
-            preview = load(developer, release, text + filler * count + "x" * spare)
+            preview = load(developer, release, text + filler * count + "x" * spare, shorten)
+        if shorten:
+            check_loaded(developer, release, "8001.001", written)
 
     assert (len(preview["changes"]), len(preview["skipped"])) == (MOST_CASES, 5_000 - MOST_CASES)
+    check_loaded(developer, release, "8001.000000000000001", written)
+
+
+def check_loaded(developer, release, result, written):
     shown = developer.call("release_reports/one", id=release)
-    assert list(shown["todays_sheet"]["results"].values()) == ["8001.000000000000001"] * MOST_CASES
+    assert list(shown["todays_sheet"]["results"].values()) == [result] * MOST_CASES
     assert [(it["written"], it["file_name"]) for it in shown["sources"].values()] == [(written, "f" * 80)] * MOST_CASES
 
 
