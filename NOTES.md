@@ -58,7 +58,7 @@
 - "Releases behind the drift" leaves out first results, so its order, percentages, counts of cases and "most of the drift" are of what releases added. A separate line gives the part of all the weighed drift that was already there, unless none was. If that's all of it, no release is listed. A case's own shares include its first result, and its card on the overview says that this was already there.
 - A chart's scale stops at three tolerances, or at the newest result if that's further out. An arrow marks a result beyond it. The overview draws each case's last 12 releases.
 - Every name under a chart stays inside its card and clear of its neighbors. The last point is always named, and earlier ones where there's room. A name that doesn't fit is cut short, and its point's tip has it whole.
-- At 1280 pixels wide, a release's table shows every digit, "Tolerance used" and the button that corrects a result, with no scrolling sideways. On a phone, each of a case's figures is whole, on one line and inside the screen.
+- At 1280 pixels wide, a release's table shows every digit, "Tolerance used" and the button that corrects a result, with no scrolling sideways. On any screen, each figure above a case's chart is whole, on one line and inside the screen. Where numbers are too long for that, their type gets smaller, and none is cut short.
 - Nothing limits the size of the log. README.md has the sizes at which it's known to work.
 
 ### Loading a run
@@ -68,7 +68,7 @@
 - A line that names no case, or a retired one, is skipped, whatever else it holds.
 - A loaded number is written as for typing, in up to 40 characters, but may have a D or d exponent and any number of decimals. It's rounded to 15, with halves away from zero, or the other way if that would bring it from outside tolerance to within. One that rounds to 1e15 is too large.
 - A number as written is outside a percentage tolerance if it's beyond the rounded-down amount that this allows, even if it's within the exact percentage.
-- A preview has a box, "Shorten results". Ticking or unticking it previews the same text again, and a fresh preview keeps it as it was. It starts unticked for each text that's chosen or pasted, even after Cancel.
+- A preview has a box, "Shorten results". Ticking or unticking it previews the same text again, and a fresh preview keeps it as it was. It starts unticked for each text that's chosen or pasted, even after Cancel. Nothing can be saved until the new preview has come, and if it doesn't, the box goes back.
 - Ticked, each result keeps the fewest decimals at which one step in the last place is at most a thousandth of the amount that its case's tolerance allows today: 2 for ± 10, 3 for ± 9.99, and none for ± 1000 or more. If that would take more than 15, the line is loaded as if unticked.
 - A shortened result is rounded once, from the number as written, with halves away from zero, or the other way if that would take it into or out of tolerance. So at 8000 ± 10, 8010.004 gives 8010.01. It's marked as rounded if it differs from what was written, and is too large if it comes to 1e15.
 - An empty result, or NaN, Inf or Infinity with any sign or capitals, clears the case's result. If it had none, the line is "unchanged". A case that no line names keeps its result and its source.
