@@ -61,6 +61,10 @@ test "someone who hasn't been let in can't tell what's in the log" with scenario
     for outsider in [stranger, anonymous()] {
       _ = outsider.post_call(entering(id, yard.hull, "8002"))
       for call in deciding { _ = outsider.post_call(call) }
+      for shorten in [false, true] {
+        _ = outsider.post_call(Server.loading.try_out(id, "Hull,8002\nTrim,1", shorten: shorten))
+      }
+
       _ = outsider.post_call(correcting(id, 1, yard.hull, "8002"))
       _ = outsider.post_call(Server.cases.revise_answer(yard.hull, looser, "Why not"))
     }
