@@ -30,3 +30,33 @@ Each of these was seen, and none is ruled out today.
 - 500 cases and 600 releases, each case with its own tolerance. Every screen's data came in under a second.
 - In scenes: pasting into the grid, typing offline or while a case is retired, two people revising or correcting at once, lost replies, and random steps. The page's forecast agreed with the server's verdict at the limits of the numbers.
 - In Chromium, long numbers at 1280 and 390 pixels, and a table of 224 cases.
+
+## 2027-01-09, at c436647
+The last review mostly used calls and scenes, so this one used a mouse, touch and keys in Chromium, on the built server. It found three bugs, all in typing results into an open release. The code hasn't changed, so the two above still stand.
+
+### Bugs
+1. **The first click in a long table picks a lower row, so the number overwrites another case's result, with no warning.**
+   - Input: Tank 1 to Tank 20 are each 300 ± 10 t. The open release has 300 for each, but a failing 320 for Tank 4. In a window of 1280 × 800, a developer opens the release, clicks the middle of Tank 3's result, types 305 and presses Enter. The mouse doesn't move during the click.
+   - Right: Tank 3 is 305, and the release would still fail. The screen says "Click a result and type."
+   - Seen: the page scrolls 26 pixels during the click, and the cursor ends on Tank 4. Its 320 becomes 305, Tank 3 keeps 300, and the screen says "Ready to pass." A double click does the same. So do 1280 × 720 and 1536 × 730, with or without results in the table, and at 1366 × 650 it's Tank 5 that's overwritten. At 1920 × 950 it's right.
+2. **After a release's first result is typed, clicking the next one picks the row above, again with no warning.**
+   - Input: Hull is 8000 ± 10 t and Tank is 300 t ± 1%, and the open release has no results. A developer clicks Hull's result and types 8001. Without pressing Enter, they click the middle of Tank's, type 301 and press Enter.
+   - Right: Hull is 8001 and Tank is 301.
+   - Seen: the table moves down 30 pixels during the second click. Hull is saved as 301, the 8001 is gone, and Tank has no result. With Draft fore at 8.2 ± 0.05 m, a failing 8.29 was replaced in this way by Draft aft's 8.21, which is within tolerance. It needs no scrolling, and happens at 1920 pixels wide too. It doesn't if the release already has a result.
+3. **On a touch screen, tapping the next result throws away the one that was just typed.**
+   - Input: the same two cases, on a phone or a tablet. A developer taps Hull's result, types 8001, taps Tank's, types 301 and presses Enter. In a scene, that's `tab.tap(result_cell(1))` and then `tab.tap(result_cell(2))`, with no Enter between.
+   - Right: both are saved. Leaving a result keeps it when that's done with a mouse, or by tapping "Record verdict".
+   - Seen: only Tank's is saved, whether or not the release has other results. A toast says "This page has changed, and your text may not have been saved", and quotes the number. When a failing 8025 was typed over Hull's 8001, the 8001 stayed, and a pass was recorded on it.
+
+### For the owner to decide
+Each of these was seen, and none is clearly ruled out today.
+- **One loose tolerance in the past flattens a case's chart.** Hull is judged once at 8000 ± 1000, which is then corrected to ± 10. Results of 8002, 8005, 8008 and 8012 follow. Its card on the overview has a scale of ± 1000, and the whole creep is under 2 pixels high. NOTES.md says that a scale "stops at three tolerances", but not which release's.
+- **An admin's invitations outlive their account.** An admin invites a second address as an admin, and is then disabled. The link still works, and makes an admin. Whoever removes an admin has to withdraw those invitations too.
+- **A printed verdict loses "Tolerance used" if its results are long.** On upright A4, with 16 or 17 digits, that column is cut off the right of the page.
+
+### What was tried
+- In the grid: fast typing, a German locale, pasting blanks, a heading or too many rows, scrolling or leaving in mid-edit, and another developer changing the same result.
+- Dialogs across Back, a reload and jumps in the history, two architects editing one case, odd addresses, and filtering by areas with commas or quotes.
+- Invitations that were withdrawn, repeated or disabled, and joining while invited. Being demoted, disabled or signed out with a screen open. A changed password ended the other session.
+- A saved log that was cut short, had one bit changed or was missing a file. The server refused to start on each, and said why.
+- Whole screens at size. With 500 cases and 600 releases, the overview took 4 seconds to draw and the other screens about a second or less, and 120 typed and 500 pasted results were accepted. A chart of 4,000 releases took 2 seconds.
