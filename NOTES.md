@@ -1,7 +1,7 @@
 # Notes
 
 ## Open questions
-- May shortening take a result out of tolerance? At 412500 ± 0.5%, 414562.5 is on the limit and passes, but with its half going away from zero it would be 414563 and fail. For now it's rounded the other way, to 414562, since README.md already promised that a loaded result passes exactly when the number as written does.
+None.
 
 ## Rules that always hold
 | Who | Sees | Does |
@@ -25,7 +25,7 @@
 11. No retirement or return is ever lost, changed or recorded in someone else's name.
 12. A new verdict names exactly the retired cases that it left out, and what it says of them never changes. A correction names the same ones as the verdict that it corrects.
 13. A load saves exactly what its preview showed, each result under the case that its line names, or saves nothing. It never records a verdict.
-14. Rounding, shortening included, never brings a result within the tolerance that stood when it was loaded.
+14. Rounding, shortening included, never takes a result into or out of the tolerance that stood when it was loaded.
 15. No load is recorded in someone else's name, and a verdict's sources never change.
 16. A result that was changed or corrected by hand is never shown as loaded.
 17. Shortening never moves a result by more than a thousandth of its tolerance.
