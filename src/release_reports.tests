@@ -48,7 +48,7 @@ test "a developer starts a release, but not under a name that's taken" {
 }
 
 // The cell for a case's result in an open release, where the first case is 1.
-fn result_cell(row: Int) -> Text {
+pub fn result_cell(row: Int) -> Text {
   css("tbody tr:nth-child({row} of :has(.result-cell)) .result-cell")
 }
 
