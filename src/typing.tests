@@ -96,3 +96,197 @@ test "so does the click that saves a release's first result" {
     expect desk.saved() == ["8001", "301"] and desk.forecast() == "Ready to pass."
   })
 }
+
+// On the narrow ones, the words above the table wrap differently as results come in.
+table Screen | width: Int | height: Int {
+  laptop     | 1366       | 650
+  half       | 580        | 700
+  phone      | 390        | 800
+  desktop    | 1920       | 950
+}
+
+type Scroll = stay | page_down | page_up | table_down | table_up
+
+// Of the results that are in view, the first and the last may only be partly so.
+type Aim = top_of_first | bottom_of_last | middle(Int)
+type Press = click | shaky_click | double_click
+
+// `fraction` is what follows the number that tells one visit from another.
+table Typed | fraction: Str      | is_number: Bool {
+  short     | ""                 | true
+  long      | ".123456789012345" | true
+  failing   | "0"                | true
+  comma     | ",5"               | false
+}
+
+// With `next_press`, the field is still open when the next visit begins.
+type Leaving = next_press | enter | escape | press_outside
+
+data Visit { scroll: Scroll, aim: Aim, press: Press, typed: Typed, leaving: Leaving }
+
+fn foot_of(box: BoundingBox) -> F64 { box.y + box.height }
+
+// The highest and the lowest that a result can be pressed.
+fn Desk.open_stretch(self, screen: Screen) -> (F64, F64) {
+  above = @tab.bounding_boxes(css(".shell > header, thead th")).map(foot_of)
+  top = above.max() else 0.0
+  below = @tab.bounding_boxes(css("nav, [role=alert]")).map(it => it.y).filter(y => y > top)
+  table_foot = min(F64(screen.height), foot_of(@tab.bounding_box(css(".result-grid"))))
+  (top + 2.0, min(below.min() else table_foot, table_foot) - 4.0)
+}
+
+// A point of some result other than `busy`, and which result that is, from 0.
+fn Desk.take_aim(self, screen: Screen, aim: Aim, busy: Int?) -> (Int, Spot) {
+  (top, bottom) = @open_stretch(screen)
+  cells = @tab.bounding_boxes(css(".result-cell"))
+  rows = List
+    .filled_by(cells.size, i => Int(i))
+    .filter(i => i != busy and foot_of(cells[i]) > top + 4.0 and cells[i].y < bottom - 4.0)
+  row = rows[
+    match aim {
+      :top_of_first => 0
+      :bottom_of_last => rows.size - 1
+      :middle(n) => n.floor_mod(rows.size)
+    }
+  ]
+
+  (high, low) = (max(top, cells[row].y + 2.0), min(bottom, foot_of(cells[row]) - 2.0))
+  y = match aim {
+    :top_of_first => high
+    :bottom_of_last => low
+    :middle(_) => (high + low) / 2.0
+  }
+
+  (row, Spot { ..middle_of(cells[row]), y })
+}
+
+fn Desk.scroll(self, scroll: Scroll) {
+  (target, pixels) = match scroll {
+    :stay => return
+    :page_down => (".shell > header", 90.0)
+    :page_up => (".shell > header", -70.0)
+    :table_down => ("thead th:first-child", 130.0)
+    :table_up => ("thead th:first-child", -50.0)
+  }
+
+  @tab.scroll_by(css(target), 0.0, pixels)
+}
+
+fn Desk.press(self, press: Press, spot: Spot) {
+  match press {
+    :click => @click(spot)
+    :double_click => @double_click(spot)
+    :shaky_click => {
+      @move_to(spot)
+      @tab.pointer_down()
+      @move_to(Spot { x: spot.x + 1.0, y: spot.y + 3.0 })
+      @tab.pointer_up()
+    }
+  }
+}
+
+// The words have to be in the window, and not just somewhere on the page.
+fn Desk.check_refused(self, screen: Screen, text: Str) {
+  expect @tab.bounding_boxes(css("body *", text: "“{text}” wasn't kept."))
+    .any(it => it.y >= 0.0 and foot_of(it) <= F64(screen.height))
+
+  // A real click on the toast would leave the field that's open.
+  if @tab.count(css(".toast")) > 0 { @tab.fire_event(css(".toast button"), "click") }
+}
+
+// Each number has to end up under the case that was pressed, unless it's canceled or the screen
+// says that it wasn't kept. No other result may change.
+fn check_visits(screen: Screen, case_count: Int, visits: [Visit]) {
+  var expected = List.filled(case_count, Text(""))
+  (dev, id) = tanks_with(expected)
+  desk = desk_at(dev, id, screen.width, screen.height)
+  var busy: Int? = none, refused: Text? = none
+  for n, visit in visits {
+    desk.scroll(visit.scroll)
+    (row, spot) = desk.take_aim(screen, visit.aim, busy)
+    desk.press(visit.press, spot)
+    expect desk.saved() == expected
+    if refused is some(text) { desk.check_refused(screen, text) }
+
+    text = "{301 + n}{visit.typed.fraction}"
+    desk.type(text)
+    match visit.leaving {
+      :next_press => {}
+      :enter => desk.tab.press("enter")
+      :escape => desk.tab.press("escape")
+      :press_outside => desk.click(Spot { x: 3.0, y: 300.0 })
+    }
+
+    is_canceled = visit.leaving is :escape
+    if visit.typed.is_number and not is_canceled { expected[row] = text }
+    refused = if visit.typed.is_number or is_canceled { none } else { text }
+    busy = if visit.leaving is :next_press or refused is not none { row } else { none }
+  }
+
+  desk.tab.press("enter")
+  expect desk.saved() == expected
+}
+
+type Visits = List<Visit> where 1 <= it.size <= 8
+
+test "any number is saved under the case that was pressed, and no other" (
+  screen: Screen,
+  is_long: Bool,
+  visits: Visits,
+) {
+  set_time_limit(3m)
+  play(() => check_visits(screen, if is_long { 20 } else { 3 }, visits))
+}
+
+test "so it is where the table is likeliest to move, on each screen and with each kind of press" {
+  set_time_limit(3m)
+  play(() => {
+    press = each(Press.all)
+    steps: [(Scroll, Aim, Typed)] = [
+      (:stay, :middle(1), :short),
+      (:stay, :top_of_first, :failing),
+      (:stay, :bottom_of_last, :long),
+      (:table_down, :top_of_first, :comma),
+      (:page_down, :bottom_of_last, :short),
+    ]
+
+    check_visits(each(Screen.all), 20, steps.map(((scroll, aim, typed)) => Visit {
+      scroll,
+      aim,
+      press,
+      typed,
+      leaving: :next_press,
+    }))
+  })
+}
+
+test "a drag or a click with Shift still selects a block of results" {
+  play(() => {
+    (dev, id) = tanks_with(List.filled(20, Text("300")))
+    desk = desk_at(dev, id, 1366, 650)
+    if each(true, false) {
+      desk.move_to(desk.result(2))
+      desk.tab.pointer_down()
+      desk.move_to(desk.result(4))
+      desk.tab.pointer_up()
+    } else {
+      desk.click(desk.result(2))
+      desk.tab.key_down("shift")
+      desk.click(desk.result(4))
+      desk.tab.key_up("shift")
+    }
+
+    desk.move_to(desk.result(6))
+    desk.tab.press("delete")
+    expect desk.saved()[..6] == ["300", "", "", "", "300", "300"]
+  })
+}
+
+test "a case's name in a long table opens at the first click" {
+  play(() => {
+    (dev, id) = tanks_with(List.filled(20, Text("300")))
+    desk = desk_at(dev, id, 1366, 650)
+    desk.click(middle_of(desk.tab.bounding_box(css("a", text: "Tank 3"))))
+    expect desk.tab.title() == "Tank 3"
+  })
+}
