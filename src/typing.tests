@@ -1,6 +1,6 @@
 // Typing results into an open release, as a real browser lays it out. A person aims at a point of
 // the window, and stays there whatever the page does meanwhile.
-import test_tabs { BoundingBox, BrowserTab, css }
+import test_tabs { BoundingBox, BrowserTab, css, open_blank_tab }
 import server/scenarios { TestClient, wait }
 import ./cases { adding_case }
 import ./main { play }
@@ -94,6 +94,36 @@ test "so does the click that saves a release's first result" {
 
     desk.tab.press("enter")
     expect desk.saved() == ["8001", "301"] and desk.forecast() == "Ready to pass."
+  })
+}
+
+test "a tap on the next result saves the one that was typed, or says that it wasn't kept" {
+  set_time_limit(2m)
+  play(() => {
+    dev = small_yard().dev
+    dev.open_tab("/", browser: "phone").close()
+    desk = Desk { dev, id: open_release(dev, "1.1", []), tab: open_blank_tab(browser: "phone") }
+    tab = desk.tab
+    tab.add_touch_screen()
+    tab.resize(390, 800)
+    tab.visit("/releases/{desk.id}")
+    for (row, text) in [(1, "8001"), (2, "301")] {
+      tab.tap(result_cell(row))
+      desk.type(text)
+    }
+
+    tab.press("enter")
+    expect desk.saved() == ["8001", "301"] and not tab.screen().contains("may not have been saved")
+
+    for text in ["8025", "8,002"] {
+      tab.tap(result_cell(1))
+      tab.type(css("tbody input"), text)
+      tab.tap(result_cell(2))
+      expect desk.saved() == ["8025", "301"] and desk.forecast() == "This would fail."
+      expect tab.value(css("tbody input")) == "301"
+    }
+
+    expect tab.is_visible("“8,002” wasn't kept.")
   })
 }
 
