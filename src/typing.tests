@@ -139,7 +139,7 @@ type Scroll = stay | page_down | page_up | table_down | table_up
 
 // Of the results that are in view, the first and the last may only be partly so.
 type Aim = top_of_first | bottom_of_last | middle(Int)
-type Press = click | shaky_click | double_click
+type Press = click | shaky_click | double_click | tap
 
 // `fraction` is what follows the number that tells one visit from another.
 table Typed | fraction: Str      | is_number: Bool {
@@ -206,6 +206,15 @@ fn Desk.press(self, press: Press, spot: Spot) {
   match press {
     :click => @click(spot)
     :double_click => @double_click(spot)
+    :tap => {
+      page = @tab.bounding_box(css("html"))
+      @tab.finger_down(css("html"), spot.x - page.x, spot.y - page.y)
+      @tab.finger_up()
+
+      // A finger has no keys until there's a field, and that opens with the caret at its end.
+      expect @tab.is_focused(css("tbody input"))
+      @tab.press("ctrl+a")
+    }
     :shaky_click => {
       @move_to(spot)
       @tab.pointer_down()
