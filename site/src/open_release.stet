@@ -11,6 +11,7 @@ import ../../src/release { Candidate }
 import ../../src/release_reports { ShownRelease, ShownSource }
 import ../../src/releases { Entry }
 import ./figures { coverage_text, tally_text }
+import ./steady_cursor { SteadyCursor }
 import ./result_rows { ResultCell, ResultRow, figures_width, result_columns, result_rows }
 import ./sources { SourceCell, SourceCounts, SourceDialog }
 
@@ -70,17 +71,15 @@ pub view OpenRelease(release: ShownRelease, may_edit: Bool) {
     style.--figures-width={figures_width(@rows, @sheet)}
     class.editable={may_edit}
   >
-    // The grid wants a double click, but a finger expects one tap to bring up the keyboard.
     view cell(row, field) {
-      <div role="presentation" on.click={if event.touch { _ = @cursor.begin() }}>
-        if field == "origin" {
-          <SourceCell row={row} is_in_grid={true} on.show={@tracing = row}/>
-        } else {
-          <ResultCell row={row} field={field} is_in_grid={true}/>
-        }
-      </div>
+      if field == "origin" {
+        <SourceCell row={row} is_in_grid={true} on.show={@tracing = row}/>
+      } else {
+        <ResultCell row={row} field={field} is_in_grid={true}/>
+      }
     }
   </grid.Grid>
+  <SteadyCursor cursor={@cursor}/>
   if @tracing is some(row) { <SourceDialog row={row} on.close={@tracing = none}/> }
   if may_edit {
     <p class="muted footnote">
