@@ -6,7 +6,7 @@ import ./cases { adding_case }
 import ./main { play }
 import ./people { invited }
 import ./release_reports { result_cell }
-import ./releases { open_release, sheet_of, small_yard }
+import ./releases { Yard, open_release, sheet_of, small_yard }
 
 with scenarios, test_tabs
 
@@ -124,6 +124,23 @@ test "a tap on the next result saves the one that was typed, or says that it was
     }
 
     expect tab.is_visible("“8,002” wasn't kept.")
+  })
+}
+
+test "going back or reloading saves the result that was being typed" {
+  play(() => {
+    Yard { dev, hull, .. } = small_yard()
+    desk = Desk {
+      dev,
+      id: open_release(dev, "1.1", [(hull, "8001")]),
+      tab: dev.open_tab("/releases"),
+    }
+
+    desk.tab.click("1.1")
+    desk.click(desk.result(1))
+    desk.type("8025")
+    if each(true, false) { desk.tab.back() } else { desk.tab.reload() }
+    expect desk.saved() == ["8025", ""]
   })
 }
 
