@@ -10,12 +10,13 @@ import ./releases { Yard, open_release, sheet_of, small_yard }
 
 with scenarios, test_tabs
 
-// A developer with release 1.1 on their screen.
+// A developer who has opened release 1.1 from the list of releases.
 data Desk { dev: TestClient, id: Text, tab: BrowserTab }
 
 fn desk_at(dev: TestClient, id: Str, width: Int, height: Int) -> Desk {
-  tab = dev.open_tab("/releases/{id}")
+  tab = dev.open_tab("/releases")
   tab.resize(width, height)
+  tab.click("1.1")
   Desk { dev, id, tab }
 }
 
@@ -130,13 +131,7 @@ test "a tap on the next result saves the one that was typed, or says that it was
 test "going back or reloading saves the result that was being typed" {
   play(() => {
     Yard { dev, hull, .. } = small_yard()
-    desk = Desk {
-      dev,
-      id: open_release(dev, "1.1", [(hull, "8001")]),
-      tab: dev.open_tab("/releases"),
-    }
-
-    desk.tab.click("1.1")
+    desk = desk_at(dev, open_release(dev, "1.1", [(hull, "8001")]), 1280, 800)
     desk.click(desk.result(1))
     desk.type("8025")
     if each(true, false) { desk.tab.back() } else { desk.tab.reload() }
@@ -167,7 +162,7 @@ table Typed | fraction: Str      | is_number: Bool {
 }
 
 // With `next_press`, the field is still open when the next visit begins.
-type Leaving = next_press | enter | escape | press_outside
+type Leaving = next_press | enter | escape | tab | press_outside | back_and_forward
 
 data Visit { scroll: Scroll, aim: Aim, press: Press, typed: Typed, leaving: Leaving }
 
@@ -270,7 +265,12 @@ fn check_visits(screen: Screen, case_count: Int, visits: [Visit]) {
       :next_press => {}
       :enter => desk.tab.press("enter")
       :escape => desk.tab.press("escape")
+      :tab => desk.tab.press("tab")
       :press_outside => desk.click(Spot { x: 3.0, y: 300.0 })
+      :back_and_forward => {
+        desk.tab.back()
+        desk.tab.forward()
+      }
     }
 
     is_canceled = visit.leaving is :escape
@@ -312,6 +312,20 @@ test "so it is where the table is likeliest to move, on each screen and with eac
       press,
       typed,
       leaving: :next_press,
+    }))
+  })
+}
+
+test "and however its field is left" {
+  set_time_limit(3m)
+  play(() => {
+    leaving = each(Leaving.all)
+    check_visits(:laptop, 3, [Typed.failing, :comma, :short].map(typed => Visit {
+      scroll: :stay,
+      aim: :top_of_first,
+      press: :click,
+      typed,
+      leaving,
     }))
   })
 }

@@ -50,7 +50,10 @@ pub view SteadyCursor(cursor: grid.cursor<ResultRow>) {
   }
 
   fn before_grid_picks(event: MouseEvent) {
-    if event.detail > 1 and @latest is some(first) and first.is_near(event) and first.cell == cursor.cell {
+    if event.detail > 1
+        and @latest is some(first)
+        and first.is_near(event)
+        and first.cell == cursor.cell {
       event.prevent_default()
       event.stop_propagation()
       return
