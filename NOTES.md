@@ -51,7 +51,7 @@ None.
 - A developer alone may correct a result of any judged release, and has to say why. That adds a verdict against the same answers, even ones that have since been replaced, so it can turn an old failure into a pass. Both verdicts and the reason stay on record.
 - Only the newest judged release can be judged against changed answers or cases, and only when a developer asks. That adds a verdict too.
 - A click, a double click or a tap picks the result that was under the pointer when it went down, even if the table then moves. It's only a drag once the pointer has gone more than 6 pixels. What's typed after a click or a double click replaces the result, and a tap opens it with the caret at its end.
-- Picking another result saves the one that was being typed. If that isn't a number, a message quotes it until it's dismissed.
+- Picking another result, going back, reloading or closing the tab saves the result that was being typed. If that isn't a number, a message quotes it until it's dismissed or the page is closed.
 - A result that someone else has just changed isn't overwritten, and a release is only judged or discarded with the name, notes, results, answers and count of retired cases that the developer was shown.
 - Lists of releases follow each one's last verdict. A case's chart and figures follow the last verdict that had that case, so judging a release again after a case is retired takes nothing off its chart. The CSV file has every verdict.
 - "The previous release" is the last earlier one that has a result for that case.

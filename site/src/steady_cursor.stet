@@ -46,6 +46,10 @@ pub view SteadyCursor(cursor: grid.cursor<ResultRow>) {
     // The grid wants a double click, but a finger expects one tap to bring up the keyboard.
     document.on_click(_ => if @is_finger { open_field() })
     document.on_dblclick(_ => open_to_replace())
+
+    // A field that goes with its screen never loses the focus, so the grid wouldn't save it.
+    window.on_popstate(_ => leave_field(), capture: true)
+    window.on_beforeunload(_ => leave_field(), capture: true)
     await until false
   }
 
