@@ -360,3 +360,17 @@ test "a case's name in a long table opens at the first click" {
     expect desk.tab.title() == "Tank 3"
   })
 }
+
+test "a number for a case that has just been retired doesn't go to the next case" {
+  play(() => {
+    Yard { ann, dev, hull, tank } = small_yard()
+    desk = desk_at(dev, open_release(dev, "1.1", [(tank, "400")]), 1280, 800)
+    desk.click(desk.result(1))
+    ann.send(Server.cases.retire(hull, "Sold"))
+    wait(15s)
+    desk.type("301")
+    desk.tab.press("enter")
+    expect desk.saved() == ["400"]
+    expect desk.tab.is_visible("“Hull” has been retired, so it takes no more results.")
+  })
+}
