@@ -2,7 +2,7 @@
 // the window, and stays there whatever the page does meanwhile.
 import test_tabs { BoundingBox, BrowserTab, css, open_blank_tab }
 import server/scenarios { TestClient, wait }
-import ./cases { adding_case }
+import ./cases { adding_case, restoring }
 import ./main { play }
 import ./people { invited }
 import ./release_reports { result_cell }
@@ -372,5 +372,34 @@ test "a number for a case that has just been retired doesn't go to the next case
     desk.tab.press("enter")
     expect desk.saved() == ["400"]
     expect desk.tab.is_visible("“Hull” has been retired, so it takes no more results.")
+  })
+}
+
+test "whichever case goes or comes back, and whenever, a number only goes to the one that was clicked" {
+  set_time_limit(2m)
+  play(() => {
+    Yard { ann, dev, hull, tank } = small_yard()
+    (trim, mast) =
+      (ann.send(adding_case("Trim", "1", "1")), ann.send(adding_case("Mast", "1", "1")))
+    ann.send(Server.cases.retire(hull, "Sold"))
+    desk = desk_at(dev, open_release(dev, "1.1", []), 1280, 800)
+    (row, clicked) = each((2, trim), (3, mast))
+    desk.click(desk.result(row))
+    (first_keys, last_keys) = each(("", "12"), ("1", "2"))
+    desk.type(first_keys)
+
+    changed = each(hull, tank, trim, mast)
+    ann.send(
+      if changed == hull { restoring(ann, hull) } else { Server.cases.retire(changed, "Sold") }
+    )
+    wait(15s)
+    desk.type(last_keys)
+    desk.tab.press("enter")
+    saved = sheet_of(dev, desk.id).results.map((case_id, value) => (case_id, "{value}"))
+    if changed == clicked {
+      expect saved.is_empty() and desk.tab.has_text(css("body"), "has been retired")
+    } else {
+      expect saved == [(clicked, "12")]
+    }
   })
 }
