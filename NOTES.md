@@ -52,6 +52,7 @@ None.
 - Only the newest judged release can be judged against changed answers or cases, and only when a developer asks. That adds a verdict too.
 - A click, a double click or a tap picks the result that was under the pointer when it went down, even if the table then moves. It's only a drag once the pointer has gone more than 6 pixels. What's typed after a click or a double click replaces the result, and a tap opens it with the caret at its end.
 - Picking another result, going back, reloading or closing the tab saves the result that was being typed. If that isn't a number, a message quotes it until it's dismissed or the page is closed.
+- If a case is retired while a developer's cursor is on its result, the screen says so, and the cursor leaves the column of results.
 - A result that someone else has just changed isn't overwritten, and a release is only judged or discarded with the name, notes, results, answers and count of retired cases that the developer was shown.
 - Lists of releases follow each one's last verdict. A case's chart and figures follow the last verdict that had that case, so judging a release again after a case is retired takes nothing off its chart. The CSV file has every verdict.
 - "The previous release" is the last earlier one that has a result for that case.

@@ -5,6 +5,7 @@ import extra/data_table
 import extra/data_table/cells { Cell }
 import extra/data_table/grid
 import widgets/dialog
+import widgets/toasts
 import ../../share/sheet { Sheet }
 import ../../src/judging
 import ../../src/release { Candidate }
@@ -45,6 +46,29 @@ pub view OpenRelease(release: ShownRelease, may_edit: Bool) {
 
   // The cursor starts on the first result, and not on its case's name.
   task begin_at_results { @cursor.go_to(Cell { line: 0, column: 1 }) }
+
+  // If the cursor's case is retired, the grid leaves the cursor on the next case's result. So it's
+  // moved to the Previous column, which takes no typing.
+  live current = @cursor.cell.map(cell => @rows[cell.line])
+  task leave_retired_case {
+    run while may_edit
+
+    loop {
+      await until @current is not none
+      ResultRow { case_id, name, .. } = @current else continue
+      await until @current?.case_id != case_id
+      if @cursor.cell is some(cell)
+          and cell.column == 1
+          and not @rows.any(it => it.case_id == case_id) {
+        @cursor.go_to(Cell { ..cell, column: 3 })
+        toasts.show(
+          "“{name}” has been retired, so it takes no more results.",
+          kind: :warning,
+          duration: 0s,
+        )
+      }
+    }
+  }
 
   <div class="alert notice">
     <p role="status"><strong>{forecast(@sheet)}</strong>" {tally_text(@sheet.tally())}."</p>
