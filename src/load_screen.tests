@@ -17,7 +17,7 @@ pub fn previewing(developer: TestClient, id: Str, text: Str) -> BrowserTab {
   tab
 }
 
-fn choose(tab: BrowserTab, name: Str, contents: [u8]) {
+pub fn choose(tab: BrowserTab, name: Str, contents: [u8]) {
   tab.add_file(name, "text/csv", contents)
   tab.type(css("input[type=file]"), name)
 }
