@@ -1,10 +1,11 @@
 // Which preview is shown when replies come late or out of order.
 import test_tabs { BrowserTab, css }
 import server/scenarios { wait }
+import ../share/number { number }
 import ./case_reports { rows_of }
 import ./load_screen { choose }
 import ./main { play }
-import ./releases { Yard, open_release, sheet_of, small_yard }
+import ./releases { Entry, Yard, open_release, sheet_of, small_yard }
 import ./source { source_on }
 
 with scenarios, test_tabs
@@ -20,7 +21,8 @@ fn offer(tab: BrowserTab, way: Way, name: Str, text: Str) {
       tab.drop_files(css(".drop-zone"), [name])
     }
     :pasted => {
-      tab.type("Or paste a run's output", text)
+      tab.type("Or paste a run's output", "")
+      tab.paste("Or paste a run's output", text)
       tab.click("Preview")
     }
   }
@@ -64,4 +66,114 @@ test "nor does it untick a newer text's box, or open after that's canceled" {
       expect not tab.is_visible("Save results") and sheet_of(yard.dev, id).results.is_empty()
     }
   })
+}
+
+// The server refuses too many lines, and the page too many bytes.
+type Run = fine | too_many_lines | too_many_bytes
+type Pace = slow | slower | at_once | lost
+
+// `save_too_late` saves a preview that has gone out of date, and so asks for a fresh one.
+type Step =
+  | send(Way, Run, Pace)
+  | pause
+  | tick(Pace)
+  | cancel
+  | save_too_late(is_save_slow: Bool, pace: Pace)
+
+fn set_pace(tab: BrowserTab, pace: Pace, call: Str) {
+  match pace {
+    :slow => tab.set_network(:late_reply(2s), only: call, optional: true)
+    :slower => tab.set_network(:late_reply(5s), only: call, optional: true)
+    :lost => tab.set_network(:lost_request(1), only: call, optional: true)
+    :at_once => tab.set_network(:ok)
+  }
+}
+
+// What the last run that was sent has to bring, unless it has been canceled since.
+type Due = nothing | preview_of(Int) | refusal
+
+// At no time may the screen show anything else, and in the end it has to show that.
+fn check_shown(tab: BrowserTab, due: Due, is_settled: Bool = false) {
+  previewed = if tab.is_visible("Save results") { tab.texts(css("tbody td"))[3] } else { "" }
+  is_refused = tab.screen().contains("That's over")
+  match due {
+    :nothing => expect previewed == "" and not is_refused
+    :refusal => expect previewed == "" and (is_refused or not is_settled)
+    :preview_of(n) => {
+      expect not is_refused and (previewed == "{n} t" or previewed == "" and not is_settled)
+    }
+  }
+}
+
+fn check_steps(steps: [Step]) {
+  Yard { dev, hull, .. } = small_yard()
+  id = open_release(dev, "1.1", [])
+  tab = dev.open_tab("/releases/{id}/load")
+  var due = Due.nothing
+  for n, step in steps {
+    is_showing = tab.is_visible("Save results")
+    match step {
+      :send(way, run, pace) => {
+        if is_showing { tab.click("Cancel") }
+        set_pace(tab, pace, "try_out")
+        offer(tab, way, "{n}.csv", match run {
+          :fine => "Hull,{n}"
+          :too_many_lines => "\n".repeat(5_001) + "Hull,{n}"
+          :too_many_bytes => "x".repeat(500_001)
+        })
+
+        due = if run is :fine { :preview_of(n) } else { :refusal }
+      }
+      :pause => wait(1500ms)
+      :tick(pace) => if is_showing and tab.is_enabled("Shorten results") {
+        set_pace(tab, pace, "try_out")
+        tab.click("Shorten results")
+      }
+      :cancel => if is_showing {
+        tab.click("Cancel")
+        due = :nothing
+      }
+      :save_too_late(is_save_slow, pace) => if is_showing and tab.is_enabled("Save results") {
+        was = sheet_of(dev, id).results.get(hull)
+        dev.send(Server.releases.enter_results(id, [
+          Entry { case_id: hull, was, now: number("{n}") },
+        ]))
+        set_pace(tab, pace, if is_save_slow { "loading/load" } else { "try_out" })
+        tab.click("Save results")
+      }
+    }
+
+    check_shown(tab, due)
+  }
+
+  for second in 1..=20 {
+    wait(1s)
+    check_shown(tab, due, is_settled: second == 20)
+  }
+}
+
+type Steps = List<Step> where it.size <= 8
+
+test "whatever is late, the screen only answers the run that was sent last" (steps: Steps) {
+  set_time_limit(3m)
+  play(() => check_steps(steps))
+}
+
+test "so it does for each way of sending two runs, and whichever is refused" {
+  set_time_limit(3m)
+  play(() => {
+    (first, second) = (each(Way.all), each(Way.all))
+    (old_run, new_run) =
+      each((Run.fine, Run.fine), (Run.too_many_lines, Run.fine), (Run.fine, Run.too_many_bytes))
+    check_steps([:send(first, old_run, :slow), :send(second, new_run, :slower)])
+  })
+}
+
+test "and a fresh preview doesn't open after Cancel, or in place of another run's" {
+  set_time_limit(2m)
+  play(() => check_steps([
+    :send(:chosen, :fine, :at_once),
+    :save_too_late(is_save_slow: each(true, false), pace: :slow),
+    each(Step.cancel, Step.send(:dropped, :fine, :at_once)),
+  ]))
 }
