@@ -33,6 +33,23 @@ view LoadScreen(id: Text) at "/releases/{id}/load" in Shell {
 // confirmed is what was read. `is_fresh` says that it replaced one that had gone out of date.
 data Offer { text: Text, file_name: Text?, shorten: Bool, preview: Preview, is_fresh: Bool }
 
+// A run's output: files that are yet to be read, or a text.
+type Run = files(List<File>) | read(text: Text, file_name: Text?)
+
+// Returns the text, and the file's name if it has one.
+fn contents_of(run: Run) -> (Text, Text?) {
+  match run {
+    :read(text, file_name) => (text, file_name)
+    :files([file]) => {
+      run_limits.check_size(Files.size(file))
+      text = await Files.read_text(file)
+        else fail calls.invalid("That file couldn't be read as UTF-8 text.")
+      (text, Files.name(file))
+    }
+    :files(_) => fail calls.invalid("Load one file at a time.")
+  }
+}
+
 view Loader(id: Text, release_name: Text) {
   var pasted = ""
   var offer: Offer? = none
@@ -40,29 +57,20 @@ view Loader(id: Text, release_name: Text) {
   // The box shows this only while its preview is on its way, so it goes back if that never comes.
   var wants_shortened = false
 
-  fn try_out(text: Text, file_name: Text?, shorten: Bool = false, is_fresh: Bool = false) {
+  // Every preview comes through here, so a new one stops any that's on its way, and nothing is
+  // heard of that.
+  action try_out(run: Run, shorten: Bool = false, is_fresh: Bool = false) {
+    restart if running
+
+    @wants_shortened = shorten
+    (text, file_name) = await contents_of(run)
     run_limits.check_size(text.size)
     found = await Server.loading.try_out(id, text, shorten: shorten)
     @offer = Offer { text, file_name, shorten, preview: found, is_fresh }
   }
 
-  fn try_files(files: List<File>) {
-    [file] = files else fail calls.invalid("Load one file at a time.")
-    run_limits.check_size(Files.size(file))
-    text = await Files.read_text(file)
-      else fail calls.invalid("That file couldn't be read as UTF-8 text.")
-    await try_out(text, Files.name(file))
-  }
-
-  action preview_again(shown: Offer, shorten: Bool) {
-    restart if running
-
-    @wants_shortened = shorten
-    await try_out(shown.text, shown.file_name, shorten: shorten)
-  }
-
   fn cancel() {
-    preview_again.stop()
+    try_out.stop()
     @offer = none
   }
 
@@ -76,7 +84,11 @@ view Loader(id: Text, release_name: Text) {
       shorten: shown.shorten,
     ) catch e {
       if e.code is not some("changed_elsewhere" | "has_problem") { fail e }
-      await try_out(shown.text, shown.file_name, shorten: shown.shorten, is_fresh: true)
+
+      // They may have canceled meanwhile, and chosen another run.
+      if @offer != shown { return }
+      try_out(:read(shown.text, shown.file_name), shorten: shown.shorten, is_fresh: true)
+      await until not try_out.running
       return
     }
 
@@ -93,9 +105,9 @@ view Loader(id: Text, release_name: Text) {
       preview={shown.preview}
       file_name={shown.file_name}
       release_name={release_name}
-      is_ticked={if preview_again.running { @wants_shortened } else { shown.shorten }}
-      is_behind={preview_again.running}
-      on.shorten={preview_again(shown, value)}
+      is_ticked={if try_out.running { @wants_shortened } else { shown.shorten }}
+      is_behind={try_out.running}
+      on.shorten={try_out(:read(shown.text, shown.file_name), shorten: value)}
       on.cancel={cancel()}
       on.confirm={await confirm(shown)}
     />
@@ -104,17 +116,20 @@ view Loader(id: Text, release_name: Text) {
       <div class="wide stack">
         // The field stays outside this, since cells that are pasted may bring a picture of
         // themselves.
-        <uploads.DropZone class="empty run-file" on.files={await try_files(value)}>
-          <uploads.FileButton multiple={false} on.files={await try_files(value)}>
+        <uploads.DropZone class="empty run-file" on.files={try_out(:files(value))}>
+          <uploads.FileButton multiple={false} on.files={try_out(:files(value))}>
             <Icon name={icons.file_up}/>"Choose a file"
           </uploads.FileButton>
         </uploads.DropZone>
-        <form key={id} on.submit={await try_out(@pasted, none)}>
+        <form key={id} on.submit={try_out(:read(@pasted, none))}>
           <label>
             "Or paste a run's output"
             <textarea class="run-text" spellcheck="false" value={edit @pasted}></textarea>
           </label>
-          <footer><button class="primary">"Preview"</button></footer>
+          <footer class="row">
+            if try_out.running { <span class="muted">"Reading…"</span> }
+            <button class="primary">"Preview"</button>
+          </footer>
         </form>
       </div>
       <FormatHelp/>
