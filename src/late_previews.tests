@@ -68,6 +68,16 @@ test "nor does it untick a newer text's box, or open after that's canceled" {
   })
 }
 
+test "nor does it take the place of a file that's being picked" {
+  play(() => {
+    (_, tab) = waiting_for_old_file(small_yard(), :chosen)
+    tab.click("Choose a file")
+    wait(5s)
+    choose(tab, "new.csv", "Hull,8025")
+    expect rows_of(tab) == ["Hull | 1 | None | 8025 t | New Outside tolerance"]
+  })
+}
+
 // The server refuses too many lines, and the page too many bytes.
 type Run = fine | too_many_lines | too_many_bytes
 type Pace = slow | slower | at_once | lost
