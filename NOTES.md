@@ -73,7 +73,7 @@ None.
 - A line that names no case, or a retired one, is skipped, whatever else it holds.
 - A loaded number is written as for typing, in up to 40 characters, but may have a D or d exponent and any number of decimals. It's rounded to 15, with halves away from zero, or the other way if that would bring it from outside tolerance to within. One that rounds to 1e15 is too large.
 - A number as written is outside a percentage tolerance if it's beyond the rounded-down amount that this allows, even if it's within the exact percentage.
-- Choosing, dropping or sending a run, even one that's then refused, ends the wait for any earlier preview, and so does Cancel. A late reply about that one, even a refusal, changes nothing on the screen.
+- Choosing, dropping or sending a run, even one that's then refused, ends the wait for any earlier preview, and so do Cancel and opening the file chooser. A late reply about that one, even a refusal, changes nothing on the screen.
 - A preview has a box, "Shorten results". Ticking or unticking it previews the same text again, and a fresh preview keeps it as it was. It starts unticked for each text that's chosen or pasted, even after Cancel. Nothing can be saved until the new preview has come, and if it doesn't, the box goes back.
 - Ticked, each result keeps the fewest decimals at which one step in the last place is at most a thousandth of the amount that its case's tolerance allows today: 2 for ± 10, 3 for ± 9.99, and none for ± 1000 or more. If that would take more than 15, the line is loaded as if unticked.
 - A shortened result is rounded once, from the number as written, with halves away from zero, or the other way if that would take it into or out of tolerance. So at 8000 ± 10, 8010.004 gives 8010.01. It's marked as rounded if it differs from what was written, and is too large if it comes to 1e15.

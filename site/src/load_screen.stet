@@ -117,7 +117,12 @@ view Loader(id: Text, release_name: Text) {
         // The field stays outside this, since cells that are pasted may bring a picture of
         // themselves.
         <uploads.DropZone class="empty run-file" on.files={try_out(:files(value))}>
-          <uploads.FileButton multiple={false} on.files={try_out(:files(value))}>
+          // A preview that came while the chooser was open would remove this, and lose the pick.
+          <uploads.FileButton
+            multiple={false}
+            on.click={try_out.stop()}
+            on.files={try_out(:files(value))}
+          >
             <Icon name={icons.file_up}/>"Choose a file"
           </uploads.FileButton>
         </uploads.DropZone>
