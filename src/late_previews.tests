@@ -60,6 +60,7 @@ test "nor does it untick a newer text's box, or open after that's canceled" {
       wait(5s)
       expect tab.is_checked("Shorten results")
       expect rows_of(tab) == ["Hull | 1 | None | 8025.68 t | New Rounded Outside tolerance"]
+      expect tab.is_enabled("Save results") and tab.attribute("Save results", "aria-busy") is none
     } else {
       tab.click("Cancel")
       wait(5s)
