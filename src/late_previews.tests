@@ -107,6 +107,10 @@ type Due = nothing | preview_of(Int) | refusal
 fn check_shown(tab: BrowserTab, due: Due, is_settled: Bool = false) {
   previewed = if tab.is_visible("Save results") { tab.texts(css("tbody td"))[3] } else { "" }
   is_refused = tab.screen().contains("That's over")
+
+  // A button is pale if it has aria-busy at all, so one that can be pressed mustn't.
+  expect tab.count(css("button[aria-busy]")) == 0
+    or not is_settled and tab.is_disabled("Shorten results")
   match due {
     :nothing => expect previewed == "" and not is_refused
     :refusal => expect previewed == "" and (is_refused or not is_settled)
