@@ -80,6 +80,7 @@ None.
 - An empty result, or NaN, Inf or Infinity with any sign or capitals, clears the case's result. If it had none, the line is "unchanged". A case that no line names keeps its result and its source.
 - These stop the whole load: any other result, a number that's too large, too few or too many fields, a second line for a case, a unit that's neither empty nor exactly the case's, and a text that names no case in use. So does a name that a case in use shares with a look-alike in an old log.
 - The preview lists the problems, then the skipped lines, then each other line as new, unchanged, replacing or clearing, and then the cases that would have no result. It marks what's rounded or outside tolerance, and says whether the release would pass.
+- "Save results" is only pale while it can't be pressed.
 - Confirming saves nothing, and gives a fresh preview, if a line now has a problem, has begun or ceased to be skipped, or has another case, unit, old result, new result or mark. Renaming a case that its line still names doesn't stop a load, and nor does a new answer or tolerance that leaves the new result and its marks the same.
 - The open release and each verdict mark each result that they list as typed or loaded, and count each kind. A loaded one, even if it was unchanged, has who last loaded it, when, the number as written, and the first 80 characters of the file's name or "pasted".
 - Typing the number that's already there changes nothing, so it stays loaded. A correction makes a result typed from that verdict on, even if a later one puts the loaded number back. Judging again keeps the sources. Results in older logs are typed.

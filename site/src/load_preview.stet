@@ -46,7 +46,7 @@ pub view LoadPreview(
       <button
         class="primary"
         disabled={@has_problems or is_behind}
-        aria-busy={save.running}
+        aria-busy={if save.running { true } else { none }}  // Even "false" would make it pale.
         on.click={save()}
       >
         "Save results"
