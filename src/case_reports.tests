@@ -183,7 +183,7 @@ test "a case keeps a result that failed a release, though that's judged again wi
 }
 
 // One attribute of each element of a kind in a chart, from left to right.
-fn drawn(tab: BrowserTab, kind: Str, name: Str) -> List<Text> {
+pub fn drawn(tab: BrowserTab, kind: Str, name: Str) -> List<Text> {
   List.filled_by(tab.count(css(kind)), i => {
     tab.attribute(css("svg > :nth-child({i + 1} of {kind})"), name) else "none"
   })
