@@ -18,6 +18,21 @@ pub fn Column.is_outside(self) -> Bool { @value is some(value) and not @target.a
 pub data Plot { columns: List<Column>, reach: Difference }
 
 pub fn plot_of(drift: Drift, today: Target, baseline: Baseline) -> Plot {
+  spec tolerance = today.allowance()
+  spec distances = result.columns.filter_map(column => column.offset()?.size())
+  spec steps = result.columns.filter_map(column => column.step?.size())
+  spec newest = distances.last() else 0
+  spec stop = max(tolerance * 3, newest)
+
+  // Today's band and the newest result are always on the scale, and nothing stretches it past its
+  // stop.
+  claim result.reach >= tolerance and result.reach >= newest
+  claim if stop > 0 { result.reach <= stop }
+
+  // Nothing is left off a scale that could be longer. One with no stop just fits all of it.
+  claim result.reach == stop or every size in distances + steps { size <= result.reach }
+  claim if stop == 0 { result.reach == 1 or (distances + steps).has(result.reach) }
+
   var columns = List<Column>()
   for point in drift.points {
     target = if baseline is :today { today } else { point.target }
