@@ -32,6 +32,7 @@ None.
 18. A shortened result's source still has the number just as the run wrote it.
 19. A typed number is saved under the case that was clicked or tapped, and no other, however it's left, unless it's canceled or the screen says that it was refused.
 20. A preview is always of the file or text that was chosen last.
+21. An earlier tolerance never stretches a chart's scale past three of today's.
 
 ## Other rules
 - Each person has one role at a time, so an admin isn't an architect. An admin may change someone's role or invite a second account of their own, and the log shows neither.
@@ -61,7 +62,8 @@ None.
 - Each part of today's distance from today's answer goes to the release that last carried the result across it. So a mistake that was reverted isn't blamed, and a release that overshot the answer is blamed for the part beyond it, even if it ended up closer: going from 20 under to 1 over earns all of the drift.
 - "Most of the drift" is the fewest releases whose shares make more than half. Of two equal shares, the later release's comes first. Across cases, a share is weighed against its case's tolerance, or against its whole drift if the tolerance is zero.
 - "Releases behind the drift" leaves out first results, so its order, percentages, counts of cases and "most of the drift" are of what releases added. A separate line gives the part of all the weighed drift that was already there, unless none was. If that's all of it, no release is listed. A case's own shares include its first result, and its card on the overview says that this was already there.
-- A chart's scale stops at three tolerances, or at the newest result if that's further out. An arrow marks a result beyond it. The overview draws each case's last 12 releases.
+- A chart's scale is just long enough for its results, steps and bands, but stops at three of today's tolerances, or at the newest result if that's further out. If both are zero, it fits the results and steps. A band that's wider than that stop doesn't lengthen the scale, and is cut off at the chart's edge, with no lines for its limits.
+- An arrow marks a result beyond the scale, and is colored as a failure only if that's outside the tolerance that it's drawn against. The overview draws each case's last 12 releases.
 - Every name under a chart stays inside its card and clear of its neighbors. The last point is always named, and earlier ones where there's room. A name that doesn't fit is cut short, and its point's tip has it whole.
 - At 1280 pixels wide, a release's table shows every digit, "Tolerance used" and the button that corrects a result, with no scrolling sideways. On any screen, each figure above a case's chart is whole, on one line and inside the screen. Where numbers are too long for that, their type gets smaller, and none is cut short.
 - Nothing limits the size of the log. README.md has the sizes at which it's known to work.

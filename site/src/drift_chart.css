@@ -18,7 +18,8 @@ text { fill: var(--muted-foreground); text-anchor: middle; font-variant-numeric:
 .small-chart .mark { r: 3.5px }
 .small-chart .mark.outside { r: 4.5px }
 .crowded .mark, .crowded .mark.outside { r: 2.5px; stroke: none }
-.symbol { fill: var(--destructive); font-weight: 700; font-size: 1.1em }
+.symbol { fill: var(--chart-1); font-weight: 700; font-size: 1.1em }
+.symbol.outside, .symbol.missing { fill: var(--destructive) }
 .hover { fill: transparent }
 .hover:hover { fill: color-mix(in oklab, var(--foreground) 5%, transparent) }
 

@@ -45,12 +45,16 @@ pub view DriftChart(plot: Plot, unit: Str, label: Str, is_small: Bool = false) {
 
 view Band(plot: Plot, index: Int) {
   column = plot.columns[index]
-  (top, bottom) = (plot.y(column.target.allowance()), plot.y(-column.target.allowance()))
+  allowance = column.target.allowance()
+  is_cut_off = plot.is_off_scale(allowance)
+  (top, bottom) = if is_cut_off { (0.0, 100.0) } else { (plot.y(allowance), plot.y(-allowance)) }
   (left, right) = (plot.x(index, across: 0.0), plot.x(index, across: 1.0))
 
   <rect class="band" x="{left}%" width="{right - left}%" y="{top}%" height="{bottom - top}%"/>
-  <line class="limit" x1="{left}%" x2="{right}%" y1="{top}%" y2="{top}%"/>
-  <line class="limit" x1="{left}%" x2="{right}%" y1="{bottom}%" y2="{bottom}%"/>
+  if not is_cut_off {
+    <line class="limit" x1="{left}%" x2="{right}%" y1="{top}%" y2="{top}%"/>
+    <line class="limit" x1="{left}%" x2="{right}%" y1="{bottom}%" y2="{bottom}%"/>
+  }
   if column.is_revised {
     <line class="revision" x1="{left}%" x2="{left}%" y1="0" y2="100%"/>
     <text class="revision-name" class.near-edge={left > 90.0} x="{left}%" y="-4">"New answer"</text>
@@ -90,9 +94,15 @@ view Mark(plot: Plot, index: Int) {
   x = plot.x(index)
 
   match column.offset() {
-    none => <text class="symbol" x="{x}%" y="50%" dy="0.35em">"✕"</text>
+    none => <text class="symbol missing" x="{x}%" y="50%" dy="0.35em">"✕"</text>
     some(offset) if plot.is_off_scale(offset) => {
-      <text class="symbol" x="{x}%" y="{plot.y(offset)}%" dy="0.35em">
+      <text
+        class="symbol"
+        class.outside={column.is_outside()}
+        x="{x}%"
+        y="{plot.y(offset)}%"
+        dy="0.35em"
+      >
         if offset > 0 { "▲" } else { "▼" }
       </text>
     }

@@ -58,17 +58,19 @@ pub fn plot_of(drift: Drift, today: Target, baseline: Baseline) -> Plot {
     })
   }
 
-  Plot { reach: reach_of(columns), columns }
+  Plot { reach: reach_of(columns, today.allowance()), columns }
 }
 
-// One wild result long ago mustn't flatten the creep since, so the scale stops at three tolerances,
-// or at the newest result if that's further out.
-fn reach_of(columns: [Column]) -> Difference {
+// One wild result or loose tolerance long ago mustn't flatten the creep since, so the scale stops
+// at three of today's tolerances, or at the newest result if that's further out.
+fn reach_of(columns: [Column], tolerance: Difference) -> Difference {
   offsets = columns.filter_map(column => column.offset()?.size())
   steps = columns.filter_map(column => column.step?.size())
-  widest = columns.map(column => column.target.allowance()).max() else 0
-  largest = max(widest, (offsets + steps).max() else 0)
-  cap = max(widest * 3, offsets.last() else 0)
+  cap = max(tolerance * 3, offsets.last() else 0)
+
+  // A band that would be cut off anyway doesn't lengthen the scale.
+  bands = columns.map(column => column.target.allowance()).filter(band => band <= cap)
+  largest = max(tolerance, (bands + offsets + steps).max() else 0)
   max(1, if cap == 0 { largest } else { min(largest, cap) })
 }
 

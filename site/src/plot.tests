@@ -36,6 +36,17 @@ test "a case with no tolerance can still be drawn" {
     == [6.0, 50.0]
 }
 
+test "an earlier band only lengthens the scale if it fits within three of today's tolerances" {
+  expect ["30", "31"].map(earlier => {
+    plot_of(drift_with(["105"], earlier), target("100", "10"), :as_judged).tick_texts()
+  }) == ["+30 +10 0 -10 -30", "+10 0 -10"]
+}
+
+test "with no tolerance today and an exact result, the scale fits the results and not their band" {
+  plot = plot_of(drift_with(["102", "100"], "1000"), target("100", "0"), :as_judged)
+  expect plot.tick_texts() == "+2 0 -2" and plot.heights() == [6.0, 50.0, 50.0]
+}
+
 test "after a revision, the chart ends with the latest result against the new answer" {
   plot = plot_of(drift_with(["100", "105"]), target("110", "10"), :as_judged)
   expect plot.heights() == [50.0, 28.0, 72.0]
