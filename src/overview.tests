@@ -153,6 +153,32 @@ test "no release is listed unless one has added some drift, however little" {
   })
 }
 
+test "a part of the drift only reads 100% if it's all of it" {
+  (second, card, shares): (Str, Str, List<Text>) = each(
+    ("8002.13", ">99%", ["+2.126 t · >99%", "+0.004 t · <1%"]),
+    ("8002.126", "100%", ["+2.126 t · 100%"]),
+  )
+
+  play(() => {
+    (_, dev, hull) = hull_alone()
+    for i, value in ["8002.126", second] { _ = log_release(dev, "1.{i + 1}", [(hull, value)]) }
+    tab = dev.open_tab("/")
+    expect tab.texts(css(".case-card .footnote"))
+      == ["{card} of the drift was already there in 1.1."]
+    tab.click("Hull")
+    expect tab.texts(css(".share-figure")) == shares
+  })
+}
+
+test "but a percentage of a tolerance is still rounded up to 100%" {
+  play(() => {
+    (_, dev, hull) = hull_alone()
+    for i, value in ["8002.126", "8009.99"] { _ = log_release(dev, "1.{i + 1}", [(hull, value)]) }
+    expect dev.open_tab("/").texts(css(".case-drift"))
+      == ["+9.99 t from the answer, 100% of the tolerance"]
+  })
+}
+
 test "a case with no tolerance is weighed against its whole drift, its first result included" {
   play(() => {
     (ann, dev, hull) = hull_alone()
