@@ -170,6 +170,45 @@ test "a part of the drift only reads 100% if it's all of it" {
   })
 }
 
+// How many of these texts call something 100%.
+fn wholes_in(tab: BrowserTab, selector: Str) -> Int {
+  tab.texts(css(selector)).count(text => text.contains("100%"))
+}
+
+// If these shares make one whole, it's in a row and in the sentence about most of the drift. Two
+// equal ones are both needed for most of it, so there it's only in the sentence.
+fn wholes_among(amounts: [Int]) -> Int {
+  match amounts.filter(amount => amount > 0) {
+    [_] => 2
+    [one, other] if one == other => 1
+    else => 0
+  }
+}
+
+test "nor does any other figure about drift, whatever each release adds" {
+  set_time_limit(2m)
+  play(() => {
+    (_, dev, hull) = hull_alone()
+
+    // In thousandths of a tonne. The drift stays well within the tolerance.
+    amounts: [Int] = [each(0, 1, 2_000), each(0, 1, 2_000), each(0, 2_000), each(0, 1)]
+    for i in 0..amounts.size {
+      _ = log_release(dev, "1.{i}", [(hull, "{8_000_000 + amounts[..i + 1].sum()}e-3")])
+    }
+
+    tab = dev.open_tab("/")
+    (first, added) = (amounts[0], amounts[1..])
+    was_all_there = first > 0 and added.sum() == 0
+    expect wholes_in(tab, ".columns p, .share-figure") == wholes_among(added) + Int(was_all_there)
+
+    // A card has only the sentence, and gives a first result its own figure.
+    is_whole_on_card = was_all_there or first == 0 and wholes_among(added) > 0
+    expect wholes_in(tab, ".case-card p") == Int(is_whole_on_card)
+    tab.click("Hull")
+    expect wholes_in(tab, ".columns p, .share-figure") == wholes_among(amounts)
+  })
+}
+
 test "but a percentage of a tolerance is still rounded up to 100%" {
   play(() => {
     (_, dev, hull) = hull_alone()
