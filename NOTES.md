@@ -62,6 +62,7 @@ None.
 - Each part of today's distance from today's answer goes to the release that last carried the result across it. So a mistake that was reverted isn't blamed, and a release that overshot the answer is blamed for the part beyond it, even if it ended up closer: going from 20 under to 1 over earns all of the drift.
 - "Most of the drift" is the fewest releases whose shares make more than half. Of two equal shares, the later release's comes first. Across cases, a share is weighed against its case's tolerance, or against its whole drift if the tolerance is zero.
 - "Releases behind the drift" leaves out first results, so its order, percentages, counts of cases and "most of the drift" are of what releases added. A separate line gives the part of all the weighed drift that was already there, unless none was. If that's all of it, no release is listed. A case's own shares include its first result, and its card on the overview says that this was already there.
+- On every screen, a part of the drift that would round to 100% without being all of it reads ">99%". A percentage of a tolerance may be rounded up to 100%.
 - A chart's scale is just long enough for its results, steps and bands, but stops at three of today's tolerances, or at the newest result if that's further out. If both are zero, it fits the results and steps. A band that's wider than that stop doesn't lengthen the scale, and is cut off at the chart's edge, with no lines for its limits.
 - An arrow marks a result beyond the scale, and is colored as a failure only if that's outside the tolerance that it's drawn against. The overview draws each case's last 12 releases.
 - Every name under a chart stays inside its card and clear of its neighbors. The last point is always named, and earlier ones where there's room. A name that doesn't fit is cut short, and its point's tip has it whole.

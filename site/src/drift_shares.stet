@@ -23,7 +23,7 @@ pub fn card_shares_text(drift: Drift) -> Text {
   main = drift.shares[..drift.main_count]
   added = main.filter(share => not share.is_first)
   if main.first_where(share => share.is_first) is some(first) and not added.is_empty() {
-    "{percent_text(first.amount, drift.offset)} of the drift was already there in {first.release}, "
+    "{share_text(first.amount, drift)} of the drift was already there in {first.release}, "
       + "and {accounting_for(added.map(share => share.release))} {total_text(added, drift)}."
   } else {
     main_shares_text(drift)
@@ -31,7 +31,13 @@ pub fn card_shares_text(drift: Drift) -> Text {
 }
 
 fn total_text(shares: [Share], drift: Drift) -> Text {
-  percent_text(Difference(shares.sum(share => i128(share.amount))), drift.offset)
+  share_text(Difference(shares.sum(share => i128(share.amount))), drift)
+}
+
+// Rounding never makes a part of the drift look like all of it.
+fn share_text(amount: Difference, drift: Drift) -> Text {
+  rounded = percent_text(amount, drift.offset)
+  if rounded == "100%" and amount < drift.offset.size() { ">99%" } else { rounded }
 }
 
 fn accounting_for(releases: [Text]) -> Text {
@@ -53,16 +59,16 @@ pub view OverallShares(log: Overview) {
     } else if @main.is_empty() {
       <p class="empty">"No release has added any drift."</p>
     } else {
-      <p>
-        "{accounting_for(@names)} {part_text(@main.sum(it => it.part))} of the drift that releases added."
-      </p>
+      most = part_text(@main.sum(it => it.part), is_all: log.main_count == log.contributions.size)
+      <p>"{accounting_for(@names)} {most} of the drift that releases added."</p>
       <ol class="shares">
         for i, contribution in log.contributions if i < max(log.main_count, 4) {
           label = label_of(log, contribution.release_id)
+          part = part_text(contribution.part, is_all: log.contributions.size == 1)
           <ShareRow
             release_id={contribution.release_id}
             release={label.name}
-            figure="{contribution.case_count.with_noun("case", "cases")} · {part_text(contribution.part)}"
+            figure="{contribution.case_count.with_noun("case", "cases")} · {part}"
             length={contribution.part / log.contributions[0].part}
             is_main={i < log.main_count}
             note={label.notes}
@@ -71,8 +77,7 @@ pub view OverallShares(log: Overview) {
       </ol>
     }
     if log.already_there is some(part) {
-      // Beside a list of releases, rounding mustn't make this look like all of it.
-      amount = if part >= 0.995 and not @main.is_empty() { ">99%" } else { part_text(part) }
+      amount = part_text(part, is_all: log.contributions.is_empty())
       <p>"{amount} of all the drift was already there in first results."</p>
     }
     if not @main.is_empty() {
@@ -85,8 +90,16 @@ fn label_of(log: Overview, release_id: Str) -> Label {
   log.releases.first_where(it => it.id == release_id)?.label else panic("every release is listed")
 }
 
-fn part_text(part: F64) -> Text {
-  if part < 0.005 { "<1%" } else { locale.percent(part) }
+// The same as `share_text`, for the drift of all the cases. A float may be 1 without being all of
+// it.
+fn part_text(part: F64, is_all: Bool) -> Text {
+  if part < 0.005 {
+    "<1%"
+  } else if part >= 0.995 and not is_all {
+    ">99%"
+  } else {
+    locale.percent(part)
+  }
 }
 
 // `notes` is by release id.
@@ -102,7 +115,7 @@ pub view CaseShares(drift: Drift, unit: Str, notes: Map<Text, Text>) {
         <ShareRow
           release_id={share.release_id}
           release={share.release}
-          figure="{with_unit(toward(share.amount, drift.offset).signed(), unit)} · {percent_text(share.amount, drift.offset)}"
+          figure="{with_unit(toward(share.amount, drift.offset).signed(), unit)} · {share_text(share.amount, drift)}"
           length={share.amount.to_float() / drift.shares[0].amount.to_float()}
           is_main={i < drift.main_count}
           note={note_on(share, notes)}
