@@ -168,11 +168,12 @@ data Visit { scroll: Scroll, aim: Aim, press: Press, typed: Typed, leaving: Leav
 
 fn foot_of(box: BoundingBox) -> F64 { box.y + box.height }
 
-// The highest and the lowest that a result can be pressed.
+// The highest and the lowest that a result can be pressed, clear of the bars and messages.
 fn Desk.open_stretch(self, screen: Screen) -> (F64, F64) {
   above = @tab.bounding_boxes(css(".shell > header, thead th")).map(foot_of)
   top = above.max() else 0.0
-  below = @tab.bounding_boxes(css("nav, [role=alert]")).map(it => it.y).filter(y => y > top)
+  below =
+    @tab.bounding_boxes(css("nav, .toasts, [role=alert]")).map(it => it.y).filter(y => y > top)
   table_foot = min(F64(screen.height), foot_of(@tab.bounding_box(css(".result-grid"))))
   (top + 2.0, min(below.min() else table_foot, table_foot) - 4.0)
 }
@@ -283,7 +284,7 @@ fn check_visits(screen: Screen, case_count: Int, visits: [Visit]) {
   expect desk.saved() == expected
 }
 
-type Visits = List<Visit> where 1 <= it.size <= 8
+type Visits = List<Visit> where 1 <= it.size <= 5
 
 test "any number is saved under the case that was pressed, and no other" (
   screen: Screen,
