@@ -106,7 +106,7 @@ type Due = nothing | preview_of(Int) | refusal
 // At no time may the screen show anything else, and in the end it has to show that.
 fn check_shown(tab: BrowserTab, due: Due, is_settled: Bool = false) {
   previewed = if tab.is_visible("Save results") { tab.texts(css("tbody td"))[3] } else { "" }
-  is_refused = tab.screen().contains("That's over")
+  is_refused = ["That's over", "changed since the preview"].any(it => tab.screen().contains(it))
 
   // A button is pale if it has aria-busy at all, so one that can be pressed mustn't.
   expect tab.count(css("button[aria-busy]")) == 0
