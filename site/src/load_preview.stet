@@ -12,6 +12,7 @@ pub view LoadPreview(
   release_name: Str,
   is_ticked: Bool,
   is_behind: Bool,
+  is_saving: Bool,
   on.shorten: Bool,
   on.cancel,
   on.confirm,
@@ -20,12 +21,6 @@ pub view LoadPreview(
   live outcome = "{release_name} {if @sheet.passes() { "would" } else { "wouldn't" }} pass."
   live missing = @sheet.standards.filter(it => not @sheet.results.has(it.case_id))
   live has_problems = not preview.problems.is_empty()
-
-  action save() {
-    skip if running
-
-    await on.confirm()
-  }
 
   <p class="muted prose">
     "This is a preview of {file_name else "the pasted text"}. Nothing is saved yet."
@@ -46,8 +41,8 @@ pub view LoadPreview(
       <button
         class="primary"
         disabled={@has_problems or is_behind}
-        aria-busy={if save.running { true } else { none }}  // Even "false" would make it pale.
-        on.click={save()}
+        aria-busy={if is_saving { true } else { none }}  // Even "false" would make it pale.
+        on.click={on.confirm()}
       >
         "Save results"
       </button>
@@ -60,7 +55,7 @@ pub view LoadPreview(
         aria-describedby="shorten-hint"
         data-never-store=""
         checked={is_ticked}
-        disabled={save.running}
+        disabled={is_saving}
         on.change={on.shorten(checked)}
       />
       "Shorten results"

@@ -74,7 +74,10 @@ view Loader(id: Text, release_name: Text) {
     @offer = none
   }
 
-  fn confirm(shown: Offer) {
+  // This isn't the preview's own action, since a refusal would then be shown even after Cancel.
+  action confirm(shown: Offer) {
+    skip if running
+
     // allow(unchecked-edit): This is just what the preview showed.
     await Server.loading.load(
       id,
@@ -107,9 +110,10 @@ view Loader(id: Text, release_name: Text) {
       release_name={release_name}
       is_ticked={if try_out.running { @wants_shortened } else { shown.shorten }}
       is_behind={try_out.running}
+      is_saving={confirm.running}
       on.shorten={try_out(:read(shown.text, shown.file_name), shorten: value)}
       on.cancel={cancel()}
-      on.confirm={await confirm(shown)}
+      on.confirm={confirm(shown)}
     />
   } else {
     <div class="columns">
