@@ -2,18 +2,13 @@
 import test_tabs { BrowserTab, css }
 import server/scenarios { wait }
 import ./cases { adding_case, revise }
+import ./helpers/screens { drawn, retirements_on, rows_of }
 import ./main { play }
 import ./people { invited }
 import ./releases { Yard, log_release, open_release, small_yard }
 import ./judging { judging_again_as_shown }
 
 with scenarios, test_tabs
-
-// Each row of a table, with bars between its cells.
-pub fn rows_of(tab: BrowserTab) -> List<Text> {
-  width = tab.count(css("thead th"))
-  tab.texts(css("tbody td, tbody th")).chunks(width).map(cells => cells.join(" | "))
-}
 
 // The hull creeps from 8001 to 8011, past its limit of 8010. The tank jumps, and is put right.
 // Release 1.4 is still open, so its results mustn't count.
@@ -138,9 +133,6 @@ test "an architect renames a case, retires it and brings it back" {
   })
 }
 
-// The lines of each entry in a case's list of retirements.
-pub fn retirements_on(tab: BrowserTab) -> List<Text> { tab.texts(css(".retirements li div > *")) }
-
 test "a case lists every retirement and return, newest first, once it has had one" {
   play(() => {
     (Yard { ann, hull, .. }, (bea, _)) = (small_yard(), invited("bea", :architect))
@@ -179,13 +171,6 @@ test "a case keeps a result that failed a release, though that's judged again wi
     expect tab.texts(css("h1 .badge")) == ["Out of tolerance"]
     expect rows_of(tab)
       == ["1.1 | 8000 ± 10 t | 8500 | +500 | +500 | 5000%", "1.0 | 8000 ± 10 t | 8000 |  | 0 | 0%"]
-  })
-}
-
-// One attribute of each element of a kind in a chart, from left to right.
-pub fn drawn(tab: BrowserTab, kind: Str, name: Str) -> List<Text> {
-  List.filled_by(tab.count(css(kind)), i => {
-    tab.attribute(css("svg > :nth-child({i + 1} of {kind})"), name) else "none"
   })
 }
 

@@ -1,8 +1,8 @@
 // A chart whose case once had a much looser tolerance, on the overview and on the case's screen.
-import test_tabs { BoundingBox, BrowserTab, css }
+import test_tabs { css }
 import server/scenarios { TestClient }
-import ./case_reports { drawn }
 import ./cases { adding_case, revise }
+import ./helpers/screens { drawn, foot_of }
 import ./main { play }
 import ./people { invited }
 import ./releases { log_release }
@@ -22,8 +22,6 @@ fn tightened_after(first: Str) -> (TestClient, Text) {
 
   (dev, hull)
 }
-
-fn foot_of(box: BoundingBox) -> F64 { box.y + box.height }
 
 test "an earlier, wider band is cut off, so the creep since can be seen" {
   play(() => {

@@ -2,11 +2,9 @@
 import test_tabs { BrowserTab, css }
 import server/scenarios { wait }
 import ../share/number { number }
-import ./case_reports { rows_of }
-import ./load_screen { choose }
+import ./helpers/screens { choose, rows_of, source_on }
 import ./main { play }
 import ./releases { Entry, Yard, open_release, sheet_of, small_yard }
-import ./source { source_on }
 
 with scenarios, test_tabs
 

@@ -1,26 +1,13 @@
 // The screen that loads a run, read back against previews that were worked out by hand.
 import test_tabs { BrowserTab, css }
-import server/scenarios { TestClient, wait }
-import ./case_reports { rows_of }
+import server/scenarios { wait }
 import ./cases { adding_case, restoring, set_output_name }
+import ./helpers/screens { choose, marks_on, previewing, rows_of, source_on }
 import ./loading { LoadingYard, eves_lines, loaded_yard, run_csv, yard_to_load }
 import ./main { play }
 import ./releases { discarding_as_shown, judging_as_shown }
-import ./source { marks_on, source_on }
 
 with scenarios, test_tabs
-
-pub fn previewing(developer: TestClient, id: Str, text: Str) -> BrowserTab {
-  tab = developer.open_tab("/releases/{id}/load")
-  tab.type("Or paste a run's output", text)
-  tab.click("Preview")
-  tab
-}
-
-pub fn choose(tab: BrowserTab, name: Str, contents: [u8]) {
-  tab.add_file(name, "text/csv", contents)
-  tab.type(css("input[type=file]"), name)
-}
 
 // All that the preview says outside its table, in order.
 fn words_on(tab: BrowserTab) -> List<Text> {

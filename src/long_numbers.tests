@@ -1,8 +1,8 @@
 // Long results on the screens that show them, as a real browser lays them out.
 import test_tabs { BrowserTab, css }
 import server/scenarios
-import ./case_reports { rows_of }
 import ./cases { adding_case, revise }
+import ./helpers/screens { rows_of }
 import ./loading { loading_as_shown }
 import ./main { play }
 import ./releases { Yard, judging_as_shown, log_release, open_release, small_yard }

@@ -3,13 +3,13 @@ import test_tabs
 import server/scenarios { TestClient, anonymous, checkpoint }
 import ./account { joined }  // so that stet eval has it
 import ./account { mailed_code, signed_in }
-import ./case_reports { retirements_on }
+import ./helpers/screens { marks_on, retirements_on, verdict_at }
 import ./judging { correcting }
 import ./loading { loading_as_shown }
-import ./release_reports { verdict_at }
 import ./releases { open_release, shown }
 import ./reset
-import ./source { marks_on }
+import ./case_reports
+import ./release_reports
 
 // Starts the server and runs a scene.
 pub fn play(scene: fn()) { play_with_files([], scene) }

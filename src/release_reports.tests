@@ -1,9 +1,10 @@
 // The screens about releases, read back against figures that were worked out by hand.
 import calls { Edit }
-import test_tabs { BrowserTab, css, open_blank_tab }
-import server/scenarios { TestClient, becomes_true, wait }
-import ./case_reports { drifting_yard, retirements_on, rows_of }
+import test_tabs { css, open_blank_tab }
+import server/scenarios { becomes_true, wait }
+import ./case_reports { drifting_yard }
 import ./cases { adding_case, restoring, revise }
+import ./helpers/screens { enter, result_cell, retirements_on, rows_of, verdict_at }
 import ./judging { correcting, judging_again_as_shown }
 import ./main { play }
 import ./people { invited }
@@ -45,17 +46,6 @@ test "a developer starts a release, but not under a name that's taken" {
     tab.visit("/releases")
     expect rows_of(tab)[0] == "1.1 | Open | 2 missing | A finer mesh | dev, Mar 1, 2027"
   })
-}
-
-// The cell for a case's result in an open release, where the first case is 1.
-pub fn result_cell(row: Int) -> Text {
-  css("tbody tr:nth-child({row} of :has(.result-cell)) .result-cell")
-}
-
-pub fn enter(tab: BrowserTab, row: Int, text: Str) {
-  tab.double_click(result_cell(row))
-  tab.type(css("tbody input"), text)
-  tab.press("enter")
 }
 
 test "a developer types results, sees them against both marks, and records a pass" {
@@ -346,12 +336,6 @@ test "a developer has the newest release judged again once its answer is revised
     expect rows_of(tab)[0]
       == "Hull | 8011 | Typed | 8008 | +3 | 8000 ± 10 t now 8006 ± 10 t | +11 | 110%"
   })
-}
-
-// What a verdict's screen says of its outcome, and then of each retired case that it left out.
-pub fn verdict_at(reader: TestClient, address: Str) -> List<Text> {
-  tab = reader.open_tab(address)
-  tab.texts(css(".alert p, .left-out li div > *"))
 }
 
 test "the question before a first verdict counts the retired cases, if there are any" {

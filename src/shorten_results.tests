@@ -1,13 +1,11 @@
 // The preview's box that shortens results, read back against numbers that were worked out by hand.
 import test_tabs { BrowserTab, css }
 import server/scenarios { TestClient, wait }
-import ./case_reports { rows_of }
 import ./cases { adding_case, revise }
-import ./load_screen { previewing }
+import ./helpers/screens { marks_on, previewing, rows_of, source_on }
 import ./main { play }
 import ./people { invited }
 import ./releases { entering, judging_as_shown, open_release, sheet_of, shown }
-import ./source { marks_on, source_on }
 import ./spreadsheet
 
 with scenarios, test_tabs

@@ -1,24 +1,14 @@
 // What the screens say of where results came from.
-import test_tabs { BrowserTab, css }
+import test_tabs { css }
 import server/scenarios { wait }
 import ./cases { restoring, revise }
+import ./helpers/screens { enter, marks_on, source_on }
 import ./judging { correcting, judging_again_as_shown }
 import ./loading { LoadingYard, loaded_yard, loading_as_shown }
 import ./main { play }
-import ./release_reports { enter }
 import ./releases { judging_as_shown }
 
 with scenarios, test_tabs
-
-// The count, and then each row's mark.
-pub fn marks_on(tab: BrowserTab) -> List<Text> { tab.texts(css(".source-counts, td.source-cell")) }
-
-pub fn source_on(tab: BrowserTab, case_name: Str) -> Text {
-  tab.click("Loaded: source of {case_name}")
-  shown = tab.texts(css("dialog h2, dialog dd")).join(" | ").replace("\u{202f}", " ")
-  tab.click("Close")
-  shown
-}
 
 test "the open release marks and counts its results, and anyone can see where one came from" {
   play(() => {

@@ -3,9 +3,9 @@
 import test_tabs { BoundingBox, BrowserTab, css, open_blank_tab }
 import server/scenarios { TestClient, wait }
 import ./cases { adding_case, restoring }
+import ./helpers/screens { foot_of, result_cell }
 import ./main { play }
 import ./people { invited }
-import ./release_reports { result_cell }
 import ./releases { Yard, open_release, sheet_of, small_yard }
 
 with scenarios, test_tabs
@@ -165,8 +165,6 @@ table Typed | fraction: Str      | is_number: Bool {
 type Leaving = next_press | enter | escape | tab | press_outside | back_and_forward
 
 data Visit { scroll: Scroll, aim: Aim, press: Press, typed: Typed, leaving: Leaving }
-
-fn foot_of(box: BoundingBox) -> F64 { box.y + box.height }
 
 // The highest and the lowest that a result can be pressed, clear of the bars and messages.
 fn Desk.open_stretch(self, screen: Screen) -> (F64, F64) {
