@@ -4,16 +4,17 @@ import server/scenarios { anonymous }
 import server/two_worlds
 import ../share/target { target }
 import ./account { joined, signed_in }
-import ./judging { correcting, judging_again_as_shown }
-import ./loading { loading_as_shown }
+import ./case_reports
+import ./cases
+import ./helpers/requests {
+  adding_case, correcting, discarding_as_shown, entering, judging_again_as_shown, judging_as_shown,
+  loading_as_shown, log_release, open_release,
+}
+import ./loading
 import ./main { play }
 import ./people { invited }
 import ./release_reports
-import ./releases {
-  discarding_as_shown, entering, judging_as_shown, log_release, open_release, small_yard,
-}
-import ./cases { adding_case }
-import ./case_reports
+import ./releases { small_yard }
 
 // Everyone who is let in shares one log, so this tests the roles. It finds each export by itself.
 test "each role is refused whatever isn't its to do" with scenarios {

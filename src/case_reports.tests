@@ -1,12 +1,12 @@
 // The screens about cases, read back against figures that were worked out by hand.
 import test_tabs { BrowserTab, css }
 import server/scenarios { wait }
-import ./cases { adding_case, revise }
+import ./cases
+import ./helpers/requests { adding_case, judging_again_as_shown, log_release, open_release, revise }
 import ./helpers/screens { drawn, retirements_on, rows_of }
 import ./main { play }
 import ./people { invited }
-import ./releases { Yard, log_release, open_release, small_yard }
-import ./judging { judging_again_as_shown }
+import ./releases { Yard, small_yard }
 
 with scenarios, test_tabs
 

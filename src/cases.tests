@@ -1,45 +1,13 @@
-import calls { ExportCall }
 import tasks
 import test_tabs { css }
-import server/scenarios { TestClient, anonymous }
+import server/scenarios { anonymous }
 import ../share/target { target }
 import ./case_reports
+import ./helpers/requests { adding_case, restoring, retirement_lines, revise, set_output_name }
 import ./main { play }
 import ./people { invited }
 
 with scenarios
-
-pub fn adding_case(name: Str, answer: Str, tolerance: Str, unit: Str = "t") -> ExportCall<Text> {
-  Server.cases.add(Details { name, unit }, target(answer, tolerance), "By hand")
-}
-
-pub fn revise(architect: TestClient, id: Str, answer: Str, tolerance: Str) {
-  change =
-    Edit.of(architect.send(Server.case_reports.one(id)).summary.target, target(answer, tolerance))
-  _ = architect.send(Server.cases.revise_answer(id, change, "Checked again"))
-}
-
-// An empty one removes it.
-pub fn set_output_name(architect: TestClient, id: Str, output_name: Str) {
-  details = architect.send(Server.case_reports.one(id)).summary.details
-  _ = architect.send(Server.cases.describe(id, Edit.of(details, Details {
-    ..details,
-    output_name,
-  })))
-}
-
-pub fn restoring(architect: TestClient, id: Str) -> ExportCall<()> {
-  retirement = architect.send(Server.case_reports.one(id)).retirement else panic("it's retired")
-  Server.cases.restore(id, Seen.of(retirement.byline.at))
-}
-
-// A case's retirements and returns, newest first.
-pub fn retirement_lines(reader: TestClient, id: Str) -> List<Text> {
-  reader.send(Server.case_reports.one(id)).retirements.map(entry => match entry {
-    :retired(it) => "{it.byline.name} retired it: {it.reason}"
-    :brought_back(byline) => "{byline.name} brought it back"
-  })
-}
 
 test "two cases can't have one name, however it's spelled" {
   play(() => {

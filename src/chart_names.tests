@@ -1,9 +1,10 @@
 // The releases' names under a chart, as a real browser lays them out.
 import test_tabs { BrowserTab, css }
 import server/scenarios
+import ./cases
+import ./helpers/requests { log_release, revise }
 import ./main { play }
-import ./releases { Yard, log_release, small_yard }
-import ./cases { revise }
+import ./releases { Yard, small_yard }
 
 with scenarios, test_tabs
 

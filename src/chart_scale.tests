@@ -1,11 +1,10 @@
 // A chart whose case once had a much looser tolerance, on the overview and on the case's screen.
 import test_tabs { css }
 import server/scenarios { TestClient }
-import ./cases { adding_case, revise }
+import ./helpers/requests { adding_case, log_release, revise }
 import ./helpers/screens { drawn, foot_of }
 import ./main { play }
 import ./people { invited }
-import ./releases { log_release }
 import ./release_reports
 
 with scenarios, test_tabs

@@ -3,18 +3,19 @@ import server/scenarios { TestClient }
 import ../share/number { Number }
 import ../share/sheet { Sheet }
 import ./case_reports
-import ./cases { adding_case, restoring, retirement_lines, revise }
+import ./cases
 import ./condition { Condition }
 import ./drift_model { Reading, Track, main_count, overall_shares, tenths }
-import ./judging { correcting, judging_again_as_shown }
-import ./loading { loading_as_shown }
+import ./helpers/requests {
+  adding_case, correcting, discarding_as_shown, judging_again_as_shown, judging_as_shown,
+  loading_as_shown, log_release, open_release, restoring, retirement_lines, revise, shown,
+  verdicts_on,
+}
 import ./main { play }
 import ./overview
 import ./people { invited }
 import ./release_reports
-import ./releases {
-  Entry, discarding_as_shown, judging_as_shown, log_release, open_release, shown, verdicts_on,
-}
+import ./releases { Entry }
 
 // The numbers are small, so that results often land on a limit.
 type Small = Int where -2 <= it <= 2

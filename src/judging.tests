@@ -2,27 +2,18 @@
 import calls { Edit, ExportCall }
 import tasks
 import server/scenarios { TestClient }
-import ../share/number { number }
 import ../share/target { target }
-import ./cases { adding_case, restoring, revise }
+import ./cases
+import ./helpers/requests {
+  adding_case, correcting, judging_again_as_shown, judging_as_shown, log_release, open_release,
+  restoring, revise, sheet_of, shown, verdicts_on,
+}
 import ./main { play }
 import ./people { invited }
 import ./reference_case { Details }
-import ./releases {
-  Yard, judging_as_shown, log_release, open_release, sheet_of, shown, small_yard, verdicts_on,
-}
+import ./releases { Yard, small_yard }
 
 with scenarios
-
-pub fn correcting(id: Str, verdict_number: Int, case_id: Str, value: Str) -> ExportCall<()> {
-  Server.judging.correct(id, Seen.of(verdict_number), case_id, number(value), "A typo")
-}
-
-pub fn judging_again_as_shown(developer: TestClient, id: Str) -> ExportCall<()> {
-  found = shown(developer, id)
-  seen = Retrial { sheet: found.todays_sheet, left_out_count: found.todays_left_out_count }
-  Server.judging.judge_again(id, Seen.of(seen))
-}
 
 // The sheet of a release once the hull's answer has been revised to 8100.
 fn with_revised_hull(take sheet: Sheet) -> Seen<Retrial> {

@@ -2,9 +2,10 @@
 import test_tabs { BrowserTab, css }
 import server/scenarios { wait }
 import ../share/number { number }
+import ./helpers/requests { open_release, sheet_of }
 import ./helpers/screens { choose, rows_of, source_on }
 import ./main { play }
-import ./releases { Entry, Yard, open_release, sheet_of, small_yard }
+import ./releases { Entry, Yard, small_yard }
 
 with scenarios, test_tabs
 

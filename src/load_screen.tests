@@ -1,11 +1,12 @@
 // The screen that loads a run, read back against previews that were worked out by hand.
 import test_tabs { BrowserTab, css }
 import server/scenarios { wait }
-import ./cases { adding_case, restoring, set_output_name }
+import ./helpers/requests {
+  adding_case, discarding_as_shown, judging_as_shown, restoring, set_output_name,
+}
 import ./helpers/screens { choose, marks_on, previewing, rows_of, source_on }
 import ./loading { LoadingYard, eves_lines, loaded_yard, run_csv, yard_to_load }
 import ./main { play }
-import ./releases { discarding_as_shown, judging_as_shown }
 
 with scenarios, test_tabs
 

@@ -1,15 +1,18 @@
-import calls { Edit, ExportCall }
+import calls { Edit }
 import tasks
 import server/scenarios { TestClient, kill, start }
 import ../share/number { number }
 import ./case_reports
-import ./cases { adding_case, restoring, revise, set_output_name }
-import ./judging { correcting, judging_again_as_shown }
+import ./cases
+import ./helpers/requests {
+  adding_case, correcting, discarding_as_shown, judging_again_as_shown, judging_as_shown,
+  loading_as_shown, open_release, restoring, revise, set_output_name, sheet_of, shown,
+}
 import ./main { play }
 import ./people { invited }
 import ./reference_case { Details }
 import ./release_reports
-import ./releases { Entry, discarding_as_shown, judging_as_shown, open_release, sheet_of, shown }
+import ./releases { Entry }
 
 with scenarios
 
@@ -48,18 +51,6 @@ pub fn loaded_yard() -> LoadingYard {
   yard.dev.send(loading_as_shown(yard.dev, yard.id, run_csv, file_name: "run.csv"))
   yard.eve.send(loading_as_shown(yard.eve, yard.id, eves_lines))
   yard
-}
-
-// Previews the text now, and returns the call that confirms it.
-pub fn loading_as_shown(
-  developer: TestClient,
-  id: Str,
-  text: Str,
-  file_name: Text? = none,
-  shorten: Bool = false,
-) -> ExportCall<()> {
-  changes = developer.send(Server.loading.try_out(id, text, shorten: shorten)).changes
-  Server.loading.load(id, text, file_name, Seen.of(changes), shorten: shorten)
 }
 
 // Hull's, GM's and Cb's.

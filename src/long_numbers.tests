@@ -1,11 +1,12 @@
 // Long results on the screens that show them, as a real browser lays them out.
 import test_tabs { BrowserTab, css }
 import server/scenarios
-import ./cases { adding_case, revise }
+import ./helpers/requests {
+  adding_case, judging_as_shown, loading_as_shown, log_release, open_release, revise,
+}
 import ./helpers/screens { rows_of }
-import ./loading { loading_as_shown }
 import ./main { play }
-import ./releases { Yard, judging_as_shown, log_release, open_release, small_yard }
+import ./releases { Yard, small_yard }
 import ./shorten_results { RunYard, run_a, yard_for_run_a }
 
 with scenarios, test_tabs

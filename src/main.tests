@@ -3,13 +3,11 @@ import test_tabs
 import server/scenarios { TestClient, anonymous, checkpoint }
 import ./account { joined }  // so that stet eval has it
 import ./account { mailed_code, signed_in }
-import ./helpers/screens { marks_on, retirements_on, verdict_at }
-import ./judging { correcting }
-import ./loading { loading_as_shown }
-import ./releases { open_release, shown }
-import ./reset
 import ./case_reports
+import ./helpers/requests { correcting, loading_as_shown, open_release, shown }
+import ./helpers/screens { marks_on, retirements_on, verdict_at }
 import ./release_reports
+import ./reset
 
 // Starts the server and runs a scene.
 pub fn play(scene: fn()) { play_with_files([], scene) }

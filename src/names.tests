@@ -2,11 +2,12 @@ import calls { Edit }
 import server/saved_state
 import server/scenarios
 import ../share/target { target }
-import ./cases { adding_case }
+import ./cases
+import ./helpers/requests { adding_case, log_release, open_release }
 import ./main { play }
 import ./reference_case { Answer, Case, Details }
 import ./release { Label, Release }
-import ./releases { Yard, log_release, open_release, small_yard }
+import ./releases { Yard, small_yard }
 import ./roles { Role }
 import ./stamp { Stamp }
 import ./state { empty_log }

@@ -3,10 +3,11 @@ import test_tabs { BrowserTab, css, open_tab }
 import server/scenarios { TestClient, becomes_true }
 import ./account { sign_in_by_form }
 import ./case_reports { drifting_yard }
-import ./cases { adding_case, revise }
+import ./cases
+import ./helpers/requests { adding_case, log_release, revise }
 import ./main { play }
 import ./people { invited }
-import ./releases { Yard, log_release, small_yard }
+import ./releases { Yard, small_yard }
 import ./roles { Role }
 
 with scenarios, test_tabs

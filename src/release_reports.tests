@@ -3,14 +3,17 @@ import calls { Edit }
 import test_tabs { css, open_blank_tab }
 import server/scenarios { becomes_true, wait }
 import ./case_reports { drifting_yard }
-import ./cases { adding_case, restoring, revise }
+import ./cases
+import ./helpers/requests {
+  adding_case, correcting, entering, judging_again_as_shown, log_release, open_release, restoring,
+  revise, sheet_of, shown,
+}
 import ./helpers/screens { enter, result_cell, retirements_on, rows_of, verdict_at }
-import ./judging { correcting, judging_again_as_shown }
 import ./main { play }
 import ./people { invited }
 import ./reference_case { Details }
 import ./release { Label }
-import ./releases { Yard, entering, log_release, open_release, sheet_of, shown, small_yard }
+import ./releases { Yard, small_yard }
 
 with scenarios, test_tabs
 

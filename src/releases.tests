@@ -1,14 +1,14 @@
-import calls { ExportCall }
 import tasks
 import server/scenarios { TestClient, kill, start }
 import ../share/number { number }
-import ./cases { adding_case, revise }
-import ./judging
+import ./cases
+import ./helpers/requests {
+  adding_case, discarding_as_shown, entering, judging_as_shown, log_release, open_release, revise,
+  sheet_of, shown,
+}
 import ./main { play }
 import ./people { invited }
 import ./reference_case { Details }
-import ./release_reports { ShownRelease, ShownVerdict }
-import ../share/sheet { Sheet }
 
 with scenarios
 
@@ -21,59 +21,6 @@ pub fn small_yard() -> Yard {
   hull = ann.send(adding_case("Hull", "8000", "10"))
   tank = ann.send(adding_case("Tank", "300", "1%", unit: "m³"))
   Yard { ann, dev, hull, tank }
-}
-
-pub fn shown(reader: TestClient, id: Str) -> ShownRelease {
-  reader.send(Server.release_reports.one(id, none))
-}
-
-// The sheet that a release's screen shows.
-pub fn sheet_of(reader: TestClient, id: Str) -> Sheet {
-  found = shown(reader, id)
-  found.verdict?.sheet else found.todays_sheet
-}
-
-// Each of a release's verdicts with its sheet, oldest first.
-pub fn verdicts_on(reader: TestClient, id: Str) -> List<ShownVerdict> {
-  shown(reader, id).verdicts.map(listed => {
-    reader.send(Server.release_reports.one(id, listed.number)).verdict else panic("it's listed")
-  })
-}
-
-// Starts a release and enters these results, by case id. It returns the release's id.
-pub fn open_release(developer: TestClient, name: Str, results: [(Str, Str)]) -> Text {
-  id = developer.send(Server.releases.start(Label { name }))
-  entries = results.map(((case_id, value)) => Entry { case_id, was: none, now: number(value) })
-  developer.send(Server.releases.enter_results(id, entries))
-  id
-}
-
-// The same, and then has it judged.
-pub fn log_release(developer: TestClient, name: Str, results: [(Str, Str)]) -> Text {
-  id = open_release(developer, name, results)
-  developer.send(judging_as_shown(developer, id))
-  id
-}
-
-fn as_shown(reader: TestClient, id: Str) -> Seen<Candidate> {
-  found = shown(reader, id)
-  Seen.of(Candidate {
-    label: found.label,
-    sheet: found.todays_sheet,
-    left_out_count: found.todays_left_out_count,
-  })
-}
-
-pub fn judging_as_shown(developer: TestClient, id: Str) -> ExportCall<()> {
-  Server.judging.judge(id, as_shown(developer, id))
-}
-
-pub fn discarding_as_shown(developer: TestClient, id: Str) -> ExportCall<()> {
-  Server.releases.discard(id, as_shown(developer, id))
-}
-
-pub fn entering(id: Str, case_id: Str, value: Str) -> ExportCall<()> {
-  Server.releases.enter_results(id, [Entry { case_id, was: none, now: number(value) }])
 }
 
 test "small steps pass until they add up to more than the tolerance" {

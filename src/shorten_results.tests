@@ -1,11 +1,12 @@
 // The preview's box that shortens results, read back against numbers that were worked out by hand.
 import test_tabs { BrowserTab, css }
 import server/scenarios { TestClient, wait }
-import ./cases { adding_case, revise }
+import ./helpers/requests {
+  adding_case, entering, judging_as_shown, open_release, revise, sheet_of, shown,
+}
 import ./helpers/screens { marks_on, previewing, rows_of, source_on }
 import ./main { play }
 import ./people { invited }
-import ./releases { entering, judging_as_shown, open_release, sheet_of, shown }
 import ./spreadsheet
 
 with scenarios, test_tabs

@@ -1,12 +1,13 @@
 // What the screens say of where results came from.
 import test_tabs { css }
 import server/scenarios { wait }
-import ./cases { restoring, revise }
+import ./cases
+import ./helpers/requests {
+  correcting, judging_again_as_shown, judging_as_shown, loading_as_shown, restoring, revise,
+}
 import ./helpers/screens { enter, marks_on, source_on }
-import ./judging { correcting, judging_again_as_shown }
-import ./loading { LoadingYard, loaded_yard, loading_as_shown }
+import ./loading { LoadingYard, loaded_yard }
 import ./main { play }
-import ./releases { judging_as_shown }
 
 with scenarios, test_tabs
 

@@ -1,10 +1,9 @@
 import test_tabs
 import server/scenarios
-import ./cases { adding_case, revise }
-import ./judging { correcting }
+import ./helpers/requests { adding_case, correcting, log_release, open_release, revise }
 import ./main { play }
 import ./people { invited }
-import ./releases { Yard, log_release, open_release, small_yard }
+import ./releases { Yard, small_yard }
 
 test "the download has every verdict, with the answers of its day" with scenarios, test_tabs {
   play(() => {

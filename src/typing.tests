@@ -2,11 +2,12 @@
 // the window, and stays there whatever the page does meanwhile.
 import test_tabs { BoundingBox, BrowserTab, css, open_blank_tab }
 import server/scenarios { TestClient, wait }
-import ./cases { adding_case, restoring }
+import ./cases
+import ./helpers/requests { adding_case, open_release, restoring, sheet_of }
 import ./helpers/screens { foot_of, result_cell }
 import ./main { play }
 import ./people { invited }
-import ./releases { Yard, open_release, sheet_of, small_yard }
+import ./releases { Yard, small_yard }
 
 with scenarios, test_tabs
 
