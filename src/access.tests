@@ -10,11 +10,11 @@ import ./helpers/requests {
   adding_case, correcting, discarding_as_shown, entering, judging_again_as_shown, judging_as_shown,
   loading_as_shown, log_release, open_release,
 }
+import ./helpers/yards { small_yard }
 import ./loading
 import ./main { play }
 import ./people { invited }
 import ./release_reports
-import ./releases { small_yard }
 
 // Everyone who is let in shares one log, so this tests the roles. It finds each export by itself.
 test "each role is refused whatever isn't its to do" with scenarios {

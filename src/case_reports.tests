@@ -2,26 +2,13 @@
 import test_tabs { BrowserTab, css }
 import server/scenarios { wait }
 import ./cases
-import ./helpers/requests { adding_case, judging_again_as_shown, log_release, open_release, revise }
+import ./helpers/requests { adding_case, case_named, judging_again_as_shown, log_release, revise }
 import ./helpers/screens { drawn, retirements_on, rows_of }
+import ./helpers/yards { Yard, drifting_yard, small_yard }
 import ./main { play }
 import ./people { invited }
-import ./releases { Yard, small_yard }
 
 with scenarios, test_tabs
-
-// The hull creeps from 8001 to 8011, past its limit of 8010. The tank jumps, and is put right.
-// Release 1.4 is still open, so its results mustn't count.
-pub fn drifting_yard() -> Yard {
-  yard = small_yard()
-  Yard { dev, hull, tank, .. } = yard
-  _ = log_release(dev, "1.0", [(hull, "8001"), (tank, "300")])
-  _ = log_release(dev, "1.1", [(hull, "8005"), (tank, "330")])
-  _ = log_release(dev, "1.2", [(hull, "8008"), (tank, "300")])
-  _ = log_release(dev, "1.3", [(hull, "8011"), (tank, "299.4")])
-  _ = open_release(dev, "1.4", [(hull, "8000")])
-  yard
-}
 
 test "the table has each case's answer, latest result and status" {
   play(() => {
@@ -161,7 +148,8 @@ test "a case lists every retirement and return, newest first, once it has had on
 
 test "a case keeps a result that failed a release, though that's judged again without it" {
   play(() => {
-    Yard { ann, dev, hull, tank } = small_yard()
+    Yard { ann, dev, hull } = small_yard()
+    tank = case_named(dev, "Tank")
     _ = log_release(dev, "1.0", [(hull, "8000"), (tank, "300")])
     id = log_release(dev, "1.1", [(hull, "8500"), (tank, "300")])
     ann.send(Server.cases.retire(hull, "Sold"))
@@ -203,7 +191,8 @@ test "the chart draws each release against both the answer and the release befor
 
 test "a case lists the releases that its drift came from, and every result" {
   play(() => {
-    Yard { dev, hull, tank, .. } = drifting_yard()
+    Yard { dev, hull, .. } = drifting_yard()
+    tank = case_named(dev, "Tank")
     tab = dev.open_tab("/cases/{hull}")
     expect tab.is_visible("1.1 and 1.3 account for 64% of the drift.")
     expect tab.texts(css(".share a")) == ["1.1", "1.3", "1.2", "1.0"]
@@ -226,7 +215,8 @@ test "a case lists the releases that its drift came from, and every result" {
 
 test "an area that one case has is offered for the next" {
   play(() => {
-    Yard { ann, hull, tank, .. } = small_yard()
+    Yard { ann, hull, .. } = small_yard()
+    tank = case_named(ann, "Tank")
     tab = ann.open_tab("/cases/{hull}")
     tab.click("Edit")
     tab.type("Area", "Hydrostatics")
@@ -266,7 +256,8 @@ fn style_of(tab: BrowserTab, selector: Str) -> Text {
 
 test "cases sort by how much of their tolerance is used, whatever their unit or side" {
   play(() => {
-    Yard { ann, dev, hull, tank } = small_yard()
+    Yard { ann, dev, hull } = small_yard()
+    tank = case_named(dev, "Tank")
     trim = ann.send(adding_case("Trim", "1", "0.1", unit: "m"))
     _ = log_release(dev, "1.0", [(hull, "8005"), (tank, "297.3"), (trim, "1.01")])
     tab = dev.open_tab("/cases")

@@ -2,15 +2,16 @@
 import test_tabs { BrowserTab, css }
 import server/scenarios
 import ./cases
-import ./helpers/requests { log_release, revise }
+import ./helpers/requests { case_named, log_release, revise }
+import ./helpers/yards { Yard, small_yard }
 import ./main { play }
-import ./releases { Yard, small_yard }
 
 with scenarios, test_tabs
 
 // Opens the overview and the hull's screen, once the hull alone has results in these releases.
 fn tabs_with(names: [Text]) -> List<BrowserTab> {
-  Yard { ann, dev, hull, tank } = small_yard()
+  Yard { ann, dev, hull } = small_yard()
+  tank = case_named(dev, "Tank")
   ann.send(Server.cases.retire(tank, "Scrapped"))
   for i, name in names { _ = log_release(dev, name, [(hull, "{8000 + i % 7}")]) }
   [dev.open_tab("/"), dev.open_tab("/cases/{hull}")]
@@ -54,7 +55,7 @@ test "a short name is whole, and centered under its point" {
 
 test "the words above a new answer stay inside the card too, after many releases" {
   play(() => {
-    Yard { ann, dev, hull, .. } = small_yard()
+    Yard { ann, dev, hull } = small_yard()
     for n in 0..50 { _ = log_release(dev, "1.{n}", [(hull, "8001")]) }
     revise(ann, hull, "8001", "10")
     tab = dev.open_tab("/cases/{hull}")

@@ -1,30 +1,30 @@
 // A chart whose case once had a much looser tolerance, on the overview and on the case's screen.
 import test_tabs { css }
-import server/scenarios { TestClient }
-import ./helpers/requests { adding_case, log_release, revise }
+import server/scenarios
+import ./helpers/requests { log_release, revise }
 import ./helpers/screens { drawn, foot_of }
+import ./helpers/yards { Yard, hull_yard }
 import ./main { play }
-import ./people { invited }
 import ./release_reports
 
 with scenarios, test_tabs
 
 // 1.0 passes with `first` at 8000 ± 1000. Hull is then tightened to ± 10, and creeps to 12 t out.
-fn tightened_after(first: Str) -> (TestClient, Text) {
-  ((ann, _), (dev, _)) = (invited("ann", :architect), invited("dev", :developer))
-  hull = ann.send(adding_case("Hull", "8000", "1000"))
+fn tightened_after(first: Str) -> Yard {
+  yard = hull_yard(tolerance: "1000")
+  Yard { ann, dev, hull } = yard
   _ = log_release(dev, "1.0", [(hull, first)])
   revise(ann, hull, "8000", "10")
   for i, value in ["8002", "8005", "8008", "8012"] {
     _ = log_release(dev, "1.{i + 1}", [(hull, value)])
   }
 
-  (dev, hull)
+  yard
 }
 
 test "an earlier, wider band is cut off, so the creep since can be seen" {
   play(() => {
-    (dev, hull) = tightened_after("8000")
+    Yard { dev, hull, .. } = tightened_after("8000")
     tab = dev.open_tab(each("/", "/cases/{hull}"))
 
     // 1.4's 12 t sets the scale, so a tonne is 3.67% of the height.
@@ -45,7 +45,7 @@ test "an earlier, wider band is cut off, so the creep since can be seen" {
 
 test "a result beyond the scale is only a failure if it's outside the band that it's drawn against" {
   play(() => {
-    (dev, hull) = tightened_after("8500")
+    Yard { dev, hull, .. } = tightened_after("8500")
     tab = dev.open_tab(each("/", "/cases/{hull}"))
     expect tab.texts(css(".tick")) == ["+30", "+10", "0", "-10", "-30"]
     expect tab.texts(css(".symbol")) == ["▲"] and drawn(tab, ".symbol", "y") == ["2%"]

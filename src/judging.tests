@@ -5,13 +5,13 @@ import server/scenarios { TestClient }
 import ../share/target { target }
 import ./cases
 import ./helpers/requests {
-  adding_case, correcting, judging_again_as_shown, judging_as_shown, log_release, open_release,
-  restoring, revise, sheet_of, shown, verdicts_on,
+  adding_case, case_named, correcting, judging_again_as_shown, judging_as_shown, log_release,
+  open_release, restoring, revise, sheet_of, shown, verdicts_on,
 }
+import ./helpers/yards { Yard, small_yard }
 import ./main { play }
 import ./people { invited }
 import ./reference_case { Details }
-import ./releases { Yard, small_yard }
 
 with scenarios
 
@@ -24,7 +24,8 @@ fn with_revised_hull(take sheet: Sheet) -> Seen<Retrial> {
 
 test "a correction is judged against the answers of the day, and not today's" {
   play(() => {
-    Yard { ann, dev, hull, tank } = small_yard()
+    Yard { ann, dev, hull } = small_yard()
+    tank = case_named(dev, "Tank")
     id = log_release(dev, "1.0", [(hull, "80000"), (tank, "300")])
     revise(ann, hull, "9000", "10")
     trim = ann.send(adding_case("Trim", "1", "0.1"))
@@ -38,7 +39,8 @@ test "a correction is judged against the answers of the day, and not today's" {
 
 test "a correction is refused if it changes nothing, comes late, or isn't a developer's" {
   play(() => {
-    Yard { ann, dev, hull, tank } = small_yard()
+    Yard { ann, dev, hull } = small_yard()
+    tank = case_named(dev, "Tank")
     id = log_release(dev, "1.0", [(hull, "8000")])
     expect dev.send(correcting(id, 1, hull, "8000.0")) fails e and e.field == "value"
     expect ann.send(correcting(id, 1, tank, "300")) fails e and e.kind is :forbidden
@@ -51,7 +53,8 @@ test "a correction is refused if it changes nothing, comes late, or isn't a deve
 
 test "the newest release can be judged again, once, after an answer has changed" {
   play(() => {
-    Yard { ann, dev, hull, tank } = small_yard()
+    Yard { ann, dev, hull } = small_yard()
+    tank = case_named(dev, "Tank")
     id = log_release(dev, "1.0", [(hull, "8100"), (tank, "300")])
     judging_again = Server.judging.judge_again(id, with_revised_hull(sheet_of(dev, id)))
     expect dev.send(judging_again) fails e and e.message.contains("already been judged")
@@ -66,7 +69,8 @@ test "the newest release can be judged again, once, after an answer has changed"
 
 test "an older release can't be judged again, and nor can any on answers that weren't seen" {
   play(() => {
-    Yard { ann, dev, hull, tank } = small_yard()
+    Yard { ann, dev, hull } = small_yard()
+    tank = case_named(dev, "Tank")
     ids = ["1.0", "1.1"].map(name => log_release(dev, name, [(hull, "8100"), (tank, "300")]))
     seen = with_revised_hull(sheet_of(dev, ids[0]))
     revise(ann, hull, "8100", "10")
@@ -80,7 +84,8 @@ test "an older release can't be judged again, and nor can any on answers that we
 
 test "a release isn't judged again if it would leave out more cases than the developer was told" {
   play(() => {
-    Yard { ann, dev, hull, tank } = small_yard()
+    Yard { ann, dev, hull } = small_yard()
+    tank = case_named(dev, "Tank")
     id = log_release(dev, "1.0", [(hull, "8100"), (tank, "300")])
     ann.send(Server.cases.retire(hull, "Sold"))
     judging_late = judging_again_as_shown(dev, id)
@@ -91,7 +96,8 @@ test "a release isn't judged again if it would leave out more cases than the dev
 
 test "renaming a case is no reason to judge again, and nor is retiring every case" {
   play(() => {
-    Yard { ann, dev, hull, tank } = small_yard()
+    Yard { ann, dev, hull } = small_yard()
+    tank = case_named(dev, "Tank")
     id = log_release(dev, "1.0", [(hull, "8100"), (tank, "300")])
     renaming = Edit.of(Details { name: "Hull", unit: "t" }, Details { name: "Ship", unit: "t" })
     _ = ann.send(Server.cases.describe(hull, renaming))
@@ -112,7 +118,8 @@ fn outcome_of<T: Owned>(client: TestClient, call: ExportCall<T>) -> Text {
 
 test "of two corrections that are sent at once, one is saved and the other is told" {
   play(() => {
-    Yard { dev, hull, tank, .. } = small_yard()
+    Yard { dev, hull, .. } = small_yard()
+    tank = case_named(dev, "Tank")
     (id, (bo, _)) = (log_release(dev, "1.0", []), invited("bo", :developer))
     sent = [(dev, hull, "8000"), (bo, tank, "300")]
     outcomes = simulate(only: [], () => {
@@ -127,7 +134,8 @@ test "of two corrections that are sent at once, one is saved and the other is to
 
 test "a verdict that races with a new answer is given on the old one, or not at all" {
   play(() => {
-    Yard { ann, dev, hull, tank } = small_yard()
+    Yard { ann, dev, hull } = small_yard()
+    tank = case_named(dev, "Tank")
     id = open_release(dev, "1.0", [(hull, "8000"), (tank, "300")])
     (seen, judging) = (sheet_of(dev, id), judging_as_shown(dev, id))
     revision = Edit.of(target("8000", "10"), target("9000", "10"))
@@ -147,7 +155,8 @@ test "a verdict that races with a new answer is given on the old one, or not at 
 
 test "a verdict that races with a return names the case as left out, or isn't given" {
   play(() => {
-    Yard { ann, dev, hull, tank } = small_yard()
+    Yard { ann, dev, hull } = small_yard()
+    tank = case_named(dev, "Tank")
     ann.send(Server.cases.retire(hull, "Sold"))
     id = open_release(dev, "1.0", [(tank, "300")])
     sent = [(dev, judging_as_shown(dev, id)), (ann, restoring(ann, hull))]

@@ -4,8 +4,9 @@ import server/scenarios { wait }
 import ../share/number { number }
 import ./helpers/requests { open_release, sheet_of }
 import ./helpers/screens { choose, rows_of, source_on }
+import ./helpers/yards { Yard, small_yard }
 import ./main { play }
-import ./releases { Entry, Yard, small_yard }
+import ./releases { Entry }
 
 with scenarios, test_tabs
 

@@ -5,8 +5,8 @@ import ./helpers/requests {
   adding_case, judging_as_shown, loading_as_shown, log_release, open_release, revise,
 }
 import ./helpers/screens { rows_of }
+import ./helpers/yards { Yard, small_yard }
 import ./main { play }
-import ./releases { Yard, small_yard }
 import ./shorten_results { RunYard, run_a, yard_for_run_a }
 
 with scenarios, test_tabs

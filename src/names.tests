@@ -4,10 +4,11 @@ import server/scenarios
 import ../share/target { target }
 import ./cases
 import ./helpers/requests { adding_case, log_release, open_release }
+import ./helpers/yards { Yard, small_yard }
 import ./main { play }
 import ./reference_case { Answer, Case, Details }
 import ./release { Label, Release }
-import ./releases { Yard, small_yard }
+import ./releases
 import ./roles { Role }
 import ./stamp { Stamp }
 import ./state { empty_log }
@@ -33,7 +34,7 @@ table Invisible    | text: Str {
 type Way = add_case | rename_case | start_release | rename_release
 
 fn Way.ask_for(self, yard: Yard, name: Str) {
-  Yard { ann, dev, hull, .. } = yard
+  Yard { ann, dev, hull } = yard
   match self {
     :add_case => _ = ann.send(adding_case(name, "1", "1"))
     :rename_case => {

@@ -1,13 +1,12 @@
 // The first screen, read back against figures that were worked out by hand.
 import test_tabs { BrowserTab, css, open_tab }
-import server/scenarios { TestClient, becomes_true }
+import server/scenarios { becomes_true }
 import ./account { sign_in_by_form }
-import ./case_reports { drifting_yard }
 import ./cases
-import ./helpers/requests { adding_case, log_release, revise }
+import ./helpers/requests { adding_case, case_named, log_release, revise }
+import ./helpers/yards { Yard, drifting_yard, hull_yard, small_yard }
 import ./main { play }
 import ./people { invited }
-import ./releases { Yard, small_yard }
 import ./roles { Role }
 
 with scenarios, test_tabs
@@ -52,7 +51,8 @@ test "releases are ranked by the tolerances that they used up, over the cases in
 
 test "a release with exactly half of the added drift doesn't have most of it" {
   play(() => {
-    Yard { dev, hull, tank, .. } = small_yard()
+    Yard { dev, hull, .. } = small_yard()
+    tank = case_named(dev, "Tank")
     for i, value in ["8000", "8007", "8011", "8014"] {
       _ = log_release(dev, "1.{i}", [(hull, value), (tank, "300")])
     }
@@ -64,7 +64,8 @@ test "a release with exactly half of the added drift doesn't have most of it" {
 
 test "of two releases with equal parts of the drift, the later comes first" {
   play(() => {
-    Yard { ann, dev, hull, tank } = small_yard()
+    Yard { ann, dev, hull } = small_yard()
+    tank = case_named(dev, "Tank")
     revise(ann, tank, "300", "10")
 
     _ = log_release(dev, "0.9", [(hull, "8000"), (tank, "300")])
@@ -74,13 +75,6 @@ test "of two releases with equal parts of the drift, the later comes first" {
     _ = log_release(dev, "1.1", [(hull, "8004"), (tank, "302")])
     expect dev.open_tab("/").texts(css(".share.main a")) == ["1.1", "1.0"]
   })
-}
-
-// An architect and a developer, and the id of their only case, which is the hull.
-fn hull_alone() -> (TestClient, TestClient, Text) {
-  ((ann, _), (dev, _)) = (invited("ann", :architect), invited("dev", :developer))
-  hull = ann.send(adding_case("Hull", "8000", "10"))
-  (ann, dev, hull)
 }
 
 // Each row of "Releases behind the drift".
@@ -95,7 +89,7 @@ fn blame_words(tab: BrowserTab) -> List<Text> {
 
 test "a release isn't blamed for what was already there in a new case's first result" {
   play(() => {
-    (ann, dev, hull) = hull_alone()
+    Yard { ann, dev, hull } = hull_yard()
     _ = log_release(dev, "1.0", [(hull, "8000")])
     _ = log_release(dev, "1.1", [(hull, "8002")])
     gm = ann.send(adding_case("GM", "1.2", "0.01", unit: "m"))
@@ -147,7 +141,7 @@ test "no release is listed unless one has added some drift, however little" {
   )
 
   play(() => {
-    (_, dev, hull) = hull_alone()
+    Yard { dev, hull, .. } = hull_yard()
     for i, value in [first, second] { _ = log_release(dev, "1.{i}", [(hull, value)]) }
     tab = dev.open_tab("/")
     expect blamed(tab) == rows and blame_words(tab) == words
@@ -161,7 +155,7 @@ test "a part of the drift only reads 100% if it's all of it" {
   )
 
   play(() => {
-    (_, dev, hull) = hull_alone()
+    Yard { dev, hull, .. } = hull_yard()
     for i, value in ["8002.126", second] { _ = log_release(dev, "1.{i + 1}", [(hull, value)]) }
     tab = dev.open_tab("/")
     expect tab.texts(css(".case-card .footnote"))
@@ -189,7 +183,7 @@ fn wholes_among(amounts: [Int]) -> Int {
 test "nor does any other figure about drift, whatever each release adds" {
   set_time_limit(2m)
   play(() => {
-    (_, dev, hull) = hull_alone()
+    Yard { dev, hull, .. } = hull_yard()
 
     // In thousandths of a tonne. The drift stays well within the tolerance.
     amounts: [Int] = [each(0, 1, 2_000), each(0, 1, 2_000), each(0, 2_000), each(0, 1)]
@@ -212,7 +206,7 @@ test "nor does any other figure about drift, whatever each release adds" {
 
 test "but a percentage of a tolerance is still rounded up to 100%" {
   play(() => {
-    (_, dev, hull) = hull_alone()
+    Yard { dev, hull, .. } = hull_yard()
     for i, value in ["8002.126", "8009.99"] { _ = log_release(dev, "1.{i + 1}", [(hull, value)]) }
     expect dev.open_tab("/").texts(css(".case-drift"))
       == ["+9.99 t from the answer, 100% of the tolerance"]
@@ -221,7 +215,7 @@ test "but a percentage of a tolerance is still rounded up to 100%" {
 
 test "a case with no tolerance is weighed against its whole drift, its first result included" {
   play(() => {
-    (ann, dev, hull) = hull_alone()
+    Yard { ann, dev, hull } = hull_yard()
     frames = ann.send(adding_case("Frames", "12", "0", unit: ""))
     for i, (weight, count) in [("8000", "15"), ("8005", "15"), ("8005", "16")] {
       _ = log_release(dev, "1.{i}", [(hull, weight), (frames, count)])
@@ -235,7 +229,7 @@ test "a case with no tolerance is weighed against its whole drift, its first res
 
 test "nor does a case's card say that a release accounts for its first result" {
   play(() => {
-    (_, dev, hull) = hull_alone()
+    Yard { dev, hull, .. } = hull_yard()
     for i, value in ["8004", "8007", "8009"] { _ = log_release(dev, "1.{i}", [(hull, value)]) }
     expect dev.open_tab("/").texts(css(".case-card .footnote"))
       == ["44% of the drift was already there in 1.0, and 1.1 accounts for 33%."]
@@ -249,7 +243,8 @@ test "nor does a case's card say that a release accounts for its first result" {
 
 test "a revised answer changes today's drift, but not the verdict" {
   play(() => {
-    Yard { ann, dev, hull, tank } = small_yard()
+    Yard { ann, dev, hull } = small_yard()
+    tank = case_named(dev, "Tank")
     _ = log_release(dev, "1.0", [(hull, "8009"), (tank, "300")])
     revise(ann, tank, "301", "0")
     _ = ann.send(adding_case("Trim", "1", "0.1"))
@@ -264,7 +259,8 @@ test "a revised answer changes today's drift, but not the verdict" {
 
 test "cases with one status are ordered by how much of their tolerance is used" {
   play(() => {
-    Yard { ann, dev, hull, tank } = small_yard()
+    Yard { ann, dev, hull } = small_yard()
+    tank = case_named(dev, "Tank")
     trim = ann.send(adding_case("Trim", "1", "0.1"))
     _ = log_release(dev, "1.0", [(hull, "8002"), (tank, "298.5"), (trim, "1.03")])
     expect dev.open_tab("/").texts(css(".case-card h3")) == ["Tank", "Trim", "Hull"]
@@ -273,7 +269,8 @@ test "cases with one status are ordered by how much of their tolerance is used" 
 
 test "a long history is cut short in a card's chart, but not in its figures" {
   play(() => {
-    Yard { ann, dev, hull, tank } = small_yard()
+    Yard { ann, dev, hull } = small_yard()
+    tank = case_named(dev, "Tank")
     ann.send(Server.cases.retire(tank, "Scrapped"))
     for n in 1..=14 {
       _ = log_release(dev, "v{n}", [(hull, if n == 1 { "8000" } else { "8004" })])

@@ -2,24 +2,25 @@
 import calls { Edit }
 import test_tabs { css, open_blank_tab }
 import server/scenarios { becomes_true, wait }
-import ./case_reports { drifting_yard }
 import ./cases
 import ./helpers/requests {
-  adding_case, correcting, entering, judging_again_as_shown, log_release, open_release, restoring,
-  revise, sheet_of, shown,
+  adding_case, case_named, correcting, entering, judging_again_as_shown, log_release, open_release,
+  restoring, revise, sheet_of, shown,
 }
 import ./helpers/screens { enter, result_cell, retirements_on, rows_of, verdict_at }
+import ./helpers/yards { Yard, drifting_yard, hull_yard, small_yard }
 import ./main { play }
 import ./people { invited }
 import ./reference_case { Details }
 import ./release { Label }
-import ./releases { Yard, small_yard }
+import ./releases
 
 with scenarios, test_tabs
 
 test "the table has each release's standing verdict, newest first" {
   play(() => {
-    Yard { ann, dev, tank, .. } = drifting_yard()
+    Yard { ann, dev, .. } = drifting_yard()
+    tank = case_named(dev, "Tank")
     dev.send(correcting(dev.send(Server.release_reports.list())[3].id, 1, tank, "303"))
     tab = ann.open_tab("/releases")
     expect rows_of(tab).map(row => row.replace(" |  | dev, Mar 1, 2027", "")) == [
@@ -53,7 +54,8 @@ test "a developer starts a release, but not under a name that's taken" {
 
 test "a developer types results, sees them against both marks, and records a pass" {
   play(() => {
-    Yard { dev, hull, tank, .. } = small_yard()
+    Yard { dev, hull, .. } = small_yard()
+    tank = case_named(dev, "Tank")
     _ = log_release(dev, "1.0", [(hull, "8008"), (tank, "301")])
     _ = log_release(dev, "1.1", [(hull, "8009")])
     id = open_release(dev, "1.2", [])
@@ -96,7 +98,8 @@ test "a column of results can be pasted, and what isn't a number is refused" {
 
 test "on a phone, one tap opens a result for typing" {
   play(() => {
-    Yard { dev, tank, .. } = small_yard()
+    Yard { dev, .. } = small_yard()
+    tank = case_named(dev, "Tank")
     id = open_release(dev, "1.0", [])
     dev.open_tab("/", browser: "phone").close()
     tab = open_blank_tab(browser: "phone")
@@ -157,7 +160,8 @@ test "results that are typed quickly on a bad network are saved in order" {
 
 test "a result that's still being typed counts when the verdict is asked for" {
   play(() => {
-    Yard { dev, hull, tank, .. } = small_yard()
+    Yard { dev, hull, .. } = small_yard()
+    tank = case_named(dev, "Tank")
     id = open_release(dev, "1.0", [(hull, "8000"), (tank, "300")])
     tab = dev.open_tab("/releases/{id}")
     tab.double_click(result_cell(2))
@@ -170,7 +174,8 @@ test "a result that's still being typed counts when the verdict is asked for" {
 
 test "a pass isn't recorded if the answer changed while the question was open" {
   play(() => {
-    Yard { ann, dev, hull, tank } = small_yard()
+    Yard { ann, dev, hull } = small_yard()
+    tank = case_named(dev, "Tank")
     id = open_release(dev, "1.0", [(hull, "8000"), (tank, "300")])
     tab = dev.open_tab("/releases/{id}")
     tab.click("Record verdict")
@@ -184,7 +189,8 @@ test "a pass isn't recorded if the answer changed while the question was open" {
 
 test "a pass isn't recorded if the release was renamed while the question was open" {
   play(() => {
-    Yard { dev, hull, tank, .. } = small_yard()
+    Yard { dev, hull, .. } = small_yard()
+    tank = case_named(dev, "Tank")
     id = open_release(dev, "1.0", [(hull, "8000"), (tank, "300")])
     tab = dev.open_tab("/releases/{id}")
     tab.click("Record verdict")
@@ -234,7 +240,8 @@ test "a verdict shows the answers that it was judged against, beside any that ha
 
 test "a verdict lists the cases that failed it first" {
   play(() => {
-    Yard { ann, dev, hull, tank } = small_yard()
+    Yard { ann, dev, hull } = small_yard()
+    tank = case_named(dev, "Tank")
     _ = ann.send(adding_case("Trim", "1", "0.1"))
     tab = ann.open_tab("/releases/{log_release(dev, "1.0", [(hull, "8000"), (tank, "400")])}")
     expect tab.texts(css("tbody a")) == ["Tank", "Trim", "Hull"]
@@ -244,7 +251,8 @@ test "a verdict lists the cases that failed it first" {
 
 test "a developer corrects a typo, and the first verdict can still be read" {
   play(() => {
-    Yard { dev, hull, tank, .. } = small_yard()
+    Yard { dev, hull, .. } = small_yard()
+    tank = case_named(dev, "Tank")
     tab = dev.open_tab("/releases/{log_release(dev, "1.0", [(hull, "80010"), (tank, "300")])}")
     tab.click("Correct Hull")
     tab.type("What this release calculated", "8001")
@@ -263,7 +271,8 @@ test "a developer corrects a typo, and the first verdict can still be read" {
 
 test "each correction is listed with its own change, and an unknown verdict shows the last" {
   play(() => {
-    Yard { dev, hull, tank, .. } = small_yard()
+    Yard { dev, hull, .. } = small_yard()
+    tank = case_named(dev, "Tank")
     id = log_release(dev, "1.0", [(hull, "8000")])
     dev.send(correcting(id, 1, tank, "310"))
     dev.send(correcting(id, 2, tank, "301"))
@@ -279,7 +288,8 @@ test "each correction is listed with its own change, and an unknown verdict show
 
 test "a developer sees their correction, even after looking back through the verdicts" {
   play(() => {
-    Yard { dev, hull, tank, .. } = small_yard()
+    Yard { dev, hull, .. } = small_yard()
+    tank = case_named(dev, "Tank")
     id = log_release(dev, "1.0", [(hull, "80010")])
     dev.send(correcting(id, 1, tank, "300"))
     tab = dev.open_tab("/releases/{id}")
@@ -295,7 +305,8 @@ test "a developer sees their correction, even after looking back through the ver
 
 test "by whichever way someone reaches the verdict that stands, their screen follows the next" {
   play(() => {
-    Yard { ann, dev, hull, tank } = small_yard()
+    Yard { ann, dev, hull } = small_yard()
+    tank = case_named(dev, "Tank")
     id = log_release(dev, "1.0", [(hull, "8100")])
     dev.send(correcting(id, 1, tank, "300"))
     tab = ann.open_tab("/releases/{id}?verdict=1")
@@ -314,7 +325,8 @@ test "by whichever way someone reaches the verdict that stands, their screen fol
 
 test "a correction that was canceled doesn't turn up in another case's" {
   play(() => {
-    Yard { dev, hull, tank, .. } = small_yard()
+    Yard { dev, hull, .. } = small_yard()
+    tank = case_named(dev, "Tank")
     tab = dev.open_tab("/releases/{log_release(dev, "1.0", [(hull, "8000"), (tank, "300")])}")
     tab.click("Correct Hull")
     tab.type("What this release calculated", "8001")
@@ -326,7 +338,7 @@ test "a correction that was canceled doesn't turn up in another case's" {
 
 test "a developer has the newest release judged again once its answer is revised" {
   play(() => {
-    Yard { ann, dev, hull, .. } = drifting_yard()
+    Yard { ann, dev, hull } = drifting_yard()
     tab = dev.open_tab("/releases")
     tab.click("1.3")
     expect not tab.is_visible("Judge against today's answers")
@@ -343,7 +355,8 @@ test "a developer has the newest release judged again once its answer is revised
 
 test "the question before a first verdict counts the retired cases, if there are any" {
   play(() => {
-    Yard { ann, dev, hull, tank } = small_yard()
+    Yard { ann, dev, hull } = small_yard()
+    tank = case_named(dev, "Tank")
     tab = dev.open_tab("/releases/{open_release(dev, "1.0", [(hull, "8000")])}")
     tab.click("Record verdict")
     expect tab.is_visible("1 within tolerance, 1 missing. A verdict stays in the log for good.")
@@ -365,9 +378,7 @@ test "the question before a first verdict counts the retired cases, if there are
 
 test "a verdict names the retired cases that it left out, as they stood when it was given" {
   play(() => {
-    ((ann, _), (bea, _), (dev, _)) =
-      (invited("ann", :architect), invited("bea", :architect), invited("dev", :developer))
-    hull = ann.send(adding_case("Hull", "8000", "10"))
+    (Yard { ann, dev, hull }, (bea, _)) = (hull_yard(), invited("bea", :architect))
     gm = ann.send(adding_case("GM", "1.2", "0.01", unit: "m"))
     _ = log_release(dev, "1.0", [(hull, "8000"), (gm, "1.2")])
     id = log_release(dev, "1.1", [(hull, "8500"), (gm, "1.2")])

@@ -1,31 +1,22 @@
 import tasks
-import server/scenarios { TestClient, kill, start }
+import server/scenarios { kill, start }
 import ../share/number { number }
 import ./cases
 import ./helpers/requests {
-  adding_case, discarding_as_shown, entering, judging_as_shown, log_release, open_release, revise,
-  sheet_of, shown,
+  adding_case, case_named, discarding_as_shown, entering, judging_as_shown, log_release,
+  open_release, revise, sheet_of, shown,
 }
+import ./helpers/yards { Yard, small_yard }
 import ./main { play }
 import ./people { invited }
 import ./reference_case { Details }
 
 with scenarios
 
-// Ann is an architect and Dev is a developer. The hull's answer is 8000 ± 10, and the tank's is
-// 300 ± 1%.
-pub data Yard { ann: TestClient, dev: TestClient, hull: Text, tank: Text }
-
-pub fn small_yard() -> Yard {
-  ((ann, _), (dev, _)) = (invited("ann", :architect), invited("dev", :developer))
-  hull = ann.send(adding_case("Hull", "8000", "10"))
-  tank = ann.send(adding_case("Tank", "300", "1%", unit: "m³"))
-  Yard { ann, dev, hull, tank }
-}
-
 test "small steps pass until they add up to more than the tolerance" {
   play(() => {
-    Yard { dev, hull, tank, .. } = small_yard()
+    Yard { dev, hull, .. } = small_yard()
+    tank = case_named(dev, "Tank")
     verdicts = ["8000", "8005", "8010", "8010.001"].map(value => {
       shown(dev, log_release(dev, value, [(hull, value), (tank, "300")])).passed
     })
@@ -43,7 +34,8 @@ test "a release with a result missing fails" {
 
 test "a verdict keeps its answers, through a revision, a new case and a restart" {
   play(() => {
-    Yard { ann, dev, hull, tank } = small_yard()
+    Yard { ann, dev, hull } = small_yard()
+    tank = case_named(dev, "Tank")
     id = log_release(dev, "1.0", [(hull, "8000"), (tank, "300")])
     as_judged = sheet_of(dev, id)
     revise(ann, hull, "9000", "1")
@@ -58,7 +50,8 @@ test "a verdict keeps its answers, through a revision, a new case and a restart"
 
 test "no verdict is given on answers or results that the developer hasn't seen" {
   play(() => {
-    Yard { ann, dev, hull, tank } = small_yard()
+    Yard { ann, dev, hull } = small_yard()
+    tank = case_named(dev, "Tank")
     id = open_release(dev, "1.0", [(hull, "8000")])
     (judging_late, discarding_late) = (judging_as_shown(dev, id), discarding_as_shown(dev, id))
     match each(1, 2, 3) {
@@ -87,7 +80,8 @@ type Meanwhile =
   | add_and_retire_case
 
 fn Meanwhile.happen(self, yard: Yard, id: Str) {
-  Yard { ann, dev, hull, tank } = yard
+  Yard { ann, dev, hull } = yard
+  tank = case_named(dev, "Tank")
   (label, details) = (shown(dev, id).label, Details { name: "Hull", unit: "t" })
   match self {
     :nothing_at_all => {}
@@ -134,7 +128,8 @@ test "a release is judged or discarded exactly when it's still as its screen sho
 
 test "a judged release can't be filled in, judged afresh, renamed or discarded" {
   play(() => {
-    Yard { dev, hull, tank, .. } = small_yard()
+    Yard { dev, hull, .. } = small_yard()
+    tank = case_named(dev, "Tank")
     id = log_release(dev, "1.0", [(hull, "8000")])
     discarding = discarding_as_shown(dev, id)
     for call in [entering(id, tank, "300"), judging_as_shown(dev, id), discarding] {
@@ -174,7 +169,8 @@ test "a release can't be renamed to another's name" {
 
 test "a result is saved only over what was seen, or over the same value" {
   play(() => {
-    Yard { dev, hull, tank, .. } = small_yard()
+    Yard { dev, hull, .. } = small_yard()
+    tank = case_named(dev, "Tank")
     id = open_release(dev, "1.0", [(hull, "8001")])
     dev.send(entering(id, hull, "8001"))
 
@@ -192,7 +188,8 @@ test "a result is saved only over what was seen, or over the same value" {
 
 test "a release isn't judged while there are no cases, and a retired case takes no result" {
   play(() => {
-    Yard { ann, dev, hull, tank } = small_yard()
+    Yard { ann, dev, hull } = small_yard()
+    tank = case_named(dev, "Tank")
     for id in [hull, tank] { ann.send(Server.cases.retire(id, "Scrapped")) }
     id = open_release(dev, "1.0", [])
     expect dev.send(entering(id, hull, "8000")) fails e and e.message.contains("has been retired")
@@ -214,7 +211,8 @@ test "only a developer can log a release" {
 test "of developers who type at once, each case takes one result and none is lost" {
   play(() => {
     simulate(only: [], () => {
-      Yard { dev, hull, tank, .. } = small_yard()
+      Yard { dev, hull, .. } = small_yard()
+      tank = case_named(dev, "Tank")
       (id, (bo, _)) = (open_release(dev, "1.0", []), invited("bo", :developer))
       sent = [(dev, hull, "8001"), (bo, hull, "8002"), (bo, tank, "301")]
       saved = tasks.map_index(sent.size, i => {
@@ -231,7 +229,8 @@ test "of developers who type at once, each case takes one result and none is los
 
 test "a verdict is recorded once, even if the server crashes or its disk fails" {
   play(() => {
-    Yard { dev, hull, tank, .. } = small_yard()
+    Yard { dev, hull, .. } = small_yard()
+    tank = case_named(dev, "Tank")
     id = open_release(dev, "1.0", [(hull, "8000"), (tank, "300")])
     (same_call, call) = (dev.with_header("idempotency-key", "verdict"), judging_as_shown(dev, id))
     _ = simulate(() => same_call.post_call(call))
@@ -242,7 +241,7 @@ test "a verdict is recorded once, even if the server crashes or its disk fails" 
 
 test "a case's unit can be put right until a release has used it" {
   play(() => {
-    Yard { ann, dev, hull, .. } = small_yard()
+    Yard { ann, dev, hull } = small_yard()
     (tonnes, kilograms) =
       (Details { name: "Hull", unit: "t" }, Details { name: "Hull", unit: "kg" })
     _ = ann.send(Server.cases.describe(hull, Edit.of(tonnes, kilograms)))

@@ -1,13 +1,14 @@
 import test_tabs
 import server/scenarios
-import ./helpers/requests { adding_case, correcting, log_release, open_release, revise }
+import ./helpers/requests { adding_case, case_named, correcting, log_release, open_release, revise }
+import ./helpers/yards { Yard, small_yard }
 import ./main { play }
 import ./people { invited }
-import ./releases { Yard, small_yard }
 
 test "the download has every verdict, with the answers of its day" with scenarios, test_tabs {
   play(() => {
-    Yard { ann, dev, hull, tank } = small_yard()
+    Yard { ann, dev, hull } = small_yard()
+    tank = case_named(dev, "Tank")
     dev.send(correcting(log_release(dev, "4.10", [(hull, "8000.5")]), 1, tank, "304"))
     revise(ann, hull, "9000", "1")
     _ = open_release(dev, "4.11", [(hull, "9000")])

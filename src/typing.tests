@@ -3,11 +3,10 @@
 import test_tabs { BoundingBox, BrowserTab, css, open_blank_tab }
 import server/scenarios { TestClient, wait }
 import ./cases
-import ./helpers/requests { adding_case, open_release, restoring, sheet_of }
+import ./helpers/requests { adding_case, case_named, open_release, restoring, sheet_of }
 import ./helpers/screens { foot_of, result_cell }
+import ./helpers/yards { Yard, hull_yard, small_yard }
 import ./main { play }
-import ./people { invited }
-import ./releases { Yard, small_yard }
 
 with scenarios, test_tabs
 
@@ -21,13 +20,14 @@ fn desk_at(dev: TestClient, id: Str, width: Int, height: Int) -> Desk {
   Desk { dev, id, tab }
 }
 
-// Starts 1.1 with these results for Tank 1, Tank 2 and so on, which are each 300 ± 10. A blank is
-// no result.
-fn tanks_with(results: [Text]) -> (TestClient, Text) {
-  ((ann, _), (dev, _)) = (invited("ann", :architect), invited("dev", :developer))
+// 1.1 has these results for Tank 1, Tank 2 and so on, which are each 300 ± 10, and a blank is no
+// result. The hull is retired, so that the table has only tanks.
+fn desk_with_tanks(results: [Text], width: Int, height: Int) -> Desk {
+  Yard { ann, dev, hull } = hull_yard()
+  ann.send(Server.cases.retire(hull, "Sold"))
   ids = List.filled_by(results.size, i => ann.send(adding_case("Tank {i + 1}", "300", "10")))
   entered = List.filled_by(ids.size, i => (ids[i][..], results[i][..]))
-  (dev, open_release(dev, "1.1", entered.filter(it => not it.1.is_empty())))
+  desk_at(dev, open_release(dev, "1.1", entered.filter(it => not it.1.is_empty())), width, height)
 }
 
 // What the server has, in the table's order.
@@ -74,9 +74,8 @@ test "the first click in a long table picks the result that's under it" {
   set_time_limit(2m)
   play(() => {
     var results = List.filled_by(20, i => Text(if i == 3 { "320" } else { "300" }))
-    (dev, id) = tanks_with(results)
     (width, height) = each((1280, 800), (1366, 650), (1920, 950))
-    desk = desk_at(dev, id, width, height)
+    desk = desk_with_tanks(results, width, height)
     if each(true, false) { desk.click(desk.result(3)) } else { desk.double_click(desk.result(3)) }
     desk.type("305")
     desk.tab.press("enter")
@@ -249,8 +248,7 @@ fn Desk.check_refused(self, screen: Screen, text: Str) {
 // says that it wasn't kept. No other result may change.
 fn check_visits(screen: Screen, case_count: Int, visits: [Visit]) {
   var expected = List.filled(case_count, Text(""))
-  (dev, id) = tanks_with(expected)
-  desk = desk_at(dev, id, screen.width, screen.height)
+  desk = desk_with_tanks(expected, screen.width, screen.height)
   var busy: Int? = none, refused: Text? = none
   for n, visit in visits {
     desk.scroll(visit.scroll)
@@ -332,8 +330,7 @@ test "and however its field is left" {
 
 test "a drag or a click with Shift still selects a block of results" {
   play(() => {
-    (dev, id) = tanks_with(List.filled(20, Text("300")))
-    desk = desk_at(dev, id, 1366, 650)
+    desk = desk_with_tanks(List.filled(20, Text("300")), 1366, 650)
     if each(true, false) {
       desk.move_to(desk.result(2))
       desk.tab.pointer_down()
@@ -354,8 +351,7 @@ test "a drag or a click with Shift still selects a block of results" {
 
 test "a case's name in a long table opens at the first click" {
   play(() => {
-    (dev, id) = tanks_with(List.filled(20, Text("300")))
-    desk = desk_at(dev, id, 1366, 650)
+    desk = desk_with_tanks(List.filled(20, Text("300")), 1366, 650)
     desk.click(middle_of(desk.tab.bounding_box(css("a", text: "Tank 3"))))
     expect desk.tab.title() == "Tank 3"
   })
@@ -363,7 +359,8 @@ test "a case's name in a long table opens at the first click" {
 
 test "a number for a case that has just been retired doesn't go to the next case" {
   play(() => {
-    Yard { ann, dev, hull, tank } = small_yard()
+    Yard { ann, dev, hull } = small_yard()
+    tank = case_named(dev, "Tank")
     desk = desk_at(dev, open_release(dev, "1.1", [(tank, "400")]), 1280, 800)
     desk.click(desk.result(1))
     ann.send(Server.cases.retire(hull, "Sold"))
@@ -378,7 +375,8 @@ test "a number for a case that has just been retired doesn't go to the next case
 test "whichever case goes or comes back, and whenever, a number only goes to the one that was clicked" {
   set_time_limit(2m)
   play(() => {
-    Yard { ann, dev, hull, tank } = small_yard()
+    Yard { ann, dev, hull } = small_yard()
+    tank = case_named(dev, "Tank")
     (trim, mast) =
       (ann.send(adding_case("Trim", "1", "1")), ann.send(adding_case("Mast", "1", "1")))
     ann.send(Server.cases.retire(hull, "Sold"))

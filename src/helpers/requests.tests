@@ -20,6 +20,12 @@ pub fn adding_case(name: Str, answer: Str, tolerance: Str, unit: Str = "t") -> E
   Server.cases.add(Details { name, unit }, target(answer, tolerance), "By hand")
 }
 
+// Returns the case's id.
+pub fn case_named(reader: TestClient, name: Str) -> Text {
+  all = reader.send(Server.case_reports.list())
+  all.first_where(case => case.details.name == name)?.id else panic("no case has that name")
+}
+
 pub fn revise(architect: TestClient, id: Str, answer: Str, tolerance: Str) {
   change =
     Edit.of(architect.send(Server.case_reports.one(id)).summary.target, target(answer, tolerance))
