@@ -1,12 +1,10 @@
 // Which preview is shown when replies come late or out of order.
 import test_tabs { BrowserTab, css }
 import server/scenarios { wait }
-import ../share/number { number }
-import ./helpers/requests { open_release, sheet_of }
+import ./helpers/requests { open_release, sheet_of, type_result }
 import ./helpers/screens { choose, rows_of, source_on }
 import ./helpers/yards { Yard, small_yard }
 import ./main { play }
-import ./releases { Entry }
 
 with scenarios, test_tabs
 
@@ -149,10 +147,7 @@ fn check_steps(steps: [Step]) {
         due = :nothing
       }
       :save_too_late(is_save_slow, pace) => if is_showing and tab.is_enabled("Save results") {
-        was = sheet_of(dev, id).results.get(hull)
-        dev.send(Server.releases.enter_results(id, [
-          Entry { case_id: hull, was, now: number("{n}") },
-        ]))
+        type_result(dev, id, hull, "{n}")
         set_pace(tab, pace, if is_save_slow { "loading/load" } else { "try_out" })
         tab.click("Save results")
       }

@@ -1,11 +1,13 @@
 // The screen that loads a run, read back against previews that were worked out by hand.
 import test_tabs { BrowserTab, css }
 import server/scenarios { wait }
+import ./account { signed_in }
 import ./helpers/requests {
-  adding_case, discarding_as_shown, judging_as_shown, restoring, set_output_name,
+  adding_case, case_named, discarding_as_shown, judging_as_shown, release_named, restoring,
+  saved_results, set_output_name, type_result,
 }
 import ./helpers/screens { choose, marks_on, previewing, rows_of, source_on }
-import ./loading { LoadingYard, eves_lines, loaded_yard, run_csv, yard_to_load }
+import ./helpers/yards { Yard, eves_lines, loaded_yard, run_csv, yard_to_load }
 import ./main { play }
 
 with scenarios, test_tabs
@@ -18,8 +20,9 @@ fn words_on(tab: BrowserTab) -> List<Text> {
 test "one developer loads a file, and another pastes the rest" {
   set_time_limit(2m)
   play(() => {
-    yard = yard_to_load()
-    tab = yard.dev.open_tab("/releases/{yard.id}")
+    Yard { dev, .. } = yard_to_load()
+    (eve, id) = (signed_in("eve"), release_named(dev, "1.1"))
+    tab = dev.open_tab("/releases/{id}")
     tab.click("Load results")
     expect tab.has_text(css("pre"), `"GM, full load",1.207`)
     choose(tab, "run.csv", run_csv)
@@ -35,14 +38,14 @@ test "one developer loads a file, and another pastes the rest" {
     expect rows_of(tab)
       == ["GM, full load | 3 | None | 1.207 m | New", "Hull | 4 | None | 8002 t | New"]
     tab.click("Cancel")
-    expect yard.results() == "none none none"
+    expect saved_results(dev, id) == ["", "", ""]
 
     tab.drop_files(css(".drop-zone"), ["run.csv"])
     tab.click("Save results")
     expect tab.texts(css("h1 .badge")) == ["Open"]
       and marks_on(tab)[0] == "Results: 2 loaded, 0 typed."
 
-    eves = previewing(yard.eve, yard.id, eves_lines)
+    eves = previewing(eve, id, eves_lines)
     expect words_on(eves) == ["1.1 would pass. 3 within tolerance.", "Results (2)"]
     expect rows_of(eves)
       == ["Cb | 1 | None | 0.3 | New Rounded", "GM, full load | 2 | 1.207 m | 1.207 m | Unchanged"]
@@ -57,8 +60,9 @@ test "one developer loads a file, and another pastes the rest" {
 
 test "a preview shows what's replaced, cleared or outside tolerance, and saves just that" {
   play(() => {
-    yard = loaded_yard()
-    tab = previewing(yard.dev, yard.id, "Cb,0.40000000000000002\nDISP,-nan\nGM, full load\t−1.2")
+    Yard { dev, .. } = loaded_yard()
+    id = release_named(dev, "1.1")
+    tab = previewing(dev, id, "Cb,0.40000000000000002\nDISP,-nan\nGM, full load\t−1.2")
     expect rows_of(tab) == [
       "Cb | 1 | 0.3 | 0.400000000000001 | Replacing Rounded Outside tolerance",
       "Hull | 2 | 8002 t | None | Clearing",
@@ -73,15 +77,17 @@ test "a preview shows what's replaced, cleared or outside tolerance, and saves j
     tab.set_network(:lost_reply(1))
     tab.click("Save results")
     wait(1m)
-    expect yard.results() == "none -1.2 0.400000000000001"
-      and tab.address() == "/releases/{yard.id}"
+    expect saved_results(dev, id) == ["", "-1.2", "0.400000000000001"]
+      and tab.address() == "/releases/{id}"
   })
 }
 
 test "problems come first and stop the load, and the text is still there to mend" {
   play(() => {
-    (yard, text) = (loaded_yard(), "Keel,5\nCb,0.31\nHull,8,002\nCB,0.31")
-    tab = previewing(yard.dev, yard.id, text)
+    Yard { dev, .. } = loaded_yard()
+    id = release_named(dev, "1.1")
+    text = "Keel,5\nCb,0.31\nHull,8,002\nCB,0.31"
+    tab = previewing(dev, id, text)
     expect words_on(tab) == [
       "2 problems stop this load. Leaving out lines with problems, 1.1 would pass.",
       "Problems (2)",
@@ -99,7 +105,8 @@ test "problems come first and stop the load, and the text is still there to mend
 
 test "a file that's too large or isn't UTF-8 is refused" {
   play(() => {
-    LoadingYard { dev, id, .. } = yard_to_load()
+    Yard { dev, .. } = yard_to_load()
+    id = release_named(dev, "1.1")
     tab = dev.open_tab("/releases/{id}/load")
     files: [(List<u8>, Str)] = [
       (concat(["\u{feff}", "x".repeat(499_998)]), "That's over 500,000 bytes."),
@@ -117,10 +124,11 @@ test "a file that's too large or isn't UTF-8 is refused" {
 test "a preview that has gone out of date saves nothing, and a fresh one takes its place" {
   set_time_limit(2m)
   play(() => {
-    yard = loaded_yard()
-    LoadingYard { ann, dev, eve, id, hull, cb, keel, .. } = yard
+    Yard { ann, dev, hull } = loaded_yard()
+    (eve, id) = (signed_in("eve"), release_named(dev, "1.1"))
+    (cb, keel) = (case_named(dev, "Cb"), case_named(dev, "Keel"))
     tab = previewing(dev, id, "DISP,8003\nKeel,oops")
-    yard.type(eve, hull, "8005")
+    type_result(eve, id, hull, "8005")
     wait(15s)
     expect rows_of(tab) == ["Hull | 1 | 8002 t | 8003 t | Replacing"]
     tab.click("Save results")
@@ -131,21 +139,23 @@ test "a preview that has gone out of date saves nothing, and a fresh one takes i
     set_output_name(ann, cb, "DISP")
     tab.click("Save results")
     expect rows_of(tab) == ["Cb | 1 | 0.3 | 8003 | Replacing Outside tolerance"]
-    expect yard.results() == "8005 1.207 0.3"
+    expect saved_results(dev, id) == ["8005", "1.207", "0.3"]
     if each(true, false) {
       tab.click("Save results")
-      expect yard.results() == "8005 1.207 8003"
+      expect saved_results(dev, id) == ["8005", "1.207", "8003"]
     } else {
       ann.send(restoring(ann, keel))
       tab.click("Save results")
-      expect tab.is_visible("Problems (1)") and yard.results() == "8005 1.207 0.3"
+      expect tab.is_visible("Problems (1)")
+        and saved_results(dev, id) == ["8005", "1.207", "0.3", ""]
     }
   })
 }
 
 test "the screen says so if the release is judged or discarded meanwhile" {
   play(() => {
-    LoadingYard { dev, eve, id, .. } = loaded_yard()
+    Yard { dev, .. } = loaded_yard()
+    (eve, id) = (signed_in("eve"), release_named(dev, "1.1"))
     tab = previewing(dev, id, "DISP,8003")
     (call, words) = each(
       (judging_as_shown(eve, id), "1.1 has been judged, so nothing can be loaded into it."),
@@ -162,7 +172,8 @@ test "the screen says so if the release is judged or discarded meanwhile" {
 
 test "nobody but a developer is offered a load" {
   play(() => {
-    LoadingYard { ann, id, .. } = yard_to_load()
+    Yard { ann, .. } = yard_to_load()
+    id = release_named(ann, "1.1")
     tab = ann.open_tab("/releases/{id}")
     expect not tab.is_visible("Load results")
     tab.visit("/releases/{id}/load")
@@ -173,7 +184,8 @@ test "nobody but a developer is offered a load" {
 test "the longest names and numbers fit a phone, and 5,000 lines hide none of the results" {
   set_time_limit(2m)
   play(() => {
-    LoadingYard { ann, dev, id, .. } = yard_to_load()
+    Yard { ann, dev, .. } = yard_to_load()
+    id = release_named(dev, "1.1")
     (name, unit) = ("W".repeat(80), "W".repeat(12))
     _ = ann.send(adding_case(name, "1", "1", unit: unit))
     tab = dev.open_tab("/releases/{id}/load")

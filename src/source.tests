@@ -3,17 +3,19 @@ import test_tabs { css }
 import server/scenarios { wait }
 import ./cases
 import ./helpers/requests {
-  correcting, judging_again_as_shown, judging_as_shown, loading_as_shown, restoring, revise,
+  case_named, correcting, judging_again_as_shown, judging_as_shown, loading_as_shown, release_named,
+  restoring, revise, type_result,
 }
 import ./helpers/screens { enter, marks_on, source_on }
-import ./loading { LoadingYard, loaded_yard }
+import ./helpers/yards { Yard, loaded_yard }
 import ./main { play }
 
 with scenarios, test_tabs
 
 test "the open release marks and counts its results, and anyone can see where one came from" {
   play(() => {
-    LoadingYard { ann, dev, id, .. } = loaded_yard()
+    Yard { ann, dev, .. } = loaded_yard()
+    id = release_named(dev, "1.1")
     wait(2h)
     dev.send(loading_as_shown(dev, id, "Hull,8002.0\nGM, full load\t", file_name: "later.txt"))
     tab = ann.open_tab("/releases/{id}")
@@ -27,7 +29,8 @@ test "the open release marks and counts its results, and anyone can see where on
 
 test "a source opens from the keyboard, and typing makes its result typed at once" {
   play(() => {
-    LoadingYard { dev, id, .. } = loaded_yard()
+    Yard { dev, .. } = loaded_yard()
+    id = release_named(dev, "1.1")
     tab = dev.open_tab("/releases/{id}")
     tab.click(css("td.result-cell", text: "8002"))
     for key in ["arrowright", "enter"] { tab.press(key) }
@@ -48,9 +51,10 @@ test "a source opens from the keyboard, and typing makes its result typed at onc
 
 test "each verdict marks and counts its own results" {
   play(() => {
-    yard = loaded_yard()
-    LoadingYard { ann, dev, id, hull, gm, cb, .. } = yard
-    yard.type(dev, gm, "1.206")
+    Yard { ann, dev, hull } = loaded_yard()
+    id = release_named(dev, "1.1")
+    (gm, cb) = (case_named(dev, "GM, full load"), case_named(dev, "Cb"))
+    type_result(dev, id, gm, "1.206")
     dev.send(judging_as_shown(dev, id))
     dev.send(correcting(id, 1, hull, "8001"))
     revise(ann, cb, "0.31", "0.1")
@@ -70,7 +74,8 @@ test "each verdict marks and counts its own results" {
 
 test "a retired case's result isn't counted, and has its source again once it's back" {
   play(() => {
-    LoadingYard { ann, dev, id, hull, .. } = loaded_yard()
+    Yard { ann, dev, hull } = loaded_yard()
+    id = release_named(dev, "1.1")
     ann.send(Server.cases.retire(hull, "Under review"))
     dev.send(judging_as_shown(dev, id))
     expect marks_on(ann.open_tab("/releases/{id}"))[0] == "Results: 2 loaded, 0 typed."

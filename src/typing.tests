@@ -3,7 +3,9 @@
 import test_tabs { BoundingBox, BrowserTab, css, open_blank_tab }
 import server/scenarios { TestClient, wait }
 import ./cases
-import ./helpers/requests { adding_case, case_named, open_release, restoring, sheet_of }
+import ./helpers/requests {
+  adding_case, case_named, open_release, restoring, saved_results, sheet_of,
+}
 import ./helpers/screens { foot_of, result_cell }
 import ./helpers/yards { Yard, hull_yard, small_yard }
 import ./main { play }
@@ -30,11 +32,7 @@ fn desk_with_tanks(results: [Text], width: Int, height: Int) -> Desk {
   desk_at(dev, open_release(dev, "1.1", entered.filter(it => not it.1.is_empty())), width, height)
 }
 
-// What the server has, in the table's order.
-fn Desk.saved(self) -> List<Text> {
-  sheet = sheet_of(@dev, @id)
-  sheet.standards.map(it => sheet.results.get(it.case_id).map(value => "{value}") else "")
-}
+fn Desk.saved(self) -> List<Text> { saved_results(@dev, @id) }
 
 fn Desk.forecast(self) -> Text { @tab.texts(css(".notice strong")).join(" ") }
 

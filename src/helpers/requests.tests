@@ -32,13 +32,16 @@ pub fn revise(architect: TestClient, id: Str, answer: Str, tolerance: Str) {
   _ = architect.send(Server.cases.revise_answer(id, change, "Checked again"))
 }
 
+pub fn change_details(architect: TestClient, id: Str, change: fn(edit Details)) {
+  details = architect.send(Server.case_reports.one(id)).summary.details
+  var changed = copy details
+  change(edit changed)
+  _ = architect.send(Server.cases.describe(id, Edit.of(details, changed)))
+}
+
 // An empty one removes it.
 pub fn set_output_name(architect: TestClient, id: Str, output_name: Str) {
-  details = architect.send(Server.case_reports.one(id)).summary.details
-  _ = architect.send(Server.cases.describe(id, Edit.of(details, Details {
-    ..details,
-    output_name,
-  })))
+  change_details(architect, id, it => { it.output_name = output_name })
 }
 
 pub fn restoring(architect: TestClient, id: Str) -> ExportCall<()> {
@@ -56,6 +59,12 @@ pub fn retirement_lines(reader: TestClient, id: Str) -> List<Text> {
 
 // ## Reading a release
 
+// Returns the release's id.
+pub fn release_named(reader: TestClient, name: Str) -> Text {
+  all = reader.send(Server.release_reports.list())
+  all.first_where(release => release.label.name == name)?.id else panic("no release has that name")
+}
+
 pub fn shown(reader: TestClient, id: Str) -> ShownRelease {
   reader.send(Server.release_reports.one(id, none))
 }
@@ -64,6 +73,12 @@ pub fn shown(reader: TestClient, id: Str) -> ShownRelease {
 pub fn sheet_of(reader: TestClient, id: Str) -> Sheet {
   found = shown(reader, id)
   found.verdict?.sheet else found.todays_sheet
+}
+
+// That sheet's results, in the order of its cases. A blank is no result.
+pub fn saved_results(reader: TestClient, id: Str) -> List<Text> {
+  sheet = sheet_of(reader, id)
+  sheet.standards.map(it => sheet.results.get(it.case_id).map(value => "{value}") else "")
 }
 
 // Each of a release's verdicts with its sheet, oldest first.
@@ -92,6 +107,14 @@ pub fn log_release(developer: TestClient, name: Str, results: [(Str, Str)]) -> T
 
 pub fn entering(id: Str, case_id: Str, value: Str) -> ExportCall<()> {
   Server.releases.enter_results(id, [Entry { case_id, was: none, now: number(value) }])
+}
+
+// Types over whichever result is there. None clears it.
+pub fn type_result(developer: TestClient, id: Str, case_id: Str, value: Str?) {
+  was = sheet_of(developer, id).results.get(case_id)
+  developer.send(Server.releases.enter_results(id, [
+    Entry { case_id, was, now: value.map(number) },
+  ]))
 }
 
 // Previews the text now, and returns the call that confirms it.

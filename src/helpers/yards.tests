@@ -1,7 +1,12 @@
 // The logs that scenes start from. Each one builds on `hull_yard`.
 import server/scenarios { TestClient }
+import ../account { signed_in }
+import ../cases
 import ../people { invited }
-import ./requests { adding_case, case_named, log_release, open_release }
+import ./requests {
+  adding_case, case_named, loading_as_shown, log_release, open_release, release_named,
+  set_output_name,
+}
 
 // Ann is an architect and Dev is a developer. `hull` is the id of the first case, and `case_named`
 // finds any other.
@@ -31,5 +36,32 @@ pub fn drifting_yard() -> Yard {
   _ = log_release(dev, "1.2", [(hull, "8008"), (tank, "300")])
   _ = log_release(dev, "1.3", [(hull, "8011"), (tank, "299.4")])
   _ = open_release(dev, "1.4", [(hull, "8000")])
+  yard
+}
+
+// Hull is 8000 ± 10 t, and a run calls it DISP. "GM, full load" is 1.2 ± 0.01 m, Cb is 0.3 ± 0.1
+// and Keel is retired. Release 1.1 is open. Eve is a second developer, who is `signed_in("eve")`.
+pub fn yard_to_load() -> Yard {
+  yard = hull_yard()
+  Yard { ann, dev, hull } = yard
+  _ = invited("eve", :developer)
+  _ = ann.send(adding_case("GM, full load", "1.2", "0.01", unit: "m"))
+  _ = ann.send(adding_case("Cb", "0.3", "0.1", unit: ""))
+  ann.send(Server.cases.retire(ann.send(adding_case("Keel", "5", "1")), "Sold"))
+  set_output_name(ann, hull, "DISP")
+  _ = open_release(dev, "1.1", [])
+  yard
+}
+
+pub const run_csv = "\u{feff}case,result,unit\r\n\r\n\"gm,  FULL load\", 1.207 ,m\r\ndisp,8.002D+03,t\r\nKeel,oops\r\n"
+
+pub const eves_lines = "Cb\t0.30000000000000004\nGM, full load\t1.2070"
+
+// `yard_to_load`, once Dev has loaded run.csv, and then Eve her lines.
+pub fn loaded_yard() -> Yard {
+  yard = yard_to_load()
+  (dev, eve, id) = (yard.dev, signed_in("eve"), release_named(yard.dev, "1.1"))
+  dev.send(loading_as_shown(dev, id, run_csv, file_name: "run.csv"))
+  eve.send(loading_as_shown(eve, id, eves_lines))
   yard
 }
