@@ -1,31 +1,32 @@
 // Long results on the screens that show them, as a real browser lays them out.
 import test_tabs { BrowserTab, css }
-import server/scenarios
+import server/scenarios { TestClient }
 import ./helpers/requests {
-  adding_case, judging_as_shown, loading_as_shown, log_release, open_release, revise,
+  adding_case, case_named, judging_as_shown, loading_as_shown, log_release, open_release,
+  release_named, revise,
 }
 import ./helpers/screens { rows_of }
-import ./helpers/yards { Yard, small_yard }
+import ./helpers/yards { Yard, long_run, small_yard, yard_for_long_run }
 import ./main { play }
-import ./shorten_results { RunYard, run_a, yard_for_run_a }
 
 with scenarios, test_tabs
 
-const run_b = """
+const next_long_run = """
   Hull,8002.123456789012
   Trim,-0.413418624590787
   Still-water bending moment,413304.5669314209
   Friction,0.001538324309523
   """
 
-// Run A is judged as 1.1. `id` is 1.2, which has run B and is open.
-fn yard_with_long_runs() -> RunYard {
-  yard = yard_for_run_a()
-  yard.dev.send(loading_as_shown(yard.dev, yard.id, run_a))
-  yard.dev.send(judging_as_shown(yard.dev, yard.id))
-  id = open_release(yard.dev, "1.2", [])
-  yard.dev.send(loading_as_shown(yard.dev, id, run_b))
-  RunYard { ..yard, id }
+// Loads `long_run` into 1.1 and has that judged. It returns the id of 1.2, which has the next run
+// and is open.
+fn load_long_runs(dev: TestClient) -> Text {
+  earlier = release_named(dev, "1.1")
+  dev.send(loading_as_shown(dev, earlier, long_run))
+  dev.send(judging_as_shown(dev, earlier))
+  id = open_release(dev, "1.2", [])
+  dev.send(loading_as_shown(dev, id, next_long_run))
+  id
 }
 
 // Nothing in the table has to be scrolled to, or is cut off by its cell.
@@ -40,7 +41,8 @@ fn check_table_fits(tab: BrowserTab) {
 test "at 1280 pixels, a release's table has every digit, each percentage and each button in view" {
   set_time_limit(2m)
   play(() => {
-    RunYard { dev, id, .. } = yard_with_long_runs()
+    dev = yard_for_long_run().dev
+    id = load_long_runs(dev)
     rows: List<Text> = [
       "Hull | 8002.123456789012 | Loaded | 8002.123456789012 | 0 | 8000 ± 10 t | +2.123456789012 | 21%",
       "Trim | -0.413418624590787 | Loaded | -0.414778831299626 | +0.001360206708839 | -0.42 ± 0.02 m | +0.006581375409213 | 33%",
@@ -95,9 +97,9 @@ fn check_figures_fit(tab: BrowserTab, width: Int) {
 test "each of a case's figures is whole and on one line, on a phone or any other screen" {
   set_time_limit(2m)
   play(() => {
-    RunYard { dev, id, trim, .. } = yard_with_long_runs()
-    dev.send(judging_as_shown(dev, id))
-    tab = dev.open_tab("/cases/{trim}")
+    dev = yard_for_long_run().dev
+    dev.send(judging_as_shown(dev, load_long_runs(dev)))
+    tab = dev.open_tab("/cases/{case_named(dev, "Trim")}")
     for width in [320, 390, 800, 1280] { check_figures_fit(tab, width) }
     expect tab.texts(css(".stats dt + dd"))
       == ["-0.42 m", "-0.413418624590787 m", "+0.001360206708839 m", "+0.006581375409213 m"]

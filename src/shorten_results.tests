@@ -2,55 +2,28 @@
 import test_tabs { BrowserTab, css }
 import server/scenarios { TestClient, wait }
 import ./helpers/requests {
-  adding_case, entering, judging_as_shown, open_release, revise, sheet_of, shown,
+  adding_case, case_named, entering, judging_as_shown, release_named, revise, saved_results, shown,
 }
 import ./helpers/screens { marks_on, previewing, rows_of, source_on }
+import ./helpers/yards { Yard, long_run, yard_for_long_run }
 import ./main { play }
-import ./people { invited }
 import ./spreadsheet
 
 with scenarios, test_tabs
 
-// `id` is release 1.1, which is open and has no results.
-pub data RunYard {
-  ann: TestClient,
-  dev: TestClient,
-  id: Text,
-  hull: Text,
-  trim: Text,
-  friction: Text,
-}
-
-pub fn yard_for_run_a() -> RunYard {
-  ((ann, _), (dev, _)) = (invited("ann", :architect), invited("dev", :developer))
-  hull = ann.send(adding_case("Hull", "8000", "10"))
-  trim = ann.send(adding_case("Trim", "-0.42", "0.02", unit: "m"))
-  _ = ann.send(adding_case("Still-water bending moment", "412500", "0.5%", unit: "kN·m"))
-  friction = ann.send(adding_case("Friction", "0.001532", "1%", unit: ""))
-  RunYard { ann, dev, id: open_release(dev, "1.1", []), hull, trim, friction }
-}
-
-pub const run_a = """
-  Hull,8002.123456789012
-  Trim,-0.414778831299626
-  Still-water bending moment,413239.96255466354
-  Friction,0.0015392425227101
-  """
-
 const box = "Shorten results"
 
-fn RunYard.results(self) -> List<Text> { sheet_of(@dev, @id).results.values().map(it => "{it}") }
-
-fn RunYard.ticked(self, text: Str) -> BrowserTab {
-  tab = previewing(@dev, @id, text)
+fn previewing_shortened(developer: TestClient, id: Str, text: Str) -> BrowserTab {
+  tab = previewing(developer, id, text)
   tab.click(box)
   tab
 }
 
 test "ticking the box shortens the preview, and unticking it brings the digits back" {
   play(() => {
-    yard = yard_for_run_a()
-    tab = previewing(yard.dev, yard.id, run_a)
+    Yard { dev, .. } = yard_for_long_run()
+    id = release_named(dev, "1.1")
+    tab = previewing(dev, id, long_run)
     long: List<Text> = [
       "Hull | 1 | None | 8002.123456789012 t | New",
       "Trim | 2 | None | -0.414778831299626 m | New",
@@ -69,39 +42,43 @@ test "ticking the box shortens the preview, and unticking it brings the digits b
     ]
 
     tab.click(box)
-    expect not tab.is_checked(box) and rows_of(tab) == long and yard.results().is_empty()
+    expect not tab.is_checked(box)
+      and rows_of(tab) == long
+      and saved_results(dev, id) == ["", "", "", ""]
   })
 }
 
 test "the shortened numbers are the results from then on, and the next load starts unticked" {
   set_time_limit(2m)
   play(() => {
-    yard = yard_for_run_a()
-    tab = yard.ticked(run_a)
+    Yard { ann, dev, .. } = yard_for_long_run()
+    id = release_named(dev, "1.1")
+    tab = previewing_shortened(dev, id, long_run)
     tab.click("Save results")
-    expect yard.results() == ["8002.12", "-0.41478", "413240", "0.00153924"]
+    expect saved_results(dev, id) == ["8002.12", "-0.41478", "413240", "0.00153924"]
     expect marks_on(tab)[0] == "Results: 4 loaded, 0 typed."
     expect source_on(tab, "Hull")
       == "Hull: 8002.12 t | dev | Mar 1, 2027, 9:00 AM | 8002.123456789012 | pasted"
 
     tab.click("Load results")
-    tab.type("Or paste a run's output", run_a)
+    tab.type("Or paste a run's output", long_run)
     tab.click("Preview")
     expect not tab.is_checked(box)
 
-    yard.dev.send(judging_as_shown(yard.dev, yard.id))
-    tab.visit("/releases/{yard.id}")
-    expect shown(yard.dev, yard.id).passed == true
+    dev.send(judging_as_shown(dev, id))
+    tab.visit("/releases/{id}")
+    expect shown(dev, id).passed == true
     expect rows_of(tab)[0] == "Hull | 8002.12 | Loaded |  |  | 8000 ± 10 t | +2.12 | 21% | "
-    expect yard.ann.send(Server.spreadsheet.csv_text())
+    expect ann.send(Server.spreadsheet.csv_text())
       .contains(`"Hull","t","8000","10","8002.12","yes"`)
   })
 }
 
 test "a line is compared with its old result once it's shortened, and clears as before" {
   play(() => {
-    yard = yard_for_run_a()
-    RunYard { dev, id, hull, trim, friction, .. } = yard
+    Yard { dev, hull, .. } = yard_for_long_run()
+    id = release_named(dev, "1.1")
+    (trim, friction) = (case_named(dev, "Trim"), case_named(dev, "Friction"))
     for (case_id, value) in [(hull, "8002.12"), (trim, "-0.4134186"), (friction, "0.00153")] {
       dev.send(entering(id, case_id, value))
     }
@@ -112,27 +89,30 @@ test "a line is compared with its old result once it's shortened, and clears as 
     tab.click(box)
     expect rows_of(tab) == ["Hull | 1 | 8002.12 t | 8002.12 t | Unchanged Rounded", clearing]
     tab.click("Save results")
-    expect yard.results() == ["8002.12", "-0.4134186"]
+    expect saved_results(dev, id) == ["8002.12", "-0.4134186", "", ""]
     expect marks_on(tab) == ["Results: 1 loaded, 1 typed.", "Loaded", "Typed", "", ""]
   })
 }
 
 test "a fresh preview is still ticked, and is shortened for the new tolerance" {
   play(() => {
-    yard = yard_for_run_a()
-    tab = yard.ticked("Hull,8002.1234")
-    revise(yard.ann, yard.hull, "8000", "9.99")
+    Yard { ann, dev, hull } = yard_for_long_run()
+    id = release_named(dev, "1.1")
+    tab = previewing_shortened(dev, id, "Hull,8002.1234")
+    revise(ann, hull, "8000", "9.99")
     tab.click("Save results")
-    expect tab.has_text(css("main [role=alert]"), "Nothing was saved") and yard.results().is_empty()
+    expect tab.has_text(css("main [role=alert]"), "Nothing was saved")
+      and saved_results(dev, id) == ["", "", "", ""]
     expect tab.is_checked(box) and rows_of(tab) == ["Hull | 1 | None | 8002.123 t | New Rounded"]
     tab.click("Save results")
-    expect yard.results() == ["8002.123"]
+    expect saved_results(dev, id) == ["8002.123", "", "", ""]
   })
 }
 
 test "a case with no tolerance is loaded alike, ticked or not" {
   play(() => {
-    RunYard { ann, dev, id, .. } = yard_for_run_a()
+    Yard { ann, dev, .. } = yard_for_long_run()
+    id = release_named(dev, "1.1")
     _ = ann.send(adding_case("Frames", "12", "0", unit: ""))
     tab = previewing(dev, id, "Frames,12.3456789012345678")
     for _ in 0..2 {
@@ -145,7 +125,9 @@ test "a case with no tolerance is loaded alike, ticked or not" {
 
 test "a problem that ticking has caused goes when the box is unticked" {
   play(() => {
-    tab = yard_for_run_a().ticked("Hull,999999999999999.996")
+    Yard { dev, .. } = yard_for_long_run()
+    id = release_named(dev, "1.1")
+    tab = previewing_shortened(dev, id, "Hull,999999999999999.996")
     expect tab.has_text(css(".remarks"), "is too large") and tab.is_disabled("Save results")
     tab.click(box)
     expect not tab.is_visible("Problems (1)") and tab.is_enabled("Save results")
@@ -156,7 +138,8 @@ const long_hull = "Hull | 1 | None | 8002.1234 t | New"
 
 test "nothing can be saved while the preview is behind the box, and a late one is dropped" {
   play(() => {
-    RunYard { dev, id, .. } = yard_for_run_a()
+    Yard { dev, .. } = yard_for_long_run()
+    id = release_named(dev, "1.1")
     tab = previewing(dev, id, "Hull,8002.1234")
     tab.set_network(:late_reply(5s), only: "try_out")
     tab.click(box)
@@ -178,7 +161,8 @@ test "nothing can be saved while the preview is behind the box, and a late one i
 
 test "the box goes back if its preview never comes" {
   play(() => {
-    RunYard { dev, id, .. } = yard_for_run_a()
+    Yard { dev, .. } = yard_for_long_run()
+    id = release_named(dev, "1.1")
     tab = previewing(dev, id, "Hull,8002.1234")
     tab.set_network(:offline)
     tab.click(box)
@@ -189,19 +173,22 @@ test "the box goes back if its preview never comes" {
 
 test "the box can't be changed while its results are being saved" {
   play(() => {
-    yard = yard_for_run_a()
-    tab = yard.ticked("Hull,8002.1234")
+    Yard { dev, .. } = yard_for_long_run()
+    id = release_named(dev, "1.1")
+    tab = previewing_shortened(dev, id, "Hull,8002.1234")
     tab.set_network(:late_request(5s))
     tab.click("Save results")
     expect tab.is_disabled(box)
     wait(15s)
-    expect yard.results() == ["8002.12"] and tab.address() == "/releases/{yard.id}"
+    expect saved_results(dev, id) == ["8002.12", "", "", ""] and tab.address() == "/releases/{id}"
   })
 }
 
 test "a preview after Cancel starts unticked" {
   play(() => {
-    tab = yard_for_run_a().ticked("Hull,8002.1234")
+    Yard { dev, .. } = yard_for_long_run()
+    id = release_named(dev, "1.1")
+    tab = previewing_shortened(dev, id, "Hull,8002.1234")
     for button in ["Cancel", "Preview"] { tab.click(button) }
     expect not tab.is_checked(box) and rows_of(tab) == [long_hull]
   })

@@ -65,3 +65,22 @@ pub fn loaded_yard() -> Yard {
   eve.send(loading_as_shown(eve, id, eves_lines))
   yard
 }
+
+// Four cases whose answers range from thousandths to hundreds of thousands. Release 1.1 is open.
+pub fn yard_for_long_run() -> Yard {
+  yard = hull_yard()
+  Yard { ann, dev, .. } = yard
+  _ = ann.send(adding_case("Trim", "-0.42", "0.02", unit: "m"))
+  _ = ann.send(adding_case("Still-water bending moment", "412500", "0.5%", unit: "kN·m"))
+  _ = ann.send(adding_case("Friction", "0.001532", "1%", unit: ""))
+  _ = open_release(dev, "1.1", [])
+  yard
+}
+
+// Their results, with every digit that a calculation in floats prints.
+pub const long_run = """
+  Hull,8002.123456789012
+  Trim,-0.414778831299626
+  Still-water bending moment,413239.96255466354
+  Friction,0.0015392425227101
+  """
