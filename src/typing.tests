@@ -1,16 +1,143 @@
-// Typing results into an open release, as a real browser lays it out. A person aims at a point of
-// the window, and stays there whatever the page does meanwhile.
+// Typing results into an open release.
 import test_tabs { BoundingBox, BrowserTab, css, open_blank_tab }
 import server/scenarios { TestClient, wait }
 import ./cases
 import ./helpers/requests {
-  adding_case, case_named, open_release, restoring, saved_results, sheet_of,
+  adding_case, case_named, entering, log_release, open_release, restoring, saved_results, sheet_of,
+  shown,
 }
-import ./helpers/screens { foot_of, result_cell }
+import ./helpers/screens { enter, foot_of, result_cell, rows_of }
 import ./helpers/yards { Yard, hull_yard, small_yard }
 import ./main { play }
+import ./people { invited }
 
 with scenarios, test_tabs
+
+// ## What is saved and shown
+
+test "a developer types results, sees them against both marks, and records a pass" {
+  play(() => {
+    Yard { dev, hull, .. } = small_yard()
+    tank = case_named(dev, "Tank")
+    _ = log_release(dev, "1.0", [(hull, "8008"), (tank, "301")])
+    _ = log_release(dev, "1.1", [(hull, "8009")])
+    id = open_release(dev, "1.2", [])
+    tab = dev.open_tab("/releases/{id}")
+    expect tab.is_visible("Waiting for results. 2 missing.")
+
+    enter(tab, 1, "8010.5")
+    for key in ["2", "9", "8", ".", "5", "enter"] { tab.press(key) }
+    expect rows_of(tab) == [
+      "Hull | 8010.5 | Typed | 8009 | +1.5 | 8000 ± 10 t | +10.5 | 105%",
+      "Tank | 298.5 | Typed | 301 | -2.5 | 300 m³ ± 1% | -1.5 | 50%",
+    ]
+    expect tab.is_visible("This would fail. 1 within tolerance, 1 outside.")
+
+    enter(tab, 1, "8010")
+    tab.click("Record verdict")
+    expect tab.is_visible("Record that 1.2 passes?")
+    tab.click("Record a pass")
+    expect shown(dev, id).passed == true and tab.texts(css("h1 .badge")) == ["Passed"]
+  })
+}
+
+test "a column of results can be pasted, and what isn't a number is refused" {
+  play(() => {
+    dev = small_yard().dev
+    id = open_release(dev, "1.0", [])
+    tab = dev.open_tab("/releases/{id}")
+    enter(tab, 1, "8,000")
+    expect tab.screen().contains("with no commas") and sheet_of(dev, id).results.is_empty()
+    expect tab.is_disabled("Record verdict")
+    tab.press("escape")
+    tab.click(result_cell(1))
+    tab.paste(css("[role=grid]"), "8001\n299\n")
+    expect sheet_of(dev, id).results.values().map(value => "{value}") == ["8001", "299"]
+    tab.click(result_cell(2))
+    tab.press("delete")
+    expect tab.is_visible("Waiting for results. 1 within tolerance, 1 missing.")
+  })
+}
+
+test "on a phone, one tap opens a result for typing" {
+  play(() => {
+    Yard { dev, .. } = small_yard()
+    tank = case_named(dev, "Tank")
+    id = open_release(dev, "1.0", [])
+    dev.open_tab("/", browser: "phone").close()
+    tab = open_blank_tab(browser: "phone")
+    tab.add_touch_screen()
+    tab.visit("/releases/{id}")
+    tab.tap(result_cell(2))
+    tab.type(css("tbody input"), "301")
+    tab.press("enter")
+    expect sheet_of(dev, id).results.get(tank).map(value => "{value}") == "301"
+  })
+}
+
+test "a result doesn't overwrite one that another developer has just typed" {
+  play(() => {
+    Yard { dev, hull, .. } = small_yard()
+    (id, (bo, _)) = (open_release(dev, "1.0", []), invited("bo", :developer))
+    tab = dev.open_tab("/releases/{id}")
+    tab.set_network(:late_request(2s))
+    enter(tab, 1, "8001")
+    bo.send(entering(id, hull, "8002"))
+    wait(15s)
+    expect tab.has_text(css("body"), "changed by someone else, so yours wasn't saved")
+    expect tab.texts(css("td.result-cell")) == ["8002", ""]
+  })
+}
+
+test "a result doesn't overwrite one that arrived behind the field while it was being typed" {
+  play(() => {
+    Yard { dev, hull, .. } = small_yard()
+    (id, (bo, _)) = (open_release(dev, "1.0", []), invited("bo", :developer))
+    tab = dev.open_tab("/releases/{id}")
+    tab.double_click(result_cell(1))
+    tab.type(css("tbody input"), "8001")
+    bo.send(entering(id, hull, "8002"))
+    wait(15s)
+    tab.press("enter")
+    expect tab.has_text(css("body"), "changed by someone else, so yours wasn't saved")
+    expect tab.texts(css("td.result-cell")) == ["8002", ""]
+  })
+}
+
+test "results that are typed quickly on a bad network are saved in order" {
+  set_time_limit(120s)
+  play(() => {
+    dev = small_yard().dev
+    id = open_release(dev, "1.0", [])
+    tab = dev.open_tab("/releases/{id}")
+    tab.set_network(each(:late_request(3s), :lost_reply(1), :lost_request(1)))
+    enter(tab, 1, "8100")
+    enter(tab, 1, "8001")
+    enter(tab, 2, "300")
+    tab.click("Record verdict")
+    tab.click("Record a pass")
+    wait(1m)
+    expect shown(dev, id).passed == true
+  })
+}
+
+test "a result that's still being typed counts when the verdict is asked for" {
+  play(() => {
+    Yard { dev, hull, .. } = small_yard()
+    tank = case_named(dev, "Tank")
+    id = open_release(dev, "1.0", [(hull, "8000"), (tank, "300")])
+    tab = dev.open_tab("/releases/{id}")
+    tab.double_click(result_cell(2))
+    tab.type(css("tbody input"), "400")
+    tab.click("Record verdict")
+    tab.click("Record a fail")
+    expect shown(dev, id).passed == false
+  })
+}
+
+// ## Which result is picked
+// These use a real browser's layout. A person aims at a point of the window, and stays there
+// whatever the page does meanwhile.
 
 // A developer who has opened release 1.1 from the list of releases.
 data Desk { dev: TestClient, id: Text, tab: BrowserTab }
