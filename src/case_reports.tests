@@ -10,7 +10,7 @@ import ./people { invited }
 
 with scenarios, test_tabs
 
-test "the table has each case's answer, latest result and status" {
+test "the table of cases has each one's answer, latest result and status" {
   play(() => {
     Yard { ann, dev, .. } = drifting_yard()
     _ = ann.send(adding_case("Trim", "-0.4", "0.01", unit: "m"))

@@ -98,7 +98,7 @@ test "any names stay inside the card and clear of each other, on any screen" (na
   play(() => check_every_width(spelled(names)))
 }
 
-test "so do the widest names, however many there are" {
+test "however many of the widest names a chart has, they stay inside its card and apart" {
   set_time_limit(2m)
   play(() => check_every_width(spelled(List.filled(each(1, 2, 30), (Letter.wide, Length.longest)))))
 }

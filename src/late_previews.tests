@@ -48,7 +48,7 @@ test "a slow preview doesn't replace a newer file's" {
   })
 }
 
-test "nor does it untick a newer text's box, or open after that's canceled" {
+test "a slow preview doesn't untick a newer text's box, or open after that's canceled" {
   play(() => {
     yard = small_yard()
     (id, tab) = waiting_for_old_file(yard, :chosen)
@@ -67,7 +67,7 @@ test "nor does it untick a newer text's box, or open after that's canceled" {
   })
 }
 
-test "nor does it take the place of a file that's being picked" {
+test "a slow preview doesn't take the place of a file that's being picked" {
   play(() => {
     (_, tab) = waiting_for_old_file(small_yard(), :chosen)
     tab.click("Choose a file")
@@ -169,7 +169,7 @@ test "whatever is late, the screen only answers the run that was sent last" (ste
   play(() => check_steps(steps))
 }
 
-test "so it does for each way of sending two runs, and whichever is refused" {
+test "the screen only answers the later of two runs, however sent and whichever is refused" {
   set_time_limit(3m)
   play(() => {
     (first, second) = (each(Way.all), each(Way.all))
@@ -179,7 +179,7 @@ test "so it does for each way of sending two runs, and whichever is refused" {
   })
 }
 
-test "and a fresh preview doesn't open after Cancel, or in place of another run's" {
+test "a fresh preview doesn't open after Cancel, or in place of another run's" {
   set_time_limit(2m)
   play(() => check_steps([
     :send(:chosen, :fine, :at_once),

@@ -64,7 +64,7 @@ test "at 1280 pixels, a release's table has every digit, each percentage and eac
 
 const longest = "888888888888888.888888888888888"
 
-test "so does one with the longest name, unit and numbers" {
+test "at 1280 pixels, a release's table fits even the longest name, unit and numbers" {
   set_time_limit(2m)
   play(() => {
     Yard { ann, dev, .. } = small_yard()
@@ -106,7 +106,7 @@ test "each of a case's figures is whole and on one line, on a phone or any other
   })
 }
 
-test "so are the longest figures, with the longest unit" {
+test "a case's longest figures, with the longest unit, are each whole and on one line" {
   set_time_limit(2m)
   play(() => {
     Yard { ann, dev, .. } = small_yard()

@@ -180,7 +180,7 @@ fn wholes_among(amounts: [Int]) -> Int {
   }
 }
 
-test "nor does any other figure about drift, whatever each release adds" {
+test "no figure about drift reads 100% unless it's all of it, whatever each release adds" {
   set_time_limit(2m)
   play(() => {
     Yard { dev, hull, .. } = hull_yard()
@@ -204,7 +204,7 @@ test "nor does any other figure about drift, whatever each release adds" {
   })
 }
 
-test "but a percentage of a tolerance is still rounded up to 100%" {
+test "a percentage of a tolerance is rounded up to 100%, unlike a part of the drift" {
   play(() => {
     Yard { dev, hull, .. } = hull_yard()
     for i, value in ["8002.126", "8009.99"] { _ = log_release(dev, "1.{i + 1}", [(hull, value)]) }
@@ -227,7 +227,7 @@ test "a case with no tolerance is weighed against its whole drift, its first res
   })
 }
 
-test "nor does a case's card say that a release accounts for its first result" {
+test "a case's card doesn't say that a release accounts for its first result" {
   play(() => {
     Yard { dev, hull, .. } = hull_yard()
     for i, value in ["8004", "8007", "8009"] { _ = log_release(dev, "1.{i}", [(hull, value)]) }

@@ -45,7 +45,7 @@ test "nothing, NaN and infinity are no result" {
   expect read("{each("", "+", "-", "−")}{each("nan", "NaN", "INF", "Infinity")}") is :no_result
 }
 
-test "anything else is refused" {
+test "a printed result is refused if it isn't a number, or is over 40 characters long" {
   expect read(each("*****", "-", ".", "8,002", "8 002", "--1", "1d", "1e1d1", "1e 1", "nan(ind)"))
     is :not_a_number
   expect read("0.".pad_end(40, '3')) is :number(_) and read("0.".pad_end(41, '3')) is :too_long

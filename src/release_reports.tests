@@ -17,7 +17,7 @@ import ./releases
 
 with scenarios, test_tabs
 
-test "the table has each release's standing verdict, newest first" {
+test "the table of releases has each one's standing verdict, newest first" {
   play(() => {
     Yard { ann, dev, .. } = drifting_yard()
     tank = case_named(dev, "Tank")

@@ -58,7 +58,7 @@ test "shortening takes no result into its tolerance" {
   expect short("-{text}", target("-8000", "10")) == "-{expected}"
 }
 
-test "nor out of it, where a limit has more decimals than are kept" {
+test "shortening takes no result out of its tolerance, though a limit has more decimals" {
   moment = target("412500", "0.5%")
   expect moment.range_text() == "410437.5 to 414562.5"
   expect ["414562.5", "414562.51", "410437.5", "410437.49"].map(text => short(text, moment))

@@ -209,7 +209,7 @@ test "the first click in a long table picks the result that's under it" {
   })
 }
 
-test "so does the click that saves a release's first result" {
+test "the click that saves a release's first result picks the result that's under it" {
   play(() => {
     dev = small_yard().dev
     desk = desk_at(dev, open_release(dev, "1.1", []), 1280, 800)
@@ -417,7 +417,7 @@ test "any number is saved under the case that was pressed, and no other" (
   play(() => check_visits(screen, if is_long { 20 } else { 3 }, visits))
 }
 
-test "so it is where the table is likeliest to move, on each screen and with each kind of press" {
+test "a number goes to the case that was pressed, on each screen and where the table moves most" {
   set_time_limit(3m)
   play(() => {
     press = each(Press.all)
@@ -439,7 +439,7 @@ test "so it is where the table is likeliest to move, on each screen and with eac
   })
 }
 
-test "and however its field is left" {
+test "a number goes to the case that was pressed, however its field is left" {
   set_time_limit(3m)
   play(() => {
     leaving = each(Leaving.all)

@@ -41,13 +41,13 @@ test "a release passes if every case in use is within tolerance" {
   expect sheet_with([("hull", "8000"), ("tank", "300"), ("barge", "999")]).passes()
 }
 
-test "one result that's outside tolerance fails it, even if that met an older answer" {
+test "one result that's outside tolerance fails a release, even if that met an older answer" {
   sheet = sheet_with([("hull", each("8010.01", "7989.99", "7000")), ("tank", "300")])
   expect not sheet.passes()
   expect sheet.tally() == Tally { within: 1, outside: 1, missing: 0 }
 }
 
-test "one missing result fails it, and a retired case's doesn't make up for that" {
+test "one missing result fails a release, and a retired case's doesn't make up for that" {
   sheet = sheet_with([("hull", "8000"), ("barge", "50")])
   expect not sheet.passes()
   expect sheet.tally() == Tally { within: 1, outside: 0, missing: 1 }
