@@ -7,7 +7,9 @@ import ./helpers/requests {
   saved_results, set_output_name, type_result,
 }
 import ./helpers/screens { choose, marks_on, previewing, rows_of, source_on }
-import ./helpers/yards { Yard, eves_lines, loaded_yard, run_csv, yard_to_load }
+import ./helpers/yards {
+  Yard, eves_lines, loaded_yard, run_csv, yard_in_second_release, yard_to_load,
+}
 import ./main { play }
 
 with scenarios, test_tabs
@@ -118,6 +120,29 @@ test "a file that's too large or isn't UTF-8 is refused" {
       choose(tab, "{i}.csv", contents)
       expect tab.screen().contains(refusal) and not tab.is_visible("Save results")
     }
+  })
+}
+
+test "files are dropped one at a time, and a preview keeps its file's name when it's shortened" {
+  play(() => {
+    dev = yard_in_second_release().dev
+    tab = dev.open_tab("/releases/{release_named(dev, "1.1")}/load")
+    tab.add_file("a.csv", "text/csv", "Hull,8002.126")
+    tab.add_file("b.csv", "text/csv", "Tank,301")
+    tab.drop_files(css(".drop-zone"), ["a.csv", "b.csv"])
+    expect tab.is_visible("Load one file at a time.") and not tab.is_visible("Save results")
+
+    tab.set_network(:late_reply(3s), only: "try_out")
+    tab.drop_files(css(".drop-zone"), ["a.csv"])
+    expect tab.is_visible("Reading…") and not tab.is_visible("Save results")
+    wait(3s)
+    words = "This is a preview of a.csv. Nothing is saved yet."
+    expect tab.is_visible(words) and not tab.is_visible("Reading…")
+
+    tab.set_network(:ok)
+    tab.click("Shorten results")
+    expect tab.is_visible(words) and rows_of(tab) == ["Hull | 1 | None | 8002.13 t | New Rounded"]
+    expect tab.attribute(css(".badge", text: "Rounded"), "data-tip") == "From 8002.126"
   })
 }
 

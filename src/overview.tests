@@ -77,7 +77,7 @@ test "of two releases with equal parts of the drift, the later comes first" {
   })
 }
 
-// Each row of "Releases behind the drift".
+// Each row of "Releases behind the drift", or of a case's "Where the drift came from".
 fn blamed(tab: BrowserTab) -> List<Text> {
   tab.texts(css(".share a, .share-figure")).chunks(2).map(cells => cells.join(": "))
 }
@@ -145,6 +145,44 @@ test "no release is listed unless one has added some drift, however little" {
     for i, value in [first, second] { _ = log_release(dev, "1.{i}", [(hull, value)]) }
     tab = dev.open_tab("/")
     expect blamed(tab) == rows and blame_words(tab) == words
+  })
+}
+
+test "more than four main releases are counted and not named, and the rest are shown on request" {
+  play(() => {
+    Yard { dev, hull, .. } = hull_yard()
+    for n in 0..=8 { _ = log_release(dev, "1.{n}", [(hull, "{8000 + n}")]) }
+    main: [Str] = ["1.8", "1.7", "1.6", "1.5", "1.4"]
+    tab = dev.open_tab("/")
+    expect blame_words(tab) == ["5 releases account for 63% of the drift that releases added."]
+    expect blamed(tab) == main.map(name => "{name}: 1 case · 13%")
+    expect tab.texts(css(".case-card .footnote")) == ["5 releases account for 63% of the drift."]
+
+    tab.click("Hull")
+    expect tab.is_visible("5 releases account for 63% of the drift.")
+    expect blamed(tab) == main.map(name => "{name}: +1 t · 13%")
+    tab.click("Show all 8")
+    expect blamed(tab) == (main + ["1.3", "1.2", "1.1"]).map(name => "{name}: +1 t · 13%")
+  })
+}
+
+// The overview's parts are floats and a case's are exact, so they could differ on a half.
+test "the overview and a case's screen round half a percent of the drift alike" {
+  (second, shares): (Str, [(Str, Str)]) = each(
+    ("8001.13", [("+1.13", "57%"), ("+0.87", "44%")]),
+    ("8001.99", [("+1.99", ">99%"), ("+0.01", "1%")]),
+    ("8001.9899", [("+1.9899", "99%"), ("+0.0101", "1%")]),
+    ("8001.9901", [("+1.9901", ">99%"), ("+0.0099", "<1%")]),
+  )
+
+  play(() => {
+    Yard { dev, hull, .. } = hull_yard()
+    for n, value in ["8000", second, "8002"] { _ = log_release(dev, "1.{n}", [(hull, value)]) }
+    tab = dev.open_tab("/")
+    expect blamed(tab) == ["1.1: 1 case · {shares[0].1}", "1.2: 1 case · {shares[1].1}"]
+    tab.click("Hull")
+    expect blamed(tab)
+      == ["1.1: {shares[0].0} t · {shares[0].1}", "1.2: {shares[1].0} t · {shares[1].1}"]
   })
 }
 

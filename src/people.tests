@@ -1,7 +1,7 @@
 import tasks
 import test_tabs { css, open_tab }
 import server/scenarios { TestClient, anonymous, becomes_true, checkpoint }
-import ./account { joined, mailed_code, signed_in }
+import ./account { joined, mailed_code, sign_in_by_form, signed_in }
 import ./main { play }
 import ./people
 import ./reset
@@ -40,6 +40,45 @@ test "an admin invites someone as an admin, demotes them, and disables them"
     office.click("Account of ann@example.com")
     office.click("Disable account")
     expect ann.send(Server.people.list()) fails e and e.kind is :signed_out
+  })
+}
+
+test "an invitation that's withdrawn leaves the list, and its link stops working"
+    with scenarios, test_tabs {
+  play(() => {
+    (admin, since) = (signed_in("admin"), checkpoint())
+    admin.send(Server.people.invite("Cy", "cy@example.com", :reader))
+    code = mailed_code("cy", since)
+    office = admin.open_tab("/people")
+    office.click("Account of cy@example.com")
+    office.click("Withdraw invitation")
+    expect office.count(css("tbody .person")) == 1
+      and not office.screen().contains("cy@example.com")
+
+    tab = open_tab("/reset#{code}")
+    tab.type("Password", "a-password")
+    tab.click("Set password")
+    expect tab.is_visible("This link has been used or has expired.")
+  })
+}
+
+test "a disabled account can't sign in, and has its role again once it's enabled"
+    with scenarios, test_tabs {
+  play(() => {
+    _ = invited("dev", :developer)
+    (office, tab) = (signed_in("admin").open_tab("/people"), open_tab("/"))
+    office.click("Account of dev@example.com")
+    office.click("Disable account")
+    expect office.texts(css("tbody .badge")) == ["Disabled", "Active"]
+    sign_in_by_form(tab, "dev", "a-password")
+    expect tab.is_visible("That account has been disabled.")
+
+    office.click("Account of dev@example.com")
+    office.click("Enable account")
+    expect office.texts(css("tbody .badge")) == ["Active", "Active"]
+    sign_in_by_form(tab, "dev", "a-password")
+    expect tab.texts(css(".account-link small")) == ["developer"]
+      and tab.is_visible("Log a release")
   })
 }
 

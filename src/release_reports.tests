@@ -4,11 +4,11 @@ import test_tabs { css }
 import server/scenarios { becomes_true, wait }
 import ./cases
 import ./helpers/requests {
-  adding_case, case_named, correcting, judging_again_as_shown, log_release, open_release, restoring,
-  revise, shown,
+  adding_case, case_named, correcting, judging_again_as_shown, log_release, open_release,
+  release_named, restoring, revise, saved_results, shown,
 }
-import ./helpers/screens { result_cell, retirements_on, rows_of, verdict_at }
-import ./helpers/yards { Yard, drifting_yard, hull_yard, small_yard }
+import ./helpers/screens { enter, result_cell, retirements_on, rows_of, verdict_at }
+import ./helpers/yards { Yard, drifting_yard, hull_yard, small_yard, yard_in_second_release }
 import ./main { play }
 import ./people { invited }
 import ./reference_case { Details }
@@ -99,6 +99,24 @@ test "a developer renames an open release and discards it, while an architect ca
     tab.click("Discard release")
     expect tab.address() == "/releases" and tab.is_visible("No developer has logged a release yet.")
     expect becomes_true(15s, () => watcher.has_text(css("h1"), "It may have been discarded."))
+  })
+}
+
+test "the question before discarding counts the results, and canceling it keeps them" {
+  play(() => {
+    dev = yard_in_second_release().dev
+    id = release_named(dev, "1.1")
+    tab = dev.open_tab("/releases/{id}")
+    enter(tab, 1, "8002")
+    enter(tab, 2, "301")
+    expect tab.attribute(css("td span", text: "8001"), "data-tip") == "In release 1.0"
+
+    tab.click("Discard")
+    expect tab.texts(css("dialog h2, dialog p"))
+      == ["Discard 1.1?", "It has 2 results, which will be lost."]
+    tab.click("Cancel")
+    expect tab.texts(css("td.result-cell")) == ["8002", "301"]
+    expect saved_results(dev, id) == ["8002", "301"]
   })
 }
 

@@ -3,11 +3,11 @@ import test_tabs { css }
 import server/scenarios { wait }
 import ./cases
 import ./helpers/requests {
-  case_named, correcting, judging_again_as_shown, judging_as_shown, loading_as_shown, release_named,
-  restoring, revise, type_result,
+  adding_case, case_named, correcting, judging_again_as_shown, judging_as_shown, loading_as_shown,
+  open_release, release_named, restoring, revise, type_result,
 }
 import ./helpers/screens { enter, marks_on, source_on }
-import ./helpers/yards { Yard, loaded_yard }
+import ./helpers/yards { Yard, hull_yard, loaded_yard }
 import ./main { play }
 
 with scenarios, test_tabs
@@ -82,5 +82,32 @@ test "a retired case's result isn't counted, and has its source again once it's 
     ann.send(restoring(ann, hull))
     dev.send(judging_again_as_shown(dev, id))
     expect marks_on(ann.open_tab("/releases/{id}"))[0] == "Results: 3 loaded, 0 typed."
+  })
+}
+
+test "a verdict counts only its own cases' sources, less those that were corrected by then" {
+  play(() => {
+    Yard { ann, dev, hull } = hull_yard()
+    tank = ann.send(adding_case("Tank", "300", "1%"))
+    id = open_release(dev, "1.0", [])
+    dev.send(loading_as_shown(dev, id, "Hull,8020\nTank,301"))
+    dev.send(judging_as_shown(dev, id))
+    ann.send(Server.cases.retire(hull, "Sold"))
+    dev.send(judging_again_as_shown(dev, id))
+    dev.send(correcting(id, 2, tank, "302"))
+
+    tab = dev.open_tab("/releases/{id}")
+    expect tab.texts(css(".verdicts .prose")) == [
+      "Corrected Tank from 301 to 302: A typo",
+      "Judged again after the reference cases changed",
+      "First verdict",
+    ]
+    replaced = "This verdict has been replaced. See the one that stands."
+    expect marks_on(tab)[0] == "Results: 0 loaded, 1 typed." and not tab.is_visible(replaced)
+    tab.click("Show verdict 2")
+    expect marks_on(tab)[0] == "Results: 1 loaded, 0 typed." and tab.is_visible(replaced)
+    tab.click("Show verdict 1")
+    expect marks_on(tab)[0] == "Results: 2 loaded, 0 typed."
+      and tab.has_text(css(".alert"), "Failed.")
   })
 }

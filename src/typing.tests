@@ -3,11 +3,11 @@ import test_tabs { BoundingBox, BrowserTab, css, open_blank_tab }
 import server/scenarios { TestClient, wait }
 import ./cases
 import ./helpers/requests {
-  adding_case, case_named, entering, log_release, open_release, restoring, saved_results, sheet_of,
-  shown,
+  adding_case, case_named, entering, log_release, open_release, release_named, restoring,
+  saved_results, sheet_of, shown,
 }
-import ./helpers/screens { enter, foot_of, result_cell, rows_of }
-import ./helpers/yards { Yard, hull_yard, small_yard }
+import ./helpers/screens { enter, foot_of, previewing, result_cell, rows_of }
+import ./helpers/yards { Yard, hull_yard, small_yard, yard_in_second_release }
 import ./main { play }
 import ./people { invited }
 
@@ -56,6 +56,44 @@ test "a column of results can be pasted, and what isn't a number is refused" {
     tab.click(result_cell(2))
     tab.press("delete")
     expect tab.is_visible("Waiting for results. 1 within tolerance, 1 missing.")
+  })
+}
+
+test "a typed number can't have a D exponent or be NaN, but can be longer than a loaded one" {
+  play(() => {
+    dev = yard_in_second_release().dev
+    id = release_named(dev, "1.1")
+    tab = dev.open_tab("/releases/{id}")
+    for text in ["8.002D+03", "NaN"] {
+      enter(tab, 1, text)
+      expect tab.screen().contains("must be a number such as 8412.5")
+      expect saved_results(dev, id) == ["", ""]
+      tab.press("escape")
+    }
+
+    long = "8002." + "0".repeat(36)
+    enter(tab, 1, long)
+    expect saved_results(dev, id) == ["8002", ""]
+    expect previewing(dev, id, "Hull,{long}").texts(css("[aria-label=Problems] li:not(:empty)"))
+      == ["Line 1: Its result is over 40 characters long."]
+  })
+}
+
+test "Enter opens a case from its name, and only the column of results takes typing" {
+  play(() => {
+    dev = yard_in_second_release().dev
+    id = release_named(dev, "1.1")
+    tab = dev.open_tab("/releases/{id}")
+    tab.click(result_cell(2))
+    for key in ["arrowright", "enter", "arrowright", "5", "enter"] {
+      tab.press(key)
+      expect tab.count(css("dialog, tbody input")) == 0
+    }
+
+    expect saved_results(dev, id) == ["", ""] and tab.address() == "/releases/{id}"
+    tab.click(result_cell(2))
+    for key in ["arrowleft", "enter"] { tab.press(key) }
+    expect tab.address() == "/cases/{case_named(dev, "Tank")}" and tab.title() == "Tank"
   })
 }
 

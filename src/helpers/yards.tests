@@ -26,6 +26,16 @@ pub fn small_yard() -> Yard {
   yard
 }
 
+// Hull is 8000 ± 10 t, and Tank is 300 t ± 1%. 1.0 was judged with 8001 and 300, and 1.1 is open
+// with no results.
+pub fn yard_in_second_release() -> Yard {
+  yard = hull_yard()
+  tank = yard.ann.send(adding_case("Tank", "300", "1%"))
+  _ = log_release(yard.dev, "1.0", [(yard.hull, "8001"), (tank, "300")])
+  _ = open_release(yard.dev, "1.1", [])
+  yard
+}
+
 // The hull creeps from 8001 to 8011, past its limit of 8010. The tank jumps, and is put right.
 // Release 1.4 is still open, so its results mustn't count.
 pub fn drifting_yard() -> Yard {
