@@ -11,7 +11,9 @@ import ../../src/release_reports { Correction, ShownOccasion, ShownRelease, Show
 import ../../src/verdict { LeftOut }
 import ./figures { OutcomeBadge, TargetText, byline_text, coverage_text, outcome_tone }
 import ./release_forms { CorrectResultDialog }
-import ./result_rows { ResultCell, ResultRow, figures_width, result_columns, result_rows }
+import ./result_rows {
+  ResultCell, ResultColumn, ResultRow, figures_width, result_columns, result_rows,
+}
 import ./sources { SourceCell, SourceCounts, SourceDialog }
 
 pub view JudgedRelease(release: ShownRelease, verdict: ShownVerdict, may_edit: Bool) {
@@ -70,20 +72,13 @@ view VerdictTable(release: ShownRelease, verdict: ShownVerdict, may_correct: Boo
     style.--figures-width={figures_width(@rows, release.todays_sheet)}
   >
     view cell(row, field) {
-      if field == "actions" {
-        <button
-          class="ghost icon small"
-          aria-label="Correct {row.name}"
-          data-tip="Correct this result"
-          on.click={@correcting = row.case_id}
-        >
-          <Icon name={icons.pencil}/>
-        </button>
-      } else if field == "origin" {
-        <SourceCell row={row} on.show={@tracing = row}/>
-      } else {
-        <ResultCell row={row} field={field}/>
-        if field == "answer" { <RevisedSince row={row} today={release.todays_sheet}/> }
+      match ResultColumn.from_name(field) {
+        some(:origin) => <SourceCell row={row} on.show={@tracing = row}/>
+        some(kind) => {
+          <ResultCell row={row} kind={kind}/>
+          if kind is :answer { <RevisedSince row={row} today={release.todays_sheet}/> }
+        }
+        none => <CorrectButton row={row} on.press={@correcting = row.case_id}/>
       }
     }
   </data_table.Table>
@@ -96,6 +91,17 @@ view VerdictTable(release: ShownRelease, verdict: ShownVerdict, may_correct: Boo
       on.close={@correcting = none}
     />
   }
+}
+
+view CorrectButton(row: ResultRow, on.press) {
+  <button
+    class="ghost icon small"
+    aria-label="Correct {row.name}"
+    data-tip="Correct this result"
+    on.click={on.press()}
+  >
+    <Icon name={icons.pencil}/>
+  </button>
 }
 
 fn failures_first(rows: [ResultRow]) -> List<ResultRow> {

@@ -13,7 +13,9 @@ import ../../src/release_reports { ShownRelease, ShownSource }
 import ../../src/releases { Entry }
 import ./figures { coverage_text, tally_text }
 import ./steady_cursor { SteadyCursor }
-import ./result_rows { ResultCell, ResultRow, figures_width, result_columns, result_rows }
+import ./result_rows {
+  ResultCell, ResultColumn, ResultRow, figures_width, result_columns, result_rows,
+}
 import ./sources { SourceCell, SourceCounts, SourceDialog }
 
 pub view OpenRelease(release: ShownRelease, may_edit: Bool) {
@@ -33,19 +35,24 @@ pub view OpenRelease(release: ShownRelease, may_edit: Bool) {
   live table = data_table.table(@rows, row => row.case_id, @columns, is_paged: false)
   live cursor = grid.cursor(
     @table,
-    can_edit: (_, field) => may_edit and field == "value",
+    can_edit: (_, field) => may_edit and ResultColumn.from_name(field) is some(:value),
     on.edit: Server.releases.enter_results(release.id, value.map(entry_of)),
     on.open: open_cell(value),
   )
   var tracing: ResultRow? = none
 
   fn open_cell(row: ResultRow) {
-    if @cursor.cell?.column == 0 { router.push("/cases/{row.case_id}") }
-    if @cursor.cell?.column == 2 and row.source is not none { @tracing = row }
+    match @cursor.cell.map(cell => ResultColumn.at(cell.column)) {
+      some(:name) => router.push("/cases/{row.case_id}")
+      some(:origin) if row.source is not none => @tracing = row
+      else => {}
+    }
   }
 
   // The cursor starts on the first result, and not on its case's name.
-  task begin_at_results { @cursor.go_to(Cell { line: 0, column: 1 }) }
+  task begin_at_results {
+    @cursor.go_to(Cell { line: 0, column: ResultColumn.value.position() })
+  }
 
   // If the cursor's case is retired, the grid leaves the cursor on the next case's result. So it's
   // moved to the Previous column, which takes no typing.
@@ -58,9 +65,9 @@ pub view OpenRelease(release: ShownRelease, may_edit: Bool) {
       ResultRow { case_id, name, .. } = @current else continue
       await until @current?.case_id != case_id
       if @cursor.cell is some(cell)
-          and cell.column == 1
+          and ResultColumn.at(cell.column) is :value
           and not @rows.any(it => it.case_id == case_id) {
-        @cursor.go_to(Cell { ..cell, column: 3 })
+        @cursor.go_to(Cell { ..cell, column: ResultColumn.previous.position() })
         toasts.show(
           "“{name}” has been retired, so it takes no more results.",
           kind: :warning,
@@ -96,10 +103,10 @@ pub view OpenRelease(release: ShownRelease, may_edit: Bool) {
     class.editable={may_edit}
   >
     view cell(row, field) {
-      if field == "origin" {
-        <SourceCell row={row} is_in_grid={true} on.show={@tracing = row}/>
-      } else {
-        <ResultCell row={row} field={field} is_in_grid={true}/>
+      match ResultColumn.from_name(field) {
+        some(:origin) => <SourceCell row={row} is_in_grid={true} on.show={@tracing = row}/>
+        some(kind) => <ResultCell row={row} kind={kind} is_in_grid={true}/>
+        none => {}
       }
     }
   </grid.Grid>
