@@ -2,17 +2,15 @@
 import calls { Seen }
 import router
 import extra/data_table
-import extra/data_table/cells { Cell }
 import extra/data_table/grid
 import widgets/dialog
-import widgets/toasts
 import ../../share/sheet { Sheet }
 import ../../src/judging
 import ../../src/release { Candidate }
 import ../../src/release_reports { ShownRelease, ShownSource }
 import ../../src/releases { Entry }
 import ./figures { coverage_text, tally_text }
-import ./steady_cursor { SteadyCursor }
+import ./result_cursor { result_cursor }
 import ./result_rows {
   ResultCell, ResultColumn, ResultRow, figures_width, result_columns, result_rows,
 }
@@ -33,49 +31,13 @@ pub view OpenRelease(release: ShownRelease, may_edit: Bool) {
   live columns = result_columns("Checked answer")
   live rows = result_rows(@sheet, release.previous, still_loaded(release.sources, @unsaved))
   live table = data_table.table(@rows, row => row.case_id, @columns, is_paged: false)
-  live cursor = grid.cursor(
+  live cursor = result_cursor(
     @table,
-    can_edit: (_, field) => may_edit and ResultColumn.from_name(field) is some(:value),
+    may_edit,
     on.edit: Server.releases.enter_results(release.id, value.map(entry_of)),
-    on.open: open_cell(value),
+    on.trace: @tracing = value,
   )
   var tracing: ResultRow? = none
-
-  fn open_cell(row: ResultRow) {
-    match @cursor.cell.map(cell => ResultColumn.at(cell.column)) {
-      some(:name) => router.push("/cases/{row.case_id}")
-      some(:origin) if row.source is not none => @tracing = row
-      else => {}
-    }
-  }
-
-  // The cursor starts on the first result, and not on its case's name.
-  task begin_at_results {
-    @cursor.go_to(Cell { line: 0, column: ResultColumn.value.position() })
-  }
-
-  // If the cursor's case is retired, the grid leaves the cursor on the next case's result. So it's
-  // moved to the Previous column, which takes no typing.
-  live current = @cursor.cell.map(cell => @rows[cell.line])
-  task leave_retired_case {
-    run while may_edit
-
-    loop {
-      await until @current is not none
-      ResultRow { case_id, name, .. } = @current else continue
-      await until @current?.case_id != case_id
-      if @cursor.cell is some(cell)
-          and ResultColumn.at(cell.column) is :value
-          and not @rows.any(it => it.case_id == case_id) {
-        @cursor.go_to(Cell { ..cell, column: ResultColumn.previous.position() })
-        toasts.show(
-          "“{name}” has been retired, so it takes no more results.",
-          kind: :warning,
-          duration: 0s,
-        )
-      }
-    }
-  }
 
   <div class="alert notice">
     <p role="status"><strong>{forecast(@sheet)}</strong>" {tally_text(@sheet.tally())}."</p>
@@ -84,7 +46,7 @@ pub view OpenRelease(release: ShownRelease, may_edit: Bool) {
         <button class="ghost" on.click={await discard(release.id, @candidate)}>"Discard"</button>
         <button
           class="primary"
-          disabled={@cursor.editing?.problem is not none}
+          disabled={@cursor.in_grid.editing?.problem is not none}
           on.click={await judge(release.id, @candidate)}
         >
           "Record verdict"
@@ -95,7 +57,7 @@ pub view OpenRelease(release: ShownRelease, may_edit: Bool) {
   <SourceCounts rows={@rows}/>
   <grid.Grid
     table={@table}
-    cursor={@cursor}
+    cursor={@cursor.in_grid}
     label="Results"
     empty="No architect has defined a case yet."
     class="results release-results result-grid"
@@ -110,7 +72,6 @@ pub view OpenRelease(release: ShownRelease, may_edit: Bool) {
       }
     }
   </grid.Grid>
-  <SteadyCursor cursor={@cursor}/>
   if @tracing is some(row) { <SourceDialog row={row} on.close={@tracing = none}/> }
   if may_edit {
     <p class="muted footnote">

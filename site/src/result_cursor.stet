@@ -1,13 +1,68 @@
-// Keeps a grid's cursor on the result that was picked, and keeps what was typed there.
-//
-// A press can itself move the table: the cell that it picks is scrolled into view, and the result
-// that it saves can make the words above taller. Left alone, the grid would take that for a drag,
-// and the second half of a double click for a new pick.
+// The cursor of the open release's grid: where it starts, what it may edit and open, and how it's
+// kept from sending a number to the wrong case.
 import browser
+import router
+import extra/data_table
 import extra/data_table/cells { Cell }
 import extra/data_table/grid
 import widgets/toasts
-import ./result_rows { ResultRow }
+import ./result_rows { ResultColumn, ResultRow }
+
+// `on.trace` asks to see where a row's result was loaded from.
+pub helper result_cursor(
+  table: data_table.table<ResultRow>,
+  may_edit: Bool,
+  on.edit: List<grid.Edit<ResultRow>>,
+  on.trace: ResultRow,
+) {
+  pub live in_grid = grid.cursor(
+    table,
+    can_edit: (_, field) => may_edit and ResultColumn.from_name(field) is some(:value),
+    on.edit: on.edit(value),
+    on.open: open_cell(value),
+  )
+
+  live column = @in_grid.cell.map(cell => ResultColumn.at(cell.column))
+  live row = @in_grid.cell.map(cell => table.records[cell.line])
+  live _pointer = steady_pointer(@in_grid)
+
+  fn open_cell(opened: ResultRow) {
+    match @column {
+      some(:name) => router.push("/cases/{opened.case_id}")
+      some(:origin) if opened.source is not none => on.trace(opened)
+      else => {}
+    }
+  }
+
+  // The cursor starts on the first result, and not on its case's name.
+  task begin_at_results {
+    @in_grid.go_to(Cell { line: 0, column: ResultColumn.value.position() })
+  }
+
+  // If the cursor's case is retired, the grid leaves the cursor on the next case's result. So it's
+  // moved to the Previous column, which takes no typing.
+  task leave_retired_case {
+    run while may_edit
+
+    loop {
+      await until @row is not none
+      ResultRow { case_id, name, .. } = @row else continue
+      await until @row?.case_id != case_id
+      if @in_grid.cell is some(cell)
+          and @column is some(:value)
+          and not table.records.any(it => it.case_id == case_id) {
+        @in_grid.go_to(Cell { ..cell, column: ResultColumn.previous.position() })
+        toasts.show(
+          "“{name}” has been retired, so it takes no more results.",
+          kind: :warning,
+          duration: 0s,
+        )
+      }
+    }
+  }
+}
+
+// ## Presses
 
 // `x` and `y` are from the window's top left corner.
 data Press { cell: Cell, x: F64, y: F64 }
@@ -29,7 +84,12 @@ fn cell_under(event: MouseEvent) -> Cell? {
   Cell { line: try Size.of(row_number - 2), column: try Size.of(cell.cell_index) }
 }
 
-pub view SteadyCursor(cursor: grid.cursor<ResultRow>) {
+// Keeps the cursor on the result that was picked, and keeps what was typed there.
+//
+// A press can itself move the table: the cell that it picks is scrolled into view, and the result
+// that it saves can make the words above taller. Left alone, the grid would take that for a drag,
+// and the second half of a double click for a new pick.
+helper steady_pointer(cursor: grid.cursor<ResultRow>) {
   // The last press, if that was on a cell.
   var latest: Press? = none
   var is_finger = false
