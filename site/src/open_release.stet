@@ -7,40 +7,32 @@ import widgets/dialog
 import ../../share/sheet { Sheet }
 import ../../src/judging
 import ../../src/release { Candidate }
-import ../../src/release_reports { ShownRelease, ShownSource }
-import ../../src/releases { Entry }
+import ../../src/release_reports { ShownRelease }
+import ../../src/releases
 import ./figures { coverage_text, tally_text }
+import ./open_results { open_results }
 import ./result_cursor { result_cursor }
-import ./result_rows {
-  ResultCell, ResultColumn, ResultRow, figures_width, result_columns, result_rows,
-}
+import ./result_rows { ResultCell, ResultColumn, ResultRow, figures_width, result_columns }
 import ./sources { SourceCell, SourceCounts, SourceDialog }
 
 pub view OpenRelease(release: ShownRelease, may_edit: Bool) {
-  // Results show at once, and go back by themselves if the server refuses them.
-  live unsaved = Server.releases.enter_results.pending
-    .filter(call => call.args.id == release.id)
-    .flat_map(call => call.args.entries)
-  live sheet = with_entries(release.todays_sheet, @unsaved)
+  live results = open_results(release)
+  live columns = result_columns("Checked answer")
+  live table = data_table.table(@results.rows, row => row.case_id, @columns, is_paged: false)
+  live cursor =
+    result_cursor(@table, may_edit, on.edit: @results.save(value), on.trace: @tracing = value)
   live candidate = Candidate {
     label: release.label,
-    sheet: @sheet,
+    sheet: @results.sheet,
     left_out_count: release.todays_left_out_count,
   }
 
-  live columns = result_columns("Checked answer")
-  live rows = result_rows(@sheet, release.previous, still_loaded(release.sources, @unsaved))
-  live table = data_table.table(@rows, row => row.case_id, @columns, is_paged: false)
-  live cursor = result_cursor(
-    @table,
-    may_edit,
-    on.edit: Server.releases.enter_results(release.id, value.map(entry_of)),
-    on.trace: @tracing = value,
-  )
   var tracing: ResultRow? = none
 
   <div class="alert notice">
-    <p role="status"><strong>{forecast(@sheet)}</strong>" {tally_text(@sheet.tally())}."</p>
+    <p role="status">
+      <strong>{forecast(@results.sheet)}</strong>" {tally_text(@results.sheet.tally())}."
+    </p>
     if may_edit {
       <div class="row">
         <button class="ghost" on.click={await discard(release.id, @candidate)}>"Discard"</button>
@@ -54,14 +46,14 @@ pub view OpenRelease(release: ShownRelease, may_edit: Bool) {
       </div>
     }
   </div>
-  <SourceCounts rows={@rows}/>
+  <SourceCounts rows={@results.rows}/>
   <grid.Grid
     table={@table}
     cursor={@cursor.in_grid}
     label="Results"
     empty="No architect has defined a case yet."
     class="results release-results result-grid"
-    style.--figures-width={figures_width(@rows, @sheet)}
+    style.--figures-width={figures_width(@results.rows, @results.sheet)}
     class.editable={may_edit}
   >
     view cell(row, field) {
@@ -78,23 +70,6 @@ pub view OpenRelease(release: ShownRelease, may_edit: Bool) {
       "Click a result and type. Enter saves it and moves down. You can also paste a column of numbers."
     </p>
   }
-}
-
-fn entry_of(change: grid.Edit<ResultRow>) -> Entry {
-  Entry { case_id: change.after.case_id, was: change.before.value, now: change.after.value }
-}
-
-fn with_entries(take sheet: Sheet, entries: [Entry]) -> Sheet {
-  for entry in entries { sheet.set_result(entry.case_id, entry.now) }
-  sheet
-}
-
-fn still_loaded(take loaded: Map<Text, ShownSource>, entries: [Entry]) -> Map<Text, ShownSource> {
-  for entry in entries {
-    if entry.now != entry.was { _ = loaded.swap_remove(entry.case_id) }
-  }
-
-  loaded
 }
 
 fn forecast(sheet: Sheet) -> Literal {
