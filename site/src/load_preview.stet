@@ -5,12 +5,13 @@ import ../../share/number { Number }
 import ../../src/preview { Change, Preview }
 import ./figures { tally_text, with_unit }
 
-// `is_behind` says that the box has been changed, and its preview hasn't come yet.
+// `shorten` is the box "Shorten results". `is_behind` says that it has been changed, and its
+// preview hasn't come yet.
 pub view LoadPreview(
   preview: Preview,
   file_name: Text?,
   release_name: Str,
-  is_ticked: Bool,
+  shorten: Bool,
   is_behind: Bool,
   is_saving: Bool,
   on.shorten: Bool,
@@ -54,7 +55,7 @@ pub view LoadPreview(
         type="checkbox"
         aria-describedby="shorten-hint"
         data-never-store=""
-        checked={is_ticked}
+        checked={shorten}
         disabled={is_saving}
         on.change={on.shorten(checked)}
       />

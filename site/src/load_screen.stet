@@ -29,44 +29,45 @@ view LoadScreen(id: Text) at "/releases/{id}/load" in Shell {
   }
 }
 
-// A preview keeps the text that it's of, and doesn't follow other people's changes. So what's
+// All that a preview is asked for with, and that's sent again to save it. `file_name` is none if
+// the text was pasted, and `shorten` is the box "Shorten results".
+data Request { text: Text, file_name: Text? = none, shorten: Bool = false }
+
+// A preview keeps the request that it answers, and doesn't follow other people's changes. So what's
 // confirmed is what was read. `is_fresh` says that it replaced one that had gone out of date.
-data Offer { text: Text, file_name: Text?, shorten: Bool, preview: Preview, is_fresh: Bool }
+data Offer { request: Request, preview: Preview, is_fresh: Bool }
 
-// A run's output: files that are yet to be read, or a text.
-type Run = files(List<File>) | read(text: Text, file_name: Text?)
+// Why a preview is wanted: files were chosen and are yet to be read, a text was pasted or the box
+// was changed, or a save was refused as out of date.
+type Prompt = chosen(List<File>) | asked(Request) | outdated(Request)
 
-// Returns the text, and the file's name if it has one.
-fn contents_of(run: Run) -> (Text, Text?) {
-  match run {
-    :read(text, file_name) => (text, file_name)
-    :files([file]) => {
-      run_limits.check_size(Files.size(file))
-      text = await Files.read_text(file)
-        else fail calls.invalid("That file couldn't be read as UTF-8 text.")
-      (text, Files.name(file))
-    }
-    :files(_) => fail calls.invalid("Load one file at a time.")
-  }
+fn request_from(files: List<File>) -> Request {
+  [file] = files else fail calls.invalid("Load one file at a time.")
+  run_limits.check_size(Files.size(file))
+  text =
+    await Files.read_text(file) else fail calls.invalid("That file couldn't be read as UTF-8 text.")
+  Request { text, file_name: Files.name(file) }
 }
 
 view Loader(id: Text, release_name: Text) {
   var pasted = ""
+  var last_sent: Request? = none
   var offer: Offer? = none
-
-  // The box shows this only while its preview is on its way, so it goes back if that never comes.
-  var wants_shortened = false
 
   // Every preview comes through here, so a new one stops any that's on its way, and nothing is
   // heard of that.
-  action try_out(run: Run, shorten: Bool = false, is_fresh: Bool = false) {
+  action try_out(prompt: Prompt) {
     restart if running
 
-    @wants_shortened = shorten
-    (text, file_name) = await contents_of(run)
-    run_limits.check_size(text.size)
-    found = await Server.loading.try_out(id, text, shorten: shorten)
-    @offer = Offer { text, file_name, shorten, preview: found, is_fresh }
+    request = match prompt {
+      :chosen(files) => await request_from(files)
+      :asked(ready) | :outdated(ready) => ready
+    }
+
+    run_limits.check_size(request.text.size)
+    @last_sent = request
+    found = await Server.loading.try_out(id, request.text, shorten: request.shorten)
+    @offer = Offer { request, preview: found, is_fresh: prompt is :outdated(_) }
   }
 
   fn cancel() {
@@ -78,19 +79,16 @@ view Loader(id: Text, release_name: Text) {
   action confirm(shown: Offer) {
     skip if running
 
+    Request { text, file_name, shorten } = shown.request
+
     // allow(unchecked-edit): This is just what the preview showed.
-    await Server.loading.load(
-      id,
-      shown.text,
-      shown.file_name,
-      Seen.of(shown.preview.changes),
-      shorten: shown.shorten,
-    ) catch e {
+    seen = Seen.of(shown.preview.changes)
+    await Server.loading.load(id, text, file_name, seen, shorten: shorten) catch e {
       if e.code is not some("changed_elsewhere" | "has_problem") { fail e }
 
       // They may have canceled meanwhile, and chosen another run.
       if @offer != shown { return }
-      try_out(:read(shown.text, shown.file_name), shorten: shown.shorten, is_fresh: true)
+      try_out(:outdated(shown.request))
       await until not try_out.running
       return
     }
@@ -104,14 +102,18 @@ view Loader(id: Text, release_name: Text) {
         "Nothing was saved, since a result or a case changed after your preview. Here's a fresh one."
       </p>
     }
+
+    // The box only runs ahead of its preview while that's on its way, so it goes back if that never
+    // comes.
+    shorten = if try_out.running { @last_sent?.shorten == true } else { shown.request.shorten }
     <LoadPreview
       preview={shown.preview}
-      file_name={shown.file_name}
+      file_name={shown.request.file_name}
       release_name={release_name}
-      is_ticked={if try_out.running { @wants_shortened } else { shown.shorten }}
+      shorten={shorten}
       is_behind={try_out.running}
       is_saving={confirm.running}
-      on.shorten={try_out(:read(shown.text, shown.file_name), shorten: value)}
+      on.shorten={try_out(:asked(Request { ..shown.request, shorten: value }))}
       on.cancel={cancel()}
       on.confirm={confirm(shown)}
     />
@@ -120,17 +122,17 @@ view Loader(id: Text, release_name: Text) {
       <div class="wide stack">
         // The field stays outside this, since cells that are pasted may bring a picture of
         // themselves.
-        <uploads.DropZone class="empty run-file" on.files={try_out(:files(value))}>
+        <uploads.DropZone class="empty run-file" on.files={try_out(:chosen(value))}>
           // A preview that came while the chooser was open would remove this, and lose the pick.
           <uploads.FileButton
             multiple={false}
             on.click={try_out.stop()}
-            on.files={try_out(:files(value))}
+            on.files={try_out(:chosen(value))}
           >
             <Icon name={icons.file_up}/>"Choose a file"
           </uploads.FileButton>
         </uploads.DropZone>
-        <form key={id} on.submit={try_out(:read(@pasted, none))}>
+        <form key={id} on.submit={try_out(:asked(Request { text: @pasted }))}>
           <label>
             "Or paste a run's output"
             <textarea class="run-text" spellcheck="false" value={edit @pasted}></textarea>
