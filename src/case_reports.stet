@@ -32,7 +32,7 @@ pub data ShownCase {
 }
 
 export query list(user: User, db: State) -> List<CaseSummary> {
-  summaries(db, state.viewer(user)).map(summary => summary.shortened())
+  summaries(db, state.viewer(user)).map(summary => summary.trimmed_for_list())
 }
 
 // The areas that cases are in, each once.
@@ -97,9 +97,9 @@ fn summary_of(id: Str, saved: Case, points: Map<Text, List<drift.Point>>) -> Cas
 const listed_points = 12
 
 // A list has room for a case's newest points and its main shares. Its figures still cover them all.
-pub fn CaseSummary.shortened(self) -> CaseSummary {
-  var short = copy self
-  short.drift.points.remove_range(0, max(0, @drift.points.size - listed_points))
-  short.drift.shares.truncate(@drift.main_count)
-  short
+pub fn CaseSummary.trimmed_for_list(self) -> CaseSummary {
+  var trimmed = copy self
+  trimmed.drift.points.remove_range(0, max(0, @drift.points.size - listed_points))
+  trimmed.drift.shares.truncate(@drift.main_count)
+  trimmed
 }

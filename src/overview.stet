@@ -29,7 +29,7 @@ export query get(user: User, db: State) -> Overview {
   (ranked, already_there) = weighed_drift(cases)
   added = blame.sum_of(ranked.map(it => it.weight))
   Overview {
-    cases: cases.map(case => case.shortened()),
+    cases: cases.map(case => case.trimmed_for_list()),
     releases: release_reports.summaries(db, viewer),
     contributions: ranked.map(it => Contribution {
       release_id: it.release_id,
