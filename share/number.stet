@@ -2,10 +2,15 @@
 // its tolerance could fail. A Decimal has too few digits to hold both a bending moment and a
 // friction coefficient.
 
+// How many decimals a Number keeps. Other modules use `decimals`, since Stet takes any edit to
+// `places`, even adding `pub`, for a change to saved data that an earlier release can't read.
 const places = 15
+pub const decimals = places
 
 // How many units make 1.
 pub const one: i128 = 1_000_000_000_000_000
+
+claim one == 10.pow(places)
 
 // A number has up to 15 digits on each side of its point.
 pub type Units = i128

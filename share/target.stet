@@ -51,14 +51,22 @@ pub fn Target.allowance(self) -> Difference {
   }
 }
 
-// A result that's exactly on the limit is within tolerance.
+// Whether a result may be this far from the answer. One that's exactly on the limit may. Any code
+// that has to know what's within tolerance asks this, and doesn't compare for itself.
+pub fn Target.allows(self, offset: Difference) -> Bool { offset.size() <= @allowance() }
+
 pub fn Target.accepts(self, value: Number) -> Bool {
   claim result == is_within_tolerance(value, self)
 
   // Software that gets the hand-checked answer exactly is never failed.
   claim if value == @answer { result }
 
-  value.minus(@answer).size() <= @allowance()
+  @accepts_units(value.units)
+}
+
+// Rounding asks this about a result's neighbors, which may be too large to be Numbers.
+pub fn Target.accepts_units(self, units: i128) -> Bool {
+  @allows(Difference(units - @answer.units))
 }
 
 // The rule as the brief gives it, with no rounding and no limit on its arithmetic.

@@ -4,7 +4,7 @@ import server/scenarios { wait }
 import ./cases
 import ./helpers/requests { adding_case, case_named, judging_again_as_shown, log_release, revise }
 import ./helpers/screens { drawn, retirements_on, rows_of }
-import ./helpers/yards { Yard, drifting_yard, small_yard }
+import ./helpers/yards { Yard, drifting_yard, hull_yard, small_yard }
 import ./main { play }
 import ./people { invited }
 
@@ -247,6 +247,19 @@ test "a result below the answer is drawn below it, and a missing one leaves a ga
     // A tolerance is a third of a gauge, and 2 t of share is 36.4% of 5.5 t.
     expect style_of(tab, "tbody tr:first-child .gauge-mark").contains("left: 25%")
     expect style_of(tab, ".share:last-child .share-bar").contains("width: 36.4%")
+  })
+}
+
+test "a gauge is marked as outside only once its result is past the limit" {
+  play(() => {
+    Yard { dev, hull, .. } = hull_yard()
+    for n, value in ["7990", "8010", "7989.999", "8010.001"] {
+      _ = log_release(dev, "1.{n}", [(hull, value)])
+    }
+
+    tab = dev.open_tab("/cases/{hull}")
+    expect tab.texts(css(".gauge.outside")) == [">100%", ">100%"]
+    expect tab.texts(css(".gauge:not(.outside)")) == ["100%", "100%"]
   })
 }
 

@@ -1,9 +1,8 @@
 // A result as a run prints it, which may have more decimals than the log keeps.
-import ../share/number { Number, Units }
+import ../share/number { Number, Units, decimals }
 import ../share/target { Target, is_within_tolerance }
 
 pub const max_characters = 40
-const places = 15  // as in a Number
 
 // Whether a number is below another, the same or above it.
 pub type Side = Int where -1 <= it <= 1
@@ -28,7 +27,7 @@ pub fn read(text: Str) -> Printed {
   if digits.is_empty() or not digits.bytes.all(byte => byte.is_digit()) { return :not_a_number }
 
   sign: Side = if cleaned.starts_with("-") { -1 } else { 1 }
-  :number(scaled(sign, digits, exponent + places - fraction.size) else return :too_large)
+  :number(scaled(sign, digits, exponent + decimals - fraction.size) else return :too_large)
 }
 
 const exponent_letters = ascii_set("de")
@@ -43,7 +42,7 @@ fn scaled(sign: Side, digits: Str, power: i128) -> Precise? {
   // How many of the digits are worth a unit or more.
   kept = power + significant.size
   if kept < 0 { return Precise { nearest: Number { units: 0 }, side: sign } }
-  if kept > 2 * places { return none }
+  if kept > 2 * decimals { return none }
 
   padded = significant.pad_end(Int(kept) + 1, '0')
   dropped = padded.bytes[Int(kept)..]
@@ -71,8 +70,7 @@ pub fn Precise.rounded_for(self, target: Target) -> Number? {
   claim if result is none { Units.of(@nearest.units + @side) is none }
 
   other = @nearest.units + @side
-  is_other_outside = (other - target.answer.units).abs() > i128(target.allowance())
-  if target.accepts(@nearest) and is_other_outside {
+  if target.accepts(@nearest) and not target.accepts_units(other) {
     Number { units: try Units.of(other) }
   } else {
     @nearest

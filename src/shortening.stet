@@ -31,8 +31,9 @@ pub fn shortened(precise: Precise, target: Target) -> Number? {
   is_high_nearer = past_half > 0 or (past_half == 0 and low >= 0)
   (nearer, further) = if is_high_nearer { (high, low) } else { (low, high) }
 
-  passes = allows(target, below) and allows(target, above)
-  Number { units: try Units.of(if allows(target, nearer) == passes { nearer } else { further }) }
+  passes = target.accepts_units(below) and target.accepts_units(above)
+  chosen = if target.accepts_units(nearer) == passes { nearer } else { further }
+  Number { units: try Units.of(chosen) }
 }
 
 // The saved number is at most a thousandth of the tolerance from the one that was written. If even
@@ -49,18 +50,13 @@ pub spec fn is_barely_moved(saved: Number, precise: Precise, target: Target) -> 
   }
 }
 
-// One step in the last place that's kept, in units. It's none if all 15 decimals are.
+// One step in the last place that's kept, in units. It's none if all of a Number's decimals are.
 fn step_for(target: Target) -> i128? {
   var step = number.one
-  for _ in 0..15 {
+  for _ in 0..number.decimals {
     if step * 1_000 <= i128(target.allowance()) { return step }
     step /= 10
   }
 
   none
-}
-
-// This takes units, since a step may lead past the largest Number.
-fn allows(target: Target, units: i128) -> Bool {
-  (units - target.answer.units).abs() <= i128(target.allowance())
 }

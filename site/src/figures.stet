@@ -121,7 +121,7 @@ pub view Gauge(target: Target, offset: Difference) {
   live reach = min(target.tolerances_in(offset) else 1.5, 1.5)
   live position = 50.0 + (if offset < 0 { -@reach } else { @reach }) * 100.0 / 3.0
 
-  <span class="gauge" class.outside={offset.size() > target.allowance()}>
+  <span class="gauge" class.outside={not target.allows(offset)}>
     <span class="gauge-track" aria-hidden="true">
       <span class="gauge-mark" style.left="{@position.round_to(1)}%"></span>
     </span>
