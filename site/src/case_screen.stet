@@ -8,7 +8,9 @@ import ./case_forms { EditCaseDialog, RetireDialog, ReviseAnswerDialog }
 import ./case_results { CaseResults }
 import ./drift_chart { ChartLegend, DriftChart }
 import ./drift_shares { CaseShares }
-import ./figures { ConditionBadge, byline_text, percent_text, target_text, widest, with_unit }
+import ./figures {
+  ConditionBadge, byline_text, target_text, tolerance_used_text, widest, with_unit,
+}
 import ./layout { Shell }
 import ./plot { Baseline, plot_of }
 
@@ -92,7 +94,7 @@ view RetiredNotice(id: Str, retirement: ShownRetirement, may_restore: Bool) {
 data Figure { key label: Text, amount: Text, remark: Text, is_outside: Bool = false }
 
 fn figures_of(case: CaseSummary) -> List<Figure> {
-  (unit, allowance) = (case.details.unit, case.target.allowance())
+  unit = case.details.unit
   var figures: List<Figure> = [
     Figure {
       label: "Checked answer",
@@ -113,14 +115,14 @@ fn figures_of(case: CaseSummary) -> List<Figure> {
     figures.push(Figure {
       label: "From the previous release",
       amount: with_unit(step.signed(), unit),
-      remark: "{percent_text(step, allowance)} of the tolerance",
+      remark: "{tolerance_used_text(step, case.target)} of the tolerance",
     })
   }
 
   figures.push(Figure {
     label: "From the checked answer",
     amount: with_unit(case.drift.offset.signed(), unit),
-    remark: "{percent_text(case.drift.offset, allowance)} of the tolerance",
+    remark: "{tolerance_used_text(case.drift.offset, case.target)} of the tolerance",
     is_outside: not case.target.accepts(latest),
   })
 

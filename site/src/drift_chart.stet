@@ -1,7 +1,7 @@
 // A case against both the checked answer and the previous release, on one scale. Short bars under a
 // climbing line are the picture of drift.
 import ../../share/number { Difference }
-import ./figures { percent_text, with_unit }
+import ./figures { tolerance_used_text, with_unit }
 import ./plot { Column, Plot }
 
 pub view DriftChart(plot: Plot, unit: Str, label: Str, is_small: Bool = false) {
@@ -137,7 +137,7 @@ fn tip_for(column: Column, unit: Str) -> Text {
   offset = value.minus(column.target.answer)
   var tip = "{column.label}: {with_unit("{value}", unit)}. "
   if column.step is some(step) { tip.add("{step.signed()} from the previous release, ") }
-  used = percent_text(offset, column.target.allowance())
+  used = tolerance_used_text(offset, column.target)
   "{tip}{offset.signed()} from the answer ({used} of the tolerance)."
 }
 

@@ -2,16 +2,17 @@
 import locale
 import ../../share/number { Difference }
 import ../../src/drift { Drift, Share }
-import ../../src/overview { Overview }
+import ../../src/overview { Contribution, Overview }
 import ../../src/release { Label }
-import ./figures { percent_text, with_unit }
+import ./drift_part { DriftPart }
+import ./figures { with_unit }
 
 // As in "4.2 and 4.5 account for 68% of the drift."
 pub fn main_shares_text(drift: Drift) -> Text {
   main = drift.shares[..drift.main_count]
-  part = total_text(main, drift)
+  if main.is_empty() { return "The latest result is exactly the checked answer." }
+  part = part_of_case(main, drift)
   match main {
-    [] => "The latest result is exactly the checked answer."
     [only] if only.is_first => "{part} of the drift was already there in {only.release}."
     else => "{accounting_for(main.map(share => share.release))} {part} of the drift."
   }
@@ -23,21 +24,16 @@ pub fn card_shares_text(drift: Drift) -> Text {
   main = drift.shares[..drift.main_count]
   added = main.filter(share => not share.is_first)
   if main.first_where(share => share.is_first) is some(first) and not added.is_empty() {
-    "{share_text(first.amount, drift)} of the drift was already there in {first.release}, "
-      + "and {accounting_for(added.map(share => share.release))} {total_text(added, drift)}."
+    "{part_of_case([first], drift)} of the drift was already there in {first.release}, "
+      + "and {accounting_for(added.map(share => share.release))} {part_of_case(added, drift)}."
   } else {
     main_shares_text(drift)
   }
 }
 
-fn total_text(shares: [Share], drift: Drift) -> Text {
-  share_text(Difference(shares.sum(share => i128(share.amount))), drift)
-}
-
-// Rounding never makes a part of the drift look like all of it.
-fn share_text(amount: Difference, drift: Drift) -> Text {
-  rounded = percent_text(amount, drift.offset)
-  if rounded == "100%" and amount < drift.offset.size() { ">99%" } else { rounded }
+// What these shares come to, as in "68%".
+fn part_of_case(shares: [Share], drift: Drift) -> Text {
+  DriftPart.of_case(Difference(shares.sum(share => i128(share.amount))), drift.offset).text()
 }
 
 fn accounting_for(releases: [Text]) -> Text {
@@ -59,12 +55,12 @@ pub view OverallShares(log: Overview) {
     } else if @main.is_empty() {
       <p class="empty">"No release has added any drift."</p>
     } else {
-      most = part_text(@main.sum(it => it.part), is_all: log.main_count == log.contributions.size)
+      most = part_of_added(@main, log)
       <p>"{accounting_for(@names)} {most} of the drift that releases added."</p>
       <ol class="shares">
         for i, contribution in log.contributions if i < max(log.main_count, 4) {
           label = label_of(log, contribution.release_id)
-          part = part_text(contribution.part, is_all: log.contributions.size == 1)
+          part = part_of_added([contribution], log)
           <ShareRow
             release_id={contribution.release_id}
             release={label.name}
@@ -77,7 +73,7 @@ pub view OverallShares(log: Overview) {
       </ol>
     }
     if log.already_there is some(part) {
-      amount = part_text(part, is_all: log.contributions.is_empty())
+      amount = DriftPart.of_log(part, other_count: log.contributions.size).text()
       <p>"{amount} of all the drift was already there in first results."</p>
     }
     if not @main.is_empty() {
@@ -86,20 +82,14 @@ pub view OverallShares(log: Overview) {
   </section>
 }
 
-fn label_of(log: Overview, release_id: Str) -> Label {
-  log.releases.first_where(it => it.id == release_id)?.label else panic("every release is listed")
+// What these releases come to, of the drift that all releases added.
+fn part_of_added(chosen: [Contribution], log: Overview) -> Text {
+  other_count = log.contributions.size - chosen.size
+  DriftPart.of_log(chosen.sum(it => it.part), other_count).text()
 }
 
-// The same as `share_text`, for the drift of all the cases. A float may be 1 without being all of
-// it.
-fn part_text(part: F64, is_all: Bool) -> Text {
-  if part < 0.005 {
-    "<1%"
-  } else if part >= 0.995 and not is_all {
-    ">99%"
-  } else {
-    locale.percent(part)
-  }
+fn label_of(log: Overview, release_id: Str) -> Label {
+  log.releases.first_where(it => it.id == release_id)?.label else panic("every release is listed")
 }
 
 // `notes` is by release id.
@@ -115,7 +105,7 @@ pub view CaseShares(drift: Drift, unit: Str, notes: Map<Text, Text>) {
         <ShareRow
           release_id={share.release_id}
           release={share.release}
-          figure="{with_unit(toward(share.amount, drift.offset).signed(), unit)} · {share_text(share.amount, drift)}"
+          figure="{with_unit(toward(share.amount, drift.offset).signed(), unit)} · {part_of_case([share], drift)}"
           length={share.amount.to_float() / drift.shares[0].amount.to_float()}
           is_main={i < drift.main_count}
           note={note_on(share, notes)}

@@ -38,21 +38,25 @@ pub fn widest(figures: [Text]) -> F64 {
   F64(tenths.max() else 0) / 10.0
 }
 
-// `part` as a percentage of `whole`. Rounding never makes something look like none of it, or too
-// much look like just enough.
-pub fn percent_text(part: Difference, whole: Difference) -> Text {
+// `part` as a whole percentage of `whole`, whatever their signs. A half goes up.
+pub fn rounded_percent(part: Difference, whole: Difference) -> i128 {
+  require whole != 0
+
   (size, limit) = (i128(part.size()), i128(whole.size()))
-  if size == 0 { return "0%" }
-  if limit == 0 { return ">100%" }
-  rounded = (size * 200 + limit) / (limit * 2)
-  if rounded == 0 {
-    "<1%"
-  } else if rounded == 100 and size > limit {
-    ">100%"
-  } else if rounded > 9_999 {
-    ">9999%"
-  } else {
-    "{rounded}%"
+  (size * 200 + limit) / (limit * 2)
+}
+
+// How much of the tolerance a difference uses. Rounding never makes some look like none, or too
+// much look like just enough.
+pub fn tolerance_used_text(difference: Difference, target: Target) -> Text {
+  if difference == 0 { return "0%" }
+  allowance = target.allowance()
+  if allowance == 0 { return ">100%" }
+  match rounded_percent(difference, allowance) {
+    0 => "<1%"
+    100 if not target.allows(difference) => ">100%"
+    percent if percent > 9_999 => ">9999%"
+    percent => "{percent}%"
   }
 }
 
@@ -125,6 +129,6 @@ pub view Gauge(target: Target, offset: Difference) {
     <span class="gauge-track" aria-hidden="true">
       <span class="gauge-mark" style.left="{@position.round_to(1)}%"></span>
     </span>
-    <span class="gauge-figure">{percent_text(offset, target.allowance())}</span>
+    <span class="gauge-figure">{tolerance_used_text(offset, target)}</span>
   </span>
 }

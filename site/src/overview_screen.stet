@@ -7,7 +7,7 @@ import ../../src/release_reports { ReleaseSummary }
 import ./drift_chart { ChartLegend, DriftChart }
 import ./drift_shares { OverallShares, card_shares_text }
 import ./figures {
-  ConditionBadge, outcome_label, outcome_tone, percent_text, tally_text, with_unit,
+  ConditionBadge, outcome_label, outcome_tone, tally_text, tolerance_used_text, with_unit,
 }
 import ./layout { Shell }
 import ./plot { plot_of }
@@ -102,7 +102,7 @@ view CaseCard(case: CaseSummary) {
       } else {
         <p class="case-drift">
           <strong>{with_unit(drift.offset.signed(), details.unit)}</strong>
-          " from the answer, {percent_text(drift.offset, target.allowance())} of the tolerance"
+          " from the answer, {tolerance_used_text(drift.offset, target)} of the tolerance"
         </p>
         <DriftChart
           plot={plot_of(drift, target, :as_judged)}
