@@ -3,10 +3,11 @@ import unicode
 import ../share/number { Number }
 import ../share/sheet { Sheet }
 import ../share/target { Target, is_within_tolerance }
+import ./matching { matches_of }
 import ./names
 import ./printed { Precise }
 import ./reference_case { Case }
-import ./run_lines { Line }
+import ./run_lines { Line, quoted }
 import ./shortening { is_barely_moved, shortened }
 
 // `line` is none if the problem is with the whole text.
@@ -56,10 +57,9 @@ pub fn preview_of(
       }
   }
 
-  owners = ids_by_name(cases)
+  matches = matches_of(lines, cases)
   var problems = List<Problem>(), skipped = List<Skipped>(), changes = Map<Text, Change>()
-  var first_lines = Map<Text, Int>()
-  for line in lines {
+  for i, line in lines {
     invariant every id, change in changes {
       change.was == sheet.results.get(id)
         and cases.get(id) is some(case)
@@ -67,35 +67,20 @@ pub fn preview_of(
         and any it in lines { change.is_from(it, case) }
     }
 
-    ids = owners.get(names.key_of(line.name)) else []
-    if not ids.any(id => cases[id].is_in_use()) {
-      reason = if ids.first() is some(id) {
-        "“{cases[id].details.name}” is retired."
-      } else {
-        "No case is named {quoted(line.name)}."
+    match matches[i] {
+      :skipped(reason) => skipped.push(Skipped { line: line.number, reason })
+      :ambiguous(reason) => problems.push(Problem { line: line.number, reason })
+      :case(id, first_line) => {
+        var reasons = List<Text>()
+        if first_line != line.number {
+          reasons.push("Line {first_line} is already for “{cases[id].details.name}”.")
+        }
+
+        found = change_of(line, cases[id], sheet.results.get(id), shorten, edit reasons)
+        if reasons.is_empty() and found is some(change) { changes[id] = change }
+        for reason in reasons { problems.push(Problem { line: line.number, reason }) }
       }
-
-      skipped.push(Skipped { line: line.number, reason })
-      continue
     }
-
-    // Only a log from before look-alikes were refused can have these.
-    if ids.size > 1 {
-      reason = "Several cases are named {quoted(line.name)}. An architect has to rename them."
-      problems.push(Problem { line: line.number, reason })
-      continue
-    }
-
-    (id, case) = (ids[0], cases[ids[0]])
-    var reasons = List<Text>()
-    first_line = first_lines.get_or_insert(id, line.number)
-    if first_line != line.number {
-      reasons.push("Line {first_line} is already for “{case.details.name}”.")
-    }
-
-    found = change_of(line, case, sheet.results.get(id), shorten, edit reasons)
-    if reasons.is_empty() and found is some(change) { changes[id] = change }
-    for reason in reasons { problems.push(Problem { line: line.number, reason }) }
   }
 
   if skipped.size == lines.size {
@@ -138,34 +123,6 @@ pub spec fn Change.is_fair_to(self, case: Case, shorten: Bool) -> Bool {
       and (shorten or precise.rounded_for(today) == value)
     (:no_result, none) => true
     else => false
-  }
-}
-
-// The cases that go by each name's key.
-fn ids_by_name(cases: Map<Text, Case>) -> Map<Text, List<Text>> {
-  claim are_rightly_named(result, cases)
-
-  var owners = Map<Text, List<Text>>()
-  for id, case in cases {
-    invariant are_rightly_named(owners, cases)
-
-    for key in case.details.name_keys() {
-      invariant are_rightly_named(owners, cases)
-
-      owners.get_or_insert(key, []).push(id)
-    }
-  }
-
-  owners
-}
-
-spec fn are_rightly_named(owners: Map<Text, List<Text>>, cases: Map<Text, Case>) -> Bool {
-  every key, ids in owners {
-    every id in ids {
-      cases.get(id) is some(case)
-        and (key == names.key_of(case.details.name)
-          or key == names.key_of(case.details.output_name))
-    }
   }
 }
 
@@ -215,10 +172,4 @@ fn change_of(
 
 fn to_save(precise: Precise, target: Target, shorten: Bool) -> Number? {
   if shorten { shortened(precise, target) } else { precise.rounded_for(target) }
-}
-
-// A field may be as long as the whole text, so a reason only quotes its start.
-fn quoted(field: Str) -> Text {
-  start = field.first_chars(80)
-  if start == field { "“{field}”" } else { "“{start}…”" }
 }

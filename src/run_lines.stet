@@ -54,3 +54,9 @@ fn cut_quoted(text: Str, separator: Ascii) -> (Text, Str?)? {
   (gap, next) = rest.cut(separator)
   if unicode.trim(gap).is_empty() { (field, next) } else { none }
 }
+
+// A field may be as long as the whole text, so a reason only quotes its start.
+pub fn quoted(field: Str) -> Text {
+  start = field.first_chars(80)
+  if start == field { "“{field}”" } else { "“{start}…”" }
+}
