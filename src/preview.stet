@@ -71,14 +71,10 @@ pub fn preview_of(
       :skipped(reason) => skipped.push(Skipped { line: line.number, reason })
       :ambiguous(reason) => problems.push(Problem { line: line.number, reason })
       :case(id, first_line) => {
-        var reasons = List<Text>()
-        if first_line != line.number {
-          reasons.push("Line {first_line} is already for “{cases[id].details.name}”.")
+        match change_of(line, first_line, cases[id], sheet.results.get(id), shorten) {
+          :sound(change) => changes[id] = change
+          :bad(reasons) => problems += reasons.map(reason => Problem { line: line.number, reason })
         }
-
-        found = change_of(line, cases[id], sheet.results.get(id), shorten, edit reasons)
-        if reasons.is_empty() and found is some(change) { changes[id] = change }
-        for reason in reasons { problems.push(Problem { line: line.number, reason }) }
       }
     }
   }
@@ -87,6 +83,10 @@ pub fn preview_of(
     problems.push(Problem { line: none, reason: "No line names a case that's in use." })
   }
 
+  Preview { problems, skipped, sheet: with_changes(sheet, changes), changes }
+}
+
+fn with_changes(take sheet: Sheet, changes: Map<Text, Change>) -> Sheet {
   for id, change in changes {
     invariant every other: Text {
       sheet.results.get(other)
@@ -100,8 +100,61 @@ pub fn preview_of(
     sheet.set_result(id, change.now)
   }
 
-  Preview { problems, skipped, changes, sheet }
+  sheet
 }
+
+// A bad line has every reason that it's bad, so that they can all be mended at once.
+type CheckedLine = sound(Change) | bad(reasons: List<Text>)
+
+// `first_line` is the number of the first line for this case, and `was` is its result so far.
+fn change_of(line: Line, first_line: Int, case: Case, was: Number?, shorten: Bool) -> CheckedLine {
+  var reasons = List<Text>()
+  if first_line != line.number {
+    reasons.push("Line {first_line} is already for “{case.details.name}”.")
+  }
+
+  if not 1 <= line.rest.size <= 2 {
+    count = (line.rest.size + 1).with_noun("field", "fields")
+    return :bad(reasons + ["It has {count}, but needs a name, a result and optionally a unit."])
+  }
+
+  unit = unicode.trim(case.details.unit)
+  if line.rest.get(1) is some(given) and not given.is_empty() and given != unit {
+    wanted = if unit.is_empty() { "has no unit" } else { "is in “{unit}”" }
+    reasons.push("Its unit is {quoted(given)}, but “{case.details.name}” {wanted}.")
+  }
+
+  (written, target) = (line.rest[0], case.target())
+  match result_of(written, target, shorten) {
+    :refused(reason) => :bad(reasons + [reason])
+    _ if not reasons.is_empty() => :bad(reasons)
+    :taken(now, is_rounded) => {
+      is_outside = now is some(value) and not target.accepts(value)
+      :sound(Change { line: line.number, was, now, unit, written, is_rounded, is_outside })
+    }
+  }
+}
+
+// `now` is the number to save, or none to clear the result.
+type NewResult = taken(now: Number?, is_rounded: Bool) | refused(reason: Text)
+
+fn result_of(written: Str, target: Target, shorten: Bool) -> NewResult {
+  match printed.read(written) {
+    :no_result => :taken(none, false)
+    :number(precise) if to_save(precise, target, shorten) is some(value) =>
+      :taken(value, precise.side != 0 or value != precise.nearest)
+    :number(_) | :too_large =>
+      :refused("{quoted(written)} is too large. A result has up to 15 digits before its point.")
+    :too_long => :refused("Its result is over {printed.max_characters} characters long.")
+    :not_a_number => :refused("{quoted(written)} isn't a number such as 8412.5 or 1.2D-03.")
+  }
+}
+
+fn to_save(precise: Precise, target: Target, shorten: Bool) -> Number? {
+  if shorten { shortened(precise, target) } else { precise.rounded_for(target) }
+}
+
+// ## What the claims mean
 
 // The line has this change's result, and one of the names of a case that's in use.
 spec fn Change.is_from(self, line: Line, case: Case) -> Bool {
@@ -124,52 +177,4 @@ pub spec fn Change.is_fair_to(self, case: Case, shorten: Bool) -> Bool {
     (:no_result, none) => true
     else => false
   }
-}
-
-// Adds all that's wrong with the line to `reasons`, and returns none if it has no result to save.
-fn change_of(
-  line: Line,
-  case: Case,
-  was: Number?,
-  shorten: Bool,
-  edit reasons: List<Text>,
-) -> Change? {
-  if not 1 <= line.rest.size <= 2 {
-    count = (line.rest.size + 1).with_noun("field", "fields")
-    reasons.push("It has {count}, but needs a name, a result and optionally a unit.")
-    return none
-  }
-
-  unit = unicode.trim(case.details.unit)
-  if line.rest.get(1) is some(given) and not given.is_empty() and given != unit {
-    wanted = if unit.is_empty() { "has no unit" } else { "is in “{unit}”" }
-    reasons.push("Its unit is {quoted(given)}, but “{case.details.name}” {wanted}.")
-  }
-
-  written = line.rest[0]
-  target = case.target()
-  (now, is_rounded): (Number?, Bool) = match printed.read(written) {
-    :no_result => (none, false)
-    :number(precise) if to_save(precise, target, shorten) is some(value) =>
-      (value, precise.side != 0 or value != precise.nearest)
-    :number(_) | :too_large => {
-      reasons.push("{quoted(written)} is too large. A result has up to 15 digits before its point.")
-      return none
-    }
-    :too_long => {
-      reasons.push("Its result is over {printed.max_characters} characters long.")
-      return none
-    }
-    :not_a_number => {
-      reasons.push("{quoted(written)} isn't a number such as 8412.5 or 1.2D-03.")
-      return none
-    }
-  }
-
-  is_outside = now is some(value) and not target.accepts(value)
-  Change { line: line.number, was, now, unit, written, is_rounded, is_outside }
-}
-
-fn to_save(precise: Precise, target: Target, shorten: Bool) -> Number? {
-  if shorten { shortened(precise, target) } else { precise.rounded_for(target) }
 }
