@@ -3,7 +3,7 @@ import calls { Seen }
 import server/backend { Tx, User }
 import ./preview { Change, Preview, preview_of }
 import ./run_lines
-import ./source { Source }
+import ./source
 import ./stamp { Stamp }
 import ./state { State, Viewer }
 
@@ -71,29 +71,9 @@ export mutation load(
   }
 
   var saved = db.release(viewer, id)
-  prove every case_id: Text { changes.has(case_id) == seen.value.has(case_id) }
   saved.results = sheet.results
   db.put_release(id, saved)
-
-  var sources = db.sources_of(viewer, id)
-  short_name = file_name.map(name => Text(name.first_chars(80)))
-  for case_id, change in changes {
-    invariant every other, source in sources {
-      _rest.has(other) or not changes.has(other) or source.stamp == Stamp(tx)
-    }
-
-    invariant every other, done in changes {
-      _rest.has(other) or done.now is none or sources.get(other)?.written == done.written
-    }
-
-    if change.now is none {
-      _ = sources.swap_remove(case_id)
-    } else {
-      sources[case_id] = Source { written: change.written, file_name: short_name, stamp: Stamp(tx) }
-    }
-  }
-
-  db.put_sources(id, sources)
+  db.put_sources(id, source.after_load(db.sources_of(viewer, id), changes, file_name, Stamp(tx)))
 }
 
 fn previewed(db: State, viewer: Viewer, id: Str, text: Str, shorten: Bool) -> Preview {

@@ -84,42 +84,46 @@ pub data ShownRelease {
 export query one(user: User, db: State, id: Text, wanted: Int?) -> ShownRelease {
   viewer = state.viewer(user)
   saved = db.release(viewer, id)
-  count = db.verdict_count(viewer, id)
-  var verdicts = List<ListedVerdict>(), shown: ShownVerdict? = none, last_sheet: Sheet? = none
-  var sources = db.sources_of(viewer, id)
-  for number in 1..=count {
-    Verdict { passed, sheet, occasion, stamp, left_out } = db.verdict(viewer, id, number)
-    byline = stamp.byline(db)
-    verdicts.push(ListedVerdict {
-      number,
-      passed,
-      occasion: shown_occasion(occasion, last_sheet, sheet),
-      byline,
-    })
-
-    // A correction is typed, but one that came after the shown verdict changes nothing in it.
-    if shown is none and occasion is :corrected(case_id, _) { _ = sources.swap_remove(case_id) }
-    if number == wanted or (number == count and shown is none) {
-      shown = ShownVerdict { number, passed, sheet, left_out, byline }
-    }
-
-    last_sheet = sheet
-  }
-
+  (verdicts, occasions) = listed_verdicts(db, viewer, id)
+  count = verdicts.size
+  shown_number = if wanted is some(number) and 1 <= number <= count { number } else { count }
+  standing = shown_verdict(db, viewer, id, count)
+  sources = source.after_corrections(db.sources_of(viewer, id), occasions[..shown_number])
   ShownRelease {
     id,
     label: saved.label,
     started: saved.started.byline(db),
-    passed: verdicts.last()?.passed,
-    todays_sheet: db.todays_sheet(viewer, last_sheet?.results else saved.results),
+    passed: standing?.passed,
+    todays_sheet: db.todays_sheet(viewer, standing?.sheet.results else saved.results),
     todays_left_out_count: db.todays_left_out(viewer).size,
-    may_be_judged_again: last_sheet is some(standing)
-      and judging.why_not_judged_again(db, viewer, id, standing) is none,
+    may_be_judged_again: standing is some(last)
+      and judging.why_not_judged_again(db, viewer, id, last.sheet) is none,
     previous: results_before(history.judged_releases(db, viewer), id),
     sources: shown_sources(db, sources),
     verdicts,
-    verdict: shown,
+    verdict: shown_verdict(db, viewer, id, shown_number),
   }
+}
+
+// The release's verdicts as they're listed, and the occasion that each was saved with.
+fn listed_verdicts(db: State, viewer: Viewer, id: Str) -> (List<ListedVerdict>, List<Occasion>) {
+  var listed = List<ListedVerdict>(), occasions = List<Occasion>(), before: Sheet? = none
+  for number in 1..=db.verdict_count(viewer, id) {
+    Verdict { passed, sheet, occasion, stamp, .. } = db.verdict(viewer, id, number)
+    shown = shown_occasion(occasion, before, sheet)
+    listed.push(ListedVerdict { number, passed, occasion: shown, byline: stamp.byline(db) })
+    occasions.push(occasion)
+    before = sheet
+  }
+
+  (listed, occasions)
+}
+
+// `number` is 0 for a release that has no verdict yet.
+fn shown_verdict(db: State, viewer: Viewer, id: Str, number: Int) -> ShownVerdict? {
+  if number == 0 { return none }
+  Verdict { passed, sheet, stamp, left_out, .. } = db.verdict(viewer, id, number)
+  ShownVerdict { number, passed, sheet, left_out, byline: stamp.byline(db) }
 }
 
 fn shown_sources(db: State, sources: Sources) -> Map<Text, ShownSource> {

@@ -4,6 +4,7 @@ import server/backend { Tx }
 import ../share/number { Number }
 import ./names
 import ./release { Candidate, Label, Release }
+import ./source
 import ./stamp { Stamp }
 import ./state { State, Viewer }
 
@@ -42,14 +43,11 @@ pub data Entry { case_id: Text, was: Number?, now: Number? }
 export mutation enter_results(edit db: State, edit tx: Tx, id: Text, entries: List<Entry>) {
   viewer = state.developer(tx)
   var saved = db.unjudged_release(viewer, id)
-  var sources = db.sources_of(viewer, id)
-  loaded_count = sources.size
+  var changed = List<Text>()
   spec first_results = saved.results
-  spec first_sources = sources
   for entry in entries {
-    invariant sources.size < loaded_count or identical(sources, first_sources)
-    invariant every case_id, _ in sources {
-      saved.results.get(case_id) == first_results.get(case_id)
+    invariant every case_id: Text {
+      changed.has(case_id) or saved.results.get(case_id) == first_results.get(case_id)
     }
 
     case = db.case(viewer, entry.case_id)
@@ -64,7 +62,7 @@ export mutation enter_results(edit db: State, edit tx: Tx, id: Text, entries: Li
       )
     }
 
-    if current != entry.now { _ = sources.swap_remove(entry.case_id) }
+    if current != entry.now { changed.push(entry.case_id) }
     if entry.now is some(value) {
       saved.results[entry.case_id] = value
     } else {
@@ -73,7 +71,12 @@ export mutation enter_results(edit db: State, edit tx: Tx, id: Text, entries: Li
   }
 
   db.put_release(id, saved)
-  if sources.size < loaded_count { db.put_sources(id, sources) }
+
+  // A release's sources are one large row, so it's only written again if it loses one.
+  sources = db.sources_of(viewer, id)
+  if changed.any(case_id => sources.has(case_id)) {
+    db.put_sources(id, source.after_typing(sources, changed))
+  }
 }
 
 export mutation discard(edit db: State, edit tx: Tx, id: Text, seen: Seen<Candidate>) {
