@@ -97,6 +97,17 @@ test "Enter opens a case from its name, and only the column of results takes typ
   })
 }
 
+test "the cursor starts on the first case's result" {
+  play(() => {
+    dev = small_yard().dev
+    id = open_release(dev, "1.0", [])
+    tab = dev.open_tab("/releases/{id}")
+    tab.press_in(css("[role=grid]"), "8")
+    tab.press("enter")
+    expect saved_results(dev, id) == ["8", ""]
+  })
+}
+
 test "on a phone, one tap opens a result for typing" {
   play(() => {
     Yard { dev, .. } = small_yard()

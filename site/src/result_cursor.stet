@@ -24,6 +24,8 @@ pub helper result_cursor(
 
   live column = @in_grid.cell.map(cell => ResultColumn.at(cell.column))
   live row = @in_grid.cell.map(cell => table.records[cell.line])
+
+  // Nothing reads this. It listens for presses for as long as the cursor lasts.
   live _pointer = steady_pointer(@in_grid)
 
   fn open_cell(opened: ResultRow) {
